@@ -1,0 +1,24 @@
+// Tests that cover every route. They run the real server on a simulated network, disk and clock.
+import server/access_test { Customer }
+import server/request_search
+import server/scenarios
+import ./samples { forest_road_json }
+import ./scenes { create, log_in, sign_up, with_server }
+
+// The next tests find each route by themselves. If one of them can't make a request work, send that
+// route one here.
+fn set_up_fleet(name: Str) -> Customer {
+  (manager, spare) = (sign_up(name), log_in(name))
+  _ = create(manager, "/roads", forest_road_json.replace("Forest", name))
+  Customer { people: [manager], leavers: [(spare, spare.new_request("POST", "/logout", ""))] }
+}
+
+test "each route keeps fleets apart" with scenarios {
+  set_time_limit(5m)
+  access_test.run(with_server, set_up_fleet)
+}
+
+// This fails if a generated request breaks a rule in state.stet, causes a panic or gets a 500.
+test "no sequence of requests breaks a rule" (seed: request_search.Seed) with scenarios {
+  request_search.run(with_server, seed, set_up_fleet)
+}

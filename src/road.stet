@@ -1,0 +1,41 @@
+// A road, and the weights that it allows through the year.
+import json { Json }
+import time { Date }
+import ./units { Kg, Name }
+
+// What a road allows for the whole truck, and for each kind of axle group.
+pub data RoadLimits is Json {
+  total_kg: Kg,
+  steer_kg: Kg,
+  single_kg: Kg,
+  tandem_kg: Kg,
+  tridem_kg: Kg,
+}
+
+// A day that comes every year, written as 03-15.
+pub data DayOfYear { month: Int, day: Int }
+
+pub DayOfYear is Shown {
+  fn text(self) -> Text { "{@month.zero_pad(2)}-{@day.zero_pad(2)}" }
+}
+
+pub DayOfYear is FromText {
+  misfit = "must be a month and a day, such as 03-15"
+
+  fn read(text: Str) -> DayOfYear? {
+    date = try Date.parse("2000-{text}")  // That was a leap year, so 02-29 is accepted.
+    DayOfYear { month: date.month, day: date.day }
+  }
+}
+
+// Both ends are included. If `through` comes before `from`, the season runs over the new year.
+pub data Season is Json { name: Name, from: DayOfYear, through: DayOfYear, limits: RoadLimits }
+
+pub type Seasons = List<Season> where it.size <= 24, "must have at most 24 seasons"
+
+// `limits` applies on the days that no season covers.
+pub data Road is Json { name: Name, limits: RoadLimits, seasons: Seasons = [] }
+
+expect DayOfYear.read("03-15") == DayOfYear { month: 3, day: 15 }
+expect DayOfYear.read("02-29") == DayOfYear { month: 2, day: 29 }
+expect DayOfYear.read(each("02-30", "13-01", "3-15", "")) is none

@@ -1,11 +1,19 @@
 // Who may do what. Handlers look inside rows only through these functions, and don't test the
 // caller themselves.
+import error
+import server/http
 import server/private_rows { Private, Reader }
 import server/saved_state { Tx }
-import ./state { RowKey }
+import ./state { FleetTable, RowKey }
 
 // Who is asking. The field is private, so that handlers can't read a row themselves.
 pub check Viewer { reader: Reader }
+
+pub fn viewer_for(caller: http.SignedIn<Text>) -> Viewer {
+  claim result.reader.owner == caller.id
+
+  Viewer { reader: private_rows.read_as(caller.id) }
+}
 
 // Who a change is for, which a handler can't set.
 pub fn writer_for(tx: Tx) -> Viewer {
@@ -21,3 +29,15 @@ pub fn Viewer.key(self, id: Str) -> RowKey { (@fleet(), id) }
 
 // Marks a row as the fleet's, so that it can be saved.
 pub fn Viewer.own<T>(self, take row: T) -> Private<T> { Private(@fleet(), row) }
+
+// Returns none if the row is another fleet's.
+pub fn Viewer.read<T: Copy + Owned>(self, stored: Private<T>) -> T? {
+  claim if result is not none { stored.owner == @reader.owner }
+
+  stored.read(@reader)
+}
+
+// Another fleet's row gets 404, as if it didn't exist.
+pub fn Viewer.find<T: Copy + Owned>(self, rows: FleetTable<T>, id: Str) -> T {
+  error.found(@read(error.found(rows.get(@key(id)))))
+}

@@ -2,14 +2,15 @@
 import server/access_test { Customer }
 import server/request_search
 import server/scenarios
-import ./samples { forest_road_json }
-import ./scenes { create, log_in, sign_up, with_server }
+import server/two_worlds
+import ./samples { forest_road_json, highway_json }
+import ./scenes { add_row, log_in, sign_up, with_server }
 
 // The next tests find each route by themselves. If one of them can't make a request work, send that
 // route one here.
 fn set_up_fleet(name: Str) -> Customer {
   (manager, spare) = (sign_up(name), log_in(name))
-  _ = create(manager, "/roads", forest_road_json.replace("Forest", name))
+  _ = add_row(manager, "/roads", forest_road_json.replace("Forest", name))
   Customer { people: [manager], leavers: [(spare, spare.new_request("POST", "/logout", ""))] }
 }
 
@@ -21,4 +22,16 @@ test "each route keeps fleets apart" with scenarios {
 // This fails if a generated request breaks a rule in state.stet, causes a panic or gets a 500.
 test "no sequence of requests breaks a rule" (seed: request_search.Seed) with scenarios {
   request_search.run(with_server, seed, set_up_fleet)
+}
+
+// Ann adds her road in only one of two worlds, and the others have to be sent the same in both.
+test "nobody else can tell that Ann has a road" with scenarios {
+  two_worlds.run(with_server, worlds => {
+    (ann, bo) = (set_up_fleet("ann").people[0], set_up_fleet("bo").people[0])
+    _ = worlds.secretly(
+      owner: ann,
+      outsiders: [bo, scenarios.anonymous()],
+      () => ann.post("/roads", highway_json),
+    )
+  })
 }

@@ -1,6 +1,6 @@
 import server/scenarios
-import ./samples { forest_road_json }
-import ./scenes { sign_up, with_server }
+import ./samples { forest_road_json, highway_json }
+import ./scenes { add_row, sign_up, with_server }
 
 with scenarios
 
@@ -25,5 +25,29 @@ test "a road with a bad or missing limit or date is refused" {
       reply = ann.post("/roads", forest_road_json.replace(good, bad))
       expect reply.status() == 400 and reply.text_at("field") == field
     }
+  })
+}
+
+test "a road can be read, replaced and deleted" {
+  with_server(() => {
+    ann = sign_up("ann")
+    id = add_row(ann, "/roads", forest_road_json)
+    expect ann.get("/roads/{id}").text_at("name") == "Forest road"
+    expect ann.put("/roads/{id}", highway_json).status() == 200
+    expect ann.get("/roads/{id}").int_at("seasons.size") == 0
+    expect ann.delete("/roads/{id}").status() == 204
+    expect ann.get("/roads/{id}").status() == 404
+    expect ann.put("/roads/{id}", highway_json).status() == 404
+  })
+}
+
+test "roads are listed in pages, newest first" {
+  with_server(() => {
+    ann = sign_up("ann")
+    ids = [forest_road_json, highway_json].map(road => add_row(ann, "/roads", road))
+    first = ann.get("/roads?limit=1")
+    expect first.int_at("items.size") == 1 and first.text_at("items.0.id") == ids[1]
+    second = ann.get("/roads?limit=1&from={first.text_at("next")}")
+    expect second.text_at("items.0.id") == ids[0] and second.json_at("next") == "null"
   })
 }

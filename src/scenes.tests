@@ -14,7 +14,7 @@ pub fn log_in(name: Str) -> TestClient {
 }
 
 // Adds a row, and returns its id.
-pub fn create(client: TestClient, path: Str, body: Str) -> Text {
+pub fn add_row(client: TestClient, path: Str, body: Str) -> Text {
   reply = client.post(path, body)
   expect reply.status() == 201
   reply.text_at("id")

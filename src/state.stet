@@ -10,7 +10,9 @@ pub type RowKey = (Text, Text)
 
 // Any module can find, count, save and remove a `Private` row, but can only look inside one through
 // access.stet. So a handler that finds the wrong row can't show it.
-pub type State { pub roads: store.Table<RowKey, Private<Road>> = store.Table() }
+pub type FleetTable<T: Copy + Owned> = store.Table<RowKey, Private<T>>
+
+pub type State { pub roads: FleetTable<Road> = store.Table() }
 pub State is store.Tables
 
 pub const database = saved_state.Database<State>.new()
@@ -37,8 +39,8 @@ pub State is saved_state.Stored {
 // Whether each row that was added, edited or removed is this fleet's, by its key and by its owner.
 fn stays_in<T: Copy + Owned + Equal>(
   fleet: Str,
-  before: store.Table<RowKey, Private<T>>,
-  after: store.Table<RowKey, Private<T>>,
+  before: FleetTable<T>,
+  after: FleetTable<T>,
 ) -> Bool {
   after.all_changes(before, ((owner, _), _, _) => owner == fleet)
     and after.all_new_values(before, row => row.owner, owner => owner == fleet)

@@ -1,6 +1,8 @@
 // Trucks, roads and wood that the tests share.
 import json
 import ./road { Road }
+import ./truck { AxleGroup, AxleKind, Bunk, Truck }
+import ./units { Kg, Name, PositionMm }
 
 pub const highway_json = `{"name":"Highway 16","limits":{"total_kg":46000,"steer_kg":7000,"single_kg":9100,"tandem_kg":17000,"tridem_kg":24000},"seasons":[]}`
 
@@ -8,3 +10,54 @@ pub const forest_road_json = `{"name":"Forest road","limits":{"total_kg":50000,"
 
 pub fn highway() -> Road { json.decode<Road>(highway_json) }
 pub fn forest_road() -> Road { json.decode<Road>(forest_road_json) }
+
+// A tractor and a semi-trailer with three bunks.
+pub const semi_json = `{"name":"Semi","max_total_kg":52000,"axle_groups":[{"name":"steer","kind":"steer","at_mm":0,"empty_kg":5000,"max_kg":6500},{"name":"drive","kind":"tandem","at_mm":5000,"empty_kg":4500,"max_kg":21000},{"name":"trailer","kind":"tridem","at_mm":14500,"hitch_mm":4500,"empty_kg":4500,"max_kg":27000}],"bunks":[{"name":"front","rear_axles":"trailer","center_mm":6000,"width_mm":2300,"height_mm":2600,"min_log_mm":3000,"max_log_mm":4500},{"name":"middle","rear_axles":"trailer","center_mm":10500,"width_mm":2300,"height_mm":2600,"min_log_mm":3000,"max_log_mm":4500},{"name":"rear","rear_axles":"trailer","center_mm":15000,"width_mm":2300,"height_mm":2600,"min_log_mm":3000,"max_log_mm":4500}]}`
+
+pub fn semi() -> Truck { json.decode<Truck>(semi_json) }
+
+fn axles(name: Name, kind: AxleKind, at_mm: PositionMm, empty_kg: Kg) -> AxleGroup {
+  AxleGroup { name, kind, at_mm, empty_kg, max_kg: 27_000 }
+}
+
+fn bunk(name: Name, rear_axles: Name, center_mm: PositionMm) -> Bunk {
+  Bunk {
+    name,
+    rear_axles,
+    center_mm,
+    width_mm: 2_300,
+    height_mm: 2_600,
+    min_log_mm: 3_000,
+    max_log_mm: 6_000,
+  }
+}
+
+// A rigid truck that pulls a full trailer, which puts no weight on it.
+pub fn drawbar() -> Truck {
+  Truck {
+    name: "Drawbar",
+    max_total_kg: 64_000,
+    axle_groups: [
+      axles("steer", :steer, 0, 5_200),
+      axles("drive", :tandem, 5_000, 6_000),
+      axles("dolly", :tandem, 10_000, 2_500),
+      axles("tail", :tandem, 18_000, 2_500),
+    ],
+    bunks: [bunk("truck", "drive", 4_500), bunk("a", "tail", 11_000), bunk("b", "tail", 17_000)],
+  }
+}
+
+// A tractor and two semi-trailers, the second of which rests on the first.
+pub fn b_train() -> Truck {
+  Truck {
+    name: "B-train",
+    max_total_kg: 63_500,
+    axle_groups: [
+      axles("steer", :steer, 0, 5_000),
+      axles("drive", :tandem, 5_000, 4_500),
+      AxleGroup { ..axles("lead", :tridem, 12_500, 4_500), hitch_mm: 4_500 },
+      AxleGroup { ..axles("pup", :tandem, 19_700, 3_000), hitch_mm: 11_700 },
+    ],
+    bunks: [bunk("a", "lead", 8_000), bunk("b", "pup", 16_500)],
+  }
+}

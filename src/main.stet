@@ -14,6 +14,7 @@ import ./access
 import ./accounts
 import ./road_routes
 import ./state { database }
+import ./truck_routes
 
 // A saved row can only be read for someone in its fleet. That takes this claim and those in
 // access.stet.
@@ -22,6 +23,7 @@ claim never uses private_rows.read_as except [access.viewer_for, access.writer_f
 fn add_routes(edit router: http.Router<Text>) {
   accounts.add_routes(edit router)
   road_routes.add_routes(edit router)
+  truck_routes.add_routes(edit router)
   router.health("/healthz", () => true)
 }
 

@@ -3,7 +3,7 @@ import server/access_test { Customer }
 import server/request_search
 import server/scenarios
 import server/two_worlds
-import ./samples { forest_road_json, highway_json }
+import ./samples { forest_road_json, highway_json, semi_json }
 import ./scenes { add_row, log_in, sign_up, with_server }
 
 // The next tests find each route by themselves. If one of them can't make a request work, send that
@@ -11,6 +11,7 @@ import ./scenes { add_row, log_in, sign_up, with_server }
 fn set_up_fleet(name: Str) -> Customer {
   (manager, spare) = (sign_up(name), log_in(name))
   _ = add_row(manager, "/roads", forest_road_json.replace("Forest", name))
+  _ = add_row(manager, "/trucks", semi_json.replace("Semi", name))
   Customer { people: [manager], leavers: [(spare, spare.new_request("POST", "/logout", ""))] }
 }
 
@@ -28,10 +29,12 @@ test "no sequence of requests breaks a rule" (seed: request_search.Seed) with sc
 test "nobody else can tell that Ann has a road" with scenarios {
   two_worlds.run(with_server, worlds => {
     (ann, bo) = (set_up_fleet("ann").people[0], set_up_fleet("bo").people[0])
-    _ = worlds.secretly(
+    added = worlds.secretly(
       owner: ann,
       outsiders: [bo, scenarios.anonymous()],
       () => ann.post("/roads", highway_json),
     )
+    expect bo.put("/roads/{added.text_at("id")}", highway_json).status() == 404
+    expect bo.put("/trucks/{added.text_at("id")}", semi_json).status() == 404
   })
 }

@@ -4,6 +4,7 @@ import server/private_rows { Private }
 import server/saved_state { Tx }
 import server/store
 import ./road { Road }
+import ./truck { Truck }
 
 // A row's fleet and its id. A fleet's id is that of the member who manages it.
 pub type RowKey = (Text, Text)
@@ -12,7 +13,11 @@ pub type RowKey = (Text, Text)
 // access.stet. So a handler that finds the wrong row can't show it.
 pub type FleetTable<T: Copy + Owned> = store.Table<RowKey, Private<T>>
 
-pub type State { pub roads: FleetTable<Road> = store.Table() }
+pub type State {
+  pub roads: FleetTable<Road> = store.Table(),
+  pub trucks: FleetTable<Truck> = store.Table(),
+}
+
 pub State is store.Tables
 
 pub const database = saved_state.Database<State>.new()
@@ -22,12 +27,15 @@ pub State is saved_state.Stored {
 
   // This runs after every change, whichever route made it. If a rule is broken, nothing is saved.
   fn rules(before: State, after: State, edit tx: Tx) {
-    State { roads } = after  // A new table won't compile until it's listed here.
+    State { roads, trucks } = after  // A new table won't compile until it's listed here.
     fleet = tx.user_id
 
-    tx.guard_rule("only its manager changes a fleet's roads", stays_in(fleet, before.roads, roads))
+    tx.guard_rule(
+      "only its manager changes a fleet's roads and trucks",
+      stays_in(fleet, before.roads, roads) and stays_in(fleet, before.trucks, trucks),
+    )
 
-    has_room = roads.count_under(fleet) <= 10_000
+    has_room = roads.count_under(fleet) <= 10_000 and trucks.count_under(fleet) <= 1_000
     tx.guard_rule(
       "a fleet stays within its quotas",
       has_room,

@@ -6,6 +6,7 @@ import ./samples
 fn anns_fleet() -> State {
   var state = State {}
   state.roads.put(("ann", "road"), Private("ann", samples.highway()))
+  state.trucks.put(("ann", "truck"), Private("ann", samples.semi()))
   state
 }
 
@@ -17,7 +18,9 @@ fn is_allowed(user_id: Str, make_edit: fn(edit State)) -> Bool {
   tx.broken_rule is none
 }
 
-test "only its manager changes a fleet's roads" {
+test "only its manager changes a fleet's roads and trucks" {
+  expect is_allowed("ann", state => state.trucks.remove(("ann", "truck")))
+  expect not is_allowed("bo", state => state.trucks.remove(("ann", "truck")))
   expect is_allowed("ann", state => state.roads.remove(("ann", "road")))
   expect not is_allowed("bo", state => state.roads.remove(("ann", "road")))
 
@@ -31,5 +34,14 @@ test "a fleet has at most 10,000 roads" {
   expect not is_allowed(
     "ann",
     state => for i in 0..10_000 { state.roads.put(("ann", "{i}"), road) },
+  )
+}
+
+test "a fleet has at most 1,000 trucks" {
+  truck = Private("ann", samples.semi())
+  expect is_allowed("ann", state => for i in 1..1_000 { state.trucks.put(("ann", "{i}"), truck) })
+  expect not is_allowed(
+    "ann",
+    state => for i in 0..1_000 { state.trucks.put(("ann", "{i}"), truck) },
   )
 }

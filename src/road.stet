@@ -1,6 +1,7 @@
 // A road, and the weights that it allows through the year.
 import json { Json }
 import time { Date }
+import ./truck { AxleKind }
 import ./units { Kg, Name }
 
 // What a road allows for the whole truck, and for each kind of axle group.
@@ -10,6 +11,19 @@ pub data RoadLimits is Json {
   single_kg: Kg,
   tandem_kg: Kg,
   tridem_kg: Kg,
+}
+
+// What a limit applies to.
+pub type Gauge = total | axles(AxleKind)
+
+pub fn RoadLimits.kg_for(self, gauge: Gauge) -> Kg {
+  match gauge {
+    :total => @total_kg
+    :axles(:steer) => @steer_kg
+    :axles(:single) => @single_kg
+    :axles(:tandem) => @tandem_kg
+    :axles(:tridem) => @tridem_kg
+  }
 }
 
 // A day that comes every year, written as 03-15.
@@ -31,10 +45,28 @@ pub DayOfYear is FromText {
 // Both ends are included. If `through` comes before `from`, the season runs over the new year.
 pub data Season is Json { name: Name, from: DayOfYear, through: DayOfYear, limits: RoadLimits }
 
+pub fn Season.covers(self, date: Date) -> Bool {
+  day = (Int(date.month), Int(date.day))
+  first = (@from.month, @from.day)
+  last = (@through.month, @through.day)
+  if first <= last { first <= day and day <= last } else { first <= day or day <= last }
+}
+
 pub type Seasons = List<Season> where it.size <= 24, "must have at most 24 seasons"
 
 // `limits` applies on the days that no season covers.
 pub data Road is Json { name: Name, limits: RoadLimits, seasons: Seasons = [] }
+
+// A weight has to be within every season that covers the day, or if none does, the usual limits.
+pub spec fn Road.admits(self, day: Date, gauge: Gauge, kg: Int) -> Bool {
+  if any season in @seasons { season.covers(day) } {
+    every season in @seasons {
+      if season.covers(day) { kg <= season.limits.kg_for(gauge) }
+    }
+  } else {
+    kg <= @limits.kg_for(gauge)
+  }
+}
 
 expect DayOfYear.read("03-15") == DayOfYear { month: 3, day: 15 }
 expect DayOfYear.read("02-29") == DayOfYear { month: 2, day: 29 }

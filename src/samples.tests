@@ -1,6 +1,8 @@
 // Trucks, roads and wood that the tests share.
 import json
+import time { Date }
 import ./road { Road }
+import ./route { Route }
 import ./truck { AxleGroup, AxleKind, Bunk, Truck }
 import ./units { Kg, Name, PositionMm }
 
@@ -61,3 +63,8 @@ pub fn b_train() -> Truck {
     bunks: [bunk("a", "lead", 8_000), bunk("b", "pup", 16_500)],
   }
 }
+
+pub fn date(text: Str) -> Date { Date.parse(text) else panic("a test's dates are valid") }
+
+// The highway on a summer's day.
+pub fn highway_route() -> Route { Route { roads: [highway()], days: [date("2027-07-01")] } }

@@ -1,0 +1,85 @@
+// The limits that a truck has to meet on a trip.
+import json { Json }
+import time { Date }
+import ./road { Gauge, Road }
+import ./truck { Truck }
+import ./units { Kg }
+
+// The days on which the truck may be on the road, by the local calendar.
+pub type Days = List<Date> where 1 <= it.size <= 14, "must have 1 to 14 days"
+
+pub data Route { roads: List<Road>, days: Days }
+
+pub data Limit is Json { kg: Kg, set_by: Text }
+
+// `axles` is in the order of the truck's groups.
+pub data Limits { axles: List<Limit>, total: Limit }
+
+// Whether a truck with these weights is within its own ratings, and may use every road on every
+// day. This is what the claims mean by a legal weight. It doesn't depend on finding a strictest
+// limit.
+pub spec fn Route.allows(self, truck: Truck, axles_kg: [Int], total_kg: Int) -> Bool {
+  axles_kg.size == truck.axle_groups.size
+    and total_kg <= truck.max_total_kg
+    and @admits(:total, total_kg)
+    and every i in 0..axles_kg.size {
+      axles_kg[i] <= truck.axle_groups[i].max_kg
+        and @admits(:axles(truck.axle_groups[i].kind), axles_kg[i])
+    }
+}
+
+spec fn Route.admits(self, gauge: Gauge, kg: Int) -> Bool {
+  every road in @roads {
+    every day in @days { road.admits(day, gauge, kg) }
+  }
+}
+
+pub fn Route.limits_for(self, truck: Truck) -> Limits {
+  claim result.axles.size == truck.axle_groups.size
+  claim every axles_kg: List<Int> {
+    every total_kg: Int {
+      result.allow(axles_kg, total_kg) == @allows(truck, axles_kg, total_kg)
+    }
+  }
+
+  Limits {
+    axles: truck.axle_groups.map(group => @strictest(:axles(group.kind), group.max_kg)),
+    total: @strictest(:total, truck.max_total_kg),
+  }
+}
+
+pub fn Limits.allow(self, axles_kg: [Int], total_kg: Int) -> Bool {
+  axles_kg.size == @axles.size
+    and total_kg <= @total.kg
+    and every i in 0..axles_kg.size { axles_kg[i] <= @axles[i].kg }
+}
+
+fn Route.strictest(self, gauge: Gauge, rated_kg: Kg) -> Limit {
+  claim every kg: Int { (kg <= result.kg) == (kg <= rated_kg and @admits(gauge, kg)) }
+
+  posted = @roads.map(road => limit_during(road, @days, gauge)).min_by(limit => limit.kg)
+  if posted is some(limit) and limit.kg < rated_kg { return limit }
+  Limit { kg: rated_kg, set_by: "the truck's rating" }
+}
+
+fn limit_during(road: Road, days: Days, gauge: Gauge) -> Limit {
+  claim every kg: Int {
+    (kg <= result.kg) == every day in days { road.admits(day, gauge, kg) }
+  }
+
+  days.map(day => limit_on(road, day, gauge)).min_by(limit => limit.kg)
+    else panic("a trip has a day")
+}
+
+fn limit_on(road: Road, day: Date, gauge: Gauge) -> Limit {
+  claim every kg: Int { (kg <= result.kg) == road.admits(day, gauge, kg) }
+
+  in_force = road.seasons.filter(season => season.covers(day))
+  season = in_force.min_by(season => season.limits.kg_for(gauge))
+    else return Limit { kg: road.limits.kg_for(gauge), set_by: road.name }
+
+  Limit { kg: season.limits.kg_for(gauge), set_by: "{road.name} ({season.name})" }
+}
+
+// The service doesn't know the fleet's time zone, so a day is over once it has ended everywhere.
+pub fn Route.is_over(self, now: Moment) -> Bool { @days.all(day => day < time.date(now - 12h)) }

@@ -5,6 +5,7 @@ import ./road { Road }
 import ./route { Route }
 import ./truck { AxleGroup, AxleKind, Bunk, Truck }
 import ./units { Kg, Name, PositionMm }
+import ./wood { Pile }
 
 pub const highway_json = `{"name":"Highway 16","limits":{"total_kg":46000,"steer_kg":7000,"single_kg":9100,"tandem_kg":17000,"tridem_kg":24000},"seasons":[]}`
 
@@ -68,3 +69,19 @@ pub fn date(text: Str) -> Date { Date.parse(text) else panic("a test's dates are
 
 // The highway on a summer's day.
 pub fn highway_route() -> Route { Route { roads: [highway()], days: [date("2027-07-01")] } }
+
+pub const spruce_json = `{"name":"spruce","logs":400,"logs_per_grab":8,"length_mm":4200,"thick_end_mm":340,"thin_end_mm":260}`
+
+pub fn spruce() -> Pile { json.decode<Pile>(spruce_json) }
+
+// These have no taper and are a cubic meter each, so their weights are easy to work out.
+pub fn cylinders() -> Pile {
+  Pile {
+    name: "cylinders",
+    logs: 60,
+    logs_per_grab: 4,
+    length_mm: 3_536,
+    thick_end_mm: 600,
+    thin_end_mm: 600,
+  }
+}

@@ -1,0 +1,169 @@
+// A truck as it's being filled: what's on it, and what it's thought to weigh.
+import json { Json }
+import server/store
+import ./truck { Bunk, Truck }
+import ./units { Name }
+import ./weights { Weights }
+import ./wood { Density, Facing, LogCount, Pile, Piles }
+
+pub data Bundle is Json { pile: Name, logs: LogCount, bunk: Name, thick_ends: Facing }
+
+// Logs can be taken only from the bundle that's on top in a bunk. A shift to the same bunk turns
+// them round.
+pub data Shift is Json { from: Name, logs: LogCount, to: Name, thick_ends: Facing }
+pub data Removal is Json { from: Name, logs: LogCount }
+
+pub type Change = add(Bundle) | shift(Shift) | remove(Removal)
+pub Change is Json { tag = :member("type") }
+
+pub type Refusal = unknown_pile | unknown_bunk | not_enough_logs | too_many_bundles | stale_revision
+
+const max_bundles = 500
+
+pub type Load {
+  pub readonly truck: Truck,
+  pub readonly piles: Piles,
+  pub readonly bundles: List<Bundle> = [],  // In the order that they were put on.
+  pub readonly density: Density,
+  pub readonly weights: Weights,
+  pub readonly revision: Int = 0,
+}
+  claim @weights.axles_kg.size == @truck.axle_groups.size
+
+pub Load is store.Row
+
+pub fn Load.new(take truck: Truck, take piles: Piles, guessed_density: Density) -> Load {
+  weights = Weights(truck.axle_groups.map(group => Int(group.empty_kg)))
+  Load { truck, piles, density: guessed_density, weights }
+}
+
+// ## What's where
+
+pub fn Load.pile(self, name: Str) -> read Pile {
+  @piles.first_where(pile => pile.name == name) else panic("a change's pile has been checked")
+}
+
+pub fn Load.bunk(self, name: Str) -> read Bunk {
+  @truck.bunks.first_where(bunk => bunk.name == name) else panic("a change's bunk has been checked")
+}
+
+pub fn Load.top_of(self, bunk: Str) -> read Bundle? {
+  @bundles.last_where(bundle => bundle.bunk == bunk)
+}
+
+pub fn Load.logs_left(self, pile: Pile) -> Int {
+  pile.logs - @bundles.sum(bundle => if bundle.pile == pile.name { Int(bundle.logs) } else { 0 })
+}
+
+// ## Changes
+
+// Returns why this change can't have been made. One that's only unwise, such as an overload, isn't
+// refused, because the record has to match the truck.
+pub fn Load.refusal(self, change: Change) -> Refusal? {
+  match change {
+    :add(bundle) => {
+      pile = @piles.first_where(pile => pile.name == bundle.pile) else return :unknown_pile
+      if bundle.logs > @logs_left(pile) { :not_enough_logs } else { @refusal_to_put(bundle.bunk) }
+    }
+    :shift(shift) => @refusal_to_lift(shift.from, shift.logs) else @refusal_to_put(shift.to)
+    :remove(removal) => @refusal_to_lift(removal.from, removal.logs)
+  }
+}
+
+fn Load.refusal_to_put(self, bunk: Str) -> Refusal? {
+  if not @has_bunk(bunk) { return :unknown_bunk }
+  if @bundles.size >= max_bundles { :too_many_bundles } else { none }
+}
+
+fn Load.refusal_to_lift(self, bunk: Str, logs: LogCount) -> Refusal? {
+  if not @has_bunk(bunk) { return :unknown_bunk }
+  if @top_of(bunk) is some(top) and logs <= top.logs { none } else { :not_enough_logs }
+}
+
+fn Load.has_bunk(self, name: Str) -> Bool { @truck.bunks.any(bunk => bunk.name == name) }
+
+// The logs that a change picks up from the truck.
+pub fn Load.lifted_by(self, change: Change) -> Bundle? {
+  match change {
+    :add(_) => none
+    :shift(shift) => @top_logs(shift.from, shift.logs)
+    :remove(removal) => @top_logs(removal.from, removal.logs)
+  }
+}
+
+// The logs that a change puts down on the truck.
+pub fn Load.placed_by(self, change: Change) -> Bundle? {
+  match change {
+    :add(bundle) => bundle
+    :shift(shift) => {
+      Bundle { ..@top_logs(shift.from, shift.logs), bunk: shift.to, thick_ends: shift.thick_ends }
+    }
+    :remove(_) => none
+  }
+}
+
+fn Load.top_logs(self, bunk: Str, logs: LogCount) -> Bundle {
+  top = @top_of(bunk) else panic("a change lifts logs that are there")
+  Bundle { ..top, logs }
+}
+
+// What the truck would weigh after a change, if the logs that are handled have this density.
+pub fn Load.predict(self, change: Change, density: Int) -> Weights {
+  claim result.axles_kg.size == @truck.axle_groups.size
+  claim result.total_kg
+    == @weights.total_kg
+      + (if @placed_by(change) is some(bundle) { @weight_of(bundle, density) } else { 0 })
+      - (if @lifted_by(change) is some(bundle) { @weight_of(bundle, density) } else { 0 })
+
+  var weights = copy @weights
+  if @lifted_by(change) is some(bundle) {
+    @add_weight(edit weights, bundle, -@weight_of(bundle, density))
+  }
+
+  if @placed_by(change) is some(bundle) {
+    @add_weight(edit weights, bundle, @weight_of(bundle, density))
+  }
+
+  weights
+}
+
+pub fn Load.weight_of(self, bundle: Bundle, density: Int) -> Int {
+  @pile(bundle.pile).weight_kg(bundle.logs, density)
+}
+
+// Adds `kg` at the bundle's center of mass.
+fn Load.add_weight(self, edit weights: Weights, bundle: Bundle, kg: Int) {
+  proved require weights.axles_kg.size == @truck.axle_groups.size
+  claim weights.axles_kg.size == @truck.axle_groups.size
+  claim weights.total_kg == old weights.total_kg + kg
+
+  offset_mm = @pile(bundle.pile).offset_mm(bundle.thick_ends)
+  weights.add(kg, @truck.shares(@bunk(bundle.bunk), offset_mm, kg))
+}
+
+// Records a change that the loader made to the load as it was at `revision`.
+pub fn Load.apply(edit self, revision: Int, change: Change) {
+  claim succeeds == (revision == old @revision and (old self).refusal(change) is none)
+  claim if succeeds { @revision == revision + 1 } else { identical(self, old self) }
+
+  if revision != @revision { fail Refusal.stale_revision }
+  if @refusal(change) is some(refusal) { fail refusal }
+
+  lifted = @lifted_by(change)
+  placed = @placed_by(change)
+  @weights = @predict(change, @density)
+  if lifted is some(bundle) { lift(edit @bundles, bundle) }
+  if placed is some(bundle) { @bundles.push(bundle) }
+  @revision += 1
+}
+
+fn lift(edit bundles: List<Bundle>, lifted: Bundle) {
+  top = bundles.find_last_where(bundle => bundle.bunk == lifted.bunk)
+    else panic("a change lifts logs that are there")
+
+  if bundles[top].logs == lifted.logs {
+    _ = bundles.remove(top)
+  } else {
+    bundles[top].logs -= lifted.logs
+  }
+}

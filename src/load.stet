@@ -2,9 +2,9 @@
 import json { Json }
 import server/store
 import ./truck { Bunk, Truck }
-import ./units { Name }
+import ./units { Kg, Name }
 import ./weights { Weights }
-import ./wood { Density, Facing, LogCount, Pile, Piles }
+import ./wood { Density, Facing, LogCount, Pile, Piles, cm3_per_m3 }
 
 pub data Bundle is Json { pile: Name, logs: LogCount, bunk: Name, thick_ends: Facing }
 
@@ -16,7 +16,17 @@ pub data Removal is Json { from: Name, logs: LogCount }
 pub type Change = add(Bundle) | shift(Shift) | remove(Removal)
 pub Change is Json { tag = :member("type") }
 
-pub type Refusal = unknown_pile | unknown_bunk | not_enough_logs | too_many_bundles | stale_revision
+// A reading is doubtful if no wood could explain it, as when a sensor is dead or a bundle wasn't
+// reported. It then teaches nothing, and can't clear the load.
+pub data Reading { at: Moment, axles_kg: List<Int>, is_doubtful: Bool }
+
+pub type Refusal =
+  | unknown_pile
+  | unknown_bunk
+  | not_enough_logs
+  | too_many_bundles
+  | stale_revision
+  | wrong_axles
 
 const max_bundles = 500
 
@@ -26,15 +36,33 @@ pub type Load {
   pub readonly bundles: List<Bundle> = [],  // In the order that they were put on.
   pub readonly density: Density,
   pub readonly weights: Weights,
-  pub readonly revision: Int = 0,
+  pub readonly empty_weights: Weights,
+  pub readonly reading: Reading? = none,  // The latest one, unless a change has come after it.
+  pub readonly revision: Int = 0,         // The number of changes and readings so far.
+  guessed_density: Density,
 }
   claim @weights.axles_kg.size == @truck.axle_groups.size
+  claim @empty_weights.axles_kg.size == @truck.axle_groups.size
+  claim if @reading is some(reading) { reading.axles_kg == @weights.axles_kg }
+
+  // No reading outlasts a change to what's on the truck, and the revision that it had never comes
+  // back.
+  claim every method {
+    if @bundles != old @bundles { @reading is none and @revision > old @revision }
+  }
+  claim every method { @revision >= old @revision }
 
 pub Load is store.Row
 
 pub fn Load.new(take truck: Truck, take piles: Piles, guessed_density: Density) -> Load {
-  weights = Weights(truck.axle_groups.map(group => Int(group.empty_kg)))
-  Load { truck, piles, density: guessed_density, weights }
+  claim result.reading is none
+
+  weights = listed_empty_weights(truck)
+  Load { truck, piles, density: guessed_density, weights, empty_weights: weights, guessed_density }
+}
+
+fn listed_empty_weights(truck: Truck) -> Weights {
+  Weights(truck.axle_groups.map(group => Int(group.empty_kg)))
 }
 
 // ## What's where
@@ -53,6 +81,10 @@ pub fn Load.top_of(self, bunk: Str) -> read Bundle? {
 
 pub fn Load.logs_left(self, pile: Pile) -> Int {
   pile.logs - @bundles.sum(bundle => if bundle.pile == pile.name { Int(bundle.logs) } else { 0 })
+}
+
+pub fn Load.volume_cm3(self) -> Int {
+  @bundles.sum(bundle => bundle.logs * @pile(bundle.pile).log_cm3())
 }
 
 // ## Changes
@@ -144,13 +176,15 @@ fn Load.add_weight(self, edit weights: Weights, bundle: Bundle, kg: Int) {
 // Records a change that the loader made to the load as it was at `revision`.
 pub fn Load.apply(edit self, revision: Int, change: Change) {
   claim succeeds == (revision == old @revision and (old self).refusal(change) is none)
-  claim if succeeds { @revision == revision + 1 } else { identical(self, old self) }
+  claim if succeeds { @reading is none and @revision == revision + 1 }
+  claim if fails { identical(self, old self) }
 
   if revision != @revision { fail Refusal.stale_revision }
   if @refusal(change) is some(refusal) { fail refusal }
 
   lifted = @lifted_by(change)
   placed = @placed_by(change)
+  @reading = none
   @weights = @predict(change, @density)
   if lifted is some(bundle) { lift(edit @bundles, bundle) }
   if placed is some(bundle) { @bundles.push(bundle) }
@@ -166,4 +200,67 @@ fn lift(edit bundles: List<Bundle>, lifted: Bundle) {
   } else {
     bundles[top].logs -= lifted.logs
   }
+}
+
+// ## Readings
+
+// Records what the scales showed while the load was at `revision`, and learns from it. The caller
+// has to name the revision so that a reading which arrives late can't pass for a new one.
+pub fn Load.weigh(edit self, revision: Int, axles_kg: [Kg], now: Moment) {
+  claim succeeds == (revision == old @revision and axles_kg.size == @truck.axle_groups.size)
+  claim if succeeds {
+    @revision == revision + 1
+      and @reading is some(reading)
+      and reading.axles_kg == axles_kg.map(kg => Int(kg))
+  }
+
+  claim if fails { identical(self, old self) }
+
+  if revision != @revision { fail Refusal.stale_revision }
+  if axles_kg.size != @truck.axle_groups.size { fail Refusal.wrong_axles }
+
+  measured = Weights(axles_kg.map(kg => Int(kg)))
+  is_empty = @bundles.is_empty()
+  density = if is_empty { @guessed_density } else { @density_from(measured) }
+  is_doubtful = not @explains(measured, density)
+  if not is_doubtful {
+    @density = density
+    if is_empty { @empty_weights = measured }
+  }
+
+  @reading = Reading { at: now, axles_kg: measured.axles_kg, is_doubtful }
+  @weights = measured
+  @revision += 1
+}
+
+// The first guess counts for this much weighed wood. That keeps a scale's error from swamping the
+// estimate when there are only a few logs, and hardly matters once there are more.
+const guess_cm3 = 500_000
+
+// The density that comes nearest to explaining these weights, out of those that wood can have.
+fn Load.density_from(self, measured: Weights) -> Density {
+  wood_kg = measured.total_kg - @empty_weights.total_kg
+  density = (wood_kg * cm3_per_m3 + @guessed_density * guess_cm3) / (@volume_cm3() + guess_cm3)
+  density.clamp(wood.lightest_density, wood.heaviest_density)
+}
+
+// What fuel, mud, snow and the scale itself may add to a group, or take from it.
+const slack_kg = 1_500
+
+// Whether each group weighs roughly what it would with wood of this density. Logs differ, and don't
+// lie just where they should, so a fifth of their weight may be on the wrong group.
+fn Load.explains(self, measured: Weights, density: Density) -> Bool {
+  // An empty truck is compared with its listed weights, so that errors can't build up.
+  empty = if @bundles.is_empty() { listed_empty_weights(@truck) } else { @empty_weights }
+  var expected = copy empty
+  for bundle in @bundles {
+    @add_weight(edit expected, bundle, @weight_of(bundle, density))
+  }
+
+  tolerance_kg = slack_kg + (expected.total_kg - empty.total_kg) / 5
+  for i, kg in measured.axles_kg {
+    if (kg - expected.axles_kg[i]).abs() > tolerance_kg { return false }
+  }
+
+  true
 }

@@ -60,3 +60,54 @@ test "a load has at most 500 bundles" {
   for _ in 0..500 { load.make(add("spruce", 1, "front")) }
   expect load.make(add("spruce", 1, "front")) fails :too_many_bundles
 }
+
+fn Load.read_scales(edit self, axles_kg: [Kg]) { @weigh(@revision, axles_kg, Moment.epoch()) }
+
+test "the density is learned from the scales, above what the truck weighed empty" {
+  var load = empty_semi()
+  load.read_scales([5_100, 4_700, 4_700])
+  expect load.density == 1_000 and load.empty_weights.total_kg == 14_500
+
+  // The wood really weighs 700 kg a cubic meter.
+  load.make(add("cylinders", 2, "middle"))
+  load.read_scales([5_156, 5_204, 5_540])
+  expect load.density == 760
+
+  load.make(add("cylinders", 18, "middle"))
+  expect load.weights.total_kg == 15_900 + 13_677  // That's 17.996 cubic meters at 760.
+  load.read_scales([5_660, 9_740, 13_100])
+  expect load.density == 707 and load.weights == Weights([5_660, 9_740, 13_100])
+}
+
+test "a reading is refused if a change or another reading has come since it was taken" {
+  var load = empty_semi()
+  load.make(add("cylinders", 2, "middle"))
+  expect load.weigh(0, [5_000, 4_500, 4_500], Moment.epoch()) fails :stale_revision
+
+  load.read_scales([5_080, 5_220, 5_700])
+  expect load.weigh(1, [5_080, 5_220, 5_000], Moment.epoch()) fails :stale_revision
+  expect load.read_scales([5_080, 5_220]) fails :wrong_axles
+}
+
+fn is_doubted(logs: Int, axles_kg: [Kg]) -> Bool {
+  var load = empty_semi()
+  if LogCount.of(logs) is some(count) { load.make(add("cylinders", count, "middle")) }
+  load.read_scales(axles_kg)
+  is_doubtful = load.reading?.is_doubtful == true
+  if is_doubtful {
+    expect load.density == 1_000 and load.empty_weights.total_kg == 14_000
+  }
+
+  is_doubtful
+}
+
+test is_doubted {
+  0, [5_000, 6_000, 4_500]    => false
+  0, [5_000, 6_001, 4_500]    => true  // A bundle wasn't reported.
+  0, [5_000, 4_500, 1]        => true
+  30, [6_200, 15_300, 22_500] => false
+  30, [6_200, 17_300, 20_500] => false  // The logs are a little forward.
+  30, [6_200, 15_300, 4_500]  => true   // The trailer's sensor is stuck.
+  30, [5_000, 4_500, 4_500]   => true   // All of them are.
+  10, [6_200, 15_300, 22_500] => true   // No wood is that heavy.
+}

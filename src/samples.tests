@@ -74,7 +74,7 @@ pub const spruce_json = `{"name":"spruce","logs":400,"logs_per_grab":8,"length_m
 
 pub fn spruce() -> Pile { json.decode<Pile>(spruce_json) }
 
-// These have no taper and are a cubic meter each, so their weights are easy to work out.
+// These have no taper and are a shade under a cubic meter, so their weights are easy to work out.
 pub fn cylinders() -> Pile {
   Pile {
     name: "cylinders",

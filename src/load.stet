@@ -159,6 +159,9 @@ pub fn Load.predict(self, change: Change, density: Int) -> Weights {
   weights
 }
 
+// A density that the next logs are unlikely to exceed.
+pub fn Load.cautious_density(self) -> Int { @density * 110 / 100 }
+
 pub fn Load.weight_of(self, bundle: Bundle, density: Int) -> Int {
   @pile(bundle.pile).weight_kg(bundle.logs, density)
 }

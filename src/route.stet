@@ -4,6 +4,7 @@ import time { Date }
 import ./road { Gauge, Road }
 import ./truck { Truck }
 import ./units { Kg }
+import ./weights { Weights }
 
 // The days on which the truck may be on the road, by the local calendar.
 pub type Days = List<Date> where 1 <= it.size <= 14, "must have 1 to 14 days"
@@ -18,13 +19,13 @@ pub data Limits { axles: List<Limit>, total: Limit }
 // Whether a truck with these weights is within its own ratings, and may use every road on every
 // day. This is what the claims mean by a legal weight. It doesn't depend on finding a strictest
 // limit.
-pub spec fn Route.allows(self, truck: Truck, axles_kg: [Int], total_kg: Int) -> Bool {
-  axles_kg.size == truck.axle_groups.size
-    and total_kg <= truck.max_total_kg
-    and @admits(:total, total_kg)
-    and every i in 0..axles_kg.size {
-      axles_kg[i] <= truck.axle_groups[i].max_kg
-        and @admits(:axles(truck.axle_groups[i].kind), axles_kg[i])
+pub spec fn Route.allows(self, truck: Truck, weights: Weights) -> Bool {
+  weights.axles_kg.size == truck.axle_groups.size
+    and weights.total_kg <= truck.max_total_kg
+    and @admits(:total, weights.total_kg)
+    and every i in 0..weights.axles_kg.size {
+      weights.axles_kg[i] <= truck.axle_groups[i].max_kg
+        and @admits(:axles(truck.axle_groups[i].kind), weights.axles_kg[i])
     }
 }
 
@@ -36,11 +37,7 @@ spec fn Route.admits(self, gauge: Gauge, kg: Int) -> Bool {
 
 pub fn Route.limits_for(self, truck: Truck) -> Limits {
   claim result.axles.size == truck.axle_groups.size
-  claim every axles_kg: List<Int> {
-    every total_kg: Int {
-      result.allow(axles_kg, total_kg) == @allows(truck, axles_kg, total_kg)
-    }
-  }
+  claim every weights: Weights { result.hold(weights) == @allows(truck, weights) }
 
   Limits {
     axles: truck.axle_groups.map(group => @strictest(:axles(group.kind), group.max_kg)),
@@ -48,10 +45,10 @@ pub fn Route.limits_for(self, truck: Truck) -> Limits {
   }
 }
 
-pub fn Limits.allow(self, axles_kg: [Int], total_kg: Int) -> Bool {
-  axles_kg.size == @axles.size
-    and total_kg <= @total.kg
-    and every i in 0..axles_kg.size { axles_kg[i] <= @axles[i].kg }
+pub fn Limits.hold(self, weights: Weights) -> Bool {
+  weights.axles_kg.size == @axles.size
+    and weights.total_kg <= @total.kg
+    and every i in 0..@axles.size { weights.axles_kg[i] <= @axles[i].kg }
 }
 
 fn Route.strictest(self, gauge: Gauge, rated_kg: Kg) -> Limit {

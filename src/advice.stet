@@ -1,0 +1,33 @@
+// What the loader should do next.
+import ./load { Change, Load }
+import ./planner
+import ./route { Route }
+
+pub type Advice =
+  | weigh         // Nothing has been read since the last change.
+  | check_scales  // The last reading is doubtful.
+  | make(Change)
+  | stop         // The load is legal, and nothing more fits.
+  | stuck        // It's overloaded, and no one change helps.
+  | change_trip  // The trip's days have passed, so other seasons may apply.
+
+pub fn advise(load: Load, route: Route, now: Moment) -> Advice {
+  claim if result is :make(change) { load.reading is not none and load.refusal(change) is none }
+  claim if result is :make(:add(bundle)) {
+    route.allows(load.truck, load.predict(:add(bundle), load.density))
+  }
+
+  claim if result is :stop {
+    load.reading is not none and route.allows(load.truck, load.weights)
+  }
+
+  if route.is_over(now) { return :change_trip }
+  reading = load.reading else return :weigh
+  if reading.is_doubtful { return :check_scales }
+
+  limits = route.limits_for(load.truck)
+  if not limits.hold(load.weights) { return :stuck }
+
+  bundle = planner.next_addition(load, limits) else return :stop
+  :make(:add(bundle))
+}

@@ -1,0 +1,136 @@
+// The search for the next change to a load.
+import ./load { Bundle, Change, Load }
+import ./route { Limits }
+import ./truck { Bunk }
+import ./wood { Facing, LogCount, Pile }
+
+// ## Room in the bunks
+
+// How much of a bunk's cross-section is taken at each end. A log takes a square as wide as it is,
+// so a stack holds the most when its thick ends face both ways.
+data Stack { front_mm2: Int = 0, rear_mm2: Int = 0 }
+
+fn Stack.plus(self, pile: Pile, logs: Int, thick_ends: Facing) -> Stack {
+  thick_mm2 = logs * pile.thick_end_mm * pile.thick_end_mm
+  thin_mm2 = logs * pile.thin_end_mm * pile.thin_end_mm
+  match thick_ends {
+    :front => Stack { front_mm2: @front_mm2 + thick_mm2, rear_mm2: @rear_mm2 + thin_mm2 }
+    :rear => Stack { front_mm2: @front_mm2 + thin_mm2, rear_mm2: @rear_mm2 + thick_mm2 }
+  }
+}
+
+// Shares of a capacity are in millionths.
+const full = 1_000_000
+
+fn Stack.share_of(self, bunk: Bunk) -> Int {
+  (max(@front_mm2, @rear_mm2) * full).ceil_div(bunk.width_mm * bunk.height_mm)
+}
+
+// `stacks` is in the order of the truck's bunks.
+type Planner { load: read Load, limits: read Limits, stacks: List<Stack> }
+
+fn Planner.new(load: Load, limits: Limits) -> Planner {
+  stacks = load.truck.bunks.map(bunk => {
+    var stack = Stack {}
+    for bundle in load.bundles {
+      if bundle.bunk == bunk.name {
+        stack = stack.plus(load.pile(bundle.pile), bundle.logs, bundle.thick_ends)
+      }
+    }
+
+    stack
+  })
+
+  Planner { load, limits, stacks }
+}
+
+// The share of a bunk that would be taken after a change.
+fn Planner.fill_after(self, change: Change, bunk_index: Int) -> Int {
+  bunk = @load.truck.bunks[bunk_index]
+  var stack = @stacks[bunk_index]
+  if @load.lifted_by(change) is some(bundle) and bundle.bunk == bunk.name {
+    stack = stack.plus(@load.pile(bundle.pile), -bundle.logs, bundle.thick_ends)
+  }
+
+  if @load.placed_by(change) is some(bundle) and bundle.bunk == bunk.name {
+    stack = stack.plus(@load.pile(bundle.pile), bundle.logs, bundle.thick_ends)
+  }
+
+  stack.share_of(bunk)
+}
+
+// Whether the loader could make this change: the logs are there, and they suit where they'd go.
+fn Planner.is_possible(self, change: Change) -> Bool {
+  if @load.refusal(change) is not none { return false }
+  bundle = @load.placed_by(change) else return true
+  index = @load.truck.bunks.find_where(bunk => bunk.name == bundle.bunk)
+    else panic("a change to an unknown bunk is refused")
+
+  bunk = @load.truck.bunks[index]
+  bunk.min_log_mm <= @load.pile(bundle.pile).length_mm <= bunk.max_log_mm
+    and @fill_after(change, index) <= full
+}
+
+// ## Additions
+
+// Returns the bundle to put on next, or none if not even one log fits anywhere.
+pub fn next_addition(load: Load, limits: Limits) -> Bundle? {
+  claim if result is some(bundle) { load.refusal(:add(bundle)) is none }
+  claim if result is some(bundle) { limits.hold(load.predict(:add(bundle), load.density)) }
+
+  planner = Planner(load, limits)
+  var choices = List<Bundle>()
+  for pile in load.piles {
+    for bunk in load.truck.bunks {
+      for thick_ends in Facing.all {
+        one_log = Bundle { pile: pile.name, logs: 1, bunk: bunk.name, thick_ends }
+        if planner.largest_like(one_log, pile.logs_per_grab) is some(bundle) {
+          choices.push(bundle)
+        }
+      }
+    }
+  }
+
+  choices.max_by(bundle => (planner.projected_payload_kg(:add(bundle)), Int(bundle.logs)))
+}
+
+// The largest bundle that fits, from the same pile and in the same place as `one_log`.
+fn Planner.largest_like(self, one_log: Bundle, most_logs: LogCount) -> Bundle? {
+  claim (result is none) == not @fits(one_log)
+  claim if result is some(bundle) { @fits(bundle) }
+
+  if not @fits(one_log) { return none }
+  var largest = copy one_log, too_many: Int = most_logs + 1
+  while largest.logs + 1 < too_many {
+    invariant @fits(largest)
+
+    bundle = Bundle { ..largest, logs: (largest.logs + too_many) / 2 }
+    if @fits(bundle) { largest = bundle } else { too_many = bundle.logs }
+  }
+
+  largest
+}
+
+// A bundle has to be within the limits as it's predicted, and also if it turns out heavy.
+fn Planner.fits(self, bundle: Bundle) -> Bool {
+  change = Change.add(bundle)
+  @is_possible(change)
+    and @limits.hold(@load.predict(change, @load.density))
+    and @limits.hold(@load.predict(change, @load.cautious_density()))
+}
+
+// What the truck could carry if it went on filling in the proportions that this change leaves,
+// until an axle group or a bunk was full. Making that large keeps the load balanced all the way up.
+fn Planner.projected_payload_kg(self, change: Change) -> Int {
+  after = @load.predict(change, @load.density)
+  empty = @load.empty_weights
+  var fullest = 1
+  for i, limit in @limits.axles {
+    capacity_kg = max(limit.kg - empty.axles_kg[i], 1)
+    fullest = max(fullest, (after.axles_kg[i] - empty.axles_kg[i]) * full / capacity_kg)
+  }
+
+  for index in 0..@stacks.size { fullest = max(fullest, @fill_after(change, index)) }
+
+  (after.total_kg - empty.total_kg) * full / fullest
+}

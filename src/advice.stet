@@ -17,6 +17,14 @@ pub fn advise(load: Load, route: Route, now: Moment) -> Advice {
     route.allows(load.truck, load.predict(:add(bundle), load.density))
   }
 
+  claim if result is :make(change) {
+    route.allows_what_rises(load.truck, load.weights, load.predict(change, load.density))
+  }
+
+  claim if result is :make(change) and change is not :add(_) {
+    planner.eases(route.limits_for(load.truck), load.weights, load.predict(change, load.density))
+  }
+
   claim if result is :stop {
     load.reading is not none and route.allows(load.truck, load.weights)
   }
@@ -26,7 +34,9 @@ pub fn advise(load: Load, route: Route, now: Moment) -> Advice {
   if reading.is_doubtful { return :check_scales }
 
   limits = route.limits_for(load.truck)
-  if not limits.hold(load.weights) { return :stuck }
+  if not limits.hold(load.weights) {
+    return :make(planner.best_correction(load, limits) else return :stuck)
+  }
 
   bundle = planner.next_addition(load, limits) else return :stop
   :make(:add(bundle))

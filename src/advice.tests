@@ -1,8 +1,9 @@
-import ./load { Bundle }
+import ./load { Bundle, Removal, Shift }
+import ./road { Road, RoadLimits }
 import ./samples { b_train, cylinders, date, drawbar, forest_road, highway_route, semi, spruce }
 import ./truck { Truck }
 import ./units { Kg }
-import ./wood { Pile, Piles }
+import ./wood { LogCount, Pile, Piles }
 
 const morning = date("2027-03-01").start_of_day()
 
@@ -103,4 +104,98 @@ test "nothing is proposed without a believable reading, or once the trip's days 
   load.weigh(1, [5_000, 4_500, 4_500], morning)
   expect advise(load, highway_route(), morning) is :make(:add(Bundle { logs: 8, .. }))
   expect advise(load, highway_route(), date("2027-07-03").start_of_day()) == :change_trip
+}
+
+// ## Corrections
+
+// A semi that was loaded without advice, with this many tonnes in each bunk.
+fn loaded_by_eye(tonnes: [Int]) -> Yard {
+  var yard = Yard(semi(), [cylinders()], highway_route(), 1_000)
+  for i, bunk in semi().bunks {
+    logs = LogCount.of(tonnes[i]) else continue
+    yard.make(:add(Bundle { pile: "cylinders", logs, bunk: bunk.name, thick_ends: :front }))
+  }
+
+  yard.weigh()
+  yard
+}
+
+fn Yard.advice(self) -> Advice { advise(@load, @route, morning) }
+
+test "a truck that's under its total but over on one group is told to shift the fewest logs" {
+  // The drive axles have 19,170 kg. A log that goes from front to rear takes 810 kg off them.
+  yard = loaded_by_eye([15, 9, 1])
+  expect yard.load.weights.total_kg < 46_000 and yard.load.weights.axles_kg[1] > 17_000
+  expect yard.advice()
+    == :make(:shift(Shift { from: "front", logs: 3, to: "rear", thick_ends: :front }))
+}
+
+test "a truck that's over its total is told to take off the fewest logs" {
+  expect loaded_by_eye([11, 12, 11]).advice() is :make(:remove(Removal { logs: 2, .. }))
+}
+
+test "a bundle is turned round if that's enough" {
+  var truck = semi()
+  truck.bunks = [truck.bunks[1]]
+  var yard = Yard(truck, [spruce()], highway_route(), 900)
+  yard.make(:add(Bundle { pile: "spruce", logs: 40, bunk: "middle", thick_ends: :front }))
+  yard.weigh()
+  yard.route.roads[0].limits.tandem_kg = yard.scales()[1] - 50
+  expect yard.advice()
+    == :make(:shift(Shift { from: "middle", logs: 6, to: "middle", thick_ends: :rear }))
+}
+
+test "a truck that's too heavy for the road when it's empty is stuck" {
+  var yard = Yard(semi(), [spruce()], highway_route(), 900)
+  yard.route.roads[0].limits.steer_kg = 4_999
+  expect yard.follow_advice() == :stuck
+}
+
+type Shape = semi | drawbar | b_train
+type RealDensity = Int where 600 <= it <= 1_200
+type Percent = Int where 60 <= it <= 140
+
+fn by_pile(spruce: Int, other: Int, pile: Str) -> Int {
+  if pile == "spruce" { spruce } else { other }
+}
+
+fn road_of(tandem: Percent, tridem: Percent, total: Percent) -> Road {
+  usual = samples.highway().limits
+  limits = RoadLimits {
+    ..usual,
+    total_kg: usual.total_kg * total / 100,
+    tandem_kg: usual.tandem_kg * tandem / 100,
+    tridem_kg: usual.tridem_kg * tridem / 100,
+  }
+
+  Road { name: "road", limits }
+}
+
+// The two piles differ in density, which the service doesn't expect. Once the truck is full it's
+// sent down another road, whose limits may be far lower.
+test "following the advice always ends with a truck that's really legal" (
+  shape: Shape,
+  density: RealDensity,
+  roads: [(Percent, Percent, Percent); 2],
+) {
+  truck = match shape {
+    :semi => semi()
+    :drawbar => drawbar()
+    :b_train => b_train()
+  }
+
+  var yard = Yard(truck, [Pile { ..spruce(), logs: 60 }, cylinders()], highway_route(), density)
+  yard.real_density = by_pile(density, density * each(80, 125) / 100, _)
+
+  for (tandem, tridem, total) in roads {
+    road = road_of(tandem, tridem, total)
+    yard.route.roads = [road]
+    expect yard.follow_advice() == :stop
+
+    real_kg = yard.scales()
+    expect real_kg.sum(kg => Int(kg)) <= min(road.limits.total_kg, truck.max_total_kg)
+    for i, group in truck.axle_groups {
+      expect real_kg[i] <= min(road.limits.kg_for(:axles(group.kind)), group.max_kg)
+    }
+  }
 }

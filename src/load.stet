@@ -40,6 +40,7 @@ pub type Load {
   pub readonly reading: Reading? = none,  // The latest one, unless a change has come after it.
   pub readonly revision: Int = 0,         // The number of changes and readings so far.
   guessed_density: Density,
+  corrections: Int = 0,  // The number of shifts and removals so far.
 }
   claim @weights.axles_kg.size == @truck.axle_groups.size
   claim @empty_weights.axles_kg.size == @truck.axle_groups.size
@@ -159,8 +160,12 @@ pub fn Load.predict(self, change: Change, density: Int) -> Weights {
   weights
 }
 
-// A density that the next logs are unlikely to exceed.
-pub fn Load.cautious_density(self) -> Int { @density * 110 / 100 }
+// A density that the next logs are unlikely to exceed. The margin grows with each correction, or a
+// log that's heavier than it looks could be put on and taken off for ever.
+pub fn Load.cautious_density(self) -> Int {
+  margin_percent = 10 + 20 * min(@corrections, 50)
+  @density * (100 + margin_percent) / 100
+}
 
 pub fn Load.weight_of(self, bundle: Bundle, density: Int) -> Int {
   @pile(bundle.pile).weight_kg(bundle.logs, density)
@@ -191,6 +196,7 @@ pub fn Load.apply(edit self, revision: Int, change: Change) {
   @weights = @predict(change, @density)
   if lifted is some(bundle) { lift(edit @bundles, bundle) }
   if placed is some(bundle) { @bundles.push(bundle) }
+  if lifted is not none { @corrections += 1 }
   @revision += 1
 }
 

@@ -1,7 +1,8 @@
 // The search for the next change to a load.
-import ./load { Bundle, Change, Load }
+import ./load { Bundle, Change, Load, Removal, Shift }
 import ./route { Limits }
 import ./truck { Bunk }
+import ./weights { Weights }
 import ./wood { Facing, LogCount, Pile }
 
 // ## Room in the bunks
@@ -133,4 +134,51 @@ fn Planner.projected_payload_kg(self, change: Change) -> Int {
   for index in 0..@stacks.size { fullest = max(fullest, @fill_after(change, index)) }
 
   (after.total_kg - empty.total_kg) * full / fullest
+}
+
+// ## Corrections
+
+// Returns the shift or removal that does the most for an overload, or none if none helps. Where
+// several cure it, a shift comes before a removal, and fewer logs before more.
+pub fn best_correction(load: Load, limits: Limits) -> Change? {
+  claim if result is some(change) { change is not :add(_) and load.refusal(change) is none }
+  claim if result is some(change) {
+    eases(limits, load.weights, load.predict(change, load.density))
+  }
+
+  planner = Planner(load, limits)
+  helpful = corrections_to(load).filter(change => planner.helps(change))
+  helpful.min_by(change => {
+    excess_kg = limits.excess_kg(load.predict(change, load.density))
+    (excess_kg, change is :remove(_), load.lifted_by(change)?.logs else 0)
+  })
+}
+
+// Every way to move some of a bundle that's on top.
+fn corrections_to(load: Load) -> List<Change> {
+  var changes = List<Change>()
+  for from in load.truck.bunks {
+    top = load.top_of(from.name) else continue
+    for logs in 1..=top.logs {
+      changes.push(:remove(Removal { from: from.name, logs }))
+      for to in load.truck.bunks {
+        for thick_ends in Facing.all {
+          changes.push(:shift(Shift { from: from.name, logs, to: to.name, thick_ends }))
+        }
+      }
+    }
+  }
+
+  changes
+}
+
+fn Planner.helps(self, change: Change) -> Bool {
+  change is not :add(_)
+    and @is_possible(change)
+    and eases(@limits, @load.weights, @load.predict(change, @load.density))
+    and @limits.hold_what_rises(@load.weights, @load.predict(change, @load.cautious_density()))
+}
+
+pub fn eases(limits: Limits, before: Weights, after: Weights) -> Bool {
+  limits.excess_kg(after) < limits.excess_kg(before) and limits.hold_what_rises(before, after)
 }

@@ -2,7 +2,7 @@
 import json { Json }
 import time { Date }
 import ./road { Gauge, Road }
-import ./truck { Truck }
+import ./truck { AxleGroup, Truck }
 import ./units { Kg }
 import ./weights { Weights }
 
@@ -21,12 +21,29 @@ pub data Limits { axles: List<Limit>, total: Limit }
 // limit.
 pub spec fn Route.allows(self, truck: Truck, weights: Weights) -> Bool {
   weights.axles_kg.size == truck.axle_groups.size
-    and weights.total_kg <= truck.max_total_kg
-    and @admits(:total, weights.total_kg)
+    and @allows_total(truck, weights.total_kg)
     and every i in 0..weights.axles_kg.size {
-      weights.axles_kg[i] <= truck.axle_groups[i].max_kg
-        and @admits(:axles(truck.axle_groups[i].kind), weights.axles_kg[i])
+      @allows_group(truck.axle_groups[i], weights.axles_kg[i])
     }
+}
+
+// Whether each weight that goes up from `before` to `after` ends as a legal one.
+pub spec fn Route.allows_what_rises(self, truck: Truck, before: Weights, after: Weights) -> Bool {
+  before.axles_kg.size == truck.axle_groups.size
+    and after.axles_kg.size == truck.axle_groups.size
+    and (after.total_kg <= before.total_kg or @allows_total(truck, after.total_kg))
+    and every i in 0..truck.axle_groups.size {
+      after.axles_kg[i] <= before.axles_kg[i]
+        or @allows_group(truck.axle_groups[i], after.axles_kg[i])
+    }
+}
+
+spec fn Route.allows_total(self, truck: Truck, kg: Int) -> Bool {
+  kg <= truck.max_total_kg and @admits(:total, kg)
+}
+
+spec fn Route.allows_group(self, group: AxleGroup, kg: Int) -> Bool {
+  kg <= group.max_kg and @admits(:axles(group.kind), kg)
 }
 
 spec fn Route.admits(self, gauge: Gauge, kg: Int) -> Bool {
@@ -38,6 +55,11 @@ spec fn Route.admits(self, gauge: Gauge, kg: Int) -> Bool {
 pub fn Route.limits_for(self, truck: Truck) -> Limits {
   claim result.axles.size == truck.axle_groups.size
   claim every weights: Weights { result.hold(weights) == @allows(truck, weights) }
+  claim every before: Weights {
+    every after: Weights {
+      if result.hold_what_rises(before, after) { @allows_what_rises(truck, before, after) }
+    }
+  }
 
   Limits {
     axles: truck.axle_groups.map(group => @strictest(:axles(group.kind), group.max_kg)),
@@ -49,6 +71,25 @@ pub fn Limits.hold(self, weights: Weights) -> Bool {
   weights.axles_kg.size == @axles.size
     and weights.total_kg <= @total.kg
     and every i in 0..@axles.size { weights.axles_kg[i] <= @axles[i].kg }
+}
+
+// How far these weights are over the limits, with each group's excess and the total's added up.
+pub fn Limits.excess_kg(self, weights: Weights) -> Int {
+  claim result
+    == max(weights.total_kg - @total.kg, 0)
+      + range_list(0, @axles.size).sum(i => max(weights.axles_kg[i] - @axles[i].kg, 0))
+
+  var excess_kg = max(weights.total_kg - @total.kg, 0)
+  for i, limit in @axles { excess_kg += max(weights.axles_kg[i] - limit.kg, 0) }
+  excess_kg
+}
+
+// Whether each weight that goes up from `before` to `after` ends within its limit.
+pub fn Limits.hold_what_rises(self, before: Weights, after: Weights) -> Bool {
+  before.axles_kg.size == @axles.size
+    and after.axles_kg.size == @axles.size
+    and after.total_kg <= max(before.total_kg, @total.kg)
+    and every i in 0..@axles.size { after.axles_kg[i] <= max(before.axles_kg[i], @axles[i].kg) }
 }
 
 fn Route.strictest(self, gauge: Gauge, rated_kg: Kg) -> Limit {

@@ -4,6 +4,7 @@ import error
 import server/http
 import server/private_rows { Private, Reader }
 import server/saved_state { Tx }
+import server/store
 import ./state { FleetTable, RowKey }
 
 // Who is asking. The field is private, so that handlers can't read a row themselves.
@@ -37,7 +38,19 @@ pub fn Viewer.read<T: Copy + Owned>(self, stored: Private<T>) -> T? {
   stored.read(@reader)
 }
 
+pub fn Viewer.get<T: Copy + Owned, By: store.Indexes<RowKey, Private<T>>>(
+  self,
+  rows: FleetTable<T, By>,
+  id: Str,
+) -> T? {
+  @read(try rows.get(@key(id)))
+}
+
 // Another fleet's row gets 404, as if it didn't exist.
-pub fn Viewer.find<T: Copy + Owned>(self, rows: FleetTable<T>, id: Str) -> T {
-  error.found(@read(error.found(rows.get(@key(id)))))
+pub fn Viewer.find<T: Copy + Owned, By: store.Indexes<RowKey, Private<T>>>(
+  self,
+  rows: FleetTable<T, By>,
+  id: Str,
+) -> T {
+  error.found(@get(rows, id))
 }

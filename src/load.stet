@@ -54,6 +54,7 @@ pub type Load {
   claim every method { @revision >= old @revision }
 
 pub Load is store.Row
+Load is Equal
 
 pub fn Load.new(take truck: Truck, take piles: Piles, guessed_density: Density) -> Load {
   claim result.reading is none

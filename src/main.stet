@@ -12,6 +12,7 @@ import server/private_rows
 import server/saved_state
 import ./access
 import ./accounts
+import ./load_routes
 import ./road_routes
 import ./state { database }
 import ./truck_routes
@@ -24,6 +25,7 @@ fn add_routes(edit router: http.Router<Text>) {
   accounts.add_routes(edit router)
   road_routes.add_routes(edit router)
   truck_routes.add_routes(edit router)
+  load_routes.add_routes(edit router)
   router.health("/healthz", () => true)
 }
 

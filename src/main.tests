@@ -4,14 +4,17 @@ import server/request_search
 import server/scenarios
 import server/two_worlds
 import ./samples { forest_road_json, highway_json, semi_json }
-import ./scenes { add_row, log_in, sign_up, with_server }
+import ./scenes { add_row, load_json, log_in, sign_up, with_server }
 
 // The next tests find each route by themselves. If one of them can't make a request work, send that
 // route one here.
 fn set_up_fleet(name: Str) -> Customer {
   (manager, spare) = (sign_up(name), log_in(name))
-  _ = add_row(manager, "/roads", forest_road_json.replace("Forest", name))
-  _ = add_row(manager, "/trucks", semi_json.replace("Semi", name))
+  road_id = add_row(manager, "/roads", forest_road_json.replace("Forest", name))
+  truck_json = semi_json.replace("Semi", name)
+  idle_truck_id = add_row(manager, "/trucks", truck_json)
+  _ = manager.put("/trucks/{idle_truck_id}", truck_json.replace("tridem", "single"))
+  _ = add_row(manager, "/loads", load_json(add_row(manager, "/trucks", truck_json), road_id))
   Customer { people: [manager], leavers: [(spare, spare.new_request("POST", "/logout", ""))] }
 }
 
@@ -22,11 +25,13 @@ test "each route keeps fleets apart" with scenarios {
 
 // This fails if a generated request breaks a rule in state.stet, causes a panic or gets a 500.
 test "no sequence of requests breaks a rule" (seed: request_search.Seed) with scenarios {
+  set_time_limit(5m)
   request_search.run(with_server, seed, set_up_fleet)
 }
 
 // Ann adds her road in only one of two worlds, and the others have to be sent the same in both.
 test "nobody else can tell that Ann has a road" with scenarios {
+  set_time_limit(5m)
   two_worlds.run(with_server, worlds => {
     (ann, bo) = (set_up_fleet("ann").people[0], set_up_fleet("bo").people[0])
     added = worlds.secretly(

@@ -1,6 +1,7 @@
 // Steps that the tests of the routes share.
 import server/scenarios { TestClient, anonymous, as_user }
 import ./main
+import ./samples { highway_json, semi_json, spruce_json }
 
 pub fn with_server(scene: fn()) { scenarios.run(main.main, scene) }
 
@@ -18,4 +19,24 @@ pub fn add_row(client: TestClient, path: Str, body: Str) -> Text {
   reply = client.post(path, body)
   expect reply.status() == 201
   reply.text_at("id")
+}
+
+pub fn trip_json(road_id: Str, day: Str = "2027-03-01") -> Text {
+  `{"road_ids":["ROAD"],"days":["DAY"]}`.replace("ROAD", road_id).replace("DAY", day)
+}
+
+pub fn load_json(truck_id: Str, road_id: Str) -> Text {
+  `{"truck_id":"TRUCK","trip":TRIP,"piles":[PILE]}`
+    .replace("TRUCK", truck_id)
+    .replace("TRIP", trip_json(road_id))
+    .replace("PILE", spruce_json)
+}
+
+// A fleet whose semi is about to be loaded with spruce, for a trip on the highway.
+pub data Landing { client: TestClient, truck_id: Text, road_id: Text, id: Text }
+
+pub fn open_landing(client: TestClient) -> Landing {
+  truck_id = add_row(client, "/trucks", semi_json)
+  road_id = add_row(client, "/roads", highway_json)
+  Landing { client, truck_id, road_id, id: add_row(client, "/loads", load_json(truck_id, road_id)) }
 }

@@ -3,6 +3,7 @@
 import server/private_rows { Private }
 import server/saved_state { Tx }
 import server/store
+import ./open_load { OpenLoad }
 import ./road { Road }
 import ./truck { Truck }
 
@@ -11,28 +12,64 @@ pub type RowKey = (Text, Text)
 
 // Any module can find, count, save and remove a `Private` row, but can only look inside one through
 // access.stet. So a handler that finds the wrong row can't show it.
-pub type FleetTable<T: Copy + Owned> = store.Table<RowKey, Private<T>>
+pub type FleetTable<T: Copy + Owned, By: store.Indexes<RowKey, Private<T>> = store.NoIndexes> =
+  store.Table<RowKey, Private<T>, store.InMemory, By>
+
+pub data LoadIndexes { truck: store.Index<RowKey>, road: store.Index<RowKey> }
+
+pub LoadIndexes is store.Indexes<RowKey, Private<OpenLoad>> {
+  fn add_keys(edit self, key: RowKey, stored: Private<OpenLoad>) {
+    @truck.add_unique((key.0, stored.read_for_index(@truck).truck_id))
+    for id in stored.read_for_index(@road).trip.road_ids { @road.add((key.0, id)) }
+  }
+}
 
 pub type State {
   pub roads: FleetTable<Road> = store.Table(),
   pub trucks: FleetTable<Truck> = store.Table(),
+  pub loads: FleetTable<OpenLoad, LoadIndexes> = store.Table(),
 }
 
 pub State is store.Tables
 
 pub const database = saved_state.Database<State>.new()
 
+// Whether an open load is on this truck, or has this road on its trip.
+pub fn State.is_truck_in_use(self, key: RowKey) -> Bool { @loads.count_by(it => it.truck, key) > 0 }
+pub fn State.is_road_in_use(self, key: RowKey) -> Bool { @loads.count_by(it => it.road, key) > 0 }
+
 pub State is saved_state.Stored {
   keeps_members = true
 
   // This runs after every change, whichever route made it. If a rule is broken, nothing is saved.
   fn rules(before: State, after: State, edit tx: Tx) {
-    State { roads, trucks } = after  // A new table won't compile until it's listed here.
+    State { roads, trucks, loads } = after  // A new table won't compile until it's listed here.
     fleet = tx.user_id
 
     tx.guard_rule(
       "only its manager changes a fleet's roads and trucks",
       stays_in(fleet, before.roads, roads) and stays_in(fleet, before.trucks, trucks),
+    )
+
+    tx.guard_rule(
+      "only a fleet's own people change its loads",
+      stays_in(fleet, before.loads, loads),
+    )
+
+    // An open load has a copy of its truck, which mustn't go out of date.
+    tx.guard_rule(
+      "a truck doesn't change while it's being loaded",
+      trucks.all_changes(before.trucks, (key, _, _) => not after.is_truck_in_use(key)),
+      message: "That truck has an open load.",
+    )
+
+    tx.guard_rule(
+      "a road stays while a load is bound for it",
+      roads.all_changes(
+        before.roads,
+        (key, _, road) => road is not none or not after.is_road_in_use(key),
+      ),
+      message: "That road is on an open load's trip.",
     )
 
     has_room = roads.count_under(fleet) <= 10_000 and trucks.count_under(fleet) <= 1_000
@@ -45,10 +82,10 @@ pub State is saved_state.Stored {
 }
 
 // Whether each row that was added, edited or removed is this fleet's, by its key and by its owner.
-fn stays_in<T: Copy + Owned + Equal>(
+fn stays_in<T: Copy + Owned + Equal, By: store.Indexes<RowKey, Private<T>>>(
   fleet: Str,
-  before: FleetTable<T>,
-  after: FleetTable<T>,
+  before: FleetTable<T, By>,
+  after: FleetTable<T, By>,
 ) -> Bool {
   after.all_changes(before, ((owner, _), _, _) => owner == fleet)
     and after.all_new_values(before, row => row.owner, owner => owner == fleet)

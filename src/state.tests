@@ -1,12 +1,25 @@
 // These tests break each rule in `State.rules` on purpose. The routes never do, so nothing else
 // would notice if a rule were weakened or removed.
+import ./load { Load }
+import ./open_load { Trip }
 import ./samples
 
-// Ann's fleet, with one of each kind of row.
+fn open_load() -> OpenLoad {
+  OpenLoad {
+    truck_id: "busy",
+    trip: Trip { road_ids: ["busy"], days: samples.highway_route().days },
+    load: Load(samples.semi(), [samples.spruce()], 900),
+  }
+}
+
+// Ann's fleet. Its load uses the truck and the road called "busy".
 fn anns_fleet() -> State {
   var state = State {}
   state.roads.put(("ann", "road"), Private("ann", samples.highway()))
   state.trucks.put(("ann", "truck"), Private("ann", samples.semi()))
+  state.roads.put(("ann", "busy"), Private("ann", samples.highway()))
+  state.trucks.put(("ann", "busy"), Private("ann", samples.semi()))
+  state.loads.put(("ann", "load"), Private("ann", open_load()))
   state
 }
 
@@ -30,18 +43,28 @@ test "only its manager changes a fleet's roads and trucks" {
 
 test "a fleet has at most 10,000 roads" {
   road = Private("ann", samples.highway())
-  expect is_allowed("ann", state => for i in 1..10_000 { state.roads.put(("ann", "{i}"), road) })
+  expect is_allowed("ann", state => for i in 2..10_000 { state.roads.put(("ann", "{i}"), road) })
   expect not is_allowed(
     "ann",
-    state => for i in 0..10_000 { state.roads.put(("ann", "{i}"), road) },
+    state => for i in 1..10_000 { state.roads.put(("ann", "{i}"), road) },
   )
 }
 
 test "a fleet has at most 1,000 trucks" {
   truck = Private("ann", samples.semi())
-  expect is_allowed("ann", state => for i in 1..1_000 { state.trucks.put(("ann", "{i}"), truck) })
+  expect is_allowed("ann", state => for i in 2..1_000 { state.trucks.put(("ann", "{i}"), truck) })
   expect not is_allowed(
     "ann",
-    state => for i in 0..1_000 { state.trucks.put(("ann", "{i}"), truck) },
+    state => for i in 1..1_000 { state.trucks.put(("ann", "{i}"), truck) },
   )
+}
+
+test "only a fleet's own people change its loads" {
+  expect is_allowed("ann", state => state.loads.remove(("ann", "load")))
+  expect not is_allowed("bo", state => state.loads.remove(("ann", "load")))
+}
+
+test "an open load's truck and roads can't be deleted" {
+  expect not is_allowed("ann", state => state.trucks.remove(("ann", "busy")))
+  expect not is_allowed("ann", state => state.roads.remove(("ann", "busy")))
 }

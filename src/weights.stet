@@ -6,6 +6,7 @@ pub type Weights { pub readonly axles_kg: List<Int>, pub readonly total_kg: Int 
   claim @axles_kg.sum() == @total_kg
 
 pub Weights is store.Row
+Weights is Equal
 
 pub fn Weights.new(take axles_kg: List<Int>) -> Weights {
   claim result.axles_kg == axles_kg

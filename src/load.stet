@@ -25,6 +25,8 @@ pub type Refusal =
   | unknown_bunk
   | not_enough_logs
   | too_many_bundles
+  | too_many_piles
+  | pile_exists
   | stale_revision
   | wrong_axles
 
@@ -87,6 +89,13 @@ pub fn Load.logs_left(self, pile: Pile) -> Int {
 
 pub fn Load.volume_cm3(self) -> Int {
   @bundles.sum(bundle => bundle.logs * @pile(bundle.pile).log_cm3())
+}
+
+// This changes nothing on the truck, so a reading stays good.
+pub fn Load.add_pile(edit self, take pile: Pile) {
+  if @piles.any(other => other.name == pile.name) { fail Refusal.pile_exists }
+  if @piles.size == wood.max_piles { fail Refusal.too_many_piles }
+  @piles.push(pile)
 }
 
 // ## Changes

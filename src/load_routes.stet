@@ -6,15 +6,26 @@ import server/http { Created, Request, Response, SignedIn }
 import server/verbs { Verbs }
 import ./access { Viewer }
 import ./guidance { Guidance, guidance_for }
-import ./load { Load }
+import ./load { Change, Load, Refusal }
 import ./open_load { OpenLoad, Trip }
 import ./paging { Page, PageQuery }
 import ./route { Route }
 import ./state { database, State }
-import ./wood { Density, Piles }
+import ./units { Kg }
+import ./wood { Density, Pile, Piles }
 
 pub fn add_routes(edit router: http.Router<Text>) {
   router.write("POST /loads", begin)
+
+  // allow(mass-assignment): a change's fields are all the loader's to report.
+  router.write("POST /loads/:id/changes", record_change)
+  router.write("POST /loads/:id/readings", record_reading)
+
+  // allow(mass-assignment): so are a trip's.
+  router.write("PUT /loads/:id/trip", set_trip)
+
+  // allow(mass-assignment): and a pile's.
+  router.write("POST /loads/:id/piles", add_pile)
   router.write("DELETE /loads/:id", abandon)
   router.read("GET /loads", list)
   router.read("GET /loads/:id", show)
@@ -56,6 +67,68 @@ fn begin(caller: SignedIn<Text>, request: Request, new: NewLoad) -> Response {
     state.loads.insert(viewer.key(id), viewer.own(open))
     Created(reply_for(state, viewer, id, open, tx.now)).respond()
   })
+}
+
+data ChangeMade is Json { revision: Int, change: Change }
+
+fn record_change(caller: SignedIn<Text>, request: Request, id: Str, made: ChangeMade) -> Response {
+  update(caller, request, id, (edit open, _) => open.load.apply(made.revision, made.change))
+}
+
+// `axles_kg` has a weight for each of the truck's groups, by name.
+data ScaleReading is Json { revision: Int, axles_kg: Map<Text, Kg> }
+
+fn record_reading(
+  caller: SignedIn<Text>,
+  request: Request,
+  id: Str,
+  sent: ScaleReading,
+) -> Response {
+  update(caller, request, id, (edit open, now) => {
+    groups = open.load.truck.axle_groups
+    if sent.axles_kg.size != groups.size { fail Refusal.wrong_axles }
+    axles_kg = groups.map(group => sent.axles_kg.get(group.name) else fail Refusal.wrong_axles)
+    open.load.weigh(sent.revision, axles_kg, now)
+  })
+}
+
+fn set_trip(caller: SignedIn<Text>, request: Request, id: Str, trip: Trip) -> Response {
+  update(caller, request, id, (edit open, _) => open.trip = trip)
+}
+
+fn add_pile(caller: SignedIn<Text>, request: Request, id: Str, pile: Pile) -> Response {
+  update(caller, request, id, (edit open, _) => open.load.add_pile(pile))
+}
+
+// Edits an open load, and replies with the guidance that follows from that.
+fn update(
+  caller: SignedIn<Text>,
+  request: Request,
+  id: Str,
+  make_edit: fn(edit OpenLoad, Moment) fails Refusal,
+) -> Response {
+  database.write(request, caller, (state, tx) => {
+    viewer = access.writer_for(tx)
+    var open = viewer.find(state.loads, id)
+    make_edit(edit open, tx.now) catch refusal { fail error_for(refusal) }
+    state.loads.put(viewer.key(id), viewer.own(open))
+    http.json_of(200, reply_for(state, viewer, id, open, tx.now))
+  })
+}
+
+fn error_for(refusal: Refusal) -> error.Error {
+  (status, message): (u16, Literal) = match refusal {
+    :unknown_pile => (422, "The load has no pile of that name.")
+    :unknown_bunk => (422, "The truck has no bunk of that name.")
+    :wrong_axles => (422, "A reading needs one weight for each of the truck's axle groups.")
+    :not_enough_logs => (409, "That pile, or that bunk's top bundle, doesn't have so many logs.")
+    :too_many_bundles => (409, "The load has too many bundles.")
+    :too_many_piles => (409, "The load has too many piles.")
+    :pile_exists => (409, "The load already has a pile of that name.")
+    :stale_revision => (409, "The load isn't at that revision. Look at it again.")
+  }
+
+  error.new(status, "{message}", code: "{refusal}")
 }
 
 fn abandon(caller: SignedIn<Text>, request: Request, id: Str) -> Response {

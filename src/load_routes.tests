@@ -1,6 +1,6 @@
 import server/scenarios
-import ./samples { highway_json, semi_json }
-import ./scenes { add_row, load_json, open_landing, sign_up, with_server }
+import ./samples { highway_json, semi_json, spruce_json }
+import ./scenes { add_row, load_json, one_grab, open_landing, sign_up, trip_json, with_server }
 
 with scenarios
 
@@ -48,5 +48,79 @@ test "a trip may use a road twice" {
     id = add_row(ann, "/loads", load_json(truck_id, "{road_id}\",\"{road_id}"))
     expect ann.delete("/loads/{id}").status() == 204
     expect ann.delete("/roads/{road_id}").status() == 204
+  })
+}
+
+test "a proposal is made, weighed and learned from" {
+  with_server(() => {
+    landing = open_landing(sign_up("ann"))
+    proposal = landing.weigh(0, 5_000, 4_500, 4_500)
+    expect proposal.text_at("next.action") == "add"
+
+    made = landing.report(1, proposal.json_at("next.change"))
+    expect made.text_at("next.action") == "weigh"
+    expect made.json_at("estimate") == proposal.json_at("next.predicted")
+    expect made.int_at("estimate.total_kg") == 16_390 and made.int_at("piles.0.logs_left") == 392
+
+    weighed = landing.weigh(2, 5_080, 5_220, 5_610)
+    expect weighed.int_at("estimate.total_kg") == 15_910
+    expect weighed.int_at("density_kg_m3") == 834 and weighed.text_at("next.action") == "add"
+  })
+}
+
+test "a report that doesn't fit the load is refused, and changes nothing" {
+  with_server(() => {
+    landing = open_landing(sign_up("ann"))
+    before = landing.report(0, one_grab).body
+    expect landing.report(0, one_grab).text_at("error") == "stale_revision"
+    expect landing.weigh(0, 5_000, 4_500, 4_500).text_at("error") == "stale_revision"
+    expect landing.report(1, one_grab.replace("middle", "roof")).text_at("error") == "unknown_bunk"
+    expect landing.report(1, `{"type":"remove","from":"middle","logs":9}`).status() == 409
+    expect landing.weigh(1, 5_000, 4_500, 0).status() == 400
+
+    for axles in [
+      `"steer":1,"drive":1`,
+      `"steer":1,"drive":1,"pup":1`,
+      `"steer":1,"drive":1,"trailer":1,"pup":1`,
+    ] {
+      body = `{"revision":1,"axles_kg":{AXLES}}`.replace("AXLES", axles)
+      expect landing.client.post("/loads/{landing.id}/readings", body).text_at("error")
+        == "wrong_axles"
+    }
+
+    expect landing.look().body == before
+  })
+}
+
+test "a lowered limit or a new trip applies to an open load at once" {
+  with_server(() => {
+    ann = sign_up("ann")
+    landing = open_landing(ann)
+    _ = landing.report(0, one_grab)
+    expect landing.weigh(1, 5_100, 5_400, 5_900).text_at("next.action") == "add"
+
+    expect ann.put("/roads/{landing.road_id}", highway_json.replace("17000", "5300")).status()
+      == 200
+    expect landing.look().text_at("next.action") == "shift"
+
+    forest = add_row(ann, "/roads", samples.forest_road_json)
+    reply = ann.put("/loads/{landing.id}/trip", trip_json(forest, "2027-03-15"))
+    expect reply.text_at("estimate.axle_groups.1.limit.set_by") == "Forest road (thaw)"
+    expect reply.text_at("next.action") == "add"
+    expect ann.put("/loads/{landing.id}/trip", trip_json("nowhere")).status() == 422
+  })
+}
+
+test "piles can be added, up to 20" {
+  with_server(() => {
+    landing = open_landing(sign_up("ann"))
+    path = "/loads/{landing.id}/piles"
+    expect landing.client.post(path, spruce_json).text_at("error") == "pile_exists"
+    for n in 2..=20 {
+      expect landing.client.post(path, spruce_json.replace("spruce", "{n}")).int_at("piles.size")
+        == n
+    }
+
+    expect landing.client.post(path, spruce_json.replace("spruce", "21")).status() == 409
   })
 }

@@ -3,8 +3,8 @@ import server/access_test { Customer }
 import server/request_search
 import server/scenarios
 import server/two_worlds
-import ./samples { forest_road_json, highway_json, semi_json }
-import ./scenes { add_row, load_json, log_in, sign_up, with_server }
+import ./samples { forest_road_json, highway_json, semi_json, spruce_json }
+import ./scenes { Landing, add_row, load_json, log_in, one_grab, sign_up, trip_json, with_server }
 
 // The next tests find each route by themselves. If one of them can't make a request work, send that
 // route one here.
@@ -14,7 +14,17 @@ fn set_up_fleet(name: Str) -> Customer {
   truck_json = semi_json.replace("Semi", name)
   idle_truck_id = add_row(manager, "/trucks", truck_json)
   _ = manager.put("/trucks/{idle_truck_id}", truck_json.replace("tridem", "single"))
-  _ = add_row(manager, "/loads", load_json(add_row(manager, "/trucks", truck_json), road_id))
+
+  truck_id = add_row(manager, "/trucks", truck_json)
+  id = add_row(manager, "/loads", load_json(truck_id, road_id))
+  landing = Landing { client: manager, truck_id, road_id, id }
+  _ = manager.put("/loads/{id}/trip", trip_json(road_id, "2027-04-01"))
+  _ = manager.post("/loads/{id}/piles", spruce_json.replace("spruce", name))
+  _ = landing.report(0, one_grab)
+  _ = landing.report(1, `{"type":"shift","from":"middle","logs":2,"to":"rear","thick_ends":"rear"}`)
+  _ = landing.report(2, `{"type":"remove","from":"middle","logs":1}`)
+  _ = landing.weigh(3, 5_060, 5_000, 6_000)
+
   Customer { people: [manager], leavers: [(spare, spare.new_request("POST", "/logout", ""))] }
 }
 

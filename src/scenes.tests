@@ -1,5 +1,6 @@
 // Steps that the tests of the routes share.
-import server/scenarios { TestClient, anonymous, as_user }
+import json
+import server/scenarios { Reply, TestClient, anonymous, as_user }
 import ./main
 import ./samples { highway_json, semi_json, spruce_json }
 
@@ -40,3 +41,17 @@ pub fn open_landing(client: TestClient) -> Landing {
   road_id = add_row(client, "/roads", highway_json)
   Landing { client, truck_id, road_id, id: add_row(client, "/loads", load_json(truck_id, road_id)) }
 }
+
+pub fn Landing.look(self) -> Reply { @client.get("/loads/{@id}") }
+
+pub fn Landing.weigh(self, revision: Int, steer: Int, drive: Int, trailer: Int) -> Reply {
+  axles_kg = json.object().put("steer", steer).put("drive", drive).put("trailer", trailer)
+  body = json.object().put("revision", revision).object("axles_kg", axles_kg).finish()
+  @client.post("/loads/{@id}/readings", body)
+}
+
+pub fn Landing.report(self, revision: Int, change_json: Str) -> Reply {
+  @client.post("/loads/{@id}/changes", "\{\"revision\":{revision},\"change\":{change_json}}")
+}
+
+pub const one_grab = `{"type":"add","pile":"spruce","logs":8,"bunk":"middle","thick_ends":"front"}`

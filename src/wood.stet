@@ -22,8 +22,10 @@ pub data Pile is Json {
   thin_end_mm: DiameterMm,
 } where thin_end_mm <= thick_end_mm, "thin_end_mm can't be over thick_end_mm"
 
+pub const max_piles = 20
+
 pub type Piles = List<Pile>
-  where 1 <= it.size <= 20, "must have 1 to 20 piles",
+  where 1 <= it.size <= max_piles, "must have 1 to 20 piles",
     are_distinct(it.map(pile => pile.name)), "must have different names"
 
 // The end of the truck that a bundle's thick ends face.

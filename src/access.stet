@@ -5,7 +5,8 @@ import server/http
 import server/private_rows { Private, Reader }
 import server/saved_state { Tx }
 import server/store
-import ./state { FleetTable, RowKey }
+import ./open_load { OpenLoad }
+import ./state { FleetTable, RowKey, State }
 
 // Who is asking. The field is private, so that handlers can't read a row themselves.
 pub check Viewer { reader: Reader }
@@ -53,4 +54,13 @@ pub fn Viewer.find<T: Copy + Owned, By: store.Indexes<RowKey, Private<T>>>(
   id: Str,
 ) -> T {
   error.found(@get(rows, id))
+}
+
+// A cleared load gets 409, so that a caller who missed the reply can tell what happened to it.
+pub fn find_load(state: State, viewer: Viewer, id: Str) -> OpenLoad {
+  if state.sheets.has(viewer.key(id)) {
+    fail error.conflict("That load has been cleared. Its sheet has the same id.", code: "cleared")
+  }
+
+  viewer.find(state.loads, id)
 }

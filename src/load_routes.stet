@@ -109,7 +109,7 @@ fn update(
 ) -> Response {
   database.write(request, caller, (state, tx) => {
     viewer = access.writer_for(tx)
-    var open = viewer.find(state.loads, id)
+    var open = access.find_load(state, viewer, id)
     make_edit(edit open, tx.now) catch refusal { fail error_for(refusal) }
     state.loads.put(viewer.key(id), viewer.own(open))
     http.json_of(200, reply_for(state, viewer, id, open, tx.now))
@@ -134,7 +134,7 @@ fn error_for(refusal: Refusal) -> error.Error {
 fn abandon(caller: SignedIn<Text>, request: Request, id: Str) -> Response {
   database.write(request, caller, (state, tx) => {
     viewer = access.writer_for(tx)
-    _ = viewer.find(state.loads, id)
+    _ = access.find_load(state, viewer, id)
     state.loads.remove(viewer.key(id))
     http.empty(204)
   })
@@ -157,6 +157,6 @@ fn show(caller: SignedIn<Text>, request: Request, id: Str) -> LoadReply {
   now = Clock.now()
   database.read(request, state => {
     viewer = access.viewer_for(caller)
-    reply_for(state, viewer, id, viewer.find(state.loads, id), now)
+    reply_for(state, viewer, id, access.find_load(state, viewer, id), now)
   })
 }

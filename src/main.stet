@@ -14,18 +14,24 @@ import ./access
 import ./accounts
 import ./load_routes
 import ./road_routes
+import ./sheet_routes
 import ./state { database }
 import ./truck_routes
 
-// A saved row can only be read for someone in its fleet. That takes this claim and those in
-// access.stet.
-claim never uses private_rows.read_as except [access.viewer_for, access.writer_for]
+// A saved row can only be read for someone in its fleet, or by the rules on a change. That takes
+// this claim and those in access.stet.
+claim never uses private_rows.read_as except [
+  access.viewer_for,
+  access.writer_for,
+  state.State.rules,
+]
 
 fn add_routes(edit router: http.Router<Text>) {
   accounts.add_routes(edit router)
   road_routes.add_routes(edit router)
   truck_routes.add_routes(edit router)
   load_routes.add_routes(edit router)
+  sheet_routes.add_routes(edit router)
   router.health("/healthz", () => true)
 }
 

@@ -24,6 +24,7 @@ fn set_up_fleet(name: Str) -> Customer {
   _ = landing.report(1, `{"type":"shift","from":"middle","logs":2,"to":"rear","thick_ends":"rear"}`)
   _ = landing.report(2, `{"type":"remove","from":"middle","logs":1}`)
   _ = landing.weigh(3, 5_060, 5_000, 6_000)
+  _ = scenes.weighed_landing(manager).clear()
 
   Customer { people: [manager], leavers: [(spare, spare.new_request("POST", "/logout", ""))] }
 }

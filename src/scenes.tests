@@ -55,3 +55,13 @@ pub fn Landing.report(self, revision: Int, change_json: Str) -> Reply {
 }
 
 pub const one_grab = `{"type":"add","pile":"spruce","logs":8,"bunk":"middle","thick_ends":"front"}`
+
+pub fn Landing.clear(self) -> Reply { @client.post("/loads/{@id}/clear", "") }
+
+// A landing whose truck has one grab on it, and has been weighed since. It's at revision 2.
+pub fn weighed_landing(client: TestClient) -> Landing {
+  landing = open_landing(client)
+  expect landing.report(0, one_grab).status() == 200
+  expect landing.weigh(1, 5_100, 5_300, 5_800).status() == 200
+  landing
+}

@@ -5,6 +5,7 @@ import server/saved_state { Tx }
 import server/store
 import ./open_load { OpenLoad }
 import ./road { Road }
+import ./sheet { Sheet }
 import ./truck { Truck }
 
 // A row's fleet and its id. A fleet's id is that of the member who manages it.
@@ -28,6 +29,7 @@ pub type State {
   pub roads: FleetTable<Road> = store.Table(),
   pub trucks: FleetTable<Truck> = store.Table(),
   pub loads: FleetTable<OpenLoad, LoadIndexes> = store.Table(),
+  pub sheets: FleetTable<Sheet> = store.Table(),
 }
 
 pub State is store.Tables
@@ -43,7 +45,8 @@ pub State is saved_state.Stored {
 
   // This runs after every change, whichever route made it. If a rule is broken, nothing is saved.
   fn rules(before: State, after: State, edit tx: Tx) {
-    State { roads, trucks, loads } = after  // A new table won't compile until it's listed here.
+    // A new table won't compile until it's listed here.
+    State { roads, trucks, loads, sheets } = after
     fleet = tx.user_id
 
     tx.guard_rule(
@@ -52,8 +55,8 @@ pub State is saved_state.Stored {
     )
 
     tx.guard_rule(
-      "only a fleet's own people change its loads",
-      stays_in(fleet, before.loads, loads),
+      "only a fleet's own people change its loads and sheets",
+      stays_in(fleet, before.loads, loads) and stays_in(fleet, before.sheets, sheets),
     )
 
     // An open load has a copy of its truck, which mustn't go out of date.
@@ -72,7 +75,26 @@ pub State is saved_state.Stored {
       message: "That road is on an open load's trip.",
     )
 
-    has_room = roads.count_under(fleet) <= 10_000 and trucks.count_under(fleet) <= 1_000
+    tx.guard_rule("a sheet never changes", sheets.all_old_rows(before.sheets, _ => false))
+
+    reader = private_rows.read_as(fleet)
+    is_from_reading = sheets.all_changes(before.sheets, (key, _, new_row) => {
+      stored_sheet = new_row else return true
+      stored_load = before.loads.get(key) else return false
+      stored_sheet.read(reader) is some(issued)
+        and stored_load.read(reader) is some(open)
+        and issued.is_from_reading_of(open.load)
+        and not loads.has(key)
+    })
+
+    tx.guard_rule(
+      "a sheet closes its load, and shows the reading after its last change",
+      is_from_reading,
+    )
+
+    has_room = roads.count_under(fleet) <= 10_000
+      and trucks.count_under(fleet) <= 1_000
+      and sheets.count_under(fleet) <= 1_000_000
     tx.guard_rule(
       "a fleet stays within its quotas",
       has_room,

@@ -1,14 +1,36 @@
 // These tests break each rule in `State.rules` on purpose. The routes never do, so nothing else
 // would notice if a rule were weakened or removed.
-import ./load { Load }
+import ./load { Bundle, Load }
 import ./open_load { Trip }
 import ./samples
+import ./units
+
+fn weighed_load(trailer_kg: units.Kg = 5_800) -> Load {
+  var load = Load(samples.semi(), [samples.spruce()], 900)
+  load.apply(0, :add(Bundle {
+    pile: "spruce",
+    logs: 8,
+    bunk: "middle",
+    thick_ends: :front,
+  })) catch _ {
+    panic("it fits")
+  }
+
+  load.weigh(1, [5_100, 5_300, trailer_kg], Moment.epoch()) catch _ { panic("it's on time") }
+  load
+}
+
+fn sheet_of(load: Load) -> Private<Sheet> {
+  Private("ann", sheet.issue(load, samples.highway_route(), Moment.epoch(), "ann") catch _ {
+    panic("it's legal")
+  })
+}
 
 fn open_load() -> OpenLoad {
   OpenLoad {
     truck_id: "busy",
     trip: Trip { road_ids: ["busy"], days: samples.highway_route().days },
-    load: Load(samples.semi(), [samples.spruce()], 900),
+    load: weighed_load(),
   }
 }
 
@@ -20,6 +42,7 @@ fn anns_fleet() -> State {
   state.roads.put(("ann", "busy"), Private("ann", samples.highway()))
   state.trucks.put(("ann", "busy"), Private("ann", samples.semi()))
   state.loads.put(("ann", "load"), Private("ann", open_load()))
+  state.sheets.put(("ann", "sheet"), sheet_of(weighed_load()))
   state
 }
 
@@ -67,4 +90,27 @@ test "only a fleet's own people change its loads" {
 test "an open load's truck and roads can't be deleted" {
   expect not is_allowed("ann", state => state.trucks.remove(("ann", "busy")))
   expect not is_allowed("ann", state => state.roads.remove(("ann", "busy")))
+}
+
+test "a sheet can't be edited or removed" {
+  expect not is_allowed("ann", state => state.sheets.remove(("ann", "sheet")))
+  expect not is_allowed(
+    "ann",
+    state => state.sheets.put(("ann", "sheet"), sheet_of(weighed_load(5_801))),
+  )
+}
+
+fn clear_as(edit state: State, load: Load) {
+  state.loads.remove(("ann", "load"))
+  state.sheets.put(("ann", "load"), sheet_of(load))
+}
+
+test "a sheet has to close its load, and show that load's reading" {
+  expect is_allowed("ann", state => clear_as(edit state, weighed_load()))
+  expect not is_allowed("bo", state => clear_as(edit state, weighed_load()))
+  expect not is_allowed("ann", state => clear_as(edit state, weighed_load(5_801)))
+  expect not is_allowed(
+    "ann",
+    state => state.sheets.put(("ann", each("load", "other")), sheet_of(weighed_load())),
+  )
 }

@@ -1,0 +1,73 @@
+// The load sheet, which records that a truck was cleared to leave.
+import json { Json }
+import time { Date }
+import server/store
+import ./load { Bundle, Load }
+import ./report { CubicMeters, WeightReport, cubic_meters, report_of }
+import ./route { Route }
+import ./wood { Pile }
+
+// Other modules can't build or edit one, so each comes from `issue`.
+pub type Sheet {
+  pub readonly truck: Text,
+  pub readonly roads: List<Text>,
+  pub readonly days: List<Date>,
+  pub readonly weights: WeightReport,
+  pub readonly payload_kg: Int,
+  pub readonly volume_m3: CubicMeters,
+  pub readonly density_kg_m3: Int,
+  pub readonly bundles: List<Bundle>,
+  pub readonly piles: List<Pile>,
+  pub readonly weighed_at: Moment,
+  pub readonly cleared_at: Moment,
+  pub readonly cleared_by: Text,
+}
+  // No sheet shows a weight that's over the limit beside it.
+  claim @weights.total_kg <= @weights.total_limit.kg
+  claim every group in @weights.axle_groups { group.kg <= group.limit.kg }
+
+pub Sheet is Json
+pub Sheet is store.Row
+Sheet is Equal
+
+pub type NotCleared = trip_over | empty | not_weighed | doubtful_reading | overloaded
+
+pub fn issue(load: Load, route: Route, now: Moment, cleared_by: Str) -> Sheet {
+  claim succeeds
+    == (not route.is_over(now)
+      and not load.bundles.is_empty()
+      and load.reading is some(reading)
+      and not reading.is_doubtful
+      and route.allows(load.truck, load.weights))
+  claim if succeeds { result.is_from_reading_of(load) and result.weights.adds_up() }
+
+  if route.is_over(now) { fail NotCleared.trip_over }
+  if load.bundles.is_empty() { fail NotCleared.empty }
+  reading = load.reading else fail NotCleared.not_weighed
+  if reading.is_doubtful { fail NotCleared.doubtful_reading }
+
+  limits = route.limits_for(load.truck)
+  if not limits.hold(load.weights) { fail NotCleared.overloaded }
+
+  Sheet {
+    truck: load.truck.name,
+    roads: route.roads.map(road => Text(road.name)),
+    days: route.days,
+    weights: report_of(load.truck, load.weights, limits),
+    payload_kg: load.weights.total_kg - load.empty_weights.total_kg,
+    volume_m3: cubic_meters(load.volume_cm3()),
+    density_kg_m3: load.density,
+    bundles: load.bundles,
+    piles: load.piles.filter(pile => load.bundles.any(bundle => bundle.pile == pile.name)),
+    weighed_at: reading.at,
+    cleared_at: now,
+    cleared_by,
+  }
+}
+
+// Whether this shows the load's bundles, and what the scales read after the last change to them.
+pub fn Sheet.is_from_reading_of(self, load: Load) -> Bool {
+  load.reading is some(reading)
+    and @weights.axle_groups.map(group => group.kg) == reading.axles_kg
+    and @bundles == load.bundles
+}

@@ -1,0 +1,67 @@
+// The routes that clear a load, and show its sheet. A sheet has the id that its load had.
+import error
+import format { Flat }
+import json { Json }
+import server/http { Created, Request, Response, SignedIn }
+import server/verbs { Verbs }
+import ./access
+import ./load_routes { route_of }
+import ./paging { Page, PageQuery }
+import ./sheet { NotCleared, Sheet }
+import ./state { database }
+
+pub fn add_routes(edit router: http.Router<Text>) {
+  router.write("POST /loads/:id/clear", clear)
+  router.read("GET /sheets", list)
+  router.read("GET /sheets/:id", show)
+}
+
+data SheetReply is Json { id: Text, sheet: Flat<Sheet> }
+
+fn clear(caller: SignedIn<Text>, request: Request, id: Str) -> Response {
+  database.write(request, caller, (state, tx) => {
+    viewer = access.writer_for(tx)
+    open = access.find_load(state, viewer, id)
+    route = route_of(state, viewer, open.trip)
+    member = tx.members.get(tx.user_id) else panic("a removed member's writes are refused")
+    issued = sheet.issue(open.load, route, tx.now, member.name) catch reason {
+      fail error.conflict("{explain(reason)}", code: "{reason}")
+    }
+
+    state.loads.remove(viewer.key(id))
+    state.sheets.insert(viewer.key(id), viewer.own(issued))
+    Created(SheetReply { id, sheet: Flat(issued) }).respond()
+  })
+}
+
+table explain(reason: NotCleared) -> Literal {
+  :trip_over        => "The trip's days have passed."
+  :empty            => "There are no logs on the truck."
+  :not_weighed      => "The scales haven't been read since the last change."
+  :doubtful_reading => "The last reading doesn't match the logs on record."
+  :overloaded       => "The last reading is over a limit."
+}
+
+data SheetSummary is Json { id: Text, truck: Text, total_kg: Int, cleared_at: Moment }
+
+fn list(caller: SignedIn<Text>, request: Request, query: PageQuery) -> Page<SheetSummary> {
+  database.read(request, state => {
+    paging.newest_first(
+      access.viewer_for(caller),
+      state.sheets,
+      query,
+      (id, issued) => SheetSummary {
+        id,
+        truck: issued.truck,
+        total_kg: issued.weights.total_kg,
+        cleared_at: issued.cleared_at,
+      },
+    )
+  })
+}
+
+fn show(caller: SignedIn<Text>, request: Request, id: Str) -> SheetReply {
+  database.read(request, state => {
+    SheetReply { id, sheet: Flat(access.viewer_for(caller).find(state.sheets, id)) }
+  })
+}

@@ -7,6 +7,7 @@ import server/verbs { Verbs }
 import ./access
 import ./load_routes { route_of }
 import ./paging { Page, PageQuery }
+import ./printout
 import ./sheet { NotCleared, Sheet }
 import ./state { database }
 
@@ -14,6 +15,7 @@ pub fn add_routes(edit router: http.Router<Text>) {
   router.write("POST /loads/:id/clear", clear)
   router.read("GET /sheets", list)
   router.read("GET /sheets/:id", show)
+  router.read("GET /sheets/:id/text", print)
 }
 
 data SheetReply is Json { id: Text, sheet: Flat<Sheet> }
@@ -63,5 +65,11 @@ fn list(caller: SignedIn<Text>, request: Request, query: PageQuery) -> Page<Shee
 fn show(caller: SignedIn<Text>, request: Request, id: Str) -> SheetReply {
   database.read(request, state => {
     SheetReply { id, sheet: Flat(access.viewer_for(caller).find(state.sheets, id)) }
+  })
+}
+
+fn print(caller: SignedIn<Text>, request: Request, id: Str) -> Response {
+  database.read(request, state => {
+    http.text(200, printout.text_of(id, access.viewer_for(caller).find(state.sheets, id)))
   })
 }

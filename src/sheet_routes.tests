@@ -21,6 +21,7 @@ test "a sheet shows the reading, closes the load and frees the truck" {
     expect ann.delete("/trucks/{landing.truck_id}").status() == 204
     expect ann.delete("/roads/{landing.road_id}").status() == 204
     expect ann.get("/sheets/{landing.id}").body == issued.body
+    expect ann.get("/sheets/{landing.id}/text").body.starts_with("LOAD SHEET {landing.id}\n")
     expect ann.get("/sheets").text_at("items.0.id") == landing.id
   })
 }

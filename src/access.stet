@@ -11,17 +11,27 @@ import ./state { FleetTable, RowKey, State }
 // Who is asking. The field is private, so that handlers can't read a row themselves.
 pub check Viewer { reader: Reader }
 
-pub fn viewer_for(caller: http.SignedIn<Text>) -> Viewer {
-  claim result.reader.owner == caller.id
+pub fn viewer_for(state: State, caller: http.SignedIn<Text>) -> Viewer {
+  claim result.reader.owner == state.fleet_of(caller.id)
 
-  Viewer { reader: private_rows.read_as(caller.id) }
+  Viewer { reader: private_rows.read_as(state.fleet_of(caller.id)) }
 }
 
 // Who a change is for, which a handler can't set.
-pub fn writer_for(tx: Tx) -> Viewer {
-  claim result.reader.owner == tx.user_id
+pub fn writer_for(state: State, tx: Tx) -> Viewer {
+  claim result.reader.owner == state.fleet_of(tx.user_id)
 
-  Viewer { reader: private_rows.read_as(tx.user_id) }
+  Viewer { reader: private_rows.read_as(state.fleet_of(tx.user_id)) }
+}
+
+// The same, for a change that a loader may not make.
+pub fn manager_for(state: State, tx: Tx) -> Viewer {
+  viewer = writer_for(state, tx)
+  if viewer.fleet() != tx.user_id {
+    fail error.forbidden("Only the fleet's manager can do that.", code: "not_manager")
+  }
+
+  viewer
 }
 
 pub fn Viewer.fleet(self) -> Str { @reader.owner }

@@ -53,7 +53,7 @@ data NewLoad is Json { truck_id: Text, trip: Trip, piles: Piles, density_kg_m3: 
 
 fn begin(caller: SignedIn<Text>, request: Request, new: NewLoad) -> Response {
   database.write(request, caller, (state, tx) => {
-    viewer = access.writer_for(tx)
+    viewer = access.writer_for(state, tx)
     truck = viewer.get(state.trucks, new.truck_id)
       else fail error.new(422, "There's no truck with that id.", code: "unknown_truck")
 
@@ -108,7 +108,7 @@ fn update(
   make_edit: fn(edit OpenLoad, Moment) fails Refusal,
 ) -> Response {
   database.write(request, caller, (state, tx) => {
-    viewer = access.writer_for(tx)
+    viewer = access.writer_for(state, tx)
     var open = access.find_load(state, viewer, id)
     make_edit(edit open, tx.now) catch refusal { fail error_for(refusal) }
     state.loads.put(viewer.key(id), viewer.own(open))
@@ -133,7 +133,7 @@ fn error_for(refusal: Refusal) -> error.Error {
 
 fn abandon(caller: SignedIn<Text>, request: Request, id: Str) -> Response {
   database.write(request, caller, (state, tx) => {
-    viewer = access.writer_for(tx)
+    viewer = access.writer_for(state, tx)
     _ = access.find_load(state, viewer, id)
     state.loads.remove(viewer.key(id))
     http.empty(204)
@@ -144,19 +144,24 @@ data LoadSummary is Json { id: Text, truck_id: Text, truck: Text, total_kg: Int 
 
 fn list(caller: SignedIn<Text>, request: Request, query: PageQuery) -> Page<LoadSummary> {
   database.read(request, state => {
-    paging.newest_first(access.viewer_for(caller), state.loads, query, (id, open) => LoadSummary {
-      id,
-      truck_id: open.truck_id,
-      truck: open.load.truck.name,
-      total_kg: open.load.weights.total_kg,
-    })
+    paging.newest_first(
+      access.viewer_for(state, caller),
+      state.loads,
+      query,
+      (id, open) => LoadSummary {
+        id,
+        truck_id: open.truck_id,
+        truck: open.load.truck.name,
+        total_kg: open.load.weights.total_kg,
+      },
+    )
   })
 }
 
 fn show(caller: SignedIn<Text>, request: Request, id: Str) -> LoadReply {
   now = Clock.now()
   database.read(request, state => {
-    viewer = access.viewer_for(caller)
+    viewer = access.viewer_for(state, caller)
     reply_for(state, viewer, id, access.find_load(state, viewer, id), now)
   })
 }

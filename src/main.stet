@@ -13,6 +13,7 @@ import server/saved_state
 import ./access
 import ./accounts
 import ./load_routes
+import ./loader_routes
 import ./road_routes
 import ./sheet_routes
 import ./state { database }
@@ -28,6 +29,7 @@ claim never uses private_rows.read_as except [
 
 fn add_routes(edit router: http.Router<Text>) {
   accounts.add_routes(edit router)
+  loader_routes.add_routes(edit router)
   road_routes.add_routes(edit router)
   truck_routes.add_routes(edit router)
   load_routes.add_routes(edit router)

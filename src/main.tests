@@ -4,7 +4,9 @@ import server/request_search
 import server/scenarios
 import server/two_worlds
 import ./samples { forest_road_json, highway_json, semi_json, spruce_json }
-import ./scenes { Landing, add_row, load_json, log_in, one_grab, sign_up, trip_json, with_server }
+import ./scenes {
+  Landing, add_row, hire, load_json, log_in, one_grab, sign_up, trip_json, with_server,
+}
 
 // The next tests find each route by themselves. If one of them can't make a request work, send that
 // route one here.
@@ -26,7 +28,20 @@ fn set_up_fleet(name: Str) -> Customer {
   _ = landing.weigh(3, 5_060, 5_000, 6_000)
   _ = scenes.weighed_landing(manager).clear()
 
-  Customer { people: [manager], leavers: [(spare, spare.new_request("POST", "/logout", ""))] }
+  (_, loader) = hire(manager, "{name}-loader")
+  (leaver_id, leaver) = hire(manager, "{name}-leaver")
+  Customer {
+    people: [manager, loader],
+    refused: [
+      (loader, "POST PUT DELETE /roads/*"),
+      (loader, "POST PUT DELETE /trucks/*"),
+      (loader, "POST DELETE /loaders/*"),
+    ],
+    leavers: [
+      (spare, spare.new_request("POST", "/logout", "")),
+      (leaver, manager.new_request("DELETE", "/loaders/{leaver_id}", "")),
+    ],
+  }
 }
 
 test "each route keeps fleets apart" with scenarios {

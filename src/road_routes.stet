@@ -23,7 +23,7 @@ data RoadReply is Json { id: Text, road: Flat<Road> }
 
 fn create(caller: SignedIn<Text>, request: Request, road: Road) -> Response {
   database.write(request, caller, (state, tx) => {
-    viewer = access.writer_for(tx)
+    viewer = access.manager_for(state, tx)
     id = tx.new_id()
     state.roads.insert(viewer.key(id), viewer.own(road))
     Created(RoadReply { id, road: Flat(road) }).respond()
@@ -32,7 +32,7 @@ fn create(caller: SignedIn<Text>, request: Request, road: Road) -> Response {
 
 fn update(caller: SignedIn<Text>, request: Request, id: Str, road: Road) -> Response {
   database.write(request, caller, (state, tx) => {
-    viewer = access.writer_for(tx)
+    viewer = access.manager_for(state, tx)
     _ = viewer.find(state.roads, id)
     state.roads.put(viewer.key(id), viewer.own(road))
     http.json_of(200, RoadReply { id, road: Flat(road) })
@@ -41,7 +41,7 @@ fn update(caller: SignedIn<Text>, request: Request, id: Str, road: Road) -> Resp
 
 fn delete(caller: SignedIn<Text>, request: Request, id: Str) -> Response {
   database.write(request, caller, (state, tx) => {
-    viewer = access.writer_for(tx)
+    viewer = access.manager_for(state, tx)
     _ = viewer.find(state.roads, id)
     state.roads.remove(viewer.key(id))
     http.empty(204)
@@ -50,7 +50,7 @@ fn delete(caller: SignedIn<Text>, request: Request, id: Str) -> Response {
 
 fn list(caller: SignedIn<Text>, request: Request, query: PageQuery) -> Page<RoadReply> {
   database.read(request, state => {
-    viewer = access.viewer_for(caller)
+    viewer = access.viewer_for(state, caller)
     paging.newest_first(viewer, state.roads, query, (id, road) => RoadReply {
       id,
       road: Flat(road),
@@ -60,6 +60,6 @@ fn list(caller: SignedIn<Text>, request: Request, query: PageQuery) -> Page<Road
 
 fn show(caller: SignedIn<Text>, request: Request, id: Str) -> RoadReply {
   database.read(request, state => {
-    RoadReply { id, road: Flat(access.viewer_for(caller).find(state.roads, id)) }
+    RoadReply { id, road: Flat(access.viewer_for(state, caller).find(state.roads, id)) }
   })
 }

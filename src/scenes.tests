@@ -65,3 +65,10 @@ pub fn weighed_landing(client: TestClient) -> Landing {
   expect landing.weigh(1, 5_100, 5_300, 5_800).status() == 200
   landing
 }
+
+// Has the manager add a loader, and returns their id and a client for them.
+pub fn hire(manager: TestClient, name: Str) -> (Text, TestClient) {
+  login = json.object().put("name", name).put("password", "{name} password").finish()
+  id = add_row(manager, "/loaders", login)
+  (id, log_in(name))
+}

@@ -22,7 +22,7 @@ data SheetReply is Json { id: Text, sheet: Flat<Sheet> }
 
 fn clear(caller: SignedIn<Text>, request: Request, id: Str) -> Response {
   database.write(request, caller, (state, tx) => {
-    viewer = access.writer_for(tx)
+    viewer = access.writer_for(state, tx)
     open = access.find_load(state, viewer, id)
     route = route_of(state, viewer, open.trip)
     member = tx.members.get(tx.user_id) else panic("a removed member's writes are refused")
@@ -49,7 +49,7 @@ data SheetSummary is Json { id: Text, truck: Text, total_kg: Int, cleared_at: Mo
 fn list(caller: SignedIn<Text>, request: Request, query: PageQuery) -> Page<SheetSummary> {
   database.read(request, state => {
     paging.newest_first(
-      access.viewer_for(caller),
+      access.viewer_for(state, caller),
       state.sheets,
       query,
       (id, issued) => SheetSummary {
@@ -64,12 +64,12 @@ fn list(caller: SignedIn<Text>, request: Request, query: PageQuery) -> Page<Shee
 
 fn show(caller: SignedIn<Text>, request: Request, id: Str) -> SheetReply {
   database.read(request, state => {
-    SheetReply { id, sheet: Flat(access.viewer_for(caller).find(state.sheets, id)) }
+    SheetReply { id, sheet: Flat(access.viewer_for(state, caller).find(state.sheets, id)) }
   })
 }
 
 fn print(caller: SignedIn<Text>, request: Request, id: Str) -> Response {
   database.read(request, state => {
-    http.text(200, printout.text_of(id, access.viewer_for(caller).find(state.sheets, id)))
+    http.text(200, printout.text_of(id, access.viewer_for(state, caller).find(state.sheets, id)))
   })
 }

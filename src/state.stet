@@ -25,7 +25,16 @@ pub LoadIndexes is store.Indexes<RowKey, Private<OpenLoad>> {
   }
 }
 
+// A loader's id is that of their account.
+pub data Loader { name: Text }
+pub data LoaderIndexes { member: store.Index<Text> }
+
+pub LoaderIndexes is store.Indexes<RowKey, Private<Loader>> {
+  fn add_keys(edit self, key: RowKey, _stored: Private<Loader>) { @member.add_unique(key.1) }
+}
+
 pub type State {
+  pub loaders: FleetTable<Loader, LoaderIndexes> = store.Table(),
   pub roads: FleetTable<Road> = store.Table(),
   pub trucks: FleetTable<Truck> = store.Table(),
   pub loads: FleetTable<OpenLoad, LoadIndexes> = store.Table(),
@@ -35,6 +44,12 @@ pub type State {
 pub State is store.Tables
 
 pub const database = saved_state.Database<State>.new()
+
+// A member who isn't anyone's loader manages a fleet of their own.
+pub fn State.fleet_of(self, member_id: Str) -> Text {
+  ((fleet, _), _) = @loaders.find(it => it.member, member_id) else return member_id
+  fleet
+}
 
 // Whether an open load is on this truck, or has this road on its trip.
 pub fn State.is_truck_in_use(self, key: RowKey) -> Bool { @loads.count_by(it => it.truck, key) > 0 }
@@ -46,12 +61,14 @@ pub State is saved_state.Stored {
   // This runs after every change, whichever route made it. If a rule is broken, nothing is saved.
   fn rules(before: State, after: State, edit tx: Tx) {
     // A new table won't compile until it's listed here.
-    State { roads, trucks, loads, sheets } = after
-    fleet = tx.user_id
+    State { loaders, roads, trucks, loads, sheets } = after
+    fleet = before.fleet_of(tx.user_id)
 
     tx.guard_rule(
-      "only its manager changes a fleet's roads and trucks",
-      stays_in(fleet, before.roads, roads) and stays_in(fleet, before.trucks, trucks),
+      "only its manager changes a fleet's loaders, roads and trucks",
+      stays_in(tx.user_id, before.loaders, loaders)
+        and stays_in(tx.user_id, before.roads, roads)
+        and stays_in(tx.user_id, before.trucks, trucks),
     )
 
     tx.guard_rule(
@@ -92,7 +109,8 @@ pub State is saved_state.Stored {
       is_from_reading,
     )
 
-    has_room = roads.count_under(fleet) <= 10_000
+    has_room = loaders.count_under(fleet) <= 1_000
+      and roads.count_under(fleet) <= 10_000
       and trucks.count_under(fleet) <= 1_000
       and sheets.count_under(fleet) <= 1_000_000
     tx.guard_rule(

@@ -43,6 +43,7 @@ fn anns_fleet() -> State {
   state.trucks.put(("ann", "busy"), Private("ann", samples.semi()))
   state.loads.put(("ann", "load"), Private("ann", open_load()))
   state.sheets.put(("ann", "sheet"), sheet_of(weighed_load()))
+  state.loaders.put(("ann", "lee"), Private("ann", Loader { name: "lee" }))
   state
 }
 
@@ -113,4 +114,12 @@ test "a sheet has to close its load, and show that load's reading" {
     "ann",
     state => state.sheets.put(("ann", each("load", "other")), sheet_of(weighed_load())),
   )
+}
+
+test "a loader changes their fleet's loads, and nothing else" {
+  expect is_allowed("lee", state => clear_as(edit state, weighed_load()))
+  expect not is_allowed("lee", state => state.roads.remove(("ann", "road")))
+  expect not is_allowed("lee", state => state.trucks.remove(("ann", "truck")))
+  expect not is_allowed(each("lee", "bo"), state => state.loaders.remove(("ann", "lee")))
+  expect is_allowed("ann", state => state.loaders.remove(("ann", "lee")))
 }

@@ -23,7 +23,7 @@ data TruckReply is Json { id: Text, truck: Flat<Truck> }
 
 fn create(caller: SignedIn<Text>, request: Request, truck: Truck) -> Response {
   database.write(request, caller, (state, tx) => {
-    viewer = access.writer_for(tx)
+    viewer = access.manager_for(state, tx)
     id = tx.new_id()
     state.trucks.insert(viewer.key(id), viewer.own(truck))
     Created(TruckReply { id, truck: Flat(truck) }).respond()
@@ -32,7 +32,7 @@ fn create(caller: SignedIn<Text>, request: Request, truck: Truck) -> Response {
 
 fn update(caller: SignedIn<Text>, request: Request, id: Str, truck: Truck) -> Response {
   database.write(request, caller, (state, tx) => {
-    viewer = access.writer_for(tx)
+    viewer = access.manager_for(state, tx)
     _ = viewer.find(state.trucks, id)
     state.trucks.put(viewer.key(id), viewer.own(truck))
     http.json_of(200, TruckReply { id, truck: Flat(truck) })
@@ -41,7 +41,7 @@ fn update(caller: SignedIn<Text>, request: Request, id: Str, truck: Truck) -> Re
 
 fn delete(caller: SignedIn<Text>, request: Request, id: Str) -> Response {
   database.write(request, caller, (state, tx) => {
-    viewer = access.writer_for(tx)
+    viewer = access.manager_for(state, tx)
     _ = viewer.find(state.trucks, id)
     state.trucks.remove(viewer.key(id))
     http.empty(204)
@@ -50,7 +50,7 @@ fn delete(caller: SignedIn<Text>, request: Request, id: Str) -> Response {
 
 fn list(caller: SignedIn<Text>, request: Request, query: PageQuery) -> Page<TruckReply> {
   database.read(request, state => {
-    viewer = access.viewer_for(caller)
+    viewer = access.viewer_for(state, caller)
     paging.newest_first(viewer, state.trucks, query, (id, truck) => TruckReply {
       id,
       truck: Flat(truck),
@@ -60,6 +60,6 @@ fn list(caller: SignedIn<Text>, request: Request, query: PageQuery) -> Page<Truc
 
 fn show(caller: SignedIn<Text>, request: Request, id: Str) -> TruckReply {
   database.read(request, state => {
-    TruckReply { id, truck: Flat(access.viewer_for(caller).find(state.trucks, id)) }
+    TruckReply { id, truck: Flat(access.viewer_for(state, caller).find(state.trucks, id)) }
   })
 }

@@ -1,4 +1,5 @@
-// Tests that cover every route. They run the real server on a simulated network, disk and clock.
+// Tests of the whole server, which run it on a simulated network, disk and clock.
+import tasks
 import server/access_test { Customer }
 import server/request_search
 import server/scenarios
@@ -67,5 +68,77 @@ test "nobody else can tell that Ann has a road" with scenarios {
     )
     expect bo.put("/roads/{added.text_at("id")}", highway_json).status() == 404
     expect bo.put("/trucks/{added.text_at("id")}", semi_json).status() == 404
+  })
+}
+
+// ## Several callers at once
+
+test "a change and a clearance that race never both succeed" with scenarios {
+  with_server(() => {
+    landing = scenes.weighed_landing(sign_up("ann"))
+    (_, lee) = hire(landing.client, "lee")
+    lees = Landing { ..landing, client: lee }
+    statuses = simulate(only: [], () => tasks.map_index(2, i => {
+      if i == 0 { landing.clear().status() } else { lees.report(2, one_grab).status() }
+    }))
+
+    expect statuses == [201, 409] or statuses == [409, 200]
+  })
+}
+
+test "a reading that races a change never vouches for it" with scenarios {
+  with_server(() => {
+    landing = scenes.weighed_landing(sign_up("ann"))
+    statuses = simulate(only: [], () => tasks.map_index(3, i => {
+      if i == 0 {
+        landing.weigh(2, 5_100, 5_300, 5_800).status()
+      } else {
+        landing.report(2, one_grab).status()
+      }
+    }))
+
+    expect statuses.sorted() == [200, 409, 409]
+    expect landing.clear().status() == if statuses[0] == 200 { 201 } else { 409 }
+  })
+}
+
+test "when two loaders open a load on one truck, only one succeeds" with scenarios {
+  with_server(() => {
+    ann = sign_up("ann")
+    body = load_json(add_row(ann, "/trucks", semi_json), add_row(ann, "/roads", highway_json))
+    statuses = simulate(only: [], () => tasks.map_index(2, _ => ann.post("/loads", body).status()))
+    expect statuses.sorted() == [201, 409]
+  })
+}
+
+// ## Crashes, power cuts and a failing disk
+
+fn with_key(landing: Landing, key: Str) -> Landing {
+  Landing { ..landing, client: landing.client.with_header("idempotency-key", key) }
+}
+
+test "whatever fails, a change that was acknowledged is kept, and a retry doesn't repeat it"
+    with scenarios {
+  set_time_limit(5m)
+  with_server(() => {
+    landing = scenes.weighed_landing(sign_up("ann"))
+    reply = simulate(() => with_key(landing, "grab").report(2, one_grab))
+    if reply.end is :status(200) { expect landing.clear().text_at("error") == "not_weighed" }
+
+    expect with_key(landing, "grab").report(2, one_grab).status() == 200
+    expect landing.look().int_at("bundles.size") == 2
+  })
+}
+
+test "whatever fails, a load is either open or has its sheet" with scenarios {
+  set_time_limit(5m)
+  with_server(() => {
+    ann = sign_up("ann")
+    landing = scenes.weighed_landing(ann)
+    reply = simulate(() => with_key(landing, "clear").clear())
+    expect ann.get("/loads").int_at("items.size") + ann.get("/sheets").int_at("items.size") == 1
+    if reply.end is :status(201) { expect ann.get("/sheets/{landing.id}").body == reply.body }
+
+    expect with_key(landing, "clear").clear().status() == 201
   })
 }

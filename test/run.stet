@@ -1,4 +1,5 @@
-// Checks the built server, for what a simulation can't show: real sockets, files and kills.
+// Checks the built server on the largest load that its limits allow, and that a kill loses nothing.
+import error
 import exec
 import json { Json }
 import settings
@@ -8,9 +9,8 @@ import web
 data Login is Json { name: Text, password: Text }
 data Joined is Json { token: Text }
 data Saved is Json { id: Text }
-
-const road =
-  `{"name":"A","limits":{"total_kg":1,"steer_kg":1,"single_kg":1,"tandem_kg":1,"tridem_kg":1}}`
+data NextStep is Json { action: Text }
+data Guidance is Json { revision: Int, next: NextStep }
 
 // Starts the server, and waits until it says that it's ready.
 fn start() -> exec.Child {
@@ -21,23 +21,137 @@ fn start() -> exec.Child {
   server
 }
 
+// The names are as long as they may be, and differ only at the end.
+fn name(number: Int) -> Text { "{number}".pad_start(80, 'x') }
+
+// Fills in a template whose holes are $0, $1 and so on.
+fn fill(template: Str, values: [Text]) -> Text {
+  var text = Text(template)
+  for i, value in values { text = text.replace("${i}", value) }
+  text
+}
+
+fn list_of(size: Size, item: fn(Int) -> Text) -> Text {
+  List.filled_by(size, i => item(i)).join(",")
+}
+
+fn road(tandem_kg: Int) -> Text {
+  limits = fill(`{"total_kg":500000,"steer_kg":1,"single_kg":1,"tandem_kg":$0,"tridem_kg":1}`, [
+    "{tandem_kg}",
+  ])
+  seasons = list_of(24, i => fill(`{"name":"$0","from":"01-01","through":"12-31","limits":$1}`, [
+    name(i),
+    limits,
+  ]))
+  fill(`{"name":"$0","limits":$1,"seasons":[$2]}`, [name(0), limits, seasons])
+}
+
+// A tractor and six semi-trailers, with every bunk on the last of them.
+fn truck() -> Text {
+  groups = list_of(8, i => {
+    hitch = if i < 2 { "null" } else { "{i * 5_000 - 5_500}" }
+    fill(`{"name":"$0","kind":"tandem","at_mm":$1,"hitch_mm":$2,"empty_kg":5000,"max_kg":90000}`, [
+      name(i),
+      "{i * 5_000}",
+      hitch,
+    ])
+  })
+
+  bunks = list_of(8, i => {
+    fill(
+      `{"name":"$0","rear_axles":"$1","center_mm":$2,"width_mm":10000,"height_mm":10000,"min_log_mm":1000,"max_log_mm":30000}`,
+      [name(i), name(7), "{30_000 + i * 600}"],
+    )
+  })
+
+  fill(`{"name":"$0","max_total_kg":500000,"axle_groups":[$1],"bunks":[$2]}`, [
+    name(0),
+    groups,
+    bunks,
+  ])
+}
+
+fn new_load(truck_id: Str, road_ids: [Text]) -> Text {
+  days = list_of(14, i => json.quote("9999-01-{(i + 1).zero_pad(2)}"))
+  piles = list_of(20, i => {
+    fill(
+      `{"name":"$0","logs":100000,"logs_per_grab":100,"length_mm":1000,"thick_end_mm":50,"thin_end_mm":40}`,
+      [name(i)],
+    )
+  })
+
+  fill(`{"truck_id":"$0","trip":{"road_ids":$1,"days":[$2]},"piles":[$3]}`, [
+    truck_id,
+    json.encode(road_ids),
+    days,
+    piles,
+  ])
+}
+
+// The first eight bundles are the largest, and end up deep in the list, which is the slowest case.
+fn addition(revision: Int) -> Text {
+  logs = if revision < 7 or revision == 498 { 100 } else { 1 }
+  fill(
+    `{"revision":$0,"change":{"type":"add","pile":"$1","logs":$2,"bunk":"$3","thick_ends":"front"}}`,
+    ["{revision}", name(19), "{logs}", name(min(revision, 7))],
+  )
+}
+
+fn reading(revision: Int) -> Text {
+  axles =
+    list_of(8, i => fill(`"$0":$1`, [name(i), "{if i < 6 { 5_000 } else { i * 400 + 3_400 }}"]))
+  fill(`{"revision":$0,"axles_kg":{$1}}`, ["{revision}", axles])
+}
+
+fn expect_advice(action: Str, call: fn() -> Guidance fails error.Error) {
+  started = Clock.monotonic()
+  guidance = call()
+  Console.print("{guidance.next.action} took {Clock.monotonic() - started}")
+  if guidance.next.action != action { panic("the advice is wrong") }
+}
+
 fn main() {
   url = settings.url("URL") else panic("URL isn't set")
   var api = web.Client { site: web.site(url) }, server = start()
   login = Login { name: "ann", password: "a long password" }
   token = api.post_json<Joined>("/join", json.encode(login)).token
   api.auth = web.bearer_from_secret(copy token, url)
-  api.headers = [("idempotency-key", "first road")]
-  saved = api.post_json<Saved>("/roads", road)
 
-  // The road is really on the disk.
+  var road_ids = List<Text>()
+  for _ in 0..50 {
+    road_ids.push(api.post_json<Saved>("/roads", road(90_000)).id)
+  }
+
+  truck_id = api.post_json<Saved>("/trucks", truck()).id
+  id = api.post_json<Saved>("/loads", new_load(truck_id, road_ids)).id
+  for revision in 0..499 {
+    _ = api.post_json<Guidance>("/loads/{id}/changes", addition(revision))
+  }
+
+  expect_advice("add", () => api.post_json<Guidance>("/loads/{id}/readings", reading(499)))
+
+  set_limit(api, road_ids[49], 6_100)
+  expect_advice("shift", () => api.post_json<Guidance>("/loads/{id}/readings", reading(500)))
+  expect_advice("shift", () => api.get_json<Guidance>("/loads/{id}"))
+
+  // The load and its reading are really on the disk.
   _ = exec.stop(server, :kill, 0s)
   server = start()
-  if api.post_json<Saved>("/roads", road) != saved { panic("the road is lost") }
+  set_limit(api, road_ids[49], 6_200)
+  _ = api.post_json<Saved>("/loads/{id}/clear", "\{}")
+  _ = api.get("/sheets/{id}/text")
 
   // On Windows, :term is a kill.
   stopped = exec.stop(server, :term, 10s)
   if stopped is not :exited(0) and Process.system() is not :windows {
     panic("the server didn't stop cleanly")
   }
+}
+
+fn set_limit(api: web.Client, road_id: Str, tandem_kg: Int) {
+  body = road(tandem_kg)
+  _ = api.request("/roads/{road_id}", web.Request {
+    method: "PUT",
+    body: :bytes("application/json", body),
+  })
 }

@@ -19,7 +19,7 @@ fn Yard.new(truck: Truck, piles: Piles, route: Route, density: Int) -> Yard {
 fn Yard.scales(self) -> List<Kg> {
   truck = @load.truck
   var axles_kg = truck.axle_groups.map(group => Int(group.empty_kg))
-  for bundle in @load.bundles {
+  for bundle in @load.bundles() {
     pile = @load.pile(bundle.pile)
     kg = pile.weight_kg(bundle.logs, @real_density(pile.name))
     for i, share in truck.shares(@load.bunk(bundle.bunk), pile.offset_mm(bundle.thick_ends), kg) {
@@ -81,7 +81,7 @@ test "light wood fills the bunks, with its thick ends both ways" {
   expect yard.follow_advice() == :stop
   for bunk in semi().bunks {
     logs =
-      yard.load.bundles.sum(bundle => if bundle.bunk == bunk.name { Int(bundle.logs) } else { 0 })
+      yard.load.bundles().sum(bundle => if bundle.bunk == bunk.name { Int(bundle.logs) } else { 0 })
     expect 63 <= logs <= 65
   }
 }
@@ -90,7 +90,7 @@ test "only logs that are there, and that suit a bunk, are proposed" {
   poles = Pile { ..spruce(), name: "poles", length_mm: each(2_999, 4_501) }
   var yard = Yard(semi(), [poles, Pile { ..cylinders(), logs: 6 }], highway_route(), 900)
   expect yard.follow_advice() == :stop
-  expect yard.load.bundles.map(bundle => "{bundle.logs} {bundle.pile}")
+  expect yard.load.bundles().map(bundle => "{bundle.logs} {bundle.pile}")
     == ["4 cylinders", "2 cylinders"]
 }
 

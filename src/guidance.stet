@@ -46,7 +46,7 @@ pub fn guidance_for(load: Load, route: Route, now: Moment) -> Guidance {
     estimate: report_of(load.truck, load.weights, limits),
     density_kg_m3: load.density,
     volume_m3: cubic_meters(load.volume_cm3()),
-    bundles: load.bundles,
+    bundles: load.bundles(),
     piles: load.piles.map(pile => PileReport { pile: Flat(pile), logs_left: load.logs_left(pile) }),
   }
 }

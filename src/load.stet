@@ -35,7 +35,7 @@ const max_bundles = 500
 pub type Load {
   pub readonly truck: Truck,
   pub readonly piles: Piles,
-  pub readonly bundles: List<Bundle> = [],  // In the order that they were put on.
+  pub readonly stacks: List<List<Bundle>>,  // One for each bunk, from the bottom up.
   pub readonly density: Density,
   pub readonly weights: Weights,
   pub readonly empty_weights: Weights,
@@ -51,7 +51,7 @@ pub type Load {
   // No reading outlasts a change to what's on the truck, and the revision that it had never comes
   // back.
   claim every method {
-    if @bundles != old @bundles { @reading is none and @revision > old @revision }
+    if @stacks != old @stacks { @reading is none and @revision > old @revision }
   }
   claim every method { @revision >= old @revision }
 
@@ -62,7 +62,16 @@ pub fn Load.new(take truck: Truck, take piles: Piles, guessed_density: Density) 
   claim result.reading is none
 
   weights = listed_empty_weights(truck)
-  Load { truck, piles, density: guessed_density, weights, empty_weights: weights, guessed_density }
+  stacks = truck.bunks.map(_ => List<Bundle>())
+  Load {
+    truck,
+    piles,
+    stacks,
+    density: guessed_density,
+    weights,
+    empty_weights: weights,
+    guessed_density,
+  }
 }
 
 fn listed_empty_weights(truck: Truck) -> Weights {
@@ -75,20 +84,30 @@ pub fn Load.pile(self, name: Str) -> read Pile {
   @piles.first_where(pile => pile.name == name) else panic("a change's pile has been checked")
 }
 
-pub fn Load.bunk(self, name: Str) -> read Bunk {
-  @truck.bunks.first_where(bunk => bunk.name == name) else panic("a change's bunk has been checked")
+pub fn Load.bunk_index(self, name: Str) -> Size {
+  @truck.bunks.find_where(bunk => bunk.name == name) else panic("a change's bunk has been checked")
 }
 
-pub fn Load.top_of(self, bunk: Str) -> read Bundle? {
-  @bundles.last_where(bundle => bundle.bunk == bunk)
-}
+pub fn Load.bunk(self, name: Str) -> read Bunk { @truck.bunks[@bunk_index(name)] }
+
+pub fn Load.top_of(self, bunk: Str) -> read Bundle? { @stacks[@bunk_index(bunk)].last() }
+
+// Every bundle on the truck, a bunk at a time.
+pub fn Load.bundles(self) -> List<Bundle> { @stacks.flat_map(stack => copy stack) }
+
+pub fn Load.is_empty(self) -> Bool { @stacks.all(stack => stack.is_empty()) }
 
 pub fn Load.logs_left(self, pile: Pile) -> Int {
-  pile.logs - @bundles.sum(bundle => if bundle.pile == pile.name { Int(bundle.logs) } else { 0 })
+  pile.logs
+    - @sum_over_bundles(bundle => if bundle.pile == pile.name { Int(bundle.logs) } else { 0 })
 }
 
 pub fn Load.volume_cm3(self) -> Int {
-  @bundles.sum(bundle => bundle.logs * @pile(bundle.pile).log_cm3())
+  @sum_over_bundles(bundle => bundle.logs * @pile(bundle.pile).log_cm3())
+}
+
+fn Load.sum_over_bundles(self, amount: fn(Bundle) -> Int) -> Int {
+  @stacks.sum(stack => stack.sum(bundle => amount(bundle)))
 }
 
 // This changes nothing on the truck, so a reading stays good.
@@ -115,7 +134,7 @@ pub fn Load.refusal(self, change: Change) -> Refusal? {
 
 fn Load.refusal_to_put(self, bunk: Str) -> Refusal? {
   if not @has_bunk(bunk) { return :unknown_bunk }
-  if @bundles.size >= max_bundles { :too_many_bundles } else { none }
+  if @stacks.sum(stack => Int(stack.size)) >= max_bundles { :too_many_bundles } else { none }
 }
 
 fn Load.refusal_to_lift(self, bunk: Str, logs: LogCount) -> Refusal? {
@@ -204,21 +223,15 @@ pub fn Load.apply(edit self, revision: Int, change: Change) {
   placed = @placed_by(change)
   @reading = none
   @weights = @predict(change, @density)
-  if lifted is some(bundle) { lift(edit @bundles, bundle) }
-  if placed is some(bundle) { @bundles.push(bundle) }
+  if lifted is some(bundle) { lift(edit @stacks[@bunk_index(bundle.bunk)], bundle.logs) }
+  if placed is some(bundle) { @stacks[@bunk_index(bundle.bunk)].push(bundle) }
   if lifted is not none { @corrections += 1 }
   @revision += 1
 }
 
-fn lift(edit bundles: List<Bundle>, lifted: Bundle) {
-  top = bundles.find_last_where(bundle => bundle.bunk == lifted.bunk)
-    else panic("a change lifts logs that are there")
-
-  if bundles[top].logs == lifted.logs {
-    _ = bundles.remove(top)
-  } else {
-    bundles[top].logs -= lifted.logs
-  }
+fn lift(edit stack: List<Bundle>, logs: LogCount) {
+  top = stack.pop() else panic("a change lifts logs that are there")
+  if top.logs > logs { stack.push(Bundle { ..top, logs: top.logs - logs }) }
 }
 
 // ## Readings
@@ -239,12 +252,11 @@ pub fn Load.weigh(edit self, revision: Int, axles_kg: [Kg], now: Moment) {
   if axles_kg.size != @truck.axle_groups.size { fail Refusal.wrong_axles }
 
   measured = Weights(axles_kg.map(kg => Int(kg)))
-  is_empty = @bundles.is_empty()
-  density = if is_empty { @guessed_density } else { @density_from(measured) }
+  density = if @is_empty() { @guessed_density } else { @density_from(measured) }
   is_doubtful = not @explains(measured, density)
   if not is_doubtful {
     @density = density
-    if is_empty { @empty_weights = measured }
+    if @is_empty() { @empty_weights = measured }
   }
 
   @reading = Reading { at: now, axles_kg: measured.axles_kg, is_doubtful }
@@ -270,9 +282,9 @@ const slack_kg = 1_500
 // lie just where they should, so a fifth of their weight may be on the wrong group.
 fn Load.explains(self, measured: Weights, density: Density) -> Bool {
   // An empty truck is compared with its listed weights, so that errors can't build up.
-  empty = if @bundles.is_empty() { listed_empty_weights(@truck) } else { @empty_weights }
+  empty = if @is_empty() { listed_empty_weights(@truck) } else { @empty_weights }
   var expected = copy empty
-  for bundle in @bundles {
+  for bundle in @bundles() {
     @add_weight(edit expected, bundle, @weight_of(bundle, density))
   }
 

@@ -17,8 +17,8 @@ test "the estimate follows logs as they're added, shifted and removed" {
 
   load.make(:shift(Shift { from: "middle", logs: 2, to: "front", thick_ends: :rear }))
   expect load.weights == Weights([5_250, 6_750, 6_000])
-  expect load.bundles.map(bundle => (bundle.bunk[..], Int(bundle.logs)))
-    == [("middle", 2), ("front", 2)]
+  expect load.bundles().map(bundle => (bundle.bunk[..], Int(bundle.logs)))
+    == [("front", 2), ("middle", 2)]
 
   load.make(:remove(Removal { from: "middle", logs: 2 }))
   expect load.weights == Weights([5_170, 6_030, 4_800])

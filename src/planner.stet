@@ -9,64 +9,60 @@ import ./wood { Facing, LogCount, Pile }
 
 // How much of a bunk's cross-section is taken at each end. A log takes a square as wide as it is,
 // so a stack holds the most when its thick ends face both ways.
-data Stack { front_mm2: Int = 0, rear_mm2: Int = 0 }
+data Fill { front_mm2: Int = 0, rear_mm2: Int = 0 }
 
-fn Stack.plus(self, pile: Pile, logs: Int, thick_ends: Facing) -> Stack {
+fn Fill.plus(self, pile: Pile, logs: Int, thick_ends: Facing) -> Fill {
   thick_mm2 = logs * pile.thick_end_mm * pile.thick_end_mm
   thin_mm2 = logs * pile.thin_end_mm * pile.thin_end_mm
   match thick_ends {
-    :front => Stack { front_mm2: @front_mm2 + thick_mm2, rear_mm2: @rear_mm2 + thin_mm2 }
-    :rear => Stack { front_mm2: @front_mm2 + thin_mm2, rear_mm2: @rear_mm2 + thick_mm2 }
+    :front => Fill { front_mm2: @front_mm2 + thick_mm2, rear_mm2: @rear_mm2 + thin_mm2 }
+    :rear => Fill { front_mm2: @front_mm2 + thin_mm2, rear_mm2: @rear_mm2 + thick_mm2 }
   }
 }
 
 // Shares of a capacity are in millionths.
 const full = 1_000_000
 
-fn Stack.share_of(self, bunk: Bunk) -> Int {
+fn Fill.share_of(self, bunk: Bunk) -> Int {
   (max(@front_mm2, @rear_mm2) * full).ceil_div(bunk.width_mm * bunk.height_mm)
 }
 
-// `stacks` is in the order of the truck's bunks.
-type Planner { load: read Load, limits: read Limits, stacks: List<Stack> }
+// `fills` is in the order of the truck's bunks.
+type Planner { load: read Load, limits: read Limits, fills: List<Fill> }
 
 fn Planner.new(load: Load, limits: Limits) -> Planner {
-  stacks = load.truck.bunks.map(bunk => {
-    var stack = Stack {}
-    for bundle in load.bundles {
-      if bundle.bunk == bunk.name {
-        stack = stack.plus(load.pile(bundle.pile), bundle.logs, bundle.thick_ends)
-      }
+  fills = load.stacks.map(stack => {
+    var fill = Fill {}
+    for bundle in stack {
+      fill = fill.plus(load.pile(bundle.pile), bundle.logs, bundle.thick_ends)
     }
 
-    stack
+    fill
   })
 
-  Planner { load, limits, stacks }
+  Planner { load, limits, fills }
 }
 
 // The share of a bunk that would be taken after a change.
 fn Planner.fill_after(self, change: Change, bunk_index: Int) -> Int {
   bunk = @load.truck.bunks[bunk_index]
-  var stack = @stacks[bunk_index]
+  var fill = @fills[bunk_index]
   if @load.lifted_by(change) is some(bundle) and bundle.bunk == bunk.name {
-    stack = stack.plus(@load.pile(bundle.pile), -bundle.logs, bundle.thick_ends)
+    fill = fill.plus(@load.pile(bundle.pile), -bundle.logs, bundle.thick_ends)
   }
 
   if @load.placed_by(change) is some(bundle) and bundle.bunk == bunk.name {
-    stack = stack.plus(@load.pile(bundle.pile), bundle.logs, bundle.thick_ends)
+    fill = fill.plus(@load.pile(bundle.pile), bundle.logs, bundle.thick_ends)
   }
 
-  stack.share_of(bunk)
+  fill.share_of(bunk)
 }
 
 // Whether the loader could make this change: the logs are there, and they suit where they'd go.
 fn Planner.is_possible(self, change: Change) -> Bool {
   if @load.refusal(change) is not none { return false }
   bundle = @load.placed_by(change) else return true
-  index = @load.truck.bunks.find_where(bunk => bunk.name == bundle.bunk)
-    else panic("a change to an unknown bunk is refused")
-
+  index = @load.bunk_index(bundle.bunk)
   bunk = @load.truck.bunks[index]
   bunk.min_log_mm <= @load.pile(bundle.pile).length_mm <= bunk.max_log_mm
     and @fill_after(change, index) <= full
@@ -131,7 +127,7 @@ fn Planner.projected_payload_kg(self, change: Change) -> Int {
     fullest = max(fullest, (after.axles_kg[i] - empty.axles_kg[i]) * full / capacity_kg)
   }
 
-  for index in 0..@stacks.size { fullest = max(fullest, @fill_after(change, index)) }
+  for index in 0..@fills.size { fullest = max(fullest, @fill_after(change, index)) }
 
   (after.total_kg - empty.total_kg) * full / fullest
 }

@@ -35,20 +35,21 @@ pub type NotCleared = trip_over | empty | not_weighed | doubtful_reading | overl
 pub fn issue(load: Load, route: Route, now: Moment, cleared_by: Str) -> Sheet {
   claim succeeds
     == (not route.is_over(now)
-      and not load.bundles.is_empty()
+      and not load.is_empty()
       and load.reading is some(reading)
       and not reading.is_doubtful
       and route.allows(load.truck, load.weights))
   claim if succeeds { result.is_from_reading_of(load) and result.weights.adds_up() }
 
   if route.is_over(now) { fail NotCleared.trip_over }
-  if load.bundles.is_empty() { fail NotCleared.empty }
+  if load.is_empty() { fail NotCleared.empty }
   reading = load.reading else fail NotCleared.not_weighed
   if reading.is_doubtful { fail NotCleared.doubtful_reading }
 
   limits = route.limits_for(load.truck)
   if not limits.hold(load.weights) { fail NotCleared.overloaded }
 
+  bundles = load.bundles()
   Sheet {
     truck: load.truck.name,
     roads: route.roads.map(road => Text(road.name)),
@@ -57,8 +58,8 @@ pub fn issue(load: Load, route: Route, now: Moment, cleared_by: Str) -> Sheet {
     payload_kg: load.weights.total_kg - load.empty_weights.total_kg,
     volume_m3: cubic_meters(load.volume_cm3()),
     density_kg_m3: load.density,
-    bundles: load.bundles,
-    piles: load.piles.filter(pile => load.bundles.any(bundle => bundle.pile == pile.name)),
+    bundles,
+    piles: load.piles.filter(pile => bundles.any(bundle => bundle.pile == pile.name)),
     weighed_at: reading.at,
     cleared_at: now,
     cleared_by,
@@ -69,5 +70,5 @@ pub fn issue(load: Load, route: Route, now: Moment, cleared_by: Str) -> Sheet {
 pub fn Sheet.is_from_reading_of(self, load: Load) -> Bool {
   load.reading is some(reading)
     and @weights.axle_groups.map(group => group.kg) == reading.axles_kg
-    and @bundles == load.bundles
+    and @bundles == load.bundles()
 }

@@ -88,7 +88,7 @@ fn new_load(truck_id: Str, road_ids: [Text]) -> Text {
   ])
 }
 
-// The first eight bundles are the largest, and end up deep in the list, which is the slowest case.
+// Each bunk ends up with 100 logs on top, which gives the most ways to shift them.
 fn addition(revision: Int) -> Text {
   logs = if revision < 7 or revision == 498 { 100 } else { 1 }
   fill(

@@ -199,3 +199,19 @@ test "following the advice always ends with a truck that's really legal" (
     }
   }
 }
+
+// An empty truck has taught nothing yet, so four logs are thought to weigh 3,600 kg.
+test "a bundle leaves a tenth of its weight to spare, and more after each correction" {
+  var yard = loaded_by_eye([0, 0, 0])
+  yard.route.roads[0].limits.total_kg = 14_000 + 3_960
+  expect yard.advice() is :make(:add(Bundle { logs: 4, .. }))
+
+  yard.route.roads[0].limits.total_kg = 14_000 + 3_959
+  expect yard.advice() is :make(:add(Bundle { logs: 3, .. }))
+
+  yard.make(:add(Bundle { pile: "cylinders", logs: 1, bunk: "front", thick_ends: :front }))
+  yard.make(:remove(Removal { from: "front", logs: 1 }))
+  yard.weigh()
+  yard.route.roads[0].limits.total_kg = 14_000 + 4_678
+  expect yard.advice() is :make(:add(Bundle { logs: 3, .. }))
+}

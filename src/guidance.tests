@@ -1,5 +1,7 @@
 import ./load { Removal, Shift }
-import ./samples { cylinders, highway_route, semi }
+import ./samples { b_train, cylinders, highway_route, semi }
+import ./units { Kg, LogLengthMm }
+import ./wood { Density, DiameterMm, Facing, LogCount }
 
 test "a proposal comes with the weights that it should lead to" {
   var load = Load(semi(), [cylinders()], 1_000)
@@ -19,4 +21,59 @@ test sentence_for {
   :make(:shift(Shift { from: "a", logs: 2, to: "b", thick_ends: :rear }))  => "Move the top 2 logs from bunk a to bunk b, thick ends to the rear."
   :make(:shift(Shift { from: "a", logs: 2, to: "a", thick_ends: :front })) => "Turn the top 2 logs in bunk a, thick ends to the front."
   :make(:remove(Removal { from: "a", logs: 1 }))                           => "Take the top 1 log off bunk a."
+}
+
+type Side = a | b
+
+type Step =
+  | add(LogCount, Side, Facing)
+  | shift(LogCount, Side, Side, Facing)
+  | remove(LogCount, Side)
+  | weigh([Kg; 4])
+
+type Steps = List<Step> where it.size <= 30
+
+// The logs and the readings go to the ends of their ranges, however absurd that makes the load.
+test "whatever is reported, the estimate adds up and no log goes missing" (
+  length_mm: LogLengthMm,
+  ends: [DiameterMm; 2],
+  density: Density,
+  steps: Steps,
+) {
+  pile = Pile {
+    name: "logs",
+    logs: 100_000,
+    logs_per_grab: 100,
+    length_mm,
+    thick_end_mm: max(ends[0], ends[1]),
+    thin_end_mm: min(ends[0], ends[1]),
+  }
+
+  var load = Load(b_train(), [pile], density), on_truck = [0, 0]
+  for step in steps {
+    _ = take_step(edit load, edit on_truck, step) catch :not_enough_logs {}
+    guidance = guidance_for(load, highway_route(), Moment.epoch())
+    expect guidance.estimate.axle_groups.sum(group => group.kg) == guidance.estimate.total_kg
+    expect load.stacks.map(stack => stack.sum(bundle => Int(bundle.logs))) == on_truck
+    expect guidance.piles[0].logs_left == 100_000 - on_truck.sum()
+  }
+}
+
+fn take_step(edit load: Load, edit on_truck: [Int; 2], step: Step) {
+  match step {
+    :add(logs, to, thick_ends) => {
+      load.apply(load.revision, :add(Bundle { pile: "logs", logs, bunk: to.name, thick_ends }))
+      on_truck[Int(to)] += logs
+    }
+    :shift(logs, from, to, thick_ends) => {
+      load.apply(load.revision, :shift(Shift { from: from.name, logs, to: to.name, thick_ends }))
+      on_truck[Int(from)] -= logs
+      on_truck[Int(to)] += logs
+    }
+    :remove(logs, from) => {
+      load.apply(load.revision, :remove(Removal { from: from.name, logs }))
+      on_truck[Int(from)] -= logs
+    }
+    :weigh(axles_kg) => load.weigh(load.revision, axles_kg, Moment.epoch())
+  }
 }

@@ -28,3 +28,45 @@ SPEC.md is a brief. These are the guesses that the owner should look at first.
 6. A load sheet never changes once it's issued.
 7. No other fleet can see or change my fleet's data, and only its manager can change its trucks and
    roads.
+
+## Other rules
+Limits
+- A season comes every year, includes both of its ends, and may run over the new year. It replaces
+  the road's usual limits, so it can raise them. Where seasons overlap, the lower of each applies.
+- A weight that equals its limit is legal.
+- A trip's days are local dates. The service has no time zone, so a trip is over only when its last
+  day has ended everywhere, at noon UTC on the next day.
+- A change to a road applies to open loads at once. A road can't be deleted while one is bound for it.
+- A truck has one open load at a time, and can't be edited or deleted while it does.
+
+Estimates
+- The estimate is the last reading, plus the predicted effect of the changes since.
+- The density is the weighed wood over its volume, with the first guess (1,000 kg/m³ by default)
+  counting as half a cubic meter. It stays between 200 and 1,500 kg/m³.
+- Wood is weighed against the load's last believable reading of the empty truck, or if there's
+  none, against the truck's listed empty weights.
+- A reading is doubtful if any group is further from what the recorded logs would explain than
+  1,500 kg plus a fifth of the wood's weight. It's saved, and replaces the one before, but it teaches
+  nothing and can't clear the load. A smaller error in a scale isn't noticed.
+
+Advice
+- Nothing is proposed until the scales have been read since the last change.
+- A proposal also has to fit if its logs are 10% heavier than estimated. Each shift or removal adds
+  20 points to that, for the first 50, so that the same logs don't go on and off for ever.
+- A log takes a square of its own diameter at each end of a bunk. A proposal has to fit the bunk's
+  cross-section at both ends, and its range of lengths.
+- Shifts and removals are proposed only for an overload. A shift comes first if it does as much good.
+- Logs come off only the top bundle of a bunk, and those that are removed go back to their pile.
+- A reported change is recorded even if it overloads an axle or overfills a bunk. Clearance goes by
+  weight alone, and doesn't wait for `stop`.
+
+Accounts and sizes
+- Anyone who can reach the service can start a fleet. Account names are shared by all fleets.
+- The manager chooses a loader's password, and so could sign in as them. Removing a loader deletes
+  their account. There's no route to change a password or delete a fleet.
+- A fleet may have 1,000 loaders (200 new ones an hour), 1,000 trucks, 10,000 roads and 1,000,000
+  sheets. Sheets are never deleted, and like all rows are kept in memory as well as on disk.
+- A truck may have 8 axle groups and 8 bunks, a road 24 seasons, a trip 50 roads and 14 days, a load
+  20 piles and 500 bundles, and a bundle 100 logs.
+- Axle groups are at least 1 m apart. A bunk's center or a hitch may overhang its vehicle's supports
+  by half the distance between them.

@@ -99,6 +99,7 @@ fn Planner.largest_like(self, one_log: Bundle, most_logs: LogCount) -> Bundle? {
   if not @fits(one_log) { return none }
   var largest = copy one_log, too_many: Int = most_logs + 1
   while largest.logs + 1 < too_many {
+    // Rounding may hide a larger bundle that fits, but the one that is kept has always been tried.
     invariant @fits(largest)
 
     bundle = Bundle { ..largest, logs: (largest.logs + too_many) / 2 }

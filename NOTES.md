@@ -33,6 +33,8 @@ SPEC.md is a brief. These are the guesses that the owner should look at first.
 Limits
 - A season comes every year, includes both of its ends, and may run over the new year. It replaces
   the road's usual limits, so it can raise them. Where seasons overlap, the lower of each applies.
+- In a year with no 02-29, a season from that day starts on 03-01, one through it ends on 02-28, and
+  one of just that day doesn't come.
 - A weight that equals its limit is legal.
 - A trip's days are local dates. The service has no time zone, so a trip is over only when its last
   day has ended everywhere, at noon UTC on the next day.

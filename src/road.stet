@@ -16,7 +16,18 @@ pub data RoadLimits is Json {
 // What a limit applies to.
 pub type Gauge = total | axles(AxleKind)
 
+// Whether a weight is within the number that's posted for it.
+pub spec fn RoadLimits.admit(self, gauge: Gauge, kg: Int) -> Bool {
+  (gauge is :total and kg <= @total_kg)
+    or (gauge is :axles(:steer) and kg <= @steer_kg)
+    or (gauge is :axles(:single) and kg <= @single_kg)
+    or (gauge is :axles(:tandem) and kg <= @tandem_kg)
+    or (gauge is :axles(:tridem) and kg <= @tridem_kg)
+}
+
 pub fn RoadLimits.kg_for(self, gauge: Gauge) -> Kg {
+  claim every kg: Int { (kg <= result) == @admit(gauge, kg) }
+
   match gauge {
     :total => @total_kg
     :axles(:steer) => @steer_kg
@@ -45,7 +56,27 @@ pub DayOfYear is FromText {
 // Both ends are included. If `through` comes before `from`, the season runs over the new year.
 pub data Season is Json { name: Name, from: DayOfYear, through: DayOfYear, limits: RoadLimits }
 
+// A season starts once a year, so a date can be in this year's or in last year's.
+pub spec fn Season.includes(self, date: Date) -> Bool {
+  @run_includes(date.year, date) or @run_includes(date.year - 1, date)
+}
+
+// Whether a date is in the run of a season that starts in this year.
+spec fn Season.run_includes(self, year: Int, date: Date) -> Bool {
+  start = (year, @from.month, @from.day)
+  end_year = if is_in_order(start, (year, @through.month, @through.day)) { year } else { year + 1 }
+  day = (Int(date.year), Int(date.month), Int(date.day))
+  is_in_order(start, day) and is_in_order(day, (end_year, @through.month, @through.day))
+}
+
+// Whether one year, month and day is no later than another.
+spec fn is_in_order(a: (Int, Int, Int), b: (Int, Int, Int)) -> Bool {
+  if a.0 != b.0 { a.0 < b.0 } else if a.1 != b.1 { a.1 < b.1 } else { a.2 <= b.2 }
+}
+
 pub fn Season.covers(self, date: Date) -> Bool {
+  claim result == @includes(date)
+
   day = (Int(date.month), Int(date.day))
   first = (@from.month, @from.day)
   last = (@through.month, @through.day)
@@ -58,13 +89,14 @@ pub type Seasons = List<Season> where it.size <= 24, "must have at most 24 seaso
 pub data Road is Json { name: Name, limits: RoadLimits, seasons: Seasons = [] }
 
 // A weight has to be within every season that covers the day, or if none does, the usual limits.
+// This calls none of the code that finds a limit, so that a slip there can't change it too.
 pub spec fn Road.admits(self, day: Date, gauge: Gauge, kg: Int) -> Bool {
-  if any season in @seasons { season.covers(day) } {
+  if any season in @seasons { season.includes(day) } {
     every season in @seasons {
-      if season.covers(day) { kg <= season.limits.kg_for(gauge) }
+      if season.includes(day) { season.limits.admit(gauge, kg) }
     }
   } else {
-    kg <= @limits.kg_for(gauge)
+    @limits.admit(gauge, kg)
   }
 }
 

@@ -120,4 +120,11 @@ fn limit_on(road: Road, day: Date, gauge: Gauge) -> Limit {
 }
 
 // The service doesn't know the fleet's time zone, so a day is over once it has ended everywhere.
-pub fn Route.is_over(self, now: Moment) -> Bool { @days.all(day => day < time.date(now - 12h)) }
+pub fn Route.is_over(self, now: Moment) -> Bool {
+  // That's at noon UTC on the next day. The calendar stops with the year 9999.
+  claim if time.date(now - 12h).year < 9999 {
+    result == every day in @days { now >= day.start_of_day() + 36h }
+  }
+
+  @days.all(day => day < time.date(now - 12h))
+}

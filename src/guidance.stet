@@ -17,6 +17,23 @@ pub data NextStep is Json {
   predicted: WeightReport? = none,
 }
 
+pub spec fn NextStep.gives(self, next: Advice) -> Bool {
+  is_same_step = match next {
+    :make(change) => @change == change and match change {
+      :add(_) => @action is :add
+      :shift(_) => @action is :shift
+      :remove(_) => @action is :remove
+    }
+    :weigh => @change is none and @action is :weigh
+    :check_scales => @change is none and @action is :check_scales
+    :stop => @change is none and @action is :stop
+    :stuck => @change is none and @action is :stuck
+    :change_trip => @change is none and @action is :change_trip
+  }
+
+  is_same_step and @say == sentence_for(next)
+}
+
 pub data PileReport is Json { pile: Flat<Pile>, logs_left: Int }
 
 pub data Guidance is Json {
@@ -30,10 +47,37 @@ pub data Guidance is Json {
 }
 
 pub fn guidance_for(load: Load, route: Route, now: Moment) -> Guidance {
-  claim result.estimate.adds_up()
-  claim if result.next.predicted is some(predicted) { predicted.adds_up() }
+  // The estimate is the load's, beside the route's limits.
+  claim result.revision == load.revision
+  claim result.estimate.shows(load.truck, load.weights) and result.estimate.adds_up()
+  claim result.estimate.has_strictest_limits(load.truck, route)
+
+  // The action, the words and the change all give the same advice.
+  claim result.next.gives(advice.advise(load, route, now))
+
+  // A change comes with its own prediction, beside the same limits.
+  claim (result.next.predicted is none) == (result.next.change is none)
+  claim if result.next.change is some(change) and result.next.predicted is some(predicted) {
+    predicted.shows(load.truck, load.predict(change, load.density))
+      and predicted.adds_up()
+      and predicted.has_strictest_limits(load.truck, route)
+  }
+
   claim if result.next.change is some(:add(bundle)) {
     route.allows(load.truck, load.predict(:add(bundle), load.density))
+  }
+
+  // So going by the reply alone, an addition or a stop leaves no overload, and a shift or a removal
+  // lessens one without causing another.
+  claim if result.next.action is :add {
+    result.next.predicted is some(predicted) and predicted.is_within_limits()
+  }
+
+  claim if result.next.action is :stop { result.estimate.is_within_limits() }
+  claim if result.next.action is :shift | :remove {
+    result.next.predicted is some(predicted)
+      and predicted.overload_kg() < result.estimate.overload_kg()
+      and predicted.adds_no_overload_to(result.estimate)
   }
 
   limits = route.limits_for(load.truck)

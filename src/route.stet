@@ -38,6 +38,16 @@ pub spec fn Route.allows_what_rises(self, truck: Truck, before: Weights, after: 
     }
 }
 
+// Whether this is the most that the whole truck may weigh.
+pub spec fn Route.caps_total_at(self, truck: Truck, kg: Int) -> Bool {
+  @allows_total(truck, kg) and not @allows_total(truck, kg + 1)
+}
+
+// Whether this is the most that an axle group may weigh.
+pub spec fn Route.caps_group_at(self, group: AxleGroup, kg: Int) -> Bool {
+  @allows_group(group, kg) and not @allows_group(group, kg + 1)
+}
+
 spec fn Route.allows_total(self, truck: Truck, kg: Int) -> Bool {
   kg <= truck.max_total_kg and @admits(:total, kg)
 }
@@ -54,6 +64,8 @@ spec fn Route.admits(self, gauge: Gauge, kg: Int) -> Bool {
 
 pub fn Route.limits_for(self, truck: Truck) -> Limits {
   claim result.axles.size == truck.axle_groups.size
+  claim @caps_total_at(truck, result.total.kg)
+  claim every i, group in truck.axle_groups { @caps_group_at(group, result.axles[i].kg) }
   claim every weights: Weights { result.hold(weights) == @allows(truck, weights) }
   claim every before: Weights {
     every after: Weights {
@@ -74,10 +86,13 @@ pub fn Limits.hold(self, weights: Weights) -> Bool {
 }
 
 // How far these weights are over the limits, with each group's excess and the total's added up.
+pub spec fn Limits.overload_kg(self, weights: Weights) -> Int {
+  max(weights.total_kg - @total.kg, 0)
+    + range_list(0, @axles.size).sum(i => max((weights.axles_kg.get(i) else 0) - @axles[i].kg, 0))
+}
+
 pub fn Limits.excess_kg(self, weights: Weights) -> Int {
-  claim result
-    == max(weights.total_kg - @total.kg, 0)
-      + range_list(0, @axles.size).sum(i => max(weights.axles_kg[i] - @axles[i].kg, 0))
+  claim result == @overload_kg(weights)
 
   var excess_kg = max(weights.total_kg - @total.kg, 0)
   for i, limit in @axles { excess_kg += max(weights.axles_kg[i] - limit.kg, 0) }

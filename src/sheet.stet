@@ -5,6 +5,7 @@ import server/store
 import ./load { Bundle, Load }
 import ./report { CubicMeters, WeightReport, cubic_meters, report_of }
 import ./route { Route }
+import ./truck { Truck }
 import ./wood { Pile }
 
 // Other modules can't build or edit one, so each comes from `issue`.
@@ -40,6 +41,12 @@ pub fn issue(load: Load, route: Route, now: Moment, cleared_by: Str) -> Sheet {
       and not reading.is_doubtful
       and route.allows(load.truck, load.weights))
   claim if succeeds { result.is_from_reading_of(load) and result.weights.adds_up() }
+  claim if succeeds { result.weights.shows(load.truck, load.weights) }
+
+  // The roads, days and limits on the sheet are those that the load was held to.
+  claim if succeeds { result.is_for(load.truck, route) }
+  claim if succeeds { result.weights.has_strictest_limits(load.truck, route) }
+  claim if succeeds { result.cleared_at == now and result.cleared_by == cleared_by }
 
   if route.is_over(now) { fail NotCleared.trip_over }
   if load.is_empty() { fail NotCleared.empty }
@@ -69,6 +76,18 @@ pub fn issue(load: Load, route: Route, now: Moment, cleared_by: Str) -> Sheet {
 // Whether this shows the load's bundles, and what the scales read after the last change to them.
 pub fn Sheet.is_from_reading_of(self, load: Load) -> Bool {
   load.reading is some(reading)
+    and not reading.is_doubtful
+    and @weighed_at == reading.at
     and @weights.axle_groups.map(group => group.kg) == reading.axles_kg
     and @bundles == load.bundles()
+}
+
+// Whether this names the truck and the route's roads and days, and shows their limits.
+pub fn Sheet.is_for(self, truck: Truck, route: Route) -> Bool {
+  limits = route.limits_for(truck)
+  @truck == truck.name
+    and @roads == route.roads.map(road => Text(road.name))
+    and @days == route.days
+    and @weights.total_limit == limits.total
+    and @weights.axle_groups.map(group => group.limit) == limits.axles
 }

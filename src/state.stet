@@ -1,10 +1,11 @@
 // The stored data, and the rules that it follows. Rows are kept in memory, and each change is
 // synced to a log on disk before its response is sent.
-import server/private_rows { Private }
+import server/private_rows { Private, Reader }
 import server/saved_state { Tx }
 import server/store
-import ./open_load { OpenLoad }
+import ./open_load { OpenLoad, Trip }
 import ./road { Road }
+import ./route { Route }
 import ./sheet { Sheet }
 import ./truck { Truck }
 
@@ -95,19 +96,22 @@ pub State is saved_state.Stored {
     tx.guard_rule("a sheet never changes", sheets.all_old_rows(before.sheets, _ => false))
 
     reader = private_rows.read_as(fleet)
-    is_from_reading = sheets.all_changes(before.sheets, (key, _, new_row) => {
-      stored_sheet = new_row else return true
-      stored_load = before.loads.get(key) else return false
-      stored_sheet.read(reader) is some(issued)
-        and stored_load.read(reader) is some(open)
-        and issued.is_from_reading_of(open.load)
-        and not loads.has(key)
+    is_from_reading = all_new_sheets(before, after, reader, (key, issued, open) => {
+      issued.is_from_reading_of(open.load) and not loads.has(key)
     })
 
     tx.guard_rule(
       "a sheet closes its load, and shows the reading after its last change",
       is_from_reading,
     )
+
+    is_for_trip = all_new_sheets(before, after, reader, (_, issued, open) => {
+      before.saved_route(reader, open.trip) is some(route)
+        and issued.is_for(open.load.truck, route)
+        and not route.is_over(tx.now)
+    })
+
+    tx.guard_rule("a sheet has its trip's roads, days and limits, and isn't late", is_for_trip)
 
     has_room = loaders.count_under(fleet) <= 1_000
       and roads.count_under(fleet) <= 10_000
@@ -129,4 +133,31 @@ fn stays_in<T: Copy + Owned + Equal, By: store.Indexes<RowKey, Private<T>>>(
 ) -> Bool {
   after.all_changes(before, ((owner, _), _, _) => owner == fleet)
     and after.all_new_values(before, row => row.owner, owner => owner == fleet)
+}
+
+// Whether `rule` is true of each sheet that was saved, and of the load that had its id.
+fn all_new_sheets(
+  before: State,
+  after: State,
+  reader: Reader,
+  rule: fn(RowKey, Sheet, OpenLoad) -> Bool,
+) -> Bool {
+  after.sheets.all_changes(before.sheets, (key, _, new_row) => {
+    stored_sheet = new_row else return true
+    stored_load = before.loads.get(key) else return false
+    stored_sheet.read(reader) is some(issued)
+      and stored_load.read(reader) is some(open)
+      and rule(key, issued, open)
+  })
+}
+
+// The rules look up a trip's roads for themselves, so that a slip in a route doesn't mislead them.
+fn State.saved_route(self, reader: Reader, trip: Trip) -> Route? {
+  var found = List<Road>()
+  for id in trip.road_ids {
+    stored = try @roads.get((reader.owner, id))
+    found.push(try stored.read(reader))
+  }
+
+  Route { roads: found, days: trip.days }
 }

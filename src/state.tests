@@ -20,10 +20,8 @@ fn weighed_load(trailer_kg: units.Kg = 5_800) -> Load {
   load
 }
 
-fn sheet_of(load: Load) -> Private<Sheet> {
-  Private("ann", sheet.issue(load, samples.highway_route(), Moment.epoch(), "ann") catch _ {
-    panic("it's legal")
-  })
+fn sheet_of(load: Load, route: Route = samples.highway_route()) -> Private<Sheet> {
+  Private("ann", sheet.issue(load, route, Moment.epoch(), "ann") catch _ { panic("it's legal") })
 }
 
 fn open_load() -> OpenLoad {
@@ -48,8 +46,11 @@ fn anns_fleet() -> State {
 }
 
 fn is_allowed(user_id: Str, make_edit: fn(edit State)) -> Bool {
-  before = anns_fleet()
-  var after = copy before, tx = saved_state.fake_tx(user_id, Moment.epoch())
+  is_allowed_from(anns_fleet(), user_id, Moment.epoch(), make_edit)
+}
+
+fn is_allowed_from(before: State, user_id: Str, now: Moment, make_edit: fn(edit State)) -> Bool {
+  var after = copy before, tx = saved_state.fake_tx(user_id, now)
   make_edit(edit after)
   saved_state.run_rules(before, after, edit tx)
   tx.broken_rule is none
@@ -101,9 +102,9 @@ test "a sheet can't be edited or removed" {
   )
 }
 
-fn clear_as(edit state: State, load: Load) {
+fn clear_as(edit state: State, load: Load, route: Route = samples.highway_route()) {
   state.loads.remove(("ann", "load"))
-  state.sheets.put(("ann", "load"), sheet_of(load))
+  state.sheets.put(("ann", "load"), sheet_of(load, route))
 }
 
 test "a sheet has to close its load, and show that load's reading" {
@@ -113,6 +114,49 @@ test "a sheet has to close its load, and show that load's reading" {
   expect not is_allowed(
     "ann",
     state => state.sheets.put(("ann", each("load", "other")), sheet_of(weighed_load())),
+  )
+}
+
+test "a sheet can't come from an earlier reading with the same weights" {
+  var open = open_load(), before = anns_fleet()
+  open.load.weigh(2, [5_100, 5_300, 5_800], Moment.epoch() + 1h)
+  before.loads.put(("ann", "load"), Private("ann", open))
+
+  now = Moment.epoch() + 2h
+  expect is_allowed_from(before, "ann", now, state => clear_as(edit state, open.load))
+  expect not is_allowed_from(before, "ann", now, state => clear_as(edit state, weighed_load()))
+}
+
+type Slip = no_road | other_road | extra_road | other_day | extra_day | other_total | other_tandem
+
+test "a sheet has to be checked against its trip's roads and days, as they're saved" {
+  var route = samples.highway_route()
+  match each(Slip.all) {
+    :no_road => route.roads = []
+    :other_road => route.roads[0].name = "Highway 17"
+    :extra_road => route.roads.push(samples.highway())
+    :other_day => route.days = [samples.date("2027-07-02")]
+    :extra_day => route.days.push(samples.date("2027-07-02"))
+    :other_total => route.roads[0].limits.total_kg += 1
+    :other_tandem => route.roads[0].limits.tandem_kg += 1
+  }
+
+  expect not is_allowed("ann", state => clear_as(edit state, weighed_load(), route))
+}
+
+test "a sheet can't be saved once its trip is over" {
+  end = samples.date("2027-07-02").start_of_day() + 12h
+  expect is_allowed_from(
+    anns_fleet(),
+    "ann",
+    end - 1s,
+    state => clear_as(edit state, weighed_load()),
+  )
+  expect not is_allowed_from(
+    anns_fleet(),
+    "ann",
+    end,
+    state => clear_as(edit state, weighed_load()),
   )
 }
 

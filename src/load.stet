@@ -53,13 +53,13 @@ pub type Load {
   claim every method {
     if @stacks != old @stacks { @reading is none and @revision > old @revision }
   }
-  claim every method { @revision >= old @revision }
+  claim every method { @revision >= old @revision and @truck == old @truck }
 
 pub Load is store.Row
 Load is Equal
 
 pub fn Load.new(take truck: Truck, take piles: Piles, guessed_density: Density) -> Load {
-  claim result.reading is none
+  claim result.reading is none and result.revision == 0 and result.truck == truck
 
   weights = listed_empty_weights(truck)
   stacks = truck.bunks.map(_ => List<Bundle>())
@@ -76,6 +76,18 @@ pub fn Load.new(take truck: Truck, take piles: Piles, guessed_density: Density) 
 
 fn listed_empty_weights(truck: Truck) -> Weights {
   Weights(truck.axle_groups.map(group => Int(group.empty_kg)))
+}
+
+// Whether this may replace `earlier` at the time `now`. A new revision has no reading, or one that
+// has just been made of the same logs. So an old copy of a load can't bring its reading back.
+pub fn Load.can_follow(self, earlier: Load, now: Moment) -> Bool {
+  has_same_logs = @stacks == earlier.stacks
+  if @revision == earlier.revision {
+    return has_same_logs and @reading == earlier.reading and @weights == earlier.weights
+  }
+
+  reading = @reading else return @revision > earlier.revision
+  @revision > earlier.revision and has_same_logs and reading.at == now
 }
 
 // ## What's where
@@ -112,6 +124,8 @@ fn Load.sum_over_bundles(self, amount: fn(Bundle) -> Int) -> Int {
 
 // This changes nothing on the truck, so a reading stays good.
 pub fn Load.add_pile(edit self, take pile: Pile) {
+  claim identical(self, Load { ..old self, piles: @piles })
+
   if @piles.any(other => other.name == pile.name) { fail Refusal.pile_exists }
   if @piles.size == wood.max_piles { fail Refusal.too_many_piles }
   @piles.push(pile)
@@ -214,6 +228,7 @@ fn Load.add_weight(self, edit weights: Weights, bundle: Bundle, kg: Int) {
 pub fn Load.apply(edit self, revision: Int, change: Change) {
   claim succeeds == (revision == old @revision and (old self).refusal(change) is none)
   claim if succeeds { @reading is none and @revision == revision + 1 }
+  claim if succeeds { @weights == (old self).predict(change, old @density) }
   claim if fails { identical(self, old self) }
 
   if revision != @revision { fail Refusal.stale_revision }
@@ -244,6 +259,8 @@ pub fn Load.weigh(edit self, revision: Int, axles_kg: [Kg], now: Moment) {
     @revision == revision + 1
       and @reading is some(reading)
       and reading.axles_kg == axles_kg.map(kg => Int(kg))
+      and reading.at == now
+      and @stacks == old @stacks
   }
 
   claim if fails { identical(self, old self) }

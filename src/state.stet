@@ -96,6 +96,22 @@ pub State is saved_state.Stored {
     tx.guard_rule("a sheet never changes", sheets.all_old_rows(before.sheets, _ => false))
 
     reader = private_rows.read_as(fleet)
+    moves_forward = all_saved_loads(before, after, reader, (earlier, open) => match earlier {
+      some(was) => open.load.can_follow(was.load, tx.now)
+      none => open.load.revision == 0 and open.load.reading is none
+    })
+
+    tx.guard_rule("a load starts unweighed, and never goes back to an earlier state", moves_forward)
+
+    has_its_truck = all_saved_loads(before, after, reader, (earlier, open) => match earlier {
+      some(was) => open.truck_id == was.truck_id and open.load.truck == was.load.truck
+      none => trucks.get((fleet, open.truck_id)) is some(stored)
+        and stored.read(reader) is some(truck)
+        and truck == open.load.truck
+    })
+
+    tx.guard_rule("a load starts with its truck as it's saved, and keeps it", has_its_truck)
+
     is_from_reading = all_new_sheets(before, after, reader, (key, issued, open) => {
       issued.is_from_reading_of(open.load) and not loads.has(key)
     })
@@ -133,6 +149,21 @@ fn stays_in<T: Copy + Owned + Equal, By: store.Indexes<RowKey, Private<T>>>(
 ) -> Bool {
   after.all_changes(before, ((owner, _), _, _) => owner == fleet)
     and after.all_new_values(before, row => row.owner, owner => owner == fleet)
+}
+
+// Whether `rule` is true of each load that was saved, and of what it replaced, if anything.
+fn all_saved_loads(
+  before: State,
+  after: State,
+  reader: Reader,
+  rule: fn(OpenLoad?, OpenLoad) -> Bool,
+) -> Bool {
+  after.loads.all_changes(before.loads, (_, old_row, new_row) => {
+    stored = new_row else return true
+    open = stored.read(reader) else return false
+    replaced = old_row else return rule(none, open)
+    replaced.read(reader) is some(earlier) and rule(earlier, open)
+  })
 }
 
 // Whether `rule` is true of each sheet that was saved, and of the load that had its id.

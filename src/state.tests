@@ -1,6 +1,6 @@
 // These tests break each rule in `State.rules` on purpose. The routes never do, so nothing else
 // would notice if a rule were weakened or removed.
-import ./load { Bundle, Load }
+import ./load { Bundle, Change, Load, Removal }
 import ./open_load { Trip }
 import ./samples
 import ./units
@@ -92,6 +92,76 @@ test "only a fleet's own people change its loads" {
 test "an open load's truck and roads can't be deleted" {
   expect not is_allowed("ann", state => state.trucks.remove(("ann", "busy")))
   expect not is_allowed("ann", state => state.roads.remove(("ann", "busy")))
+}
+
+const one_log = Change.add(Bundle { pile: "spruce", logs: 1, bunk: "front", thick_ends: :front })
+
+// Each state that Ann's load goes through, an hour apart. The last has the same logs and weights as
+// the first.
+fn history() -> List<Load> {
+  var load = weighed_load(), states: List<Load> = [load]
+  load.apply(2, one_log)
+  states.push(load)
+  load.weigh(3, [5_100, 5_500, 5_850], Moment.epoch() + 2h)
+  states.push(load)
+  load.apply(4, :remove(Removal { from: "front", logs: 1 }))
+  states.push(load)
+  load.weigh(5, [5_100, 5_300, 5_800], Moment.epoch() + 4h)
+  states + [load]
+}
+
+fn save_load(edit state: State, id: Str, load: Load, truck_id: Str = "busy") {
+  state.loads.put(("ann", id), Private("ann", OpenLoad { ..open_load(), truck_id, load }))
+}
+
+fn may_replace(saved: Load, next: Load, now: Moment) -> Bool {
+  var before = anns_fleet()
+  save_load(edit before, "load", saved)
+  is_allowed_from(before, "ann", now, state => save_load(edit state, "load", next))
+}
+
+test "a load can take its next step, and can't be put back as it was" {
+  states = history()
+  at = each(1..5)
+  now = Moment.epoch() + 1h * at
+  expect may_replace(states[at - 1], states[at], now)
+  for earlier in states[..at] { expect not may_replace(states[at], earlier, now) }
+}
+
+test "an old copy of a load can't be weighed until its revision catches up" {
+  states = history()
+  var old_copy = copy states[0]
+  now = Moment.epoch() + 1h
+  for _ in 0..each(1, 2) {
+    old_copy.weigh(old_copy.revision, [5_100, 5_300, 5_800], now)
+  }
+
+  expect not may_replace(states[1], old_copy, now)
+}
+
+test "a reading is saved only by the change that makes it" {
+  states = history()
+  expect not may_replace(states[1], states[2], Moment.epoch() + 3h)
+  expect not may_replace(weighed_load(), weighed_load(5_801), Moment.epoch())
+}
+
+fn new_load(truck: Truck) -> Load { Load(truck, [samples.spruce()], 900) }
+
+test "a new load has no history" {
+  expect is_allowed("ann", state => save_load(edit state, "new", new_load(samples.semi()), "truck"))
+  copied = history()[each(0, 1)]
+  expect not is_allowed("ann", state => save_load(edit state, "new", copied, "truck"))
+}
+
+test "a load has its truck's own ratings, from start to finish" {
+  stronger = Truck { ..samples.semi(), max_total_kg: 60_000 }
+  expect not is_allowed("ann", state => save_load(edit state, "new", new_load(stronger), "truck"))
+  expect not is_allowed(
+    "ann",
+    state => save_load(edit state, "new", new_load(samples.semi()), "none"),
+  )
+  expect not is_allowed("ann", state => save_load(edit state, "load", weighed_load(), "truck"))
+  expect not may_replace(new_load(samples.semi()), new_load(stronger), Moment.epoch())
 }
 
 test "a sheet can't be edited or removed" {

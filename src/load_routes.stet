@@ -6,12 +6,11 @@ import server/http { Created, Request, Response, SignedIn }
 import server/verbs { Verbs }
 import ./access { Viewer }
 import ./guidance { Guidance, guidance_for }
-import ./load { Change, Load, Refusal }
-import ./open_load { OpenLoad, Trip }
+import ./load { Load, Refusal }
+import ./open_load { ChangeMade, Entry, OpenLoad, ScaleReading, Trip }
 import ./paging { Page, PageQuery }
 import ./route { Route }
 import ./state { database, State }
-import ./units { Kg }
 import ./wood { Density, Pile, Piles }
 
 pub fn add_routes(edit router: http.Router<Text>) {
@@ -34,12 +33,19 @@ pub fn add_routes(edit router: http.Router<Text>) {
 data LoadReply is Json { id: Text, truck_id: Text, trip: Trip, guidance: Flat<Guidance> }
 
 fn reply_for(state: State, viewer: Viewer, id: Str, open: OpenLoad, now: Moment) -> LoadReply {
+  claim if succeeds {
+    route_of(state, viewer, open.trip) returns route
+      and result.guidance == Flat(guidance_for(open.load, route, now))
+  }
+
   guidance = guidance_for(open.load, route_of(state, viewer, open.trip), now)
   LoadReply { id, truck_id: open.truck_id, trip: open.trip, guidance: Flat(guidance) }
 }
 
 // Looks up a trip's roads as they are now.
 pub fn route_of(state: State, viewer: Viewer, trip: Trip) -> Route {
+  claim if succeeds { state.is_route_of(viewer.fleet(), trip, result) }
+
   roads = trip.road_ids.map(id => {
     viewer.get(state.roads, id)
       else fail error.new(422, "There's no road with that id.", code: "unknown_road")
@@ -69,14 +75,9 @@ fn begin(caller: SignedIn<Text>, request: Request, new: NewLoad) -> Response {
   })
 }
 
-data ChangeMade is Json { revision: Int, change: Change }
-
 fn record_change(caller: SignedIn<Text>, request: Request, id: Str, made: ChangeMade) -> Response {
-  update(caller, request, id, (edit open, _) => open.load.apply(made.revision, made.change))
+  update(caller, request, id, :change(made))
 }
-
-// `axles_kg` has a weight for each of the truck's groups, by name.
-data ScaleReading is Json { revision: Int, axles_kg: Map<Text, Kg> }
 
 fn record_reading(
   caller: SignedIn<Text>,
@@ -84,33 +85,28 @@ fn record_reading(
   id: Str,
   sent: ScaleReading,
 ) -> Response {
-  update(caller, request, id, (edit open, now) => {
-    groups = open.load.truck.axle_groups
-    if sent.axles_kg.size != groups.size { fail Refusal.wrong_axles }
-    axles_kg = groups.map(group => sent.axles_kg.get(group.name) else fail Refusal.wrong_axles)
-    open.load.weigh(sent.revision, axles_kg, now)
-  })
+  update(caller, request, id, :reading(sent))
 }
 
 fn set_trip(caller: SignedIn<Text>, request: Request, id: Str, trip: Trip) -> Response {
-  update(caller, request, id, (edit open, _) => open.trip = trip)
+  update(caller, request, id, :trip(trip))
 }
 
 fn add_pile(caller: SignedIn<Text>, request: Request, id: Str, pile: Pile) -> Response {
-  update(caller, request, id, (edit open, _) => open.load.add_pile(pile))
+  update(caller, request, id, :pile(pile))
 }
 
 // Edits an open load, and replies with the guidance that follows from that.
-fn update(
-  caller: SignedIn<Text>,
-  request: Request,
-  id: Str,
-  make_edit: fn(edit OpenLoad, Moment) fails Refusal,
-) -> Response {
+fn update(caller: SignedIn<Text>, request: Request, id: Str, entry: Entry) -> Response {
   database.write(request, caller, (state, tx) => {
     viewer = access.writer_for(state, tx)
     var open = access.find_load(state, viewer, id)
-    make_edit(edit open, tx.now) catch refusal { fail error_for(refusal) }
+    spec was = open
+    open.record(entry, tx.now) catch refusal { fail error_for(refusal) }
+
+    // The proofs of the rules on a saved load start from these.
+    prove open.truck_id == was.truck_id and open.load.truck == was.load.truck
+    prove open.load.can_follow(was.load, tx.now)
     state.loads.put(viewer.key(id), viewer.own(open))
     http.json_of(200, reply_for(state, viewer, id, open, tx.now))
   })

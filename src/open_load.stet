@@ -1,7 +1,9 @@
 // A load that hasn't been cleared yet, and where it's going.
 import json { Json }
-import ./load { Load }
+import ./load { Change, Load, Refusal }
 import ./route { Days }
+import ./units { Kg }
+import ./wood { Pile }
 
 pub type RoadIds = List<Text> where 1 <= it.size <= 50, "must have 1 to 50 roads"
 
@@ -9,3 +11,38 @@ pub type RoadIds = List<Text> where 1 <= it.size <= 50, "must have 1 to 50 roads
 pub data Trip is Json { road_ids: RoadIds, days: Days }
 
 pub data OpenLoad { truck_id: Text, trip: Trip, load: Load }
+
+pub data ChangeMade is Json { revision: Int, change: Change }
+
+// `axles_kg` has a weight for each of the truck's groups, by name.
+pub data ScaleReading is Json { revision: Int, axles_kg: Map<Text, Kg> }
+
+// What a loader can send about an open load.
+pub type Entry = change(ChangeMade) | reading(ScaleReading) | trip(Trip) | pile(Pile)
+
+pub fn OpenLoad.record(edit self, entry: Entry, now: Moment) {
+  claim @truck_id == old @truck_id and @load.truck == old @load.truck
+  claim @load.can_follow(old @load, now)
+
+  // A reading counts only at the revision that it names, and each weight goes to its own group.
+  claim if succeeds and entry is :reading(sent) {
+    sent.revision == old @load.revision and every i, group in @load.truck.axle_groups {
+      sent.axles_kg.get(group.name) is some(kg) and kg == @load.weights.axles_kg[i]
+    }
+  }
+
+  claim if entry is not :reading(_) { @load.reading is none or @load.reading == old @load.reading }
+  claim if succeeds and entry is :change(_) { @load.reading is none }
+
+  match entry {
+    :change(made) => @load.apply(made.revision, made.change)
+    :reading(sent) => {
+      groups = @load.truck.axle_groups
+      if sent.axles_kg.size != groups.size { fail Refusal.wrong_axles }
+      axles_kg = groups.map(group => sent.axles_kg.get(group.name) else fail Refusal.wrong_axles)
+      @load.weigh(sent.revision, axles_kg, now)
+    }
+    :trip(trip) => @trip = trip
+    :pile(pile) => @load.add_pile(pile)
+  }
+}

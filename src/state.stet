@@ -56,26 +56,36 @@ pub fn State.fleet_of(self, member_id: Str) -> Text {
 pub fn State.is_truck_in_use(self, key: RowKey) -> Bool { @loads.count_by(it => it.truck, key) > 0 }
 pub fn State.is_road_in_use(self, key: RowKey) -> Bool { @loads.count_by(it => it.road, key) > 0 }
 
+// Whether a route has a trip's days, and each of its roads as the fleet has saved it.
+pub spec fn State.is_route_of(self, fleet: Str, trip: Trip, route: Route) -> Bool {
+  route.days == trip.days
+    and route.roads.size == trip.road_ids.size
+    and every i, id in trip.road_ids { @roads.row((fleet, id)) == Private(fleet, route.roads[i]) }
+}
+
 pub State is saved_state.Stored {
   keeps_members = true
 
   // This runs after every change, whichever route made it. If a rule is broken, nothing is saved.
+  // Each `keeps_rule` is also proved of every route. The others are how a caller gets a 409.
   fn rules(before: State, after: State, edit tx: Tx) {
     // A new table won't compile until it's listed here.
     State { loaders, roads, trucks, loads, sheets } = after
     fleet = before.fleet_of(tx.user_id)
 
-    tx.guard_rule(
+    kept_by_manager = tx.keeps_rule(
       "only its manager changes a fleet's loaders, roads and trucks",
       stays_in(tx.user_id, before.loaders, loaders)
         and stays_in(tx.user_id, before.roads, roads)
         and stays_in(tx.user_id, before.trucks, trucks),
     )
+    proved require kept_by_manager
 
-    tx.guard_rule(
+    kept_in_fleet = tx.keeps_rule(
       "only a fleet's own people change its loads and sheets",
       stays_in(fleet, before.loads, loads) and stays_in(fleet, before.sheets, sheets),
     )
+    proved require kept_in_fleet
 
     // An open load has a copy of its truck, which mustn't go out of date.
     tx.guard_rule(
@@ -93,7 +103,9 @@ pub State is saved_state.Stored {
       message: "That road is on an open load's trip.",
     )
 
-    tx.guard_rule("a sheet never changes", sheets.all_old_rows(before.sheets, _ => false))
+    kept_sheets =
+      tx.keeps_rule("a sheet never changes", sheets.all_old_rows(before.sheets, _ => false))
+    proved require kept_sheets
 
     reader = private_rows.read_as(fleet)
     moves_forward = all_saved_loads(before, after, reader, (earlier, open) => match earlier {
@@ -101,7 +113,11 @@ pub State is saved_state.Stored {
       none => open.load.revision == 0 and open.load.reading is none
     })
 
-    tx.guard_rule("a load starts unweighed, and never goes back to an earlier state", moves_forward)
+    kept_moves_forward = tx.keeps_rule(
+      "a load starts unweighed, and never goes back to an earlier state",
+      moves_forward,
+    )
+    proved require kept_moves_forward
 
     has_its_truck = all_saved_loads(before, after, reader, (earlier, open) => match earlier {
       some(was) => open.truck_id == was.truck_id and open.load.truck == was.load.truck
@@ -110,16 +126,19 @@ pub State is saved_state.Stored {
         and truck == open.load.truck
     })
 
-    tx.guard_rule("a load starts with its truck as it's saved, and keeps it", has_its_truck)
+    kept_has_its_truck =
+      tx.keeps_rule("a load starts with its truck as it's saved, and keeps it", has_its_truck)
+    proved require kept_has_its_truck
 
     is_from_reading = all_new_sheets(before, after, reader, (key, issued, open) => {
       issued.is_from_reading_of(open.load) and not loads.has(key)
     })
 
-    tx.guard_rule(
+    kept_is_from_reading = tx.keeps_rule(
       "a sheet closes its load, and shows the reading after its last change",
       is_from_reading,
     )
+    proved require kept_is_from_reading
 
     is_for_trip = all_new_sheets(before, after, reader, (_, issued, open) => {
       before.saved_route(reader, open.trip) is some(route)
@@ -127,7 +146,9 @@ pub State is saved_state.Stored {
         and not route.is_over(tx.now)
     })
 
-    tx.guard_rule("a sheet has its trip's roads, days and limits, and isn't late", is_for_trip)
+    kept_is_for_trip =
+      tx.keeps_rule("a sheet has its trip's roads, days and limits, and isn't late", is_for_trip)
+    proved require kept_is_for_trip
 
     has_room = loaders.count_under(fleet) <= 1_000
       and roads.count_under(fleet) <= 10_000
@@ -184,6 +205,10 @@ fn all_new_sheets(
 
 // The rules look up a trip's roads for themselves, so that a slip in a route doesn't mislead them.
 fn State.saved_route(self, reader: Reader, trip: Trip) -> Route? {
+  claim every route: Route {
+    if @is_route_of(reader.owner, trip, route) { result == route }
+  }
+
   var found = List<Road>()
   for id in trip.road_ids {
     stored = try @roads.get((reader.owner, id))

@@ -1,6 +1,7 @@
 // What the loader should do next.
 import ./load { Change, Load }
 import ./planner
+import ./proposal { may_add, may_correct }
 import ./route { Route }
 
 pub type Advice =
@@ -12,7 +13,12 @@ pub type Advice =
   | change_trip  // The trip's days have passed, so other seasons may apply.
 
 pub fn advise(load: Load, route: Route, now: Moment) -> Advice {
-  claim if result is :make(change) { load.reading is not none and load.refusal(change) is none }
+  claim if result is :make(change) { load.reading is not none and load.can_make(change) }
+  claim if result is :make(:add(bundle)) { may_add(load, route.limits_for(load.truck), bundle) }
+  claim if result is :make(change) and change is not :add(_) {
+    may_correct(load, route.limits_for(load.truck), change)
+  }
+
   claim if result is :make(:add(bundle)) {
     route.allows(load.truck, load.predict(:add(bundle), load.density))
   }

@@ -44,6 +44,7 @@ pub type Load {
   guessed_density: Density,
   corrections: Int = 0,  // The number of shifts and removals so far.
 }
+  claim @stacks.size == @truck.bunks.size and @corrections >= 0
   claim @weights.axles_kg.size == @truck.axle_groups.size
   claim @empty_weights.axles_kg.size == @truck.axle_groups.size
   claim if @reading is some(reading) { reading.axles_kg == @weights.axles_kg }
@@ -128,14 +129,47 @@ pub fn Load.add_pile(edit self, take pile: Pile) {
 
   if @piles.any(other => other.name == pile.name) { fail Refusal.pile_exists }
   if @piles.size == wood.max_piles { fail Refusal.too_many_piles }
+
+  // allow(slow-guard): it compares 20 names at most.
   @piles.push(pile)
 }
 
 // ## Changes
 
+// Whether the logs are there to be picked up, and the record has a place to put them.
+pub spec fn Load.can_make(self, change: Change) -> Bool {
+  match change {
+    :add(bundle) => @can_draw(bundle.pile, bundle.logs) and @can_put_in(bundle.bunk)
+    :shift(shift) => @can_lift(shift.from, shift.logs) and @can_put_in(shift.to)
+    :remove(removal) => @can_lift(removal.from, removal.logs)
+  }
+}
+
+spec fn Load.can_draw(self, name: Str, logs: Int) -> Bool {
+  pile = @piles.first_where(pile => pile.name == name) else return false
+  drawn = @stacks.sum(stack => stack.sum(bundle => if bundle.pile == name {
+    Int(bundle.logs)
+  } else {
+    0
+  }))
+
+  drawn + logs <= pile.logs
+}
+
+spec fn Load.can_lift(self, name: Str, logs: Int) -> Bool {
+  index = @truck.bunks.find_where(bunk => bunk.name == name) else return false
+  @stacks[index].last() is some(top) and logs <= top.logs
+}
+
+spec fn Load.can_put_in(self, name: Str) -> Bool {
+  @stacks.sum(stack => stack.size) < 500 and any bunk in @truck.bunks { bunk.name == name }
+}
+
 // Returns why this change can't have been made. One that's only unwise, such as an overload, isn't
 // refused, because the record has to match the truck.
 pub fn Load.refusal(self, change: Change) -> Refusal? {
+  claim (result is none) == @can_make(change)
+
   match change {
     :add(bundle) => {
       pile = @piles.first_where(pile => pile.name == bundle.pile) else return :unknown_pile
@@ -206,8 +240,11 @@ pub fn Load.predict(self, change: Change, density: Int) -> Weights {
 // A density that the next logs are unlikely to exceed. The margin grows with each correction, or a
 // log that's heavier than it looks could be put on and taken off for ever.
 pub fn Load.cautious_density(self) -> Int {
+  claim result * 100 >= @density * 110
+  claim if @corrections == 0 { (result - 1) * 100 < @density * 110 }
+
   margin_percent = 10 + 20 * min(@corrections, 50)
-  @density * (100 + margin_percent) / 100
+  (@density * (100 + margin_percent)).ceil_div(100)
 }
 
 pub fn Load.weight_of(self, bundle: Bundle, density: Int) -> Int {

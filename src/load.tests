@@ -111,3 +111,7 @@ test is_doubted {
   30, [5_000, 4_500, 4_500]   => true   // All of them are.
   10, [6_200, 15_300, 22_500] => true   // No wood is that heavy.
 }
+
+test "the margin on a proposal is rounded up" {
+  expect Load(semi(), [spruce()], 273).cautious_density() == 301
+}

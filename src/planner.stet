@@ -1,9 +1,10 @@
 // The search for the next change to a load.
 import ./load { Bundle, Change, Load, Removal, Shift }
+import ./proposal { may_add, may_correct, stack_mm2, suits_its_bunks }
 import ./route { Limits }
 import ./truck { Bunk }
 import ./weights { Weights }
-import ./wood { Facing, LogCount, Pile }
+import ./wood { Facing, Pile }
 
 // ## Room in the bunks
 
@@ -24,23 +25,35 @@ fn Fill.plus(self, pile: Pile, logs: Int, thick_ends: Facing) -> Fill {
 const full = 1_000_000
 
 fn Fill.share_of(self, bunk: Bunk) -> Int {
+  claim (result <= full) == (max(@front_mm2, @rear_mm2) <= bunk.width_mm * bunk.height_mm)
+
   (max(@front_mm2, @rear_mm2) * full).ceil_div(bunk.width_mm * bunk.height_mm)
+}
+
+spec fn Fill.is_of(self, load: Load, stack: [Bundle]) -> Bool {
+  @front_mm2 == stack_mm2(load, stack, :front) and @rear_mm2 == stack_mm2(load, stack, :rear)
+}
+
+fn fill_of(load: Load, stack: [Bundle]) -> Fill {
+  claim result.is_of(load, stack)
+
+  var fill = Fill {}
+  for at, bundle in stack {
+    invariant fill.is_of(load, stack[..at])
+
+    fill = fill.plus(load.pile(bundle.pile), bundle.logs, bundle.thick_ends)
+  }
+
+  fill
 }
 
 // `fills` is in the order of the truck's bunks.
 type Planner { load: read Load, limits: read Limits, fills: List<Fill> }
+  claim @fills.size == @load.stacks.size
+  claim every i, fill in @fills { fill.is_of(@load, @load.stacks[i]) }
 
 fn Planner.new(load: Load, limits: Limits) -> Planner {
-  fills = load.stacks.map(stack => {
-    var fill = Fill {}
-    for bundle in stack {
-      fill = fill.plus(load.pile(bundle.pile), bundle.logs, bundle.thick_ends)
-    }
-
-    fill
-  })
-
-  Planner { load, limits, fills }
+  Planner { load, limits, fills: load.stacks.map(stack => fill_of(load, stack)) }
 }
 
 // The share of a bunk that would be taken after a change.
@@ -60,6 +73,8 @@ fn Planner.fill_after(self, change: Change, bunk_index: Int) -> Int {
 
 // Whether the loader could make this change: the logs are there, and they suit where they'd go.
 fn Planner.is_possible(self, change: Change) -> Bool {
+  claim result == (@load.can_make(change) and suits_its_bunks(@load, change))
+
   if @load.refusal(change) is not none { return false }
   bundle = @load.placed_by(change) else return true
   index = @load.bunk_index(bundle.bunk)
@@ -72,35 +87,37 @@ fn Planner.is_possible(self, change: Change) -> Bool {
 
 // Returns the bundle to put on next, or none if not even one log fits anywhere.
 pub fn next_addition(load: Load, limits: Limits) -> Bundle? {
-  claim if result is some(bundle) { load.refusal(:add(bundle)) is none }
-  claim if result is some(bundle) { limits.hold(load.predict(:add(bundle), load.density)) }
+  claim if result is some(bundle) { may_add(load, limits, bundle) }
 
   planner = Planner(load, limits)
-  var choices = List<Bundle>()
+  choices = single_logs(load).filter_map(one_log => planner.largest_like(one_log))
+  choices.max_by(bundle => (planner.projected_payload_kg(:add(bundle)), Int(bundle.logs)))
+}
+
+// Every way to put on one log.
+fn single_logs(load: Load) -> List<Bundle> {
+  var bundles = List<Bundle>()
   for pile in load.piles {
     for bunk in load.truck.bunks {
       for thick_ends in Facing.all {
-        one_log = Bundle { pile: pile.name, logs: 1, bunk: bunk.name, thick_ends }
-        if planner.largest_like(one_log, pile.logs_per_grab) is some(bundle) {
-          choices.push(bundle)
-        }
+        bundles.push(Bundle { pile: pile.name, logs: 1, bunk: bunk.name, thick_ends })
       }
     }
   }
 
-  choices.max_by(bundle => (planner.projected_payload_kg(:add(bundle)), Int(bundle.logs)))
+  bundles
 }
 
 // The largest bundle that fits, from the same pile and in the same place as `one_log`.
-fn Planner.largest_like(self, one_log: Bundle, most_logs: LogCount) -> Bundle? {
-  claim (result is none) == not @fits(one_log)
-  claim if result is some(bundle) { @fits(bundle) }
+fn Planner.largest_like(self, one_log: Bundle) -> Bundle? {
+  claim (result is none) == not may_add(@load, @limits, one_log)
+  claim if result is some(bundle) { may_add(@load, @limits, bundle) }
 
   if not @fits(one_log) { return none }
-  var largest = copy one_log, too_many: Int = most_logs + 1
+  var largest = copy one_log, too_many: Int = @load.pile(one_log.pile).logs_per_grab + 1
   while largest.logs + 1 < too_many {
     // Rounding may hide a larger bundle that fits, but the one that is kept has always been tried.
-    invariant @fits(largest)
+    invariant may_add(@load, @limits, largest)
 
     bundle = Bundle { ..largest, logs: (largest.logs + too_many) / 2 }
     if @fits(bundle) { largest = bundle } else { too_many = bundle.logs }
@@ -111,8 +128,11 @@ fn Planner.largest_like(self, one_log: Bundle, most_logs: LogCount) -> Bundle? {
 
 // A bundle has to be within the limits as it's predicted, and also if it turns out heavy.
 fn Planner.fits(self, bundle: Bundle) -> Bool {
+  claim result == may_add(@load, @limits, bundle)
+
   change = Change.add(bundle)
   @is_possible(change)
+    and bundle.logs <= @load.pile(bundle.pile).logs_per_grab
     and @limits.hold(@load.predict(change, @load.density))
     and @limits.hold(@load.predict(change, @load.cautious_density()))
 }
@@ -138,10 +158,7 @@ fn Planner.projected_payload_kg(self, change: Change) -> Int {
 // Returns the shift or removal that does the most for an overload, or none if none helps. Where
 // several cure it, a shift comes before a removal, and fewer logs before more.
 pub fn best_correction(load: Load, limits: Limits) -> Change? {
-  claim if result is some(change) { change is not :add(_) and load.refusal(change) is none }
-  claim if result is some(change) {
-    eases(limits, load.weights, load.predict(change, load.density))
-  }
+  claim if result is some(change) { may_correct(load, limits, change) }
 
   planner = Planner(load, limits)
   helpful = corrections_to(load).filter(change => planner.helps(change))
@@ -170,6 +187,8 @@ fn corrections_to(load: Load) -> List<Change> {
 }
 
 fn Planner.helps(self, change: Change) -> Bool {
+  claim result == may_correct(@load, @limits, change)
+
   change is not :add(_)
     and @is_possible(change)
     and eases(@limits, @load.weights, @load.predict(change, @load.density))

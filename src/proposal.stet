@@ -1,0 +1,62 @@
+// Which changes may be proposed. The claims on the advice are stated in these terms. None of this
+// is built, and it calls nothing in the planner, so that a slip there can't change it too.
+import ./load { Bundle, Change, Load }
+import ./route { Limits }
+import ./wood { Facing }
+
+// The pile has these logs, one grab holds them, and they suit their bunk. The truck stays within
+// its limits, even if they turn out heavy.
+pub spec fn may_add(load: Load, limits: Limits, bundle: Bundle) -> Bool {
+  opaque
+
+  load.can_make(:add(bundle))
+    and bundle.logs <= load.pile(bundle.pile).logs_per_grab
+    and suits_its_bunks(load, :add(bundle))
+    and limits.hold(load.predict(:add(bundle), load.density))
+    and limits.hold(load.predict(:add(bundle), load.cautious_density()))
+}
+
+// The logs are there, and suit any bunk that they go to. Moving them lessens the overload, and
+// causes no other even if they turn out heavy.
+pub spec fn may_correct(load: Load, limits: Limits, change: Change) -> Bool {
+  opaque
+
+  change is not :add(_)
+    and load.can_make(change)
+    and suits_its_bunks(load, change)
+    and limits.overload_kg(load.predict(change, load.density)) < limits.overload_kg(load.weights)
+    and limits.hold_what_rises(load.weights, load.predict(change, load.density))
+    and limits.hold_what_rises(load.weights, load.predict(change, load.cautious_density()))
+}
+
+// Any logs that are put down have a length that their bunk takes, and fit it at both ends.
+pub spec fn suits_its_bunks(load: Load, change: Change) -> Bool {
+  bundle = load.placed_by(change) else return true
+  bunk = load.bunk(bundle.bunk)
+  bunk.min_log_mm <= load.pile(bundle.pile).length_mm <= bunk.max_log_mm
+    and taken_after_mm2(load, change, bundle, :front) <= bunk.width_mm * bunk.height_mm
+    and taken_after_mm2(load, change, bundle, :rear) <= bunk.width_mm * bunk.height_mm
+}
+
+// How much of one end of a bunk is taken once a change has put `placed` in it.
+spec fn taken_after_mm2(load: Load, change: Change, placed: Bundle, end: Facing) -> Int {
+  freed_mm2 = if load.lifted_by(change) is some(lifted) and lifted.bunk == placed.bunk {
+    bundle_mm2(load, lifted, end)
+  } else {
+    0
+  }
+
+  stack = load.stacks[load.bunk_index(placed.bunk)]
+  stack_mm2(load, stack, end) - freed_mm2 + bundle_mm2(load, placed, end)
+}
+
+pub spec fn stack_mm2(load: Load, stack: [Bundle], end: Facing) -> Int {
+  stack.sum(bundle => bundle_mm2(load, bundle, end))
+}
+
+// At each end, a log takes a square as wide as it is there.
+pub spec fn bundle_mm2(load: Load, bundle: Bundle, end: Facing) -> Int {
+  pile = load.piles.first_where(pile => pile.name == bundle.pile) else return 0
+  width_mm = if bundle.thick_ends == end { pile.thick_end_mm } else { pile.thin_end_mm }
+  bundle.logs * width_mm * width_mm
+}

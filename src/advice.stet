@@ -1,7 +1,7 @@
 // What the loader should do next.
 import ./load { Change, Load }
 import ./planner
-import ./proposal { may_add, may_correct }
+import ./proposal { is_full, is_largest, may_add, may_correct }
 import ./route { Route }
 
 pub type Advice =
@@ -13,14 +13,37 @@ pub type Advice =
   | change_trip  // The trip's days have passed, so other seasons may apply.
 
 pub fn advise(load: Load, route: Route, now: Moment) -> Advice {
-  claim if result is :make(change) { load.reading is not none and load.can_make(change) }
-  claim if result is :make(:add(bundle)) { may_add(load, route.limits_for(load.truck), bundle) }
+  // Any other advice rests on a believable reading since the last change.
+  claim (result is :change_trip) == route.is_over(now)
+  claim (result is :weigh) == (not route.is_over(now) and load.reading is none)
+  claim (result is :check_scales) == (not route.is_over(now) and load.reading?.is_doubtful == true)
+
+  // A legal truck is told to add, and to stop only when not one more log may go on.
+  claim if result is :make(:add(_)) | :stop { route.allows(load.truck, load.weights) }
+  claim if result is :stop { is_full(load, route.limits_for(load.truck)) }
+  claim if result is :make(:add(bundle)) {
+    may_add(load, route.limits_for(load.truck), bundle)
+      and is_largest(load, route.limits_for(load.truck), bundle)
+  }
+
+  // An overloaded one is told to correct that, and is stuck only when no move may be made.
+  claim if result is :make(:shift(_) | :remove(_)) | :stuck {
+    not route.allows(load.truck, load.weights)
+  }
+
+  claim if result is :stuck {
+    every change: Change { not may_correct(load, route.limits_for(load.truck), change) }
+  }
+
   claim if result is :make(change) and change is not :add(_) {
     may_correct(load, route.limits_for(load.truck), change)
   }
 
+  // Whatever may be proposed, it can be reported, and isn't predicted to cause an overload.
+  claim if result is :make(change) { load.refusal(change) is none }
   claim if result is :make(:add(bundle)) {
     route.allows(load.truck, load.predict(:add(bundle), load.density))
+      and route.allows(load.truck, load.predict(:add(bundle), load.cautious_density()))
   }
 
   claim if result is :make(change) {
@@ -29,10 +52,6 @@ pub fn advise(load: Load, route: Route, now: Moment) -> Advice {
 
   claim if result is :make(change) and change is not :add(_) {
     planner.eases(route.limits_for(load.truck), load.weights, load.predict(change, load.density))
-  }
-
-  claim if result is :stop {
-    load.reading is not none and route.allows(load.truck, load.weights)
   }
 
   if route.is_over(now) { return :change_trip }

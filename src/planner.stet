@@ -1,8 +1,9 @@
 // The search for the next change to a load.
 import ./load { Bundle, Change, Load, Removal, Shift }
-import ./proposal { may_add, may_correct, stack_mm2, suits_its_bunks }
+import ./proposal { is_full, is_largest, may_add, may_correct, stack_mm2, suits_its_bunks }
 import ./route { Limits }
 import ./truck { Bunk }
+import ./units { Name }
 import ./weights { Weights }
 import ./wood { Facing, Pile }
 
@@ -88,6 +89,10 @@ fn Planner.is_possible(self, change: Change) -> Bool {
 // Returns the bundle to put on next, or none if not even one log fits anywhere.
 pub fn next_addition(load: Load, limits: Limits) -> Bundle? {
   claim if result is some(bundle) { may_add(load, limits, bundle) }
+  claim if result is none { is_full(load, limits) }
+
+  // It's a full grab, or one more log wouldn't fit.
+  claim if result is some(bundle) { is_largest(load, limits, bundle) }
 
   planner = Planner(load, limits)
   choices = single_logs(load).filter_map(one_log => planner.largest_like(one_log))
@@ -96,22 +101,30 @@ pub fn next_addition(load: Load, limits: Limits) -> Bundle? {
 
 // Every way to put on one log.
 fn single_logs(load: Load) -> List<Bundle> {
-  var bundles = List<Bundle>()
-  for pile in load.piles {
-    for bunk in load.truck.bunks {
-      for thick_ends in Facing.all {
-        bundles.push(Bundle { pile: pile.name, logs: 1, bunk: bunk.name, thick_ends })
-      }
-    }
+  claim every bundle: Bundle {
+    if bundle.logs == 1 and load.can_make(:add(bundle)) { result.has(bundle) }
   }
 
-  bundles
+  load.piles.flat_map(pile => {
+    places(load).map(((bunk, thick_ends)) => Bundle { pile: pile.name, logs: 1, bunk, thick_ends })
+  })
+}
+
+// Every bunk, each way round.
+fn places(load: Load) -> List<(Name, Facing)> {
+  claim every bunk in load.truck.bunks {
+    result.has((bunk.name, :front)) and result.has((bunk.name, :rear))
+  }
+
+  load.truck.bunks.flat_map(bunk => [(bunk.name, Facing.front), (bunk.name, Facing.rear)])
 }
 
 // The largest bundle that fits, from the same pile and in the same place as `one_log`.
 fn Planner.largest_like(self, one_log: Bundle) -> Bundle? {
   claim (result is none) == not may_add(@load, @limits, one_log)
-  claim if result is some(bundle) { may_add(@load, @limits, bundle) }
+  claim if result is some(bundle) {
+    may_add(@load, @limits, bundle) and is_largest(@load, @limits, bundle)
+  }
 
   if not @fits(one_log) { return none }
   var largest = copy one_log, too_many: Int = @load.pile(one_log.pile).logs_per_grab + 1
@@ -159,6 +172,18 @@ fn Planner.projected_payload_kg(self, change: Change) -> Int {
 // several cure it, a shift comes before a removal, and fewer logs before more.
 pub fn best_correction(load: Load, limits: Limits) -> Change? {
   claim if result is some(change) { may_correct(load, limits, change) }
+  claim if result is none {
+    every change: Change { not may_correct(load, limits, change) }
+  }
+
+  claim if result is some(best) {
+    every change: Change {
+      if may_correct(load, limits, change) {
+        limits.overload_kg(load.predict(best, load.density))
+          <= limits.overload_kg(load.predict(change, load.density))
+      }
+    }
+  }
 
   planner = Planner(load, limits)
   helpful = corrections_to(load).filter(change => planner.helps(change))
@@ -170,20 +195,73 @@ pub fn best_correction(load: Load, limits: Limits) -> Change? {
 
 // Every way to move some of a bundle that's on top.
 fn corrections_to(load: Load) -> List<Change> {
-  var changes = List<Change>()
-  for from in load.truck.bunks {
-    top = load.top_of(from.name) else continue
-    for logs in 1..=top.logs {
-      changes.push(:remove(Removal { from: from.name, logs }))
-      for to in load.truck.bunks {
-        for thick_ends in Facing.all {
-          changes.push(:shift(Shift { from: from.name, logs, to: to.name, thick_ends }))
-        }
-      }
-    }
+  claim every change: Change {
+    if change is not :add(_) and load.can_make(change) { result.has(change) }
+  }
+
+  liftable = removals(load)
+  changes = liftable.flat_map(removal => ways_to_move(load, removal))
+  prove every removal: Removal {
+    if load.can_make(:remove(removal)) { changes.has(:remove(removal)) }
+  } by {
+    prove liftable.has(removal)
+    prove ways_to_move(load, removal).has(:remove(removal))
+  }
+
+  // A shift starts by lifting the same logs as some removal does.
+  prove every shift: Shift {
+    if load.can_make(:shift(shift)) { changes.has(:shift(shift)) }
+  } by {
+    prove liftable.has(Removal { from: shift.from, logs: shift.logs })
+    prove ways_to_move(load, Removal { from: shift.from, logs: shift.logs }).has(:shift(shift))
   }
 
   changes
+}
+
+fn removals(load: Load) -> List<Removal> {
+  claim every removal: Removal {
+    if load.can_make(:remove(removal)) { result.has(removal) }
+  }
+
+  load.truck.bunks.flat_map(bunk => removals_from(load, bunk.name))
+}
+
+fn removals_from(load: Load, from: Name) -> List<Removal> {
+  claim every removal: Removal {
+    if removal.from == from and load.can_make(:remove(removal)) { result.has(removal) }
+  }
+
+  top = load.top_of(from) else return []
+  found = List.filled_by(top.logs, i => Removal { from, logs: i + 1 })
+  prove every removal: Removal {
+    if removal.from == from and removal.logs <= top.logs { found[removal.logs - 1] == removal }
+  }
+
+  found
+}
+
+// The removal, and each shift of the same logs.
+fn ways_to_move(load: Load, removal: Removal) -> List<Change> {
+  claim result.has(:remove(removal))
+  claim every shift: Shift {
+    if shift.from == removal.from and shift.logs == removal.logs and load.can_make(:shift(shift)) {
+      result.has(:shift(shift))
+    }
+  }
+
+  Removal { from, logs } = removal
+  shifts =
+    places(load).map(((to, thick_ends)) => Change.shift(Shift { from, logs, to, thick_ends }))
+  prove every shift: Shift {
+    if shift.from == from and shift.logs == logs and load.can_make(:shift(shift)) {
+      shifts.has(:shift(shift))
+    }
+  } by {
+    prove places(load).has((shift.to, shift.thick_ends))
+  }
+
+  [Change.remove(removal)] + shifts
 }
 
 fn Planner.helps(self, change: Change) -> Bool {

@@ -16,6 +16,18 @@ pub spec fn may_add(load: Load, limits: Limits, bundle: Bundle) -> Bool {
     and limits.hold(load.predict(:add(bundle), load.cautious_density()))
 }
 
+// Not one more log may be added, from any pile, in any bunk, either way round.
+pub spec fn is_full(load: Load, limits: Limits) -> Bool {
+  every bundle: Bundle {
+    if bundle.logs == 1 { not may_add(load, limits, bundle) }
+  }
+}
+
+// The same bundle with one more log may not be added.
+pub spec fn is_largest(load: Load, limits: Limits, bundle: Bundle) -> Bool {
+  bundle.logs == 100 or not may_add(load, limits, Bundle { ..bundle, logs: bundle.logs + 1 })
+}
+
 // The logs are there, and suit any bunk that they go to. Moving them lessens the overload, and
 // causes no other even if they turn out heavy.
 pub spec fn may_correct(load: Load, limits: Limits, change: Change) -> Bool {

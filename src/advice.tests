@@ -1,41 +1,31 @@
 import ./load { Bundle, Removal, Shift }
+import ./real_truck { RealTruck, Scatter }
 import ./road { Road, RoadLimits }
 import ./samples { b_train, cylinders, date, drawbar, forest_road, highway_route, semi, spruce }
+import ./sheet
 import ./truck { Truck }
-import ./units { Kg }
 import ./wood { LogCount, Pile, Piles }
 
 const morning = date("2027-03-01").start_of_day()
 
 // A loader at work on a truck whose real weights the service doesn't know.
-type Yard { load: Load, route: Route, real_density: fn(Str) -> Int, changes: List<Change> = [] }
-
-fn evenly(density: Int, _pile: Str) -> Int { density }
+type Yard { load: Load, route: Route, real: RealTruck, changes: List<Change> = [] }
 
 fn Yard.new(truck: Truck, piles: Piles, route: Route, density: Int) -> Yard {
-  Yard { load: Load(truck, piles, 900), route, real_density: evenly(density, _) }
-}
-
-fn Yard.scales(self) -> List<Kg> {
-  truck = @load.truck
-  var axles_kg = truck.axle_groups.map(group => Int(group.empty_kg))
-  for bundle in @load.bundles() {
-    pile = @load.pile(bundle.pile)
-    kg = pile.weight_kg(bundle.logs, @real_density(pile.name))
-    for i, share in truck.shares(@load.bunk(bundle.bunk), pile.offset_mm(bundle.thick_ends), kg) {
-      axles_kg[i] += share
-    }
+  Yard {
+    load: Load(truck, piles, 900),
+    route,
+    real: RealTruck(truck, piles, piles.map(_ => density)),
   }
-
-  axles_kg.map(kg => Kg.of(kg) else panic("the truck has tipped over"))
 }
 
 fn Yard.make(edit self, change: Change) {
+  @real.make(change)
   @load.apply(@load.revision, change)
   @changes.push(change)
 }
 
-fn Yard.weigh(edit self) { @load.weigh(@load.revision, @scales(), morning) }
+fn Yard.weigh(edit self) { @load.weigh(@load.revision, @real.read_scales(), morning) }
 
 // Does as it's told for as long as there's something to do, and returns the last advice.
 fn Yard.follow_advice(edit self) -> Advice {
@@ -140,7 +130,7 @@ test "a bundle is turned round if that's enough" {
   var yard = Yard(truck, [spruce()], highway_route(), 900)
   yard.make(:add(Bundle { pile: "spruce", logs: 40, bunk: "middle", thick_ends: :front }))
   yard.weigh()
-  yard.route.roads[0].limits.tandem_kg = yard.scales()[1] - 50
+  yard.route.roads[0].limits.tandem_kg = yard.real.read_scales()[1] - 50
   expect yard.advice()
     == :make(:shift(Shift { from: "middle", logs: 6, to: "middle", thick_ends: :rear }))
 }
@@ -155,8 +145,12 @@ type Shape = semi | drawbar | b_train
 type RealDensity = Int where 600 <= it <= 1_200
 type Percent = Int where 60 <= it <= 140
 
-fn by_pile(spruce: Int, other: Int, pile: Str) -> Int {
-  if pile == "spruce" { spruce } else { other }
+fn truck_of(shape: Shape) -> Truck {
+  match shape {
+    :semi => semi()
+    :drawbar => drawbar()
+    :b_train => b_train()
+  }
 }
 
 fn road_of(tandem: Percent, tridem: Percent, total: Percent) -> Road {
@@ -178,26 +172,66 @@ test "following the advice always ends with a truck that's really legal" (
   density: RealDensity,
   roads: [(Percent, Percent, Percent); 2],
 ) {
-  truck = match shape {
-    :semi => semi()
-    :drawbar => drawbar()
-    :b_train => b_train()
-  }
-
+  truck = truck_of(shape)
   var yard = Yard(truck, [Pile { ..spruce(), logs: 60 }, cylinders()], highway_route(), density)
-  yard.real_density = by_pile(density, density * each(80, 125) / 100, _)
+  yard.real = RealTruck(truck, yard.load.piles, [density, density * each(80, 125) / 100])
 
   for (tandem, tridem, total) in roads {
     road = road_of(tandem, tridem, total)
     yard.route.roads = [road]
     expect yard.follow_advice() == :stop
 
-    real_kg = yard.scales()
+    real_kg = yard.real.read_scales()
     expect real_kg.sum(kg => Int(kg)) <= min(road.limits.total_kg, truck.max_total_kg)
     for i, group in truck.axle_groups {
       expect real_kg[i] <= min(road.limits.kg_for(:axles(group.kind)), group.max_kg)
     }
   }
+}
+
+// Logs weigh up to 46% more than average, land up to 30 cm off center, and are weighed on scales
+// that show steps of 20 kg, and so are out by up to 60 kg.
+const rough = Scatter {
+  size: 0.1,
+  density: 0.1,
+  place_mm: 300.0,
+  scale_kg: 50.0,
+  scale_step_kg: 20,
+}
+
+test "with uneven logs and rough scales, a truck is filled and is as legal as its scales can tell" (
+  shape: Shape,
+  density: RealDensity,
+  roads: [(Percent, Percent, Percent); 2],
+  seed: u32,
+) {
+  truck = truck_of(shape)
+  var yard = Yard(truck, [spruce()], highway_route(), density)
+  yard.real = RealTruck(truck, [spruce()], [density], rough, seed)
+
+  for (tandem, tridem, total) in roads {
+    road = road_of(tandem, tridem, total)
+    yard.route.roads = [road]
+    expect yard.follow_advice() == :stop
+    expect yard.load.bundles().sum(bundle => Int(bundle.logs)) == yard.real.count_logs()
+
+    // A truck that's told to stop can be cleared.
+    weights = sheet.issue(yard.load, yard.route, morning, "ann").weights
+    for i, kg in yard.real.axles_kg() { expect kg <= F64(weights.axle_groups[i].limit.kg + 60) }
+    expect yard.real.axles_kg().sum() <= F64(weights.total_limit.kg + 60 * truck.axle_groups.size)
+  }
+}
+
+test "with uneven logs and rough scales, the density is learned and little room is wasted" (
+  seed: u32,
+) {
+  (truck, density) = (truck_of(each(Shape.all)), each(850, 1_150))
+  piles = [Pile { ..spruce(), length_mm: if truck.name == "Semi" { 4_200 } else { 5_500 } }]
+  var yard = Yard(truck, piles, highway_route(), density)
+  yard.real = RealTruck(truck, piles, [density], rough, seed)
+  expect yard.follow_advice() == :stop
+  expect yard.real.axles_kg().sum() >= 45_000.0
+  expect (yard.load.density - density).abs() * 100 <= density * 8
 }
 
 // An empty truck has taught nothing yet, so four logs are thought to weigh 3,600 kg.

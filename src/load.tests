@@ -1,4 +1,8 @@
+import random
+import ./real_truck { RealTruck }
 import ./samples { cylinders, semi, spruce }
+import ./truck { AxleGroup }
+import ./units { PositionMm }
 
 fn empty_semi() -> Load { Load(semi(), [cylinders(), spruce()], 1_000) }
 
@@ -114,4 +118,73 @@ test is_doubted {
 
 test "the margin on a proposal is rounded up" {
   expect Load(semi(), [spruce()], 273).cautious_density() == 301
+}
+
+// One to four vehicles, each a semi-trailer or on its own two groups, with a bunk on each. Bunks
+// and hitches go to the ends of their overhangs.
+fn any_truck(edit rng: random.Rng) -> Truck {
+  var groups = List<AxleGroup>(), bunks = List<Bunk>(), front_mm = 0, rear_mm = 3_000
+  for vehicle in 0..rng.between(1, 4) {
+    is_semi = vehicle > 0 and rng.chance(0.6)
+    if is_semi {
+      front_mm = somewhere_on(edit rng, front_mm, rear_mm)
+    } else {
+      front_mm = rear_mm + 1_000
+      groups.push(group_at("front {vehicle}", front_mm, none))
+    }
+
+    rear_mm = max(front_mm, rear_mm) + rng.between(3_000, 7_000)
+    name: Name = "rear {vehicle}"
+    groups.push(group_at(name, rear_mm, if is_semi { front_mm } else { none }))
+    center_mm = somewhere_on(edit rng, front_mm, rear_mm)
+    bunks.push(Bunk { ..semi().bunks[0], name, rear_axles: name, center_mm })
+  }
+
+  Truck { name: "any", max_total_kg: 500_000, axle_groups: groups, bunks }
+}
+
+fn somewhere_on(edit rng: random.Rng, front_mm: Int, rear_mm: Int) -> PositionMm {
+  overhang_mm = (rear_mm - front_mm) / 2
+  rng.between(max(front_mm - overhang_mm, 0), rear_mm + overhang_mm)
+}
+
+fn group_at(name: Name, at_mm: PositionMm, hitch_mm: PositionMm?) -> AxleGroup {
+  AxleGroup { name, kind: :tandem, at_mm, hitch_mm, empty_kg: 5_000, max_kg: 500_000 }
+}
+
+fn any_change(edit rng: random.Rng, load: Load) -> Change {
+  bunks = load.truck.bunks
+  (from, to) = (bunks[rng.below(bunks.size)].name, bunks[rng.below(bunks.size)].name)
+  thick_ends = Facing.all[rng.below(2)]
+  if load.top_of(from) is some(top) and rng.chance(0.5) {
+    logs = rng.between(1, top.logs)
+    if rng.chance(0.3) { return :remove(Removal { from, logs }) }
+    return :shift(Shift { from, logs, to, thick_ends })
+  }
+
+  add(load.piles[rng.below(2)].name, rng.between(1, 3), to, thick_ends)
+}
+
+test "on a truck of any shape, each change is predicted to do what it really does" (
+  seed: u32,
+  density: Density,
+) {
+  var rng = random.new(seed)
+  truck = any_truck(edit rng)
+  var load = Load(truck, [cylinders(), spruce()], density)
+  var real = RealTruck(truck, load.piles, [density, density])
+  for _ in 0..20 {
+    change = any_change(edit rng, load)
+    predicted = load.predict(change, density)
+    real_before = real.axles_kg()
+    real.make(change)
+
+    // A bundle is rounded to a kilogram at each vehicle, and a chain of overhangs can triple that.
+    for i, real_kg in real.axles_kg() {
+      predicted_kg = predicted.axles_kg[i] - load.weights.axles_kg[i]
+      expect (F64(predicted_kg) - (real_kg - real_before[i])).abs() <= 8.0
+    }
+
+    load.make(change)
+  }
 }

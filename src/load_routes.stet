@@ -30,7 +30,7 @@ pub fn add_routes(edit router: http.Router<Text>) {
   router.read("GET /loads/:id", show)
 }
 
-data LoadReply is Json { id: Text, truck_id: Text, trip: Trip, guidance: Flat<Guidance> }
+pub data LoadReply is Json { id: Text, truck_id: Text, trip: Trip, guidance: Flat<Guidance> }
 
 fn reply_for(state: State, viewer: Viewer, id: Str, open: OpenLoad, now: Moment) -> LoadReply {
   claim if succeeds {
@@ -156,8 +156,9 @@ fn list(caller: SignedIn<Text>, request: Request, query: PageQuery) -> Page<Load
 
 fn show(caller: SignedIn<Text>, request: Request, id: Str) -> LoadReply {
   now = Clock.now()
-  database.read(request, state => {
-    viewer = access.viewer_for(state, caller)
-    reply_for(state, viewer, id, access.find_load(state, viewer, id), now)
-  })
+  database.read(request, state => look_up(state, access.viewer_for(state, caller), id, now))
+}
+
+pub fn look_up(state: State, viewer: Viewer, id: Str, now: Moment) -> LoadReply {
+  reply_for(state, viewer, id, access.find_load(state, viewer, id), now)
 }

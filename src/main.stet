@@ -14,6 +14,7 @@ import ./access
 import ./accounts
 import ./load_routes
 import ./loader_routes
+import ./privacy
 import ./road_routes
 import ./sheet_routes
 import ./state { database }

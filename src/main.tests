@@ -71,6 +71,36 @@ test "nobody else can tell that Ann has a road" with scenarios {
   })
 }
 
+test "nobody else can tell that Ann has a truck and a load, or has cleared it" with scenarios {
+  set_time_limit(5m)
+  is_cleared = each(false, true)
+  two_worlds.run(with_server, worlds => {
+    (ann, bos) = (sign_up("ann"), scenes.weighed_landing(sign_up("bo")))
+    opened = worlds.secretly(owner: ann, outsiders: [bos.client, scenarios.anonymous()], () => {
+      anns = scenes.weighed_landing(ann)
+      shown = anns.look()
+      if is_cleared { expect anns.clear().status() == 201 }
+      shown
+    })
+
+    // These need several inputs to agree, so the test wouldn't make them up.
+    (truck_id, road_id) = (opened.text_at("truck_id"), opened.text_at("trip.road_ids.0"))
+    stolen = Landing { ..bos, id: opened.text_at("id") }
+    for reply in [
+      stolen.report(2, one_grab),
+      stolen.weigh(2, 5_100, 5_300, 5_800),
+      stolen.clear(),
+      bos.client.put("/loads/{stolen.id}/trip", trip_json(bos.road_id)),
+      bos.client.put("/trucks/{truck_id}", semi_json),
+    ] {
+      expect reply.status() == 404
+    }
+
+    expect bos.client.post("/loads", load_json(truck_id, bos.road_id)).status() == 422
+    expect bos.client.put("/loads/{bos.id}/trip", trip_json(road_id)).status() == 422
+  })
+}
+
 // ## Several callers at once
 
 test "a change and a clearance that race never both succeed" with scenarios {

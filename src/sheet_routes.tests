@@ -1,6 +1,8 @@
-import server/scenarios { day, wait }
-import ./samples { highway_json }
-import ./scenes { one_grab, open_landing, sign_up, trip_json, weighed_landing, with_server }
+import server/scenarios { day, kill, start, wait }
+import ./samples { forest_road_json, highway_json }
+import ./scenes {
+  Landing, add_row, one_grab, open_landing, sign_up, trip_json, weighed_landing, with_server,
+}
 
 with scenarios
 
@@ -82,5 +84,92 @@ test "a load that has missed its days needs new ones" {
 
     _ = landing.client.put("/loads/{landing.id}/trip", trip_json(landing.road_id, "2027-03-03"))
     expect landing.clear().text_at("days.0") == "2027-03-03"
+  })
+}
+
+test "a reply and a sheet have the strictest limits of all the trip's roads and days" {
+  with_server(() => {
+    ann = sign_up("ann")
+    landing = weighed_landing(ann)
+    forest_id = add_row(ann, "/roads", forest_road_json.replace("40000", "47000"))
+    trip = `{"road_ids":["A","B"],"days":["2027-03-14","2027-03-15"]}`
+      .replace("A", landing.road_id)
+      .replace("B", forest_id)
+
+    guidance = ann.put("/loads/{landing.id}/trip", trip)
+    issued = landing.clear()
+    expect issued.json_at("roads") == `["Highway 16","Forest road"]`
+    expect issued.json_at("days") == `["2027-03-14","2027-03-15"]`
+    for (reply, at) in [(guidance, "estimate"), (guidance, "next.predicted"), (issued, "weights")] {
+      expect reply.json_at("{at}.total_limit") == `{"kg":46000,"set_by":"Highway 16"}`
+      expect reply.json_at("{at}.axle_groups.0.limit")
+        == `{"kg":6500,"set_by":"the truck's rating"}`
+      expect reply.json_at("{at}.axle_groups.1.limit")
+        == `{"kg":13500,"set_by":"Forest road (thaw)"}`
+    }
+  })
+}
+
+// ## Against a plain model
+
+// A step that's late names the revision before the current one.
+type Step = add_log | add_late | weigh | weigh_heavy | weigh_late | toggle_limit | add_pile | crash
+
+type Steps = List<Step> where it.size <= 10
+
+// `drive_kg` is what the scales have shown for the drive axles since the last change.
+data Model { revision: Int = 2, drive_kg: Int? = 5_300, limit_kg: Int = 17_000 }
+
+const one_log = `{"type":"add","pile":"spruce","logs":1,"bunk":"middle","thick_ends":"front"}`
+
+fn take_step(landing: Landing, edit model: Model, step: Step, number: Int) {
+  match step {
+    :add_log => {
+      expect landing.report(model.revision, one_log).status() == 200
+      model = Model { ..model, revision: model.revision + 1, drive_kg: none }
+    }
+    :weigh | :weigh_heavy => {
+      drive_kg = if step is :weigh { 5_400 } else { 5_401 }
+      expect landing.weigh(model.revision, 5_100, drive_kg, 6_000).status() == 200
+      model = Model { ..model, revision: model.revision + 1, drive_kg }
+    }
+    :add_late => expect landing.report(model.revision - 1, one_log).status() == 409
+    :weigh_late => expect landing.weigh(model.revision - 1, 5_100, 5_200, 6_000).status() == 409
+    :toggle_limit => {
+      model.limit_kg = if model.limit_kg == 17_000 { 5_400 } else { 17_000 }
+      road = highway_json.replace("17000", "{model.limit_kg}")
+      expect landing.client.put("/roads/{landing.road_id}", road).status() == 200
+    }
+    :add_pile => {
+      pile = samples.spruce_json.replace("spruce", "{number}")
+      expect landing.client.post("/loads/{landing.id}/piles", pile).status() == 200
+    }
+    :crash => {
+      kill()
+      start([])
+    }
+  }
+}
+
+test "after any steps, a load is cleared exactly if it has had a legal reading since its last change" (
+  steps: Steps,
+) {
+  with_server(() => {
+    landing = weighed_landing(sign_up("ann"))
+    var model = Model {}
+    for number, step in steps {
+      take_step(landing, edit model, step, number)
+      shown = landing.look()
+      expect shown.int_at("revision") == model.revision
+      expect (shown.text_at("next.action") == "weigh") == (model.drive_kg is none)
+      expect shown.int_at("estimate.axle_groups.1.limit.kg") == model.limit_kg
+    }
+
+    reply = landing.clear()
+    match model.drive_kg {
+      none => expect reply.text_at("error") == "not_weighed"
+      some(kg) if kg > model.limit_kg => expect reply.text_at("error") == "overloaded"
+      some(kg) => expect reply.int_at("weights.axle_groups.1.kg") == kg
+    }
   })
 }

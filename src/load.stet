@@ -61,6 +61,7 @@ Load is Equal
 
 pub fn Load.new(take truck: Truck, take piles: Piles, guessed_density: Density) -> Load {
   claim result.reading is none and result.revision == 0 and result.truck == truck
+  claim result.corrections == 0
 
   weights = listed_empty_weights(truck)
   stacks = truck.bunks.map(_ => List<Bundle>())
@@ -241,7 +242,7 @@ pub fn Load.predict(self, change: Change, density: Int) -> Weights {
 // log that's heavier than it looks could be put on and taken off for ever.
 pub fn Load.cautious_density(self) -> Int {
   claim result * 100 >= @density * 110
-  claim if @corrections == 0 { (result - 1) * 100 < @density * 110 }
+  claim (result - 1) * 100 < @density * min(110 + 20 * @corrections, 1_110) <= result * 100
 
   margin_percent = 10 + 20 * min(@corrections, 50)
   (@density * (100 + margin_percent)).ceil_div(100)
@@ -266,6 +267,10 @@ pub fn Load.apply(edit self, revision: Int, change: Change) {
   claim succeeds == (revision == old @revision and (old self).refusal(change) is none)
   claim if succeeds { @reading is none and @revision == revision + 1 }
   claim if succeeds { @weights == (old self).predict(change, old @density) }
+  claim if succeeds {
+    @corrections == old @corrections + (if change is :add(_) { 0 } else { 1 })
+  }
+
   claim if fails { identical(self, old self) }
 
   if revision != @revision { fail Refusal.stale_revision }
@@ -298,6 +303,7 @@ pub fn Load.weigh(edit self, revision: Int, axles_kg: [Kg], now: Moment) {
       and reading.axles_kg == axles_kg.map(kg => Int(kg))
       and reading.at == now
       and @stacks == old @stacks
+      and @corrections == old @corrections
   }
 
   claim if fails { identical(self, old self) }

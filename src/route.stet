@@ -69,7 +69,7 @@ pub fn Route.limits_for(self, truck: Truck) -> Limits {
   claim every weights: Weights { result.hold(weights) == @allows(truck, weights) }
   claim every before: Weights {
     every after: Weights {
-      if result.hold_what_rises(before, after) { @allows_what_rises(truck, before, after) }
+      result.hold_what_rises(before, after) == @allows_what_rises(truck, before, after)
     }
   }
 

@@ -137,6 +137,18 @@ test "an old copy of a load can't be weighed until its revision catches up" {
   }
 
   expect not may_replace(states[1], old_copy, now)
+
+  // This one has the same logs, but a reading that's late for it could be sent again.
+  expect not may_replace(states[4], old_copy, now)
+}
+
+test "a revision stands for one set of logs, even if another would weigh the same" {
+  var forward = Load(samples.semi(), [samples.cylinders()], 900), rearward = copy forward
+  bundle = Bundle { pile: "cylinders", logs: 1, bunk: "front", thick_ends: :front }
+  forward.apply(0, :add(bundle))
+  rearward.apply(0, :add(Bundle { ..bundle, thick_ends: :rear }))
+  expect forward.weights == rearward.weights
+  expect not may_replace(forward, rearward, Moment.epoch())
 }
 
 test "a reading is saved only by the change that makes it" {
@@ -195,6 +207,36 @@ test "a sheet can't come from an earlier reading with the same weights" {
   now = Moment.epoch() + 2h
   expect is_allowed_from(before, "ann", now, state => clear_as(edit state, open.load))
   expect not is_allowed_from(before, "ann", now, state => clear_as(edit state, weighed_load()))
+}
+
+type Mismatch = nothing | other_truck | other_logs | doubtful
+
+test "a sheet needs more in common with its load than the weights" {
+  mismatch = each(Mismatch.all)
+  name = if mismatch is :other_truck { "Other" } else { "Semi" }
+  var saved = new_load(Truck { ..samples.semi(), name })
+
+  // A trailer that weighed more when it was empty makes the last reading doubtful.
+  if mismatch is :doubtful { saved.weigh(0, [5_000, 4_500, 6_000], Moment.epoch()) }
+  logs = if mismatch is :other_logs { 7 } else { 8 }
+  saved.apply(saved.revision, :add(Bundle {
+    pile: "spruce",
+    logs,
+    bunk: "middle",
+    thick_ends: :front,
+  }))
+
+  saved.weigh(saved.revision, [5_100, 5_300, 4_400], Moment.epoch())
+
+  var before = anns_fleet()
+  save_load(edit before, "load", saved)
+  is_cleared = is_allowed_from(
+    before,
+    "ann",
+    Moment.epoch(),
+    state => clear_as(edit state, weighed_load(4_400)),
+  )
+  expect is_cleared == (mismatch is :nothing)
 }
 
 type Slip = no_road | other_road | extra_road | other_day | extra_day | other_total | other_tandem

@@ -13,6 +13,10 @@ SPEC.md is a brief. These are the guesses that the owner should look at first.
   wood's density".
 - **How are road limits posted?** As a total weight, and a weight for each kind of axle group:
   steer, single, tandem and tridem. Formulas that depend on axle spacing aren't covered.
+- **Is there a least weight for an axle group?** The brief has only upper limits, but logs that
+  overhang the rear axles lighten the front ones. The service proposes nothing that would lift a
+  group off the ground, and asks no more than that, so it may leave too little on the steering axle
+  to steer with. A truck or a road would need a field for that.
 - **Should a cleared load be recalled if a road's limit drops afterward?** It isn't. A sheet records
   the limits that were in force when it was issued.
 
@@ -28,6 +32,7 @@ SPEC.md is a brief. These are the guesses that the owner should look at first.
 6. A load sheet never changes once it's issued.
 7. No other fleet can see or change my fleet's data, and only its manager can change its trucks and
    roads.
+8. No change that I'm told to make is predicted to lift an axle group off the ground.
 
 ## Other rules
 Limits

@@ -39,8 +39,9 @@ pub fn advise(load: Load, route: Route, now: Moment) -> Advice {
     may_correct(load, route.limits_for(load.truck), change)
   }
 
-  // Whatever may be proposed, it can be reported, and isn't predicted to cause an overload.
+  // Whatever may be proposed, it can be reported, and isn't predicted to tip or overload the truck.
   claim if result is :make(change) { load.refusal(change) is none }
+  claim if result is :make(change) { load.predict(change, load.density).is_grounded() }
   claim if result is :make(:add(bundle)) {
     route.allows(load.truck, load.predict(:add(bundle), load.density))
       and route.allows(load.truck, load.predict(:add(bundle), load.cautious_density()))

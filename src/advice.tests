@@ -3,7 +3,7 @@ import ./real_truck { RealTruck, Scatter }
 import ./road { Road, RoadLimits }
 import ./samples { b_train, cylinders, date, drawbar, forest_road, highway_route, semi, spruce }
 import ./sheet
-import ./truck { Truck }
+import ./truck { Bunk, Truck }
 import ./wood { LogCount, Pile, Piles }
 
 const morning = date("2027-03-01").start_of_day()
@@ -76,6 +76,23 @@ test "light wood fills the bunks, with its thick ends both ways" {
   }
 }
 
+// A rigid truck whose one bunk overhangs its drive axles by as much as it may. Each tonne there
+// takes half a tonne off the steering axle, which would leave the ground before the drive axles
+// were full.
+fn tail_heavy() -> Truck {
+  var axle_groups = drawbar().axle_groups
+  axle_groups.truncate(2)
+  axle_groups[0].empty_kg = 3_000
+  bunks = [Bunk { ..drawbar().bunks[0], center_mm: 7_500 }]
+  Truck { name: "Tail-heavy", max_total_kg: 30_000, axle_groups, bunks }
+}
+
+test "no proposal lifts an axle group off the ground" {
+  var yard = Yard(tail_heavy(), [cylinders()], highway_route(), 900)
+  expect yard.follow_advice() == :stop
+  expect yard.real.count_logs() == 6  // Each takes 450 kg off the steering axle.
+}
+
 test "only logs that are there, and that suit a bunk, are proposed" {
   poles = Pile { ..spruce(), name: "poles", length_mm: each(2_999, 4_501) }
   var yard = Yard(semi(), [poles, Pile { ..cylinders(), logs: 6 }], highway_route(), 900)
@@ -133,6 +150,19 @@ test "a bundle is turned round if that's enough" {
   yard.route.roads[0].limits.tandem_kg = yard.real.read_scales()[1] - 50
   expect yard.advice()
     == :make(:shift(Shift { from: "middle", logs: 6, to: "middle", thick_ends: :rear }))
+}
+
+test "no shift lifts an axle group off the ground" {
+  // The steering axle has 400 kg, and is over its limit. Any log that's moved would take 810 kg
+  // off.
+  var truck = tail_heavy()
+  truck.axle_groups[0].empty_kg = 40
+  truck.bunks.push(Bunk { ..truck.bunks[0], name: "front", center_mm: 3_000 })
+  var yard = Yard(truck, [cylinders()], highway_route(), 900)
+  yard.make(:add(Bundle { pile: "cylinders", logs: 1, bunk: "front", thick_ends: :front }))
+  yard.weigh()
+  yard.route.roads[0].limits.steer_kg = 399
+  expect yard.advice() == :make(:remove(Removal { from: "front", logs: 1 }))
 }
 
 test "a truck that's too heavy for the road when it's empty is stuck" {

@@ -80,6 +80,11 @@ pub fn guidance_for(load: Load, route: Route, now: Moment) -> Guidance {
       and predicted.adds_no_overload_to(result.estimate)
   }
 
+  // No change is predicted to lift an axle group off the ground.
+  claim if result.next.predicted is some(predicted) {
+    every group in predicted.axle_groups { group.kg > 0 }
+  }
+
   limits = route.limits_for(load.truck)
   next = advice.advise(load, route, now)
   change: Change? = if next is :make(change) { change } else { none }

@@ -146,8 +146,12 @@ fn Planner.fits(self, bundle: Bundle) -> Bool {
   change = Change.add(bundle)
   @is_possible(change)
     and bundle.logs <= @load.pile(bundle.pile).logs_per_grab
-    and @limits.hold(@load.predict(change, @load.density))
-    and @limits.hold(@load.predict(change, @load.cautious_density()))
+    and @may_carry(@load.predict(change, @load.density))
+    and @may_carry(@load.predict(change, @load.cautious_density()))
+}
+
+fn Planner.may_carry(self, weights: Weights) -> Bool {
+  @limits.hold(weights) and weights.is_grounded()
 }
 
 // What the truck could carry if it went on filling in the proportions that this change leaves,
@@ -267,10 +271,10 @@ fn ways_to_move(load: Load, removal: Removal) -> List<Change> {
 fn Planner.helps(self, change: Change) -> Bool {
   claim result == may_correct(@load, @limits, change)
 
-  change is not :add(_)
-    and @is_possible(change)
-    and eases(@limits, @load.weights, @load.predict(change, @load.density))
-    and @limits.hold_what_rises(@load.weights, @load.predict(change, @load.cautious_density()))
+  if change is :add(_) or not @is_possible(change) { return false }
+  predicted = @load.predict(change, @load.density)
+  if not eases(@limits, @load.weights, predicted) or not predicted.is_grounded() { return false }
+  @limits.hold_what_rises(@load.weights, @load.predict(change, @load.cautious_density()))
 }
 
 pub fn eases(limits: Limits, before: Weights, after: Weights) -> Bool {

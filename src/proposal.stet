@@ -2,10 +2,11 @@
 // is built, and it calls nothing in the planner, so that a slip there can't change it too.
 import ./load { Bundle, Change, Load }
 import ./route { Limits }
+import ./weights { Weights }
 import ./wood { Facing }
 
 // The pile has these logs, one grab holds them, and they suit their bunk. The truck stays within
-// its limits, even if they turn out heavy.
+// its limits and on the ground, even if they turn out heavy.
 pub spec fn may_add(load: Load, limits: Limits, bundle: Bundle) -> Bool {
   opaque
 
@@ -13,7 +14,9 @@ pub spec fn may_add(load: Load, limits: Limits, bundle: Bundle) -> Bool {
     and bundle.logs <= load.pile(bundle.pile).logs_per_grab
     and suits_its_bunks(load, :add(bundle))
     and limits.hold(load.predict(:add(bundle), load.density))
+    and lifts_no_group(load.predict(:add(bundle), load.density))
     and limits.hold(load.predict(:add(bundle), load.cautious_density()))
+    and lifts_no_group(load.predict(:add(bundle), load.cautious_density()))
 }
 
 // Not one more log may be added, from any pile, in any bunk, either way round.
@@ -28,8 +31,8 @@ pub spec fn is_largest(load: Load, limits: Limits, bundle: Bundle) -> Bool {
   bundle.logs == 100 or not may_add(load, limits, Bundle { ..bundle, logs: bundle.logs + 1 })
 }
 
-// The logs are there, and suit any bunk that they go to. Moving them lessens the overload, and
-// causes no other even if they turn out heavy.
+// The logs are there, and suit any bunk that they go to. Moving them lessens the overload, lifts
+// no group, and causes no other overload even if they turn out heavy.
 pub spec fn may_correct(load: Load, limits: Limits, change: Change) -> Bool {
   opaque
 
@@ -38,7 +41,12 @@ pub spec fn may_correct(load: Load, limits: Limits, change: Change) -> Bool {
     and suits_its_bunks(load, change)
     and limits.overload_kg(load.predict(change, load.density)) < limits.overload_kg(load.weights)
     and limits.hold_what_rises(load.weights, load.predict(change, load.density))
+    and lifts_no_group(load.predict(change, load.density))
     and limits.hold_what_rises(load.weights, load.predict(change, load.cautious_density()))
+}
+
+spec fn lifts_no_group(weights: Weights) -> Bool {
+  every kg in weights.axles_kg { kg > 0 }
 }
 
 // Any logs that are put down have a length that their bunk takes, and fit it at both ends.

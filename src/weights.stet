@@ -15,6 +15,9 @@ pub fn Weights.new(take axles_kg: List<Int>) -> Weights {
   Weights { axles_kg, total_kg }
 }
 
+// Whether every group is still on the ground. Logs that overhang one support lighten the other.
+pub fn Weights.is_grounded(self) -> Bool { @axles_kg.all(kg => kg > 0) }
+
 // Adds `kg`, of which each group gets its share.
 pub fn Weights.add(edit self, kg: Int, shares: [Int]) {
   proved require shares.size == @axles_kg.size and shares.sum() == kg

@@ -83,13 +83,12 @@ fn listed_empty_weights(truck: Truck) -> Weights {
 // Whether this may replace `earlier` at the time `now`. A new revision has no reading, or one that
 // has just been made of the same logs. So an old copy of a load can't bring its reading back.
 pub fn Load.can_follow(self, earlier: Load, now: Moment) -> Bool {
-  has_same_logs = @stacks == earlier.stacks
   if @revision == earlier.revision {
-    return has_same_logs and @reading == earlier.reading and @weights == earlier.weights
+    @stacks == earlier.stacks and @reading == earlier.reading and @weights == earlier.weights
+  } else {
+    @revision > earlier.revision
+      and (@reading is none or (@reading?.at == now and @stacks == earlier.stacks))
   }
-
-  reading = @reading else return @revision > earlier.revision
-  @revision > earlier.revision and has_same_logs and reading.at == now
 }
 
 // ## What's where
@@ -127,6 +126,7 @@ fn Load.sum_over_bundles(self, amount: fn(Bundle) -> Int) -> Int {
 // This changes nothing on the truck, so a reading stays good.
 pub fn Load.add_pile(edit self, take pile: Pile) {
   claim identical(self, Load { ..old self, piles: @piles })
+  claim if succeeds { @piles == old @piles + [pile] }
 
   if @piles.any(other => other.name == pile.name) { fail Refusal.pile_exists }
   if @piles.size == wood.max_piles { fail Refusal.too_many_piles }

@@ -104,9 +104,8 @@ fn update(caller: SignedIn<Text>, request: Request, id: Str, entry: Entry) -> Re
     spec was = open
     open.record(entry, tx.now) catch refusal { fail error_for(refusal) }
 
-    // The proofs of the rules on a saved load start from these.
-    prove open.truck_id == was.truck_id and open.load.truck == was.load.truck
-    prove open.load.can_follow(was.load, tx.now)
+    // The proof of the rule on a saved load starts from this.
+    prove open.can_follow(was, tx.now)
     state.loads.put(viewer.key(id), viewer.own(open))
     http.json_of(200, reply_for(state, viewer, id, open, tx.now))
   })

@@ -12,6 +12,13 @@ pub data Trip is Json { road_ids: RoadIds, days: Days }
 
 pub data OpenLoad { truck_id: Text, trip: Trip, load: Load }
 
+// Whether this may be saved in place of `earlier` at the time `now`.
+pub fn OpenLoad.can_follow(self, earlier: OpenLoad, now: Moment) -> Bool {
+  @truck_id == earlier.truck_id
+    and @load.truck == earlier.load.truck
+    and @load.can_follow(earlier.load, now)
+}
+
 pub data ChangeMade is Json { revision: Int, change: Change }
 
 // `axles_kg` has a weight for each of the truck's groups, by name.
@@ -21,8 +28,7 @@ pub data ScaleReading is Json { revision: Int, axles_kg: Map<Text, Kg> }
 pub type Entry = change(ChangeMade) | reading(ScaleReading) | trip(Trip) | pile(Pile)
 
 pub fn OpenLoad.record(edit self, entry: Entry, now: Moment) {
-  claim @truck_id == old @truck_id and @load.truck == old @load.truck
-  claim @load.can_follow(old @load, now)
+  claim @can_follow(old self, now)
 
   // A reading counts only at the revision that it names, and each weight goes to its own group.
   claim if succeeds and entry is :reading(sent) {

@@ -108,27 +108,29 @@ pub State is saved_state.Stored {
     proved require kept_sheets
 
     reader = private_rows.read_as(fleet)
-    moves_forward = all_saved_loads(before, after, reader, (earlier, open) => match earlier {
-      some(was) => open.load.can_follow(was.load, tx.now)
-      none => open.load.revision == 0 and open.load.reading is none
+    starts_afresh = loads.all_changes(before.loads, (_, old_row, new_row) => {
+      if old_row is not none { return true }
+      stored = new_row else return true
+      stored.read(reader) is some(open) and after.is_new_load(reader, open)
+    })
+
+    kept_starts_afresh =
+      tx.keeps_rule("a load starts unweighed, with its truck as it's saved", starts_afresh)
+    proved require kept_starts_afresh
+
+    moves_forward = loads.all_changes(before.loads, (_, old_row, new_row) => {
+      replaced = old_row else return true
+      stored = new_row else return true
+      replaced.read(reader) is some(earlier)
+        and stored.read(reader) is some(open)
+        and open.can_follow(earlier, tx.now)
     })
 
     kept_moves_forward = tx.keeps_rule(
-      "a load starts unweighed, and never goes back to an earlier state",
+      "a load keeps its truck, and never goes back to an earlier state",
       moves_forward,
     )
     proved require kept_moves_forward
-
-    has_its_truck = all_saved_loads(before, after, reader, (earlier, open) => match earlier {
-      some(was) => open.truck_id == was.truck_id and open.load.truck == was.load.truck
-      none => trucks.get((fleet, open.truck_id)) is some(stored)
-        and stored.read(reader) is some(truck)
-        and truck == open.load.truck
-    })
-
-    kept_has_its_truck =
-      tx.keeps_rule("a load starts with its truck as it's saved, and keeps it", has_its_truck)
-    proved require kept_has_its_truck
 
     is_from_reading = all_new_sheets(before, after, reader, (key, issued, open) => {
       issued.is_from_reading_of(open.load) and not loads.has(key)
@@ -172,19 +174,12 @@ fn stays_in<T: Copy + Owned + Equal, By: store.Indexes<RowKey, Private<T>>>(
     and after.all_new_values(before, row => row.owner, owner => owner == fleet)
 }
 
-// Whether `rule` is true of each load that was saved, and of what it replaced, if anything.
-fn all_saved_loads(
-  before: State,
-  after: State,
-  reader: Reader,
-  rule: fn(OpenLoad?, OpenLoad) -> Bool,
-) -> Bool {
-  after.loads.all_changes(before.loads, (_, old_row, new_row) => {
-    stored = new_row else return true
-    open = stored.read(reader) else return false
-    replaced = old_row else return rule(none, open)
-    replaced.read(reader) is some(earlier) and rule(earlier, open)
-  })
+fn State.is_new_load(self, reader: Reader, open: OpenLoad) -> Bool {
+  stored = @trucks.get((reader.owner, open.truck_id)) else return false
+  stored.read(reader) is some(truck)
+    and truck == open.load.truck
+    and open.load.revision == 0
+    and open.load.reading is none
 }
 
 // Whether `rule` is true of each sheet that was saved, and of the load that had its id.

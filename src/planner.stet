@@ -208,7 +208,6 @@ fn corrections_to(load: Load) -> List<Change> {
   prove every removal: Removal {
     if load.can_make(:remove(removal)) { changes.has(:remove(removal)) }
   } by {
-    prove liftable.has(removal)
     prove ways_to_move(load, removal).has(:remove(removal))
   }
 
@@ -261,8 +260,6 @@ fn ways_to_move(load: Load, removal: Removal) -> List<Change> {
     if shift.from == from and shift.logs == logs and load.can_make(:shift(shift)) {
       shifts.has(:shift(shift))
     }
-  } by {
-    prove places(load).has((shift.to, shift.thick_ends))
   }
 
   [Change.remove(removal)] + shifts

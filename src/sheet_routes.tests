@@ -62,6 +62,19 @@ test "an empty truck isn't cleared, and nor is one whose latest reading is doubt
   })
 }
 
+test "the numbers from before a bundle went on can't clear the load, or ask for more" {
+  with_server(() => {
+    landing = weighed_landing(sign_up("ann"))
+    expect landing.report(2, one_grab).status() == 200
+    expect landing.weigh(3, 5_100, 5_300, 5_800).text_at("next.action") == "check_scales"
+    expect landing.clear().text_at("error") == "doubtful_reading"
+
+    // The scales come unstuck.
+    expect landing.weigh(4, 5_200, 6_100, 7_100).text_at("next.action") == "add"
+    expect landing.clear().status() == 201
+  })
+}
+
 test "a load is cleared at today's limit, and not a kilogram over it" {
   (listed, exact) = each(("17000", 5_300), ("46000", 16_200))
   with_server(() => {

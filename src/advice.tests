@@ -279,3 +279,43 @@ test "a bundle leaves a tenth of its weight to spare, and more after each correc
   yard.route.roads[0].limits.total_kg = 14_000 + 4_678
   expect yard.advice() is :make(:add(Bundle { logs: 3, .. }))
 }
+
+// ## Scales that stick
+
+type Grabs = Int where 0 <= it <= 20
+
+// Does as it's told until it has made this many changes and weighed the last.
+fn Yard.follow_advice_for(edit self, changes: Int) {
+  @weigh()
+  while @changes.size < changes and @advice() is :make(change) {
+    @make(change)
+    @weigh()
+  }
+}
+
+test "whichever scales stick, and whenever, no group is cleared at 1,500 kg over its limit" (
+  shape: Shape,
+  density: RealDensity,
+  road: (Percent, Percent, Percent),
+  grabs: Grabs,
+  are_stuck: [Bool; 4],
+  seed: u32,
+) {
+  truck = truck_of(shape)
+  route = Route { ..highway_route(), roads: [road_of(road.0, road.1, road.2)] }
+  var yard = Yard(truck, [spruce()], route, density)
+  yard.real = RealTruck(truck, [spruce()], [density], Scatter { scale_kg: 20.0 }, seed)
+  yard.follow_advice_for(grabs)
+  for group in 0..truck.axle_groups.size {
+    if are_stuck[group] { yard.real.stick_scale(group) }
+  }
+
+  if yard.follow_advice() == :check_scales {
+    expect are_stuck.has(true)
+    expect sheet.issue(yard.load, route, morning, "ann") fails :doubtful_reading
+    return
+  }
+
+  weights = sheet.issue(yard.load, route, morning, "ann").weights
+  for i, kg in yard.real.axles_kg() { expect kg < F64(weights.axle_groups[i].limit.kg + 1_500) }
+}

@@ -27,7 +27,8 @@ pub type RealTruck {
   densities: List<Int>,  // One for each pile.
   scatter: Scatter,
   rng: random.Rng,
-  loaded: List<LoadedLog> = [],  // In the order that they went on.
+  loaded: List<LoadedLog> = [],     // In the order that they went on.
+  stuck_kg: Map<Int, F64> = Map(),  // What each stuck scale shows, by its group's position.
 }
 
 pub fn RealTruck.new(
@@ -124,10 +125,14 @@ pub fn RealTruck.axles_kg(self) -> List<F64> {
   axles_kg
 }
 
+// From now on this group's scale stays where it is, apart from its usual wobble.
+pub fn RealTruck.stick_scale(edit self, group: Int) { @stuck_kg[group] = @axles_kg()[group] }
+
 pub fn RealTruck.read_scales(edit self) -> List<Kg> {
   step_kg = F64(@scatter.scale_step_kg)
   var shown = List<Kg>()
-  for kg in @axles_kg() {
+  for group, real_kg in @axles_kg() {
+    kg = @stuck_kg.get(group) else real_kg
     rounded_kg = ((kg + @within(@scatter.scale_kg)) / step_kg).round() * step_kg
     shown.push(rounded_kg.to_int(1, 500_000) else panic("the truck has tipped over"))
   }

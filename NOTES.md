@@ -5,8 +5,9 @@ SPEC.md is a brief. These are the guesses that the owner should look at first.
 
 - **How does the service know when a reading was taken?** It doesn't trust a scale's clock. Each
   change and each reading raises the load's `revision`, and a reading has to name the revision at
-  which it was taken, so one that arrives late is refused. A caller who sends old numbers under the
-  new revision, or who doesn't report a change, can't be caught.
+  which it was taken, so one that arrives late is refused. Old numbers under the new revision are
+  doubted once they've missed enough wood (see Estimates). A change that isn't reported may go
+  unnoticed.
 - **What is a bundle?** A number of logs from one pile at the landing, up to what the grapple holds.
   A position is a bunk, with the logs centered in it.
 - **Is there one density, or one for each pile?** One for each load, since the brief speaks of "the
@@ -52,9 +53,15 @@ Estimates
   counting as half a cubic meter. It stays between 200 and 1,500 kg/m³.
 - Wood is weighed against the load's last believable reading of the empty truck, or if there's
   none, against the truck's listed empty weights.
-- A reading is doubtful if any group is further from what the recorded logs would explain than
-  1,500 kg plus a fifth of the wood's weight. It's saved, and replaces the one before, but it teaches
-  nothing and can't clear the load. A smaller error in a scale isn't noticed.
+- A doubtful reading is saved, and replaces the one before, but it teaches nothing and can't clear
+  the load. A reading is doubtful if:
+  - Any group is further from what the recorded logs would explain, at the density that this reading
+    gives, than 1,500 kg plus a fifth of the wood's weight.
+  - Over half a cubic meter of wood has come onto a group or left it since its scale last followed a
+    change, and the scale hasn't moved that way by more than 50 kg. A fifth of each bundle is left
+    out of every group's share, since it may lie elsewhere.
+- So a bundle that's reported only after a later change has been weighed looks like a stuck scale.
+  Taking a bundle off, weighing, and putting it back shows that the scale works.
 
 Advice
 - Nothing is proposed until the scales have been read since the last change.

@@ -1,6 +1,7 @@
 // A truck as it's being filled: what's on it, and what it's thought to weigh.
 import json { Json }
 import server/store
+import ./scale_mark { ScaleMark }
 import ./truck { Bunk, Truck }
 import ./units { Kg, Name }
 import ./weights { Weights }
@@ -16,8 +17,8 @@ pub data Removal is Json { from: Name, logs: LogCount }
 pub type Change = add(Bundle) | shift(Shift) | remove(Removal)
 pub Change is Json { tag = :member("type") }
 
-// A reading is doubtful if no wood could explain it, as when a sensor is dead or a bundle wasn't
-// reported. It then teaches nothing, and can't clear the load.
+// A reading is doubtful if no wood could explain it, as when a sensor is dead or stuck, or a bundle
+// wasn't reported. It then teaches nothing, and can't clear the load.
 pub data Reading { at: Moment, axles_kg: List<Int>, is_doubtful: Bool }
 
 pub type Refusal =
@@ -42,7 +43,9 @@ pub type Load {
   pub readonly reading: Reading? = none,  // The latest one, unless a change has come after it.
   pub readonly revision: Int = 0,         // The number of changes and readings so far.
   guessed_density: Density,
-  corrections: Int = 0,  // The number of shifts and removals so far.
+  corrections: Int = 0,         // The number of shifts and removals so far.
+  marks: List<ScaleMark> = [],  // One for each group, once there has been a believable reading.
+  has_changed: Bool = false,    // Since the last believable reading.
 }
   claim @stacks.size == @truck.bunks.size and @corrections >= 0
   claim @weights.axles_kg.size == @truck.axle_groups.size
@@ -115,9 +118,9 @@ pub fn Load.logs_left(self, pile: Pile) -> Int {
     - @sum_over_bundles(bundle => if bundle.pile == pile.name { Int(bundle.logs) } else { 0 })
 }
 
-pub fn Load.volume_cm3(self) -> Int {
-  @sum_over_bundles(bundle => bundle.logs * @pile(bundle.pile).log_cm3())
-}
+pub fn Load.volume_cm3(self) -> Int { @sum_over_bundles(bundle => @volume_of(bundle)) }
+
+fn Load.volume_of(self, bundle: Bundle) -> Int { bundle.logs * @pile(bundle.pile).log_cm3() }
 
 fn Load.sum_over_bundles(self, amount: fn(Bundle) -> Int) -> Int {
   @stacks.sum(stack => stack.sum(bundle => amount(bundle)))
@@ -258,8 +261,14 @@ fn Load.add_weight(self, edit weights: Weights, bundle: Bundle, kg: Int) {
   claim weights.axles_kg.size == @truck.axle_groups.size
   claim weights.total_kg == old weights.total_kg + kg
 
-  offset_mm = @pile(bundle.pile).offset_mm(bundle.thick_ends)
-  weights.add(kg, @truck.shares(@bunk(bundle.bunk), offset_mm, kg))
+  weights.add(kg, @shares_of(bundle, kg))
+}
+
+// How the axle groups share a bundle's weight, or its volume.
+fn Load.shares_of(self, bundle: Bundle, amount: Int) -> List<Int> {
+  claim result.size == @truck.axle_groups.size and result.sum() == amount
+
+  @truck.shares(@bunk(bundle.bunk), @pile(bundle.pile).offset_mm(bundle.thick_ends), amount)
 }
 
 // Records a change that the loader made to the load as it was at `revision`.
@@ -279,6 +288,7 @@ pub fn Load.apply(edit self, revision: Int, change: Change) {
   lifted = @lifted_by(change)
   placed = @placed_by(change)
   @reading = none
+  @has_changed = true
   @weights = @predict(change, @density)
   if lifted is some(bundle) { lift(edit @stacks[@bunk_index(bundle.bunk)], bundle.logs) }
   if placed is some(bundle) { @stacks[@bunk_index(bundle.bunk)].push(bundle) }
@@ -313,9 +323,12 @@ pub fn Load.weigh(edit self, revision: Int, axles_kg: [Kg], now: Moment) {
 
   measured = Weights(axles_kg.map(kg => Int(kg)))
   density = if @is_empty() { @guessed_density } else { @density_from(measured) }
-  is_doubtful = not @explains(measured, density)
+  marks = @marks_of(measured)
+  is_doubtful = not @explains(measured, density) or @has_stuck_scale(marks)
   if not is_doubtful {
     @density = density
+    @marks = @marks_after(marks)
+    @has_changed = false
     if @is_empty() { @empty_weights = measured }
   }
 
@@ -338,8 +351,10 @@ fn Load.density_from(self, measured: Weights) -> Density {
 // What fuel, mud, snow and the scale itself may add to a group, or take from it.
 const slack_kg = 1_500
 
-// Whether each group weighs roughly what it would with wood of this density. Logs differ, and don't
-// lie just where they should, so a fifth of their weight may be on the wrong group.
+// Logs differ, and don't lie just where they should, so this much may be on the wrong group.
+fn misplaced(wood: Int) -> Int { wood / 5 }
+
+// Whether each group weighs roughly what it would with wood of this density.
 fn Load.explains(self, measured: Weights, density: Density) -> Bool {
   // An empty truck is compared with its listed weights, so that errors can't build up.
   empty = if @is_empty() { listed_empty_weights(@truck) } else { @empty_weights }
@@ -348,10 +363,35 @@ fn Load.explains(self, measured: Weights, density: Density) -> Bool {
     @add_weight(edit expected, bundle, @weight_of(bundle, density))
   }
 
-  tolerance_kg = slack_kg + (expected.total_kg - empty.total_kg) / 5
+  tolerance_kg = slack_kg + misplaced(expected.total_kg - empty.total_kg)
   for i, kg in measured.axles_kg {
     if (kg - expected.axles_kg[i]).abs() > tolerance_kg { return false }
   }
 
   true
+}
+
+// Each group's weight, beside its share of each bundle's volume less what may be misplaced.
+fn Load.marks_of(self, measured: Weights) -> List<ScaleMark> {
+  var marks = measured.axles_kg.map(kg => ScaleMark { wood_cm3: 0, least_kg: kg, most_kg: kg })
+  for bundle in @bundles() {
+    cm3 = @volume_of(bundle)
+    for i, share in @shares_of(bundle, cm3) {
+      marks[i].wood_cm3 += share.sign() * max(share.abs() - misplaced(cm3), 0)
+    }
+  }
+
+  marks
+}
+
+fn Load.has_stuck_scale(self, next: [ScaleMark]) -> Bool {
+  any i, mark in @marks { mark.contradicts(next[i]) }
+}
+
+fn Load.marks_after(self, take next: List<ScaleMark>) -> List<ScaleMark> {
+  for i, mark in @marks {
+    next[i] = mark.followed_by(next[i], is_after_change: @has_changed)
+  }
+
+  next
 }

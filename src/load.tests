@@ -116,6 +116,68 @@ test is_doubted {
   10, [6_200, 15_300, 22_500] => true   // No wood is that heavy.
 }
 
+// Reads the scales with only the trailer's changed, and says whether that's believed.
+fn Load.believes(edit self, trailer_kg: Kg) -> Bool {
+  @read_scales([5_000, 4_500, trailer_kg])
+  @reading?.is_doubtful == false
+}
+
+test "a scale has to move the way that the logs did, by more than 50 kg" {
+  var load = empty_semi()
+  expect load.believes(4_500)
+  load.make(add("cylinders", 1, "rear"))
+  for trailer_kg in [4_500, 4_550, 4_000] { expect not load.believes(trailer_kg) }
+  expect load.density == 1_000 and load.believes(4_551)
+
+  // A reading can be corrected either way while the logs stay as they are.
+  expect load.believes(5_600) and load.believes(5_500)
+  load.make(:remove(Removal { from: "rear", logs: 1 }))
+  expect not load.believes(5_550) and load.believes(5_549)
+}
+
+test "the scales may show each bundle before it's reported" {
+  var load = empty_semi()
+  load.make(add("cylinders", 1, "rear"))
+  expect load.believes(5_550)
+  for trailer_kg in [6_600, 7_650, 8_700] {
+    expect load.believes(trailer_kg)
+    load.make(add("cylinders", 1, "rear"))
+    expect load.believes(trailer_kg)
+  }
+
+  load.make(add("cylinders", 1, "rear"))
+  expect not load.believes(8_700)
+}
+
+// Each of these logs is sure to put 0.25 m³ on the trailer.
+test "logs that are each too small to show add up" {
+  var load = empty_semi()
+  expect load.believes(4_500)
+  for logs in 1..=3 {
+    load.make(add("spruce", 1, "rear"))
+    expect load.believes(4_500 + 15 * logs) == (logs < 3)
+  }
+}
+
+test "after a wrong reading has been believed, undoing the next change clears the doubt" {
+  var load = empty_semi()
+  expect load.believes(5_900)  // The grapple is resting on the trailer.
+  load.make(add("cylinders", 1, "rear"))
+  expect not load.believes(5_550)
+  load.make(:remove(Removal { from: "rear", logs: 1 }))
+  expect load.believes(4_500)
+  load.make(add("cylinders", 1, "rear"))
+  expect load.believes(5_550)
+}
+
+test "a group that takes under a fifth of the wood needn't show it" {
+  var load = empty_semi()
+  load.read_scales([5_000, 4_500, 4_500])
+  load.make(add("cylinders", 15, "front"))
+  load.read_scales([5_000, 17_250, 6_750])  // The hitch is really right over the drive axles.
+  expect load.reading?.is_doubtful == false
+}
+
 test "the margin on a proposal is rounded up" {
   expect Load(semi(), [spruce()], 273).cautious_density() == 301
 }

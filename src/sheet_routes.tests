@@ -131,7 +131,12 @@ type Step = add_log | add_late | weigh | weigh_heavy | weigh_late | toggle_limit
 type Steps = List<Step> where it.size <= 10
 
 // `drive_kg` is what the scales have shown for the drive axles since the last change.
-data Model { revision: Int = 2, drive_kg: Int? = 5_300, limit_kg: Int = 17_000 }
+data Model {
+  revision: Int = 2,
+  drive_kg: Int? = 5_300,
+  trailer_kg: Int = 6_000,
+  limit_kg: Int = 17_000,
+}
 
 const one_log = `{"type":"add","pile":"spruce","logs":1,"bunk":"middle","thick_ends":"front"}`
 
@@ -140,10 +145,11 @@ fn take_step(landing: Landing, edit model: Model, step: Step, number: Int) {
     :add_log => {
       expect landing.report(model.revision, one_log).status() == 200
       model = Model { ..model, revision: model.revision + 1, drive_kg: none }
+      model.trailer_kg += 180
     }
     :weigh | :weigh_heavy => {
       drive_kg = if step is :weigh { 5_400 } else { 5_401 }
-      expect landing.weigh(model.revision, 5_100, drive_kg, 6_000).status() == 200
+      expect landing.weigh(model.revision, 5_100, drive_kg, model.trailer_kg).status() == 200
       model = Model { ..model, revision: model.revision + 1, drive_kg }
     }
     :add_late => expect landing.report(model.revision - 1, one_log).status() == 409

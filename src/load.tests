@@ -1,6 +1,6 @@
 import random
 import ./real_truck { RealTruck }
-import ./samples { cylinders, semi, spruce }
+import ./samples { cylinders, drawbar, semi, spruce }
 import ./truck { AxleGroup }
 import ./units { PositionMm }
 
@@ -114,6 +114,13 @@ test is_doubted {
   30, [6_200, 15_300, 4_500]  => true   // The trailer's sensor is stuck.
   30, [5_000, 4_500, 4_500]   => true   // All of them are.
   10, [6_200, 15_300, 22_500] => true   // No wood is that heavy.
+}
+
+test "a full truck's first reading is doubted if it shows an empty one" {
+  var load = Load(drawbar(), [cylinders()], 1_000)
+  for bunk in drawbar().bunks { load.make(add("cylinders", 15, bunk.name)) }
+  load.read_scales([5_200, 6_000, 2_500, 2_500])
+  expect load.reading?.is_doubtful == true
 }
 
 // Reads the scales with only the trailer's changed, and says whether that's believed.

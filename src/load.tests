@@ -257,3 +257,23 @@ test "on a truck of any shape, each change is predicted to do what it really doe
     load.make(change)
   }
 }
+
+type HalfTheLightest = Int where 0 <= it <= 100
+
+test "on a truck of any shape, scales that miss most of a large load are doubted" (
+  seed: u32,
+  shown_density: HalfTheLightest,
+) {
+  var rng = random.new(seed)
+  truck = any_truck(edit rng)
+  var load = Load(truck, [cylinders(), spruce()], 1_000)
+  var scales = RealTruck(truck, load.piles, [shown_density, shown_density])
+  while load.volume_cm3() < 16 * cm3_per_m3 {
+    change = any_change(edit rng, load)
+    load.make(change)
+    scales.make(change)
+  }
+
+  load.read_scales(scales.read_scales())
+  expect load.reading?.is_doubtful == true
+}

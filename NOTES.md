@@ -57,6 +57,7 @@ Estimates
   the load. A reading is doubtful if:
   - Any group is further from what the recorded logs would explain, at the density that this reading
     gives, than 1,500 kg plus a fifth of the wood's weight.
+  - There are logs on the truck, and its total is over 1,500 kg less than the lightest wood would give.
   - Over half a cubic meter of wood has come onto a group or left it since its scale last followed a
     change, and the scale hasn't moved that way by more than 50 kg. A fifth of each bundle is left
     out of every group's share, since it may lie elsewhere.

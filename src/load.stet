@@ -324,7 +324,8 @@ pub fn Load.weigh(edit self, revision: Int, axles_kg: [Kg], now: Moment) {
   measured = Weights(axles_kg.map(kg => Int(kg)))
   density = if @is_empty() { @guessed_density } else { @density_from(measured) }
   marks = @marks_of(measured)
-  is_doubtful = not @explains(measured, density) or @has_stuck_scale(marks)
+  is_doubtful =
+    @is_too_light(measured) or not @explains(measured, density) or @has_stuck_scale(marks)
   if not is_doubtful {
     @density = density
     @marks = @marks_after(marks)
@@ -350,6 +351,13 @@ fn Load.density_from(self, measured: Weights) -> Density {
 
 // What fuel, mud, snow and the scale itself may add to a group, or take from it.
 const slack_kg = 1_500
+
+// Whether the whole truck is lighter than any wood could make it. With enough groups, a shortfall
+// could be within the tolerance of each.
+fn Load.is_too_light(self, measured: Weights) -> Bool {
+  least_wood_kg = @volume_cm3() * wood.lightest_density / cm3_per_m3
+  not @is_empty() and measured.total_kg < @empty_weights.total_kg + least_wood_kg - slack_kg
+}
 
 // Logs differ, and don't lie just where they should, so this much may be on the wrong group.
 fn misplaced(wood: Int) -> Int { wood / 5 }

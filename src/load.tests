@@ -109,6 +109,9 @@ test is_doubted {
   0, [5_000, 6_000, 4_500]    => false
   0, [5_000, 6_001, 4_500]    => true  // A bundle wasn't reported.
   0, [5_000, 4_500, 1]        => true
+  0, [4_000, 3_500, 3_500]    => false
+  10, [5_000, 4_500, 4_999]   => false  // The lightest wood would weigh 1,999 kg.
+  10, [5_000, 4_500, 4_998]   => true
   30, [6_200, 15_300, 22_500] => false
   30, [6_200, 17_300, 20_500] => false  // The logs are a little forward.
   30, [6_200, 15_300, 4_500]  => true   // The trailer's sensor is stuck.

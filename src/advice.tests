@@ -165,6 +165,19 @@ test "no shift lifts an axle group off the ground" {
   expect yard.advice() == :make(:remove(Removal { from: "front", logs: 1 }))
 }
 
+test "no shift lifts an axle group off the ground if its logs turn out heavy" {
+  // The trailer's dolly is over its limit. A log that went from there to the truck would take 500
+  // of the steering axle's 520 kg.
+  var truck = drawbar()
+  truck.axle_groups[0].empty_kg = 3_020
+  truck.bunks = [Bunk { ..truck.bunks[0], center_mm: 7_500 }, truck.bunks[1]]
+  var yard = Yard(truck, [cylinders()], highway_route(), 1_000)
+  yard.make(:add(Bundle { pile: "cylinders", logs: 5, bunk: "truck", thick_ends: :front }))
+  yard.make(:add(Bundle { pile: "cylinders", logs: 17, bunk: "a", thick_ends: :front }))
+  yard.weigh()
+  expect yard.advice() == :make(:remove(Removal { from: "a", logs: 1 }))
+}
+
 test "a truck that's too heavy for the road when it's empty is stuck" {
   var yard = Yard(semi(), [spruce()], highway_route(), 900)
   yard.route.roads[0].limits.steer_kg = 4_999

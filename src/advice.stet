@@ -55,6 +55,15 @@ pub fn advise(load: Load, route: Route, now: Moment) -> Advice {
     planner.eases(route.limits_for(load.truck), load.weights, load.predict(change, load.density))
   }
 
+  // Nor would it tip the truck if its logs turned out heavy.
+  claim if result is :make(:add(bundle)) {
+    load.predict(:add(bundle), load.cautious_density()).is_grounded()
+  }
+
+  claim if result is :make(change) and change is not :add(_) {
+    load.predict(change, (load.density * 110).ceil_div(100)).is_grounded()
+  }
+
   if route.is_over(now) { return :change_trip }
   reading = load.reading else return :weigh
   if reading.is_doubtful { return :check_scales }

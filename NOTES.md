@@ -67,7 +67,8 @@ Estimates
 Advice
 - Nothing is proposed until the scales have been read since the last change.
 - A proposal also has to fit if its logs are 10% heavier than estimated. Each shift or removal adds
-  20 points to that, for the first 50, so that the same logs don't go on and off for ever.
+  20 points to that, for the first 50, so that the same logs don't go on and off for ever. The
+  test of whether a shift or a removal would lift a group stays at 10%.
 - An addition is a full grab, or as many logs as fit. `stop` and `stuck` allow for the margin too.
 - A log takes a square of its own diameter at each end of a bunk. A proposal has to fit the bunk's
   cross-section at both ends, and its range of lengths.

@@ -251,6 +251,10 @@ pub fn Load.cautious_density(self) -> Int {
   (@density * (100 + margin_percent)).ceil_div(100)
 }
 
+// The margin without its growth. A correction is tested for tipping at this density, since logs at
+// the grown one could outweigh the group that they're taken off, and then none could be unloaded.
+pub fn Load.heavy_density(self) -> Int { (@density * 110).ceil_div(100) }
+
 pub fn Load.weight_of(self, bundle: Bundle, density: Int) -> Int {
   @pile(bundle.pile).weight_kg(bundle.logs, density)
 }

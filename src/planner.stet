@@ -272,6 +272,7 @@ fn Planner.helps(self, change: Change) -> Bool {
   predicted = @load.predict(change, @load.density)
   if not eases(@limits, @load.weights, predicted) or not predicted.is_grounded() { return false }
   @limits.hold_what_rises(@load.weights, @load.predict(change, @load.cautious_density()))
+    and @load.predict(change, @load.heavy_density()).is_grounded()
 }
 
 pub fn eases(limits: Limits, before: Weights, after: Weights) -> Bool {

@@ -31,8 +31,8 @@ pub spec fn is_largest(load: Load, limits: Limits, bundle: Bundle) -> Bool {
   bundle.logs == 100 or not may_add(load, limits, Bundle { ..bundle, logs: bundle.logs + 1 })
 }
 
-// The logs are there, and suit any bunk that they go to. Moving them lessens the overload, lifts
-// no group, and causes no other overload even if they turn out heavy.
+// The logs are there, and suit any bunk that they go to. Moving them lessens the overload. It
+// lifts no group and causes no other overload, even if they turn out heavy.
 pub spec fn may_correct(load: Load, limits: Limits, change: Change) -> Bool {
   opaque
 
@@ -43,6 +43,7 @@ pub spec fn may_correct(load: Load, limits: Limits, change: Change) -> Bool {
     and limits.hold_what_rises(load.weights, load.predict(change, load.density))
     and lifts_no_group(load.predict(change, load.density))
     and limits.hold_what_rises(load.weights, load.predict(change, load.cautious_density()))
+    and lifts_no_group(load.predict(change, load.heavy_density()))
 }
 
 spec fn lifts_no_group(weights: Weights) -> Bool {

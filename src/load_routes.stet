@@ -107,8 +107,13 @@ fn update(caller: SignedIn<Text>, request: Request, id: Str, entry: Entry) -> Re
     // The proof of the rule on a saved load starts from this.
     prove open.can_follow(was, tx.now)
     state.loads.put(viewer.key(id), viewer.own(open))
-    http.json_of(200, reply_for(state, viewer, id, open, tx.now))
+    respond_with(state, viewer, id, open, tx.now)
   })
+}
+
+// This keeps the claims on the guidance out of the proof of the store's rules, which they swamp.
+fn respond_with(state: State, viewer: Viewer, id: Str, open: OpenLoad, now: Moment) -> Response {
+  http.json_of(200, reply_for(state, viewer, id, open, now))
 }
 
 fn error_for(refusal: Refusal) -> error.Error {

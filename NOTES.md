@@ -8,16 +8,39 @@ SPEC.md is a brief. These are the guesses that the owner should look at first.
   which it was taken, so one that arrives late is refused. Old numbers under the new revision are
   doubted once they've missed enough wood (see Estimates). A change that isn't reported may go
   unnoticed.
+- **Should a report that's refused also discard the reading?** It changes nothing, and the loader is
+  told so. If they've put on 6 logs when the pile's count had 2 left, or their revision is stale, the
+  truck can still be cleared from the reading before. Discarding it would close that, and cost one
+  more weighing after each mistyped or repeated report.
+- **How far should the scales be trusted?** One that sticks is noticed, but one that reads low isn't,
+  if wood of 200 kg/m³ or more could explain it. A 57 t truck that reads 27 t is cleared. So is one
+  whose overloaded reading is replaced by a far lighter one with no change between. A range of
+  densities for each pile, or a manager's approval of such a reading, would narrow that. The 50 kg
+  that a stuck scale may wobble is a guess too.
+- **Which reading is the empty truck's?** The last before a change is reported. If a small first
+  bundle is weighed before it's reported, the sheet's payload leaves it out. The first reading could
+  be kept, but then a wrong one couldn't be corrected.
+- **Who may choose a trip, and for which days?** Any loader, and any days that haven't ended
+  everywhere. So yesterday's limits, or next winter's, can clear a load today, on a sheet that names
+  those days. A time zone for each fleet would let the service ask for today.
 - **What is a bundle?** A number of logs from one pile at the landing, up to what the grapple holds.
   A position is a bunk, with the logs centered in it.
 - **Is there one density, or one for each pile?** One for each load, since the brief speaks of "the
-  wood's density".
+  wood's density". When a heavy pile follows a light one, a proposal can overload the truck, and is
+  taken off again after the next reading.
 - **How are road limits posted?** As a total weight, and a weight for each kind of axle group:
   steer, single, tandem and tridem. Formulas that depend on axle spacing aren't covered.
 - **Is there a least weight for an axle group?** The brief has only upper limits, but logs that
   overhang the rear axles lighten the front ones. The service proposes nothing that would lift a
   group off the ground, and asks no more than that, so it may leave too little on the steering axle
-  to steer with. A truck or a road would need a field for that.
+  to steer with: a rigid truck with its bunk 1.8 m behind the drive axles is cleared with 481 of its
+  21,115 kg there. A truck or a road would need a field for that.
+- **Should an overfilled bunk stop a clearance?** It doesn't, even at 180% of its cross-section,
+  since the brief speaks only of weight.
+- **Should a loader's own shifts widen the margin?** They do, like those that were proposed. After
+  ten, a truck of 1.6 t logs is told to stop 5 t early.
+- **Who may sign up?** Anyone, and nothing limits what all the fleets store together, so strangers
+  could fill the server's memory. An invitation code would prevent that.
 - **Should a cleared load be recalled if a road's limit drops afterward?** It isn't. A sheet records
   the limits that were in force when it was issued.
 
@@ -57,7 +80,8 @@ Estimates
   the load. A reading is doubtful if:
   - Any group is further from what the recorded logs would explain, at the density that this reading
     gives, than 1,500 kg plus a fifth of the wood's weight.
-  - There are logs on the truck, and its total is over 1,500 kg less than the lightest wood would give.
+  - There are logs on the truck, and its total is more than 1,500 kg under what the lightest wood
+    would give.
   - Over half a cubic meter of wood has come onto a group or left it since its scale last followed a
     change, and the scale hasn't moved that way by more than 50 kg. A fifth of each bundle is left
     out of every group's share, since it may lie elsewhere.

@@ -100,20 +100,26 @@ fn add_pile(caller: SignedIn<Text>, request: Request, id: Str, pile: Pile) -> Re
 fn update(caller: SignedIn<Text>, request: Request, id: Str, entry: Entry) -> Response {
   database.write(request, caller, (state, tx) => {
     viewer = access.writer_for(state, tx)
-    var open = access.find_load(state, viewer, id)
-    spec was = open
-    open.record(entry, tx.now) catch refusal { fail error_for(refusal) }
-
-    // The proof of the rule on a saved load starts from this.
-    prove open.can_follow(was, tx.now)
-    state.loads.put(viewer.key(id), viewer.own(open))
-    respond_with(state, viewer, id, open, tx.now)
+    open = record_in(edit state, viewer, id, entry, tx.now)
+    http.json_of(200, reply_for(state, viewer, id, open, tx.now))
   })
 }
 
-// This keeps the claims on the guidance out of the proof of the store's rules, which they swamp.
-fn respond_with(state: State, viewer: Viewer, id: Str, open: OpenLoad, now: Moment) -> Response {
-  http.json_of(200, reply_for(state, viewer, id, open, now))
+fn record_in(edit state: State, viewer: Viewer, id: Str, entry: Entry, now: Moment) -> OpenLoad {
+  // The proof of the rule on a saved load starts from this.
+  claim if succeeds {
+    state.loads.differs_only_at(old state.loads, viewer.key(id))
+      and (old state.loads).row(viewer.key(id)) is some(replaced)
+      and state.loads.row(viewer.key(id)) is some(stored)
+      and viewer.read(replaced) is some(earlier)
+      and viewer.read(stored) is some(saved)
+      and saved.can_follow(earlier, now)
+  }
+
+  var open = access.find_load(state, viewer, id)
+  open.record(entry, now) catch refusal { fail error_for(refusal) }
+  state.loads.put(viewer.key(id), viewer.own(open))
+  open
 }
 
 fn error_for(refusal: Refusal) -> error.Error {

@@ -143,19 +143,15 @@ test "when two loaders open a load on one truck, only one succeeds" with scenari
 
 // ## Crashes, power cuts and a failing disk
 
-fn with_key(landing: Landing, key: Str) -> Landing {
-  Landing { ..landing, client: landing.client.with_header("idempotency-key", key) }
-}
-
 test "whatever fails, a change that was acknowledged is kept, and a retry doesn't repeat it"
     with scenarios {
   set_time_limit(5m)
   with_server(() => {
     landing = scenes.weighed_landing(sign_up("ann"))
-    reply = simulate(() => with_key(landing, "grab").report(2, one_grab))
+    reply = simulate(() => landing.with_key("grab").report(2, one_grab))
     if reply.end is :status(200) { expect landing.clear().text_at("error") == "not_weighed" }
 
-    expect with_key(landing, "grab").report(2, one_grab).status() == 200
+    expect landing.with_key("grab").report(2, one_grab).status() == 200
     expect landing.look().int_at("bundles.size") == 2
   })
 }
@@ -165,10 +161,10 @@ test "whatever fails, a load is either open or has its sheet" with scenarios {
   with_server(() => {
     ann = sign_up("ann")
     landing = scenes.weighed_landing(ann)
-    reply = simulate(() => with_key(landing, "clear").clear())
+    reply = simulate(() => landing.with_key("clear").clear())
     expect ann.get("/loads").int_at("items.size") + ann.get("/sheets").int_at("items.size") == 1
     if reply.end is :status(201) { expect ann.get("/sheets/{landing.id}").body == reply.body }
 
-    expect with_key(landing, "clear").clear().status() == 201
+    expect landing.with_key("clear").clear().status() == 201
   })
 }

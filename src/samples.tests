@@ -19,6 +19,9 @@ pub const semi_json = `{"name":"Semi","max_total_kg":52000,"axle_groups":[{"name
 
 pub fn semi() -> Truck { json.decode<Truck>(semi_json) }
 
+// The truck in README.md.
+pub const two_bunk_semi_json = `{"name":"Semi 7","max_total_kg":52000,"axle_groups":[{"name":"steer","kind":"steer","at_mm":0,"empty_kg":5000,"max_kg":6500},{"name":"drive","kind":"tandem","at_mm":5000,"empty_kg":4500,"max_kg":21000},{"name":"trailer","kind":"tridem","at_mm":14500,"hitch_mm":4500,"empty_kg":4500,"max_kg":27000}],"bunks":[{"name":"front","rear_axles":"trailer","center_mm":7500,"width_mm":2300,"height_mm":2800,"min_log_mm":3000,"max_log_mm":6000},{"name":"rear","rear_axles":"trailer","center_mm":13500,"width_mm":2300,"height_mm":2800,"min_log_mm":3000,"max_log_mm":6000}]}`
+
 fn axles(name: Name, kind: AxleKind, at_mm: PositionMm, empty_kg: Kg) -> AxleGroup {
   AxleGroup { name, kind, at_mm, empty_kg, max_kg: 27_000 }
 }
@@ -73,6 +76,9 @@ pub fn highway_route() -> Route { Route { roads: [highway()], days: [date("2027-
 pub const spruce_json = `{"name":"spruce","logs":400,"logs_per_grab":8,"length_mm":4200,"thick_end_mm":340,"thin_end_mm":260}`
 
 pub fn spruce() -> Pile { json.decode<Pile>(spruce_json) }
+
+// The pile in README.md.
+pub const long_spruce_json = `{"name":"spruce","logs":300,"logs_per_grab":6,"length_mm":5500,"thick_end_mm":340,"thin_end_mm":260}`
 
 // These have no taper and are a shade under a cubic meter, so their weights are easy to work out.
 pub fn cylinders() -> Pile {

@@ -2,7 +2,7 @@
 import json
 import server/scenarios { Reply, TestClient, anonymous, as_user }
 import ./main
-import ./samples { highway_json, semi_json, spruce_json }
+import ./samples { highway_json, long_spruce_json, semi_json, spruce_json, two_bunk_semi_json }
 
 pub fn with_server(scene: fn()) { scenarios.run(main.main, scene) }
 
@@ -26,20 +26,29 @@ pub fn trip_json(road_id: Str, day: Str = "2027-03-01") -> Text {
   `{"road_ids":["ROAD"],"days":["DAY"]}`.replace("ROAD", road_id).replace("DAY", day)
 }
 
-pub fn load_json(truck_id: Str, road_id: Str) -> Text {
+pub fn load_json(truck_id: Str, road_id: Str, pile_json: Str = spruce_json) -> Text {
   `{"truck_id":"TRUCK","trip":TRIP,"piles":[PILE]}`
     .replace("TRUCK", truck_id)
     .replace("TRIP", trip_json(road_id))
-    .replace("PILE", spruce_json)
+    .replace("PILE", pile_json)
 }
 
-// A fleet whose semi is about to be loaded with spruce, for a trip on the highway.
+// A fleet whose truck is about to be loaded with spruce, for a trip on the highway.
 pub data Landing { client: TestClient, truck_id: Text, road_id: Text, id: Text }
 
-pub fn open_landing(client: TestClient) -> Landing {
-  truck_id = add_row(client, "/trucks", semi_json)
+pub fn open_landing(
+  client: TestClient,
+  truck_json: Str = semi_json,
+  pile_json: Str = spruce_json,
+) -> Landing {
+  truck_id = add_row(client, "/trucks", truck_json)
   road_id = add_row(client, "/roads", highway_json)
-  Landing { client, truck_id, road_id, id: add_row(client, "/loads", load_json(truck_id, road_id)) }
+  id = add_row(client, "/loads", load_json(truck_id, road_id, pile_json))
+  Landing { client, truck_id, road_id, id }
+}
+
+pub fn Landing.with_key(self, key: Str) -> Landing {
+  Landing { ..self, client: @client.with_header("idempotency-key", key) }
 }
 
 pub fn Landing.look(self) -> Reply { @client.get("/loads/{@id}") }
@@ -54,6 +63,11 @@ pub fn Landing.report(self, revision: Int, change_json: Str) -> Reply {
   @client.post("/loads/{@id}/changes", "\{\"revision\":{revision},\"change\":{change_json}}")
 }
 
+pub fn Landing.add(self, revision: Int, logs: Int, bunk: Str) -> Reply {
+  bundle = json.object().put("type", "add").put("pile", "spruce").put("logs", logs)
+  @report(revision, bundle.put("bunk", bunk).put("thick_ends", "front").finish())
+}
+
 pub const one_grab = `{"type":"add","pile":"spruce","logs":8,"bunk":"middle","thick_ends":"front"}`
 
 pub fn Landing.clear(self) -> Reply { @client.post("/loads/{@id}/clear", "") }
@@ -63,6 +77,17 @@ pub fn weighed_landing(client: TestClient) -> Landing {
   landing = open_landing(client)
   expect landing.report(0, one_grab).status() == 200
   expect landing.weigh(1, 5_100, 5_300, 5_800).status() == 200
+  landing
+}
+
+// A landing whose truck has 80 logs on it, and is 800 kg under the road's total. It's at
+// revision 4.
+pub fn nearly_full_landing(client: TestClient, pile_json: Str = long_spruce_json) -> Landing {
+  landing = open_landing(client, two_bunk_semi_json, pile_json)
+  expect landing.weigh(0, 5_000, 4_500, 4_500).status() == 200
+  expect landing.add(1, 40, "front").status() == 200
+  expect landing.add(2, 40, "rear").status() == 200
+  expect landing.weigh(3, 6_300, 16_400, 22_500).text_at("next.action") == "add"
   landing
 }
 

@@ -1,7 +1,8 @@
 import server/scenarios { day, kill, start, wait }
 import ./samples { forest_road_json, highway_json }
 import ./scenes {
-  Landing, add_row, one_grab, open_landing, sign_up, trip_json, weighed_landing, with_server,
+  Landing, add_row, nearly_full_landing, one_grab, open_landing, sign_up, trip_json,
+  weighed_landing, with_server,
 }
 
 with scenarios
@@ -46,6 +47,46 @@ test "any change needs a new reading before the load is cleared" {
 
     expect landing.weigh(3, 5_100, 5_400, 6_000).status() == 200
     expect landing.clear().status() == 201
+  })
+}
+
+test "a report that's refused needs a new reading too, and its repeat doesn't" {
+  with_server(() => {
+    landing = nearly_full_landing(sign_up("ann"))
+    refused = landing.with_key("late").add(3, 6, "rear")
+    expect landing.clear().status() == 409
+    expect refused.status() == 409 and refused.text_at("error") == "stale_revision"
+    expect refused.int_at("revision") == 5
+
+    repeat = landing.with_key("late").add(3, 6, "rear")
+    expect repeat.status() == 409 and repeat.body == refused.body
+    expect landing.look().int_at("revision") == 5
+
+    kill()
+    start([])
+    expect landing.look().int_at("piles.0.logs_left") == 300 - 80
+    expect landing.look().text_at("next.action") == "weigh"
+    expect landing.clear().text_at("error") == "not_weighed"
+
+    expect landing.weigh(4, 6_300, 16_400, 22_500).status() == 409
+    expect landing.look().int_at("revision") == 5
+    expect landing.weigh(5, 6_300, 16_400, 22_500).text_at("next.action") == "add"
+    expect landing.with_key("late").add(3, 6, "rear").body == refused.body
+    expect landing.clear().status() == 201
+  })
+}
+
+test "only a well-formed report from the load's own fleet discards its reading" {
+  with_server(() => {
+    landing = nearly_full_landing(sign_up("ann"))
+    expect landing.report(4, one_grab.replace("8", `"six"`)).status() == 400
+    expect Landing { ..landing, client: sign_up("bo") }.add(4, 6, "rear").status() == 404
+    expect landing.look().int_at("revision") == 4 and landing.look().text_at("next.action") == "add"
+
+    refused = landing.add(4, 6, "back")
+    expect refused.status() == 422 and refused.text_at("error") == "unknown_bunk"
+    expect landing.clear().status() == 409 and landing.clear().text_at("error") == "not_weighed"
+    expect refused.int_at("revision") == 5
   })
 }
 

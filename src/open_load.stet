@@ -38,7 +38,13 @@ pub fn OpenLoad.record(edit self, entry: Entry, now: Moment) {
   }
 
   claim if entry is not :reading(_) { @load.reading is none or @load.reading == old @load.reading }
-  claim if succeeds and entry is :change(_) { @load.reading is none }
+
+  // Logs may have moved even if their report is refused, so no earlier reading counts after it.
+  claim if entry is :change(_) {
+    @load.reading is none and @load.revision == old @load.revision + 1
+  }
+
+  claim if fails and entry is not :change(_) { identical(self, old self) }
 
   match entry {
     :change(made) => @load.apply(made.revision, made.change)

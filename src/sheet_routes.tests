@@ -167,11 +167,22 @@ test "a reply and a sheet have the strictest limits of all the trip's roads and 
 // ## Against a plain model
 
 // A step that's late names the revision before the current one.
-type Step = add_log | add_late | weigh | weigh_heavy | weigh_late | toggle_limit | add_pile | crash
+type Step =
+  | add_log
+  | misreport(Mistake)
+  | garble
+  | weigh
+  | weigh_heavy
+  | weigh_late
+  | toggle_limit
+  | add_pile
+  | crash
+
+type Mistake = late | early | wrong_pile | wrong_bunk | too_many_logs
 
 type Steps = List<Step> where it.size <= 10
 
-// `drive_kg` is what the scales have shown for the drive axles since the last change.
+// `drive_kg` is what the scales have shown for the drive axles since the last report.
 data Model {
   revision: Int = 2,
   drive_kg: Int? = 5_300,
@@ -180,6 +191,18 @@ data Model {
 }
 
 const one_log = `{"type":"add","pile":"spruce","logs":1,"bunk":"middle","thick_ends":"front"}`
+
+// What's sent, and the status and code that it gets.
+fn misreport(mistake: Mistake, revision: Int) -> (Int, Text, Int, Text) {
+  match mistake {
+    :late => (revision - 1, one_log, 409, "stale_revision")
+    :early => (revision + 1, one_log, 409, "stale_revision")
+    :wrong_pile => (revision, one_log.replace("spruce", "oak"), 422, "unknown_pile")
+    :wrong_bunk => (revision, one_log.replace("middle", "roof"), 422, "unknown_bunk")
+    :too_many_logs =>
+      (revision, `{"type":"remove","from":"middle","logs":9}`, 409, "not_enough_logs")
+  }
+}
 
 fn take_step(landing: Landing, edit model: Model, step: Step, number: Int) {
   match step {
@@ -193,7 +216,13 @@ fn take_step(landing: Landing, edit model: Model, step: Step, number: Int) {
       expect landing.weigh(model.revision, 5_100, drive_kg, model.trailer_kg).status() == 200
       model = Model { ..model, revision: model.revision + 1, drive_kg }
     }
-    :add_late => expect landing.report(model.revision - 1, one_log).status() == 409
+    :misreport(mistake) => {
+      (revision, change, status, code) = misreport(mistake, model.revision)
+      reply = landing.report(revision, change)
+      expect reply.status() == status and reply.text_at("error") == code
+      model = Model { ..model, revision: model.revision + 1, drive_kg: none }
+    }
+    :garble => expect landing.report(model.revision, one_log.replace("1", "0")).status() == 400
     :weigh_late => expect landing.weigh(model.revision - 1, 5_100, 5_200, 6_000).status() == 409
     :toggle_limit => {
       model.limit_kg = if model.limit_kg == 17_000 { 5_400 } else { 17_000 }
@@ -211,7 +240,7 @@ fn take_step(landing: Landing, edit model: Model, step: Step, number: Int) {
   }
 }
 
-test "after any steps, a load is cleared exactly if it has had a legal reading since its last change" (
+test "after any steps, a load is cleared exactly if it has had a legal reading since its last report" (
   steps: Steps,
 ) {
   with_server(() => {

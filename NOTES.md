@@ -8,10 +8,10 @@ SPEC.md is a brief. These are the guesses that the owner should look at first.
   which it was taken, so one that arrives late is refused. Old numbers under the new revision are
   doubted once they've missed enough wood (see Estimates). A change that isn't reported may go
   unnoticed.
-- **Should a report that's refused also discard the reading?** It changes nothing, and the loader is
-  told so. If they've put on 6 logs when the pile's count had 2 left, or their revision is stale, the
-  truck can still be cleared from the reading before. Discarding it would close that, and cost one
-  more weighing after each mistyped or repeated report.
+- **Should a report that never reaches the load discard the reading too?** It doesn't. One that's sent
+  under the `Idempotency-Key` of a different request gets 409 `key_reused`, and like a malformed
+  one, or one that meets a full disk, it changes nothing. So rule 9 relies on the loader sending it
+  again. Such an error has no `revision`.
 - **How far should the scales be trusted?** One that sticks is noticed, but one that reads low isn't,
   if wood of 200 kg/m³ or more could explain it. A 57 t truck that reads 27 t is cleared. So is one
   whose overloaded reading is replaced by a far lighter one with no change between. A range of
@@ -57,6 +57,7 @@ SPEC.md is a brief. These are the guesses that the owner should look at first.
 7. No other fleet can see or change my fleet's data, and only its manager can change its trucks and
    roads.
 8. No change that I'm told to make is predicted to lift an axle group off the ground.
+9. Once I've reported a change, accepted or refused, my load isn't cleared until it's weighed again.
 
 ## Other rules
 Limits

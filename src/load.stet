@@ -31,6 +31,8 @@ pub type Refusal =
   | stale_revision
   | wrong_axles
 
+pub Refusal is Json
+
 const max_bundles = 500
 
 pub type Load {
@@ -40,8 +42,8 @@ pub type Load {
   pub readonly density: Density,
   pub readonly weights: Weights,
   pub readonly empty_weights: Weights,
-  pub readonly reading: Reading? = none,  // The latest one, unless a change has come after it.
-  pub readonly revision: Int = 0,         // The number of changes and readings so far.
+  pub readonly reading: Reading? = none,  // The latest one, unless a report has come after it.
+  pub readonly revision: Int = 0,         // The number of reports and readings so far.
   guessed_density: Density,
   corrections: Int = 0,         // The number of shifts and removals so far.
   marks: List<ScaleMark> = [],  // One for each group, once there has been a believable reading.
@@ -275,29 +277,32 @@ fn Load.shares_of(self, bundle: Bundle, amount: Int) -> List<Int> {
   @truck.shares(@bunk(bundle.bunk), @pile(bundle.pile).offset_mm(bundle.thick_ends), amount)
 }
 
-// Records a change that the loader made to the load as it was at `revision`.
+// Records a change that the loader made to the load as it was at `revision`. Logs may have moved
+// even if their report is refused, so the reading is discarded either way.
 pub fn Load.apply(edit self, revision: Int, change: Change) {
   claim succeeds == (revision == old @revision and (old self).refusal(change) is none)
-  claim if succeeds { @reading is none and @revision == revision + 1 }
+  claim @reading is none and @revision == old @revision + 1
   claim if succeeds { @weights == (old self).predict(change, old @density) }
   claim if succeeds {
     @corrections == old @corrections + (if change is :add(_) { 0 } else { 1 })
   }
 
-  claim if fails { identical(self, old self) }
+  claim if fails {
+    identical(self, Load { ..old self, reading: none, revision: @revision })
+  }
 
-  if revision != @revision { fail Refusal.stale_revision }
-  if @refusal(change) is some(refusal) { fail refusal }
+  refusal: Refusal? = if revision == @revision { @refusal(change) } else { :stale_revision }
+  @reading = none
+  @revision += 1
+  if refusal is some(reason) { fail reason }
 
   lifted = @lifted_by(change)
   placed = @placed_by(change)
-  @reading = none
   @has_changed = true
   @weights = @predict(change, @density)
   if lifted is some(bundle) { lift(edit @stacks[@bunk_index(bundle.bunk)], bundle.logs) }
   if placed is some(bundle) { @stacks[@bunk_index(bundle.bunk)].push(bundle) }
   if lifted is not none { @corrections += 1 }
-  @revision += 1
 }
 
 fn lift(edit stack: List<Bundle>, logs: LogCount) {

@@ -56,7 +56,7 @@ test "a change that can't have been made is refused" {
     thick_ends: :rear,
   })) fails :unknown_bunk
 
-  expect load.apply(each(1, 3), add("spruce", 1, "rear")) fails :stale_revision
+  expect load.apply(load.revision + each(-1, 1), add("spruce", 1, "rear")) fails :stale_revision
 }
 
 test "a load has at most 500 bundles" {

@@ -75,8 +75,20 @@ fn begin(caller: SignedIn<Text>, request: Request, new: NewLoad) -> Response {
   })
 }
 
+data RefusedReport is Json { error: Refusal, message: Text, revision: Int }
+
+// The store undoes a write that replies with a 4xx, even one that's marked `as_saved_refusal`. So a
+// refused report is saved under this status, which keeps its reply for a repeat too, and is given
+// its real one afterward.
+const saved_refusal = 202
+
 fn record_change(caller: SignedIn<Text>, request: Request, id: Str, made: ChangeMade) -> Response {
-  update(caller, request, id, :change(made))
+  saved = update(caller, request, id, :change(made))
+  if saved.status != saved_refusal { return saved }
+
+  body = saved.bytes() else panic("a refusal has no secret in it")
+  refused = json.decode<RefusedReport>(body)
+  http.json(error_for(refused.error).status, json.encode(refused))
 }
 
 fn record_reading(
@@ -100,12 +112,25 @@ fn add_pile(caller: SignedIn<Text>, request: Request, id: Str, pile: Pile) -> Re
 fn update(caller: SignedIn<Text>, request: Request, id: Str, entry: Entry) -> Response {
   database.write(request, caller, (state, tx) => {
     viewer = access.writer_for(state, tx)
-    open = record_in(edit state, viewer, id, entry, tx.now)
+    (open, refusal) = record_in(edit state, viewer, id, entry, tx.now)
+    if refusal is some(reason) {
+      message = error_for(reason).public_message()
+      refused = RefusedReport { error: reason, message, revision: open.load.revision }
+      return http.json_of(saved_refusal, refused)
+    }
+
     http.json_of(200, reply_for(state, viewer, id, open, tx.now))
   })
 }
 
-fn record_in(edit state: State, viewer: Viewer, id: Str, entry: Entry, now: Moment) -> OpenLoad {
+// A report's refusal is returned, since failing would undo the save and bring the reading back.
+fn record_in(
+  edit state: State,
+  viewer: Viewer,
+  id: Str,
+  entry: Entry,
+  now: Moment,
+) -> (OpenLoad, Refusal?) {
   // The proof of the rule on a saved load starts from this.
   claim if succeeds {
     state.loads.differs_only_at(old state.loads, viewer.key(id))
@@ -114,12 +139,17 @@ fn record_in(edit state: State, viewer: Viewer, id: Str, entry: Entry, now: Mome
       and viewer.read(replaced) is some(earlier)
       and viewer.read(stored) is some(saved)
       and saved.can_follow(earlier, now)
+      and (entry is not :change(_) or saved.load.reading is none)
   }
 
-  var open = access.find_load(state, viewer, id)
-  open.record(entry, now) catch refusal { fail error_for(refusal) }
+  var open = access.find_load(state, viewer, id), refusal: Refusal? = none
+  open.record(entry, now) catch reason {
+    if entry is not :change(_) { fail error_for(reason) }
+    refusal = reason
+  }
+
   state.loads.put(viewer.key(id), viewer.own(open))
-  open
+  (open, refusal)
 }
 
 fn error_for(refusal: Refusal) -> error.Error {

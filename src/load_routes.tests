@@ -68,14 +68,23 @@ test "a proposal is made, weighed and learned from" {
   })
 }
 
-test "a report that doesn't fit the load is refused, and changes nothing" {
+test "a report that doesn't fit the load is refused, and records no logs" {
   with_server(() => {
     landing = open_landing(sign_up("ann"))
     before = landing.report(0, one_grab).body
-    expect landing.report(0, one_grab).text_at("error") == "stale_revision"
+    expect landing.report(0, one_grab).body
+      == `{"error":"stale_revision","message":"The load isn't at that revision. Look at it again.","revision":2}`
+    expect landing.report(2, one_grab.replace("middle", "roof")).text_at("error") == "unknown_bunk"
+    expect landing.report(3, `{"type":"remove","from":"middle","logs":9}`).status() == 409
+    expect landing.look().body == before.replace(`"revision":1`, `"revision":4`)
+  })
+}
+
+test "a reading that doesn't fit the load is refused, and changes nothing" {
+  with_server(() => {
+    landing = open_landing(sign_up("ann"))
+    before = landing.report(0, one_grab).body
     expect landing.weigh(0, 5_000, 4_500, 4_500).text_at("error") == "stale_revision"
-    expect landing.report(1, one_grab.replace("middle", "roof")).text_at("error") == "unknown_bunk"
-    expect landing.report(1, `{"type":"remove","from":"middle","logs":9}`).status() == 409
     expect landing.weigh(1, 5_000, 4_500, 0).status() == 400
 
     for axles in [

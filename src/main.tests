@@ -128,7 +128,18 @@ test "a reading that races a change never vouches for it" with scenarios {
     }))
 
     expect statuses.sorted() == [200, 409, 409]
-    expect landing.clear().status() == if statuses[0] == 200 { 201 } else { 409 }
+    expect landing.clear().text_at("error") == "not_weighed"
+  })
+}
+
+test "a refused report that's sent several times at once under one key counts once" with scenarios {
+  with_server(() => {
+    landing = scenes.weighed_landing(sign_up("ann"))
+    revisions = simulate(only: [], () => tasks.map_index(3, _ => {
+      landing.with_key("late").report(1, one_grab).int_at("revision")
+    }))
+
+    expect revisions == [3, 3, 3] and landing.look().int_at("revision") == 3
   })
 }
 
@@ -153,6 +164,19 @@ test "whatever fails, a change that was acknowledged is kept, and a retry doesn'
 
     expect landing.with_key("grab").report(2, one_grab).status() == 200
     expect landing.look().int_at("bundles.size") == 2
+  })
+}
+
+test "whatever fails, a report that was refused has discarded the reading, and just once"
+    with scenarios {
+  set_time_limit(5m)
+  with_server(() => {
+    landing = scenes.weighed_landing(sign_up("ann"))
+    reply = simulate(() => landing.with_key("late").report(1, one_grab))
+    if reply.end is :status(409) { expect landing.clear().text_at("error") == "not_weighed" }
+
+    expect landing.with_key("late").report(1, one_grab).int_at("revision") == 3
+    expect landing.look().int_at("revision") == 3
   })
 }
 

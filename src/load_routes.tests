@@ -1,6 +1,8 @@
 import server/scenarios
-import ./samples { highway_json, semi_json, spruce_json }
-import ./scenes { add_row, load_json, one_grab, open_landing, sign_up, trip_json, with_server }
+import ./samples { highway_json, long_spruce_json, semi_json, spruce_json }
+import ./scenes {
+  add_row, load_json, nearly_full_landing, one_grab, open_landing, sign_up, trip_json, with_server,
+}
 
 with scenarios
 
@@ -98,6 +100,19 @@ test "a reading that doesn't fit the load is refused, and changes nothing" {
     }
 
     expect landing.look().body == before
+  })
+}
+
+test "a pile may turn out to have more logs than were counted" {
+  with_server(() => {
+    landing = nearly_full_landing(sign_up("ann"), long_spruce_json.replace("300", "82"))
+    added = landing.add(4, 6, "rear")
+    expect added.status() == 200
+    expect added.int_at("piles.0.logs_left") == 0 and added.text_at("next.action") == "weigh"
+    expect landing.clear().text_at("error") == "not_weighed"
+
+    removed = landing.report(5, `{"type":"remove","from":"rear","logs":5}`)
+    expect removed.int_at("piles.0.logs_left") == 1
   })
 }
 

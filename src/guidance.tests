@@ -1,7 +1,7 @@
 import ./load { Removal, Shift }
 import ./samples { b_train, cylinders, highway_route, semi }
 import ./units { Kg, LogLengthMm }
-import ./wood { Density, DiameterMm, Facing, LogCount }
+import ./wood { Density, DiameterMm, Facing, LogCount, PileSize }
 
 test "a proposal comes with the weights that it should lead to" {
   var load = Load(semi(), [cylinders()], 1_000)
@@ -42,11 +42,12 @@ test "whatever is reported, the estimate adds up and no log goes missing" (
   length_mm: LogLengthMm,
   ends: [DiameterMm; 2],
   density: Density,
+  counted: PileSize,
   steps: Steps,
 ) {
   pile = Pile {
     name: "logs",
-    logs: 100_000,
+    logs: counted,
     logs_per_grab: 100,
     length_mm,
     thick_end_mm: max(ends[0], ends[1]),
@@ -55,11 +56,14 @@ test "whatever is reported, the estimate adds up and no log goes missing" (
 
   var load = Load(b_train(), [pile], density), on_truck = [0, 0]
   for step in steps {
-    _ = take_step(edit load, edit on_truck, step) catch :not_enough_logs {}
+    _ = take_step(edit load, edit on_truck, step) catch :not_enough_logs {
+      expect step is :shift(..) | :remove(..)
+    }
+
     guidance = guidance_for(load, highway_route(), Moment.epoch())
     expect guidance.estimate.axle_groups.sum(group => group.kg) == guidance.estimate.total_kg
     expect load.stacks.map(stack => stack.sum(bundle => Int(bundle.logs))) == on_truck
-    expect guidance.piles[0].logs_left == 100_000 - on_truck.sum()
+    expect guidance.piles[0].logs_left == max(counted - on_truck.sum(), 0)
   }
 }
 

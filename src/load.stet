@@ -142,24 +142,14 @@ pub fn Load.add_pile(edit self, take pile: Pile) {
 
 // ## Changes
 
-// Whether the logs are there to be picked up, and the record has a place to put them.
+// Whether the logs are there to be picked up, and the record has a place to put them. A pile's
+// count is only a guess, so it plays no part.
 pub spec fn Load.can_make(self, change: Change) -> Bool {
   match change {
-    :add(bundle) => @can_draw(bundle.pile, bundle.logs) and @can_put_in(bundle.bunk)
+    :add(bundle) => @can_put_in(bundle.bunk) and any pile in @piles { pile.name == bundle.pile }
     :shift(shift) => @can_lift(shift.from, shift.logs) and @can_put_in(shift.to)
     :remove(removal) => @can_lift(removal.from, removal.logs)
   }
-}
-
-spec fn Load.can_draw(self, name: Str, logs: Int) -> Bool {
-  pile = @piles.first_where(pile => pile.name == name) else return false
-  drawn = @stacks.sum(stack => stack.sum(bundle => if bundle.pile == name {
-    Int(bundle.logs)
-  } else {
-    0
-  }))
-
-  drawn + logs <= pile.logs
 }
 
 spec fn Load.can_lift(self, name: Str, logs: Int) -> Bool {

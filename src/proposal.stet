@@ -5,18 +5,27 @@ import ./route { Limits }
 import ./weights { Weights }
 import ./wood { Facing }
 
-// The pile has these logs, one grab holds them, and they suit their bunk. The truck stays within
-// its limits and on the ground, even if they turn out heavy.
+// The pile's count has these logs, one grab holds them, and they suit their bunk. The truck stays
+// within its limits and on the ground, even if they turn out heavy.
 pub spec fn may_add(load: Load, limits: Limits, bundle: Bundle) -> Bool {
   opaque
 
   load.can_make(:add(bundle))
+    and drawn_from(load, bundle.pile) + bundle.logs <= load.pile(bundle.pile).logs
     and bundle.logs <= load.pile(bundle.pile).logs_per_grab
     and suits_its_bunks(load, :add(bundle))
     and limits.hold(load.predict(:add(bundle), load.density))
     and lifts_no_group(load.predict(:add(bundle), load.density))
     and limits.hold(load.predict(:add(bundle), load.cautious_density()))
     and lifts_no_group(load.predict(:add(bundle), load.cautious_density()))
+}
+
+spec fn drawn_from(load: Load, pile: Str) -> Int {
+  load.stacks.sum(stack => stack.sum(bundle => if bundle.pile == pile {
+    Int(bundle.logs)
+  } else {
+    0
+  }))
 }
 
 // Not one more log may be added, from any pile, in any bunk, either way round.

@@ -99,6 +99,8 @@ Advice
   cross-section at both ends, and its range of lengths.
 - Shifts and removals are proposed only for an overload. A shift comes first if it does as much good.
 - Logs come off only the top bundle of a bunk, and those that are removed go back to their pile.
+- A pile's count is a guess. Proposals keep within it, but an addition beyond it is recorded, and
+  `logs_left` then shows 0.
 - A reported change is recorded even if it overloads an axle or overfills a bunk. Clearance goes by
   weight alone, and doesn't wait for `stop`.
 

@@ -101,6 +101,12 @@ test "only logs that are there, and that suit a bunk, are proposed" {
     == ["4 cylinders", "2 cylinders"]
 }
 
+test "a pile that has given more logs than its count isn't drawn on again" {
+  var yard = Yard(semi(), [Pile { ..cylinders(), logs: 6 }], highway_route(), 900)
+  yard.make(:add(Bundle { pile: "cylinders", logs: 7, bunk: "middle", thick_ends: :front }))
+  expect yard.follow_advice() == :stop and yard.real.count_logs() == 7
+}
+
 test "nothing is proposed without a believable reading, or once the trip's days have passed" {
   var load = Load(semi(), [spruce()], 900)
   expect advise(load, highway_route(), morning) == :weigh

@@ -115,9 +115,10 @@ pub fn Load.bundles(self) -> List<Bundle> { @stacks.flat_map(stack => copy stack
 
 pub fn Load.is_empty(self) -> Bool { @stacks.all(stack => stack.is_empty()) }
 
+// A pile's count is a guess, so the truck may have more of its logs than that.
 pub fn Load.logs_left(self, pile: Pile) -> Int {
-  pile.logs
-    - @sum_over_bundles(bundle => if bundle.pile == pile.name { Int(bundle.logs) } else { 0 })
+  drawn = @sum_over_bundles(bundle => if bundle.pile == pile.name { Int(bundle.logs) } else { 0 })
+  max(pile.logs - drawn, 0)
 }
 
 pub fn Load.volume_cm3(self) -> Int { @sum_over_bundles(bundle => @volume_of(bundle)) }
@@ -168,8 +169,8 @@ pub fn Load.refusal(self, change: Change) -> Refusal? {
 
   match change {
     :add(bundle) => {
-      pile = @piles.first_where(pile => pile.name == bundle.pile) else return :unknown_pile
-      if bundle.logs > @logs_left(pile) { :not_enough_logs } else { @refusal_to_put(bundle.bunk) }
+      if not @piles.any(pile => pile.name == bundle.pile) { return :unknown_pile }
+      @refusal_to_put(bundle.bunk)
     }
     :shift(shift) => @refusal_to_lift(shift.from, shift.logs) else @refusal_to_put(shift.to)
     :remove(removal) => @refusal_to_lift(removal.from, removal.logs)

@@ -46,7 +46,6 @@ test "a change that can't have been made is refused" {
 
   expect load.make(add("oak", 1, "front")) fails :unknown_pile
   expect load.make(add("spruce", 1, "roof")) fails :unknown_bunk
-  expect load.make(add("cylinders", 3, "rear")) fails :not_enough_logs
   expect load.make(:remove(Removal { from: "front", logs: 3 })) fails :not_enough_logs
   expect load.make(:remove(Removal { from: "rear", logs: 1 })) fails :not_enough_logs
   expect load.make(:shift(Shift {

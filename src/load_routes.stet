@@ -157,7 +157,7 @@ fn error_for(refusal: Refusal) -> error.Error {
     :unknown_pile => (422, "The load has no pile of that name.")
     :unknown_bunk => (422, "The truck has no bunk of that name.")
     :wrong_axles => (422, "A reading needs one weight for each of the truck's axle groups.")
-    :not_enough_logs => (409, "That pile, or that bunk's top bundle, doesn't have so many logs.")
+    :not_enough_logs => (409, "That bunk's top bundle doesn't have so many logs.")
     :too_many_bundles => (409, "The load has too many bundles.")
     :too_many_piles => (409, "The load has too many piles.")
     :pile_exists => (409, "The load already has a pile of that name.")

@@ -145,6 +145,7 @@ fn Planner.fits(self, bundle: Bundle) -> Bool {
 
   change = Change.add(bundle)
   @is_possible(change)
+    and bundle.logs <= @load.logs_left(@load.pile(bundle.pile))
     and bundle.logs <= @load.pile(bundle.pile).logs_per_grab
     and @may_carry(@load.predict(change, @load.density))
     and @may_carry(@load.predict(change, @load.cautious_density()))

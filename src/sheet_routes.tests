@@ -116,6 +116,35 @@ test "the numbers from before a bundle went on can't clear the load, or ask for 
   })
 }
 
+test "a far lighter reading doesn't replace an overloaded one" {
+  with_server(() => {
+    landing = nearly_full_landing(sign_up("ann"))
+    expect landing.add(4, 6, "rear").status() == 200
+    expect landing.weigh(5, 6_330, 16_670, 24_500).text_at("next.action") == "remove"
+    expect landing.weigh(6, 6_330, 16_670, 24_100).text_at("next.action") == "remove"
+    expect landing.weigh(7, 6_330, 16_670, 23_999).text_at("next.action") == "check_scales"
+    expect landing.weigh(8, 6_330, 16_670, 24_000).text_at("next.action") == "remove"
+    expect landing.weigh(9, 5_500, 10_000, 12_000).text_at("next.action") == "check_scales"
+    expect landing.clear().text_at("error") == "doubtful_reading"
+
+    expect landing.add(10, 6, "back").status() == 422
+    expect landing.weigh(11, 5_500, 10_000, 12_000).text_at("next.action") == "check_scales"
+  })
+}
+
+test "a lighter reading is believed once logs have come off" {
+  with_server(() => {
+    landing = nearly_full_landing(sign_up("ann"))
+    expect landing.add(4, 6, "rear").status() == 200
+    expect landing.weigh(5, 6_330, 16_670, 24_500).status() == 200
+    expect landing.report(6, `{"type":"remove","from":"rear","logs":4}`).status() == 200
+
+    // 480 kg are spare, a log weighs 384 kg, and the margin is now 30%.
+    expect landing.weigh(7, 6_300, 16_420, 22_800).text_at("next.action") == "stop"
+    expect landing.clear().status() == 201
+  })
+}
+
 test "a load is cleared at today's limit, and not a kilogram over it" {
   (listed, exact) = each(("17000", 5_300), ("46000", 16_200))
   with_server(() => {

@@ -279,3 +279,36 @@ test "on a truck of any shape, scales that miss most of a large load are doubted
   load.read_scales(scales.read_scales())
   expect load.reading?.is_doubtful == true
 }
+
+// ## Several readings of the same logs
+
+type TrailerKg = Int where 19_500 <= it <= 21_000
+
+// A wild reading is one that no wood could explain.
+type Event = weigh(TrailerKg) | weigh_wildly | misreport | add_pile | turn_a_log
+
+type Events = List<Event> where it.size <= 15
+
+test "a reading is doubted just if it's over 500 kg under one that was believed of the same logs" (
+  events: Events,
+) {
+  var load = empty_semi(), believed_kg = List<Int>()
+  load.make(add("cylinders", 27, "middle"))
+  for number, event in events {
+    match event {
+      :weigh(trailer_kg) => {
+        load.read_scales([6_000, 14_000, trailer_kg])
+        is_far_lighter = believed_kg.any(kg => kg - trailer_kg > 500)
+        expect load.reading?.is_doubtful == is_far_lighter
+        if not is_far_lighter { believed_kg.push(trailer_kg) }
+      }
+      :weigh_wildly => load.read_scales([6_000, 14_000, 90_000])
+      :misreport => expect load.make(add("oak", 1, "middle")) fails :unknown_pile
+      :add_pile => load.add_pile(Pile { ..spruce(), name: "{number}" })
+      :turn_a_log => {
+        load.make(:shift(Shift { from: "middle", logs: 1, to: "middle", thick_ends: :rear }))
+        believed_kg.clear()
+      }
+    }
+  }
+}

@@ -12,11 +12,6 @@ SPEC.md is a brief. These are the guesses that the owner should look at first.
   under the `Idempotency-Key` of a different request gets 409 `key_reused`, and like a malformed
   one, or one that meets a full disk, it changes nothing. So rule 9 relies on the loader sending it
   again. Such an error has no `revision`.
-- **How far should the scales be trusted?** One that sticks is noticed, but one that reads low isn't,
-  if wood of 200 kg/m³ or more could explain it. A 57 t truck that reads 27 t is cleared. So is one
-  whose overloaded reading is replaced by a far lighter one with no change between. A range of
-  densities for each pile, or a manager's approval of such a reading, would narrow that. The 50 kg
-  that a stuck scale may wobble is a guess too.
 - **Which reading is the empty truck's?** The last before a change is reported. If a small first
   bundle is weighed before it's reported, the sheet's payload leaves it out. The first reading could
   be kept, but then a wrong one couldn't be corrected.
@@ -83,11 +78,14 @@ Estimates
     gives, than 1,500 kg plus a fifth of the wood's weight.
   - There are logs on the truck, and its total is more than 1,500 kg under what the lightest wood
     would give.
+  - There are logs on the truck, and its total is more than 500 kg under that of the heaviest
+    believable reading since the last accepted change.
   - Over half a cubic meter of wood has come onto a group or left it since its scale last followed a
     change, and the scale hasn't moved that way by more than 50 kg. A fifth of each bundle is left
     out of every group's share, since it may lie elsewhere.
 - So a bundle that's reported only after a later change has been weighed looks like a stuck scale.
-  Taking a bundle off, weighing, and putting it back shows that the scale works.
+  Taking a bundle off, weighing, and putting it back shows that the scale works. The same clears
+  the doubt after a reading that was too heavy, as with the grapple resting on the logs.
 
 Advice
 - Nothing is proposed until the scales have been read since the last change.

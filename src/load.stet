@@ -48,6 +48,7 @@ pub type Load {
   corrections: Int = 0,         // The number of shifts and removals so far.
   marks: List<ScaleMark> = [],  // One for each group, once there has been a believable reading.
   has_changed: Bool = false,    // Since the last believable reading.
+  heaviest_past_kg: Int = 0,    // As `heaviest_kg`, of the readings that are gone.
 }
   claim @stacks.size == @truck.bunks.size and @corrections >= 0
   claim @weights.axles_kg.size == @truck.axle_groups.size
@@ -279,10 +280,16 @@ pub fn Load.apply(edit self, revision: Int, change: Change) {
   }
 
   claim if fails {
-    identical(self, Load { ..old self, reading: none, revision: @revision })
+    identical(self, Load {
+      ..old self,
+      reading: none,
+      revision: @revision,
+      heaviest_past_kg: (old self).heaviest_kg(),
+    })
   }
 
   refusal: Refusal? = if revision == @revision { @refusal(change) } else { :stale_revision }
+  @heaviest_past_kg = if refusal is none { 0 } else { @heaviest_kg() }
   @reading = none
   @revision += 1
   if refusal is some(reason) { fail reason }
@@ -324,8 +331,10 @@ pub fn Load.weigh(edit self, revision: Int, axles_kg: [Kg], now: Moment) {
   measured = Weights(axles_kg.map(kg => Int(kg)))
   density = if @is_empty() { @guessed_density } else { @density_from(measured) }
   marks = @marks_of(measured)
-  is_doubtful =
-    @is_too_light(measured) or not @explains(measured, density) or @has_stuck_scale(marks)
+  is_doubtful = @is_too_light(measured)
+    or @has_dropped(measured)
+    or not @explains(measured, density)
+    or @has_stuck_scale(marks)
   if not is_doubtful {
     @density = density
     @marks = @marks_after(marks)
@@ -333,6 +342,7 @@ pub fn Load.weigh(edit self, revision: Int, axles_kg: [Kg], now: Moment) {
     if @is_empty() { @empty_weights = measured }
   }
 
+  @heaviest_past_kg = @heaviest_kg()
   @reading = Reading { at: now, axles_kg: measured.axles_kg, is_doubtful }
   @weights = measured
   @revision += 1
@@ -357,6 +367,22 @@ const slack_kg = 1_500
 fn Load.is_too_light(self, measured: Weights) -> Bool {
   least_wood_kg = @volume_cm3() * wood.lightest_density / cm3_per_m3
   not @is_empty() and measured.total_kg < @empty_weights.total_kg + least_wood_kg - slack_kg
+}
+
+// The heaviest believable total since the last accepted change, or 0 if there has been none.
+fn Load.heaviest_kg(self) -> Int {
+  if @reading?.is_doubtful == false {
+    max(@heaviest_past_kg, @weights.total_kg)
+  } else {
+    @heaviest_past_kg
+  }
+}
+
+// How much lighter the same logs may be when they're weighed again.
+const max_drop_kg = 500
+
+fn Load.has_dropped(self, measured: Weights) -> Bool {
+  not @is_empty() and measured.total_kg < @heaviest_kg() - max_drop_kg
 }
 
 // Logs differ, and don't lie just where they should, so this much may be on the wrong group.

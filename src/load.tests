@@ -282,6 +282,12 @@ test "on a truck of any shape, scales that miss most of a large load are doubted
 
 // ## Several readings of the same logs
 
+test "an empty truck's reading may be corrected by any amount" {
+  var load = empty_semi()
+  expect load.believes(5_900) and load.believes(4_500)
+  expect load.empty_weights.total_kg == 14_000
+}
+
 type TrailerKg = Int where 19_500 <= it <= 21_000
 
 // A wild reading is one that no wood could explain.

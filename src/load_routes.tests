@@ -1,7 +1,8 @@
 import server/scenarios
 import ./samples { highway_json, long_spruce_json, semi_json, spruce_json }
 import ./scenes {
-  add_row, load_json, nearly_full_landing, one_grab, open_landing, sign_up, trip_json, with_server,
+  add_row, load_json, nearly_full_landing, one_grab, open_landing, rigid_landing, sign_up,
+  trip_json, with_server,
 }
 
 with scenarios
@@ -67,6 +68,23 @@ test "a proposal is made, weighed and learned from" {
     weighed = landing.weigh(2, 5_080, 5_220, 5_610)
     expect weighed.int_at("estimate.total_kg") == 15_910
     expect weighed.int_at("density_kg_m3") == 834 and weighed.text_at("next.action") == "add"
+  })
+}
+
+test "following the advice leaves half of the steering axle's weight on it" {
+  with_server(() => {
+    landing = rigid_landing(sign_up("ann"))
+    var reply = landing.look()
+    while reply.text_at("next.action") == "add" {
+      made = landing.report(reply.int_at("revision"), reply.json_at("next.change"))
+      (steer, drive) =
+        (made.int_at("estimate.axle_groups.0.kg"), made.int_at("estimate.axle_groups.1.kg"))
+      reply = landing.weigh(made.int_at("revision"), steer, drive)
+    }
+
+    expect reply.text_at("next.action") == "stop"
+
+    expect 2_000 <= reply.int_at("estimate.axle_groups.0.kg") < 2_150
   })
 }
 

@@ -22,6 +22,9 @@ pub fn semi() -> Truck { json.decode<Truck>(semi_json) }
 // The truck in README.md.
 pub const two_bunk_semi_json = `{"name":"Semi 7","max_total_kg":52000,"axle_groups":[{"name":"steer","kind":"steer","at_mm":0,"empty_kg":5000,"max_kg":6500},{"name":"drive","kind":"tandem","at_mm":5000,"empty_kg":4500,"max_kg":21000},{"name":"trailer","kind":"tridem","at_mm":14500,"hitch_mm":4500,"empty_kg":4500,"max_kg":27000}],"bunks":[{"name":"front","rear_axles":"trailer","center_mm":7500,"width_mm":2300,"height_mm":2800,"min_log_mm":3000,"max_log_mm":6000},{"name":"rear","rear_axles":"trailer","center_mm":13500,"width_mm":2300,"height_mm":2800,"min_log_mm":3000,"max_log_mm":6000}]}`
 
+// A rigid truck whose bunk is behind its drive axles, so that each log lightens the steering axle.
+pub const rigid_json = `{"name":"Rigid","max_total_kg":28000,"axle_groups":[{"name":"steer","kind":"steer","at_mm":0,"empty_kg":4000,"max_kg":8000},{"name":"drive","kind":"tandem","at_mm":5300,"empty_kg":5300,"max_kg":21000}],"bunks":[{"name":"rear","rear_axles":"drive","center_mm":7100,"width_mm":2300,"height_mm":2800,"min_log_mm":3000,"max_log_mm":6000}]}`
+
 fn axles(name: Name, kind: AxleKind, at_mm: PositionMm, empty_kg: Kg) -> AxleGroup {
   AxleGroup { name, kind, at_mm, empty_kg, max_kg: 27_000 }
 }

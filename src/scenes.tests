@@ -2,7 +2,9 @@
 import json
 import server/scenarios { Reply, TestClient, anonymous, as_user }
 import ./main
-import ./samples { highway_json, long_spruce_json, semi_json, spruce_json, two_bunk_semi_json }
+import ./samples {
+  highway_json, long_spruce_json, rigid_json, semi_json, spruce_json, two_bunk_semi_json,
+}
 
 pub fn with_server(scene: fn()) { scenarios.run(main.main, scene) }
 
@@ -53,8 +55,9 @@ pub fn Landing.with_key(self, key: Str) -> Landing {
 
 pub fn Landing.look(self) -> Reply { @client.get("/loads/{@id}") }
 
-pub fn Landing.weigh(self, revision: Int, steer: Int, drive: Int, trailer: Int) -> Reply {
-  axles_kg = json.object().put("steer", steer).put("drive", drive).put("trailer", trailer)
+pub fn Landing.weigh(self, revision: Int, steer: Int, drive: Int, trailer: Int? = none) -> Reply {
+  var axles_kg = json.object().put("steer", steer).put("drive", drive)
+  if trailer is some(kg) { axles_kg = axles_kg.put("trailer", kg) }
   body = json.object().put("revision", revision).object("axles_kg", axles_kg).finish()
   @client.post("/loads/{@id}/readings", body)
 }
@@ -88,6 +91,15 @@ pub fn nearly_full_landing(client: TestClient, pile_json: Str = long_spruce_json
   expect landing.add(1, 40, "front").status() == 200
   expect landing.add(2, 40, "rear").status() == 200
   expect landing.weigh(3, 6_300, 16_400, 22_500).text_at("next.action") == "add"
+  landing
+}
+
+// A landing whose rigid truck has been weighed empty, for a road that allows its full rating.
+pub fn rigid_landing(client: TestClient, truck_json: Str = rigid_json) -> Landing {
+  landing = open_landing(client, truck_json, long_spruce_json)
+  expect client.put("/roads/{landing.road_id}", highway_json.replace("17000", "21000")).status()
+    == 200
+  expect landing.weigh(0, 4_000, 5_300).status() == 200
   landing
 }
 

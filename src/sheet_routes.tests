@@ -1,7 +1,7 @@
 import server/scenarios { day, kill, start, wait }
-import ./samples { forest_road_json, highway_json }
+import ./samples { forest_road_json, highway_json, rigid_json }
 import ./scenes {
-  Landing, add_row, nearly_full_landing, one_grab, open_landing, sign_up, trip_json,
+  Landing, add_row, nearly_full_landing, one_grab, open_landing, rigid_landing, sign_up, trip_json,
   weighed_landing, with_server,
 }
 
@@ -154,6 +154,25 @@ test "a load is cleared at today's limit, and not a kilogram over it" {
     expect landing.clear().text_at("error") == "overloaded"
 
     _ = landing.client.put(road, highway_json.replace(listed, "{exact}"))
+    expect landing.clear().status() == 201
+  })
+}
+
+test "a load is cleared at its steering axle's least weight, and not a kilogram under it" {
+  (field, least_kg) = each(("", 2_000), (`"min_kg":2500,`, 2_500))
+  with_server(() => {
+    landing = rigid_landing(sign_up("ann"), rigid_json.replace(`"at_mm":0,`, `"at_mm":0,` + field))
+    expect landing.add(1, 16, "rear").status() == 200
+    light_kg = [1_999, 2_000, 2_499].filter(kg => kg < least_kg)
+    for i, steer_kg in light_kg {
+      reply = landing.weigh(2 + i, steer_kg, 13_500)
+      expect reply.text_at("next.action") == "too_light" and not reply.contains(`"change"`)
+      expect reply.text_at("next.say").contains("steer")
+        and reply.text_at("next.say").contains("{least_kg}")
+      expect landing.clear().status() == 409 and landing.clear().text_at("error") == "too_light"
+    }
+
+    expect landing.weigh(2 + light_kg.size, least_kg, 13_500).text_at("next.action") == "stop"
     expect landing.clear().status() == 201
   })
 }

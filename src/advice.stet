@@ -64,6 +64,25 @@ pub fn advise(load: Load, route: Route, now: Moment) -> Advice {
     load.predict(change, (load.density * 110).ceil_div(100)).is_grounded()
   }
 
+  // No advice lowers a group to below its least weight, with the same allowance for heavy logs, and
+  // a truck that has such a group isn't told to add or that it's ready.
+  claim if result is :make(change) {
+    load.truck.allows_what_falls(load.weights, load.predict(change, load.density))
+  }
+
+  claim if result is :make(:add(bundle)) {
+    load.truck.has_no_light_group(load.predict(:add(bundle), load.cautious_density()))
+  }
+
+  claim if result is :make(change) and change is not :add(_) {
+    load.truck.allows_what_falls(
+      load.weights,
+      load.predict(change, (load.density * 110).ceil_div(100)),
+    )
+  }
+
+  claim if result is :make(:add(_)) | :stop { load.truck.has_no_light_group(load.weights) }
+
   if route.is_over(now) { return :change_trip }
   reading = load.reading else return :weigh
   if reading.is_doubtful { return :check_scales }

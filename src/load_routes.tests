@@ -83,7 +83,6 @@ test "following the advice leaves half of the steering axle's weight on it" {
     }
 
     expect reply.text_at("next.action") == "stop"
-
     expect 2_000 <= reply.int_at("estimate.axle_groups.0.kg") < 2_150
   })
 }

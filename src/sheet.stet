@@ -43,6 +43,13 @@ pub fn issue(load: Load, route: Route, now: Moment, cleared_by: Str) -> Sheet {
   claim if succeeds { result.is_from_reading_of(load) and result.weights.adds_up() }
   claim if succeeds { result.weights.shows(load.truck, load.weights) }
 
+  // No sheet shows a group that's under its least weight.
+  claim if succeeds {
+    every i, group in load.truck.axle_groups {
+      not group.is_light_at(result.weights.axle_groups[i].kg)
+    }
+  }
+
   // The roads, days and limits on the sheet are those that the load was held to.
   claim if succeeds { result.is_for(load.truck, route) }
   claim if succeeds { result.weights.has_strictest_limits(load.truck, route) }

@@ -4,6 +4,7 @@
 // axle group. The front one is another group, or for a semi-trailer, a hitch on the vehicle ahead.
 import json { Json }
 import ./units { Kg, LogLengthMm, Name, PositionMm, are_distinct }
+import ./weights { Weights }
 
 pub type AxleKind = steer | single | tandem | tridem
 
@@ -14,7 +15,10 @@ pub data AxleGroup is Json {
   hitch_mm: PositionMm? = none,  // Only a semi-trailer's group has this.
   empty_kg: Kg,
   max_kg: Kg,
-} where empty_kg < max_kg, "empty_kg must be under max_kg"
+  min_kg: Kg? = none,
+}
+  where empty_kg < max_kg, "empty_kg must be under max_kg",
+    (min_kg else empty_kg) <= empty_kg, "min_kg can't be over empty_kg"
 
 pub type BunkSideMm = Int where 100 <= it <= 10_000
 
@@ -91,6 +95,28 @@ fn are_hitches_carried(groups: [AxleGroup]) -> Bool {
 fn is_carried(groups: [AxleGroup], bunk: Bunk) -> Bool {
   rear = groups.find_where(group => group.name == bunk.rear_axles) else return false
   vehicle_ending_at(groups, rear) is some(vehicle) and vehicle.reaches(bunk.center_mm)
+}
+
+// ## Least weights
+
+// Whether this is under the group's least weight.
+pub spec fn AxleGroup.is_light_at(self, kg: Int) -> Bool {
+  if @min_kg is some(min_kg) { return kg < min_kg }
+  if @kind is :steer { 2 * kg < @empty_kg } else { kg <= 0 }
+}
+
+pub spec fn Truck.has_no_light_group(self, weights: Weights) -> Bool {
+  weights.axles_kg.size == @axle_groups.size
+    and every i, group in @axle_groups { not group.is_light_at(weights.axles_kg[i]) }
+}
+
+// Whether each group that goes down from `before` to `after` still has its least weight.
+pub spec fn Truck.allows_what_falls(self, before: Weights, after: Weights) -> Bool {
+  before.axles_kg.size == @axle_groups.size
+    and after.axles_kg.size == @axle_groups.size
+    and every i, group in @axle_groups {
+      after.axles_kg[i] >= before.axles_kg[i] or not group.is_light_at(after.axles_kg[i])
+    }
 }
 
 // ## The lever rule

@@ -1,5 +1,5 @@
 import server/scenarios
-import ./samples { semi_json }
+import ./samples { rigid_json, semi_json }
 import ./scenes { add_row, sign_up, with_server }
 
 with scenarios
@@ -22,5 +22,16 @@ test "the manager is told what's wrong with a truck's geometry" {
     reply = ann.post("/trucks", semi_json.replace(`"hitch_mm":4500,`, ""))
     expect reply.status() == 400 and reply.contains("must make vehicles")
     expect ann.post("/trucks", semi_json.replace("15000", "25000")).contains("each bunk must")
+  })
+}
+
+test "a group's least weight is from 1 kg to its empty weight" {
+  with_server(() => {
+    ann = sign_up("ann")
+    for (min_kg, status) in [("0", 400), ("1", 201), ("4000", 201), ("4001", 400), ("1.5", 400)] {
+      reply = ann.post("/trucks", rigid_json.replace(`"at_mm":0`, `"at_mm":0,"min_kg":` + min_kg))
+      expect reply.status() == status
+      if status == 201 { expect reply.json_at("axle_groups.0.min_kg") == min_kg }
+    }
   })
 }

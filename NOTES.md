@@ -25,11 +25,6 @@ SPEC.md is a brief. These are the guesses that the owner should look at first.
   taken off again after the next reading.
 - **How are road limits posted?** As a total weight, and a weight for each kind of axle group:
   steer, single, tandem and tridem. Formulas that depend on axle spacing aren't covered.
-- **Is there a least weight for an axle group?** The brief has only upper limits, but logs that
-  overhang the rear axles lighten the front ones. The service proposes nothing that would lift a
-  group off the ground, and asks no more than that, so it may leave too little on the steering axle
-  to steer with: a rigid truck with its bunk 1.8 m behind the drive axles is cleared with 481 of its
-  21,115 kg there. A truck or a road would need a field for that.
 - **Should an overfilled bunk stop a clearance?** It doesn't, even at 180% of its cross-section,
   since the brief speaks only of weight.
 - **Should a loader's own shifts widen the margin?** They do, like those that were proposed. After
@@ -53,6 +48,8 @@ SPEC.md is a brief. These are the guesses that the owner should look at first.
    roads.
 8. No change that I'm told to make is predicted to lift an axle group off the ground.
 9. Once I've reported a change, accepted or refused, my load isn't cleared until it's weighed again.
+10. I'm never told to lower an axle group to below its least weight, and never cleared with one
+    below it.
 
 ## Other rules
 Limits
@@ -60,7 +57,7 @@ Limits
   the road's usual limits, so it can raise them. Where seasons overlap, the lower of each applies.
 - In a year with no 02-29, a season from that day starts on 03-01, one through it ends on 02-28, and
   one of just that day doesn't come.
-- A weight that equals its limit is legal.
+- A weight that equals its limit, or its group's least weight, is legal.
 - A trip's days are local dates. The service has no time zone, so a trip is over only when its last
   day has ended everywhere, at noon UTC on the next day.
 - A change to a road applies to open loads at once. A road can't be deleted while one is bound for it.
@@ -91,11 +88,15 @@ Advice
 - Nothing is proposed until the scales have been read since the last change.
 - A proposal also has to fit if its logs are 10% heavier than estimated. Each shift or removal adds
   20 points to that, for the first 50, so that the same logs don't go on and off for ever. The
-  test of whether a shift or a removal would lift a group stays at 10%.
+  test of whether a shift or a removal would lift a group, or lower it to below its least weight,
+  stays at 10%.
 - An addition is a full grab, or as many logs as fit. `stop` and `stuck` allow for the margin too.
 - A log takes a square of its own diameter at each end of a bunk. A proposal has to fit the bunk's
   cross-section at both ends, and its range of lengths.
 - Shifts and removals are proposed only for an overload. A shift comes first if it does as much good.
+- A shift or a removal may raise a group that stays under its least weight, or leave it as it is.
+- An overload comes before `too_light`, in both the advice and the refusal. Even an empty truck that
+  reads under a least weight is told `too_light`.
 - Logs come off only the top bundle of a bunk, and those that are removed go back to their pile.
 - A pile's count is a guess. Proposals keep within it, but an addition beyond it is recorded, and
   `logs_left` then shows 0.

@@ -3,14 +3,16 @@ import ./load { Change, Load }
 import ./planner
 import ./proposal { is_full, is_largest, may_add, may_correct }
 import ./route { Route }
+import ./truck { AxleGroup }
 
 pub type Advice =
   | weigh         // Nothing has been read since the last change.
   | check_scales  // The last reading is doubtful.
   | make(Change)
-  | stop         // The load is legal, and nothing more fits.
-  | stuck        // It's overloaded, and no one change helps.
-  | change_trip  // The trip's days have passed, so other seasons may apply.
+  | stop                  // The load is legal, and nothing more fits.
+  | stuck                 // It's overloaded, and no one change helps.
+  | too_light(AxleGroup)  // It isn't overloaded, but this group is under its least weight.
+  | change_trip           // The trip's days have passed, so other seasons may apply.
 
 pub fn advise(load: Load, route: Route, now: Moment) -> Advice {
   // Any other advice rests on a believable reading since the last change.
@@ -83,6 +85,13 @@ pub fn advise(load: Load, route: Route, now: Moment) -> Advice {
 
   claim if result is :make(:add(_)) | :stop { load.truck.has_no_light_group(load.weights) }
 
+  // It's told of the frontmost one, unless it's also overloaded.
+  claim if result is :too_light(group) {
+    route.allows(load.truck, load.weights) and any at, light in load.truck.axle_groups {
+      light == group and load.truck.is_first_light_group(load.weights, at)
+    }
+  }
+
   if route.is_over(now) { return :change_trip }
   reading = load.reading else return :weigh
   if reading.is_doubtful { return :check_scales }
@@ -90,6 +99,10 @@ pub fn advise(load: Load, route: Route, now: Moment) -> Advice {
   limits = route.limits_for(load.truck)
   if not limits.hold(load.weights) {
     return :make(planner.best_correction(load, limits) else return :stuck)
+  }
+
+  if load.truck.find_light_group(load.weights) is some(at) {
+    return :too_light(load.truck.axle_groups[at])
   }
 
   bundle = planner.next_addition(load, limits) else return :stop

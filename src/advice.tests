@@ -78,11 +78,12 @@ test "light wood fills the bunks, with its thick ends both ways" {
 
 // A rigid truck whose one bunk overhangs its drive axles by as much as it may. Each tonne there
 // takes half a tonne off the steering axle, which would leave the ground before the drive axles
-// were full.
+// were full. It's allowed to get as light as a group can be.
 fn tail_heavy() -> Truck {
   var axle_groups = drawbar().axle_groups
   axle_groups.truncate(2)
   axle_groups[0].empty_kg = 3_000
+  axle_groups[0].min_kg = 1
   bunks = [Bunk { ..drawbar().bunks[0], center_mm: 7_500 }]
   Truck { name: "Tail-heavy", max_total_kg: 30_000, axle_groups, bunks }
 }
@@ -176,6 +177,7 @@ test "no shift lifts an axle group off the ground if its logs turn out heavy" {
   // of the steering axle's 520 kg.
   var truck = drawbar()
   truck.axle_groups[0].empty_kg = 3_020
+  truck.axle_groups[0].min_kg = 1
   truck.bunks = [Bunk { ..truck.bunks[0], center_mm: 7_500 }, truck.bunks[1]]
   var yard = Yard(truck, [cylinders()], highway_route(), 1_000)
   yard.make(:add(Bundle { pile: "cylinders", logs: 5, bunk: "truck", thick_ends: :front }))
@@ -297,6 +299,59 @@ test "a bundle leaves a tenth of its weight to spare, and more after each correc
   yard.weigh()
   yard.route.roads[0].limits.total_kg = 14_000 + 4_678
   expect yard.advice() is :make(:add(Bundle { logs: 3, .. }))
+}
+
+// ## Least weights
+
+// Each log takes 450 kg off the steering axle's 3,000, or 495 kg if it's heavy.
+test "an addition leaves a group its least weight, even if its logs turn out heavy" {
+  (min_kg, logs) = each((2_010, 2), (2_011, 1))
+  var truck = tail_heavy()
+  truck.axle_groups[0].min_kg = min_kg
+  var yard = Yard(truck, [cylinders()], highway_route(), 900)
+  yard.weigh()
+  expect yard.advice() is :make(:add(bundle)) and bundle.logs == logs
+}
+
+// The trailer's dolly is over its limit. A log that went from there to the truck would take 500 of
+// the steering axle's 5,200 kg, or 550 if it's heavy.
+test "a shift leaves a group its least weight, even if its logs turn out heavy" {
+  (min_kg, is_shifted) = each((4_650, true), (4_651, false))
+  var truck = drawbar()
+  truck.axle_groups[0].min_kg = min_kg
+  truck.bunks = [Bunk { ..truck.bunks[0], center_mm: 7_500 }, truck.bunks[1]]
+  var yard = Yard(truck, [cylinders()], highway_route(), 1_000)
+  yard.load = Load(truck, [cylinders()], 1_000)
+  yard.make(:add(Bundle { pile: "cylinders", logs: 17, bunk: "a", thick_ends: :front }))
+  yard.weigh()
+  expect yard.advice()
+    == if is_shifted {
+      :make(:shift(Shift { from: "a", logs: 1, to: "truck", thick_ends: :front }))
+    } else {
+      :make(:remove(Removal { from: "a", logs: 1 }))
+    }
+}
+
+test "an overload comes first, and its cure may leave a light group under its least weight" {
+  var truck = tail_heavy()
+  truck.axle_groups[0].min_kg = none
+  var yard = Yard(truck, [cylinders()], highway_route(), 900)
+  yard.make(:add(Bundle { pile: "cylinders", logs: 6, bunk: "truck", thick_ends: :front }))
+  yard.weigh()
+  yard.route.roads[0].limits.tandem_kg = 14_000
+  expect yard.advice() == :make(:remove(Removal { from: "truck", logs: 1 }))
+  expect sheet.issue(yard.load, yard.route, morning, "ann") fails :overloaded
+
+  expect yard.follow_advice() == :too_light(truck.axle_groups[0])
+  expect sheet.issue(yard.load, yard.route, morning, "ann") fails :too_light
+}
+
+test "the frontmost group that's too light is the one that's named" {
+  var truck = semi()
+  for edit group in truck.axle_groups { group.min_kg = 4_400 }
+  var load = Load(truck, [spruce()], 900)
+  load.weigh(0, [5_000, 4_399, 4_000], morning)
+  expect advise(load, highway_route(), morning) == :too_light(truck.axle_groups[1])
 }
 
 // ## Scales that stick

@@ -7,7 +7,16 @@ import ./report { CubicMeters, WeightReport, cubic_meters, report_of }
 import ./route { Route }
 import ./wood { Pile }
 
-pub type Action = weigh | check_scales | add | shift | remove | stop | stuck | change_trip
+pub type Action =
+  | weigh
+  | check_scales
+  | add
+  | shift
+  | remove
+  | stop
+  | stuck
+  | too_light
+  | change_trip
 
 // `change` can be sent back as it is once it has been made, and `predicted` is its expected result.
 pub data NextStep is Json {
@@ -28,6 +37,7 @@ pub spec fn NextStep.gives(self, next: Advice) -> Bool {
     :check_scales => @change is none and @action is :check_scales
     :stop => @change is none and @action is :stop
     :stuck => @change is none and @action is :stuck
+    :too_light(_) => @change is none and @action is :too_light
     :change_trip => @change is none and @action is :change_trip
   }
 
@@ -108,6 +118,7 @@ table action_of(next: Advice) -> Action {
   :make(:remove(_)) => :remove
   :stop             => :stop
   :stuck            => :stuck
+  :too_light(_)     => :too_light
   :change_trip      => :change_trip
 }
 
@@ -123,6 +134,7 @@ fn sentence_for(next: Advice) -> Text {
     :stop => "Stop. No more logs from these piles will fit."
     :stuck =>
       "The truck is over a limit, and no one move helps. Unload it, or choose another route."
+    :too_light(group) => "Axle group {group.name} is under its least weight of {group.least_kg()} kg. Move logs toward it, or take off those that lighten it."
     :change_trip => "The trip's days have passed. Enter the days on which the truck will travel."
   }
 }

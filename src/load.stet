@@ -331,7 +331,7 @@ pub fn Load.weigh(edit self, revision: Int, axles_kg: [Kg], now: Moment) {
   measured = Weights(axles_kg.map(kg => Int(kg)))
   density = if @is_empty() { @guessed_density } else { @density_from(measured) }
   marks = @marks_of(measured)
-  is_doubtful = @is_too_light(measured)
+  is_doubtful = @is_lighter_than_any_wood(measured)
     or @has_dropped(measured)
     or not @explains(measured, density)
     or @has_stuck_scale(marks)
@@ -364,7 +364,7 @@ const slack_kg = 1_500
 
 // Whether the whole truck is lighter than any wood could make it. With enough groups, a shortfall
 // could be within the tolerance of each.
-fn Load.is_too_light(self, measured: Weights) -> Bool {
+fn Load.is_lighter_than_any_wood(self, measured: Weights) -> Bool {
   least_wood_kg = @volume_cm3() * wood.lightest_density / cm3_per_m3
   not @is_empty() and measured.total_kg < @empty_weights.total_kg + least_wood_kg - slack_kg
 }

@@ -152,7 +152,12 @@ fn Planner.fits(self, bundle: Bundle) -> Bool {
 }
 
 fn Planner.may_carry(self, weights: Weights) -> Bool {
-  @limits.hold(weights) and weights.is_grounded()
+  @limits.hold(weights) and @leaves_enough(weights)
+}
+
+// Whether enough weight stays on each group.
+fn Planner.leaves_enough(self, after: Weights) -> Bool {
+  after.is_grounded() and @load.truck.keeps_least_weights(@load.weights, after)
 }
 
 // What the truck could carry if it went on filling in the proportions that this change leaves,
@@ -271,9 +276,9 @@ fn Planner.helps(self, change: Change) -> Bool {
 
   if change is :add(_) or not @is_possible(change) { return false }
   predicted = @load.predict(change, @load.density)
-  if not eases(@limits, @load.weights, predicted) or not predicted.is_grounded() { return false }
+  if not eases(@limits, @load.weights, predicted) or not @leaves_enough(predicted) { return false }
   @limits.hold_what_rises(@load.weights, @load.predict(change, @load.cautious_density()))
-    and @load.predict(change, @load.heavy_density()).is_grounded()
+    and @leaves_enough(@load.predict(change, @load.heavy_density()))
 }
 
 pub fn eases(limits: Limits, before: Weights, after: Weights) -> Bool {

@@ -6,7 +6,7 @@ import ./weights { Weights }
 import ./wood { Facing }
 
 // The pile's count has these logs, one grab holds them, and they suit their bunk. The truck stays
-// within its limits and on the ground, even if they turn out heavy.
+// within its limits, and no group is lifted or made too light, even if they turn out heavy.
 pub spec fn may_add(load: Load, limits: Limits, bundle: Bundle) -> Bool {
   opaque
 
@@ -15,9 +15,9 @@ pub spec fn may_add(load: Load, limits: Limits, bundle: Bundle) -> Bool {
     and bundle.logs <= load.pile(bundle.pile).logs_per_grab
     and suits_its_bunks(load, :add(bundle))
     and limits.hold(load.predict(:add(bundle), load.density))
-    and lifts_no_group(load.predict(:add(bundle), load.density))
+    and spares_each_group(load, load.predict(:add(bundle), load.density))
     and limits.hold(load.predict(:add(bundle), load.cautious_density()))
-    and lifts_no_group(load.predict(:add(bundle), load.cautious_density()))
+    and spares_each_group(load, load.predict(:add(bundle), load.cautious_density()))
 }
 
 spec fn drawn_from(load: Load, pile: Str) -> Int {
@@ -41,7 +41,7 @@ pub spec fn is_largest(load: Load, limits: Limits, bundle: Bundle) -> Bool {
 }
 
 // The logs are there, and suit any bunk that they go to. Moving them lessens the overload. It
-// lifts no group and causes no other overload, even if they turn out heavy.
+// lifts no group, makes none too light and causes no other overload, even if they turn out heavy.
 pub spec fn may_correct(load: Load, limits: Limits, change: Change) -> Bool {
   opaque
 
@@ -50,13 +50,14 @@ pub spec fn may_correct(load: Load, limits: Limits, change: Change) -> Bool {
     and suits_its_bunks(load, change)
     and limits.overload_kg(load.predict(change, load.density)) < limits.overload_kg(load.weights)
     and limits.hold_what_rises(load.weights, load.predict(change, load.density))
-    and lifts_no_group(load.predict(change, load.density))
+    and spares_each_group(load, load.predict(change, load.density))
     and limits.hold_what_rises(load.weights, load.predict(change, load.cautious_density()))
-    and lifts_no_group(load.predict(change, load.heavy_density()))
+    and spares_each_group(load, load.predict(change, load.heavy_density()))
 }
 
-spec fn lifts_no_group(weights: Weights) -> Bool {
-  every kg in weights.axles_kg { kg > 0 }
+// No group is off the ground, or has been lowered to below its least weight.
+spec fn spares_each_group(load: Load, after: Weights) -> Bool {
+  load.truck.allows_what_falls(load.weights, after) and every kg in after.axles_kg { kg > 0 }
 }
 
 // Any logs that are put down have a length that their bunk takes, and fit it at both ends.

@@ -31,7 +31,7 @@ pub Sheet is Json
 pub Sheet is store.Row
 Sheet is Equal
 
-pub type NotCleared = trip_over | empty | not_weighed | doubtful_reading | overloaded
+pub type NotCleared = trip_over | empty | not_weighed | doubtful_reading | overloaded | too_light
 
 pub fn issue(load: Load, route: Route, now: Moment, cleared_by: Str) -> Sheet {
   claim succeeds
@@ -39,7 +39,8 @@ pub fn issue(load: Load, route: Route, now: Moment, cleared_by: Str) -> Sheet {
       and not load.is_empty()
       and load.reading is some(reading)
       and not reading.is_doubtful
-      and route.allows(load.truck, load.weights))
+      and route.allows(load.truck, load.weights)
+      and load.truck.has_no_light_group(load.weights))
   claim if succeeds { result.is_from_reading_of(load) and result.weights.adds_up() }
   claim if succeeds { result.weights.shows(load.truck, load.weights) }
 
@@ -62,6 +63,7 @@ pub fn issue(load: Load, route: Route, now: Moment, cleared_by: Str) -> Sheet {
 
   limits = route.limits_for(load.truck)
   if not limits.hold(load.weights) { fail NotCleared.overloaded }
+  if load.truck.find_light_group(load.weights) is not none { fail NotCleared.too_light }
 
   bundles = load.bundles()
   Sheet {

@@ -42,6 +42,7 @@ table explain(reason: NotCleared) -> Literal {
   :not_weighed      => "The scales haven't been read since the last change."
   :doubtful_reading => "The last reading doesn't match the logs on record."
   :overloaded       => "The last reading is over a limit."
+  :too_light        => "The last reading has an axle group under its least weight."
 }
 
 data SheetSummary is Json { id: Text, truck: Text, total_kg: Int, cleared_at: Moment }

@@ -110,6 +110,13 @@ pub spec fn Truck.has_no_light_group(self, weights: Weights) -> Bool {
     and every i, group in @axle_groups { not group.is_light_at(weights.axles_kg[i]) }
 }
 
+pub spec fn Truck.is_first_light_group(self, weights: Weights, at: Int) -> Bool {
+  weights.axles_kg.size == @axle_groups.size
+    and 0 <= at < @axle_groups.size
+    and @axle_groups[at].is_light_at(weights.axles_kg[at])
+    and every i in 0..at { not @axle_groups[i].is_light_at(weights.axles_kg[i]) }
+}
+
 // Whether each group that goes down from `before` to `after` still has its least weight.
 pub spec fn Truck.allows_what_falls(self, before: Weights, after: Weights) -> Bool {
   before.axles_kg.size == @axle_groups.size
@@ -117,6 +124,34 @@ pub spec fn Truck.allows_what_falls(self, before: Weights, after: Weights) -> Bo
     and every i, group in @axle_groups {
       after.axles_kg[i] >= before.axles_kg[i] or not group.is_light_at(after.axles_kg[i])
     }
+}
+
+pub fn AxleGroup.least_kg(self) -> Int {
+  claim every kg: Int { (kg < result) == @is_light_at(kg) }
+
+  @min_kg else if @kind is :steer { @empty_kg.ceil_div(2) } else { 1 }
+}
+
+// The position of the frontmost group that's under its least weight.
+pub fn Truck.find_light_group(self, weights: Weights) -> Size? {
+  require weights.axles_kg.size == @axle_groups.size
+  claim (result is none) == @has_no_light_group(weights)
+  claim if result is some(at) { @is_first_light_group(weights, at) }
+
+  for i, group in @axle_groups {
+    if weights.axles_kg[i] < group.least_kg() { return i }
+  }
+
+  none
+}
+
+pub fn Truck.keeps_least_weights(self, before: Weights, after: Weights) -> Bool {
+  require before.axles_kg.size == @axle_groups.size and after.axles_kg.size == @axle_groups.size
+  claim result == @allows_what_falls(before, after)
+
+  every i, group in @axle_groups {
+    after.axles_kg[i] >= min(before.axles_kg[i], group.least_kg())
+  }
 }
 
 // ## The lever rule

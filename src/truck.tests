@@ -15,6 +15,18 @@ test shares_of {
   b_train(), 1, 0, 10_000   => [40, 360, 3_600, 6_000]
 }
 
+fn least_kg_of(kind: AxleKind, empty_kg: Kg, min_kg: Kg?) -> Int {
+  AxleGroup { ..semi().axle_groups[0], kind, empty_kg, min_kg }.least_kg()
+}
+
+test least_kg_of {
+  :steer, 4_000, none   => 2_000
+  :steer, 4_001, none   => 2_001
+  :steer, 4_000, 1      => 1
+  :single, 4_000, none  => 1
+  :tandem, 4_000, 4_000 => 4_000
+}
+
 type Offset = Int where -7_500 <= it <= 7_500
 
 test "the shares balance the weight about the steering axle" (offset_mm: Offset, kg: Kg) {

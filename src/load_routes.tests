@@ -133,6 +133,18 @@ test "a pile may turn out to have more logs than were counted" {
   })
 }
 
+test "turning logs on a legal truck doesn't stop its load early" {
+  with_server(() => {
+    landing = nearly_full_landing(sign_up("ann"))
+    expect landing.look().int_at("next.change.logs") == 1
+    turn = `{"type":"shift","from":"rear","logs":1,"to":"rear","thick_ends":"front"}`
+    for revision in 4..14 { expect landing.report(revision, turn).status() == 200 }
+
+    reply = landing.weigh(14, 6_300, 16_400, 22_500)
+    expect reply.text_at("next.action") == "add" and reply.int_at("next.change.logs") == 1
+  })
+}
+
 test "a lowered limit or a new trip applies to an open load at once" {
   with_server(() => {
     ann = sign_up("ann")

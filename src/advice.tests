@@ -301,6 +301,38 @@ test "a bundle leaves a tenth of its weight to spare, and more after each correc
   expect yard.advice() is :make(:add(Bundle { logs: 3, .. }))
 }
 
+type Chore = add | shift | remove | misreport | weigh
+
+// The road's limits change before each chore, to this share of what the truck is thought to weigh.
+type Closeness = Int where 98 <= it <= 105
+type Chores = List<(Chore, Closeness, Closeness)> where it.size <= 12
+
+test "the margin grows just when logs are moved on a truck that's thought to be overloaded" (
+  chores: Chores,
+) {
+  var yard = loaded_by_eye([5, 13, 1]), margin_percent = 10
+  for (chore, total, tandem) in chores {
+    estimate = copy yard.load.weights
+    yard.route.roads[0].limits.total_kg = estimate.total_kg * total / 100
+    yard.route.roads[0].limits.tandem_kg = estimate.axles_kg[1] * tandem / 100
+    match chore {
+      :add =>
+        yard.make(:add(Bundle { pile: "cylinders", logs: 1, bunk: "rear", thick_ends: :front }))
+      :shift => yard.make(:shift(Shift { from: "middle", logs: 1, to: "rear", thick_ends: :front }))
+      :remove => yard.make(:remove(Removal { from: "middle", logs: 1 }))
+      :misreport => expect yard.load.apply(0, :remove(Removal {
+        from: "middle",
+        logs: 1,
+      })) fails :stale_revision
+      :weigh => yard.weigh()
+    }
+
+    if chore is :shift | :remove and min(total, tandem) < 100 { margin_percent += 20 }
+    expect yard.load.cautious_density()
+      == (yard.load.density * (100 + margin_percent)).ceil_div(100)
+  }
+}
+
 // ## Least weights
 
 // Each log takes 450 kg off the steering axle's 3,000, or 495 kg if it's heavy.

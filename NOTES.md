@@ -27,8 +27,6 @@ SPEC.md is a brief. These are the guesses that the owner should look at first.
   steer, single, tandem and tridem. Formulas that depend on axle spacing aren't covered.
 - **Should an overfilled bunk stop a clearance?** It doesn't, even at 180% of its cross-section,
   since the brief speaks only of weight.
-- **Should a loader's own shifts widen the margin?** They do, like those that were proposed. After
-  ten, a truck of 1.6 t logs is told to stop 5 t early.
 - **Who may sign up?** Anyone, and nothing limits what all the fleets store together, so strangers
   could fill the server's memory. An invitation code would prevent that.
 - **Should a cleared load be recalled if a road's limit drops afterward?** It isn't. A sheet records
@@ -86,10 +84,10 @@ Estimates
 
 Advice
 - Nothing is proposed until the scales have been read since the last change.
-- A proposal also has to fit if its logs are 10% heavier than estimated. Each shift or removal adds
-  20 points to that, for the first 50, so that the same logs don't go on and off for ever. The
-  test of whether a shift or a removal would lift a group, or lower it to below its least weight,
-  stays at 10%.
+- A proposal also has to fit if its logs are 10% heavier than estimated. A shift or a removal
+  adds 20 points to that if the estimate was over a limit just before it, up to 50 times, so that the
+  same logs don't go on and off for ever. The test of whether a shift or a removal would lift a
+  group, or lower it to below its least weight, stays at 10%.
 - An addition is a full grab, or as many logs as fit. `stop` and `stuck` allow for the margin too.
 - A log takes a square of its own diameter at each end of a bunk. A proposal has to fit the bunk's
   cross-section at both ends, and its range of lengths.

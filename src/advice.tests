@@ -21,7 +21,7 @@ fn Yard.new(truck: Truck, piles: Piles, route: Route, density: Int) -> Yard {
 
 fn Yard.make(edit self, change: Change) {
   @real.make(change)
-  @load.apply(@load.revision, change)
+  @load.apply(@load.revision, change, @route)
   @changes.push(change)
 }
 
@@ -294,6 +294,7 @@ test "a bundle leaves a tenth of its weight to spare, and more after each correc
   yard.route.roads[0].limits.total_kg = 14_000 + 3_959
   expect yard.advice() is :make(:add(Bundle { logs: 3, .. }))
 
+  yard.route.roads[0].limits.total_kg = 14_000
   yard.make(:add(Bundle { pile: "cylinders", logs: 1, bunk: "front", thick_ends: :front }))
   yard.make(:remove(Removal { from: "front", logs: 1 }))
   yard.weigh()
@@ -320,10 +321,11 @@ test "the margin grows just when logs are moved on a truck that's thought to be 
         yard.make(:add(Bundle { pile: "cylinders", logs: 1, bunk: "rear", thick_ends: :front }))
       :shift => yard.make(:shift(Shift { from: "middle", logs: 1, to: "rear", thick_ends: :front }))
       :remove => yard.make(:remove(Removal { from: "middle", logs: 1 }))
-      :misreport => expect yard.load.apply(0, :remove(Removal {
-        from: "middle",
-        logs: 1,
-      })) fails :stale_revision
+      :misreport => expect yard.load.apply(
+        0,
+        :remove(Removal { from: "middle", logs: 1 }),
+        yard.route,
+      ) fails :stale_revision
       :weigh => yard.weigh()
     }
 

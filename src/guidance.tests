@@ -70,16 +70,24 @@ test "whatever is reported, the estimate adds up and no log goes missing" (
 fn take_step(edit load: Load, edit on_truck: [Int; 2], step: Step) {
   match step {
     :add(logs, to, thick_ends) => {
-      load.apply(load.revision, :add(Bundle { pile: "logs", logs, bunk: to.name, thick_ends }))
+      load.apply(
+        load.revision,
+        :add(Bundle { pile: "logs", logs, bunk: to.name, thick_ends }),
+        highway_route(),
+      )
       on_truck[Int(to)] += logs
     }
     :shift(logs, from, to, thick_ends) => {
-      load.apply(load.revision, :shift(Shift { from: from.name, logs, to: to.name, thick_ends }))
+      load.apply(
+        load.revision,
+        :shift(Shift { from: from.name, logs, to: to.name, thick_ends }),
+        highway_route(),
+      )
       on_truck[Int(from)] -= logs
       on_truck[Int(to)] += logs
     }
     :remove(logs, from) => {
-      load.apply(load.revision, :remove(Removal { from: from.name, logs }))
+      load.apply(load.revision, :remove(Removal { from: from.name, logs }), highway_route())
       on_truck[Int(from)] -= logs
     }
     :weigh(axles_kg) => load.weigh(load.revision, axles_kg, Moment.epoch())

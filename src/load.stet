@@ -1,6 +1,7 @@
 // A truck as it's being filled: what's on it, and what it's thought to weigh.
 import json { Json }
 import server/store
+import ./route { Route }
 import ./scale_mark { ScaleMark }
 import ./truck { Bunk, Truck }
 import ./units { Kg, Name }
@@ -45,7 +46,7 @@ pub type Load {
   pub readonly reading: Reading? = none,  // The latest one, unless a report has come after it.
   pub readonly revision: Int = 0,         // The number of reports and readings so far.
   guessed_density: Density,
-  corrections: Int = 0,         // The number of shifts and removals so far.
+  corrections: Int = 0,         // The number of shifts and removals from an overloaded truck.
   marks: List<ScaleMark> = [],  // One for each group, once there has been a believable reading.
   has_changed: Bool = false,    // Since the last believable reading.
   heaviest_past_kg: Int = 0,    // As `heaviest_kg`, of the readings that are gone.
@@ -271,12 +272,14 @@ fn Load.shares_of(self, bundle: Bundle, amount: Int) -> List<Int> {
 
 // Records a change that the loader made to the load as it was at `revision`. Logs may have moved
 // even if their report is refused, so the reading is discarded either way.
-pub fn Load.apply(edit self, revision: Int, change: Change) {
+pub fn Load.apply(edit self, revision: Int, change: Change, route: Route) {
   claim succeeds == (revision == old @revision and (old self).refusal(change) is none)
   claim @reading is none and @revision == old @revision + 1
   claim if succeeds { @weights == (old self).predict(change, old @density) }
   claim if succeeds {
-    @corrections == old @corrections + (if change is :add(_) { 0 } else { 1 })
+    @corrections
+      == old @corrections
+        + (if change is :add(_) or route.allows(@truck, old @weights) { 0 } else { 1 })
   }
 
   claim if fails {
@@ -296,11 +299,11 @@ pub fn Load.apply(edit self, revision: Int, change: Change) {
 
   lifted = @lifted_by(change)
   placed = @placed_by(change)
+  if lifted is not none and not route.limits_for(@truck).hold(@weights) { @corrections += 1 }
   @has_changed = true
   @weights = @predict(change, @density)
   if lifted is some(bundle) { lift(edit @stacks[@bunk_index(bundle.bunk)], bundle.logs) }
   if placed is some(bundle) { @stacks[@bunk_index(bundle.bunk)].push(bundle) }
-  if lifted is not none { @corrections += 1 }
 }
 
 fn lift(edit stack: List<Bundle>, logs: LogCount) {

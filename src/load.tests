@@ -1,6 +1,6 @@
 import random
 import ./real_truck { RealTruck }
-import ./samples { cylinders, drawbar, semi, spruce }
+import ./samples { cylinders, drawbar, highway_route, semi, spruce }
 import ./truck { AxleGroup }
 import ./units { PositionMm }
 
@@ -10,7 +10,7 @@ fn add(pile: Name, logs: LogCount, bunk: Name, thick_ends: Facing = :front) -> C
   :add(Bundle { pile, logs, bunk, thick_ends })
 }
 
-fn Load.make(edit self, change: Change) { @apply(@revision, change) }
+fn Load.make(edit self, change: Change) { @apply(@revision, change, highway_route()) }
 
 test "the estimate follows logs as they're added, shifted and removed" {
   var load = empty_semi()
@@ -55,7 +55,11 @@ test "a change that can't have been made is refused" {
     thick_ends: :rear,
   })) fails :unknown_bunk
 
-  expect load.apply(load.revision + each(-1, 1), add("spruce", 1, "rear")) fails :stale_revision
+  expect load.apply(
+    load.revision + each(-1, 1),
+    add("spruce", 1, "rear"),
+    highway_route(),
+  ) fails :stale_revision
 }
 
 test "a load has at most 500 bundles" {

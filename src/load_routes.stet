@@ -143,7 +143,8 @@ fn record_in(
   }
 
   var open = access.find_load(state, viewer, id), refusal: Refusal? = none
-  open.record(entry, now) catch reason {
+  route = route_of(state, viewer, open.trip)
+  open.record(entry, route, now) catch reason {
     if entry is not :change(_) { fail error_for(reason) }
     refusal = reason
   }

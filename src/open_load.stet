@@ -1,7 +1,7 @@
 // A load that hasn't been cleared yet, and where it's going.
 import json { Json }
 import ./load { Change, Load, Refusal }
-import ./route { Days }
+import ./route { Days, Route }
 import ./units { Kg }
 import ./wood { Pile }
 
@@ -27,7 +27,8 @@ pub data ScaleReading is Json { revision: Int, axles_kg: Map<Text, Kg> }
 // What a loader can send about an open load.
 pub type Entry = change(ChangeMade) | reading(ScaleReading) | trip(Trip) | pile(Pile)
 
-pub fn OpenLoad.record(edit self, entry: Entry, now: Moment) {
+// `route` is that of the trip as it stands before the entry.
+pub fn OpenLoad.record(edit self, entry: Entry, route: Route, now: Moment) {
   claim @can_follow(old self, now)
 
   // A reading counts only at the revision that it names, and each weight goes to its own group.
@@ -47,7 +48,7 @@ pub fn OpenLoad.record(edit self, entry: Entry, now: Moment) {
   claim if fails and entry is not :change(_) { identical(self, old self) }
 
   match entry {
-    :change(made) => @load.apply(made.revision, made.change)
+    :change(made) => @load.apply(made.revision, made.change, route)
     :reading(sent) => {
       groups = @load.truck.axle_groups
       if sent.axles_kg.size != groups.size { fail Refusal.wrong_axles }

@@ -4,7 +4,11 @@ import ./samples { date, highway_route, semi, spruce }
 test "a sheet is printed in columns" {
   morning = date("2027-07-01").start_of_day() + 8h
   var load = Load(semi(), [spruce()], 900)
-  load.apply(0, :add(Bundle { pile: "spruce", logs: 8, bunk: "middle", thick_ends: :front }))
+  load.apply(
+    0,
+    :add(Bundle { pile: "spruce", logs: 8, bunk: "middle", thick_ends: :front }),
+    highway_route(),
+  )
   load.weigh(1, [5_100, 5_300, 5_800], morning)
 
   expect text_of("a1", sheet.issue(load, highway_route(), morning + 1m, "ann")) == """

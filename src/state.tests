@@ -7,12 +7,11 @@ import ./units
 
 fn weighed_load(trailer_kg: units.Kg = 5_800) -> Load {
   var load = Load(samples.semi(), [samples.spruce()], 900)
-  load.apply(0, :add(Bundle {
-    pile: "spruce",
-    logs: 8,
-    bunk: "middle",
-    thick_ends: :front,
-  })) catch _ {
+  load.apply(
+    0,
+    :add(Bundle { pile: "spruce", logs: 8, bunk: "middle", thick_ends: :front }),
+    samples.highway_route(),
+  ) catch _ {
     panic("it fits")
   }
 
@@ -100,11 +99,11 @@ const one_log = Change.add(Bundle { pile: "spruce", logs: 1, bunk: "front", thic
 // the first.
 fn history() -> List<Load> {
   var load = weighed_load(), states: List<Load> = [load]
-  load.apply(2, one_log)
+  load.apply(2, one_log, samples.highway_route())
   states.push(load)
   load.weigh(3, [5_100, 5_500, 5_850], Moment.epoch() + 2h)
   states.push(load)
-  load.apply(4, :remove(Removal { from: "front", logs: 1 }))
+  load.apply(4, :remove(Removal { from: "front", logs: 1 }), samples.highway_route())
   states.push(load)
   load.weigh(5, [5_100, 5_300, 5_800], Moment.epoch() + 4h)
   states + [load]
@@ -145,8 +144,8 @@ test "an old copy of a load can't be weighed until its revision catches up" {
 test "a revision stands for one set of logs, even if another would weigh the same" {
   var forward = Load(samples.semi(), [samples.cylinders()], 900), rearward = copy forward
   bundle = Bundle { pile: "cylinders", logs: 1, bunk: "front", thick_ends: :front }
-  forward.apply(0, :add(bundle))
-  rearward.apply(0, :add(Bundle { ..bundle, thick_ends: :rear }))
+  forward.apply(0, :add(bundle), samples.highway_route())
+  rearward.apply(0, :add(Bundle { ..bundle, thick_ends: :rear }), samples.highway_route())
   expect forward.weights == rearward.weights
   expect not may_replace(forward, rearward, Moment.epoch())
 }
@@ -219,12 +218,11 @@ test "a sheet needs more in common with its load than the weights" {
   // A trailer that weighed more when it was empty makes the last reading doubtful.
   if mismatch is :doubtful { saved.weigh(0, [5_000, 4_500, 6_000], Moment.epoch()) }
   logs = if mismatch is :other_logs { 7 } else { 8 }
-  saved.apply(saved.revision, :add(Bundle {
-    pile: "spruce",
-    logs,
-    bunk: "middle",
-    thick_ends: :front,
-  }))
+  saved.apply(
+    saved.revision,
+    :add(Bundle { pile: "spruce", logs, bunk: "middle", thick_ends: :front }),
+    samples.highway_route(),
+  )
 
   saved.weigh(saved.revision, [5_100, 5_300, 4_400], Moment.epoch())
 

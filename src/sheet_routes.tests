@@ -1,5 +1,7 @@
 import server/scenarios { day, kill, start, wait }
-import ./samples { forest_road_json, highway_json, rigid_json }
+import ./samples {
+  forest_road_json, highway_json, long_spruce_json, rigid_json, two_bunk_semi_json,
+}
 import ./scenes {
   Landing, add_row, nearly_full_landing, one_grab, open_landing, rigid_landing, sign_up, trip_json,
   weighed_landing, with_server,
@@ -100,6 +102,21 @@ test "an empty truck isn't cleared, and nor is one whose latest reading is doubt
     landing = weighed_landing(ann)
     expect landing.weigh(2, 5_100, 5_300, 1).text_at("next.action") == "check_scales"
     expect landing.clear().text_at("error") == "doubtful_reading"
+  })
+}
+
+test "a load whose wood weighs nothing, or less, isn't cleared" {
+  with_server(() => {
+    landing = open_landing(sign_up("ann"), two_bunk_semi_json, long_spruce_json)
+    expect landing.weigh(0, 5_000, 4_500, 4_500).status() == 200
+    expect landing.add(1, 1, "rear").status() == 200
+    for i, trailer_kg in [4_460, 4_500] {
+      expect landing.weigh(2 + i, 5_000, 4_500, trailer_kg).status() == 200
+      expect landing.clear().status() == 409 and landing.clear().text_at("error") == "no_payload"
+    }
+
+    expect landing.weigh(4, 5_000, 4_520, 4_800).status() == 200
+    expect landing.clear().int_at("payload_kg") == 320
   })
 }
 

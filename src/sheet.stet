@@ -44,6 +44,12 @@ pub fn issue(load: Load, route: Route, now: Moment, cleared_by: Str) -> Sheet {
   claim if succeeds { result.is_from_reading_of(load) and result.weights.adds_up() }
   claim if succeeds { result.weights.shows(load.truck, load.weights) }
 
+  // This isn't claimed of the type, because sheets with no payload were once issued, and are kept.
+  claim if succeeds {
+    result.payload_kg > 0
+      and result.payload_kg == result.weights.total_kg - load.empty_weights.total_kg
+  }
+
   // No sheet shows a group that's under its least weight.
   claim if succeeds {
     every i, group in load.truck.axle_groups {

@@ -388,6 +388,18 @@ test "the frontmost group that's too light is the one that's named" {
   expect advise(load, highway_route(), morning) == :too_light(truck.axle_groups[1])
 }
 
+test "a light group and an overload each come before a lack of payload" {
+  var truck = semi()
+  truck.axle_groups[0].min_kg = 5_000
+  var load = Load(truck, [spruce()], 900), route = highway_route()
+  load.apply(0, :add(Bundle { pile: "spruce", logs: 1, bunk: "rear", thick_ends: :front }), route)
+  load.weigh(1, [4_999, 4_500, 4_500], morning)
+  expect sheet.issue(load, route, morning, "ann") fails :too_light
+
+  route.roads[0].limits.tandem_kg = 4_499
+  expect sheet.issue(load, route, morning, "ann") fails :overloaded
+}
+
 // ## Scales that stick
 
 type Grabs = Int where 0 <= it <= 20

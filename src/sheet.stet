@@ -31,7 +31,14 @@ pub Sheet is Json
 pub Sheet is store.Row
 Sheet is Equal
 
-pub type NotCleared = trip_over | empty | not_weighed | doubtful_reading | overloaded | too_light
+pub type NotCleared =
+  | trip_over
+  | empty
+  | not_weighed
+  | doubtful_reading
+  | overloaded
+  | too_light
+  | no_payload
 
 pub fn issue(load: Load, route: Route, now: Moment, cleared_by: Str) -> Sheet {
   claim succeeds
@@ -40,7 +47,8 @@ pub fn issue(load: Load, route: Route, now: Moment, cleared_by: Str) -> Sheet {
       and load.reading is some(reading)
       and not reading.is_doubtful
       and route.allows(load.truck, load.weights)
-      and load.truck.has_no_light_group(load.weights))
+      and load.truck.has_no_light_group(load.weights)
+      and load.weights.total_kg > load.empty_weights.total_kg)
   claim if succeeds { result.is_from_reading_of(load) and result.weights.adds_up() }
   claim if succeeds { result.weights.shows(load.truck, load.weights) }
 
@@ -71,13 +79,16 @@ pub fn issue(load: Load, route: Route, now: Moment, cleared_by: Str) -> Sheet {
   if not limits.hold(load.weights) { fail NotCleared.overloaded }
   if load.truck.find_light_group(load.weights) is not none { fail NotCleared.too_light }
 
+  payload_kg = load.weights.total_kg - load.empty_weights.total_kg
+  if payload_kg <= 0 { fail NotCleared.no_payload }
+
   bundles = load.bundles()
   Sheet {
     truck: load.truck.name,
     roads: route.roads.map(road => Text(road.name)),
     days: route.days,
     weights: report_of(load.truck, load.weights, limits),
-    payload_kg: load.weights.total_kg - load.empty_weights.total_kg,
+    payload_kg,
     volume_m3: cubic_meters(load.volume_cm3()),
     density_kg_m3: load.density,
     bundles,

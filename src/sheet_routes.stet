@@ -43,6 +43,7 @@ table explain(reason: NotCleared) -> Literal {
   :doubtful_reading => "The last reading doesn't match the logs on record."
   :overloaded       => "The last reading is over a limit."
   :too_light        => "The last reading has an axle group under its least weight."
+  :no_payload       => "The last reading is no heavier than the empty truck."
 }
 
 data SheetSummary is Json { id: Text, truck: Text, total_kg: Int, cleared_at: Moment }

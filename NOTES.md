@@ -1,36 +1,10 @@
 # Notes
 
 ## Open questions
-SPEC.md is a brief. These are the guesses that the owner should look at first.
-
-- **How does the service know when a reading was taken?** It doesn't trust a scale's clock. Each
-  change and each reading raises the load's `revision`, and a reading has to name the revision at
-  which it was taken, so one that arrives late is refused. Old numbers under the new revision are
-  doubted once they've missed enough wood (see Estimates). A change that isn't reported may go
-  unnoticed.
-- **Should a report that never reaches the load discard the reading too?** It doesn't. One that's sent
-  under the `Idempotency-Key` of a different request gets 409 `key_reused`, and like a malformed
-  one, or one that meets a full disk, it changes nothing. So rule 9 relies on the loader sending it
-  again. Such an error has no `revision`.
-- **Which reading is the empty truck's?** The last before a change is reported. If a small first
-  bundle is weighed before it's reported, the sheet's payload leaves it out. The first reading could
-  be kept, but then a wrong one couldn't be corrected.
-- **Who may choose a trip, and for which days?** Any loader, and any days that haven't ended
-  everywhere. So yesterday's limits, or next winter's, can clear a load today, on a sheet that names
-  those days. A time zone for each fleet would let the service ask for today.
-- **What is a bundle?** A number of logs from one pile at the landing, up to what the grapple holds.
-  A position is a bunk, with the logs centered in it.
-- **Is there one density, or one for each pile?** One for each load, since the brief speaks of "the
-  wood's density". When a heavy pile follows a light one, a proposal can overload the truck, and is
-  taken off again after the next reading.
-- **How are road limits posted?** As a total weight, and a weight for each kind of axle group:
-  steer, single, tandem and tridem. Formulas that depend on axle spacing aren't covered.
-- **Should an overfilled bunk stop a clearance?** It doesn't, even at 180% of its cross-section,
-  since the brief speaks only of weight.
-- **Who may sign up?** Anyone, and nothing limits what all the fleets store together, so strangers
-  could fill the server's memory. An invitation code would prevent that.
-- **Should a cleared load be recalled if a road's limit drops afterward?** It isn't. A sheet records
-  the limits that were in force when it was issued.
+- **Should a report that never reaches the load discard the reading too?** It doesn't. One that's
+  sent under the `Idempotency-Key` of a different request gets 409 `key_reused`, and like a malformed
+  one, or one that meets a full disk, it changes nothing. Its error has no `revision`, and rule 9
+  holds only once the loader has sent it again.
 
 ## Rules that must always hold
 1. The service never tells me to add a bundle that it predicts will put an axle group, or the whole
@@ -51,6 +25,8 @@ SPEC.md is a brief. These are the guesses that the owner should look at first.
 
 ## Other rules
 Limits
+- A road posts a total weight, and a weight for each kind of axle group. Formulas that depend on axle
+  spacing aren't covered.
 - A season comes every year, includes both of its ends, and may run over the new year. It replaces
   the road's usual limits, so it can raise them. Where seasons overlap, the lower of each applies.
 - In a year with no 02-29, a season from that day starts on 03-01, one through it ends on 02-28, and
@@ -58,13 +34,19 @@ Limits
 - A weight that equals its limit, or its group's least weight, is legal.
 - A trip's days are local dates. The service has no time zone, so a trip is over only when its last
   day has ended everywhere, at noon UTC on the next day.
+- Any loader may choose a trip's roads, and any days that aren't over, however far off they are.
 - A change to a road applies to open loads at once. A road can't be deleted while one is bound for it.
+- A sheet records the limits that were in force when it was issued, and isn't recalled if they drop.
 - A truck has one open load at a time, and can't be edited or deleted while it does.
 
 Estimates
+- Readings are dated by revision, and not by a scale's clock. Old numbers under a new revision are
+  doubted only once they've missed enough wood, and a change that isn't on record may go unnoticed.
 - The estimate is the last reading, plus the predicted effect of the changes since.
 - The density is the weighed wood over its volume, with the first guess (1,000 kg/m³ by default)
   counting as half a cubic meter. It stays between 200 and 1,500 kg/m³.
+- A load has one density. So when a heavy pile follows a light one, a proposal can overload the
+  truck, and is taken off again after the next reading.
 - Wood is weighed against the load's last believable reading of the empty truck, or if there's
   none, against the truck's listed empty weights.
 - A doubtful reading is saved, and replaces the one before, but it teaches nothing and can't clear
@@ -88,13 +70,14 @@ Advice
   adds 20 points to that if the estimate was over a limit just before it, up to 50 times, so that the
   same logs don't go on and off for ever. The test of whether a shift or a removal would lift a
   group, or lower it to below its least weight, stays at 10%.
+- A bundle is a number of logs from one pile, and lies centered in its bunk.
 - An addition is a full grab, or as many logs as fit. `stop` and `stuck` allow for the margin too.
 - A log takes a square of its own diameter at each end of a bunk. A proposal has to fit the bunk's
   cross-section at both ends, and its range of lengths.
 - Shifts and removals are proposed only for an overload. A shift comes first if it does as much good.
 - A shift or a removal may raise a group that stays under its least weight, or leave it as it is.
-- An overload comes before `too_light`, in both the advice and the refusal. Even an empty truck that
-  reads under a least weight is told `too_light`.
+- An overload is dealt with before `too_light`. Even an empty truck that reads under a least weight
+  is told `too_light`.
 - Logs come off only the top bundle of a bunk, and those that are removed go back to their pile.
 - A pile's count is a guess. Proposals keep within it, but an addition beyond it is recorded, and
   `logs_left` then shows 0.
@@ -102,7 +85,8 @@ Advice
   weight alone, and doesn't wait for `stop`.
 
 Accounts and sizes
-- Anyone who can reach the service can start a fleet. Account names are shared by all fleets.
+- Anyone who can reach the service can start a fleet, and nothing limits what all the fleets store
+  together. Account names are shared by all fleets.
 - The manager chooses a loader's password, and so could sign in as them. Removing a loader deletes
   their account. There's no route to change a password or delete a fleet.
 - A fleet may have 1,000 loaders (200 new ones an hour), 1,000 trucks, 10,000 roads and 1,000,000

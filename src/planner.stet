@@ -1,6 +1,8 @@
 // The search for the next change to a load.
 import ./load { Bundle, Change, Load, Removal, Shift }
-import ./proposal { is_full, is_largest, may_add, may_correct, stack_mm2, suits_its_bunks }
+import ./proposal {
+  drawn_from, is_full, is_largest, may_add, may_correct, stack_mm2, suits_its_bunks,
+}
 import ./route { Limits }
 import ./truck { Bunk }
 import ./units { Name }
@@ -144,9 +146,13 @@ fn Planner.fits(self, bundle: Bundle) -> Bool {
   claim result == may_add(@load, @limits, bundle)
 
   change = Change.add(bundle)
-  @is_possible(change)
-    and bundle.logs <= @load.logs_left(@load.pile(bundle.pile))
-    and bundle.logs <= @load.pile(bundle.pile).logs_per_grab
+  if not @is_possible(change) { return false }
+  pile = @load.pile(bundle.pile)
+
+  // Without this step, the proof takes a long search.
+  prove @load.logs_left(pile) == max(pile.logs - drawn_from(@load, bundle.pile), 0)
+
+  bundle.logs <= min(@load.logs_left(pile), pile.logs_per_grab)
     and @may_carry(@load.predict(change, @load.density))
     and @may_carry(@load.predict(change, @load.cautious_density()))
 }

@@ -20,7 +20,7 @@ pub spec fn may_add(load: Load, limits: Limits, bundle: Bundle) -> Bool {
     and spares_each_group(load, load.predict(:add(bundle), load.cautious_density()))
 }
 
-spec fn drawn_from(load: Load, pile: Str) -> Int {
+pub spec fn drawn_from(load: Load, pile: Str) -> Int {
   load.stacks.sum(stack => stack.sum(bundle => if bundle.pile == pile {
     Int(bundle.logs)
   } else {

@@ -304,7 +304,7 @@ test "a bundle leaves a tenth of its weight to spare, and more after each correc
 
 type Chore = add | shift | remove | misreport | weigh
 
-// The road's limits change before each chore, to this share of what the truck is thought to weigh.
+// Before each chore, the road's total and tandem limits become this percentage of the estimate.
 type Closeness = Int where 98 <= it <= 105
 type Chores = List<(Chore, Closeness, Closeness)> where it.size <= 12
 
@@ -329,7 +329,8 @@ test "the margin grows just when logs are moved on a truck that's thought to be 
       :weigh => yard.weigh()
     }
 
-    if chore is :shift | :remove and min(total, tandem) < 100 { margin_percent += 20 }
+    was_over = min(total, tandem) < 100 or estimate.axles_kg[2] > samples.highway().limits.tridem_kg
+    if chore is :shift | :remove and was_over { margin_percent += 20 }
     expect yard.load.cautious_density()
       == (yard.load.density * (100 + margin_percent)).ceil_div(100)
   }

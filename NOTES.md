@@ -1,27 +1,28 @@
 # Notes
 
 ## Open questions
-- **Should a report that never reaches the load discard the reading too?** It doesn't. One that's
-  sent under the `Idempotency-Key` of a different request gets 409 `key_reused`, and like a malformed
-  one, or one that meets a full disk, it changes nothing. Its error has no `revision`, and rule 9
-  holds only once the loader has sent it again.
+- **How should the test for a stuck scale use each bundle's own wood?** It went by volume, which
+  points the wrong way when heavy logs come off and more light ones go on. The ticket gives no
+  numbers, so it keeps its half a cubic meter, and woods that move opposite ways cancel by weight.
 
 ## Rules that must always hold
-1. The service never tells me to add a bundle that it predicts will put an axle group, or the whole
-   truck, over a limit.
+1. The service never tells me to add a bundle that it predicts, at its own wood's density, will put
+   an axle group, or the whole truck, over a limit.
 2. The limit that I'm held to is the strictest of my truck's rating and every road on my route, on
    every day that I travel.
 3. My load is cleared only from a scale reading that was taken after the last change, and only if
    that reading is within every limit.
 4. The estimated axle weights add up to the estimated total, in whole kilograms.
 5. A shift that I'm told to make is predicted to lessen the overload, and not to cause another.
-6. A load sheet never changes once it's issued.
+6. A load sheet never changes once it's issued, even if one of its woods is edited or deleted.
 7. No other fleet can see or change my fleet's data, and only its manager can change its trucks and
    roads.
 8. No change that I'm told to make is predicted to lift an axle group off the ground.
 9. Once I've reported a change, accepted or refused, my load isn't cleared until it's weighed again.
 10. I'm never told to lower an axle group to below its least weight, and never cleared with one
     below it.
+11. The woods' weights on a sheet add up to its payload exactly, and none is under 0.
+12. Nothing that a loader does changes a wood, except that clearing a load moves its density.
 
 ## Other rules
 Limits
@@ -39,27 +40,52 @@ Limits
 - A sheet records the limits that were in force when it was issued, and isn't recalled if they drop.
 - A truck has one open load at a time, and can't be edited or deleted while it does.
 
+Woods
+- A load starts a wood at the density that's saved when one of its piles first names it. Piles
+  without a wood together count as one more, which starts at the load's first guess (1,000 kg/m³ by
+  default) and whose least is 200.
+- A wood can be edited while an open load names it, but not deleted. The load shows the new name at
+  once, goes by the new least from its next reading, and ignores the new density.
+- Clearing a load moves the saved density of each wood with at least 5 m³ on the sheet halfway to
+  the sheet's, rounded down, and never below its least.
+- On a sheet, a wood's weight that's under 0 shows as 0, and the others shrink in proportion.
+
 Estimates
 - Readings are dated by revision, and not by a scale's clock. Old numbers under a new revision are
   doubted only once they've missed enough wood, and a change that isn't on record may go unnoticed.
+- A report that never reaches the load leaves its reading good. That's one that's malformed, is sent
+  under the `Idempotency-Key` of a different request (409 `key_reused`), or meets a full disk.
 - The estimate is the last reading, plus the predicted effect of the changes since.
-- The density is the weighed wood over its volume, with the first guess (1,000 kg/m³ by default)
-  counting as half a cubic meter. It stays between 200 and 1,500 kg/m³.
-- A load has one density. So when a heavy pile follows a light one, a proposal can overload the
-  truck, and is taken off again after the next reading.
+- Each wood on a load has its own weight and density. A believable reading updates them from how they
+  stood at the last believable reading before the latest accepted change, so reading again replaces
+  the lesson.
+  - A wood is expected to weigh what it did then, plus or minus the volume added or removed since, at
+    its density then. One that's off the truck weighs 0.
+  - The payload's difference from their sum is shared, in whole kilograms, among the woods on the
+    truck whose volume has changed, by the size of the change. If there are none, all share it by
+    volume.
+  - A wood's density is its weight over its volume, with its starting density counting as half a
+    cubic meter. It's rounded down, and kept between its least and 1,500 kg/m³.
+- Every prediction and margin uses the density of the bundle's own wood. Piles of one wood share a
+  density, so when a heavy pile follows a light one, a proposal can overload the truck, and is taken
+  off again after the next reading.
+- A load that was saved before there were woods has no record of what was on the truck at its last
+  reading. If it had been weighed with logs on, all its logs count as weighed, at their estimate.
 - Wood is weighed against the load's last believable reading of the empty truck, or if there's
   none, against the truck's listed empty weights.
 - A doubtful reading is saved, and replaces the one before, but it teaches nothing and can't clear
-  the load. A reading is doubtful if:
-  - Any group is further from what the recorded logs would explain, at the density that this reading
-    gives, than 1,500 kg plus a fifth of the wood's weight.
-  - There are logs on the truck, and its total is more than 1,500 kg under what the lightest wood
-    would give.
+  the load. A reading is judged once, by the least densities saved at that time. It's doubtful if:
+  - Any group is further from what the recorded logs would explain, at the densities that this
+    reading gives, than 1,500 kg plus a fifth of the wood's weight.
+  - There are logs on the truck, and its total is more than 1,500 kg under what they would give at
+    their woods' least densities.
   - There are logs on the truck, and its total is more than 500 kg under that of the heaviest
     believable reading since the last accepted change.
   - Over half a cubic meter of wood has come onto a group or left it since its scale last followed a
     change, and the scale hasn't moved that way by more than 50 kg. A fifth of each bundle is left
-    out of every group's share, since it may lie elsewhere.
+    out of every group's share, since it may lie elsewhere. Where one wood has come and another has
+    gone, the one that would move the scale counts at its least density, the other cancels as much of
+    it as it's estimated to weigh, and over half a cubic meter has to be left.
 - So a bundle that's reported only after a later change has been weighed looks like a stuck scale.
   Taking a bundle off, weighing, and putting it back shows that the scale works. The same clears
   the doubt after a reading that was too heavy, as with the grapple resting on the logs.
@@ -89,8 +115,9 @@ Accounts and sizes
   together. Account names are shared by all fleets.
 - The manager chooses a loader's password, and so could sign in as them. Removing a loader deletes
   their account. There's no route to change a password or delete a fleet.
-- A fleet may have 1,000 loaders (200 new ones an hour), 1,000 trucks, 10,000 roads and 1,000,000
-  sheets. Sheets are never deleted, and like all rows are kept in memory as well as on disk.
+- A fleet may have 1,000 loaders (200 new ones an hour), 1,000 trucks, 10,000 roads, 1,000 woods and
+  1,000,000 sheets. Sheets are never deleted, and like all rows are kept in memory as well as on
+  disk.
 - A truck may have 8 axle groups and 8 bunks, a road 24 seasons, a trip 50 roads and 14 days, a load
   20 piles and 500 bundles, and a bundle 100 logs.
 - Axle groups are at least 1 m apart. A bunk's center or a hitch may overhang its vehicle's supports

@@ -19,6 +19,7 @@ import ./road_routes
 import ./sheet_routes
 import ./state { database }
 import ./truck_routes
+import ./wood_routes
 
 // A saved row can only be read for someone in its fleet, or by the rules on a change. That takes
 // this claim and those in access.stet.
@@ -33,6 +34,7 @@ fn add_routes(edit router: http.Router<Text>) {
   loader_routes.add_routes(edit router)
   road_routes.add_routes(edit router)
   truck_routes.add_routes(edit router)
+  wood_routes.add_routes(edit router)
   load_routes.add_routes(edit router)
   sheet_routes.add_routes(edit router)
   router.health("/healthz", () => true)

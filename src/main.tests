@@ -4,7 +4,7 @@ import server/access_test { Customer }
 import server/request_search
 import server/scenarios
 import server/two_worlds
-import ./samples { forest_road_json, highway_json, semi_json, spruce_json }
+import ./samples { forest_road_json, highway_json, pine_json, semi_json, spruce_json }
 import ./scenes {
   Landing, add_row, hire, load_json, log_in, one_grab, sign_up, trip_json, with_server,
 }
@@ -17,6 +17,7 @@ fn set_up_fleet(name: Str) -> Customer {
   truck_json = semi_json.replace("Semi", name)
   idle_truck_id = add_row(manager, "/trucks", truck_json)
   _ = manager.put("/trucks/{idle_truck_id}", truck_json.replace("tridem", "single"))
+  _ = add_row(manager, "/woods", pine_json.replace("pine", name))
 
   truck_id = add_row(manager, "/trucks", truck_json)
   id = add_row(manager, "/loads", load_json(truck_id, road_id))
@@ -36,6 +37,7 @@ fn set_up_fleet(name: Str) -> Customer {
     refused: [
       (loader, "POST PUT DELETE /roads/*"),
       (loader, "POST PUT DELETE /trucks/*"),
+      (loader, "POST PUT DELETE /woods/*"),
       (loader, "POST DELETE /loaders/*"),
     ],
     leavers: [
@@ -68,6 +70,19 @@ test "nobody else can tell that Ann has a road" with scenarios {
     )
     expect bo.put("/roads/{added.text_at("id")}", highway_json).status() == 404
     expect bo.put("/trucks/{added.text_at("id")}", semi_json).status() == 404
+  })
+}
+
+test "nobody else can tell that Ann has a wood" with scenarios {
+  set_time_limit(5m)
+  two_worlds.run(with_server, worlds => {
+    (ann, bos) = (sign_up("ann"), scenes.open_landing(sign_up("bo")))
+    added = worlds.secretly(
+      owner: ann,
+      outsiders: [bos.client, scenarios.anonymous()],
+      () => ann.post("/woods", pine_json),
+    )
+    expect bos.client.put("/woods/{added.text_at("id")}", pine_json).status() == 404
   })
 }
 

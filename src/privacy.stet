@@ -1,5 +1,6 @@
-// Proves that looking up a road, a truck, a load or a sheet tells a caller nothing about another
-// fleet's. Nothing calls this code. Lists and writes aren't covered, and main.tests tests those.
+// Proves that looking up a road, a truck, a wood, a load or a sheet tells a caller nothing about
+// another fleet's. Nothing calls this code. Lists and writes aren't covered, and main.tests tests
+// those.
 import error
 import server/http { SignedIn }
 import server/private_rows { Private }
@@ -10,11 +11,18 @@ import ./road { Road }
 import ./sheet { Sheet }
 import ./state { RowKey, State }
 import ./truck { Truck }
+import ./wood { Wood }
 
 // Each GET route that takes an id. Add a case for each new one.
-pub type Lookup = road | truck | load | sheet
+pub type Lookup = road | truck | wood | load | sheet
 
-type Outcome = road(Road) | truck(Truck) | load(LoadReply) | sheet(Sheet) | refused(error.Error)
+type Outcome =
+  | road(Road)
+  | truck(Truck)
+  | wood(Wood)
+  | load(LoadReply)
+  | sheet(Sheet)
+  | refused(error.Error)
 
 fn outcome_of(
   state: State,
@@ -28,6 +36,7 @@ fn outcome_of(
     match lookup {
       :road => :road(viewer.find(state.roads, id))
       :truck => :truck(viewer.find(state.trucks, id))
+      :wood => :wood(viewer.find(state.woods, id))
       :load => :load(load_routes.look_up(state, viewer, id, now))
       :sheet => :sheet(viewer.find(state.sheets, id))
     }
@@ -40,6 +49,7 @@ fn outcome_of(
 pub type Edit =
   | road(Private<Road>?)
   | truck(Private<Truck>?)
+  | wood(Private<Wood>?)
   | load(Private<OpenLoad>?)
   | sheet(Private<Sheet>?)
 
@@ -62,6 +72,8 @@ pub fn keeps_fleets_apart(
     :road(none) => state.roads.remove(key)
     :truck(some(truck)) => state.trucks.put(key, truck)
     :truck(none) => state.trucks.remove(key)
+    :wood(some(wood)) => state.woods.put(key, wood)
+    :wood(none) => state.woods.remove(key)
     :load(some(open)) => state.loads.put(key, open)
     :load(none) => state.loads.remove(key)
     :sheet(some(sheet)) => state.sheets.put(key, sheet)

@@ -5,7 +5,7 @@ import ./road { Road }
 import ./route { Route }
 import ./truck { AxleGroup, AxleKind, Bunk, Truck }
 import ./units { Kg, Name, PositionMm }
-import ./wood { Pile }
+import ./wood { Pile, Wood }
 
 pub const highway_json = `{"name":"Highway 16","limits":{"total_kg":46000,"steer_kg":7000,"single_kg":9100,"tandem_kg":17000,"tridem_kg":24000},"seasons":[]}`
 
@@ -75,6 +75,11 @@ pub fn date(text: Str) -> Date { Date.parse(text) else panic("a test's dates are
 
 // The highway on a summer's day.
 pub fn highway_route() -> Route { Route { roads: [highway()], days: [date("2027-07-01")] } }
+
+pub const pine_json = `{"name":"pine","density_kg_m3":500,"least_kg_m3":400}`
+pub const birch_json = `{"name":"birch","density_kg_m3":1000,"least_kg_m3":900}`
+
+pub fn pine() -> Wood { json.decode<Wood>(pine_json) }
 
 pub const spruce_json = `{"name":"spruce","logs":400,"logs_per_grab":8,"length_mm":4200,"thick_end_mm":340,"thin_end_mm":260}`
 

@@ -8,6 +8,7 @@ import ./road { Road }
 import ./route { Route }
 import ./sheet { Sheet }
 import ./truck { Truck }
+import ./wood { Wood }
 
 // A row's fleet and its id. A fleet's id is that of the member who manages it.
 pub type RowKey = (Text, Text)
@@ -38,6 +39,7 @@ pub type State {
   pub loaders: FleetTable<Loader, LoaderIndexes> = store.Table(),
   pub roads: FleetTable<Road> = store.Table(),
   pub trucks: FleetTable<Truck> = store.Table(),
+  pub woods: FleetTable<Wood> = store.Table(),
   pub loads: FleetTable<OpenLoad, LoadIndexes> = store.Table(),
   pub sheets: FleetTable<Sheet> = store.Table(),
 }
@@ -70,14 +72,15 @@ pub State is saved_state.Stored {
   // Each `keeps_rule` is also proved of every route. The others are how a caller gets a 409.
   fn rules(before: State, after: State, edit tx: Tx) {
     // A new table won't compile until it's listed here.
-    State { loaders, roads, trucks, loads, sheets } = after
+    State { loaders, roads, trucks, woods, loads, sheets } = after
     fleet = before.fleet_of(tx.user_id)
 
     kept_by_manager = tx.keeps_rule(
-      "only its manager changes a fleet's loaders, roads and trucks",
+      "only its manager changes a fleet's loaders, roads, trucks and woods",
       stays_in(tx.user_id, before.loaders, loaders)
         and stays_in(tx.user_id, before.roads, roads)
-        and stays_in(tx.user_id, before.trucks, trucks),
+        and stays_in(tx.user_id, before.trucks, trucks)
+        and stays_in(tx.user_id, before.woods, woods),
     )
     proved require kept_by_manager
 
@@ -155,6 +158,7 @@ pub State is saved_state.Stored {
     has_room = loaders.count_under(fleet) <= 1_000
       and roads.count_under(fleet) <= 10_000
       and trucks.count_under(fleet) <= 1_000
+      and woods.count_under(fleet) <= 1_000
       and sheets.count_under(fleet) <= 1_000_000
     tx.guard_rule(
       "a fleet stays within its quotas",

@@ -38,6 +38,7 @@ fn anns_fleet() -> State {
   state.trucks.put(("ann", "truck"), Private("ann", samples.semi()))
   state.roads.put(("ann", "busy"), Private("ann", samples.highway()))
   state.trucks.put(("ann", "busy"), Private("ann", samples.semi()))
+  state.woods.put(("ann", "pine"), Private("ann", samples.pine()))
   state.loads.put(("ann", "load"), Private("ann", open_load()))
   state.sheets.put(("ann", "sheet"), sheet_of(weighed_load()))
   state.loaders.put(("ann", "lee"), Private("ann", Loader { name: "lee" }))
@@ -81,6 +82,18 @@ test "a fleet has at most 1,000 trucks" {
     "ann",
     state => for i in 1..1_000 { state.trucks.put(("ann", "{i}"), truck) },
   )
+}
+
+test "only its manager adds or removes a fleet's woods" {
+  (user_id, pine) = (each("ann", "lee", "bo"), Private("ann", samples.pine()))
+  expect is_allowed(user_id, state => state.woods.remove(("ann", "pine"))) == (user_id == "ann")
+  expect is_allowed(user_id, state => state.woods.put(("ann", "1"), pine)) == (user_id == "ann")
+}
+
+test "a fleet has at most 1,000 woods" {
+  pine = Private("ann", samples.pine())
+  expect is_allowed("ann", state => for i in 1..1_000 { state.woods.put(("ann", "{i}"), pine) })
+  expect not is_allowed("ann", state => for i in 0..1_000 { state.woods.put(("ann", "{i}"), pine) })
 }
 
 test "only a fleet's own people change its loads" {

@@ -1,4 +1,4 @@
-// The piles at the landing. A log is taken to be a cone with its tip cut off.
+// Woods, and the piles at the landing. A log is taken to be a cone with its tip cut off.
 import json { Json }
 import ./units { LogLengthMm, Name, are_distinct }
 
@@ -7,6 +7,10 @@ pub type Density = Int where lightest_density <= it <= heaviest_density
 
 pub const lightest_density = 200
 pub const heaviest_density = 1_500
+
+// A kind of wood that a fleet hauls. `least_kg_m3` is the lightest that it can be.
+pub data Wood is Json { name: Name, density_kg_m3: Density, least_kg_m3: Density }
+  where least_kg_m3 <= density_kg_m3, "least_kg_m3 can't be over density_kg_m3"
 
 pub type DiameterMm = Int where 20 <= it <= 2_000
 pub type LogCount = Int where 1 <= it <= 100

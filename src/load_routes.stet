@@ -11,7 +11,7 @@ import ./open_load { ChangeMade, Entry, OpenLoad, ScaleReading, Trip }
 import ./paging { Page, PageQuery }
 import ./route { Route }
 import ./state { database, State }
-import ./wood { Density, Pile, Piles }
+import ./wood { Density, Pile, Piles, Woods }
 
 pub fn add_routes(edit router: http.Router<Text>) {
   router.write("POST /loads", begin)
@@ -54,6 +54,15 @@ pub fn route_of(state: State, viewer: Viewer, trip: Trip) -> Route {
   Route { roads, days: trip.days }
 }
 
+// Looks up the woods that these piles name, as they are now.
+pub fn woods_of(state: State, viewer: Viewer, piles: [Pile]) -> Woods {
+  Map.of(piles.filter_map(pile => pile.wood_id), id => {
+    wood = viewer.get(state.woods, id)
+      else fail error.new(422, "There's no wood with that id.", code: "unknown_wood")
+    (id, wood)
+  })
+}
+
 // The first guess at the density is on the heavy side, as green wood is.
 data NewLoad is Json { truck_id: Text, trip: Trip, piles: Piles, density_kg_m3: Density = 1_000 }
 
@@ -63,6 +72,7 @@ fn begin(caller: SignedIn<Text>, request: Request, new: NewLoad) -> Response {
     truck = viewer.get(state.trucks, new.truck_id)
       else fail error.new(422, "There's no truck with that id.", code: "unknown_truck")
 
+    _ = woods_of(state, viewer, new.piles)
     if state.is_truck_in_use(viewer.key(new.truck_id)) {
       fail error.conflict("That truck already has an open load.", code: "truck_in_use")
     }
@@ -144,6 +154,7 @@ fn record_in(
 
   var open = access.find_load(state, viewer, id), refusal: Refusal? = none
   route = route_of(state, viewer, open.trip)
+  if entry is :pile(pile) { _ = woods_of(state, viewer, [pile]) }
   open.record(entry, route, now) catch reason {
     if entry is not :change(_) { fail error_for(reason) }
     refusal = reason

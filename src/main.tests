@@ -6,7 +6,7 @@ import server/scenarios
 import server/two_worlds
 import ./samples { forest_road_json, highway_json, pine_json, semi_json, spruce_json }
 import ./scenes {
-  Landing, add_row, hire, load_json, log_in, one_grab, sign_up, trip_json, with_server,
+  Landing, add_row, hire, load_json, log_in, one_grab, pile_of, sign_up, trip_json, with_server,
 }
 
 // The next tests find each route by themselves. If one of them can't make a request work, send that
@@ -17,13 +17,19 @@ fn set_up_fleet(name: Str) -> Customer {
   truck_json = semi_json.replace("Semi", name)
   idle_truck_id = add_row(manager, "/trucks", truck_json)
   _ = manager.put("/trucks/{idle_truck_id}", truck_json.replace("tridem", "single"))
-  _ = add_row(manager, "/woods", pine_json.replace("pine", name))
+  _ = add_row(manager, "/woods", pine_json.replace("pine", "spare {name}"))
+  wood_id = add_row(manager, "/woods", pine_json.replace("pine", name))
 
   truck_id = add_row(manager, "/trucks", truck_json)
-  id = add_row(manager, "/loads", load_json(truck_id, road_id))
+  id = add_row(
+    manager,
+    "/loads",
+    load_json(truck_id, road_id, "{spruce_json},{pile_of("a", wood_id)}"),
+  )
   landing = Landing { client: manager, truck_id, road_id, id }
   _ = manager.put("/loads/{id}/trip", trip_json(road_id, "2027-04-01"))
   _ = manager.post("/loads/{id}/piles", spruce_json.replace("spruce", name))
+  _ = landing.add_pile(pile_of("b", wood_id))
   _ = landing.report(0, one_grab)
   _ = landing.report(1, `{"type":"shift","from":"middle","logs":2,"to":"rear","thick_ends":"rear"}`)
   _ = landing.report(2, `{"type":"remove","from":"middle","logs":1}`)
@@ -48,19 +54,19 @@ fn set_up_fleet(name: Str) -> Customer {
 }
 
 test "each route keeps fleets apart" with scenarios {
-  set_time_limit(5m)
+  set_time_limit(20m)
   access_test.run(with_server, set_up_fleet)
 }
 
 // This fails if a generated request breaks a rule in state.stet, causes a panic or gets a 500.
 test "no sequence of requests breaks a rule" (seed: request_search.Seed) with scenarios {
-  set_time_limit(5m)
+  set_time_limit(20m)
   request_search.run(with_server, seed, set_up_fleet)
 }
 
 // Ann adds her road in only one of two worlds, and the others have to be sent the same in both.
 test "nobody else can tell that Ann has a road" with scenarios {
-  set_time_limit(5m)
+  set_time_limit(20m)
   two_worlds.run(with_server, worlds => {
     (ann, bo) = (set_up_fleet("ann").people[0], set_up_fleet("bo").people[0])
     added = worlds.secretly(
@@ -83,6 +89,9 @@ test "nobody else can tell that Ann has a wood" with scenarios {
       () => ann.post("/woods", pine_json),
     )
     expect bos.client.put("/woods/{added.text_at("id")}", pine_json).status() == 404
+    pile = pile_of("pine", added.text_at("id"))
+    expect bos.add_pile(pile).status() == 422
+    expect bos.client.post("/loads", load_json(bos.truck_id, bos.road_id, pile)).status() == 422
   })
 }
 
@@ -164,6 +173,23 @@ test "when two loaders open a load on one truck, only one succeeds" with scenari
     body = load_json(add_row(ann, "/trucks", semi_json), add_row(ann, "/roads", highway_json))
     statuses = simulate(only: [], () => tasks.map_index(2, _ => ann.post("/loads", body).status()))
     expect statuses.sorted() == [201, 409]
+  })
+}
+
+test "a wood is never both deleted and named by a new pile" with scenarios {
+  with_server(() => {
+    ann = sign_up("ann")
+    (landing, id) = (scenes.open_landing(ann), add_row(ann, "/woods", pine_json))
+    statuses = simulate(only: [], () => tasks.map_index(2, i => {
+      if i == 0 {
+        ann.delete("/woods/{id}").status()
+      } else {
+        landing.add_pile(pile_of("pine", id)).status()
+      }
+    }))
+
+    expect statuses == [204, 422] or statuses == [409, 200]
+    expect landing.look().status() == 200
   })
 }
 

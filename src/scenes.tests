@@ -35,6 +35,11 @@ pub fn load_json(truck_id: Str, road_id: Str, pile_json: Str = spruce_json) -> T
     .replace("PILE", pile_json)
 }
 
+// A pile like the one in README.md.
+pub fn pile_of(name: Str, wood_id: Str) -> Text {
+  long_spruce_json.replace(`"spruce"`, "\"{name}\",\"wood_id\":\"{wood_id}\"")
+}
+
 // A fleet whose truck is about to be loaded with spruce, for a trip on the highway.
 pub data Landing { client: TestClient, truck_id: Text, road_id: Text, id: Text }
 
@@ -72,6 +77,10 @@ pub fn Landing.add(self, revision: Int, logs: Int, bunk: Str) -> Reply {
 }
 
 pub const one_grab = `{"type":"add","pile":"spruce","logs":8,"bunk":"middle","thick_ends":"front"}`
+
+pub fn Landing.add_pile(self, pile_json: Str) -> Reply {
+  @client.post("/loads/{@id}/piles", pile_json)
+}
 
 pub fn Landing.clear(self) -> Reply { @client.post("/loads/{@id}/clear", "") }
 

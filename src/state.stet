@@ -18,12 +18,19 @@ pub type RowKey = (Text, Text)
 pub type FleetTable<T: Copy + Owned, By: store.Indexes<RowKey, Private<T>> = store.NoIndexes> =
   store.Table<RowKey, Private<T>, store.InMemory, By>
 
-pub data LoadIndexes { truck: store.Index<RowKey>, road: store.Index<RowKey> }
+pub data LoadIndexes {
+  truck: store.Index<RowKey>,
+  road: store.Index<RowKey>,
+  wood: store.Index<RowKey>,
+}
 
 pub LoadIndexes is store.Indexes<RowKey, Private<OpenLoad>> {
   fn add_keys(edit self, key: RowKey, stored: Private<OpenLoad>) {
     @truck.add_unique((key.0, stored.read_for_index(@truck).truck_id))
     for id in stored.read_for_index(@road).trip.road_ids { @road.add((key.0, id)) }
+    for pile in stored.read_for_index(@wood).load.piles {
+      if pile.wood_id is some(id) { @wood.add((key.0, id)) }
+    }
   }
 }
 
@@ -54,9 +61,10 @@ pub fn State.fleet_of(self, member_id: Str) -> Text {
   fleet
 }
 
-// Whether an open load is on this truck, or has this road on its trip.
+// Whether an open load is on this truck, has this road on its trip, or names this wood.
 pub fn State.is_truck_in_use(self, key: RowKey) -> Bool { @loads.count_by(it => it.truck, key) > 0 }
 pub fn State.is_road_in_use(self, key: RowKey) -> Bool { @loads.count_by(it => it.road, key) > 0 }
+pub fn State.is_wood_in_use(self, key: RowKey) -> Bool { @loads.count_by(it => it.wood, key) > 0 }
 
 // Whether a route has a trip's days, and each of its roads as the fleet has saved it.
 pub spec fn State.is_route_of(self, fleet: Str, trip: Trip, route: Route) -> Bool {
@@ -104,6 +112,15 @@ pub State is saved_state.Stored {
         (key, _, road) => road is not none or not after.is_road_in_use(key),
       ),
       message: "That road is on an open load's trip.",
+    )
+
+    tx.guard_rule(
+      "a wood stays while a load names it",
+      woods.all_changes(
+        before.woods,
+        (key, _, wood) => wood is not none or not after.is_wood_in_use(key),
+      ),
+      message: "An open load has a pile of that wood.",
     )
 
     kept_sheets =

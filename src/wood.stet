@@ -12,6 +12,9 @@ pub const heaviest_density = 1_500
 pub data Wood is Json { name: Name, density_kg_m3: Density, least_kg_m3: Density }
   where least_kg_m3 <= density_kg_m3, "least_kg_m3 can't be over density_kg_m3"
 
+// The woods that a load's piles name, by id, as they're saved now.
+pub type Woods = Map<Text, Wood>
+
 pub type DiameterMm = Int where 20 <= it <= 2_000
 pub type LogCount = Int where 1 <= it <= 100
 pub type PileSize = Int where 1 <= it <= 100_000
@@ -24,6 +27,7 @@ pub data Pile is Json {
   length_mm: LogLengthMm,
   thick_end_mm: DiameterMm,
   thin_end_mm: DiameterMm,
+  wood_id: Text? = none,
 } where thin_end_mm <= thick_end_mm, "thin_end_mm can't be over thick_end_mm"
 
 pub const max_piles = 20

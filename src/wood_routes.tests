@@ -1,6 +1,6 @@
 import server/scenarios
 import ./samples { birch_json, pine_json }
-import ./scenes { add_row, hire, sign_up, with_server }
+import ./scenes { add_row, hire, load_json, open_landing, pile_of, sign_up, with_server }
 
 with scenarios
 
@@ -51,5 +51,41 @@ test "a loader can only read the fleet's woods, and another fleet can't find the
     for reply in [bo.get(path), bo.put(path, birch_json), bo.delete(path)] {
       expect reply.status() == 404
     }
+  })
+}
+
+test "a new load or a new pile can only name a wood of its own fleet" {
+  with_server(() => {
+    anns_pine = add_row(sign_up("ann"), "/woods", pine_json)
+    landing = open_landing(sign_up("bo"))
+    before = landing.look().body
+    for wood_id in [anns_pine, "", "x".repeat(60_000)] {
+      pile = pile_of("pine", wood_id)
+      for reply in [
+        landing.client.post("/loads", load_json(landing.truck_id, landing.road_id, pile)),
+        landing.add_pile(pile),
+      ] {
+        expect reply.status() == 422 and reply.text_at("error") == "unknown_wood"
+      }
+    }
+
+    expect landing.look().body == before
+  })
+}
+
+test "a wood can be edited, but not deleted, while an open load names it" {
+  with_server(() => {
+    ann = sign_up("ann")
+    (pine, birch) = (add_row(ann, "/woods", pine_json), add_row(ann, "/woods", birch_json))
+    landing = open_landing(ann, pile_json: pile_of("a", pine))
+    expect landing.add_pile(pile_of("b", pine)).status() == 200
+    expect landing.add_pile(pile_of("c", birch)).text_at("piles.2.wood_id") == birch
+    for id in [pine, birch] {
+      expect ann.delete("/woods/{id}").status() == 409
+      expect ann.put("/woods/{id}", pine_json.replace("500", "700")).status() == 200
+    }
+
+    expect ann.delete("/loads/{landing.id}").status() == 204
+    for id in [pine, birch] { expect ann.delete("/woods/{id}").status() == 204 }
   })
 }

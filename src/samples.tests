@@ -5,7 +5,7 @@ import ./road { Road }
 import ./route { Route }
 import ./truck { AxleGroup, AxleKind, Bunk, Truck }
 import ./units { Kg, Name, PositionMm }
-import ./wood { Pile, Wood }
+import ./wood { Pile, Wood, Woods }
 
 pub const highway_json = `{"name":"Highway 16","limits":{"total_kg":46000,"steer_kg":7000,"single_kg":9100,"tandem_kg":17000,"tridem_kg":24000},"seasons":[]}`
 
@@ -80,6 +80,10 @@ pub const pine_json = `{"name":"pine","density_kg_m3":500,"least_kg_m3":400}`
 pub const birch_json = `{"name":"birch","density_kg_m3":1000,"least_kg_m3":900}`
 
 pub fn pine() -> Wood { json.decode<Wood>(pine_json) }
+pub fn birch() -> Wood { json.decode<Wood>(birch_json) }
+
+// Each has its name for an id.
+pub fn woods() -> Woods { Map.of([pine(), birch()], wood => (Text(wood.name), wood)) }
 
 pub const spruce_json = `{"name":"spruce","logs":400,"logs_per_grab":8,"length_mm":4200,"thick_end_mm":340,"thin_end_mm":260}`
 

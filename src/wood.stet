@@ -15,6 +15,10 @@ pub data Wood is Json { name: Name, density_kg_m3: Density, least_kg_m3: Density
 // The woods that a load's piles name, by id, as they're saved now.
 pub type Woods = Map<Text, Wood>
 
+pub fn named(saved: Woods, id: Str) -> read Wood {
+  saved.get(id) else panic("a load's woods have been looked up")
+}
+
 pub type DiameterMm = Int where 20 <= it <= 2_000
 pub type LogCount = Int where 1 <= it <= 100
 pub type PileSize = Int where 1 <= it <= 100_000

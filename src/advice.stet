@@ -43,43 +43,47 @@ pub fn advise(load: Load, route: Route, now: Moment) -> Advice {
 
   // Whatever may be proposed, it can be reported, and isn't predicted to tip or overload the truck.
   claim if result is :make(change) { load.refusal(change) is none }
-  claim if result is :make(change) { load.predict(change, load.density).is_grounded() }
+  claim if result is :make(change) { load.predict(change, load.density_of(change)).is_grounded() }
   claim if result is :make(:add(bundle)) {
-    route.allows(load.truck, load.predict(:add(bundle), load.density))
-      and route.allows(load.truck, load.predict(:add(bundle), load.cautious_density()))
+    route.allows(load.truck, load.predict(:add(bundle), load.density_of(:add(bundle))))
+      and route.allows(load.truck, load.predict(:add(bundle), load.cautious_density(:add(bundle))))
   }
 
   claim if result is :make(change) {
-    route.allows_what_rises(load.truck, load.weights, load.predict(change, load.density))
+    route.allows_what_rises(load.truck, load.weights, load.predict(change, load.density_of(change)))
   }
 
   claim if result is :make(change) and change is not :add(_) {
-    planner.eases(route.limits_for(load.truck), load.weights, load.predict(change, load.density))
+    planner.eases(
+      route.limits_for(load.truck),
+      load.weights,
+      load.predict(change, load.density_of(change)),
+    )
   }
 
   // Nor would it tip the truck if its logs turned out heavy.
   claim if result is :make(:add(bundle)) {
-    load.predict(:add(bundle), load.cautious_density()).is_grounded()
+    load.predict(:add(bundle), load.cautious_density(:add(bundle))).is_grounded()
   }
 
   claim if result is :make(change) and change is not :add(_) {
-    load.predict(change, (load.density * 110).ceil_div(100)).is_grounded()
+    load.predict(change, (load.density_of(change) * 110).ceil_div(100)).is_grounded()
   }
 
   // No advice lowers a group to below its least weight, with the same allowance for heavy logs, and
   // a truck that has such a group isn't told to add or that it's ready.
   claim if result is :make(change) {
-    load.truck.allows_what_falls(load.weights, load.predict(change, load.density))
+    load.truck.allows_what_falls(load.weights, load.predict(change, load.density_of(change)))
   }
 
   claim if result is :make(:add(bundle)) {
-    load.truck.has_no_light_group(load.predict(:add(bundle), load.cautious_density()))
+    load.truck.has_no_light_group(load.predict(:add(bundle), load.cautious_density(:add(bundle))))
   }
 
   claim if result is :make(change) and change is not :add(_) {
     load.truck.allows_what_falls(
       load.weights,
-      load.predict(change, (load.density * 110).ceil_div(100)),
+      load.predict(change, (load.density_of(change) * 110).ceil_div(100)),
     )
   }
 

@@ -13,7 +13,7 @@ type Yard { load: Load, route: Route, real: RealTruck, changes: List<Change> = [
 
 fn Yard.new(truck: Truck, piles: Piles, route: Route, density: Int) -> Yard {
   Yard {
-    load: Load(truck, piles, 900),
+    load: Load(truck, piles, 900, samples.woods()),
     route,
     real: RealTruck(truck, piles, piles.map(_ => density)),
   }
@@ -25,7 +25,9 @@ fn Yard.make(edit self, change: Change) {
   @changes.push(change)
 }
 
-fn Yard.weigh(edit self) { @load.weigh(@load.revision, @real.read_scales(), morning) }
+fn Yard.weigh(edit self) {
+  @load.weigh(@load.revision, @real.read_scales(), morning, samples.woods())
+}
 
 // Does as it's told for as long as there's something to do, and returns the last advice.
 fn Yard.follow_advice(edit self) -> Advice {
@@ -45,7 +47,7 @@ test "a semi is filled to within a log of the road's total, whatever the wood we
   var yard = Yard(semi(), [spruce()], highway_route(), density)
   expect yard.follow_advice() == :stop
   expect 45_600 <= yard.load.weights.total_kg <= 46_000
-  expect (yard.load.density - density).abs() <= 5
+  expect (yard.load.mean_density() - density).abs() <= 5
   expect yard.changes.size <= 20 and yard.changes.all(change => change is :add(_))
 }
 
@@ -282,7 +284,7 @@ test "with uneven logs and rough scales, the density is learned and little room 
   yard.real = RealTruck(truck, piles, [density], rough, seed)
   expect yard.follow_advice() == :stop
   expect yard.real.axles_kg().sum() >= 45_000.0
-  expect (yard.load.density - density).abs() * 100 <= density * 8
+  expect (yard.load.mean_density() - density).abs() * 100 <= density * 8
 }
 
 // An empty truck has taught nothing yet, so four logs are thought to weigh 3,600 kg.
@@ -331,9 +333,38 @@ test "the margin grows just when logs are moved on a truck that's thought to be 
 
     was_over = min(total, tandem) < 100 or estimate.axles_kg[2] > samples.highway().limits.tridem_kg
     if chore is :shift | :remove and was_over { margin_percent += 20 }
-    expect yard.load.cautious_density()
-      == (yard.load.density * (100 + margin_percent)).ceil_div(100)
+    one_log = Change.add(Bundle { pile: "cylinders", logs: 1, bunk: "rear", thick_ends: :front })
+    expect yard.load.cautious_density(one_log)
+      == (yard.load.mean_density() * (100 + margin_percent)).ceil_div(100)
   }
+}
+
+// ## Several woods
+
+// A log of pine is thought to weigh 165 kg with the margin, and one of birch 329 kg.
+test "a bundle has to fit at its own wood's density" {
+  (wood_id, spare_kg, logs) = each(("pine", 700, 4), ("birch", 700, 2))
+  unused = Pile { ..spruce(), length_mm: 9_000 }
+  var yard = Yard(semi(), [unused, samples.spruce_sized(wood_id)], highway_route(), 900)
+  yard.weigh()
+  yard.route.roads[0].limits.total_kg = 14_000 + spare_kg
+  expect yard.advice() is :make(:add(bundle)) and bundle.logs == logs
+}
+
+type Off = Int where 95 <= it <= 105
+
+test "with pine and birch that are near their saved densities, no proposal overloads the truck" (
+  shape: Shape,
+  pine: Off,
+  birch: Off,
+  road: (Percent, Percent, Percent),
+) {
+  truck = truck_of(shape)
+  piles = ["pine", "birch"].map(id => Pile { ..samples.spruce_sized(id), logs: each(30, 400) })
+  route = Route { ..highway_route(), roads: [road_of(road.0, road.1, road.2)] }
+  var yard = Yard(truck, piles, route, 900)
+  yard.real = RealTruck(truck, piles, [5 * pine, 10 * birch])
+  expect yard.follow_advice() == :stop and yard.changes.all(change => change is :add(_))
 }
 
 // ## Least weights

@@ -68,13 +68,13 @@ pub fn guidance_for(load: Load, route: Route, now: Moment) -> Guidance {
   // A change comes with its own prediction, beside the same limits.
   claim (result.next.predicted is none) == (result.next.change is none)
   claim if result.next.change is some(change) and result.next.predicted is some(predicted) {
-    predicted.shows(load.truck, load.predict(change, load.density))
+    predicted.shows(load.truck, load.predict(change, load.density_of(change)))
       and predicted.adds_up()
       and predicted.has_strictest_limits(load.truck, route)
   }
 
   claim if result.next.change is some(:add(bundle)) {
-    route.allows(load.truck, load.predict(:add(bundle), load.density))
+    route.allows(load.truck, load.predict(:add(bundle), load.density_of(:add(bundle))))
   }
 
   // So going by the reply alone, an addition or a stop leaves no overload, and a shift or a removal
@@ -98,12 +98,13 @@ pub fn guidance_for(load: Load, route: Route, now: Moment) -> Guidance {
   limits = route.limits_for(load.truck)
   next = advice.advise(load, route, now)
   change: Change? = if next is :make(change) { change } else { none }
-  predicted = change.map(made => report_of(load.truck, load.predict(made, load.density), limits))
+  predicted =
+    change.map(made => report_of(load.truck, load.predict(made, load.density_of(made)), limits))
   Guidance {
     revision: load.revision,
     next: NextStep { action: action_of(next), say: sentence_for(next), change, predicted },
     estimate: report_of(load.truck, load.weights, limits),
-    density_kg_m3: load.density,
+    density_kg_m3: load.mean_density(),
     volume_m3: cubic_meters(load.volume_cm3()),
     bundles: load.bundles(),
     piles: load.piles.map(pile => PileReport { pile: Flat(pile), logs_left: load.logs_left(pile) }),

@@ -1,12 +1,15 @@
 // A truck as it's being filled: what's on it, and what it's thought to weigh.
+part load_upgrade
+
 import json { Json }
 import server/store
+import ./load_wood { LoadWood, Standing }
 import ./route { Route }
 import ./scale_mark { ScaleMark }
 import ./truck { Bunk, Truck }
 import ./units { Kg, Name }
 import ./weights { Weights }
-import ./wood { Density, Facing, LogCount, Pile, Piles, cm3_per_m3 }
+import ./wood { Density, Facing, LogCount, Pile, Piles, Woods, cm3_per_m3 }
 
 pub data Bundle is Json { pile: Name, logs: LogCount, bunk: Name, thick_ends: Facing }
 
@@ -40,7 +43,7 @@ pub type Load {
   pub readonly truck: Truck,
   pub readonly piles: Piles,
   pub readonly stacks: List<List<Bundle>>,  // One for each bunk, from the bottom up.
-  pub readonly density: Density,
+  pub readonly woods: List<LoadWood>,       // In the order that the piles first name them.
   pub readonly weights: Weights,
   pub readonly empty_weights: Weights,
   pub readonly reading: Reading? = none,  // The latest one, unless a report has come after it.
@@ -63,24 +66,34 @@ pub type Load {
   }
   claim every method { @revision >= old @revision and @truck == old @truck }
 
-pub Load is store.Row
 Load is Equal
 
-pub fn Load.new(take truck: Truck, take piles: Piles, guessed_density: Density) -> Load {
+pub fn Load.new(
+  take truck: Truck,
+  take piles: Piles,
+  guessed_density: Density,
+  saved: Woods = Map(),
+) -> Load {
   claim result.reading is none and result.revision == 0 and result.truck == truck
   claim result.corrections == 0
 
   weights = listed_empty_weights(truck)
   stacks = truck.bunks.map(_ => List<Bundle>())
-  Load {
-    truck,
-    piles,
-    stacks,
-    density: guessed_density,
-    weights,
-    empty_weights: weights,
-    guessed_density,
+  var woods = List<LoadWood>()
+  for pile in piles { start_wood(edit woods, pile, guessed_density, saved) }
+  Load { truck, piles, stacks, woods, weights, empty_weights: weights, guessed_density }
+}
+
+// Adds a pile's wood, unless an earlier pile is of the same.
+fn start_wood(edit woods: List<LoadWood>, pile: Pile, guessed_density: Density, saved: Woods) {
+  if woods.any(known => known.id == pile.wood_id) { return }
+  density = if pile.wood_id is some(id) {
+    wood.named(saved, id).density_kg_m3
+  } else {
+    guessed_density
   }
+
+  woods.push(LoadWood(pile.wood_id, density))
 }
 
 fn listed_empty_weights(truck: Truck) -> Weights {
@@ -104,6 +117,11 @@ pub fn Load.pile(self, name: Str) -> read Pile {
   @piles.first_where(pile => pile.name == name) else panic("a change's pile has been checked")
 }
 
+fn Load.wood_index(self, pile_name: Str) -> Size {
+  pile = @pile(pile_name)
+  @woods.find_where(known => known.id == pile.wood_id) else panic("each pile's wood is started")
+}
+
 pub fn Load.bunk_index(self, name: Str) -> Size {
   @truck.bunks.find_where(bunk => bunk.name == name) else panic("a change's bunk has been checked")
 }
@@ -125,6 +143,32 @@ pub fn Load.logs_left(self, pile: Pile) -> Int {
 
 pub fn Load.volume_cm3(self) -> Int { @sum_over_bundles(bundle => @volume_of(bundle)) }
 
+// How much of each wood is on the truck.
+pub fn Load.volumes_cm3(self) -> List<Int> {
+  var volumes_cm3 = List.filled(@woods.size, 0)
+  for stack in @stacks {
+    for bundle in stack { volumes_cm3[@wood_index(bundle.pile)] += @volume_of(bundle) }
+  }
+
+  volumes_cm3
+}
+
+// The woods' mean by volume, or with no logs on, the unnamed wood's. Nothing is predicted from it.
+pub fn Load.mean_density(self) -> Int {
+  if @is_empty() {
+    return @woods.first_where(known => known.id is none)?.latest.density else @guessed_density
+  }
+
+  @milligrams_at(known => known.latest.density) / @volume_cm3()
+}
+
+// What the logs would weigh if each wood had this density.
+fn Load.milligrams_at(self, density_of: fn(LoadWood) -> Density) -> Int {
+  var total = 0
+  for i, cm3 in @volumes_cm3() { total += cm3 * density_of(@woods[i]) }
+  total
+}
+
 fn Load.volume_of(self, bundle: Bundle) -> Int { bundle.logs * @pile(bundle.pile).log_cm3() }
 
 fn Load.sum_over_bundles(self, amount: fn(Bundle) -> Int) -> Int {
@@ -132,12 +176,15 @@ fn Load.sum_over_bundles(self, amount: fn(Bundle) -> Int) -> Int {
 }
 
 // This changes nothing on the truck, so a reading stays good.
-pub fn Load.add_pile(edit self, take pile: Pile) {
-  claim identical(self, Load { ..old self, piles: @piles })
+pub fn Load.add_pile(edit self, take pile: Pile, saved: Woods = Map()) {
+  claim identical(self, Load { ..old self, piles: @piles, woods: @woods })
+  claim @woods.size >= old @woods.size and @woods[..old @woods.size] == old @woods
   claim if succeeds { @piles == old @piles + [pile] }
 
   if @piles.any(other => other.name == pile.name) { fail Refusal.pile_exists }
   if @piles.size == wood.max_piles { fail Refusal.too_many_piles }
+
+  start_wood(edit @woods, pile, @guessed_density, saved)
 
   // allow(slow-guard): it compares 20 names at most.
   @piles.push(pile)
@@ -211,9 +258,25 @@ pub fn Load.placed_by(self, change: Change) -> Bundle? {
   }
 }
 
-fn Load.top_logs(self, bunk: Str, logs: LogCount) -> Bundle {
-  top = @top_of(bunk) else panic("a change lifts logs that are there")
-  Bundle { ..top, logs }
+fn Load.top_logs(self, bunk: Str, logs: LogCount) -> Bundle { Bundle { ..@top_bundle(bunk), logs } }
+
+fn Load.top_bundle(self, bunk: Str) -> read Bundle {
+  @top_of(bunk) else panic("a change lifts logs that are there")
+}
+
+// The estimated density of the logs that a change handles, which is that of their own wood.
+pub fn Load.density_of(self, change: Change) -> Density {
+  claim (@placed_by(change) else @lifted_by(change)) is some(bundle) and any known in @woods {
+    known.id == @pile(bundle.pile).wood_id and known.latest.density == result
+  }
+
+  index = match change {
+    :add(bundle) => @wood_index(bundle.pile)
+    :shift(Shift { from, .. }) | :remove(Removal { from, .. }) =>
+      @wood_index(@top_bundle(from).pile)
+  }
+
+  @woods[index].latest.density
 }
 
 // What the truck would weigh after a change, if the logs that are handled have this density.
@@ -236,19 +299,21 @@ pub fn Load.predict(self, change: Change, density: Int) -> Weights {
   weights
 }
 
-// A density that the next logs are unlikely to exceed. The margin grows with each correction, or a
-// log that's heavier than it looks could be put on and taken off for ever.
-pub fn Load.cautious_density(self) -> Int {
-  claim result * 100 >= @density * 110
-  claim (result - 1) * 100 < @density * min(110 + 20 * @corrections, 1_110) <= result * 100
+// A density that a change's logs are unlikely to exceed. The margin grows with each correction, or
+// a log that's heavier than it looks could be put on and taken off for ever.
+pub fn Load.cautious_density(self, change: Change) -> Int {
+  claim result * 100 >= @density_of(change) * 110
+  claim (result - 1) * 100
+    < @density_of(change) * min(110 + 20 * @corrections, 1_110)
+    <= result * 100
 
   margin_percent = 10 + 20 * min(@corrections, 50)
-  (@density * (100 + margin_percent)).ceil_div(100)
+  (@density_of(change) * (100 + margin_percent)).ceil_div(100)
 }
 
 // The margin without its growth. A correction is tested for tipping at this density, since logs at
 // the grown one could outweigh the group that they're taken off, and then none could be unloaded.
-pub fn Load.heavy_density(self) -> Int { (@density * 110).ceil_div(100) }
+pub fn Load.heavy_density(self, change: Change) -> Int { (@density_of(change) * 110).ceil_div(100) }
 
 pub fn Load.weight_of(self, bundle: Bundle, density: Int) -> Int {
   @pile(bundle.pile).weight_kg(bundle.logs, density)
@@ -275,7 +340,10 @@ fn Load.shares_of(self, bundle: Bundle, amount: Int) -> List<Int> {
 pub fn Load.apply(edit self, revision: Int, change: Change, route: Route) {
   claim succeeds == (revision == old @revision and (old self).refusal(change) is none)
   claim @reading is none and @revision == old @revision + 1
-  claim if succeeds { @weights == (old self).predict(change, old @density) }
+  claim if succeeds {
+    @weights == (old self).predict(change, (old self).density_of(change))
+  }
+
   claim if succeeds {
     @corrections
       == old @corrections
@@ -301,7 +369,8 @@ pub fn Load.apply(edit self, revision: Int, change: Change, route: Route) {
   placed = @placed_by(change)
   if lifted is not none and not route.limits_for(@truck).hold(@weights) { @corrections += 1 }
   @has_changed = true
-  @weights = @predict(change, @density)
+  for edit known in @woods { known.basis = known.latest }
+  @weights = @predict(change, @density_of(change))
   if lifted is some(bundle) { lift(edit @stacks[@bunk_index(bundle.bunk)], bundle.logs) }
   if placed is some(bundle) { @stacks[@bunk_index(bundle.bunk)].push(bundle) }
 }
@@ -315,7 +384,7 @@ fn lift(edit stack: List<Bundle>, logs: LogCount) {
 
 // Records what the scales showed while the load was at `revision`, and learns from it. The caller
 // has to name the revision so that a reading which arrives late can't pass for a new one.
-pub fn Load.weigh(edit self, revision: Int, axles_kg: [Kg], now: Moment) {
+pub fn Load.weigh(edit self, revision: Int, axles_kg: [Kg], now: Moment, saved: Woods = Map()) {
   claim succeeds == (revision == old @revision and axles_kg.size == @truck.axle_groups.size)
   claim if succeeds {
     @revision == revision + 1
@@ -332,14 +401,15 @@ pub fn Load.weigh(edit self, revision: Int, axles_kg: [Kg], now: Moment) {
   if axles_kg.size != @truck.axle_groups.size { fail Refusal.wrong_axles }
 
   measured = Weights(axles_kg.map(kg => Int(kg)))
-  density = if @is_empty() { @guessed_density } else { @density_from(measured) }
+  payload_kg = measured.total_kg - @empty_weights.total_kg
+  woods = load_wood.learn(@woods, @volumes_cm3(), payload_kg, saved)
   marks = @marks_of(measured)
-  is_doubtful = @is_lighter_than_any_wood(measured)
+  is_doubtful = @is_lighter_than_its_woods(measured, saved)
     or @has_dropped(measured)
-    or not @explains(measured, density)
+    or not @explains(measured, woods)
     or @has_stuck_scale(marks)
   if not is_doubtful {
-    @density = density
+    @woods = woods
     @marks = @marks_after(marks)
     @has_changed = false
     if @is_empty() { @empty_weights = measured }
@@ -351,24 +421,13 @@ pub fn Load.weigh(edit self, revision: Int, axles_kg: [Kg], now: Moment) {
   @revision += 1
 }
 
-// The first guess counts for this much weighed wood. That keeps a scale's error from swamping the
-// estimate when there are only a few logs, and hardly matters once there are more.
-const guess_cm3 = 500_000
-
-// The density that comes nearest to explaining these weights, out of those that wood can have.
-fn Load.density_from(self, measured: Weights) -> Density {
-  wood_kg = measured.total_kg - @empty_weights.total_kg
-  density = (wood_kg * cm3_per_m3 + @guessed_density * guess_cm3) / (@volume_cm3() + guess_cm3)
-  density.clamp(wood.lightest_density, wood.heaviest_density)
-}
-
 // What fuel, mud, snow and the scale itself may add to a group, or take from it.
 const slack_kg = 1_500
 
-// Whether the whole truck is lighter than any wood could make it. With enough groups, a shortfall
+// Whether the whole truck is lighter than its woods could make it. With enough groups, a shortfall
 // could be within the tolerance of each.
-fn Load.is_lighter_than_any_wood(self, measured: Weights) -> Bool {
-  least_wood_kg = @volume_cm3() * wood.lightest_density / cm3_per_m3
+fn Load.is_lighter_than_its_woods(self, measured: Weights, saved: Woods) -> Bool {
+  least_wood_kg = @milligrams_at(known => known.least_density(saved)) / cm3_per_m3
   not @is_empty() and measured.total_kg < @empty_weights.total_kg + least_wood_kg - slack_kg
 }
 
@@ -391,12 +450,13 @@ fn Load.has_dropped(self, measured: Weights) -> Bool {
 // Logs differ, and don't lie just where they should, so this much may be on the wrong group.
 fn misplaced(wood: Int) -> Int { wood / 5 }
 
-// Whether each group weighs roughly what it would with wood of this density.
-fn Load.explains(self, measured: Weights, density: Density) -> Bool {
+// Whether each group weighs roughly what it would with its woods at these densities.
+fn Load.explains(self, measured: Weights, woods: [LoadWood]) -> Bool {
   // An empty truck is compared with its listed weights, so that errors can't build up.
   empty = if @is_empty() { listed_empty_weights(@truck) } else { @empty_weights }
   var expected = copy empty
   for bundle in @bundles() {
+    density = woods[@wood_index(bundle.pile)].latest.density
     @add_weight(edit expected, bundle, @weight_of(bundle, density))
   }
 

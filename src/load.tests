@@ -1,6 +1,6 @@
 import random
 import ./real_truck { RealTruck }
-import ./samples { cylinders, drawbar, highway_route, semi, spruce }
+import ./samples { cylinders, drawbar, highway_route, semi, spruce, spruce_sized }
 import ./truck { AxleGroup }
 import ./units { PositionMm }
 
@@ -73,17 +73,17 @@ fn Load.read_scales(edit self, axles_kg: [Kg]) { @weigh(@revision, axles_kg, Mom
 test "the density is learned from the scales, above what the truck weighed empty" {
   var load = empty_semi()
   load.read_scales([5_100, 4_700, 4_700])
-  expect load.density == 1_000 and load.empty_weights.total_kg == 14_500
+  expect load.mean_density() == 1_000 and load.empty_weights.total_kg == 14_500
 
   // The wood really weighs 700 kg a cubic meter.
   load.make(add("cylinders", 2, "middle"))
   load.read_scales([5_156, 5_204, 5_540])
-  expect load.density == 760
+  expect load.mean_density() == 760
 
   load.make(add("cylinders", 18, "middle"))
   expect load.weights.total_kg == 15_900 + 13_677  // That's 17.996 cubic meters at 760.
   load.read_scales([5_660, 9_740, 13_100])
-  expect load.density == 707 and load.weights == Weights([5_660, 9_740, 13_100])
+  expect load.mean_density() == 707 and load.weights == Weights([5_660, 9_740, 13_100])
 }
 
 test "a reading is refused if a change or another reading has come since it was taken" {
@@ -102,7 +102,7 @@ fn is_doubted(logs: Int, axles_kg: [Kg]) -> Bool {
   load.read_scales(axles_kg)
   is_doubtful = load.reading?.is_doubtful == true
   if is_doubtful {
-    expect load.density == 1_000 and load.empty_weights.total_kg == 14_000
+    expect load.mean_density() == 1_000 and load.empty_weights.total_kg == 14_000
   }
 
   is_doubtful
@@ -140,7 +140,7 @@ test "a scale has to move the way that the logs did, by more than 50 kg" {
   expect load.believes(4_500)
   load.make(add("cylinders", 1, "rear"))
   for trailer_kg in [4_500, 4_550, 4_000] { expect not load.believes(trailer_kg) }
-  expect load.density == 1_000 and load.believes(4_551)
+  expect load.mean_density() == 1_000 and load.believes(4_551)
 
   // A reading can be corrected either way while the logs stay as they are.
   expect load.believes(5_600) and load.believes(5_500)
@@ -192,7 +192,7 @@ test "a group that takes under a fifth of the wood needn't show it" {
 }
 
 test "the margin on a proposal is rounded up" {
-  expect Load(semi(), [spruce()], 273).cautious_density() == 301
+  expect Load(semi(), [spruce()], 273).cautious_density(add("spruce", 1, "rear")) == 301
 }
 
 // One to four vehicles, each a semi-trailer or on its own two groups, with a bunk on each. Bunks
@@ -321,4 +321,189 @@ test "a reading is doubted just if it's over 500 kg under one that was believed 
       }
     }
   }
+}
+
+// ## Several woods
+
+type Source = pine | birch | more_pine | spruce
+type FewLogs = Int where 1 <= it <= 8
+type ErrorKg = Int where -900 <= it <= 900
+type Least = Int where 200 <= it <= 1_000
+
+type Chore =
+  | add(Source, FewLogs)
+  | remove(FewLogs)
+  | turn_a_log
+  | misreport
+  | weigh(ErrorKg)
+  | set_birchs_least(Least)
+
+type Chores = List<Chore> where it.size <= 25
+
+// Checks what a load has just learned against the ticket's words, worked out in floating point.
+fn expect_lesson(load: Load, then: [Standing], cm3: [Int], starts: [Int], leasts: [Int]) {
+  m3 = cm3.map(volume => F64(volume) / 1e6)
+  var expected = [0.0, 0.0, 0.0], parts = [0.0, 0.0, 0.0]
+  for i in 0..3 {
+    if cm3[i] == 0 { continue }
+    gained_m3 = F64(cm3[i] - then[i].cm3) / 1e6
+    expected[i] = F64(then[i].kg) + gained_m3 * F64(then[i].density)
+    parts[i] = gained_m3.abs()
+  }
+
+  if parts.sum() == 0.0 { parts = [m3[0], m3[1], m3[2]] }
+  payload_kg = load.weights.total_kg - load.empty_weights.total_kg
+  expect load.woods.sum(known => known.latest.kg) == payload_kg
+  for i, known in load.woods {
+    share = if cm3[i] == 0 { 0.0 } else { parts[i] / parts.sum() }
+    kg = expected[i] + (F64(payload_kg) - expected.sum()) * share
+    expect (F64(known.latest.kg) - kg).abs() < 3.0 and known.latest.cm3 == cm3[i]
+
+    density = (F64(known.latest.kg) + F64(starts[i]) / 2.0) / (m3[i] + 0.5)
+    expect F64(known.latest.density) == (density + 1e-9).floor().clamp(F64(leasts[i]), 1_500.0)
+  }
+}
+
+test "each believable reading teaches the woods afresh from the last one before the latest change" (
+  chores: Chores,
+) {
+  piles = [
+    spruce_sized("pine"),
+    spruce_sized("birch"),
+    Pile { ..spruce_sized("pine"), name: "more_pine" },
+    spruce(),
+  ]
+  var saved = samples.woods(), load = Load(semi(), piles, 800, saved)
+  var real = RealTruck(semi(), piles, [560, 1_080, 600, 700])
+  starts = [500, 1_000, 800]
+  var believed = starts.map(density => Standing { cm3: 0, kg: 0, density }), then = copy believed
+  for chore in chores {
+    top_logs = load.top_of("middle")?.logs else 0
+    change: Change? = match chore {
+      :add(source, logs) => add(source.name, logs, "middle")
+      :remove(logs) if top_logs > 0 =>
+        :remove(Removal { from: "middle", logs: min(logs, top_logs) })
+      :turn_a_log if top_logs > 0 =>
+        :shift(Shift { from: "middle", logs: 1, to: "middle", thick_ends: :rear })
+      else => none
+    }
+
+    if change is some(made) {
+      load.make(made)
+      real.make(made)
+      then = believed
+    }
+
+    if chore is :misreport {
+      expect load.make(add("oak", 1, "middle")) fails :unknown_pile
+    }
+
+    if chore is :set_birchs_least(least) {
+      saved["birch"] = wood.Wood { ..samples.birch(), least_kg_m3: least }
+    }
+
+    if chore is :weigh(error_kg) {
+      var axles_kg = real.read_scales()
+      axles_kg[2] += error_kg
+      load.weigh(load.revision, axles_kg, Moment.epoch(), saved)
+      if load.reading?.is_doubtful == false {
+        cm3 = ["pine", "birch", "spruce"].map(name => {
+          spruce().log_cm3() * load.bundles()
+            .filter(bundle => bundle.pile.ends_with(name))
+            .sum(bundle => Int(bundle.logs))
+        })
+
+        expect_lesson(load, then, cm3, starts, [400, wood.named(saved, "birch").least_kg_m3, 200])
+        believed = load.woods.map(known => known.latest)
+      }
+    }
+
+    expect load.woods.map(known => known.latest) == believed
+  }
+}
+
+test "a wood starts at the density that was saved when the load first named it" {
+  var saved = samples.woods(), load = Load(semi(), [spruce_sized("pine")], 800, saved)
+  for id in ["pine", "birch"] {
+    saved[id] = wood.Wood { ..wood.named(saved, id), density_kg_m3: 1_200 }
+  }
+
+  load.add_pile(Pile { ..spruce_sized("pine"), name: "more pine" }, saved)
+  load.add_pile(spruce_sized("birch"), saved)
+  load.add_pile(spruce(), saved)
+  expect ["pine", "more pine", "birch", "spruce"].map(
+    pile => Int(load.density_of(add(pile, 1, "rear")))
+  ) == [500, 500, 1_200, 800]
+}
+
+// By the load's mean density, the drive axles would seem 7 t light and the trailer's 7 t heavy.
+test "a reading is compared with each bundle at its own wood's density" {
+  var saved = samples.woods()
+  saved["birch"] = wood.Wood { ..samples.birch(), density_kg_m3: 1_400 }
+  piles = [spruce_sized("pine"), spruce_sized("birch")]
+  var load = Load(semi(), piles, 1_000, saved)
+  is_swapped = each(false, true)
+  var real = RealTruck(semi(), piles, if is_swapped { [1_400, 500] } else { [500, 1_400] })
+  for change in [add("pine", 60, "front"), add("birch", 60, "rear")] {
+    load.make(change)
+    real.make(change)
+  }
+
+  load.weigh(load.revision, real.read_scales(), Moment.epoch(), saved)
+  expect load.reading?.is_doubtful == is_swapped
+}
+
+// ## Loads that were saved before there were woods
+
+fn upgraded(load: Load) -> Load {
+  with_unnamed_wood(LoadV1 {
+    truck: load.truck,
+    piles: load.piles,
+    stacks: load.stacks,
+    density: load.woods[0].latest.density,
+    weights: load.weights,
+    empty_weights: load.empty_weights,
+    reading: load.reading,
+    revision: load.revision,
+    guessed_density: load.guessed_density,
+    corrections: load.corrections,
+    marks: load.marks,
+    has_changed: load.has_changed,
+    heaviest_past_kg: load.heaviest_past_kg,
+  })
+}
+
+type SavedWhen = empty | unweighed | weighed | doubted | misreported
+
+test "an old load reads as it did, and goes on with a new wood as a new load would" {
+  when = each(SavedWhen.all)
+  var load = empty_semi()
+  load.read_scales([5_000, 4_500, 4_500])
+  if when is not :empty { load.make(add("cylinders", 10, "middle")) }
+  if when is :weighed | :doubted | :misreported { load.read_scales([5_280, 7_020, 8_700]) }
+  if when is :doubted { load.read_scales([5_280, 7_020, 90_000]) }
+  if when is :misreported {
+    expect load.make(add("oak", 1, "middle")) fails :unknown_pile
+  }
+
+  var old_load = upgraded(load)
+  expect Load { ..old_load, woods: load.woods } == load
+  expect old_load.mean_density() == load.mean_density()
+
+  load.go_on_with_birch()
+  old_load.go_on_with_birch()
+
+  // After a doubtful reading, the wood's weight is worked back from its rounded density.
+  rounding_kg = if when is :doubted { 10 } else { 0 }
+  for i, known in load.woods {
+    expect (old_load.woods[i].latest.kg - known.latest.kg).abs() <= rounding_kg
+  }
+}
+
+fn Load.go_on_with_birch(edit self) {
+  axles_kg: List<Kg> = if @is_empty() { [5_000, 4_200, 11_000] } else { [5_280, 6_700, 15_300] }
+  @add_pile(spruce_sized("birch"), samples.woods())
+  @make(add("birch", 20, "rear"))
+  @weigh(@revision, axles_kg, Moment.epoch(), samples.woods())
+  expect @reading?.is_doubtful == false
 }

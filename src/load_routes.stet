@@ -72,13 +72,13 @@ fn begin(caller: SignedIn<Text>, request: Request, new: NewLoad) -> Response {
     truck = viewer.get(state.trucks, new.truck_id)
       else fail error.new(422, "There's no truck with that id.", code: "unknown_truck")
 
-    _ = woods_of(state, viewer, new.piles)
+    woods = woods_of(state, viewer, new.piles)
     if state.is_truck_in_use(viewer.key(new.truck_id)) {
       fail error.conflict("That truck already has an open load.", code: "truck_in_use")
     }
 
     id = tx.new_id()
-    load = Load(truck, new.piles, new.density_kg_m3)
+    load = Load(truck, new.piles, new.density_kg_m3, woods)
     open = OpenLoad { truck_id: new.truck_id, trip: new.trip, load }
     state.loads.insert(viewer.key(id), viewer.own(open))
     Created(reply_for(state, viewer, id, open, tx.now)).respond()
@@ -154,8 +154,9 @@ fn record_in(
 
   var open = access.find_load(state, viewer, id), refusal: Refusal? = none
   route = route_of(state, viewer, open.trip)
-  if entry is :pile(pile) { _ = woods_of(state, viewer, [pile]) }
-  open.record(entry, route, now) catch reason {
+  new_piles: List<Pile> = if entry is :pile(pile) { [pile] } else { [] }
+  woods = woods_of(state, viewer, new_piles + open.load.piles)
+  open.record(entry, route, woods, now) catch reason {
     if entry is not :change(_) { fail error_for(reason) }
     refusal = reason
   }

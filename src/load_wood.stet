@@ -67,3 +67,8 @@ pub fn LoadWood.density_at(self, cm3: Int, kg: Int, least: Density) -> Density {
   density = (kg * cm3_per_m3 + @first_density * guess_cm3) / (cm3 + guess_cm3)
   density.clamp(least, wood.heaviest_density)
 }
+
+// The weight that would give this density.
+pub fn LoadWood.weight_at(self, cm3: Int, density: Density) -> Int {
+  (density * (cm3 + guess_cm3) - @first_density * guess_cm3).ceil_div(cm3_per_m3)
+}

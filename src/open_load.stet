@@ -3,7 +3,7 @@ import json { Json }
 import ./load { Change, Load, Refusal }
 import ./route { Days, Route }
 import ./units { Kg }
-import ./wood { Pile }
+import ./wood { Pile, Woods }
 
 pub type RoadIds = List<Text> where 1 <= it.size <= 50, "must have 1 to 50 roads"
 
@@ -27,8 +27,9 @@ pub data ScaleReading is Json { revision: Int, axles_kg: Map<Text, Kg> }
 // What a loader can send about an open load.
 pub type Entry = change(ChangeMade) | reading(ScaleReading) | trip(Trip) | pile(Pile)
 
-// `route` is that of the trip as it stands before the entry.
-pub fn OpenLoad.record(edit self, entry: Entry, route: Route, now: Moment) {
+// `route` is that of the trip as it stands before the entry. `saved` has the woods that the load
+// or the entry names.
+pub fn OpenLoad.record(edit self, entry: Entry, route: Route, saved: Woods, now: Moment) {
   claim @can_follow(old self, now)
 
   // A reading counts only at the revision that it names, and each weight goes to its own group.
@@ -53,9 +54,9 @@ pub fn OpenLoad.record(edit self, entry: Entry, route: Route, now: Moment) {
       groups = @load.truck.axle_groups
       if sent.axles_kg.size != groups.size { fail Refusal.wrong_axles }
       axles_kg = groups.map(group => sent.axles_kg.get(group.name) else fail Refusal.wrong_axles)
-      @load.weigh(sent.revision, axles_kg, now)
+      @load.weigh(sent.revision, axles_kg, now, saved)
     }
     :trip(trip) => @trip = trip
-    :pile(pile) => @load.add_pile(pile)
+    :pile(pile) => @load.add_pile(pile, saved)
   }
 }

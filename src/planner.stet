@@ -153,8 +153,8 @@ fn Planner.fits(self, bundle: Bundle) -> Bool {
   prove @load.logs_left(pile) == max(pile.logs - drawn_from(@load, bundle.pile), 0)
 
   bundle.logs <= min(@load.logs_left(pile), pile.logs_per_grab)
-    and @may_carry(@load.predict(change, @load.density))
-    and @may_carry(@load.predict(change, @load.cautious_density()))
+    and @may_carry(@load.predict(change, @load.density_of(change)))
+    and @may_carry(@load.predict(change, @load.cautious_density(change)))
 }
 
 fn Planner.may_carry(self, weights: Weights) -> Bool {
@@ -169,7 +169,7 @@ fn Planner.leaves_enough(self, after: Weights) -> Bool {
 // What the truck could carry if it went on filling in the proportions that this change leaves,
 // until an axle group or a bunk was full. Making that large keeps the load balanced all the way up.
 fn Planner.projected_payload_kg(self, change: Change) -> Int {
-  after = @load.predict(change, @load.density)
+  after = @load.predict(change, @load.density_of(change))
   empty = @load.empty_weights
   var fullest = 1
   for i, limit in @limits.axles {
@@ -195,8 +195,8 @@ pub fn best_correction(load: Load, limits: Limits) -> Change? {
   claim if result is some(best) {
     every change: Change {
       if may_correct(load, limits, change) {
-        limits.overload_kg(load.predict(best, load.density))
-          <= limits.overload_kg(load.predict(change, load.density))
+        limits.overload_kg(load.predict(best, load.density_of(best)))
+          <= limits.overload_kg(load.predict(change, load.density_of(change)))
       }
     }
   }
@@ -204,7 +204,7 @@ pub fn best_correction(load: Load, limits: Limits) -> Change? {
   planner = Planner(load, limits)
   helpful = corrections_to(load).filter(change => planner.helps(change))
   helpful.min_by(change => {
-    excess_kg = limits.excess_kg(load.predict(change, load.density))
+    excess_kg = limits.excess_kg(load.predict(change, load.density_of(change)))
     (excess_kg, change is :remove(_), load.lifted_by(change)?.logs else 0)
   })
 }
@@ -281,10 +281,10 @@ fn Planner.helps(self, change: Change) -> Bool {
   claim result == may_correct(@load, @limits, change)
 
   if change is :add(_) or not @is_possible(change) { return false }
-  predicted = @load.predict(change, @load.density)
+  predicted = @load.predict(change, @load.density_of(change))
   if not eases(@limits, @load.weights, predicted) or not @leaves_enough(predicted) { return false }
-  @limits.hold_what_rises(@load.weights, @load.predict(change, @load.cautious_density()))
-    and @leaves_enough(@load.predict(change, @load.heavy_density()))
+  @limits.hold_what_rises(@load.weights, @load.predict(change, @load.cautious_density(change)))
+    and @leaves_enough(@load.predict(change, @load.heavy_density(change)))
 }
 
 pub fn eases(limits: Limits, before: Weights, after: Weights) -> Bool {

@@ -14,10 +14,10 @@ pub spec fn may_add(load: Load, limits: Limits, bundle: Bundle) -> Bool {
     and drawn_from(load, bundle.pile) + bundle.logs <= load.pile(bundle.pile).logs
     and bundle.logs <= load.pile(bundle.pile).logs_per_grab
     and suits_its_bunks(load, :add(bundle))
-    and limits.hold(load.predict(:add(bundle), load.density))
-    and spares_each_group(load, load.predict(:add(bundle), load.density))
-    and limits.hold(load.predict(:add(bundle), load.cautious_density()))
-    and spares_each_group(load, load.predict(:add(bundle), load.cautious_density()))
+    and limits.hold(load.predict(:add(bundle), load.density_of(:add(bundle))))
+    and spares_each_group(load, load.predict(:add(bundle), load.density_of(:add(bundle))))
+    and limits.hold(load.predict(:add(bundle), load.cautious_density(:add(bundle))))
+    and spares_each_group(load, load.predict(:add(bundle), load.cautious_density(:add(bundle))))
 }
 
 pub spec fn drawn_from(load: Load, pile: Str) -> Int {
@@ -48,11 +48,12 @@ pub spec fn may_correct(load: Load, limits: Limits, change: Change) -> Bool {
   change is not :add(_)
     and load.can_make(change)
     and suits_its_bunks(load, change)
-    and limits.overload_kg(load.predict(change, load.density)) < limits.overload_kg(load.weights)
-    and limits.hold_what_rises(load.weights, load.predict(change, load.density))
-    and spares_each_group(load, load.predict(change, load.density))
-    and limits.hold_what_rises(load.weights, load.predict(change, load.cautious_density()))
-    and spares_each_group(load, load.predict(change, load.heavy_density()))
+    and limits.overload_kg(load.predict(change, load.density_of(change)))
+      < limits.overload_kg(load.weights)
+    and limits.hold_what_rises(load.weights, load.predict(change, load.density_of(change)))
+    and spares_each_group(load, load.predict(change, load.density_of(change)))
+    and limits.hold_what_rises(load.weights, load.predict(change, load.cautious_density(change)))
+    and spares_each_group(load, load.predict(change, load.heavy_density(change)))
 }
 
 // No group is off the ground, or has been lowered to below its least weight.

@@ -89,6 +89,9 @@ pub const spruce_json = `{"name":"spruce","logs":400,"logs_per_grab":8,"length_m
 
 pub fn spruce() -> Pile { json.decode<Pile>(spruce_json) }
 
+// A pile of `spruce()`'s size, with the name of its wood.
+pub fn spruce_sized(wood_id: Name) -> Pile { Pile { ..spruce(), name: wood_id, wood_id } }
+
 // The pile in README.md.
 pub const long_spruce_json = `{"name":"spruce","logs":300,"logs_per_grab":6,"length_mm":5500,"thick_end_mm":340,"thin_end_mm":260}`
 

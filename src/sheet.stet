@@ -90,7 +90,7 @@ pub fn issue(load: Load, route: Route, now: Moment, cleared_by: Str) -> Sheet {
     weights: report_of(load.truck, load.weights, limits),
     payload_kg,
     volume_m3: cubic_meters(load.volume_cm3()),
-    density_kg_m3: load.density,
+    density_kg_m3: load.mean_density(),
     bundles,
     piles: load.piles.filter(pile => bundles.any(bundle => bundle.pile == pile.name)),
     weighed_at: reading.at,

@@ -1,0 +1,102 @@
+// Reads a load that was saved when all its piles had one density.
+part of load
+
+pub Load is store.Row {
+  version = 2
+
+  fn upgrade(take old: LoadV1) -> Load { with_unnamed_wood(old) }
+}
+
+const max_saved_kg = 1_000_000_000_000
+
+type LoadV1 {
+  truck: Truck,
+  piles: Piles,
+  stacks: List<List<Bundle>>,
+  density: Density,
+  weights: Weights,
+  empty_weights: Weights,
+  reading: Reading? = none,
+  revision: Int = 0,
+  guessed_density: Density,
+  corrections: Int = 0,
+  marks: List<ScaleMark> = [],
+  has_changed: Bool = false,
+  heaviest_past_kg: Int = 0,
+}
+  // No load was saved past these bounds, as 500 bundles of the largest logs weigh under 10^10 kg.
+  where stacks.all(stack => stack.size <= 500),
+    -max_saved_kg <= weights.total_kg <= max_saved_kg,
+    -max_saved_kg <= empty_weights.total_kg <= max_saved_kg
+  claim @stacks.size == @truck.bunks.size and @corrections >= 0
+  claim @weights.axles_kg.size == @truck.axle_groups.size
+  claim @empty_weights.axles_kg.size == @truck.axle_groups.size
+  claim if @reading is some(reading) { reading.axles_kg == @weights.axles_kg }
+
+pub LoadV1 is store.Row
+
+fn with_unnamed_wood(take saved: LoadV1) -> Load {
+  claim never panics
+
+  standing = saved.standing()
+  Load {
+    truck: saved.truck,
+    piles: saved.piles,
+    stacks: saved.stacks,
+    woods: [
+      LoadWood {
+        id: none,
+        first_density: saved.guessed_density,
+        latest: standing,
+        basis: standing,
+      },
+    ],
+    weights: saved.weights,
+    empty_weights: saved.empty_weights,
+    reading: saved.reading,
+    revision: saved.revision,
+    guessed_density: saved.guessed_density,
+    corrections: saved.corrections,
+    marks: saved.marks,
+    has_changed: saved.has_changed,
+    heaviest_past_kg: saved.heaviest_past_kg,
+  }
+}
+
+// What was on the truck at its last believable reading wasn't saved. So unless the scales have yet
+// to show any wood, all the logs count as weighed.
+fn LoadV1.standing(self) -> Standing {
+  if @has_changed and @marks.all(mark => mark.wood_cm3 == 0) {
+    return Standing { cm3: 0, kg: 0, density: @density }
+  }
+
+  cm3 = @volume_cm3()
+  unnamed = LoadWood(none, @guessed_density)
+  estimate_kg = @weights.total_kg - @empty_weights.total_kg
+
+  // The estimate may come from a doubtful reading, but the density never does.
+  is_believable = unnamed.density_at(cm3, estimate_kg, wood.lightest_density) == @density
+  kg = if is_believable { estimate_kg } else { unnamed.weight_at(cm3, @density) }
+  Standing { cm3, kg, density: @density }
+}
+
+const max_bundle_cm3 = 10_000_000_000
+
+fn LoadV1.volume_cm3(self) -> Int {
+  claim 0 <= result <= 8 * 500 * max_bundle_cm3
+
+  var cm3 = 0
+  for i, stack in @stacks {
+    invariant 0 <= cm3 <= i * 500 * max_bundle_cm3
+
+    for j, bundle in stack {
+      invariant 0 <= cm3 <= (i * 500 + j) * max_bundle_cm3
+
+      if @piles.first_where(pile => pile.name == bundle.pile) is some(pile) {
+        cm3 += bundle.logs * pile.log_cm3()
+      }
+    }
+  }
+
+  cm3
+}

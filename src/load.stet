@@ -5,7 +5,7 @@ import json { Json }
 import server/store
 import ./load_wood { LoadWood, Standing }
 import ./route { Route }
-import ./scale_mark { ScaleMark }
+import ./scale_mark { ScaleMark, WoodDensities }
 import ./truck { Bunk, Truck }
 import ./units { Kg, Name }
 import ./weights { Weights }
@@ -407,7 +407,7 @@ pub fn Load.weigh(edit self, revision: Int, axles_kg: [Kg], now: Moment, saved: 
   is_doubtful = @is_lighter_than_its_woods(measured, saved)
     or @has_dropped(measured)
     or not @explains(measured, woods)
-    or @has_stuck_scale(marks)
+    or @has_stuck_scale(marks, saved)
   if not is_doubtful {
     @woods = woods
     @marks = @marks_after(marks)
@@ -470,19 +470,28 @@ fn Load.explains(self, measured: Weights, woods: [LoadWood]) -> Bool {
 
 // Each group's weight, beside its share of each bundle's volume less what may be misplaced.
 fn Load.marks_of(self, measured: Weights) -> List<ScaleMark> {
-  var marks = measured.axles_kg.map(kg => ScaleMark { wood_cm3: 0, least_kg: kg, most_kg: kg })
+  var marks = measured.axles_kg.map(kg => ScaleMark {
+    woods_cm3: List.filled(@woods.size, 0),
+    least_kg: kg,
+    most_kg: kg,
+  })
+
   for bundle in @bundles() {
-    cm3 = @volume_of(bundle)
+    (cm3, wood_index) = (@volume_of(bundle), @wood_index(bundle.pile))
     for i, share in @shares_of(bundle, cm3) {
-      marks[i].wood_cm3 += share.sign() * max(share.abs() - misplaced(cm3), 0)
+      marks[i].woods_cm3[wood_index] += share.sign() * max(share.abs() - misplaced(cm3), 0)
     }
   }
 
   marks
 }
 
-fn Load.has_stuck_scale(self, next: [ScaleMark]) -> Bool {
-  any i, mark in @marks { mark.contradicts(next[i]) }
+fn Load.has_stuck_scale(self, next: [ScaleMark], saved: Woods) -> Bool {
+  densities = @woods.map(known => {
+    WoodDensities { least: known.least_density(saved), estimate: known.latest.density }
+  })
+
+  any i, mark in @marks { mark.contradicts(next[i], densities) }
 }
 
 fn Load.marks_after(self, take next: List<ScaleMark>) -> List<ScaleMark> {

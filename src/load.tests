@@ -453,6 +453,45 @@ test "a reading is compared with each bundle at its own wood's density" {
   expect load.reading?.is_doubtful == is_swapped
 }
 
+// Logs of one wood are swapped for those of the other, on top of 20 of pine that stay. Says whether
+// the next reading is doubted, if the scales work or if they're stuck.
+fn is_swap_doubted(off: (Name, LogCount), on: (Name, LogCount), are_stuck: Bool) -> Bool {
+  (piles, saved) = ([spruce_sized("pine"), spruce_sized("birch")], samples.woods())
+  var load = Load(semi(), piles, 1_000, saved), real = RealTruck(semi(), piles, [650, 1_050])
+  for change in [add("pine", 20, "rear"), add(off.0, off.1, "rear")] {
+    load.make(change)
+    real.make(change)
+    load.weigh(load.revision, real.read_scales(), Moment.epoch(), saved)
+  }
+
+  for change in [:remove(Removal { from: "rear", logs: off.1 }), add(on.0, on.1, "rear")] {
+    load.make(change)
+    if not are_stuck { real.make(change) }
+  }
+
+  load.weigh(load.revision, real.read_scales(), Moment.epoch(), saved)
+  load.reading?.is_doubtful == true
+}
+
+test is_swap_doubted {
+  ("birch", 12), ("pine", 16), false => false  // There's more wood, and it's lighter.
+  ("pine", 16), ("birch", 12), false => false
+  ("birch", 10), ("pine", 16), false => false  // It weighs about the same.
+  ("pine", 10), ("birch", 10), true  => true   // There's as much wood, and it has to be heavier.
+  ("birch", 10), ("pine", 10), true  => true
+  ("birch", 1), ("pine", 6), true    => true
+}
+
+type SwappedLogs = Int where 1 <= it <= 30
+
+test "scales that work are believed, whatever logs are swapped" (
+  off: SwappedLogs,
+  on: SwappedLogs,
+) {
+  (from, to): (Name, Name) = each(("pine", "birch"), ("birch", "pine"))
+  expect not is_swap_doubted((from, off), (to, on), false)
+}
+
 // ## Loads that were saved before there were woods
 
 fn upgraded(load: Load) -> Load {

@@ -66,7 +66,7 @@ fn with_unnamed_wood(take saved: LoadV1) -> Load {
 // What was on the truck at its last believable reading wasn't saved. So unless the scales have yet
 // to show any wood, all the logs count as weighed.
 fn LoadV1.standing(self) -> Standing {
-  if @has_changed and @marks.all(mark => mark.wood_cm3 == 0) {
+  if @has_changed and @marks.all(mark => mark.woods_cm3.all(cm3 => cm3 == 0)) {
     return Standing { cm3: 0, kg: 0, density: @density }
   }
 

@@ -5,7 +5,8 @@ import ./advice { Advice }
 import ./load { Bundle, Change, Load }
 import ./report { CubicMeters, WeightReport, cubic_meters, report_of }
 import ./route { Route }
-import ./wood { Pile }
+import ./wood { Pile, Woods }
+import ./wood_report { WoodReport }
 
 pub type Action =
   | weigh
@@ -54,9 +55,10 @@ pub data Guidance is Json {
   volume_m3: CubicMeters,
   bundles: List<Bundle>,
   piles: List<PileReport>,
+  woods: List<WoodReport>?,
 }
 
-pub fn guidance_for(load: Load, route: Route, now: Moment) -> Guidance {
+pub fn guidance_for(load: Load, route: Route, now: Moment, saved: Woods = Map()) -> Guidance {
   // The estimate is the load's, beside the route's limits.
   claim result.revision == load.revision
   claim result.estimate.shows(load.truck, load.weights) and result.estimate.adds_up()
@@ -108,6 +110,7 @@ pub fn guidance_for(load: Load, route: Route, now: Moment) -> Guidance {
     volume_m3: cubic_meters(load.volume_cm3()),
     bundles: load.bundles(),
     piles: load.piles.map(pile => PileReport { pile: Flat(pile), logs_left: load.logs_left(pile) }),
+    woods: wood_report.reports_of(load, saved),
   }
 }
 

@@ -35,10 +35,12 @@ pub data LoadReply is Json { id: Text, truck_id: Text, trip: Trip, guidance: Fla
 fn reply_for(state: State, viewer: Viewer, id: Str, open: OpenLoad, now: Moment) -> LoadReply {
   claim if succeeds {
     route_of(state, viewer, open.trip) returns route
-      and result.guidance == Flat(guidance_for(open.load, route, now))
+      and woods_of(state, viewer, open.load.piles) returns woods
+      and result.guidance == Flat(guidance_for(open.load, route, now, woods))
   }
 
-  guidance = guidance_for(open.load, route_of(state, viewer, open.trip), now)
+  route = route_of(state, viewer, open.trip)
+  guidance = guidance_for(open.load, route, now, woods_of(state, viewer, open.load.piles))
   LoadReply { id, truck_id: open.truck_id, trip: open.trip, guidance: Flat(guidance) }
 }
 

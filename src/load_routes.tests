@@ -1,8 +1,8 @@
 import server/scenarios
-import ./samples { highway_json, long_spruce_json, semi_json, spruce_json }
+import ./samples { birch_json, highway_json, long_spruce_json, pine_json, semi_json, spruce_json }
 import ./scenes {
-  add_row, load_json, nearly_full_landing, one_grab, open_landing, rigid_landing, sign_up,
-  trip_json, with_server,
+  add_row, load_json, mixed_landing, nearly_full_landing, of_each_wood, one_grab, open_landing,
+  pile_of, rigid_landing, sign_up, trip_json, two_woods_landing, with_server,
 }
 
 with scenarios
@@ -175,5 +175,90 @@ test "piles can be added, up to 20" {
     }
 
     expect landing.client.post(path, spruce_json.replace("spruce", "21")).status() == 409
+  })
+}
+
+// ## Several woods
+
+fn densities(reply: scenarios.Reply) -> List<Int> { of_each_wood(reply, "density_kg_m3") }
+
+test "a reply has each wood's volume and density, and their mean" {
+  with_server(() => {
+    landing = two_woods_landing(sign_up("ann"))
+    reply = landing.look()
+    expect reply.json_at("woods")
+      == `[{"wood_id":"PINE","name":"pine","volume_m3":15.643,"density_kg_m3":573},{"wood_id":"BIRCH","name":"birch","volume_m3":15.643,"density_kg_m3":1084}]`
+        .replace("PINE", reply.text_at("piles.0.wood_id"))
+        .replace("BIRCH", reply.text_at("piles.1.wood_id"))
+    expect reply.int_at("density_kg_m3") == 828
+
+    edited = pine_json.replace("pine", "fir").replace("500", "700")
+    expect landing.client.put(landing.wood_path(0), edited).status() == 200
+    expect landing.look().body == reply.body.replace(`"name":"pine","vol`, `"name":"fir","vol`)
+  })
+}
+
+test "woods are listed once each, in the order of the piles, and only if a pile names one" {
+  with_server(() => {
+    ann = sign_up("ann")
+    (landing, pine) = (scenes.weighed_landing(ann), add_row(ann, "/woods", pine_json))
+    expect not landing.look().contains("wood")
+
+    _ = landing.add_pile(pile_of("a", pine))
+    _ = landing.add_pile(spruce_json.replace("spruce", "b"))
+    reply = landing.add_pile(pile_of("c", pine))
+    expect densities(reply) == [934, 500] and reply.int_at("density_kg_m3") == 934
+    expect reply.json_at("woods.0") == `{"volume_m3":2.389,"density_kg_m3":934}`
+
+    emptied = landing.make(`{"type":"remove","from":"middle","logs":8}`)
+    expect emptied.int_at("density_kg_m3") == 934
+  })
+}
+
+test "with no logs on and no unnamed pile, a load's density is its first guess" {
+  with_server(() => {
+    ann = sign_up("ann")
+    (truck_id, road_id) = (add_row(ann, "/trucks", semi_json), add_row(ann, "/roads", highway_json))
+    body = load_json(truck_id, road_id, pile_of("pine", add_row(ann, "/woods", pine_json)))
+    reply = ann.post("/loads", body.replace(`"piles"`, `"density_kg_m3":750,"piles"`))
+    expect reply.int_at("density_kg_m3") == 750 and densities(reply) == [500]
+  })
+}
+
+test "a log of light wood is proposed where one of heavy wood wouldn't fit" {
+  with_server(() => {
+    landing = two_woods_landing(sign_up("ann"))
+    road = "/roads/{landing.road_id}"
+    _ = landing.client.put(road, highway_json.replace("46000", "40300"))
+    reply = landing.look()
+    expect reply.text_at("next.action") == "add" and reply.text_at("next.change.pile") == "pine"
+    expect reply.int_at("next.change.logs") == 1
+    expect reply.int_at("next.predicted.total_kg") == 40_225
+
+    _ = landing.client.put(road, highway_json.replace("46000", "40200"))
+    expect landing.look().text_at("next.action") == "stop"
+    expect landing.make(`{"type":"remove","from":"rear","logs":6}`).int_at("estimate.total_kg")
+      == 40_000 - 2_544
+  })
+}
+
+test "a reading is judged once, by the least densities that are saved at the time" {
+  is_lowered = each(false, true)
+  with_server(() => {
+    landing = mixed_landing(sign_up("ann"))
+    for bunk in ["front", "rear"] { _ = landing.put_on(40, "birch", bunk) }
+    expect landing.read(6_300, 16_400, 17_900).text_at("next.action") == "check_scales"
+    if is_lowered {
+      expect landing.client.put(landing.wood_path(1), birch_json.replace("900", "800")).status()
+        == 200
+    }
+
+    expect landing.look().text_at("next.action") == "check_scales"
+    expect landing.clear().status() == 409
+      and landing.clear().text_at("error") == "doubtful_reading"
+
+    reply = landing.read(6_300, 16_400, if is_lowered { 17_900 } else { 18_000 })
+    expect reply.text_at("next.action") == "add"
+    expect densities(reply)[1] == if is_lowered { 852 } else { 900 }
   })
 }

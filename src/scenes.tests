@@ -3,7 +3,8 @@ import json
 import server/scenarios { Reply, TestClient, anonymous, as_user }
 import ./main
 import ./samples {
-  highway_json, long_spruce_json, rigid_json, semi_json, spruce_json, two_bunk_semi_json,
+  birch_json, highway_json, long_spruce_json, pine_json, rigid_json, semi_json, spruce_json,
+  two_bunk_semi_json,
 }
 
 pub fn with_server(scene: fn()) { scenarios.run(main.main, scene) }
@@ -110,6 +111,47 @@ pub fn rigid_landing(client: TestClient, truck_json: Str = rigid_json) -> Landin
     == 200
   expect landing.weigh(0, 4_000, 5_300).status() == 200
   landing
+}
+
+// A landing with a pile each of pine and birch, whose truck has been weighed empty.
+pub fn mixed_landing(client: TestClient) -> Landing {
+  (pine, birch) = (add_row(client, "/woods", pine_json), add_row(client, "/woods", birch_json))
+  piles = "{pile_of("pine", pine)},{pile_of("birch", birch)}"
+  landing = open_landing(client, two_bunk_semi_json, piles)
+  expect landing.read(5_000, 4_500, 4_500).status() == 200
+  landing
+}
+
+// The same, with 40 logs of each that were weighed in turn.
+pub fn two_woods_landing(client: TestClient) -> Landing {
+  landing = mixed_landing(client)
+  expect landing.put_on(40, "pine", "front").int_at("estimate.total_kg") == 21_822
+  expect landing.read(5_650, 10_300, 7_050).status() == 200
+  expect landing.put_on(40, "birch", "rear").int_at("estimate.total_kg") == 38_643
+  expect landing.read(5_890, 12_450, 21_660).status() == 200
+  landing
+}
+
+// These three go by the load's current revision.
+pub fn Landing.read(self, steer: Int, drive: Int, trailer: Int) -> Reply {
+  @weigh(@look().int_at("revision"), steer, drive, trailer)
+}
+
+pub fn Landing.make(self, change_json: Str) -> Reply {
+  @report(@look().int_at("revision"), change_json)
+}
+
+pub fn Landing.put_on(self, logs: Int, pile: Str, bunk: Str) -> Reply {
+  bundle = json.object().put("type", "add").put("pile", pile).put("logs", logs)
+  @make(bundle.put("bunk", bunk).put("thick_ends", "front").finish())
+}
+
+// The path of an open load's wood.
+pub fn Landing.wood_path(self, at: Int) -> Text { "/woods/{@look().text_at("woods.{at}.wood_id")}" }
+
+// One field of each of the woods in a reply or on a sheet.
+pub fn of_each_wood(reply: Reply, field: Str) -> List<Int> {
+  List.filled_by(reply.int_at("woods.size"), i => reply.int_at("woods.{i}.{field}"))
 }
 
 // Has the manager add a loader, and returns their id and a client for them.

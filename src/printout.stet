@@ -3,9 +3,13 @@ import unicode
 import zone
 import ./route { Limit }
 import ./sheet { Sheet }
+import ./wood_report { SheetWood }
 
 pub fn text_of(id: Str, issued: Sheet) -> Text {
-  ["LOAD SHEET {id}\n", heading(issued), weights(issued), bundles(issued)].join("\n")
+  var sections: List<Text> = ["LOAD SHEET {id}\n", heading(issued), weights(issued)]
+  if issued.woods is some(aboard) { sections.push(woods(issued, aboard)) }
+  sections.push(bundles(issued))
+  sections.join("\n")
 }
 
 fn heading(issued: Sheet) -> Text {
@@ -35,6 +39,17 @@ fn weights(issued: Sheet) -> Text {
 
 fn weight_row(name: Str, kg: Int, limit: Limit) -> List<Text> {
   [name, "{kg}", "{limit.kg}", limit.set_by]
+}
+
+fn woods(issued: Sheet, aboard: [SheetWood]) -> Text {
+  var rows: List<List<Text>> = [["Wood", "Weight kg", "m³", "kg/m³", "Piles"]]
+  for wood in aboard {
+    piles = issued.piles.filter(pile => pile.wood_id == wood.wood_id).map(pile => Text(pile.name))
+    name = wood.name else "(unnamed)"
+    rows.push([name, "{wood.kg}", "{wood.volume_m3}", "{wood.density_kg_m3}", piles.join(", ")])
+  }
+
+  unicode.format_table(rows, [:left, :right, :right, :right])
 }
 
 fn bundles(issued: Sheet) -> Text {

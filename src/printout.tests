@@ -1,5 +1,6 @@
 import ./load { Bundle, Load }
-import ./samples { date, highway_route, semi, spruce }
+import ./samples { date, highway_route, semi, spruce, spruce_sized }
+import ./wood { Pile }
 
 test "a sheet is printed in columns" {
   morning = date("2027-07-01").start_of_day() + 8h
@@ -31,4 +32,32 @@ test "a sheet is printed in columns" {
     middle  spruce     8  front
 
     """
+}
+
+test "each wood on the truck has a line, with those of its piles that were drawn on" {
+  (pine, saved) = (spruce_sized("pine"), samples.woods())
+  piles = [
+    Pile { ..pine, name: "a" },
+    spruce_sized("birch"),
+    spruce(),
+    Pile { ..pine, name: "b" },
+    pine,
+  ]
+  var load = Load(semi(), piles, 900, saved)
+  for pile in ["spruce", "b", "a"] {
+    bundle = Bundle { pile, logs: 8, bunk: "middle", thick_ends: :front }
+    load.apply(load.revision, :add(bundle), highway_route())
+  }
+
+  load.weigh(3, [5_200, 6_200, 7_400], Moment.epoch(), saved)
+  expect text_of("a1", sheet.issue(load, highway_route(), Moment.epoch(), "ann", saved))
+    .contains("""
+      Highway 16
+
+      Wood       Weight kg     m³  kg/m³  Piles
+      pine            2563  4.778    532  a, b
+      (unnamed)       2237  2.389    930  spruce
+
+      Bunk
+      """)
 }

@@ -6,7 +6,8 @@ import ./load { Bundle, Load }
 import ./report { CubicMeters, WeightReport, cubic_meters, report_of }
 import ./route { Route }
 import ./truck { Truck }
-import ./wood { Pile }
+import ./wood { Pile, Woods }
+import ./wood_report { SheetWood }
 
 // Other modules can't build or edit one, so each comes from `issue`.
 pub type Sheet {
@@ -19,6 +20,7 @@ pub type Sheet {
   pub readonly density_kg_m3: Int,
   pub readonly bundles: List<Bundle>,
   pub readonly piles: List<Pile>,
+  pub readonly woods: List<SheetWood>? = none,  // None if no pile of the load named a wood.
   pub readonly weighed_at: Moment,
   pub readonly cleared_at: Moment,
   pub readonly cleared_by: Text,
@@ -26,6 +28,11 @@ pub type Sheet {
   // No sheet shows a weight that's over the limit beside it.
   claim @weights.total_kg <= @weights.total_limit.kg
   claim every group in @weights.axle_groups { group.kg <= group.limit.kg }
+
+  // The woods' weights add up to the payload, and none is under 0.
+  claim if @woods is some(woods) {
+    woods.sum(shown => shown.kg) == @payload_kg and every shown in woods { shown.kg >= 0 }
+  }
 
 pub Sheet is Json
 pub Sheet is store.Row
@@ -40,7 +47,13 @@ pub type NotCleared =
   | too_light
   | no_payload
 
-pub fn issue(load: Load, route: Route, now: Moment, cleared_by: Str) -> Sheet {
+pub fn issue(
+  load: Load,
+  route: Route,
+  now: Moment,
+  cleared_by: Str,
+  saved: Woods = Map(),
+) -> Sheet {
   claim succeeds
     == (not route.is_over(now)
       and not load.is_empty()
@@ -93,6 +106,7 @@ pub fn issue(load: Load, route: Route, now: Moment, cleared_by: Str) -> Sheet {
     density_kg_m3: load.mean_density(),
     bundles,
     piles: load.piles.filter(pile => bundles.any(bundle => bundle.pile == pile.name)),
+    woods: wood_report.for_sheet(load, saved, payload_kg),
     weighed_at: reading.at,
     cleared_at: now,
     cleared_by,

@@ -5,7 +5,7 @@ import json { Json }
 import server/http { Created, Request, Response, SignedIn }
 import server/verbs { Verbs }
 import ./access
-import ./load_routes { route_of }
+import ./load_routes { route_of, woods_of }
 import ./paging { Page, PageQuery }
 import ./printout
 import ./sheet { NotCleared, Sheet }
@@ -25,8 +25,9 @@ fn clear(caller: SignedIn<Text>, request: Request, id: Str) -> Response {
     viewer = access.writer_for(state, tx)
     open = access.find_load(state, viewer, id)
     route = route_of(state, viewer, open.trip)
+    woods = woods_of(state, viewer, open.load.piles)
     member = tx.members.get(tx.user_id) else panic("a removed member's writes are refused")
-    issued = sheet.issue(open.load, route, tx.now, member.name) catch reason {
+    issued = sheet.issue(open.load, route, tx.now, member.name, woods) catch reason {
       fail error.conflict("{explain(reason)}", code: "{reason}")
     }
 

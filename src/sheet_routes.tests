@@ -1,10 +1,10 @@
 import server/scenarios { day, kill, start, wait }
 import ./samples {
-  forest_road_json, highway_json, long_spruce_json, rigid_json, two_bunk_semi_json,
+  forest_road_json, highway_json, long_spruce_json, pine_json, rigid_json, two_bunk_semi_json,
 }
 import ./scenes {
-  Landing, add_row, nearly_full_landing, one_grab, open_landing, rigid_landing, sign_up, trip_json,
-  weighed_landing, with_server,
+  Landing, add_row, mixed_landing, nearly_full_landing, of_each_wood, two_woods_landing, one_grab,
+  open_landing, rigid_landing, sign_up, trip_json, weighed_landing, with_server,
 }
 
 with scenarios
@@ -226,6 +226,78 @@ test "a reply and a sheet have the strictest limits of all the trip's roads and 
       expect reply.json_at("{at}.axle_groups.1.limit")
         == `{"kg":13500,"set_by":"Forest road (thaw)"}`
     }
+  })
+}
+
+// ## Several woods
+
+test "a sheet and its print have each wood's weight, and stay as they are whatever becomes of it" {
+  with_server(() => {
+    ann = sign_up("ann")
+    landing = two_woods_landing(ann)
+    (pine, shown) = (landing.wood_path(0), landing.look().json_at("woods"))
+    issued = landing.clear()
+    expect issued.int_at("payload_kg") == 26_000 and issued.int_at("density_kg_m3") == 828
+    expect issued.json_at("woods")
+      == shown.replace("573}", `573,"kg":9000}`).replace("1084}", `1084,"kg":17000}`)
+
+    print = ann.get("/sheets/{landing.id}/text").body
+    expect print.contains("pine        9000  15.643    573  pine\n")
+    expect print.contains("birch      17000  15.643   1084  birch\n")
+
+    expect ann.put(pine, pine_json.replace("pine", "fir")).status() == 200
+    expect ann.get("/sheets/{landing.id}").body == issued.body
+    expect ann.delete(pine).status() == 204
+    expect ann.get("/sheets/{landing.id}").body == issued.body
+    expect ann.get("/sheets/{landing.id}/text").body == print
+  })
+}
+
+test "reading again replaces the lesson, and after a shift all the woods share it" {
+  with_server(() => {
+    landing = two_woods_landing(sign_up("ann"))
+    expect of_each_wood(landing.read(5_890, 12_450, 21_960), "density_kg_m3") == [573, 1_102]
+    _ = landing.make(`{"type":"shift","from":"rear","logs":1,"to":"rear","thick_ends":"front"}`)
+    expect of_each_wood(landing.read(5_890, 12_650, 22_160), "density_kg_m3") == [585, 1_115]
+    expect of_each_wood(landing.clear(), "kg") == [9_200, 17_500]
+  })
+}
+
+test "woods that are weighed together are apportioned, and still make the payload exactly" {
+  with_server(() => {
+    landing = mixed_landing(sign_up("ann"))
+    _ = landing.put_on(30, "pine", "front")
+    _ = landing.put_on(10, "birch", "rear")
+    expect of_each_wood(landing.read(5_550, 9_400, 9_630), "density_kg_m3") == [549, 1_045]
+
+    issued = landing.clear()
+    expect of_each_wood(issued, "kg") == [6_469, 4_111] and issued.int_at("payload_kg") == 10_580
+  })
+}
+
+test "a weight under 0 shows as 0, and the others shrink in proportion" {
+  with_server(() => {
+    landing = two_woods_landing(sign_up("ann"))
+    expect landing.add_pile(long_spruce_json).status() == 200
+    _ = landing.put_on(1, "spruce", "rear")
+    expect of_each_wood(landing.read(5_890, 12_450, 21_560), "density_kg_m3") == [573, 1_084, 448]
+
+    issued = landing.clear()
+    expect of_each_wood(issued, "kg") == [8_965, 16_935, 0]
+      and issued.int_at("payload_kg") == 25_900
+  })
+}
+
+test "a load that names no wood may be as light as ever, and its sheet lists none" {
+  with_server(() => {
+    landing = open_landing(sign_up("ann"), two_bunk_semi_json, long_spruce_json)
+    _ = landing.read(5_000, 4_500, 4_500)
+    for bunk in ["front", "rear"] { _ = landing.put_on(40, "spruce", bunk) }
+    reply = landing.read(6_300, 16_400, 17_900)
+    expect reply.text_at("next.action") == "add" and not reply.contains("wood")
+
+    issued = landing.clear()
+    expect issued.status() == 201 and not issued.contains("wood")
   })
 }
 

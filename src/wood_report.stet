@@ -1,5 +1,6 @@
 // A load's woods, as they're shown to people.
 import json { Json }
+import ./apportion { apportion }
 import ./load { Load }
 import ./report { CubicMeters, cubic_meters }
 import ./wood { Woods }
@@ -10,6 +11,14 @@ pub data WoodReport is Json {
   name: Text?,
   volume_m3: CubicMeters,
   density_kg_m3: Int,
+}
+
+pub data SheetWood is Json {
+  wood_id: Text?,
+  name: Text?,
+  volume_m3: CubicMeters,
+  density_kg_m3: Int,
+  kg: Int,
 }
 
 // One for each of the load's woods, or none if no pile names a wood.
@@ -25,5 +34,23 @@ pub fn reports_of(load: Load, saved: Woods) -> List<WoodReport>? {
       volume_m3: cubic_meters(volumes_cm3[i]),
       density_kg_m3: known.latest.density,
     }
+  })
+}
+
+// The same, of the woods on a truck that has a believable reading. A weight under 0 shows as 0, and
+// the others shrink in proportion.
+pub fn for_sheet(load: Load, saved: Woods, payload_kg: Int) -> List<SheetWood>? {
+  require payload_kg > 0
+  claim (result is none) == load.woods.all(known => known.id is none)
+  claim if result is some(woods) {
+    woods.sum(shown => shown.kg) == payload_kg and every shown in woods { shown.kg >= 0 }
+  }
+
+  reports = try reports_of(load, saved)
+  aboard = List.filled_by(reports.size, i => i).filter(i => load.woods[i].latest.cm3 > 0)
+  shares_kg = apportion(payload_kg, aboard.map(i => max(load.woods[i].latest.kg, 0)))
+  List.filled_by(aboard.size, at => {
+    WoodReport { wood_id, name, volume_m3, density_kg_m3 } = reports[aboard[at]]
+    SheetWood { wood_id, name, volume_m3, density_kg_m3, kg: shares_kg[at] }
   })
 }

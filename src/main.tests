@@ -193,6 +193,21 @@ test "a wood is never both deleted and named by a new pile" with scenarios {
   })
 }
 
+test "two loads of a wood that are cleared at once both move its density" with scenarios {
+  with_server(() => {
+    ann = sign_up("ann")
+    pile = pile_of("pine", add_row(ann, "/woods", pine_json))
+    landings = [0, 1].map(_ => scenes.open_landing(ann, samples.two_bunk_semi_json, pile))
+    for landing in landings {
+      _ = landing.put_on(40, "pine", "front")
+      expect landing.read(5_650, 10_300, 7_050).int_at("density_kg_m3") == 573
+    }
+
+    statuses = simulate(only: [], () => tasks.map_index(2, i => landings[i].clear().status()))
+    expect statuses == [201, 201] and scenes.saved_densities(ann) == [554]
+  })
+}
+
 // ## Crashes, power cuts and a failing disk
 
 test "whatever fails, a change that was acknowledged is kept, and a retry doesn't repeat it"
@@ -231,5 +246,18 @@ test "whatever fails, a load is either open or has its sheet" with scenarios {
     if reply.end is :status(201) { expect ann.get("/sheets/{landing.id}").body == reply.body }
 
     expect landing.with_key("clear").clear().status() == 201
+  })
+}
+
+test "whatever fails, a load's woods are remembered with its sheet, and just once" with scenarios {
+  set_time_limit(5m)
+  with_server(() => {
+    ann = sign_up("ann")
+    landing = scenes.two_woods_landing(ann).with_key("clear")
+    _ = simulate(() => landing.clear())
+    is_cleared = ann.get("/sheets").int_at("items.size") == 1
+    expect scenes.saved_densities(ann) == if is_cleared { [536, 1_042] } else { [500, 1_000] }
+
+    expect landing.clear().status() == 201 and scenes.saved_densities(ann) == [536, 1_042]
   })
 }

@@ -149,6 +149,14 @@ pub fn Landing.put_on(self, logs: Int, pile: Str, bunk: Str) -> Reply {
 // The path of an open load's wood.
 pub fn Landing.wood_path(self, at: Int) -> Text { "/woods/{@look().text_at("woods.{at}.wood_id")}" }
 
+// The saved densities of the fleet's woods, oldest first.
+pub fn saved_densities(client: TestClient) -> List<Int> {
+  reply = client.get("/woods")
+  List
+    .filled_by(reply.int_at("items.size"), i => reply.int_at("items.{i}.density_kg_m3"))
+    .reversed()
+}
+
 // One field of each of the woods in a reply or on a sheet.
 pub fn of_each_wood(reply: Reply, field: Str) -> List<Int> {
   List.filled_by(reply.int_at("woods.size"), i => reply.int_at("woods.{i}.{field}"))

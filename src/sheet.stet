@@ -6,7 +6,7 @@ import ./load { Bundle, Load }
 import ./report { CubicMeters, WeightReport, cubic_meters, report_of }
 import ./route { Route }
 import ./truck { Truck }
-import ./wood { Pile, Woods }
+import ./wood { Pile, Wood, Woods }
 import ./wood_report { SheetWood }
 
 // Other modules can't build or edit one, so each comes from `issue`.
@@ -130,4 +130,10 @@ pub fn Sheet.is_for(self, truck: Truck, route: Route) -> Bool {
     and @days == route.days
     and @weights.total_limit == limits.total
     and @weights.axle_groups.map(group => group.limit) == limits.axles
+}
+
+// Whether issuing this turns the saved wood with this id from `before` into `after`.
+pub fn Sheet.changes_wood(self, id: Str, before: Wood, after: Wood) -> Bool {
+  @woods is some(woods)
+    and woods.any(shown => shown.wood_id == id and shown.remembered_in(before) == after)
 }

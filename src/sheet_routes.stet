@@ -4,12 +4,13 @@ import format { Flat }
 import json { Json }
 import server/http { Created, Request, Response, SignedIn }
 import server/verbs { Verbs }
-import ./access
+import ./access { Viewer }
 import ./load_routes { route_of, woods_of }
 import ./paging { Page, PageQuery }
 import ./printout
 import ./sheet { NotCleared, Sheet }
-import ./state { database }
+import ./state { database, State }
+import ./wood { Woods }
 
 pub fn add_routes(edit router: http.Router<Text>) {
   router.write("POST /loads/:id/clear", clear)
@@ -31,10 +32,19 @@ fn clear(caller: SignedIn<Text>, request: Request, id: Str) -> Response {
       fail error.conflict("{explain(reason)}", code: "{reason}")
     }
 
+    remember_woods(edit state, viewer, issued, woods)
     state.loads.remove(viewer.key(id))
     state.sheets.insert(viewer.key(id), viewer.own(issued))
     Created(SheetReply { id, sheet: Flat(issued) }).respond()
   })
+}
+
+fn remember_woods(edit state: State, viewer: Viewer, issued: Sheet, saved: Woods) {
+  aboard = issued.woods else return
+  for shown in aboard {
+    id = shown.wood_id else continue
+    state.woods.put(viewer.key(id), viewer.own(shown.remembered_in(wood.named(saved, id))))
+  }
 }
 
 table explain(reason: NotCleared) -> Literal {

@@ -3,8 +3,9 @@ import ./samples {
   forest_road_json, highway_json, long_spruce_json, pine_json, rigid_json, two_bunk_semi_json,
 }
 import ./scenes {
-  Landing, add_row, mixed_landing, nearly_full_landing, of_each_wood, two_woods_landing, one_grab,
-  open_landing, rigid_landing, sign_up, trip_json, weighed_landing, with_server,
+  Landing, add_row, mixed_landing, nearly_full_landing, of_each_wood, two_woods_landing,
+  saved_densities, one_grab, open_landing, rigid_landing, sign_up, trip_json, weighed_landing,
+  with_server,
 }
 
 with scenarios
@@ -272,6 +273,9 @@ test "woods that are weighed together are apportioned, and still make the payloa
 
     issued = landing.clear()
     expect of_each_wood(issued, "kg") == [6_469, 4_111] and issued.int_at("payload_kg") == 10_580
+
+    // Only 3.911 m³ of birch was aboard.
+    expect saved_densities(landing.client) == [524, 1_000]
   })
 }
 
@@ -298,6 +302,44 @@ test "a load that names no wood may be as light as ever, and its sheet lists non
 
     issued = landing.clear()
     expect issued.status() == 201 and not issued.contains("wood")
+  })
+}
+
+test "a loader's clearance moves the saved densities once, and the next load starts at those" {
+  with_server(() => {
+    ann = sign_up("ann")
+    (_, lee) = scenes.hire(ann, "lee")
+    landing = Landing { ..two_woods_landing(ann), client: lee }.with_key("clear")
+    issued = landing.clear()
+    expect issued.status() == 201 and saved_densities(ann) == [536, 1_042]
+
+    expect landing.clear().body == issued.body
+    kill()
+    start([])
+    expect landing.clear().body == issued.body and saved_densities(ann) == [536, 1_042]
+
+    piles = [0, 1].map(i => scenes.pile_of("{i}", issued.text_at("woods.{i}.wood_id")))
+    next = lee.post("/loads", scenes.load_json(landing.truck_id, landing.road_id, piles.join(",")))
+    expect of_each_wood(next, "density_kg_m3") == [536, 1_042]
+  })
+}
+
+test "a clearance moves a density from where the manager has since set it" {
+  with_server(() => {
+    landing = two_woods_landing(sign_up("ann"))
+    expect landing.client.put(landing.wood_path(0), pine_json.replace("500", "700")).status() == 200
+    expect of_each_wood(landing.read(5_890, 12_450, 21_660), "density_kg_m3") == [573, 1_084]
+    expect landing.clear().status() == 201 and saved_densities(landing.client) == [636, 1_042]
+  })
+}
+
+test "a load that's refused clearance, or abandoned, changes no wood" {
+  with_server(() => {
+    landing = two_woods_landing(sign_up("ann"))
+    _ = landing.make(`{"type":"remove","from":"rear","logs":6}`)
+    expect landing.clear().status() == 409
+    expect landing.client.delete("/loads/{landing.id}").status() == 204
+    expect saved_densities(landing.client) == [500, 1_000]
   })
 }
 

@@ -84,17 +84,18 @@ pub State is saved_state.Stored {
     fleet = before.fleet_of(tx.user_id)
 
     kept_by_manager = tx.keeps_rule(
-      "only its manager changes a fleet's loaders, roads, trucks and woods",
+      "only its manager changes a fleet's loaders, roads and trucks",
       stays_in(tx.user_id, before.loaders, loaders)
         and stays_in(tx.user_id, before.roads, roads)
-        and stays_in(tx.user_id, before.trucks, trucks)
-        and stays_in(tx.user_id, before.woods, woods),
+        and stays_in(tx.user_id, before.trucks, trucks),
     )
     proved require kept_by_manager
 
     kept_in_fleet = tx.keeps_rule(
-      "only a fleet's own people change its loads and sheets",
-      stays_in(fleet, before.loads, loads) and stays_in(fleet, before.sheets, sheets),
+      "only a fleet's own people change its woods, loads and sheets",
+      stays_in(fleet, before.woods, woods)
+        and stays_in(fleet, before.loads, loads)
+        and stays_in(fleet, before.sheets, sheets),
     )
     proved require kept_in_fleet
 
@@ -172,6 +173,23 @@ pub State is saved_state.Stored {
       tx.keeps_rule("a sheet has its trip's roads, days and limits, and isn't late", is_for_trip)
     proved require kept_is_for_trip
 
+    is_from_sheet = woods.all_changes(before.woods, (key, old_row, new_row) => {
+      (replaced, stored) = (old_row else return false, new_row else return false)
+      replaced.read(reader) is some(earlier)
+        and stored.read(reader) is some(wood)
+        and any_new_sheet(
+          before,
+          after,
+          reader,
+          issued => issued.changes_wood(key.1, earlier, wood),
+        )
+    })
+
+    tx.guard_rule(
+      "a loader changes a wood only by clearing a load of it",
+      tx.user_id == fleet or is_from_sheet,
+    )
+
     has_room = loaders.count_under(fleet) <= 1_000
       and roads.count_under(fleet) <= 10_000
       and trucks.count_under(fleet) <= 1_000
@@ -216,6 +234,12 @@ fn all_new_sheets(
     stored_sheet.read(reader) is some(issued)
       and stored_load.read(reader) is some(open)
       and rule(key, issued, open)
+  })
+}
+
+fn any_new_sheet(before: State, after: State, reader: Reader, rule: fn(Sheet) -> Bool) -> Bool {
+  not after.sheets.all_changes(before.sheets, (_, _, new_row) => {
+    not (new_row is some(stored) and stored.read(reader) is some(issued) and rule(issued))
   })
 }
 

@@ -290,3 +290,38 @@ test "a loader changes their fleet's loads, and nothing else" {
   expect not is_allowed(each("lee", "bo"), state => state.loaders.remove(("ann", "lee")))
   expect is_allowed("ann", state => state.loaders.remove(("ann", "lee")))
 }
+
+// 8 cubic meters of pine, which have turned out to weigh 594 kg each.
+fn pine_load() -> Load {
+  pile = wood.Pile { ..samples.cylinders(), wood_id: "pine" }
+  var load = Load(samples.semi(), [pile], 900, samples.woods())
+  bundle = Bundle { pile: "cylinders", logs: 8, bunk: "middle", thick_ends: :front }
+  load.apply(0, :add(bundle), samples.highway_route())
+  load.weigh(1, [5_200, 6_200, 7_400], Moment.epoch(), samples.woods())
+  load
+}
+
+type Meddling = nothing | no_sheet | other_density | other_least | other_wood
+
+test "a loader changes a wood only as a new sheet says" {
+  meddling = each(Meddling.all)
+  var before = anns_fleet(), pine = Wood { ..samples.pine(), density_kg_m3: 547 }
+  save_load(edit before, "load", pine_load())
+  before.woods.put(("ann", "fir"), Private("ann", samples.pine()))
+  issued = sheet.issue(pine_load(), samples.highway_route(), Moment.epoch(), "lee", samples.woods())
+
+  if meddling is :other_density { pine.density_kg_m3 = 548 }
+  if meddling is :other_least { pine.least_kg_m3 = 399 }
+  is_saved = is_allowed_from(before, "lee", Moment.epoch(), state => {
+    state.woods.put(
+      ("ann", if meddling is :other_wood { "fir" } else { "pine" }),
+      Private("ann", pine),
+    )
+    if meddling is not :no_sheet {
+      state.loads.remove(("ann", "load"))
+      state.sheets.put(("ann", "load"), Private("ann", issued))
+    }
+  })
+
+  expect is_saved == (meddling is :nothing)
+}

@@ -1,9 +1,9 @@
-// A load's woods, as they're shown to people.
+// A load's woods, as they're shown to people, and what the fleet remembers of them.
 import json { Json }
 import ./apportion { apportion }
 import ./load { Load }
 import ./report { CubicMeters, cubic_meters }
-import ./wood { Woods }
+import ./wood { Wood, Woods }
 
 // The unnamed wood has no id or name.
 pub data WoodReport is Json {
@@ -53,4 +53,20 @@ pub fn for_sheet(load: Load, saved: Woods, payload_kg: Int) -> List<SheetWood>? 
     WoodReport { wood_id, name, volume_m3, density_kg_m3 } = reports[aboard[at]]
     SheetWood { wood_id, name, volume_m3, density_kg_m3, kg: shares_kg[at] }
   })
+}
+
+// With less of a wood aboard, its density says too little to be remembered.
+const telling_m3: CubicMeters = 5
+
+// The saved wood, once a load with this on its sheet has been cleared.
+pub fn SheetWood.remembered_in(self, saved: Wood) -> Wood {
+  claim result.name == saved.name and result.least_kg_m3 == saved.least_kg_m3
+
+  // However wrong a load's scales were, its sheet moves a density by at most half of the gap.
+  claim 2 * (result.density_kg_m3 - saved.density_kg_m3).abs()
+    <= (@density_kg_m3 - saved.density_kg_m3).abs() + 1
+
+  if @volume_m3 < telling_m3 { return saved }
+  halfway = (saved.density_kg_m3 + @density_kg_m3) / 2
+  Wood { ..saved, density_kg_m3: max(halfway, saved.least_kg_m3) }
 }

@@ -71,12 +71,13 @@ fn truck() -> Text {
   ])
 }
 
-fn new_load(truck_id: Str, road_ids: [Text]) -> Text {
+// Each pile names its own wood, unless there are none.
+fn new_load(truck_id: Str, road_ids: [Text], wood_ids: [Text]) -> Text {
   days = list_of(14, i => json.quote("9999-01-{(i + 1).zero_pad(2)}"))
   piles = list_of(20, i => {
     fill(
-      `{"name":"$0","logs":100000,"logs_per_grab":100,"length_mm":1000,"thick_end_mm":50,"thin_end_mm":40}`,
-      [name(i)],
+      `{"name":"$0","logs":100000,"logs_per_grab":100,"length_mm":1000,"thick_end_mm":50,"thin_end_mm":40,"wood_id":$1}`,
+      [name(i), if wood_ids.is_empty() { "null" } else { json.quote(wood_ids[i]) }],
     )
   })
 
@@ -88,12 +89,14 @@ fn new_load(truck_id: Str, road_ids: [Text]) -> Text {
   ])
 }
 
-// Each bunk ends up with 100 logs on top, which gives the most ways to shift them.
+// Each bunk ends up with 100 logs on top, which gives the most ways to shift them. Every pile is
+// drawn on, and most bundles are of the last, which takes the longest to find.
 fn addition(revision: Int) -> Text {
   logs = if revision < 7 or revision == 498 { 100 } else { 1 }
+  pile = if 7 <= revision < 26 { revision - 7 } else { 19 }
   fill(
     `{"revision":$0,"change":{"type":"add","pile":"$1","logs":$2,"bunk":"$3","thick_ends":"front"}}`,
-    ["{revision}", name(19), "{logs}", name(min(revision, 7))],
+    ["{revision}", name(pile), "{logs}", name(min(revision, 7))],
   )
 }
 
@@ -122,8 +125,35 @@ fn main() {
     road_ids.push(api.post_json<Saved>("/roads", road(90_000)).id)
   }
 
+  var wood_ids = List<Text>()
+  for i in 0..1_000 {
+    wood = fill(`{"name":"$0","density_kg_m3":1000,"least_kg_m3":900}`, [name(i)])
+    wood_ids.push(api.post_json<Saved>("/woods", wood).id)
+  }
+
+  ids = [fill_truck(api, road_ids, []), fill_truck(api, road_ids, wood_ids)]
+
+  // The loads and their readings are really on the disk.
+  _ = exec.stop(server, :kill, 0s)
+  server = start()
+  set_limit(api, road_ids[49], 6_200)
+  for id in ids {
+    _ = api.post_json<Saved>("/loads/{id}/clear", "\{}")
+    _ = api.get("/sheets/{id}/text")
+  }
+
+  // On Windows, :term is a kill.
+  stopped = exec.stop(server, :term, 10s)
+  if stopped is not :exited(0) and Process.system() is not :windows {
+    panic("the server didn't stop cleanly")
+  }
+}
+
+// Returns the id of an open load that's just over a limit.
+fn fill_truck(api: web.Client, road_ids: [Text], wood_ids: [Text]) -> Text {
+  set_limit(api, road_ids[49], 90_000)
   truck_id = api.post_json<Saved>("/trucks", truck()).id
-  id = api.post_json<Saved>("/loads", new_load(truck_id, road_ids)).id
+  id = api.post_json<Saved>("/loads", new_load(truck_id, road_ids, wood_ids)).id
   for revision in 0..499 {
     _ = api.post_json<Guidance>("/loads/{id}/changes", addition(revision))
   }
@@ -133,19 +163,7 @@ fn main() {
   set_limit(api, road_ids[49], 6_100)
   expect_advice("shift", () => api.post_json<Guidance>("/loads/{id}/readings", reading(500)))
   expect_advice("shift", () => api.get_json<Guidance>("/loads/{id}"))
-
-  // The load and its reading are really on the disk.
-  _ = exec.stop(server, :kill, 0s)
-  server = start()
-  set_limit(api, road_ids[49], 6_200)
-  _ = api.post_json<Saved>("/loads/{id}/clear", "\{}")
-  _ = api.get("/sheets/{id}/text")
-
-  // On Windows, :term is a kill.
-  stopped = exec.stop(server, :term, 10s)
-  if stopped is not :exited(0) and Process.system() is not :windows {
-    panic("the server didn't stop cleanly")
-  }
+  id
 }
 
 fn set_limit(api: web.Client, road_id: Str, tandem_kg: Int) {

@@ -58,11 +58,13 @@ pub fn route_of(state: State, viewer: Viewer, trip: Trip) -> Route {
 
 // Looks up the woods that these piles name, as they are now.
 pub fn woods_of(state: State, viewer: Viewer, piles: [Pile]) -> Woods {
-  Map.of(piles.filter_map(pile => pile.wood_id), id => {
+  found = piles.filter_map(pile => pile.wood_id).map(id => {
     wood = viewer.get(state.woods, id)
       else fail error.new(422, "There's no wood with that id.", code: "unknown_wood")
     (id, wood)
   })
+
+  Map.of_pairs(found)
 }
 
 // The first guess at the density is on the heavy side, as green wood is.

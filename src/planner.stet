@@ -133,6 +133,8 @@ fn Planner.largest_like(self, one_log: Bundle) -> Bundle? {
   while largest.logs + 1 < too_many {
     // Rounding may hide a larger bundle that fits, but the one that is kept has always been tried.
     invariant may_add(@load, @limits, largest)
+    invariant largest == Bundle { ..one_log, logs: largest.logs } and largest.logs < too_many
+    invariant too_many > 100 or not may_add(@load, @limits, Bundle { ..one_log, logs: too_many })
 
     bundle = Bundle { ..largest, logs: (largest.logs + too_many) / 2 }
     if @fits(bundle) { largest = bundle } else { too_many = bundle.logs }

@@ -9,8 +9,8 @@ import ./load_routes { route_of, woods_of }
 import ./paging { Page, PageQuery }
 import ./printout
 import ./sheet { NotCleared, Sheet }
-import ./state { database, State }
-import ./wood { Woods }
+import ./state { FleetTable, RowKey, database }
+import ./wood { Wood, Woods }
 
 pub fn add_routes(edit router: http.Router<Text>) {
   router.write("POST /loads/:id/clear", clear)
@@ -32,18 +32,23 @@ fn clear(caller: SignedIn<Text>, request: Request, id: Str) -> Response {
       fail error.conflict("{explain(reason)}", code: "{reason}")
     }
 
-    remember_woods(edit state, viewer, issued, woods)
+    remember_woods(edit state.woods, viewer, issued, woods)
     state.loads.remove(viewer.key(id))
     state.sheets.insert(viewer.key(id), viewer.own(issued))
     Created(SheetReply { id, sheet: Flat(issued) }).respond()
   })
 }
 
-fn remember_woods(edit state: State, viewer: Viewer, issued: Sheet, saved: Woods) {
+fn remember_woods(edit rows: FleetTable<Wood>, viewer: Viewer, issued: Sheet, saved: Woods) {
+  claim every key: RowKey {
+    rows.row(key) == (old rows).row(key)
+      or (key.0 == viewer.fleet() and rows.row(key) is some(row) and row.owner == viewer.fleet())
+  }
+
   aboard = issued.woods else return
   for shown in aboard {
     id = shown.wood_id else continue
-    state.woods.put(viewer.key(id), viewer.own(shown.remembered_in(wood.named(saved, id))))
+    rows.put(viewer.key(id), viewer.own(shown.remembered_in(wood.named(saved, id))))
   }
 }
 

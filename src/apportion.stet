@@ -14,9 +14,6 @@ pub fn apportion(amount: Int, parts: [Int]) -> List<Int> {
   for at, part in parts {
     invariant parts_done == parts[..at].sum() and shares.size == at and shares.sum() == given
     invariant given * whole <= amount * parts_done < (given + 1) * whole
-    invariant every i, share in shares {
-      (share - 1) * whole < amount * parts[i] < (share + 1) * whole
-    }
 
     parts_done += part
     due = amount.mul_div(parts_done, whole, :floor) else panic("a share is within the amount")

@@ -81,8 +81,5 @@ pub fn keeps_fleets_apart(
   }
 
   after = outcome_of(state, caller, lookup, id, now)
-
-  // Without this step, the proof takes a long search.
-  prove identical(before, after) by { cases row }
   proof_only(identical(before, after))
 }

@@ -1,9 +1,7 @@
 # Notes
 
 ## Open questions
-- **How should the test for a stuck scale use each bundle's own wood?** It went by volume, which
-  points the wrong way when heavy logs come off and more light ones go on. The ticket gives no
-  numbers, so it keeps its half a cubic meter, and woods that move opposite ways cancel by weight.
+None.
 
 ## Rules that must always hold
 1. The service never tells me to add a bundle that it predicts, at its own wood's density, will put
@@ -23,6 +21,9 @@
     below it.
 11. The woods' weights on a sheet add up to its payload exactly, and none is under 0.
 12. Nothing that a loader does changes a wood, except that clearing a load moves its density.
+13. A report that I've retracted leaves no trace in my sheet's woods, or in the densities that the
+    fleet remembers.
+14. A retraction takes back one report, and never a pile or a trip.
 
 ## Other rules
 Limits
@@ -88,10 +89,21 @@ Estimates
     it as it's estimated to weigh, and over half a cubic meter has to be left.
 - So a bundle that's reported only after a later change has been weighed looks like a stuck scale.
   Taking a bundle off, weighing, and putting it back shows that the scale works. The same clears
-  the doubt after a reading that was too heavy, as with the grapple resting on the logs.
+  the doubt after a reading that was too heavy, as with the grapple resting on the logs. So
+  `check_scales` says to move the last logs back and report that, and not to retract.
+
+Retractions
+- A retraction brings back the estimate from before the report, but not the reading, so the truck has
+  to be weighed again before it's advised or cleared (3, 9).
+- The rules on estimates then go on as if neither the report nor the readings since it had been sent.
+  That includes a reading of the empty truck, and the tests for a stuck scale and a total that drops.
+- A wood that was first named since the report goes back to the density that it started at.
+- A report that was refused can't be retracted, and doesn't keep the one before it from being so.
+- A refused retraction isn't a report. It leaves the reading good, and the revision as it was.
+- A report that was saved before there were retractions can't be retracted.
 
 Advice
-- Nothing is proposed until the scales have been read since the last change.
+- Nothing is proposed until the scales have been read since the last change or retraction.
 - A proposal also has to fit if its logs are 10% heavier than estimated. A shift or a removal
   adds 20 points to that if the estimate was over a limit just before it, up to 50 times, so that the
   same logs don't go on and off for ever. The test of whether a shift or a removal would lift a

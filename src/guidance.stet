@@ -129,7 +129,7 @@ table action_of(next: Advice) -> Action {
 fn sentence_for(next: Advice) -> Text {
   match next {
     :weigh => "Read the scales."
-    :check_scales => "That reading doesn't match the logs on record. Check the scales and the list of bundles, and read again. If both are right, undo the last change first."
+    :check_scales => "That reading doesn't match the logs on record. Check the scales and the list of bundles, and read again. If both are right, first find the logs of the last change, move those logs back and report that."
     :make(:add(bundle)) => "Put {count(bundle.logs)} from pile {bundle.pile} in bunk {bundle.bunk}, thick ends to the {bundle.thick_ends}."
     :make(:shift(shift)) if shift.from == shift.to =>
       "Turn the top {count(shift.logs)} in bunk {shift.from}, thick ends to the {shift.thick_ends}."

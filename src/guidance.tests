@@ -19,9 +19,10 @@ test "a proposal comes with the weights that it should lead to" {
 
 test sentence_for {
   :make(:add(Bundle { pile: "fir", logs: 1, bunk: "b", thick_ends: :rear })) => "Put 1 log from pile fir in bunk b, thick ends to the rear."
-  :weigh => "Read the scales."
-  :stop  => "Stop. No more logs from these piles will fit."
-  :stuck => "The truck is over a limit, and no one move helps. Unload it, or choose another route."
+  :weigh        => "Read the scales."
+  :check_scales => "That reading doesn't match the logs on record. Check the scales and the list of bundles, and read again. If both are right, first find the logs of the last change, move those logs back and report that."
+  :stop         => "Stop. No more logs from these piles will fit."
+  :stuck        => "The truck is over a limit, and no one move helps. Unload it, or choose another route."
   :make(:shift(Shift { from: "a", logs: 2, to: "b", thick_ends: :rear })) => "Move the top 2 logs from bunk a to bunk b, thick ends to the rear."
   :make(:shift(Shift { from: "a", logs: 2, to: "a", thick_ends: :front })) => "Turn the top 2 logs in bunk a, thick ends to the front."
   :make(:remove(Removal { from: "a", logs: 1 })) => "Take the top 1 log off bunk a."

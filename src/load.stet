@@ -1,5 +1,5 @@
 // A truck as it's being filled: what's on it, and what it's thought to weigh.
-part load_upgrade
+part load_retraction, load_upgrade
 
 import json { Json }
 import server/store
@@ -34,6 +34,7 @@ pub type Refusal =
   | pile_exists
   | stale_revision
   | wrong_axles
+  | nothing_to_retract
 
 pub Refusal is Json
 
@@ -46,18 +47,25 @@ pub type Load {
   pub readonly woods: List<LoadWood>,       // In the order that the piles first name them.
   pub readonly weights: Weights,
   pub readonly empty_weights: Weights,
-  pub readonly reading: Reading? = none,  // The latest one, unless a report has come after it.
-  pub readonly revision: Int = 0,         // The number of reports and readings so far.
+  pub readonly reading: Reading? = none,  // The latest one, until a report or a retraction.
+  pub readonly revision: Int = 0,         // The number of reports, readings and retractions.
   guessed_density: Density,
-  corrections: Int = 0,         // The number of shifts and removals from an overloaded truck.
-  marks: List<ScaleMark> = [],  // One for each group, once there has been a believable reading.
-  has_changed: Bool = false,    // Since the last believable reading.
-  heaviest_past_kg: Int = 0,    // As `heaviest_kg`, of the readings that are gone.
+  corrections: Int = 0,            // The number of shifts and removals from an overloaded truck.
+  marks: List<ScaleMark> = [],     // One for each group, once there has been a believable reading.
+  has_changed: Bool = false,       // Since the last believable reading.
+  heaviest_past_kg: Int = 0,       // As `heaviest_kg`, of the readings that are gone.
+  checkpoint: Checkpoint? = none,  // From just before the report that can be retracted.
 }
   claim @stacks.size == @truck.bunks.size and @corrections >= 0
   claim @weights.axles_kg.size == @truck.axle_groups.size
   claim @empty_weights.axles_kg.size == @truck.axle_groups.size
   claim if @reading is some(reading) { reading.axles_kg == @weights.axles_kg }
+  claim if @checkpoint is some(before) {
+    before.stacks.size == @truck.bunks.size
+      and before.corrections >= 0
+      and before.weights.axles_kg.size == @truck.axle_groups.size
+      and before.empty_weights.axles_kg.size == @truck.axle_groups.size
+  }
 
   // No reading outlasts a change to what's on the truck, and the revision that it had never comes
   // back.
@@ -360,6 +368,7 @@ pub fn Load.apply(edit self, revision: Int, change: Change, route: Route) {
   }
 
   refusal: Refusal? = if revision == @revision { @refusal(change) } else { :stale_revision }
+  if refusal is none { @checkpoint = @as_checkpoint() }
   @heaviest_past_kg = if refusal is none { 0 } else { @heaviest_kg() }
   @reading = none
   @revision += 1

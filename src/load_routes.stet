@@ -179,6 +179,7 @@ fn error_for(refusal: Refusal) -> error.Error {
     :too_many_piles => (409, "The load has too many piles.")
     :pile_exists => (409, "The load already has a pile of that name.")
     :stale_revision => (409, "The load isn't at that revision. Look at it again.")
+    :nothing_to_retract => (409, "The load has no report that can be retracted.")
   }
 
   error.new(status, "{message}", code: "{refusal}")

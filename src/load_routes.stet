@@ -7,7 +7,7 @@ import server/verbs { Verbs }
 import ./access { Viewer }
 import ./guidance { Guidance, guidance_for }
 import ./load { Load, Refusal }
-import ./open_load { ChangeMade, Entry, OpenLoad, ScaleReading, Trip }
+import ./open_load { ChangeMade, Entry, OpenLoad, Retraction, ScaleReading, Trip }
 import ./paging { Page, PageQuery }
 import ./route { Route }
 import ./state { database, State }
@@ -18,6 +18,7 @@ pub fn add_routes(edit router: http.Router<Text>) {
 
   // allow(mass-assignment): a change's fields are all the loader's to report.
   router.write("POST /loads/:id/changes", record_change)
+  router.write("POST /loads/:id/retract", retract)
   router.write("POST /loads/:id/readings", record_reading)
 
   // allow(mass-assignment): so are a trip's.
@@ -103,6 +104,10 @@ fn record_change(caller: SignedIn<Text>, request: Request, id: Str, made: Change
   body = saved.bytes() else panic("a refusal has no secret in it")
   refused = json.decode<RefusedReport>(body)
   http.json(error_for(refused.error).status, json.encode(refused))
+}
+
+fn retract(caller: SignedIn<Text>, request: Request, id: Str, sent: Retraction) -> Response {
+  update(caller, request, id, :retraction(sent))
 }
 
 fn record_reading(

@@ -1,8 +1,9 @@
-import server/scenarios
+import server/scenarios { kill, start }
 import ./samples { birch_json, highway_json, long_spruce_json, pine_json, semi_json, spruce_json }
 import ./scenes {
   add_row, load_json, mixed_landing, nearly_full_landing, of_each_wood, one_grab, open_landing,
-  pile_of, rigid_landing, sign_up, trip_json, two_woods_landing, with_server,
+  Landing, hire, pile_of, rigid_landing, saved_densities, sign_up, trip_json, two_woods_landing,
+  with_server,
 }
 
 with scenarios
@@ -260,5 +261,161 @@ test "a reading is judged once, by the least densities that are saved at the tim
     reply = landing.read(6_300, 16_400, if is_lowered { 17_900 } else { 18_000 })
     expect reply.text_at("next.action") == "add"
     expect densities(reply)[1] == if is_lowered { 852 } else { 900 }
+  })
+}
+
+// ## Retractions
+
+fn axles_kg(reply: scenarios.Reply) -> List<Int> {
+  List.filled_by(3, i => reply.int_at("estimate.axle_groups.{i}.kg"))
+}
+
+// Whether a reply has the logs, the estimate and the woods that an earlier one had.
+fn is_back_at(reply: scenarios.Reply, earlier: scenarios.Reply) -> Bool {
+  ["bundles", "piles", "estimate", "woods", "volume_m3", "density_kg_m3"].all(field => {
+    reply.json_at(field) == earlier.json_at(field)
+  })
+}
+
+test "birch that was reported as pine and weighed leaves no trace once that's retracted" {
+  with_server(() => {
+    ann = sign_up("ann")
+    landing = Landing { ..two_woods_landing(ann), client: hire(ann, "lee").1 }
+    before = landing.look()
+    _ = landing.put_on(6, "pine", "front")
+    expect densities(landing.read(6_070, 14_100, 22_380))[0] == 638
+
+    reply = landing.retract(7)
+    expect reply.status() == 200 and reply.int_at("revision") == 8 and is_back_at(reply, before)
+    expect reply.int_at("bundles.size") == 2
+    for i in 0..2 {
+      expect reply.int_at("bundles.{i}.logs") == 40 and reply.int_at("piles.{i}.logs_left") == 260
+    }
+
+    expect densities(reply) == [573, 1_084] and axles_kg(reply) == [5_890, 12_450, 21_660]
+
+    _ = landing.put_on(6, "birch", "front")
+    _ = landing.read(6_070, 14_100, 22_380)
+    expect of_each_wood(landing.clear(), "kg") == [9_000, 19_550]
+    expect saved_densities(ann) == [536, 1_042]
+  })
+}
+
+test "retracting a removal or a shift makes its bundle whole again" {
+  with_server(() => {
+    landing = two_woods_landing(sign_up("ann"))
+    before = landing.look()
+    for change in [
+      `{"type":"remove","from":"rear","logs":10}`,
+      `{"type":"shift","from":"rear","logs":10,"to":"front","thick_ends":"front"}`,
+    ] {
+      expect landing.make(change).status() == 200
+      reply = landing.take_back()
+      expect is_back_at(reply, before) and reply.int_at("bundles.size") == 2
+      expect reply.int_at("bundles.1.logs") == 40 and reply.int_at("piles.1.logs_left") == 260
+    }
+  })
+}
+
+test "a retraction goes back one report, and the one before it is still to be weighed" {
+  with_server(() => {
+    landing = mixed_landing(sign_up("ann"))
+    _ = landing.put_on(30, "pine", "front")
+    _ = landing.put_on(100, "birch", "rear")
+    expect landing.take_back().int_at("estimate.total_kg") == 19_867  // The pine is rounded up.
+
+    again = landing.take_back()
+    expect again.status() == 409 and again.text_at("error") == "nothing_to_retract"
+
+    _ = landing.put_on(10, "birch", "rear")
+    expect densities(landing.read(5_550, 9_400, 9_630)) == [549, 1_045]
+  })
+}
+
+test "a retraction takes back the wider margin, and adding the log back doesn't" {
+  is_retracted = each(true, false)
+  with_server(() => {
+    landing = two_woods_landing(sign_up("ann"))
+    road = "/roads/{landing.road_id}"
+    _ = landing.client.put(road, highway_json.replace("46000", "39900"))
+    _ = landing.make(`{"type":"remove","from":"rear","logs":1}`)
+    _ = if is_retracted { landing.take_back() } else { landing.put_on(1, "birch", "rear") }
+    _ = landing.client.put(road, highway_json.replace("46000", "40270"))
+
+    reply = landing.read(5_890, 12_450, 21_660)
+    expect reply.text_at("next.action") == if is_retracted { "add" } else { "stop" }
+    if is_retracted {
+      expect reply.text_at("next.change.pile") == "pine" and reply.int_at("next.change.logs") == 1
+    }
+  })
+}
+
+test "a reading after a retraction is judged and learned from as if there had been no report" {
+  with_server(() => {
+    landing = two_woods_landing(sign_up("ann"))
+    _ = landing.put_on(6, "pine", "front")
+    _ = landing.read(6_070, 14_100, 22_380)
+    _ = landing.take_back()
+    reply = landing.read(5_890, 12_450, 21_960)
+    expect reply.text_at("next.action") == "add" and densities(reply) == [573, 1_102]
+  })
+}
+
+test "a retraction keeps later piles and trips, works after a restart, and isn't repeated" {
+  with_server(() => {
+    landing = two_woods_landing(sign_up("ann"))
+    bundles = landing.look().json_at("bundles")
+    _ = landing.put_on(6, "pine", "front")
+    _ = landing.add_pile(long_spruce_json)
+    tomorrow = trip_json(landing.road_id, "2027-03-02")
+    _ = landing.client.put("/loads/{landing.id}/trip", tomorrow)
+    expect landing.put_on(6, "pine", "roof").int_at("revision") == 7
+
+    kill()
+    start([])
+    reply = landing.with_key("oops").retract(7)
+    expect reply.json_at("bundles") == bundles and reply.json_at("trip") == tomorrow
+    expect reply.int_at("piles.size") == 3 and densities(reply) == [573, 1_084, 1_000]
+
+    expect landing.with_key("oops").retract(7).body == reply.body
+    expect landing.look().body == reply.body and reply.int_at("revision") == 8
+  })
+}
+
+test "a retraction that's refused changes nothing" {
+  with_server(() => {
+    landing = mixed_landing(sign_up("ann"))
+    unloaded = landing.look()
+    for (revision, code) in [(1, "nothing_to_retract"), (0, "stale_revision")] {
+      refused = landing.retract(revision)
+      expect refused.status() == 409 and refused.text_at("error") == code
+    }
+
+    expect landing.look().body == unloaded.body and unloaded.int_at("revision") == 1
+
+    _ = landing.put_on(40, "pine", "front")
+    weighed = landing.read(5_650, 10_300, 7_050)
+    expect landing.retract(2).text_at("error") == "stale_revision"
+    expect Landing { ..landing, client: sign_up("bo") }.retract(3).status() == 404
+    expect landing.look().body == weighed.body and landing.clear().status() == 201
+    expect landing.retract(3).status() == 409 and landing.retract(3).text_at("error") == "cleared"
+  })
+}
+
+test "no reading from before a retraction can clear the load" {
+  is_weighed_since = each(false, true)
+  with_server(() => {
+    landing = two_woods_landing(sign_up("ann"))
+    _ = landing.put_on(6, "pine", "front")
+    if is_weighed_since { _ = landing.read(6_070, 14_100, 22_380) }
+    reply = landing.take_back()
+    expect reply.text_at("next.action") == "weigh"
+
+    late = landing.weigh(reply.int_at("revision") - 1, 5_890, 12_450, 21_660)
+    expect late.text_at("error") == "stale_revision"
+    expect landing.clear().text_at("error") == "not_weighed"
+
+    _ = landing.read(5_890, 12_450, 21_660)
+    expect of_each_wood(landing.clear(), "kg") == [9_000, 17_000]
   })
 }

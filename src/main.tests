@@ -32,8 +32,10 @@ fn set_up_fleet(name: Str) -> Customer {
   _ = landing.add_pile(pile_of("b", wood_id))
   _ = landing.report(0, one_grab)
   _ = landing.report(1, `{"type":"shift","from":"middle","logs":2,"to":"rear","thick_ends":"rear"}`)
-  _ = landing.report(2, `{"type":"remove","from":"middle","logs":1}`)
-  _ = landing.weigh(3, 5_060, 5_000, 6_000)
+  _ = landing.report(2, `{"type":"remove","from":"middle","logs":2}`)
+  _ = landing.retract(3)
+  _ = landing.report(4, `{"type":"remove","from":"middle","logs":1}`)
+  _ = landing.weigh(5, 5_060, 5_000, 6_000)
   _ = scenes.weighed_landing(manager).clear()
 
   (_, loader) = hire(manager, "{name}-loader")
@@ -112,6 +114,7 @@ test "nobody else can tell that Ann has a truck and a load, or has cleared it" w
     stolen = Landing { ..bos, id: opened.text_at("id") }
     for reply in [
       stolen.report(2, one_grab),
+      stolen.retract(2),
       stolen.weigh(2, 5_100, 5_300, 5_800),
       stolen.clear(),
       bos.client.put("/loads/{stolen.id}/trip", trip_json(bos.road_id)),

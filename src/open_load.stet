@@ -21,11 +21,18 @@ pub fn OpenLoad.can_follow(self, earlier: OpenLoad, now: Moment) -> Bool {
 
 pub data ChangeMade is Json { revision: Int, change: Change }
 
+pub data Retraction is Json { revision: Int }
+
 // `axles_kg` has a weight for each of the truck's groups, by name.
 pub data ScaleReading is Json { revision: Int, axles_kg: Map<Text, Kg> }
 
 // What a loader can send about an open load.
-pub type Entry = change(ChangeMade) | reading(ScaleReading) | trip(Trip) | pile(Pile)
+pub type Entry =
+  | change(ChangeMade)
+  | retraction(Retraction)
+  | reading(ScaleReading)
+  | trip(Trip)
+  | pile(Pile)
 
 // `route` is that of the trip as it stands before the entry. `saved` has the woods that the load
 // or the entry names.
@@ -50,6 +57,7 @@ pub fn OpenLoad.record(edit self, entry: Entry, route: Route, saved: Woods, now:
 
   match entry {
     :change(made) => @load.apply(made.revision, made.change, route)
+    :retraction(sent) => @load.retract(sent.revision)
     :reading(sent) => {
       groups = @load.truck.axle_groups
       if sent.axles_kg.size != groups.size { fail Refusal.wrong_axles }

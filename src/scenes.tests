@@ -72,6 +72,10 @@ pub fn Landing.report(self, revision: Int, change_json: Str) -> Reply {
   @client.post("/loads/{@id}/changes", "\{\"revision\":{revision},\"change\":{change_json}}")
 }
 
+pub fn Landing.retract(self, revision: Int) -> Reply {
+  @client.post("/loads/{@id}/retract", json.object().put("revision", revision).finish())
+}
+
 pub fn Landing.add(self, revision: Int, logs: Int, bunk: Str) -> Reply {
   bundle = json.object().put("type", "add").put("pile", "spruce").put("logs", logs)
   @report(revision, bundle.put("bunk", bunk).put("thick_ends", "front").finish())
@@ -132,7 +136,7 @@ pub fn two_woods_landing(client: TestClient) -> Landing {
   landing
 }
 
-// These three go by the load's current revision.
+// These four go by the load's current revision.
 pub fn Landing.read(self, steer: Int, drive: Int, trailer: Int) -> Reply {
   @weigh(@look().int_at("revision"), steer, drive, trailer)
 }
@@ -145,6 +149,8 @@ pub fn Landing.put_on(self, logs: Int, pile: Str, bunk: Str) -> Reply {
   bundle = json.object().put("type", "add").put("pile", pile).put("logs", logs)
   @make(bundle.put("bunk", bunk).put("thick_ends", "front").finish())
 }
+
+pub fn Landing.take_back(self) -> Reply { @retract(@look().int_at("revision")) }
 
 // The path of an open load's wood.
 pub fn Landing.wood_path(self, at: Int) -> Text { "/woods/{@look().text_at("woods.{at}.wood_id")}" }

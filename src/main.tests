@@ -170,6 +170,32 @@ test "a refused report that's sent several times at once under one key counts on
   })
 }
 
+test "a retraction that races a report never takes that one back" with scenarios {
+  with_server(() => {
+    landing = scenes.weighed_landing(sign_up("ann"))
+    statuses = simulate(only: [], () => tasks.map_index(3, i => {
+      if i == 0 { landing.report(2, one_grab).status() } else { landing.retract(2).status() }
+    }))
+
+    expect statuses.sorted() == [200, 409, 409]
+    expect landing.look().int_at("bundles.size") == if statuses[0] == 200 { 2 } else { 0 }
+  })
+}
+
+test "a retraction and a clearance that race never both succeed" with scenarios {
+  with_server(() => {
+    ann = sign_up("ann")
+    landing = scenes.two_woods_landing(ann)
+    statuses = simulate(only: [], () => tasks.map_index(2, i => {
+      if i == 0 { landing.clear().status() } else { landing.retract(5).status() }
+    }))
+
+    expect statuses == [201, 409] or statuses == [409, 200]
+    expect scenes.saved_densities(ann)
+      == if statuses[0] == 201 { [536, 1_042] } else { [500, 1_000] }
+  })
+}
+
 test "when two loaders open a load on one truck, only one succeeds" with scenarios {
   with_server(() => {
     ann = sign_up("ann")
@@ -236,6 +262,20 @@ test "whatever fails, a report that was refused has discarded the reading, and j
 
     expect landing.with_key("late").report(1, one_grab).int_at("revision") == 3
     expect landing.look().int_at("revision") == 3
+  })
+}
+
+test "whatever fails, a retraction that was acknowledged is kept, and a retry gets its reply"
+    with scenarios {
+  set_time_limit(5m)
+  with_server(() => {
+    landing = scenes.weighed_landing(sign_up("ann"))
+    reply = simulate(() => landing.with_key("oops").retract(2))
+    if reply.end is :status(200) { expect landing.look().body == reply.body }
+
+    retried = landing.with_key("oops").retract(2)
+    expect retried.int_at("revision") == 3 and retried.int_at("bundles.size") == 0
+    expect landing.look().body == retried.body
   })
 }
 

@@ -350,6 +350,8 @@ type Step =
   | add_log
   | misreport(Mistake)
   | garble
+  | retract
+  | retract_late
   | weigh
   | weigh_heavy
   | weigh_late
@@ -361,9 +363,10 @@ type Mistake = late | early | wrong_pile | wrong_bunk | too_many_logs
 
 type Steps = List<Step> where it.size <= 10
 
-// `drive_kg` is what the scales have shown for the drive axles since the last report.
+// `drive_kg` is what the scales have shown for the drive axles since the last report or retraction.
 data Model {
-  revision: Int = 2,
+  revision: Int = 5,
+  can_retract: Bool = false,
   drive_kg: Int? = 5_300,
   trailer_kg: Int = 6_000,
   limit_kg: Int = 17_000,
@@ -387,9 +390,16 @@ fn take_step(landing: Landing, edit model: Model, step: Step, number: Int) {
   match step {
     :add_log => {
       expect landing.report(model.revision, one_log).status() == 200
-      model = Model { ..model, revision: model.revision + 1, drive_kg: none }
+      model = Model { ..model, revision: model.revision + 1, drive_kg: none, can_retract: true }
       model.trailer_kg += 180
     }
+    :retract if model.can_retract => {
+      expect landing.retract(model.revision).status() == 200
+      model = Model { ..model, revision: model.revision + 1, drive_kg: none, can_retract: false }
+      model.trailer_kg -= 180
+    }
+    :retract => expect landing.retract(model.revision).text_at("error") == "nothing_to_retract"
+    :retract_late => expect landing.retract(model.revision - 1).text_at("error") == "stale_revision"
     :weigh | :weigh_heavy => {
       drive_kg = if step is :weigh { 5_400 } else { 5_401 }
       expect landing.weigh(model.revision, 5_100, drive_kg, model.trailer_kg).status() == 200
@@ -424,6 +434,12 @@ test "after any steps, a load is cleared exactly if it has had a legal reading s
 ) {
   with_server(() => {
     landing = weighed_landing(sign_up("ann"))
+
+    // This leaves nothing to retract, so that no step can empty the truck.
+    _ = landing.report(2, one_log)
+    _ = landing.retract(3)
+    _ = landing.weigh(4, 5_100, 5_300, 5_800)
+
     var model = Model {}
     for number, step in steps {
       take_step(landing, edit model, step, number)

@@ -92,7 +92,7 @@ fn new_load(truck_id: Str, road_ids: [Text], wood_ids: [Text]) -> Text {
 // Each bunk ends up with 100 logs on top, which gives the most ways to shift them. Every pile is
 // drawn on, and most bundles are of the last, which takes the longest to find.
 fn addition(revision: Int) -> Text {
-  logs = if revision < 7 or revision == 498 { 100 } else { 1 }
+  logs = if revision < 7 or revision >= 498 { 100 } else { 1 }
   pile = if 7 <= revision < 26 { revision - 7 } else { 19 }
   fill(
     `{"revision":$0,"change":{"type":"add","pile":"$1","logs":$2,"bunk":"$3","thick_ends":"front"}}`,
@@ -138,6 +138,7 @@ fn main() {
   server = start()
   set_limit(api, road_ids[49], 6_200)
   for id in ids {
+    retract_twice(api, id)
     _ = api.post_json<Saved>("/loads/{id}/clear", "\{}")
     _ = api.get("/sheets/{id}/text")
   }
@@ -164,6 +165,18 @@ fn fill_truck(api: web.Client, road_ids: [Text], wood_ids: [Text]) -> Text {
   expect_advice("shift", () => api.post_json<Guidance>("/loads/{id}/readings", reading(500)))
   expect_advice("shift", () => api.get_json<Guidance>("/loads/{id}"))
   id
+}
+
+// Takes back a report from before the kill, and then one that made the most bundles that a load may
+// have. The load ends up with the logs and the reading that it had.
+fn retract_twice(api: web.Client, id: Str) {
+  expect_advice("weigh", () => api.post_json<Guidance>("/loads/{id}/retract", `{"revision":501}`))
+  for revision in [502, 503] {
+    _ = api.post_json<Guidance>("/loads/{id}/changes", addition(revision))
+  }
+
+  expect_advice("weigh", () => api.post_json<Guidance>("/loads/{id}/retract", `{"revision":504}`))
+  _ = api.post_json<Guidance>("/loads/{id}/readings", reading(505))
 }
 
 fn set_limit(api: web.Client, road_id: Str, tandem_kg: Int) {

@@ -83,7 +83,7 @@ pub fn Load.new(
   saved: Woods = Map(),
 ) -> Load {
   claim result.reading is none and result.revision == 0 and result.truck == truck
-  claim result.corrections == 0
+  claim result.corrections == 0 and result.checkpoint is none
 
   weights = listed_empty_weights(truck)
   stacks = truck.bunks.map(_ => List<Bundle>())
@@ -183,11 +183,29 @@ fn Load.sum_over_bundles(self, amount: fn(Bundle) -> Int) -> Int {
   @stacks.sum(stack => stack.sum(bundle => amount(bundle)))
 }
 
+spec fn Load.first_density_of(self, pile: Pile, saved: Woods) -> Density {
+  if pile.wood_id is some(id) and saved.get(id) is some(named) {
+    named.density_kg_m3
+  } else {
+    @guessed_density
+  }
+}
+
 // This changes nothing on the truck, so a reading stays good.
 pub fn Load.add_pile(edit self, take pile: Pile, saved: Woods = Map()) {
   claim identical(self, Load { ..old self, piles: @piles, woods: @woods })
   claim @woods.size >= old @woods.size and @woods[..old @woods.size] == old @woods
   claim if succeeds { @piles == old @piles + [pile] }
+  claim fails == ((old @piles).any(other => other.name == pile.name) or old @piles.size == 20)
+  claim if fails { identical(self, old self) }
+
+  claim if succeeds {
+    if (old @woods).any(known => known.id == pile.wood_id) {
+      @woods == old @woods
+    } else {
+      @woods == old @woods + [LoadWood(pile.wood_id, @first_density_of(pile, saved))]
+    }
+  }
 
   if @piles.any(other => other.name == pile.name) { fail Refusal.pile_exists }
   if @piles.size == wood.max_piles { fail Refusal.too_many_piles }
@@ -358,6 +376,14 @@ pub fn Load.apply(edit self, revision: Int, change: Change, route: Route) {
         + (if change is :add(_) or route.allows(@truck, old @weights) { 0 } else { 1 })
   }
 
+  claim if succeeds {
+    @checkpoint == (old self).as_checkpoint() and @has_sources_of(old self)
+  }
+
+  claim if succeeds {
+    @woods == (old @woods).map(known => LoadWood { ..known, basis: known.latest })
+  }
+
   claim if fails {
     identical(self, Load {
       ..old self,
@@ -404,6 +430,7 @@ pub fn Load.weigh(edit self, revision: Int, axles_kg: [Kg], now: Moment, saved: 
       and @corrections == old @corrections
   }
 
+  claim @checkpoint == old @checkpoint and @has_sources_of(old self)
   claim if fails { identical(self, old self) }
 
   if revision != @revision { fail Refusal.stale_revision }

@@ -159,6 +159,10 @@ fn record_in(
       and viewer.read(stored) is some(saved)
       and saved.can_follow(earlier, now)
       and (entry is not :change(_) or saved.load.reading is none)
+      and (entry is not :retraction(_)
+        or (saved.trip == earlier.trip
+          and saved.load.piles == earlier.load.piles
+          and saved.load.reading is none))
   }
 
   var open = access.find_load(state, viewer, id), refusal: Refusal? = none

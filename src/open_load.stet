@@ -53,6 +53,15 @@ pub fn OpenLoad.record(edit self, entry: Entry, route: Route, saved: Woods, now:
     @load.reading is none and @load.revision == old @load.revision + 1
   }
 
+  // A retraction never takes back a pile or a trip, and no earlier reading counts after it.
+  claim if entry is :retraction(sent) {
+    @trip == old @trip
+      and @load.piles == old @load.piles
+      and if succeeds {
+        sent.revision == old @load.revision and @load.reading is none
+      }
+  }
+
   claim if fails and entry is not :change(_) { identical(self, old self) }
 
   match entry {

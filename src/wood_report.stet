@@ -70,3 +70,10 @@ pub fn SheetWood.remembered_in(self, saved: Wood) -> Wood {
   halfway = (saved.density_kg_m3 + @density_kg_m3) / 2
   Wood { ..saved, density_kg_m3: max(halfway, saved.least_kg_m3) }
 }
+
+// A retraction leaves a load like one that never had the report, so their sheets' woods are the
+// same.
+pub proof fn ignores_retractions(a: Load, b: Load, saved: Woods, payload_kg: Int) {
+  require a.is_like(b) and payload_kg > 0
+  claim for_sheet(a, saved, payload_kg) == for_sheet(b, saved, payload_kg)
+}

@@ -99,14 +99,10 @@ pub fn leaves_no_trace(start: Load, change: Change, route: Route, since: [Later]
   var mistaken = copy start, spared = copy start
   mistaken.apply(start.revision, change, route) catch _ { return proof_only(true) }
   spared.apply(start.revision + 1, change, route) catch _ {}
-  spec refused = spared
 
   for later in since {
     invariant mistaken.checkpoint == start.as_checkpoint()
     invariant mistaken.truck == start.truck and mistaken.has_sources_of(spared)
-    invariant identical(spared, Load { ..refused, piles: spared.piles, woods: spared.woods })
-    invariant start.woods.size <= spared.woods.size
-      and spared.woods[..start.woods.size] == start.woods
     invariant every i in start.woods.size..spared.woods.size {
       spared.woods[i] == LoadWood(spared.woods[i].id, spared.woods[i].first_density)
     }

@@ -445,6 +445,15 @@ fn Yard.follow_advice_for(edit self, changes: Int) {
   }
 }
 
+test "following the advice with a stuck steering scale ends in doubt by the fifth grab" {
+  var yard = Yard(samples.flatbed(), [samples.long_spruce()], highway_route(), 900)
+  yard.load = Load(yard.load.truck, yard.load.piles, 1_000)
+  yard.real.stick_scale(0)
+  yard.follow_advice_for(5)
+  expect yard.advice() == :check_scales
+  expect sheet.issue(yard.load, yard.route, morning, "ann") fails :doubtful_reading
+}
+
 test "whichever scales stick, and whenever, no group is cleared at 1,500 kg over its limit" (
   shape: Shape,
   density: RealDensity,

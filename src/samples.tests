@@ -25,6 +25,11 @@ pub const two_bunk_semi_json = `{"name":"Semi 7","max_total_kg":52000,"axle_grou
 // A rigid truck whose bunk is behind its drive axles, so that each log lightens the steering axle.
 pub const rigid_json = `{"name":"Rigid","max_total_kg":28000,"axle_groups":[{"name":"steer","kind":"steer","at_mm":0,"empty_kg":4000,"max_kg":8000},{"name":"drive","kind":"tandem","at_mm":5300,"empty_kg":5300,"max_kg":21000}],"bunks":[{"name":"rear","rear_axles":"drive","center_mm":7100,"width_mm":2300,"height_mm":2800,"min_log_mm":3000,"max_log_mm":6000}]}`
 
+// A rigid truck whose steering axle takes about a fifth of each bundle, or less.
+pub const flatbed_json = `{"name":"Flatbed","max_total_kg":32000,"axle_groups":[{"name":"steer","kind":"steer","at_mm":0,"empty_kg":6000,"max_kg":7000},{"name":"drive","kind":"tridem","at_mm":6000,"empty_kg":5000,"max_kg":24000}],"bunks":[{"name":"bed","rear_axles":"drive","center_mm":4900,"width_mm":2300,"height_mm":2800,"min_log_mm":3000,"max_log_mm":6000}]}`
+
+pub fn flatbed() -> Truck { json.decode<Truck>(flatbed_json) }
+
 fn axles(name: Name, kind: AxleKind, at_mm: PositionMm, empty_kg: Kg) -> AxleGroup {
   AxleGroup { name, kind, at_mm, empty_kg, max_kg: 27_000 }
 }
@@ -94,6 +99,8 @@ pub fn spruce_sized(wood_id: Name) -> Pile { Pile { ..spruce(), name: wood_id, w
 
 // The pile in README.md.
 pub const long_spruce_json = `{"name":"spruce","logs":300,"logs_per_grab":6,"length_mm":5500,"thick_end_mm":340,"thin_end_mm":260}`
+
+pub fn long_spruce() -> Pile { json.decode<Pile>(long_spruce_json) }
 
 // These have no taper and are a shade under a cubic meter, so their weights are easy to work out.
 pub fn cylinders() -> Pile {

@@ -230,6 +230,33 @@ test "a reply and a sheet have the strictest limits of all the trip's roads and 
   })
 }
 
+// ## Scales that stick
+
+fn expect_doubted(landing: Landing) {
+  expect landing.look().text_at("next.action") == "check_scales"
+  refused = landing.clear()
+  expect refused.status() == 409 and refused.text_at("error") == "doubtful_reading"
+}
+
+test "a stuck scale is noticed on a group that takes little of each bundle" {
+  (first_kg, second_kg) = each((6_000, 6_000), (6_000, 6_040), (6_600, 7_810))
+  with_server(() => {
+    landing = open_landing(sign_up("ann"), samples.flatbed_json, long_spruce_json)
+    twelve = `{"type":"add","pile":"spruce","logs":12,"bunk":"bed","thick_ends":"rear"}`
+    _ = landing.weigh(0, 6_000, 5_000)
+    _ = landing.report(1, twelve)
+    expect landing.weigh(2, first_kg, 8_620).text_at("next.action") == "add"
+
+    _ = landing.report(3, twelve.replace("12", "24"))
+    reply = landing.weigh(4, second_kg, 15_860)
+    if second_kg == 7_810 {
+      expect reply.text_at("next.action") == "remove"
+    } else {
+      expect_doubted(landing)
+    }
+  })
+}
+
 // ## Several woods
 
 test "a sheet and its print have each wood's weight, and stay as they are whatever becomes of it" {

@@ -284,6 +284,64 @@ test "on a truck of any shape, scales that miss most of a large load are doubted
   expect load.reading?.is_doubtful == true
 }
 
+// ## Scales that stick, on a truck of any shape
+
+// A load whose scales are true, apart from one. The wood is seldom what the service first guesses.
+type Trial { load: Load, real: RealTruck, group: Int, predicted_kg: Int = 0 }
+
+fn Trial.new(edit rng: random.Rng) -> Trial {
+  (truck, piles) = (any_truck(edit rng), [cylinders(), spruce()])
+  (guess, density) = (rng.between(200, 1_500), rng.between(200, 1_500))
+  Trial {
+    load: Load(truck, piles, guess),
+    real: RealTruck(truck, piles, [density, density]),
+    group: rng.below(truck.axle_groups.size),
+  }
+}
+
+// Reports a change, and adds up how far the service predicts that it moves the one scale.
+fn Trial.report(edit self, change: Change) {
+  before_kg = @load.weights.axles_kg[@group]
+  @load.make(change)
+  @predicted_kg += @load.weights.axles_kg[@group] - before_kg
+}
+
+fn Trial.make(edit self, change: Change) {
+  @real.make(change)
+  @report(change)
+}
+
+// Reads the scales with the one showing `kg`. A wild reading has another that no wood explains.
+fn Trial.believes(edit self, kg: Kg, is_wild: Bool = false) -> Bool {
+  var axles_kg = @real.axles_kg().map(real_kg => Kg(real_kg.round().to_int_clamped(1, 500_000)))
+  axles_kg[@group] = kg
+  if is_wild { axles_kg[(@group + 1) % axles_kg.size] = 500_000 }
+  @load.read_scales(axles_kg)
+  @load.reading?.is_doubtful == false
+}
+
+// The tonne may be counted from any reading that was believed, and not just the first or the last.
+test "a scale that stays still while logs are predicted to move it by over a tonne is doubted" (
+  seed: u32,
+) {
+  var rng = random.new(seed), trial = Trial(edit rng), believed_at_kg = List<Int>()
+  for _ in 0..40 {
+    if rng.chance(0.1) {
+      expect not trial.believes(rng.between(1, 9_000), is_wild: true)
+    }
+
+    if trial.believes(5_000 + rng.between(0, 50)) {
+      expect believed_at_kg.all(kg => (trial.predicted_kg - kg).abs() <= 1_000)
+      believed_at_kg.push(trial.predicted_kg)
+    }
+
+    for _ in 0..rng.between(0, 2) {
+      change = any_change(edit rng, trial.load)
+      trial.make(change)
+    }
+  }
+}
+
 // ## Several readings of the same logs
 
 test "an empty truck's reading may be corrected by any amount" {

@@ -24,6 +24,8 @@ None.
 13. A report that I've retracted leaves no trace in my sheet's woods, or in the densities that the
     fleet remembers.
 14. A retraction takes back one report, and never a pile or a trip.
+15. A scale that stays still while logs go on or off that are predicted to move it by over a tonne
+    never gets me a sheet.
 
 ## Other rules
 Limits
@@ -87,6 +89,8 @@ Estimates
     out of every group's share, since it may lie elsewhere. Where one wood has come and another has
     gone, the one that would move the scale counts at its least density, the other cancels as much of
     it as it's estimated to weigh, and over half a cubic meter has to be left.
+  - A scale has stayed within 50 kg of any earlier believable reading, and the reports since that one
+    were predicted to move it by over 1,000 kg, net. Each counts as it was predicted when it was made.
 - So a bundle that's reported only after a later change has been weighed looks like a stuck scale.
   Taking a bundle off, weighing, and putting it back shows that the scale works. The same clears
   the doubt after a reading that was too heavy, as with the grapple resting on the logs. So

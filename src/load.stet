@@ -5,7 +5,7 @@ import json { Json }
 import server/store
 import ./load_wood { LoadWood, Standing }
 import ./route { Route }
-import ./scale_mark { ScaleMark, WoodDensities }
+import ./scale_mark { ScaleMark, Stay, WoodDensities }
 import ./truck { Bunk, Truck }
 import ./units { Kg, Name }
 import ./weights { Weights }
@@ -403,9 +403,11 @@ pub fn Load.apply(edit self, revision: Int, change: Change, route: Route) {
   lifted = @lifted_by(change)
   placed = @placed_by(change)
   if lifted is not none and not route.limits_for(@truck).hold(@weights) { @corrections += 1 }
+  predicted = @predict(change, @density_of(change))
+  @marks = scale_mark.expecting(@completed_marks(), @weights, predicted)
   @has_changed = true
   for edit known in @woods { known.basis = known.latest }
-  @weights = @predict(change, @density_of(change))
+  @weights = predicted
   if lifted is some(bundle) { lift(edit @stacks[@bunk_index(bundle.bunk)], bundle.logs) }
   if placed is some(bundle) { @stacks[@bunk_index(bundle.bunk)].push(bundle) }
 }
@@ -506,12 +508,7 @@ fn Load.explains(self, measured: Weights, woods: [LoadWood]) -> Bool {
 
 // Each group's weight, beside its share of each bundle's volume less what may be misplaced.
 fn Load.marks_of(self, measured: Weights) -> List<ScaleMark> {
-  var marks = measured.axles_kg.map(kg => ScaleMark {
-    woods_cm3: List.filled(@woods.size, 0),
-    least_kg: kg,
-    most_kg: kg,
-  })
-
+  var marks = measured.axles_kg.map(kg => ScaleMark(List.filled(@woods.size, 0), kg))
   for bundle in @bundles() {
     (cm3, wood_index) = (@volume_of(bundle), @wood_index(bundle.pile))
     for i, share in @shares_of(bundle, cm3) {

@@ -183,11 +183,48 @@ test "after a wrong reading has been believed, undoing the next change clears th
   expect load.believes(5_550)
 }
 
-test "a group that takes under a fifth of the wood needn't show it" {
+// Each log is predicted to put 85 kg on the steering axle, but the hitch is really right over the
+// drive axles.
+test "a group that takes under a fifth of the wood needn't show it, up to a tonne" {
+  (logs, is_doubtful) = each((11, false), (12, true), (15, true))
   var load = empty_semi()
   load.read_scales([5_000, 4_500, 4_500])
-  load.make(add("cylinders", 15, "front"))
-  load.read_scales([5_000, 17_250, 6_750])  // The hitch is really right over the drive axles.
+  load.make(add("cylinders", logs, "front"))
+  load.read_scales([5_000, 4_500 + 850 * logs, 4_500 + 150 * logs])
+  expect load.reading?.is_doubtful == is_doubtful
+}
+
+// Each of these logs is predicted to put 200 kg on the steering axle, which is a fifth of it.
+fn is_steering_doubted(logs: [LogCount], steer_kg: Kg, guess: Density) -> Bool {
+  var truck = samples.flatbed()
+  truck.bunks[0].center_mm = 4_800
+  var load = Load(truck, [cylinders()], guess)
+  load.read_scales([6_000, 5_000])
+  for count in logs { load.make(add("cylinders", count, "bed")) }
+  load.read_scales([steer_kg, load.weights.axles_kg[1]])
+  load.reading?.is_doubtful == true
+}
+
+test is_steering_doubted {
+  [5], 6_000, 1_000       => false
+  [5], 6_000, 1_001       => true
+  [2, 2, 2], 6_050, 1_000 => true
+  [6], 5_950, 1_000       => true
+  [6], 6_051, 1_000       => false
+  [6], 5_949, 1_000       => false
+}
+
+test "a stuck scale is believed again once the logs that it missed have been moved back" {
+  var load = Load(samples.flatbed(), [cylinders()], 1_000)
+  load.read_scales([6_000, 5_000])
+  load.make(add("cylinders", 6, "bed"))
+  for _ in 0..2 {
+    load.read_scales([6_000, 9_900])
+    expect load.reading?.is_doubtful == true
+  }
+
+  load.make(:remove(Removal { from: "bed", logs: 6 }))
+  load.read_scales([6_010, 5_000])
   expect load.reading?.is_doubtful == false
 }
 
@@ -680,6 +717,34 @@ test "after any steps, a load is just as if its retracted reports had been refus
 
     expect Load { ..load, revision: model.revision, checkpoint: model.checkpoint } == model
   }
+}
+
+// ## Loads that were saved before there were stays
+
+fn Load.forget_stays(edit self) {
+  @marks = @marks.map(mark => {
+    ScaleMark { woods_cm3: mark.woods_cm3, least_kg: mark.least_kg, most_kg: mark.most_kg }
+  })
+}
+
+test "an old load counts what's predicted from its next report on" {
+  var load = Load(samples.flatbed(), [cylinders()], 1_000)
+  load.read_scales([6_000, 5_000])
+  if each(false, true) { load.read_scales([9_000, 5_000]) }
+  load.forget_stays()
+  load.make(add("cylinders", 6, "bed"))
+  load.read_scales([6_000, 9_900])
+  expect load.reading?.is_doubtful == true
+}
+
+test "an old load still notices a scale that missed the logs which were reported before" {
+  var load = empty_semi()
+  expect load.believes(4_500)
+  load.make(add("cylinders", 1, "rear"))
+  if each(false, true) { expect not load.believes(4_500) }
+  load.forget_stays()
+  if each(false, true) { load.make(add("spruce", 1, "front")) }
+  expect not load.believes(4_550) and load.believes(4_551)
 }
 
 // ## Loads that were saved before there were woods

@@ -1,5 +1,22 @@
-// Reads a load that was saved when all its piles had one density.
+// Reads the loads that earlier builds saved.
 part of load
+
+// ## From before there were stays
+
+// Such a mark is completed at a report, if all the earlier ones have been weighed. The estimate is
+// then the last reading, which may have been a doubtful one.
+fn Load.completed_marks(self) -> List<ScaleMark> {
+  if @has_changed or @marks.all(mark => not mark.stays.is_empty()) { return @marks }
+  List.filled_by(@marks.size, i => {
+    mark = @marks[i]
+    ScaleMark {
+      ..mark,
+      stays: [Stay { kg: @weights.axles_kg[i].clamp(mark.least_kg, mark.most_kg) }],
+    }
+  })
+}
+
+// ## From when all its piles had one density
 
 pub Load is store.Row {
   version = 2

@@ -108,6 +108,15 @@ pub fn nearly_full_landing(client: TestClient, pile_json: Str = long_spruce_json
   landing
 }
 
+// A landing whose truck has 70 logs on it, and has been weighed with them.
+pub fn seventy_logs_landing(client: TestClient) -> Landing {
+  landing = open_landing(client, two_bunk_semi_json, long_spruce_json)
+  _ = landing.read(5_000, 4_500, 4_500)
+  for bunk in ["front", "rear"] { _ = landing.put_on(35, "spruce", bunk) }
+  expect landing.read(6_160, 14_950, 20_260).text_at("next.action") == "add"
+  landing
+}
+
 // A landing whose rigid truck has been weighed empty, for a road that allows its full rating.
 pub fn rigid_landing(client: TestClient, truck_json: Str = rigid_json) -> Landing {
   landing = open_landing(client, truck_json, long_spruce_json)

@@ -257,6 +257,21 @@ test "a stuck scale is noticed on a group that takes little of each bundle" {
   })
 }
 
+test "frozen scales are noticed after a second reading that was a little higher" {
+  (trailer_kg, are_frozen) = (each(20_320, 20_560), each(true, false))
+  with_server(() => {
+    landing = scenes.seventy_logs_landing(sign_up("ann"))
+    expect landing.read(6_160, 14_950, trailer_kg).text_at("next.action") == "add"
+    _ = landing.put_on(20, "spruce", "rear")
+    if are_frozen {
+      _ = landing.read(6_160, 14_950, trailer_kg)
+      expect_doubted(landing)
+    } else {
+      expect landing.read(6_260, 15_830, 27_180).text_at("next.action") == "remove"
+    }
+  })
+}
+
 // ## Several woods
 
 test "a sheet and its print have each wood's weight, and stay as they are whatever becomes of it" {

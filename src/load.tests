@@ -348,9 +348,18 @@ fn Trial.make(edit self, change: Change) {
   @report(change)
 }
 
+// A group that has left the ground shows 1 kg.
+fn Trial.true_kg(self) -> List<Kg> {
+  @real.axles_kg().map(real_kg => Kg(real_kg.round().to_int_clamped(1, 500_000)))
+}
+
+fn Load.takes_for_stuck(self, axles_kg: [Kg], saved: Woods = Map()) -> Bool {
+  @has_stuck_scale(@marks_of(Weights(axles_kg.map(kg => Int(kg)))), saved)
+}
+
 // Reads the scales with the one showing `kg`. A wild reading has another that no wood explains.
 fn Trial.believes(edit self, kg: Kg, is_wild: Bool = false) -> Bool {
-  var axles_kg = @real.axles_kg().map(real_kg => Kg(real_kg.round().to_int_clamped(1, 500_000)))
+  var axles_kg = @true_kg()
   axles_kg[@group] = kg
   if is_wild { axles_kg[(@group + 1) % axles_kg.size] = 500_000 }
   @load.read_scales(axles_kg)
@@ -376,6 +385,56 @@ test "a scale that stays still while logs are predicted to move it by over a ton
       change = any_change(edit rng, trial.load)
       trial.make(change)
     }
+  }
+}
+
+// The scale moves before the report, by too little or the wrong way, in a reading that may be
+// doubted. After that it only wobbles, or drops back.
+test "a movement that's too small for the logs of the next report doesn't pass for them" (
+  seed: u32,
+) {
+  var rng = random.new(seed), trial = Trial(edit rng)
+  bunk = trial.load.truck.bunks[rng.below(trial.load.truck.bunks.size)].name
+  var lightest = RealTruck(trial.load.truck, trial.load.piles, [200, 200])
+  trial.make(add("cylinders", 8, bunk))
+  lightest.make(add("cylinders", 8, bunk))
+  weighed_kg = trial.true_kg()[trial.group]
+  if not trial.believes(weighed_kg) or weighed_kg < 2_000 { return }
+
+  (logs, is_wild) = (each(1..=8), each(false, true))
+  change = each(add("cylinders", logs, bunk), :remove(Removal { from: bunk, logs }))
+  before_kg = lightest.axles_kg()[trial.group]
+  lightest.make(change)
+  signed_kg = (lightest.axles_kg()[trial.group] - before_kg).to_int() else panic("it's finite")
+  (way, least_kg) = (signed_kg.sign(), signed_kg.abs())
+
+  stuck_kg = weighed_kg + way * rng.between(-200, least_kg * 3 / 4)
+  _ = trial.believes(stuck_kg, is_wild)
+  trial.predicted_kg = 0
+  trial.make(change)
+
+  // A log is a cubic meter, so this is half of one more than the fifth that may lie elsewhere.
+  is_sure_to_show = least_kg > 102 + 40 * logs
+  if trial.predicted_kg.abs() > 1_000 or is_sure_to_show {
+    for _ in 0..2 { expect not trial.believes(stuck_kg) }
+  }
+}
+
+test "true scales aren't taken for stuck, whether a bundle is weighed or reported first" (
+  seed: u32,
+) {
+  var rng = random.new(seed), trial = Trial(edit rng)
+  trial.load.read_scales(trial.true_kg())
+  for _ in 0..20 {
+    change = any_change(edit rng, trial.load)
+    trial.real.make(change)
+    if trial.true_kg().has(1) { return }
+    if rng.chance(0.5) { trial.load.read_scales(trial.true_kg()) }
+    trial.report(change)
+    expect not trial.load.takes_for_stuck(trial.true_kg())
+
+    trial.load.read_scales(trial.true_kg())
+    if trial.load.reading?.is_doubtful == true { return }
   }
 }
 

@@ -84,13 +84,20 @@ Estimates
     their woods' least densities.
   - There are logs on the truck, and its total is more than 500 kg under that of the heaviest
     believable reading since the last accepted change.
-  - Over half a cubic meter of wood has come onto a group or left it since its scale last followed a
-    change, and the scale hasn't moved that way by more than 50 kg. A fifth of each bundle is left
+  - Over half a cubic meter of wood has come onto a group or left it since its scale last moved by
+    more than 50 kg, and the scale hasn't moved that way by so much. A fifth of each bundle is left
     out of every group's share, since it may lie elsewhere. Where one wood has come and another has
     gone, the one that would move the scale counts at its least density, the other cancels as much of
     it as it's estimated to weigh, and over half a cubic meter has to be left.
-  - A scale has stayed within 50 kg of any earlier believable reading, and the reports since that one
-    were predicted to move it by over 1,000 kg, net. Each counts as it was predicted when it was made.
+  - A scale has stayed within 50 kg of any earlier reading, and the reports since that one were
+    predicted to move it by over 1,000 kg, net. Each counts as it was predicted when it was made.
+- In those last two tests, a scale's movement from before a report counts for its logs only if it's
+  their way, over 50 kg, and four fifths of what the group's share of them weighs at its least.
+- A doubtful reading doesn't show that a scale has moved. A scale that stays at one is stuck only if
+  it's also short, by those four fifths, of all the logs since its last believable movement. So a
+  stuck scale is believed again once the logs that it missed have been moved back.
+- A load that was saved before the test of 1,000 kg starts that count once it has a believable reading
+  of all its logs. What was reported before then has only the test of half a cubic meter, as it was.
 - So a bundle that's reported only after a later change has been weighed looks like a stuck scale.
   Taking a bundle off, weighing, and putting it back shows that the scale works. The same clears
   the doubt after a reading that was too heavy, as with the grapple resting on the logs. So

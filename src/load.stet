@@ -5,7 +5,7 @@ import json { Json }
 import server/store
 import ./load_wood { LoadWood, Standing }
 import ./route { Route }
-import ./scale_mark { ScaleMark, Stay, WoodDensities }
+import ./scale_mark { ScaleMark, Stay, Weighing, WoodDensities }
 import ./truck { Bunk, Truck }
 import ./units { Kg, Name }
 import ./weights { Weights }
@@ -51,7 +51,7 @@ pub type Load {
   pub readonly revision: Int = 0,         // The number of reports, readings and retractions.
   guessed_density: Density,
   corrections: Int = 0,            // The number of shifts and removals from an overloaded truck.
-  marks: List<ScaleMark> = [],     // One for each group, once there has been a believable reading.
+  marks: List<ScaleMark> = [],     // One for each group, once there has been a reading.
   has_changed: Bool = false,       // Since the last believable reading.
   heaviest_past_kg: Int = 0,       // As `heaviest_kg`, of the readings that are gone.
   checkpoint: Checkpoint? = none,  // From just before the report that can be retracted.
@@ -441,14 +441,14 @@ pub fn Load.weigh(edit self, revision: Int, axles_kg: [Kg], now: Moment, saved: 
   measured = Weights(axles_kg.map(kg => Int(kg)))
   payload_kg = measured.total_kg - @empty_weights.total_kg
   woods = load_wood.learn(@woods, @volumes_cm3(), payload_kg, saved)
-  marks = @marks_of(measured)
+  weighings = @weighings_of(measured)
   is_doubtful = @is_lighter_than_its_woods(measured, saved)
     or @has_dropped(measured)
     or not @explains(measured, woods)
-    or @has_stuck_scale(marks, saved)
+    or @has_stuck_scale(weighings, saved)
+  @marks = @marks_after(weighings, is_doubtful, saved)
   if not is_doubtful {
     @woods = woods
-    @marks = @marks_after(marks)
     @has_changed = false
     if @is_empty() { @empty_weights = measured }
   }
@@ -506,31 +506,38 @@ fn Load.explains(self, measured: Weights, woods: [LoadWood]) -> Bool {
   true
 }
 
-// Each group's weight, beside its share of each bundle's volume less what may be misplaced.
-fn Load.marks_of(self, measured: Weights) -> List<ScaleMark> {
-  var marks = measured.axles_kg.map(kg => ScaleMark(List.filled(@woods.size, 0), kg))
+// A group is sure of its share of each bundle's volume, less what may be misplaced.
+fn Load.weighings_of(self, measured: Weights) -> List<Weighing> {
+  no_wood = List.filled(@woods.size, 0)
+  var weighings =
+    measured.axles_kg.map(kg => Weighing { kg, woods_cm3: no_wood, shares_cm3: no_wood })
   for bundle in @bundles() {
     (cm3, wood_index) = (@volume_of(bundle), @wood_index(bundle.pile))
     for i, share in @shares_of(bundle, cm3) {
-      marks[i].woods_cm3[wood_index] += share.sign() * max(share.abs() - misplaced(cm3), 0)
+      weighings[i].woods_cm3[wood_index] += share.sign() * max(share.abs() - misplaced(cm3), 0)
+      weighings[i].shares_cm3[wood_index] += share
     }
   }
 
-  marks
+  weighings
 }
 
-fn Load.has_stuck_scale(self, next: [ScaleMark], saved: Woods) -> Bool {
-  densities = @woods.map(known => {
+fn Load.densities(self, saved: Woods) -> List<WoodDensities> {
+  @woods.map(known => {
     WoodDensities { least: known.least_density(saved), estimate: known.latest.density }
   })
+}
 
+fn Load.has_stuck_scale(self, next: [Weighing], saved: Woods) -> Bool {
+  densities = @densities(saved)
   any i, mark in @marks { mark.contradicts(next[i], densities) }
 }
 
-fn Load.marks_after(self, take next: List<ScaleMark>) -> List<ScaleMark> {
-  for i, mark in @marks {
-    next[i] = mark.followed_by(next[i], is_after_change: @has_changed)
-  }
-
-  next
+fn Load.marks_after(self, next: [Weighing], is_doubtful: Bool, saved: Woods) -> List<ScaleMark> {
+  densities = @densities(saved)
+  List.filled_by(next.size, i => {
+    mark = @marks.get(i) else ScaleMark(@empty_weights.axles_kg[i])
+    if is_doubtful { return mark.doubted_at(next[i].kg) }
+    mark.followed_by(next[i], densities, is_after_change: @has_changed)
+  })
 }

@@ -145,7 +145,7 @@ test "a scale has to move the way that the logs did, by more than 50 kg" {
   // A reading can be corrected either way while the logs stay as they are.
   expect load.believes(5_600) and load.believes(5_500)
   load.make(:remove(Removal { from: "rear", logs: 1 }))
-  expect not load.believes(5_550) and load.believes(5_549)
+  expect not load.believes(5_550) and not load.believes(5_450) and load.believes(5_449)
 }
 
 test "the scales may show each bundle before it's reported" {
@@ -160,6 +160,52 @@ test "the scales may show each bundle before it's reported" {
 
   load.make(add("cylinders", 1, "rear"))
   expect not load.believes(8_700)
+}
+
+// The lightest wood would put 209 kg on the trailer, and four fifths of that is 167.2.
+test "a movement before a report passes for its logs if the lightest wood could have made it" {
+  (moved_kg, is_believed) = each((167, false), (168, true))
+  var load = empty_semi()
+  expect load.believes(4_500) and load.believes(4_500 + moved_kg)
+  load.make(add("cylinders", 1, "rear"))
+  expect load.believes(4_500 + moved_kg) == is_believed
+}
+
+test "a movement before a report doesn't pass for logs of a wood that's heavier at its lightest" {
+  (wood_id, is_stuck) = each(("pine", false), ("birch", true))
+  var load = Load(semi(), [spruce_sized(wood_id)], 1_000, samples.woods())
+  for trailer_kg in [4_500, 5_300] {
+    load.weigh(load.revision, [5_000, 4_500, trailer_kg], Moment.epoch(), samples.woods())
+  }
+
+  load.make(add(wood_id, 6, "rear"))
+  expect load.takes_for_stuck([5_000, 4_500, 5_300], samples.woods()) == is_stuck
+}
+
+test "a movement the wrong way doesn't pass for the first of several small logs" {
+  var load = empty_semi()
+  expect load.believes(4_500) and load.believes(4_440)
+  for logs in 1..=3 {
+    load.make(add("spruce", 1, "rear"))
+    expect load.believes(4_440) == (logs < 3)
+  }
+}
+
+test "a scale that sticks at a first reading which is doubted is noticed" {
+  var load = Load(samples.flatbed(), [cylinders()], 1_000)
+  load.read_scales([4_000, 5_000])
+  load.make(add("cylinders", 15, "bed"))
+  load.read_scales([4_000, 17_250])
+  expect load.reading?.is_doubtful == true
+}
+
+test "a report that's doubted can still be put right by reporting a removal" {
+  var load = empty_semi()
+  expect load.believes(4_500)
+  load.make(add("cylinders", 20, "rear"))
+  expect not load.believes(6_600)
+  load.make(:remove(Removal { from: "rear", logs: 18 }))
+  expect load.believes(6_600)
 }
 
 // Each of these logs is sure to put 0.25 m³ on the trailer.
@@ -354,7 +400,7 @@ fn Trial.true_kg(self) -> List<Kg> {
 }
 
 fn Load.takes_for_stuck(self, axles_kg: [Kg], saved: Woods = Map()) -> Bool {
-  @has_stuck_scale(@marks_of(Weights(axles_kg.map(kg => Int(kg)))), saved)
+  @has_stuck_scale(@weighings_of(Weights(axles_kg.map(kg => Int(kg)))), saved)
 }
 
 // Reads the scales with the one showing `kg`. A wild reading has another that no wood explains.

@@ -6,13 +6,12 @@ part of load
 // Such a mark is completed at a report, if all the earlier ones have been weighed. The estimate is
 // then the last reading, which may have been a doubtful one.
 fn Load.completed_marks(self) -> List<ScaleMark> {
-  if @has_changed or @marks.all(mark => not mark.stays.is_empty()) { return @marks }
+  if @has_changed or @marks.all(mark => mark.shares_cm3 is not none) { return @marks }
+  weighings = @weighings_of(@weights)
   List.filled_by(@marks.size, i => {
-    mark = @marks[i]
-    ScaleMark {
-      ..mark,
-      stays: [Stay { kg: @weights.axles_kg[i].clamp(mark.least_kg, mark.most_kg) }],
-    }
+    (mark, last) = (@marks[i], weighings[i])
+    stay = Stay { kg: last.kg.clamp(mark.least_kg, mark.most_kg), is_believed: true }
+    ScaleMark { ..mark, shares_cm3: last.shares_cm3, stays: [stay] }
   })
 }
 

@@ -5,7 +5,7 @@ import ./samples {
 import ./scenes {
   Landing, add_row, mixed_landing, nearly_full_landing, of_each_wood, two_woods_landing,
   saved_densities, one_grab, open_landing, rigid_landing, sign_up, trip_json, weighed_landing,
-  with_server,
+  report_first, with_server,
 }
 
 with scenarios
@@ -382,6 +382,62 @@ test "a load that's refused clearance, or abandoned, changes no wood" {
     expect landing.clear().status() == 409
     expect landing.client.delete("/loads/{landing.id}").status() == 204
     expect saved_densities(landing.client) == [500, 1_000]
+  })
+}
+
+// ## Logs that may not be on record
+
+fn expect_weigh(reply: scenarios.Reply, say: Str) {
+  expect reply.text_at("next.action") == "weigh" and reply.text_at("next.say") == say
+}
+
+test "after a retraction, a loader is told to report first, which gives the right sheet" {
+  with_server(() => {
+    landing = two_woods_landing(sign_up("ann"))
+    expect_weigh(landing.put_on(6, "pine", "front"), "Read the scales.")
+    _ = landing.read(6_070, 14_100, 22_380)
+    expect_weigh(landing.take_back(), report_first)
+
+    kill()
+    start([])
+    expect_weigh(landing.look(), report_first)
+    expect_weigh(landing.put_on(6, "birch", "front"), "Read the scales.")
+    _ = landing.read(6_070, 14_100, 22_380)
+    expect of_each_wood(landing.clear(), "kg") == [9_000, 19_550]
+    expect saved_densities(landing.client) == [536, 1_042]
+  })
+}
+
+test "after a refused first grab, a loader is told to report first, which keeps it in the payload" {
+  with_server(() => {
+    landing = mixed_landing(sign_up("ann"))
+    expect landing.put_on(6, "Pine", "rear").status() == 422
+    expect_weigh(landing.look(), report_first)
+
+    _ = landing.put_on(6, "pine", "rear")
+    _ = landing.read(5_020, 4_650, 5_680)
+    _ = landing.put_on(40, "pine", "front")
+    _ = landing.read(5_670, 10_490, 8_150)
+    expect landing.clear().int_at("payload_kg") == 10_310
+  })
+}
+
+test "if nothing had moved, a reading after a refused report is believed" {
+  with_server(() => {
+    landing = two_woods_landing(sign_up("ann"))
+    expect landing.put_on(6, "Birch", "front").status() == 422
+    _ = landing.read(5_890, 12_450, 21_660)
+    expect of_each_wood(landing.clear(), "kg") == [9_000, 17_000]
+  })
+}
+
+test "a grab that's weighed before it's reported is believed" {
+  with_server(() => {
+    landing = two_woods_landing(sign_up("ann"))
+    _ = landing.read(6_070, 14_100, 22_380)
+    _ = landing.put_on(6, "birch", "front")
+    expect landing.read(6_070, 14_100, 22_380).text_at("next.action") == "add"
+    expect landing.clear().status() == 201
   })
 }
 

@@ -1,3 +1,4 @@
+import ./guidance
 import ./load { Bundle, Removal, Shift }
 import ./real_truck { RealTruck, Scatter }
 import ./road { Road, RoadLimits }
@@ -366,6 +367,48 @@ test "with pine and birch that are near their saved densities, no proposal overl
   yard.real = RealTruck(truck, piles, [5 * pine, 10 * birch])
   expect yard.follow_advice() == :stop and yard.changes.all(change => change is :add(_))
 }
+
+type Slip = none_at_all | unknown_pile | wrong_wood
+
+// The loader weighs whenever that's the first thing that the words ask for, and then reports the
+// grab.
+test "whatever slips are made in reports, doing as told gives each wood its real weight" (
+  grabs: [(Bool, Slip); 6],
+) {
+  piles = ["pine", "birch"].map(id => samples.spruce_sized(id))
+  var yard = Yard(semi(), piles, highway_route(), 900), logs = [0, 0]
+  yard.real = RealTruck(semi(), piles, [560, 1_080])
+  yard.weigh()
+  for (is_birch, slip) in grabs {
+    at = if is_birch { 1 } else { 0 }
+    bundle = Bundle { pile: piles[at].name, logs: 6, bunk: "middle", thick_ends: :front }
+    yard.real.make(:add(bundle))
+    logs[at] += 6
+    match slip {
+      :none_at_all => {}
+      :unknown_pile => expect yard.report(Bundle { ..bundle, pile: "oak" }) fails :unknown_pile
+      :wrong_wood => {
+        yard.report(Bundle { ..bundle, pile: piles[1 - at].name })
+        yard.weigh()
+        yard.load.retract(yard.load.revision)
+      }
+    }
+
+    say = guidance.guidance_for(yard.load, yard.route, morning, samples.woods()).next.say
+    if say.starts_with("Read the scales") { yard.weigh() }
+    yard.report(bundle)
+    yard.weigh()
+  }
+
+  // The scales round each group to a kilogram.
+  for at, density in [560, 1_080] {
+    expect (
+      yard.load.woods[at].latest.kg - logs[at] * piles[at].weight_kg(100, density) / 100
+    ).abs() <= 20
+  }
+}
+
+fn Yard.report(edit self, bundle: Bundle) { @load.apply(@load.revision, :add(bundle), @route) }
 
 // ## Least weights
 

@@ -468,6 +468,7 @@ data Model {
   drive_kg: Int? = 5_300,
   trailer_kg: Int = 6_000,
   limit_kg: Int = 17_000,
+  is_record_in_doubt: Bool = false,  // Since the last accepted report or saved reading.
 }
 
 const one_log = `{"type":"add","pile":"spruce","logs":1,"bunk":"middle","thick_ends":"front"}`
@@ -490,24 +491,31 @@ fn take_step(landing: Landing, edit model: Model, step: Step, number: Int) {
       expect landing.report(model.revision, one_log).status() == 200
       model = Model { ..model, revision: model.revision + 1, drive_kg: none, can_retract: true }
       model.trailer_kg += 180
+      model.is_record_in_doubt = false
     }
     :retract if model.can_retract => {
       expect landing.retract(model.revision).status() == 200
       model = Model { ..model, revision: model.revision + 1, drive_kg: none, can_retract: false }
       model.trailer_kg -= 180
+      model.is_record_in_doubt = true
     }
     :retract => expect landing.retract(model.revision).text_at("error") == "nothing_to_retract"
     :retract_late => expect landing.retract(model.revision - 1).text_at("error") == "stale_revision"
     :weigh | :weigh_heavy => {
       drive_kg = if step is :weigh { 5_400 } else { 5_401 }
       expect landing.weigh(model.revision, 5_100, drive_kg, model.trailer_kg).status() == 200
-      model = Model { ..model, revision: model.revision + 1, drive_kg }
+      model = Model { ..model, revision: model.revision + 1, drive_kg, is_record_in_doubt: false }
     }
     :misreport(mistake) => {
       (revision, change, status, code) = misreport(mistake, model.revision)
       reply = landing.report(revision, change)
       expect reply.status() == status and reply.text_at("error") == code
-      model = Model { ..model, revision: model.revision + 1, drive_kg: none }
+      model = Model {
+        ..model,
+        revision: model.revision + 1,
+        drive_kg: none,
+        is_record_in_doubt: true,
+      }
     }
     :garble => expect landing.report(model.revision, one_log.replace("1", "0")).status() == 400
     :weigh_late => expect landing.weigh(model.revision - 1, 5_100, 5_200, 6_000).status() == 409
@@ -544,6 +552,13 @@ test "after any steps, a load is cleared exactly if it has had a legal reading s
       shown = landing.look()
       expect shown.int_at("revision") == model.revision
       expect (shown.text_at("next.action") == "weigh") == (model.drive_kg is none)
+      if model.drive_kg is none {
+        expect_weigh(
+          shown,
+          if model.is_record_in_doubt { report_first } else { "Read the scales." },
+        )
+      }
+
       expect shown.int_at("estimate.axle_groups.1.limit.kg") == model.limit_kg
     }
 

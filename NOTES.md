@@ -115,6 +115,8 @@ Retractions
 
 Advice
 - Nothing is proposed until the scales have been read since the last change or retraction.
+- `weigh` says to report first after any report that the load refuses, even if it had no reading to
+  discard, since logs may have moved all the same. A doubtful reading ends that, like any other.
 - A proposal also has to fit if its logs are 10% heavier than estimated. A shift or a removal
   adds 20 points to that if the estimate was over a limit just before it, up to 50 times, so that the
   same logs don't go on and off for ever. The test of whether a shift or a removal would lift a

@@ -6,8 +6,9 @@ import ./route { Route }
 import ./truck { AxleGroup }
 
 pub type Advice =
-  | weigh         // Nothing has been read since the last change.
-  | check_scales  // The last reading is doubtful.
+  | weigh              // Nothing has been read since the last change.
+  | report_then_weigh  // Nor since a refused report or a retraction, whose logs may have moved.
+  | check_scales       // The last reading is doubtful.
   | make(Change)
   | stop                  // The load is legal, and nothing more fits.
   | stuck                 // It's overloaded, and no one change helps.
@@ -17,7 +18,11 @@ pub type Advice =
 pub fn advise(load: Load, route: Route, now: Moment) -> Advice {
   // Any other advice rests on a believable reading since the last change.
   claim (result is :change_trip) == route.is_over(now)
-  claim (result is :weigh) == (not route.is_over(now) and load.reading is none)
+  claim (result is :weigh | :report_then_weigh) == (not route.is_over(now) and load.reading is none)
+  claim if result is :weigh | :report_then_weigh {
+    (result is :report_then_weigh) == load.may_lack_a_report
+  }
+
   claim (result is :check_scales) == (not route.is_over(now) and load.reading?.is_doubtful == true)
 
   // A legal truck is told to add, and to stop only when not one more log may go on.
@@ -97,7 +102,8 @@ pub fn advise(load: Load, route: Route, now: Moment) -> Advice {
   }
 
   if route.is_over(now) { return :change_trip }
-  reading = load.reading else return :weigh
+  reading = load.reading
+    else return if load.may_lack_a_report { :report_then_weigh } else { :weigh }
   if reading.is_doubtful { return :check_scales }
 
   limits = route.limits_for(load.truck)

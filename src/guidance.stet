@@ -34,7 +34,7 @@ pub spec fn NextStep.gives(self, next: Advice) -> Bool {
       :shift(_) => @action is :shift
       :remove(_) => @action is :remove
     }
-    :weigh => @change is none and @action is :weigh
+    :weigh | :report_then_weigh => @change is none and @action is :weigh
     :check_scales => @change is none and @action is :check_scales
     :stop => @change is none and @action is :stop
     :stuck => @change is none and @action is :stuck
@@ -115,20 +115,23 @@ pub fn guidance_for(load: Load, route: Route, now: Moment, saved: Woods = Map())
 }
 
 table action_of(next: Advice) -> Action {
-  :weigh            => :weigh
-  :check_scales     => :check_scales
-  :make(:add(_))    => :add
-  :make(:shift(_))  => :shift
-  :make(:remove(_)) => :remove
-  :stop             => :stop
-  :stuck            => :stuck
-  :too_light(_)     => :too_light
-  :change_trip      => :change_trip
+  :weigh             => :weigh
+  :report_then_weigh => :weigh
+  :check_scales      => :check_scales
+  :make(:add(_))     => :add
+  :make(:shift(_))   => :shift
+  :make(:remove(_))  => :remove
+  :stop              => :stop
+  :stuck             => :stuck
+  :too_light(_)      => :too_light
+  :change_trip       => :change_trip
 }
 
 fn sentence_for(next: Advice) -> Text {
   match next {
     :weigh => "Read the scales."
+    :report_then_weigh =>
+      "If any logs have moved and aren't on record, report them first. Then read the scales."
     :check_scales => "That reading doesn't match the logs on record. Check the scales and the list of bundles, and read again. If both are right, first find the logs of the last change, move those logs back and report that."
     :make(:add(bundle)) => "Put {count(bundle.logs)} from pile {bundle.pile} in bunk {bundle.bunk}, thick ends to the {bundle.thick_ends}."
     :make(:shift(shift)) if shift.from == shift.to =>

@@ -49,6 +49,9 @@ pub type Load {
   pub readonly empty_weights: Weights,
   pub readonly reading: Reading? = none,  // The latest one, until a report or a retraction.
   pub readonly revision: Int = 0,         // The number of reports, readings and retractions.
+
+  // Whether the last thing to raise the revision was a refused report or a retraction.
+  pub readonly may_lack_a_report: Bool = false,
   guessed_density: Density,
   corrections: Int = 0,            // The number of shifts and removals from an overloaded truck.
   marks: List<ScaleMark> = [],     // One for each group, once there has been a reading.
@@ -83,7 +86,7 @@ pub fn Load.new(
   saved: Woods = Map(),
 ) -> Load {
   claim result.reading is none and result.revision == 0 and result.truck == truck
-  claim result.corrections == 0 and result.checkpoint is none
+  claim result.corrections == 0 and result.checkpoint is none and not result.may_lack_a_report
 
   weights = listed_empty_weights(truck)
   stacks = truck.bunks.map(_ => List<Bundle>())
@@ -365,7 +368,7 @@ fn Load.shares_of(self, bundle: Bundle, amount: Int) -> List<Int> {
 // even if their report is refused, so the reading is discarded either way.
 pub fn Load.apply(edit self, revision: Int, change: Change, route: Route) {
   claim succeeds == (revision == old @revision and (old self).refusal(change) is none)
-  claim @reading is none and @revision == old @revision + 1
+  claim @reading is none and @revision == old @revision + 1 and @may_lack_a_report == fails
   claim if succeeds {
     @weights == (old self).predict(change, (old self).density_of(change))
   }
@@ -389,6 +392,7 @@ pub fn Load.apply(edit self, revision: Int, change: Change, route: Route) {
       ..old self,
       reading: none,
       revision: @revision,
+      may_lack_a_report: true,
       heaviest_past_kg: (old self).heaviest_kg(),
     })
   }
@@ -398,6 +402,7 @@ pub fn Load.apply(edit self, revision: Int, change: Change, route: Route) {
   @heaviest_past_kg = if refusal is none { 0 } else { @heaviest_kg() }
   @reading = none
   @revision += 1
+  @may_lack_a_report = refusal is not none
   if refusal is some(reason) { fail reason }
 
   lifted = @lifted_by(change)
@@ -430,6 +435,7 @@ pub fn Load.weigh(edit self, revision: Int, axles_kg: [Kg], now: Moment, saved: 
       and reading.at == now
       and @stacks == old @stacks
       and @corrections == old @corrections
+      and not @may_lack_a_report
   }
 
   claim @checkpoint == old @checkpoint and @has_sources_of(old self)
@@ -457,6 +463,7 @@ pub fn Load.weigh(edit self, revision: Int, axles_kg: [Kg], now: Moment, saved: 
   @reading = Reading { at: now, axles_kg: measured.axles_kg, is_doubtful }
   @weights = measured
   @revision += 1
+  @may_lack_a_report = false
 }
 
 // What fuel, mud, snow and the scale itself may add to a group, or take from it.

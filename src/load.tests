@@ -886,7 +886,8 @@ test "an old load reads as it did, and goes on with a new wood as a new load wou
   }
 
   var old_load = upgraded(load)
-  expect Load { ..old_load, woods: load.woods, checkpoint: load.checkpoint } == load
+  expect Load { ..old_load, woods: load.woods, checkpoint: load.checkpoint }
+    == Load { ..load, may_lack_a_report: false }
   expect old_load.take_back() fails :nothing_to_retract
   expect old_load.mean_density() == load.mean_density()
 

@@ -1,7 +1,7 @@
 // Takes back a report that was wrong, along with all that the readings since have made of it.
 part of load
 
-// All that a report or a reading can change, apart from the reading itself and the revision.
+// All that a report or a reading can change, apart from what a retraction sets for itself.
 data Checkpoint {
   stacks: List<List<Bundle>>,
   woods: List<LoadWood>,
@@ -31,7 +31,7 @@ fn Load.as_checkpoint(self) -> Checkpoint {
 pub fn Load.retract(edit self, revision: Int) {
   claim succeeds == (revision == old @revision and old @checkpoint is not none)
   claim if succeeds {
-    @reading is none and @revision == revision + 1 and @checkpoint is none
+    @reading is none and @revision == revision + 1 and @checkpoint is none and @may_lack_a_report
   }
 
   claim if fails { identical(self, old self) }
@@ -58,6 +58,7 @@ pub fn Load.retract(edit self, revision: Int) {
     empty_weights: before.empty_weights,
     reading: none,
     revision: @revision + 1,
+    may_lack_a_report: true,
     guessed_density: @guessed_density,
     corrections: before.corrections,
     marks: before.marks,

@@ -96,7 +96,9 @@ test "a report that doesn't fit the load is refused, and records no logs" {
       == `{"error":"stale_revision","message":"The load isn't at that revision. Look at it again.","revision":2}`
     expect landing.report(2, one_grab.replace("middle", "roof")).text_at("error") == "unknown_bunk"
     expect landing.report(3, `{"type":"remove","from":"middle","logs":9}`).status() == 409
-    expect landing.look().body == before.replace(`"revision":1`, `"revision":4`)
+    expect landing.look().body == before
+      .replace(`"revision":1`, `"revision":4`)
+      .replace("Read the scales.", scenes.report_first)
   })
 }
 

@@ -162,7 +162,8 @@ pub fn Landing.put_on(self, logs: Int, pile: Str, bunk: Str) -> Reply {
 pub fn Landing.take_back(self) -> Reply { @retract(@look().int_at("revision")) }
 
 // What `weigh` says when logs may have moved without being on record.
-pub const report_first = "If any logs have moved and aren't on record, report them first. Then read the scales."
+pub const report_first =
+  "If any logs have moved and aren't on record, report them first. Then read the scales."
 
 // The path of an open load's wood.
 pub fn Landing.wood_path(self, at: Int) -> Text { "/woods/{@look().text_at("woods.{at}.wood_id")}" }

@@ -8,6 +8,8 @@ import web
 data Login is Json { name: Text, password: Text }
 data Joined is Json { token: Text }
 data Saved is Json { id: Text }
+data NextStep is Json { action: Text }
+data Guidance is Json { revision: Int, next: NextStep }
 
 const limits =
   `{"total_kg":46000,"steer_kg":7000,"single_kg":9100,"tandem_kg":17000,"tridem_kg":24000}`
@@ -92,13 +94,57 @@ fn fill_memory() {
   if status != 507 { panic("memory isn't full") }
 }
 
+// Reports that add to a load's row or don't, and that it would accept or refuse.
+fn reports() -> List<Text> {
+  [
+    report(4, addition(20, "rear")),
+    report(4, `{"type":"shift","from":"rear","logs":5,"to":"front","thick_ends":"front"}`),
+    report(4, `{"type":"remove","from":"rear","logs":5}`),
+    report(4, `{"type":"remove","from":"rear","logs":36}`),
+    report(4, addition(20, "roof")),
+    report(3, addition(20, "rear")),
+  ]
+}
+
+// Neither the reading that it had, nor one that was taken before the report, can clear a load.
+fn expect_unweighed(api: web.Client, id: Str) {
+  if post(api, "/loads/{id}/readings", reading(4, 6_160, 14_950, 20_260)) == 200 {
+    panic("a reading from before a report was saved")
+  }
+
+  if post(api, "/loads/{id}/clear", "\{}") == 201 { panic("a load was cleared after a report") }
+  if api.get_json<Guidance>("/loads/{id}").next.action != "weigh" {
+    panic("a load isn't waiting to be weighed")
+  }
+}
+
 fn main() {
-  server = start("64M")  // More only takes longer to fill.
-  ann = sign_up("ann")
-  id = seventy_logs(ann)
+  var server = start("64M")  // More only takes longer to fill.
+  (ann, bo) = (sign_up("ann"), sign_up("bo"))
+  ids = List.filled_by(2 * reports().size, _ => seventy_logs(ann))
+  unreported_id = seventy_logs(ann)
   fill_memory()
 
-  _ = post(ann, "/loads/{id}/changes", report(4, addition(20, "rear")))
-  if post(ann, "/loads/{id}/clear", "\{}") == 201 { panic("a load was cleared after a report") }
+  // Each report is sent to one load without a key, and to another with one.
+  for i, id in ids {
+    var sender = copy ann
+    if i % 2 == 1 { sender.headers.push(("idempotency-key", id)) }
+    _ = post(sender, "/loads/{id}/changes", reports()[i / 2])
+    expect_unweighed(ann, id)
+  }
+
+  // Another fleet's report does nothing, even now.
+  _ = post(bo, "/loads/{unreported_id}/changes", reports()[0])
+
+  // The readings don't come back with a restart, or once there's room.
+  _ = exec.stop(server, :kill, 0s)
+  server = start("1G")
+  for id in ids {
+    expect_unweighed(ann, id)
+    revision = ann.get_json<Guidance>("/loads/{id}").revision
+    _ = ann.post_json<Saved>("/loads/{id}/readings", reading(revision, 6_160, 14_950, 20_260))
+  }
+
+  _ = ann.post_json<Saved>("/loads/{unreported_id}/clear", "\{}")
   _ = exec.stop(server, :kill, 0s)
 }

@@ -16,7 +16,8 @@ None.
 7. No other fleet can see or change my fleet's data, and only its manager can change its trucks and
    roads.
 8. No change that I'm told to make is predicted to lift an axle group off the ground.
-9. Once I've reported a change, accepted or refused, my load isn't cleared until it's weighed again.
+9. Once I've reported a change, accepted or refused, my load isn't cleared until it's weighed again,
+   even if memory was full.
 10. I'm never told to lower an axle group to below its least weight, and never cleared with one
     below it.
 11. The woods' weights on a sheet add up to its payload exactly, and none is under 0.
@@ -56,8 +57,6 @@ Woods
 Estimates
 - Readings are dated by revision, and not by a scale's clock. Old numbers under a new revision are
   doubted only once they've missed enough wood, and a change that isn't on record may go unnoticed.
-- A report that never reaches the load leaves its reading good. That's one that's malformed, is sent
-  under the `Idempotency-Key` of a different request (409 `key_reused`), or meets a full disk.
 - The estimate is the last reading, plus the predicted effect of the changes since.
 - Each wood on a load has its own weight and density. A believable reading updates them from how they
   stood at the last believable reading before the latest accepted change, so reading again replaces

@@ -398,12 +398,16 @@ pub fn Load.apply(edit self, revision: Int, change: Change, route: Route) {
   }
 
   refusal: Refusal? = if revision == @revision { @refusal(change) } else { :stale_revision }
-  if refusal is none { @checkpoint = @as_checkpoint() }
-  @heaviest_past_kg = if refusal is none { 0 } else { @heaviest_kg() }
+  if refusal is some(reason) {
+    @refuse_report()
+    fail reason
+  }
+
+  @checkpoint = @as_checkpoint()
+  @heaviest_past_kg = 0
   @reading = none
   @revision += 1
-  @may_lack_a_report = refusal is not none
-  if refusal is some(reason) { fail reason }
+  @may_lack_a_report = false
 
   lifted = @lifted_by(change)
   placed = @placed_by(change)
@@ -415,6 +419,14 @@ pub fn Load.apply(edit self, revision: Int, change: Change, route: Route) {
   @weights = predicted
   if lifted is some(bundle) { lift(edit @stacks[@bunk_index(bundle.bunk)], bundle.logs) }
   if placed is some(bundle) { @stacks[@bunk_index(bundle.bunk)].push(bundle) }
+}
+
+// All that a report does if its logs aren't recorded.
+pub fn Load.refuse_report(edit self) {
+  @heaviest_past_kg = @heaviest_kg()
+  @reading = none
+  @revision += 1
+  @may_lack_a_report = true
 }
 
 fn lift(edit stack: List<Bundle>, logs: LogCount) {

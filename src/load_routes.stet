@@ -97,13 +97,31 @@ data RefusedReport is Json { error: Refusal, message: Text, revision: Int }
 // its real one afterward.
 const saved_refusal = 202
 
+// Logs may have moved even if the store has no room for their report, or for its idempotency key.
 fn record_change(caller: SignedIn<Text>, request: Request, id: Str, made: ChangeMade) -> Response {
-  saved = update(caller, request, id, :change(made))
+  saved = update(caller, request, id, :change(made)) catch failure {
+    if failure.cause is :no_memory or failure.server_kind() is :too_many_keys {
+      discard_reading(caller, id)
+    }
+
+    fail failure
+  }
+
   if saved.status != saved_refusal { return saved }
 
   body = saved.bytes() else panic("a refusal has no secret in it")
   refused = json.decode<RefusedReport>(body)
   http.json(error_for(refused.error).status, json.encode(refused))
+}
+
+// A clearance gets through when memory is full, so this has to as well. It stores no logs and no
+// reply, so a caller can't use it to fill what's left.
+fn discard_reading(caller: SignedIn<Text>, id: Str) {
+  database.change(caller, (state, tx) => {
+    tx.allow_when_full()
+    viewer = access.writer_for(state, tx)
+    _ = record_in(edit state, viewer, id, :unsaved_change, tx.now)
+  })
 }
 
 fn retract(caller: SignedIn<Text>, request: Request, id: Str, sent: Retraction) -> Response {
@@ -158,7 +176,7 @@ fn record_in(
       and viewer.read(replaced) is some(earlier)
       and viewer.read(stored) is some(saved)
       and saved.can_follow(earlier, now)
-      and (entry is not :change(_) or saved.load.reading is none)
+      and (not (entry is :change(_) | :unsaved_change) or saved.load.reading is none)
       and (entry is not :retraction(_)
         or (saved.trip == earlier.trip
           and saved.load.piles == earlier.load.piles

@@ -29,6 +29,7 @@ pub data ScaleReading is Json { revision: Int, axles_kg: Map<Text, Kg> }
 // What a loader can send about an open load.
 pub type Entry =
   | change(ChangeMade)
+  | unsaved_change  // The store had no room for it.
   | retraction(Retraction)
   | reading(ScaleReading)
   | trip(Trip)
@@ -49,7 +50,7 @@ pub fn OpenLoad.record(edit self, entry: Entry, route: Route, saved: Woods, now:
   claim if entry is not :reading(_) { @load.reading is none or @load.reading == old @load.reading }
 
   // Logs may have moved even if their report is refused, so no earlier reading counts after it.
-  claim if entry is :change(_) {
+  claim if entry is :change(_) | :unsaved_change {
     @load.reading is none and @load.revision == old @load.revision + 1
   }
 
@@ -66,6 +67,7 @@ pub fn OpenLoad.record(edit self, entry: Entry, route: Route, saved: Woods, now:
 
   match entry {
     :change(made) => @load.apply(made.revision, made.change, route)
+    :unsaved_change => @load.refuse_report()
     :retraction(sent) => @load.retract(sent.revision)
     :reading(sent) => {
       groups = @load.truck.axle_groups

@@ -272,6 +272,25 @@ test "frozen scales are noticed after a second reading that was a little higher"
   })
 }
 
+test "a true reading is believed after logs have gone on one bunk and come off the other" {
+  are_frozen = each(false, true)
+  with_server(() => {
+    landing = open_landing(sign_up("ann"), two_bunk_semi_json, long_spruce_json)
+    _ = landing.read(5_000, 4_500, 4_500)
+    _ = landing.put_on(20, "spruce", "rear")
+    _ = landing.read(5_100, 5_370, 11_350)
+    _ = landing.put_on(14, "spruce", "front")
+    _ = landing.make(`{"type":"remove","from":"rear","logs":4}`)
+    if are_frozen {
+      _ = landing.read(5_100, 5_370, 11_350)
+      expect_doubted(landing)
+    } else {
+      expect landing.read(5_470, 8_770, 11_490).text_at("next.action") == "add"
+      expect landing.clear().int_at("weights.total_kg") == 25_730
+    }
+  })
+}
+
 // ## Several woods
 
 test "a sheet and its print have each wood's weight, and stay as they are whatever becomes of it" {

@@ -484,6 +484,46 @@ test "true scales aren't taken for stuck, whether a bundle is weighed or reporte
   }
 }
 
+test "true scales aren't taken for stuck, however many changes come between readings" (seed: u32) {
+  var rng = random.new(seed), trial = Trial(edit rng)
+  for _ in 0..20 {
+    if trial.true_kg().has(1) { return }
+    expect not trial.load.takes_for_stuck(trial.true_kg())
+    trial.load.read_scales(trial.true_kg())
+    for _ in 0..rng.between(1, 4) {
+      change = any_change(edit rng, trial.load)
+      trial.make(change)
+    }
+  }
+}
+
+test "scales that show just what's predicted are never taken for stuck" (seed: u32) {
+  var rng = random.new(seed), saved = samples.woods()
+  piles = [Pile { ..cylinders(), wood_id: each(none, "birch", "pine") }, spruce_sized("pine")]
+  var load = Load(any_truck(edit rng), piles, rng.between(200, 1_500), saved)
+  for _ in 0..80 {
+    match rng.below(12) {
+      0 => load.take_back() catch _ {}
+      1 => load.refuse_report()
+      2 => saved["pine"] = wood.Wood {
+        name: "pine",
+        density_kg_m3: 1_500,
+        least_kg_m3: rng.between(200, 1_500),
+      }
+      3..=5 => {
+        if not load.weights.is_grounded() { return }
+        axles_kg = load.weights.axles_kg.map(kg => Kg(kg))
+        expect not load.takes_for_stuck(axles_kg, saved)
+        load.weigh(load.revision, axles_kg, Moment.epoch(), saved)
+      }
+      else => {
+        change = any_change(edit rng, load)
+        load.make(change)
+      }
+    }
+  }
+}
+
 // ## Several readings of the same logs
 
 test "an empty truck's reading may be corrected by any amount" {

@@ -56,6 +56,9 @@ pub fn ScaleMark.new(empty_kg: Int) -> ScaleMark {
 
 // Whether so much wood has come or gone that the scale had to move that way, and it hasn't.
 pub fn ScaleMark.contradicts(self, next: Weighing, woods: [WoodDensities]) -> Bool {
+  // A scale that has moved just as it was predicted to isn't stuck.
+  claim if @shares_cm3 is not none and @stays.all(stay => stay.predicts(next.kg)) { not result }
+
   stays = @open_stays(next, woods)
   ways.any(way => {
     is_unmoved = if @shares_cm3 is none {
@@ -95,6 +98,8 @@ fn ScaleMark.open_stays(self, next: Weighing, woods: [WoodDensities]) -> List<St
 fn ScaleMark.moved_kg(self, kg: Int, way: Int) -> Int {
   max(way * (kg - @least_kg), way * (kg - @most_kg))
 }
+
+spec fn Stay.predicts(self, kg: Int) -> Bool { @kg + @least_due_kg == kg and @kg + @most_due_kg == kg }
 
 fn Stay.is_near(self, kg: Int) -> Bool { (kg - @kg).abs() <= wobble_kg }
 

@@ -27,6 +27,7 @@ None.
 14. A retraction takes back one report, and never a pile or a trip.
 15. A scale that stays still while logs go on or off that are predicted to move it by over a tonne
     never gets me a sheet.
+16. Scales that show just what the service predicts, all through a load, are never taken for stuck.
 
 ## Other rules
 Limits
@@ -87,7 +88,8 @@ Estimates
     more than 50 kg, and the scale hasn't moved that way by so much. A fifth of each bundle is left
     out of every group's share, since it may lie elsewhere. Where one wood has come and another has
     gone, the one that would move the scale counts at its least density, the other cancels as much of
-    it as it's estimated to weigh, and over half a cubic meter has to be left.
+    it as it's estimated to weigh, and over half a cubic meter has to be left. The group's full
+    shares also have to be predicted to move it 100 kg that way, and by over 50 kg at their least.
   - A scale has stayed within 50 kg of any earlier reading, and the reports since that one were
     predicted to move it by over 1,000 kg, net. Each counts as it was predicted when it was made.
 - In those last two tests, a scale's movement from before a report counts for its logs only if it's

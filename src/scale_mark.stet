@@ -59,18 +59,21 @@ pub fn ScaleMark.contradicts(self, next: Weighing, woods: [WoodDensities]) -> Bo
   // A scale that has moved just as it was predicted to isn't stuck.
   claim if @shares_cm3 is not none and @stays.all(stay => stay.predicts(next.kg)) { not result }
 
-  stays = @open_stays(next, woods)
-  ways.any(way => {
-    is_unmoved = if @shares_cm3 is none {
-      @moved_kg(next.kg, way) <= wobble_kg
-    } else {
-      stays.any(stay => {
-        (stay.is_believed or stay.due_kg(way) > 0) and way * (next.kg - stay.kg) <= wobble_kg
-      })
-    }
+  ways.any(way => @has_missed(next, woods, way))
+}
 
-    (is_unmoved and is_telling(moved_cm3(@woods_cm3, next.woods_cm3, way), woods))
-      or stays.any(stay => stay.is_near(next.kg) and stay.due_kg(way) > max_unshown_kg)
+fn ScaleMark.has_missed(self, next: Weighing, woods: [WoodDensities], way: Int) -> Bool {
+  has_much_moved = is_telling(moved_cm3(@woods_cm3, next.woods_cm3, way), woods)
+  shares_cm3 = @shares_cm3 else return has_much_moved and @moved_kg(next.kg, way) <= wobble_kg
+
+  // When some bundles come and others go, their sure volumes can point the wrong way. So the full
+  // shares and the prediction have to agree with them.
+  had_to_move =
+    has_much_moved and lightest_kg(moved_cm3(shares_cm3, next.shares_cm3, way), woods) > wobble_kg
+  @open_stays(next, woods).any(stay => {
+    (due_kg, moved_kg) = (stay.due_kg(way), way * (next.kg - stay.kg))
+    (had_to_move and due_kg >= 2 * wobble_kg and moved_kg <= wobble_kg)
+      or (due_kg > max_unshown_kg and stay.is_near(next.kg))
   })
 }
 
@@ -99,7 +102,9 @@ fn ScaleMark.moved_kg(self, kg: Int, way: Int) -> Int {
   max(way * (kg - @least_kg), way * (kg - @most_kg))
 }
 
-spec fn Stay.predicts(self, kg: Int) -> Bool { @kg + @least_due_kg == kg and @kg + @most_due_kg == kg }
+spec fn Stay.predicts(self, kg: Int) -> Bool {
+  @kg + @least_due_kg == kg and @kg + @most_due_kg == kg
+}
 
 fn Stay.is_near(self, kg: Int) -> Bool { (kg - @kg).abs() <= wobble_kg }
 

@@ -1,7 +1,10 @@
 # Notes
 
 ## Open questions
-None.
+- How much must a scale move before a report for that to pass for its logs? Rule 15 gives way here,
+  since a bundle may be weighed first. I took four fifths of the group's share at the least density,
+  because logs don't lie just where they should. A true reading can still fall short on a group with
+  a small share, if the wood is near its least and lies 30 cm off. Reporting first avoids that.
 
 ## Rules that must always hold
 1. The service never tells me to add a bundle that it predicts, at its own wood's density, will put
@@ -97,12 +100,12 @@ Estimates
 - A doubtful reading doesn't show that a scale has moved. A scale that stays at one is stuck only if
   it's also short, by those four fifths, of all the logs since its last believable movement. So a
   stuck scale is believed again once the logs that it missed have been moved back.
-- A load that was saved before the test of 1,000 kg starts that count once it has a believable reading
-  of all its logs. What was reported before then has only the test of half a cubic meter, as it was.
-- So a bundle that's reported only after a later change has been weighed looks like a stuck scale.
+- A bundle that's reported only after a later change has been weighed looks like a stuck scale.
   Taking a bundle off, weighing, and putting it back shows that the scale works. The same clears
   the doubt after a reading that was too heavy, as with the grapple resting on the logs. So
   `check_scales` says to move the last logs back and report that, and not to retract.
+- A load that an earlier build saved comes under rules 15 and 16 once it has a believable reading of
+  all its logs. What's reported before then is judged as that build would have judged it.
 
 Retractions
 - A retraction brings back the estimate from before the report, but not the reading, so the truck has

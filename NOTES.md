@@ -1,36 +1,28 @@
 # Notes
 
-## Open questions
-- How much must a scale move before a report for that to pass for its logs? Rule 15 gives way here,
-  since a bundle may be weighed first. I took four fifths of the group's share at the least density,
-  because logs don't lie just where they should. A true reading can still fall short on a group with
-  a small share, if the wood is near its least and lies 30 cm off. Reporting first avoids that.
-
 ## Rules that must always hold
 1. The service never tells me to add a bundle that it predicts, at its own wood's density, will put
    an axle group, or the whole truck, over a limit.
 2. The limit that I'm held to is the strictest of my truck's rating and every road on my route, on
    every day that I travel.
-3. My load is cleared only from a scale reading that was taken after the last change, and only if
-   that reading is within every limit.
+3. My load is cleared only from a scale reading that's within every limit, and was taken after the
+   last change that I reported. That holds whether the report was accepted or refused, and even if
+   memory was full.
 4. The estimated axle weights add up to the estimated total, in whole kilograms.
 5. A shift that I'm told to make is predicted to lessen the overload, and not to cause another.
 6. A load sheet never changes once it's issued, even if one of its woods is edited or deleted.
-7. No other fleet can see or change my fleet's data, and only its manager can change its trucks and
-   roads.
-8. No change that I'm told to make is predicted to lift an axle group off the ground.
-9. Once I've reported a change, accepted or refused, my load isn't cleared until it's weighed again,
-   even if memory was full.
-10. I'm never told to lower an axle group to below its least weight, and never cleared with one
-    below it.
-11. The woods' weights on a sheet add up to its payload exactly, and none is under 0.
-12. Nothing that a loader does changes a wood, except that clearing a load moves its density.
-13. A report that I've retracted leaves no trace in my sheet's woods, or in the densities that the
-    fleet remembers.
-14. A retraction takes back one report, and never a pile or a trip.
-15. A scale that stays still while logs go on or off that are predicted to move it by over a tonne
-    never gets me a sheet.
-16. Scales that show just what the service predicts, all through a load, are never taken for stuck.
+7. No other fleet can see or change my fleet's data. Only its manager can change its trucks, roads
+   and woods, except that clearing a load moves its woods' densities.
+8. No change that I'm told to make is predicted to lift an axle group off the ground, or to lower
+   one to below its least weight, and I'm never cleared with one below that.
+9. The woods' weights on a sheet add up to its payload exactly, and none is under 0.
+10. A retraction takes back one report, and never a pile or a trip. That report then leaves no trace
+    in my sheet's woods, or in the densities that the fleet remembers.
+11. A scale that stays still while logs go on or off that are predicted to move it by over a tonne
+    never gets me a sheet. The exception is a scale that moved their way just before they were
+    reported, by over 50 kg and by four fifths of what its group's share of them weighs at their
+    least density, since a bundle may be weighed first.
+12. Scales that show just what the service predicts, all through a load, are never taken for stuck.
 
 ## Other rules
 Limits
@@ -104,12 +96,12 @@ Estimates
   Taking a bundle off, weighing, and putting it back shows that the scale works. The same clears
   the doubt after a reading that was too heavy, as with the grapple resting on the logs. So
   `check_scales` says to move the last logs back and report that, and not to retract.
-- A load that an earlier build saved comes under rules 15 and 16 once it has a believable reading of
+- A load that an earlier build saved comes under rules 11 and 12 once it has a believable reading of
   all its logs. What's reported before then is judged as that build would have judged it.
 
 Retractions
 - A retraction brings back the estimate from before the report, but not the reading, so the truck has
-  to be weighed again before it's advised or cleared (3, 9).
+  to be weighed again before it's advised or cleared (3).
 - The rules on estimates then go on as if neither the report nor the readings since it had been sent.
   That includes a reading of the empty truck, and the tests for a stuck scale and a total that drops.
 - A wood that was first named since the report goes back to the density that it started at.

@@ -58,15 +58,15 @@ test "a trip may use a road twice" {
 test "a proposal is made, weighed and learned from" {
   with_server(() => {
     landing = open_landing(sign_up("ann"))
-    proposal = landing.weigh(0, 5_000, 4_500, 4_500)
+    proposal = landing.weigh(5_000, 4_500, 4_500, revision: 0)
     expect proposal.text_at("next.action") == "add"
 
-    made = landing.report(1, proposal.json_at("next.change"))
+    made = landing.report(proposal.json_at("next.change"), revision: 1)
     expect made.text_at("next.action") == "weigh"
     expect made.json_at("estimate") == proposal.json_at("next.predicted")
     expect made.int_at("estimate.total_kg") == 16_390 and made.int_at("piles.0.logs_left") == 392
 
-    weighed = landing.weigh(2, 5_080, 5_220, 5_610)
+    weighed = landing.weigh(5_080, 5_220, 5_610, revision: 2)
     expect weighed.int_at("estimate.total_kg") == 15_910
     expect weighed.int_at("density_kg_m3") == 834 and weighed.text_at("next.action") == "add"
   })
@@ -77,10 +77,10 @@ test "following the advice leaves half of the steering axle's weight on it" {
     landing = rigid_landing(sign_up("ann"))
     var reply = landing.look()
     while reply.text_at("next.action") == "add" {
-      made = landing.report(reply.int_at("revision"), reply.json_at("next.change"))
+      made = landing.report(reply.json_at("next.change"), revision: reply.int_at("revision"))
       (steer, drive) =
         (made.int_at("estimate.axle_groups.0.kg"), made.int_at("estimate.axle_groups.1.kg"))
-      reply = landing.weigh(made.int_at("revision"), steer, drive)
+      reply = landing.weigh(steer, drive, revision: made.int_at("revision"))
     }
 
     expect reply.text_at("next.action") == "stop"
@@ -91,11 +91,12 @@ test "following the advice leaves half of the steering axle's weight on it" {
 test "a report that doesn't fit the load is refused, and records no logs" {
   with_server(() => {
     landing = open_landing(sign_up("ann"))
-    before = landing.report(0, one_grab).body
-    expect landing.report(0, one_grab).body
+    before = landing.report(one_grab, revision: 0).body
+    expect landing.report(one_grab, revision: 0).body
       == `{"error":"stale_revision","message":"The load isn't at that revision. Look at it again.","revision":2}`
-    expect landing.report(2, one_grab.replace("middle", "roof")).text_at("error") == "unknown_bunk"
-    expect landing.report(3, `{"type":"remove","from":"middle","logs":9}`).status() == 409
+    expect landing.report(one_grab.replace("middle", "roof"), revision: 2).text_at("error")
+      == "unknown_bunk"
+    expect landing.report(`{"type":"remove","from":"middle","logs":9}`, revision: 3).status() == 409
     expect landing.look().body == before
       .replace(`"revision":1`, `"revision":4`)
       .replace("Read the scales.", scenes.report_first)
@@ -105,9 +106,9 @@ test "a report that doesn't fit the load is refused, and records no logs" {
 test "a reading that doesn't fit the load is refused, and changes nothing" {
   with_server(() => {
     landing = open_landing(sign_up("ann"))
-    before = landing.report(0, one_grab).body
-    expect landing.weigh(0, 5_000, 4_500, 4_500).text_at("error") == "stale_revision"
-    expect landing.weigh(1, 5_000, 4_500, 0).status() == 400
+    before = landing.report(one_grab, revision: 0).body
+    expect landing.weigh(5_000, 4_500, 4_500, revision: 0).text_at("error") == "stale_revision"
+    expect landing.weigh(5_000, 4_500, 0, revision: 1).status() == 400
 
     for axles in [
       `"steer":1,"drive":1`,
@@ -126,12 +127,12 @@ test "a reading that doesn't fit the load is refused, and changes nothing" {
 test "a pile may turn out to have more logs than were counted" {
   with_server(() => {
     landing = nearly_full_landing(sign_up("ann"), long_spruce_json.replace("300", "82"))
-    added = landing.add(4, 6, "rear")
+    added = landing.add(6, "spruce", "rear", revision: 4)
     expect added.status() == 200
     expect added.int_at("piles.0.logs_left") == 0 and added.text_at("next.action") == "weigh"
     expect landing.clear().text_at("error") == "not_weighed"
 
-    removed = landing.report(5, `{"type":"remove","from":"rear","logs":5}`)
+    removed = landing.report(`{"type":"remove","from":"rear","logs":5}`, revision: 5)
     expect removed.int_at("piles.0.logs_left") == 1
   })
 }
@@ -141,9 +142,11 @@ test "turning logs on a legal truck doesn't stop its load early" {
     landing = nearly_full_landing(sign_up("ann"))
     expect landing.look().int_at("next.change.logs") == 1
     turn = `{"type":"shift","from":"rear","logs":1,"to":"rear","thick_ends":"front"}`
-    for revision in 4..14 { expect landing.report(revision, turn).status() == 200 }
+    for revision in 4..14 {
+      expect landing.report(turn, revision: revision).status() == 200
+    }
 
-    reply = landing.weigh(14, 6_300, 16_400, 22_500)
+    reply = landing.weigh(6_300, 16_400, 22_500, revision: 14)
     expect reply.text_at("next.action") == "add" and reply.int_at("next.change.logs") == 1
   })
 }
@@ -152,8 +155,8 @@ test "a lowered limit or a new trip applies to an open load at once" {
   with_server(() => {
     ann = sign_up("ann")
     landing = open_landing(ann)
-    _ = landing.report(0, one_grab)
-    expect landing.weigh(1, 5_100, 5_400, 5_900).text_at("next.action") == "add"
+    _ = landing.report(one_grab, revision: 0)
+    expect landing.weigh(5_100, 5_400, 5_900, revision: 1).text_at("next.action") == "add"
 
     expect ann.put("/roads/{landing.road_id}", highway_json.replace("17000", "5300")).status()
       == 200
@@ -213,7 +216,7 @@ test "woods are listed once each, in the order of the piles, and only if a pile 
     expect densities(reply) == [934, 500] and reply.int_at("density_kg_m3") == 934
     expect reply.json_at("woods.0") == `{"volume_m3":2.389,"density_kg_m3":934}`
 
-    emptied = landing.make(`{"type":"remove","from":"middle","logs":8}`)
+    emptied = landing.report(`{"type":"remove","from":"middle","logs":8}`)
     expect emptied.int_at("density_kg_m3") == 934
   })
 }
@@ -240,7 +243,7 @@ test "a log of light wood is proposed where one of heavy wood wouldn't fit" {
 
     _ = landing.client.put(road, highway_json.replace("46000", "40200"))
     expect landing.look().text_at("next.action") == "stop"
-    expect landing.make(`{"type":"remove","from":"rear","logs":6}`).int_at("estimate.total_kg")
+    expect landing.report(`{"type":"remove","from":"rear","logs":6}`).int_at("estimate.total_kg")
       == 40_000 - 2_544
   })
 }
@@ -249,8 +252,8 @@ test "a reading is judged once, by the least densities that are saved at the tim
   is_lowered = each(false, true)
   with_server(() => {
     landing = mixed_landing(sign_up("ann"))
-    for bunk in ["front", "rear"] { _ = landing.put_on(40, "birch", bunk) }
-    expect landing.read(6_300, 16_400, 17_900).text_at("next.action") == "check_scales"
+    for bunk in ["front", "rear"] { _ = landing.add(40, "birch", bunk) }
+    expect landing.weigh(6_300, 16_400, 17_900).text_at("next.action") == "check_scales"
     if is_lowered {
       expect landing.client.put(landing.wood_path(1), birch_json.replace("900", "800")).status()
         == 200
@@ -260,7 +263,7 @@ test "a reading is judged once, by the least densities that are saved at the tim
     expect landing.clear().status() == 409
       and landing.clear().text_at("error") == "doubtful_reading"
 
-    reply = landing.read(6_300, 16_400, if is_lowered { 17_900 } else { 18_000 })
+    reply = landing.weigh(6_300, 16_400, if is_lowered { 17_900 } else { 18_000 })
     expect reply.text_at("next.action") == "add"
     expect densities(reply)[1] == if is_lowered { 852 } else { 900 }
   })
@@ -284,10 +287,10 @@ test "birch that was reported as pine and weighed leaves no trace once that's re
     ann = sign_up("ann")
     landing = Landing { ..two_woods_landing(ann), client: hire(ann, "lee").1 }
     before = landing.look()
-    _ = landing.put_on(6, "pine", "front")
-    expect densities(landing.read(6_070, 14_100, 22_380))[0] == 638
+    _ = landing.add(6, "pine", "front")
+    expect densities(landing.weigh(6_070, 14_100, 22_380))[0] == 638
 
-    reply = landing.retract(7)
+    reply = landing.retract(revision: 7)
     expect reply.status() == 200 and reply.int_at("revision") == 8 and is_back_at(reply, before)
     expect reply.int_at("bundles.size") == 2
     for i in 0..2 {
@@ -296,8 +299,8 @@ test "birch that was reported as pine and weighed leaves no trace once that's re
 
     expect densities(reply) == [573, 1_084] and axles_kg(reply) == [5_890, 12_450, 21_660]
 
-    _ = landing.put_on(6, "birch", "front")
-    _ = landing.read(6_070, 14_100, 22_380)
+    _ = landing.add(6, "birch", "front")
+    _ = landing.weigh(6_070, 14_100, 22_380)
     expect of_each_wood(landing.clear(), "kg") == [9_000, 19_550]
     expect saved_densities(ann) == [536, 1_042]
   })
@@ -311,8 +314,8 @@ test "retracting a removal or a shift makes its bundle whole again" {
       `{"type":"remove","from":"rear","logs":10}`,
       `{"type":"shift","from":"rear","logs":10,"to":"front","thick_ends":"front"}`,
     ] {
-      expect landing.make(change).status() == 200
-      reply = landing.take_back()
+      expect landing.report(change).status() == 200
+      reply = landing.retract()
       expect is_back_at(reply, before) and reply.int_at("bundles.size") == 2
       expect reply.int_at("bundles.1.logs") == 40 and reply.int_at("piles.1.logs_left") == 260
     }
@@ -322,15 +325,15 @@ test "retracting a removal or a shift makes its bundle whole again" {
 test "a retraction goes back one report, and the one before it is still to be weighed" {
   with_server(() => {
     landing = mixed_landing(sign_up("ann"))
-    _ = landing.put_on(30, "pine", "front")
-    _ = landing.put_on(100, "birch", "rear")
-    expect landing.take_back().int_at("estimate.total_kg") == 19_867  // The pine is rounded up.
+    _ = landing.add(30, "pine", "front")
+    _ = landing.add(100, "birch", "rear")
+    expect landing.retract().int_at("estimate.total_kg") == 19_867  // The pine is rounded up.
 
-    again = landing.take_back()
+    again = landing.retract()
     expect again.status() == 409 and again.text_at("error") == "nothing_to_retract"
 
-    _ = landing.put_on(10, "birch", "rear")
-    expect densities(landing.read(5_550, 9_400, 9_630)) == [549, 1_045]
+    _ = landing.add(10, "birch", "rear")
+    expect densities(landing.weigh(5_550, 9_400, 9_630)) == [549, 1_045]
   })
 }
 
@@ -340,11 +343,11 @@ test "a retraction takes back the wider margin, and adding the log back doesn't"
     landing = two_woods_landing(sign_up("ann"))
     road = "/roads/{landing.road_id}"
     _ = landing.client.put(road, highway_json.replace("46000", "39900"))
-    _ = landing.make(`{"type":"remove","from":"rear","logs":1}`)
-    _ = if is_retracted { landing.take_back() } else { landing.put_on(1, "birch", "rear") }
+    _ = landing.report(`{"type":"remove","from":"rear","logs":1}`)
+    _ = if is_retracted { landing.retract() } else { landing.add(1, "birch", "rear") }
     _ = landing.client.put(road, highway_json.replace("46000", "40270"))
 
-    reply = landing.read(5_890, 12_450, 21_660)
+    reply = landing.weigh(5_890, 12_450, 21_660)
     expect reply.text_at("next.action") == if is_retracted { "add" } else { "stop" }
     if is_retracted {
       expect reply.text_at("next.change.pile") == "pine" and reply.int_at("next.change.logs") == 1
@@ -355,10 +358,10 @@ test "a retraction takes back the wider margin, and adding the log back doesn't"
 test "a reading after a retraction is judged and learned from as if there had been no report" {
   with_server(() => {
     landing = two_woods_landing(sign_up("ann"))
-    _ = landing.put_on(6, "pine", "front")
-    _ = landing.read(6_070, 14_100, 22_380)
-    _ = landing.take_back()
-    reply = landing.read(5_890, 12_450, 21_960)
+    _ = landing.add(6, "pine", "front")
+    _ = landing.weigh(6_070, 14_100, 22_380)
+    _ = landing.retract()
+    reply = landing.weigh(5_890, 12_450, 21_960)
     expect reply.text_at("next.action") == "add" and densities(reply) == [573, 1_102]
   })
 }
@@ -367,19 +370,19 @@ test "a retraction keeps later piles and trips, works after a restart, and isn't
   with_server(() => {
     landing = two_woods_landing(sign_up("ann"))
     bundles = landing.look().json_at("bundles")
-    _ = landing.put_on(6, "pine", "front")
+    _ = landing.add(6, "pine", "front")
     _ = landing.add_pile(long_spruce_json)
     tomorrow = trip_json(landing.road_id, "2027-03-02")
     _ = landing.client.put("/loads/{landing.id}/trip", tomorrow)
-    expect landing.put_on(6, "pine", "roof").int_at("revision") == 7
+    expect landing.add(6, "pine", "roof").int_at("revision") == 7
 
     kill()
     start([])
-    reply = landing.with_key("oops").retract(7)
+    reply = landing.with_key("oops").retract(revision: 7)
     expect reply.json_at("bundles") == bundles and reply.json_at("trip") == tomorrow
     expect reply.int_at("piles.size") == 3 and densities(reply) == [573, 1_084, 1_000]
 
-    expect landing.with_key("oops").retract(7).body == reply.body
+    expect landing.with_key("oops").retract(revision: 7).body == reply.body
     expect landing.look().body == reply.body and reply.int_at("revision") == 8
   })
 }
@@ -389,18 +392,19 @@ test "a retraction that's refused changes nothing" {
     landing = mixed_landing(sign_up("ann"))
     unloaded = landing.look()
     for (revision, code) in [(1, "nothing_to_retract"), (0, "stale_revision")] {
-      refused = landing.retract(revision)
+      refused = landing.retract(revision: revision)
       expect refused.status() == 409 and refused.text_at("error") == code
     }
 
     expect landing.look().body == unloaded.body and unloaded.int_at("revision") == 1
 
-    _ = landing.put_on(40, "pine", "front")
-    weighed = landing.read(5_650, 10_300, 7_050)
-    expect landing.retract(2).text_at("error") == "stale_revision"
-    expect Landing { ..landing, client: sign_up("bo") }.retract(3).status() == 404
+    _ = landing.add(40, "pine", "front")
+    weighed = landing.weigh(5_650, 10_300, 7_050)
+    expect landing.retract(revision: 2).text_at("error") == "stale_revision"
+    expect Landing { ..landing, client: sign_up("bo") }.retract(revision: 3).status() == 404
     expect landing.look().body == weighed.body and landing.clear().status() == 201
-    expect landing.retract(3).status() == 409 and landing.retract(3).text_at("error") == "cleared"
+    expect landing.retract(revision: 3).status() == 409
+      and landing.retract(revision: 3).text_at("error") == "cleared"
   })
 }
 
@@ -408,16 +412,16 @@ test "no reading from before a retraction can clear the load" {
   is_weighed_since = each(false, true)
   with_server(() => {
     landing = two_woods_landing(sign_up("ann"))
-    _ = landing.put_on(6, "pine", "front")
-    if is_weighed_since { _ = landing.read(6_070, 14_100, 22_380) }
-    reply = landing.take_back()
+    _ = landing.add(6, "pine", "front")
+    if is_weighed_since { _ = landing.weigh(6_070, 14_100, 22_380) }
+    reply = landing.retract()
     expect reply.text_at("next.action") == "weigh"
 
-    late = landing.weigh(reply.int_at("revision") - 1, 5_890, 12_450, 21_660)
+    late = landing.weigh(5_890, 12_450, 21_660, revision: reply.int_at("revision") - 1)
     expect late.text_at("error") == "stale_revision"
     expect landing.clear().text_at("error") == "not_weighed"
 
-    _ = landing.read(5_890, 12_450, 21_660)
+    _ = landing.weigh(5_890, 12_450, 21_660)
     expect of_each_wood(landing.clear(), "kg") == [9_000, 17_000]
   })
 }

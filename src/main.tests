@@ -30,12 +30,15 @@ fn set_up_fleet(name: Str) -> Customer {
   _ = manager.put("/loads/{id}/trip", trip_json(road_id, "2027-04-01"))
   _ = manager.post("/loads/{id}/piles", spruce_json.replace("spruce", name))
   _ = landing.add_pile(pile_of("b", wood_id))
-  _ = landing.report(0, one_grab)
-  _ = landing.report(1, `{"type":"shift","from":"middle","logs":2,"to":"rear","thick_ends":"rear"}`)
-  _ = landing.report(2, `{"type":"remove","from":"middle","logs":2}`)
-  _ = landing.retract(3)
-  _ = landing.report(4, `{"type":"remove","from":"middle","logs":1}`)
-  _ = landing.weigh(5, 5_060, 5_000, 6_000)
+  _ = landing.report(one_grab, revision: 0)
+  _ = landing.report(
+    `{"type":"shift","from":"middle","logs":2,"to":"rear","thick_ends":"rear"}`,
+    revision: 1,
+  )
+  _ = landing.report(`{"type":"remove","from":"middle","logs":2}`, revision: 2)
+  _ = landing.retract(revision: 3)
+  _ = landing.report(`{"type":"remove","from":"middle","logs":1}`, revision: 4)
+  _ = landing.weigh(5_060, 5_000, 6_000, revision: 5)
   _ = scenes.weighed_landing(manager).clear()
 
   (_, loader) = hire(manager, "{name}-loader")
@@ -113,9 +116,9 @@ test "nobody else can tell that Ann has a truck and a load, or has cleared it" w
     (truck_id, road_id) = (opened.text_at("truck_id"), opened.text_at("trip.road_ids.0"))
     stolen = Landing { ..bos, id: opened.text_at("id") }
     for reply in [
-      stolen.report(2, one_grab),
-      stolen.retract(2),
-      stolen.weigh(2, 5_100, 5_300, 5_800),
+      stolen.report(one_grab, revision: 2),
+      stolen.retract(revision: 2),
+      stolen.weigh(5_100, 5_300, 5_800, revision: 2),
       stolen.clear(),
       bos.client.put("/loads/{stolen.id}/trip", trip_json(bos.road_id)),
       bos.client.put("/trucks/{truck_id}", semi_json),
@@ -136,7 +139,7 @@ test "a change and a clearance that race never both succeed" with scenarios {
     (_, lee) = hire(landing.client, "lee")
     lees = Landing { ..landing, client: lee }
     statuses = simulate(only: [], () => tasks.map_index(2, i => {
-      if i == 0 { landing.clear().status() } else { lees.report(2, one_grab).status() }
+      if i == 0 { landing.clear().status() } else { lees.report(one_grab, revision: 2).status() }
     }))
 
     expect statuses == [201, 409] or statuses == [409, 200]
@@ -148,9 +151,9 @@ test "a reading that races a change never vouches for it" with scenarios {
     landing = scenes.weighed_landing(sign_up("ann"))
     statuses = simulate(only: [], () => tasks.map_index(3, i => {
       if i == 0 {
-        landing.weigh(2, 5_100, 5_300, 5_800).status()
+        landing.weigh(5_100, 5_300, 5_800, revision: 2).status()
       } else {
-        landing.report(2, one_grab).status()
+        landing.report(one_grab, revision: 2).status()
       }
     }))
 
@@ -163,7 +166,7 @@ test "a refused report that's sent several times at once under one key counts on
   with_server(() => {
     landing = scenes.weighed_landing(sign_up("ann"))
     revisions = simulate(only: [], () => tasks.map_index(3, _ => {
-      landing.with_key("late").report(1, one_grab).int_at("revision")
+      landing.with_key("late").report(one_grab, revision: 1).int_at("revision")
     }))
 
     expect revisions == [3, 3, 3] and landing.look().int_at("revision") == 3
@@ -174,7 +177,11 @@ test "a retraction that races a report never takes that one back" with scenarios
   with_server(() => {
     landing = scenes.weighed_landing(sign_up("ann"))
     statuses = simulate(only: [], () => tasks.map_index(3, i => {
-      if i == 0 { landing.report(2, one_grab).status() } else { landing.retract(2).status() }
+      if i == 0 {
+        landing.report(one_grab, revision: 2).status()
+      } else {
+        landing.retract(revision: 2).status()
+      }
     }))
 
     expect statuses.sorted() == [200, 409, 409]
@@ -187,7 +194,7 @@ test "a retraction and a clearance that race never both succeed" with scenarios 
     ann = sign_up("ann")
     landing = scenes.two_woods_landing(ann)
     statuses = simulate(only: [], () => tasks.map_index(2, i => {
-      if i == 0 { landing.clear().status() } else { landing.retract(5).status() }
+      if i == 0 { landing.clear().status() } else { landing.retract(revision: 5).status() }
     }))
 
     expect statuses == [201, 409] or statuses == [409, 200]
@@ -228,8 +235,8 @@ test "two loads of a wood that are cleared at once both move its density" with s
     pile = pile_of("pine", add_row(ann, "/woods", pine_json))
     landings = [0, 1].map(_ => scenes.open_landing(ann, samples.two_bunk_semi_json, pile))
     for landing in landings {
-      _ = landing.put_on(40, "pine", "front")
-      expect landing.read(5_650, 10_300, 7_050).int_at("density_kg_m3") == 573
+      _ = landing.add(40, "pine", "front")
+      expect landing.weigh(5_650, 10_300, 7_050).int_at("density_kg_m3") == 573
     }
 
     statuses = simulate(only: [], () => tasks.map_index(2, i => landings[i].clear().status()))
@@ -244,10 +251,10 @@ test "whatever fails, a change that was acknowledged is kept, and a retry doesn'
   set_time_limit(5m)
   with_server(() => {
     landing = scenes.weighed_landing(sign_up("ann"))
-    reply = simulate(() => landing.with_key("grab").report(2, one_grab))
+    reply = simulate(() => landing.with_key("grab").report(one_grab, revision: 2))
     if reply.end is :status(200) { expect landing.clear().text_at("error") == "not_weighed" }
 
-    expect landing.with_key("grab").report(2, one_grab).status() == 200
+    expect landing.with_key("grab").report(one_grab, revision: 2).status() == 200
     expect landing.look().int_at("bundles.size") == 2
   })
 }
@@ -257,10 +264,10 @@ test "whatever fails, a report that was refused has discarded the reading, and j
   set_time_limit(5m)
   with_server(() => {
     landing = scenes.weighed_landing(sign_up("ann"))
-    reply = simulate(() => landing.with_key("late").report(1, one_grab))
+    reply = simulate(() => landing.with_key("late").report(one_grab, revision: 1))
     if reply.end is :status(409) { expect landing.clear().text_at("error") == "not_weighed" }
 
-    expect landing.with_key("late").report(1, one_grab).int_at("revision") == 3
+    expect landing.with_key("late").report(one_grab, revision: 1).int_at("revision") == 3
     expect landing.look().int_at("revision") == 3
   })
 }
@@ -270,10 +277,10 @@ test "whatever fails, a retraction that was acknowledged is kept, and a retry ge
   set_time_limit(5m)
   with_server(() => {
     landing = scenes.weighed_landing(sign_up("ann"))
-    reply = simulate(() => landing.with_key("oops").retract(2))
+    reply = simulate(() => landing.with_key("oops").retract(revision: 2))
     if reply.end is :status(200) { expect landing.look().body == reply.body }
 
-    retried = landing.with_key("oops").retract(2)
+    retried = landing.with_key("oops").retract(revision: 2)
     expect retried.int_at("revision") == 3 and retried.int_at("bundles.size") == 0
     expect landing.look().body == retried.body
   })

@@ -61,24 +61,38 @@ pub fn Landing.with_key(self, key: Str) -> Landing {
 
 pub fn Landing.look(self) -> Reply { @client.get("/loads/{@id}") }
 
-pub fn Landing.weigh(self, revision: Int, steer: Int, drive: Int, trailer: Int? = none) -> Reply {
+// A reading, a report or a retraction names the load's current revision, unless it's given another.
+fn Landing.revision_or_current(self, revision: Int?) -> Int {
+  revision else @look().int_at("revision")
+}
+
+pub fn Landing.weigh(
+  self,
+  steer: Int,
+  drive: Int,
+  trailer: Int? = none,
+  revision: Int? = none,
+) -> Reply {
   var axles_kg = json.object().put("steer", steer).put("drive", drive)
   if trailer is some(kg) { axles_kg = axles_kg.put("trailer", kg) }
-  body = json.object().put("revision", revision).object("axles_kg", axles_kg).finish()
-  @client.post("/loads/{@id}/readings", body)
+  body = json.object().put("revision", @revision_or_current(revision)).object("axles_kg", axles_kg)
+  @client.post("/loads/{@id}/readings", body.finish())
 }
 
-pub fn Landing.report(self, revision: Int, change_json: Str) -> Reply {
-  @client.post("/loads/{@id}/changes", "\{\"revision\":{revision},\"change\":{change_json}}")
+pub fn Landing.report(self, change_json: Str, revision: Int? = none) -> Reply {
+  body = "\{\"revision\":{@revision_or_current(revision)},\"change\":{change_json}}"
+  @client.post("/loads/{@id}/changes", body)
 }
 
-pub fn Landing.retract(self, revision: Int) -> Reply {
-  @client.post("/loads/{@id}/retract", json.object().put("revision", revision).finish())
+// Reports a bundle whose thick ends are to the front.
+pub fn Landing.add(self, logs: Int, pile: Str, bunk: Str, revision: Int? = none) -> Reply {
+  bundle = json.object().put("type", "add").put("pile", pile).put("logs", logs)
+  @report(bundle.put("bunk", bunk).put("thick_ends", "front").finish(), revision)
 }
 
-pub fn Landing.add(self, revision: Int, logs: Int, bunk: Str) -> Reply {
-  bundle = json.object().put("type", "add").put("pile", "spruce").put("logs", logs)
-  @report(revision, bundle.put("bunk", bunk).put("thick_ends", "front").finish())
+pub fn Landing.retract(self, revision: Int? = none) -> Reply {
+  body = json.object().put("revision", @revision_or_current(revision))
+  @client.post("/loads/{@id}/retract", body.finish())
 }
 
 pub const one_grab = `{"type":"add","pile":"spruce","logs":8,"bunk":"middle","thick_ends":"front"}`
@@ -92,8 +106,8 @@ pub fn Landing.clear(self) -> Reply { @client.post("/loads/{@id}/clear", "") }
 // A landing whose truck has one grab on it, and has been weighed since. It's at revision 2.
 pub fn weighed_landing(client: TestClient) -> Landing {
   landing = open_landing(client)
-  expect landing.report(0, one_grab).status() == 200
-  expect landing.weigh(1, 5_100, 5_300, 5_800).status() == 200
+  expect landing.report(one_grab, revision: 0).status() == 200
+  expect landing.weigh(5_100, 5_300, 5_800, revision: 1).status() == 200
   landing
 }
 
@@ -101,19 +115,19 @@ pub fn weighed_landing(client: TestClient) -> Landing {
 // revision 4.
 pub fn nearly_full_landing(client: TestClient, pile_json: Str = long_spruce_json) -> Landing {
   landing = open_landing(client, two_bunk_semi_json, pile_json)
-  expect landing.weigh(0, 5_000, 4_500, 4_500).status() == 200
-  expect landing.add(1, 40, "front").status() == 200
-  expect landing.add(2, 40, "rear").status() == 200
-  expect landing.weigh(3, 6_300, 16_400, 22_500).text_at("next.action") == "add"
+  expect landing.weigh(5_000, 4_500, 4_500, revision: 0).status() == 200
+  expect landing.add(40, "spruce", "front", revision: 1).status() == 200
+  expect landing.add(40, "spruce", "rear", revision: 2).status() == 200
+  expect landing.weigh(6_300, 16_400, 22_500, revision: 3).text_at("next.action") == "add"
   landing
 }
 
 // A landing whose truck has 70 logs on it, and has been weighed with them.
 pub fn seventy_logs_landing(client: TestClient) -> Landing {
   landing = open_landing(client, two_bunk_semi_json, long_spruce_json)
-  _ = landing.read(5_000, 4_500, 4_500)
-  for bunk in ["front", "rear"] { _ = landing.put_on(35, "spruce", bunk) }
-  expect landing.read(6_160, 14_950, 20_260).text_at("next.action") == "add"
+  _ = landing.weigh(5_000, 4_500, 4_500)
+  for bunk in ["front", "rear"] { _ = landing.add(35, "spruce", bunk) }
+  expect landing.weigh(6_160, 14_950, 20_260).text_at("next.action") == "add"
   landing
 }
 
@@ -122,7 +136,7 @@ pub fn rigid_landing(client: TestClient, truck_json: Str = rigid_json) -> Landin
   landing = open_landing(client, truck_json, long_spruce_json)
   expect client.put("/roads/{landing.road_id}", highway_json.replace("17000", "21000")).status()
     == 200
-  expect landing.weigh(0, 4_000, 5_300).status() == 200
+  expect landing.weigh(4_000, 5_300, revision: 0).status() == 200
   landing
 }
 
@@ -131,35 +145,19 @@ pub fn mixed_landing(client: TestClient) -> Landing {
   (pine, birch) = (add_row(client, "/woods", pine_json), add_row(client, "/woods", birch_json))
   piles = "{pile_of("pine", pine)},{pile_of("birch", birch)}"
   landing = open_landing(client, two_bunk_semi_json, piles)
-  expect landing.read(5_000, 4_500, 4_500).status() == 200
+  expect landing.weigh(5_000, 4_500, 4_500).status() == 200
   landing
 }
 
 // The same, with 40 logs of each that were weighed in turn.
 pub fn two_woods_landing(client: TestClient) -> Landing {
   landing = mixed_landing(client)
-  expect landing.put_on(40, "pine", "front").int_at("estimate.total_kg") == 21_822
-  expect landing.read(5_650, 10_300, 7_050).status() == 200
-  expect landing.put_on(40, "birch", "rear").int_at("estimate.total_kg") == 38_643
-  expect landing.read(5_890, 12_450, 21_660).status() == 200
+  expect landing.add(40, "pine", "front").int_at("estimate.total_kg") == 21_822
+  expect landing.weigh(5_650, 10_300, 7_050).status() == 200
+  expect landing.add(40, "birch", "rear").int_at("estimate.total_kg") == 38_643
+  expect landing.weigh(5_890, 12_450, 21_660).status() == 200
   landing
 }
-
-// These four go by the load's current revision.
-pub fn Landing.read(self, steer: Int, drive: Int, trailer: Int) -> Reply {
-  @weigh(@look().int_at("revision"), steer, drive, trailer)
-}
-
-pub fn Landing.make(self, change_json: Str) -> Reply {
-  @report(@look().int_at("revision"), change_json)
-}
-
-pub fn Landing.put_on(self, logs: Int, pile: Str, bunk: Str) -> Reply {
-  bundle = json.object().put("type", "add").put("pile", pile).put("logs", logs)
-  @make(bundle.put("bunk", bunk).put("thick_ends", "front").finish())
-}
-
-pub fn Landing.take_back(self) -> Reply { @retract(@look().int_at("revision")) }
 
 // What `weigh` says when logs may have moved without being on record.
 pub const report_first =

@@ -20,7 +20,7 @@ test "a sheet shows the reading, closes the load and frees the truck" {
     expect issued.int_at("weights.axle_groups.2.kg") == 5_800
     expect issued.json_at("volume_m3") == "2.389"
 
-    for reply in [landing.clear(), landing.report(2, one_grab), landing.look()] {
+    for reply in [landing.clear(), landing.report(one_grab, revision: 2), landing.look()] {
       expect reply.text_at("error") == "cleared"
     }
 
@@ -41,14 +41,14 @@ test "any change needs a new reading before the load is cleared" {
 
   with_server(() => {
     landing = weighed_landing(sign_up("ann"))
-    expect landing.report(2, change).status() == 200
+    expect landing.report(change, revision: 2).status() == 200
     expect landing.clear().text_at("error") == "not_weighed"
 
     // This was taken before the change, and arrives after it.
-    expect landing.weigh(2, 5_100, 5_300, 5_800).status() == 409
+    expect landing.weigh(5_100, 5_300, 5_800, revision: 2).status() == 409
     expect landing.clear().text_at("error") == "not_weighed"
 
-    expect landing.weigh(3, 5_100, 5_400, 6_000).status() == 200
+    expect landing.weigh(5_100, 5_400, 6_000, revision: 3).status() == 200
     expect landing.clear().status() == 201
   })
 }
@@ -56,12 +56,12 @@ test "any change needs a new reading before the load is cleared" {
 test "a report that's refused needs a new reading too, and its repeat doesn't" {
   with_server(() => {
     landing = nearly_full_landing(sign_up("ann"))
-    refused = landing.with_key("late").add(3, 6, "rear")
+    refused = landing.with_key("late").add(6, "spruce", "rear", revision: 3)
     expect landing.clear().status() == 409
     expect refused.status() == 409 and refused.text_at("error") == "stale_revision"
     expect refused.int_at("revision") == 5
 
-    repeat = landing.with_key("late").add(3, 6, "rear")
+    repeat = landing.with_key("late").add(6, "spruce", "rear", revision: 3)
     expect repeat.status() == 409 and repeat.body == refused.body
     expect landing.look().int_at("revision") == 5
 
@@ -71,10 +71,10 @@ test "a report that's refused needs a new reading too, and its repeat doesn't" {
     expect landing.look().text_at("next.action") == "weigh"
     expect landing.clear().text_at("error") == "not_weighed"
 
-    expect landing.weigh(4, 6_300, 16_400, 22_500).status() == 409
+    expect landing.weigh(6_300, 16_400, 22_500, revision: 4).status() == 409
     expect landing.look().int_at("revision") == 5
-    expect landing.weigh(5, 6_300, 16_400, 22_500).text_at("next.action") == "add"
-    expect landing.with_key("late").add(3, 6, "rear").body == refused.body
+    expect landing.weigh(6_300, 16_400, 22_500, revision: 5).text_at("next.action") == "add"
+    expect landing.with_key("late").add(6, "spruce", "rear", revision: 3).body == refused.body
     expect landing.clear().status() == 201
   })
 }
@@ -82,11 +82,13 @@ test "a report that's refused needs a new reading too, and its repeat doesn't" {
 test "only a well-formed report from the load's own fleet discards its reading" {
   with_server(() => {
     landing = nearly_full_landing(sign_up("ann"))
-    expect landing.report(4, one_grab.replace("8", `"six"`)).status() == 400
-    expect Landing { ..landing, client: sign_up("bo") }.add(4, 6, "rear").status() == 404
+    expect landing.report(one_grab.replace("8", `"six"`), revision: 4).status() == 400
+    expect Landing { ..landing, client: sign_up("bo") }.add(6, "spruce", "rear", revision: 4)
+        .status()
+      == 404
     expect landing.look().int_at("revision") == 4 and landing.look().text_at("next.action") == "add"
 
-    refused = landing.add(4, 6, "back")
+    refused = landing.add(6, "spruce", "back", revision: 4)
     expect refused.status() == 422 and refused.text_at("error") == "unknown_bunk"
     expect landing.clear().status() == 409 and landing.clear().text_at("error") == "not_weighed"
     expect refused.int_at("revision") == 5
@@ -97,11 +99,11 @@ test "an empty truck isn't cleared, and nor is one whose latest reading is doubt
   with_server(() => {
     ann = sign_up("ann")
     unloaded = open_landing(ann)
-    _ = unloaded.weigh(0, 5_000, 4_500, 4_500)
+    _ = unloaded.weigh(5_000, 4_500, 4_500, revision: 0)
     expect unloaded.clear().text_at("error") == "empty"
 
     landing = weighed_landing(ann)
-    expect landing.weigh(2, 5_100, 5_300, 1).text_at("next.action") == "check_scales"
+    expect landing.weigh(5_100, 5_300, 1, revision: 2).text_at("next.action") == "check_scales"
     expect landing.clear().text_at("error") == "doubtful_reading"
   })
 }
@@ -109,14 +111,14 @@ test "an empty truck isn't cleared, and nor is one whose latest reading is doubt
 test "a load whose wood weighs nothing, or less, isn't cleared" {
   with_server(() => {
     landing = open_landing(sign_up("ann"), two_bunk_semi_json, long_spruce_json)
-    expect landing.weigh(0, 5_000, 4_500, 4_500).status() == 200
-    expect landing.add(1, 1, "rear").status() == 200
+    expect landing.weigh(5_000, 4_500, 4_500, revision: 0).status() == 200
+    expect landing.add(1, "spruce", "rear", revision: 1).status() == 200
     for i, trailer_kg in [4_460, 4_500] {
-      expect landing.weigh(2 + i, 5_000, 4_500, trailer_kg).status() == 200
+      expect landing.weigh(5_000, 4_500, trailer_kg, revision: 2 + i).status() == 200
       expect landing.clear().status() == 409 and landing.clear().text_at("error") == "no_payload"
     }
 
-    expect landing.weigh(4, 5_000, 4_520, 4_800).status() == 200
+    expect landing.weigh(5_000, 4_520, 4_800, revision: 4).status() == 200
     expect landing.clear().int_at("payload_kg") == 320
   })
 }
@@ -124,12 +126,12 @@ test "a load whose wood weighs nothing, or less, isn't cleared" {
 test "the numbers from before a bundle went on can't clear the load, or ask for more" {
   with_server(() => {
     landing = weighed_landing(sign_up("ann"))
-    expect landing.report(2, one_grab).status() == 200
-    expect landing.weigh(3, 5_100, 5_300, 5_800).text_at("next.action") == "check_scales"
+    expect landing.report(one_grab, revision: 2).status() == 200
+    expect landing.weigh(5_100, 5_300, 5_800, revision: 3).text_at("next.action") == "check_scales"
     expect landing.clear().text_at("error") == "doubtful_reading"
 
     // The scales come unstuck.
-    expect landing.weigh(4, 5_200, 6_100, 7_100).text_at("next.action") == "add"
+    expect landing.weigh(5_200, 6_100, 7_100, revision: 4).text_at("next.action") == "add"
     expect landing.clear().status() == 201
   })
 }
@@ -137,28 +139,31 @@ test "the numbers from before a bundle went on can't clear the load, or ask for 
 test "a far lighter reading doesn't replace an overloaded one" {
   with_server(() => {
     landing = nearly_full_landing(sign_up("ann"))
-    expect landing.add(4, 6, "rear").status() == 200
-    expect landing.weigh(5, 6_330, 16_670, 24_500).text_at("next.action") == "remove"
-    expect landing.weigh(6, 6_330, 16_670, 24_100).text_at("next.action") == "remove"
-    expect landing.weigh(7, 6_330, 16_670, 23_999).text_at("next.action") == "check_scales"
-    expect landing.weigh(8, 6_330, 16_670, 24_000).text_at("next.action") == "remove"
-    expect landing.weigh(9, 5_500, 10_000, 12_000).text_at("next.action") == "check_scales"
+    expect landing.add(6, "spruce", "rear", revision: 4).status() == 200
+    expect landing.weigh(6_330, 16_670, 24_500, revision: 5).text_at("next.action") == "remove"
+    expect landing.weigh(6_330, 16_670, 24_100, revision: 6).text_at("next.action") == "remove"
+    expect landing.weigh(6_330, 16_670, 23_999, revision: 7).text_at("next.action")
+      == "check_scales"
+    expect landing.weigh(6_330, 16_670, 24_000, revision: 8).text_at("next.action") == "remove"
+    expect landing.weigh(5_500, 10_000, 12_000, revision: 9).text_at("next.action")
+      == "check_scales"
     expect landing.clear().text_at("error") == "doubtful_reading"
 
-    expect landing.add(10, 6, "back").status() == 422
-    expect landing.weigh(11, 5_500, 10_000, 12_000).text_at("next.action") == "check_scales"
+    expect landing.add(6, "spruce", "back", revision: 10).status() == 422
+    expect landing.weigh(5_500, 10_000, 12_000, revision: 11).text_at("next.action")
+      == "check_scales"
   })
 }
 
 test "a lighter reading is believed once logs have come off" {
   with_server(() => {
     landing = nearly_full_landing(sign_up("ann"))
-    expect landing.add(4, 6, "rear").status() == 200
-    expect landing.weigh(5, 6_330, 16_670, 24_500).status() == 200
-    expect landing.report(6, `{"type":"remove","from":"rear","logs":4}`).status() == 200
+    expect landing.add(6, "spruce", "rear", revision: 4).status() == 200
+    expect landing.weigh(6_330, 16_670, 24_500, revision: 5).status() == 200
+    expect landing.report(`{"type":"remove","from":"rear","logs":4}`, revision: 6).status() == 200
 
     // 480 kg are spare, a log weighs 384 kg, and the margin is now 30%.
-    expect landing.weigh(7, 6_300, 16_420, 22_800).text_at("next.action") == "stop"
+    expect landing.weigh(6_300, 16_420, 22_800, revision: 7).text_at("next.action") == "stop"
     expect landing.clear().status() == 201
   })
 }
@@ -180,17 +185,18 @@ test "a load is cleared at its steering axle's least weight, and not a kilogram 
   (field, least_kg) = each(("", 2_000), (`"min_kg":2500,`, 2_500))
   with_server(() => {
     landing = rigid_landing(sign_up("ann"), rigid_json.replace(`"at_mm":0,`, `"at_mm":0,` + field))
-    expect landing.add(1, 16, "rear").status() == 200
+    expect landing.add(16, "spruce", "rear", revision: 1).status() == 200
     light_kg = [1_999, 2_000, 2_499].filter(kg => kg < least_kg)
     for i, steer_kg in light_kg {
-      reply = landing.weigh(2 + i, steer_kg, 13_500)
+      reply = landing.weigh(steer_kg, 13_500, revision: 2 + i)
       expect reply.text_at("next.action") == "too_light" and not reply.contains(`"change"`)
       expect reply.text_at("next.say").contains("steer")
         and reply.text_at("next.say").contains("{least_kg}")
       expect landing.clear().status() == 409 and landing.clear().text_at("error") == "too_light"
     }
 
-    expect landing.weigh(2 + light_kg.size, least_kg, 13_500).text_at("next.action") == "stop"
+    expect landing.weigh(least_kg, 13_500, revision: 2 + light_kg.size).text_at("next.action")
+      == "stop"
     expect landing.clear().status() == 201
   })
 }
@@ -243,12 +249,12 @@ test "a stuck scale is noticed on a group that takes little of each bundle" {
   with_server(() => {
     landing = open_landing(sign_up("ann"), samples.flatbed_json, long_spruce_json)
     twelve = `{"type":"add","pile":"spruce","logs":12,"bunk":"bed","thick_ends":"rear"}`
-    _ = landing.weigh(0, 6_000, 5_000)
-    _ = landing.report(1, twelve)
-    expect landing.weigh(2, first_kg, 8_620).text_at("next.action") == "add"
+    _ = landing.weigh(6_000, 5_000, revision: 0)
+    _ = landing.report(twelve, revision: 1)
+    expect landing.weigh(first_kg, 8_620, revision: 2).text_at("next.action") == "add"
 
-    _ = landing.report(3, twelve.replace("12", "24"))
-    reply = landing.weigh(4, second_kg, 15_860)
+    _ = landing.report(twelve.replace("12", "24"), revision: 3)
+    reply = landing.weigh(second_kg, 15_860, revision: 4)
     if second_kg == 7_810 {
       expect reply.text_at("next.action") == "remove"
     } else {
@@ -261,13 +267,13 @@ test "frozen scales are noticed after a second reading that was a little higher"
   (trailer_kg, are_frozen) = (each(20_320, 20_560), each(true, false))
   with_server(() => {
     landing = scenes.seventy_logs_landing(sign_up("ann"))
-    expect landing.read(6_160, 14_950, trailer_kg).text_at("next.action") == "add"
-    _ = landing.put_on(20, "spruce", "rear")
+    expect landing.weigh(6_160, 14_950, trailer_kg).text_at("next.action") == "add"
+    _ = landing.add(20, "spruce", "rear")
     if are_frozen {
-      _ = landing.read(6_160, 14_950, trailer_kg)
+      _ = landing.weigh(6_160, 14_950, trailer_kg)
       expect_doubted(landing)
     } else {
-      expect landing.read(6_260, 15_830, 27_180).text_at("next.action") == "remove"
+      expect landing.weigh(6_260, 15_830, 27_180).text_at("next.action") == "remove"
     }
   })
 }
@@ -276,16 +282,16 @@ test "a true reading is believed after logs have gone on one bunk and come off t
   are_frozen = each(false, true)
   with_server(() => {
     landing = open_landing(sign_up("ann"), two_bunk_semi_json, long_spruce_json)
-    _ = landing.read(5_000, 4_500, 4_500)
-    _ = landing.put_on(20, "spruce", "rear")
-    _ = landing.read(5_100, 5_370, 11_350)
-    _ = landing.put_on(14, "spruce", "front")
-    _ = landing.make(`{"type":"remove","from":"rear","logs":4}`)
+    _ = landing.weigh(5_000, 4_500, 4_500)
+    _ = landing.add(20, "spruce", "rear")
+    _ = landing.weigh(5_100, 5_370, 11_350)
+    _ = landing.add(14, "spruce", "front")
+    _ = landing.report(`{"type":"remove","from":"rear","logs":4}`)
     if are_frozen {
-      _ = landing.read(5_100, 5_370, 11_350)
+      _ = landing.weigh(5_100, 5_370, 11_350)
       expect_doubted(landing)
     } else {
-      expect landing.read(5_470, 8_770, 11_490).text_at("next.action") == "add"
+      expect landing.weigh(5_470, 8_770, 11_490).text_at("next.action") == "add"
       expect landing.clear().int_at("weights.total_kg") == 25_730
     }
   })
@@ -318,9 +324,9 @@ test "a sheet and its print have each wood's weight, and stay as they are whatev
 test "reading again replaces the lesson, and after a shift all the woods share it" {
   with_server(() => {
     landing = two_woods_landing(sign_up("ann"))
-    expect of_each_wood(landing.read(5_890, 12_450, 21_960), "density_kg_m3") == [573, 1_102]
-    _ = landing.make(`{"type":"shift","from":"rear","logs":1,"to":"rear","thick_ends":"front"}`)
-    expect of_each_wood(landing.read(5_890, 12_650, 22_160), "density_kg_m3") == [585, 1_115]
+    expect of_each_wood(landing.weigh(5_890, 12_450, 21_960), "density_kg_m3") == [573, 1_102]
+    _ = landing.report(`{"type":"shift","from":"rear","logs":1,"to":"rear","thick_ends":"front"}`)
+    expect of_each_wood(landing.weigh(5_890, 12_650, 22_160), "density_kg_m3") == [585, 1_115]
     expect of_each_wood(landing.clear(), "kg") == [9_200, 17_500]
   })
 }
@@ -328,9 +334,9 @@ test "reading again replaces the lesson, and after a shift all the woods share i
 test "woods that are weighed together are apportioned, and still make the payload exactly" {
   with_server(() => {
     landing = mixed_landing(sign_up("ann"))
-    _ = landing.put_on(30, "pine", "front")
-    _ = landing.put_on(10, "birch", "rear")
-    expect of_each_wood(landing.read(5_550, 9_400, 9_630), "density_kg_m3") == [549, 1_045]
+    _ = landing.add(30, "pine", "front")
+    _ = landing.add(10, "birch", "rear")
+    expect of_each_wood(landing.weigh(5_550, 9_400, 9_630), "density_kg_m3") == [549, 1_045]
 
     issued = landing.clear()
     expect of_each_wood(issued, "kg") == [6_469, 4_111] and issued.int_at("payload_kg") == 10_580
@@ -344,8 +350,8 @@ test "a weight under 0 shows as 0, and the others shrink in proportion" {
   with_server(() => {
     landing = two_woods_landing(sign_up("ann"))
     expect landing.add_pile(long_spruce_json).status() == 200
-    _ = landing.put_on(1, "spruce", "rear")
-    expect of_each_wood(landing.read(5_890, 12_450, 21_560), "density_kg_m3") == [573, 1_084, 448]
+    _ = landing.add(1, "spruce", "rear")
+    expect of_each_wood(landing.weigh(5_890, 12_450, 21_560), "density_kg_m3") == [573, 1_084, 448]
 
     issued = landing.clear()
     expect of_each_wood(issued, "kg") == [8_965, 16_935, 0]
@@ -356,9 +362,9 @@ test "a weight under 0 shows as 0, and the others shrink in proportion" {
 test "a load that names no wood may be as light as ever, and its sheet lists none" {
   with_server(() => {
     landing = open_landing(sign_up("ann"), two_bunk_semi_json, long_spruce_json)
-    _ = landing.read(5_000, 4_500, 4_500)
-    for bunk in ["front", "rear"] { _ = landing.put_on(40, "spruce", bunk) }
-    reply = landing.read(6_300, 16_400, 17_900)
+    _ = landing.weigh(5_000, 4_500, 4_500)
+    for bunk in ["front", "rear"] { _ = landing.add(40, "spruce", bunk) }
+    reply = landing.weigh(6_300, 16_400, 17_900)
     expect reply.text_at("next.action") == "add" and not reply.contains("wood")
 
     issued = landing.clear()
@@ -389,7 +395,7 @@ test "a clearance moves a density from where the manager has since set it" {
   with_server(() => {
     landing = two_woods_landing(sign_up("ann"))
     expect landing.client.put(landing.wood_path(0), pine_json.replace("500", "700")).status() == 200
-    expect of_each_wood(landing.read(5_890, 12_450, 21_660), "density_kg_m3") == [573, 1_084]
+    expect of_each_wood(landing.weigh(5_890, 12_450, 21_660), "density_kg_m3") == [573, 1_084]
     expect landing.clear().status() == 201 and saved_densities(landing.client) == [636, 1_042]
   })
 }
@@ -397,7 +403,7 @@ test "a clearance moves a density from where the manager has since set it" {
 test "a load that's refused clearance, or abandoned, changes no wood" {
   with_server(() => {
     landing = two_woods_landing(sign_up("ann"))
-    _ = landing.make(`{"type":"remove","from":"rear","logs":6}`)
+    _ = landing.report(`{"type":"remove","from":"rear","logs":6}`)
     expect landing.clear().status() == 409
     expect landing.client.delete("/loads/{landing.id}").status() == 204
     expect saved_densities(landing.client) == [500, 1_000]
@@ -413,15 +419,15 @@ fn expect_weigh(reply: scenarios.Reply, say: Str) {
 test "after a retraction, a loader is told to report first, which gives the right sheet" {
   with_server(() => {
     landing = two_woods_landing(sign_up("ann"))
-    expect_weigh(landing.put_on(6, "pine", "front"), "Read the scales.")
-    _ = landing.read(6_070, 14_100, 22_380)
-    expect_weigh(landing.take_back(), report_first)
+    expect_weigh(landing.add(6, "pine", "front"), "Read the scales.")
+    _ = landing.weigh(6_070, 14_100, 22_380)
+    expect_weigh(landing.retract(), report_first)
 
     kill()
     start([])
     expect_weigh(landing.look(), report_first)
-    expect_weigh(landing.put_on(6, "birch", "front"), "Read the scales.")
-    _ = landing.read(6_070, 14_100, 22_380)
+    expect_weigh(landing.add(6, "birch", "front"), "Read the scales.")
+    _ = landing.weigh(6_070, 14_100, 22_380)
     expect of_each_wood(landing.clear(), "kg") == [9_000, 19_550]
     expect saved_densities(landing.client) == [536, 1_042]
   })
@@ -430,13 +436,13 @@ test "after a retraction, a loader is told to report first, which gives the righ
 test "after a refused first grab, a loader is told to report first, which keeps it in the payload" {
   with_server(() => {
     landing = mixed_landing(sign_up("ann"))
-    expect landing.put_on(6, "Pine", "rear").status() == 422
+    expect landing.add(6, "Pine", "rear").status() == 422
     expect_weigh(landing.look(), report_first)
 
-    _ = landing.put_on(6, "pine", "rear")
-    _ = landing.read(5_020, 4_650, 5_680)
-    _ = landing.put_on(40, "pine", "front")
-    _ = landing.read(5_670, 10_490, 8_150)
+    _ = landing.add(6, "pine", "rear")
+    _ = landing.weigh(5_020, 4_650, 5_680)
+    _ = landing.add(40, "pine", "front")
+    _ = landing.weigh(5_670, 10_490, 8_150)
     expect landing.clear().int_at("payload_kg") == 10_310
   })
 }
@@ -444,8 +450,8 @@ test "after a refused first grab, a loader is told to report first, which keeps 
 test "if nothing had moved, a reading after a refused report is believed" {
   with_server(() => {
     landing = two_woods_landing(sign_up("ann"))
-    expect landing.put_on(6, "Birch", "front").status() == 422
-    _ = landing.read(5_890, 12_450, 21_660)
+    expect landing.add(6, "Birch", "front").status() == 422
+    _ = landing.weigh(5_890, 12_450, 21_660)
     expect of_each_wood(landing.clear(), "kg") == [9_000, 17_000]
   })
 }
@@ -453,9 +459,9 @@ test "if nothing had moved, a reading after a refused report is believed" {
 test "a grab that's weighed before it's reported is believed" {
   with_server(() => {
     landing = two_woods_landing(sign_up("ann"))
-    _ = landing.read(6_070, 14_100, 22_380)
-    _ = landing.put_on(6, "birch", "front")
-    expect landing.read(6_070, 14_100, 22_380).text_at("next.action") == "add"
+    _ = landing.weigh(6_070, 14_100, 22_380)
+    _ = landing.add(6, "birch", "front")
+    expect landing.weigh(6_070, 14_100, 22_380).text_at("next.action") == "add"
     expect landing.clear().status() == 201
   })
 }
@@ -507,27 +513,30 @@ fn misreport(mistake: Mistake, revision: Int) -> (Int, Text, Int, Text) {
 fn take_step(landing: Landing, edit model: Model, step: Step, number: Int) {
   match step {
     :add_log => {
-      expect landing.report(model.revision, one_log).status() == 200
+      expect landing.report(one_log, revision: model.revision).status() == 200
       model = Model { ..model, revision: model.revision + 1, drive_kg: none, can_retract: true }
       model.trailer_kg += 180
       model.is_record_in_doubt = false
     }
     :retract if model.can_retract => {
-      expect landing.retract(model.revision).status() == 200
+      expect landing.retract(revision: model.revision).status() == 200
       model = Model { ..model, revision: model.revision + 1, drive_kg: none, can_retract: false }
       model.trailer_kg -= 180
       model.is_record_in_doubt = true
     }
-    :retract => expect landing.retract(model.revision).text_at("error") == "nothing_to_retract"
-    :retract_late => expect landing.retract(model.revision - 1).text_at("error") == "stale_revision"
+    :retract =>
+      expect landing.retract(revision: model.revision).text_at("error") == "nothing_to_retract"
+    :retract_late =>
+      expect landing.retract(revision: model.revision - 1).text_at("error") == "stale_revision"
     :weigh | :weigh_heavy => {
       drive_kg = if step is :weigh { 5_400 } else { 5_401 }
-      expect landing.weigh(model.revision, 5_100, drive_kg, model.trailer_kg).status() == 200
+      expect landing.weigh(5_100, drive_kg, model.trailer_kg, revision: model.revision).status()
+        == 200
       model = Model { ..model, revision: model.revision + 1, drive_kg, is_record_in_doubt: false }
     }
     :misreport(mistake) => {
       (revision, change, status, code) = misreport(mistake, model.revision)
-      reply = landing.report(revision, change)
+      reply = landing.report(change, revision: revision)
       expect reply.status() == status and reply.text_at("error") == code
       model = Model {
         ..model,
@@ -536,8 +545,10 @@ fn take_step(landing: Landing, edit model: Model, step: Step, number: Int) {
         is_record_in_doubt: true,
       }
     }
-    :garble => expect landing.report(model.revision, one_log.replace("1", "0")).status() == 400
-    :weigh_late => expect landing.weigh(model.revision - 1, 5_100, 5_200, 6_000).status() == 409
+    :garble =>
+      expect landing.report(one_log.replace("1", "0"), revision: model.revision).status() == 400
+    :weigh_late =>
+      expect landing.weigh(5_100, 5_200, 6_000, revision: model.revision - 1).status() == 409
     :toggle_limit => {
       model.limit_kg = if model.limit_kg == 17_000 { 5_400 } else { 17_000 }
       road = highway_json.replace("17000", "{model.limit_kg}")
@@ -561,9 +572,9 @@ test "after any steps, a load is cleared exactly if it has had a legal reading s
     landing = weighed_landing(sign_up("ann"))
 
     // This leaves nothing to retract, so that no step can empty the truck.
-    _ = landing.report(2, one_log)
-    _ = landing.retract(3)
-    _ = landing.weigh(4, 5_100, 5_300, 5_800)
+    _ = landing.report(one_log, revision: 2)
+    _ = landing.retract(revision: 3)
+    _ = landing.weigh(5_100, 5_300, 5_800, revision: 4)
 
     var model = Model {}
     for number, step in steps {

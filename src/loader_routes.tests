@@ -34,3 +34,13 @@ test "a manager can't take over someone else's account" {
     expect reply.status() == 409
   })
 }
+
+test "a new account's reply isn't replayed" {
+  with_server(() => {
+    (client, path, status) = each((anonymous(), "/join", 200), (sign_up("ann"), "/loaders", 201))
+    sender = client.with_header("idempotency-key", "a")
+    login = `{"name":"lee","password":"a long password"}`
+    expect sender.post(path, login).status() == status
+    expect sender.post(path, login).status() == 409
+  })
+}

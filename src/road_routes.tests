@@ -51,3 +51,27 @@ test "roads are listed in pages, newest first" {
     expect second.text_at("items.0.id") == ids[0] and second.json_at("next") == "null"
   })
 }
+
+test "a loader pages through roads, trucks and woods, and can't edit even one that's gone" {
+  (path, body) =
+    each(("/roads", highway_json), ("/trucks", samples.semi_json), ("/woods", samples.pine_json))
+  with_server(() => {
+    ann = sign_up("ann")
+    (_, lee) = scenes.hire(ann, "lee")
+    ids = [0, 1, 2].map(_ => add_row(ann, path, body))
+    page = lee.get("{path}?limit=2")
+    expect page.int_at("items.size") == 2
+    expect page.text_at("items.0.id") == ids[2] and page.text_at("items.1.id") == ids[1]
+    last = lee.get("{path}?limit=2&from={page.text_at("next")}")
+    expect last.int_at("items.size") == 1 and last.text_at("items.0.id") == ids[0]
+    expect last.json_at("next") == "null"
+
+    gone = "{path}/{ids[0]}"
+    expect ann.delete(gone).status() == 204
+    for (client, status, code) in [(ann, 404, "not_found"), (lee, 403, "not_manager")] {
+      for reply in [client.put(gone, body), client.delete(gone)] {
+        expect reply.status() == status and reply.text_at("error") == code
+      }
+    }
+  })
+}

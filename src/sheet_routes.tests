@@ -95,6 +95,21 @@ test "only a well-formed report from the load's own fleet discards its reading" 
   })
 }
 
+test "a clearance that was refused is tried again under the same key, and then replayed" {
+  with_server(() => {
+    landing = scenes.seventy_logs_landing(sign_up("ann"))
+    _ = landing.add(1, "spruce", "rear")
+    refused = landing.with_key("b").clear()
+    expect refused.status() == 409 and refused.text_at("error") == "not_weighed"
+
+    _ = landing.weigh(6_165, 14_995, 20_600)
+    issued = landing.with_key("b").clear()
+    expect issued.status() == 201 and issued.int_at("weights.total_kg") == 41_760
+    repeat = landing.with_key("b").clear()
+    expect repeat.status() == 201 and repeat.body == issued.body
+  })
+}
+
 test "an empty truck isn't cleared, and nor is one whose latest reading is doubtful" {
   with_server(() => {
     ann = sign_up("ann")
@@ -244,22 +259,48 @@ fn expect_doubted(landing: Landing) {
   expect refused.status() == 409 and refused.text_at("error") == "doubtful_reading"
 }
 
+// A bundle for the flatbed.
+fn in_bed(logs: Int) -> Text {
+  `{"type":"add","pile":"spruce","logs":LOGS,"bunk":"bed","thick_ends":"rear"}`.replace(
+    "LOGS",
+    "{logs}",
+  )
+}
+
 test "a stuck scale is noticed on a group that takes little of each bundle" {
   (first_kg, second_kg) = each((6_000, 6_000), (6_000, 6_040), (6_600, 7_810))
   with_server(() => {
     landing = open_landing(sign_up("ann"), samples.flatbed_json, long_spruce_json)
-    twelve = `{"type":"add","pile":"spruce","logs":12,"bunk":"bed","thick_ends":"rear"}`
     _ = landing.weigh(6_000, 5_000, revision: 0)
-    _ = landing.report(twelve, revision: 1)
+    _ = landing.report(in_bed(12), revision: 1)
     expect landing.weigh(first_kg, 8_620, revision: 2).text_at("next.action") == "add"
 
-    _ = landing.report(twelve.replace("12", "24"), revision: 3)
+    _ = landing.report(in_bed(24), revision: 3)
     reply = landing.weigh(second_kg, 15_860, revision: 4)
     if second_kg == 7_810 {
       expect reply.text_at("next.action") == "remove"
     } else {
       expect_doubted(landing)
     }
+  })
+}
+
+test "the tonne that a stuck scale may miss is counted across a retraction and a restart" {
+  // The steering axle is predicted to gain 980 kg in all, or 1,024 kg.
+  (logs, drive_kg, action) = each((7, 10_720, "add"), (8, 11_020, "check_scales"))
+  with_server(() => {
+    landing = open_landing(sign_up("ann"), samples.flatbed_json, long_spruce_json)
+    _ = landing.weigh(6_000, 5_000)
+    _ = landing.report(in_bed(12))
+    _ = landing.weigh(6_000, 8_620)
+    _ = landing.report(in_bed(60))
+    _ = landing.weigh(9_000, 26_700)
+    expect landing.retract().status() == 200
+
+    kill()
+    start([])
+    _ = landing.report(in_bed(logs))
+    expect landing.weigh(6_000, drive_kg).text_at("next.action") == action
   })
 }
 

@@ -1,15 +1,9 @@
 // Checks that a report isn't overlooked when the built server's memory is full. A scene has no
 // memory limit, so it can't show that.
 import exec
-import json { Json }
-import settings
+import json
 import web
-
-data Login is Json { name: Text, password: Text }
-data Joined is Json { token: Text }
-data Saved is Json { id: Text }
-data NextStep is Json { action: Text }
-data Guidance is Json { revision: Int, next: NextStep }
+import ./built_server { Guidance, Saved, sign_up }
 
 const limits =
   `{"total_kg":46000,"steer_kg":7000,"single_kg":9100,"tandem_kg":17000,"tridem_kg":24000}`
@@ -18,27 +12,8 @@ const limits =
 const truck = `{"name":"Semi 7","max_total_kg":52000,"axle_groups":[{"name":"steer","kind":"steer","at_mm":0,"empty_kg":5000,"max_kg":6500},{"name":"drive","kind":"tandem","at_mm":5000,"empty_kg":4500,"max_kg":21000},{"name":"trailer","kind":"tridem","at_mm":14500,"hitch_mm":4500,"empty_kg":4500,"max_kg":27000}],"bunks":[{"name":"front","rear_axles":"trailer","center_mm":7500,"width_mm":2300,"height_mm":2800,"min_log_mm":3000,"max_log_mm":6000},{"name":"rear","rear_axles":"trailer","center_mm":13500,"width_mm":2300,"height_mm":2800,"min_log_mm":3000,"max_log_mm":6000}]}`
 const pile = `{"name":"spruce","logs":300,"logs_per_grab":6,"length_mm":5500,"thick_end_mm":340,"thin_end_mm":260}`
 
-// Starts the server, and waits until it says that it's ready.
-fn start(memory: Setting) -> exec.Child {
-  program = settings.program("PROGRAM") else panic("PROGRAM isn't set")
-  options = exec.Start {
-    output: :pipe,
-    overrides: exec.any_environment(),
-    settings: [exec.EnvVar { name: "STET_MEMORY", value: memory }],
-  }
-
-  :started(server) = exec.start(program, options) else panic("the server didn't start")
-  if Exec.stream(server, :output)?.next() is none { panic("the server didn't start") }
-  server
-}
-
-fn sign_up(name: Str) -> web.Client {
-  url = settings.url("URL") else panic("URL isn't set")
-  var api = web.Client { site: web.site(url) }
-  login = Login { name, password: "a long password" }
-  token = api.post_json<Joined>("/join", json.encode(login)).token
-  api.auth = web.bearer_from_secret(copy token, url)
-  api
+fn start_with(memory: Setting) -> exec.Child {
+  built_server.start(exec.Start { settings: [exec.EnvVar { name: "STET_MEMORY", value: memory }] })
 }
 
 // Returns the reply's status.
@@ -119,7 +94,7 @@ fn expect_unweighed(api: web.Client, id: Str) {
 }
 
 fn main() {
-  var server = start("64M")  // More only takes longer to fill.
+  var server = start_with("64M")  // More only takes longer to fill.
   (ann, bo) = (sign_up("ann"), sign_up("bo"))
   ids = List.filled_by(2 * reports().size, _ => seventy_logs(ann))
   unreported_id = seventy_logs(ann)
@@ -138,7 +113,7 @@ fn main() {
 
   // The readings don't come back with a restart, or once there's room.
   _ = exec.stop(server, :kill, 0s)
-  server = start("1G")
+  server = start_with("1G")
   for id in ids {
     expect_unweighed(ann, id)
     revision = ann.get_json<Guidance>("/loads/{id}").revision

@@ -1,25 +1,10 @@
 // Checks the built server on the largest load that its limits allow, and that a kill loses nothing.
 import error
 import exec
-import json { Json }
-import settings
+import json
 import unix
 import web
-
-data Login is Json { name: Text, password: Text }
-data Joined is Json { token: Text }
-data Saved is Json { id: Text }
-data NextStep is Json { action: Text }
-data Guidance is Json { revision: Int, next: NextStep }
-
-// Starts the server, and waits until it says that it's ready.
-fn start() -> exec.Child {
-  program = settings.program("PROGRAM") else panic("PROGRAM isn't set")
-  options = exec.Start { output: :pipe, error: :inherit, overrides: exec.any_environment() }
-  :started(server) = exec.start(program, options) else panic("the server didn't start")
-  if Exec.stream(server, :output)?.next() is none { panic("the server didn't start") }
-  server
-}
+import ./built_server { Guidance, Saved, sign_up, start }
 
 // The names are as long as they may be, and differ only at the end.
 fn name(number: Int) -> Text { "{number}".pad_start(80, 'x') }
@@ -114,11 +99,9 @@ fn expect_advice(action: Str, call: fn() -> Guidance fails error.Error) {
 }
 
 fn main() {
-  url = settings.url("URL") else panic("URL isn't set")
-  var api = web.Client { site: web.site(url) }, server = start()
-  login = Login { name: "ann", password: "a long password" }
-  token = api.post_json<Joined>("/join", json.encode(login)).token
-  api.auth = web.bearer_from_secret(copy token, url)
+  options = exec.Start { error: :inherit }
+  var server = start(options)
+  api = sign_up("ann")
 
   var road_ids = List<Text>()
   for _ in 0..50 {
@@ -135,7 +118,7 @@ fn main() {
 
   // The loads and their readings are really on the disk.
   _ = exec.stop(server, :kill, 0s)
-  server = start()
+  server = start(options)
   set_limit(api, road_ids[49], 6_200)
   for id in ids {
     retract_twice(api, id)

@@ -1,5 +1,6 @@
 import ./guidance
 import ./load { Bundle, Removal, Shift }
+import ./load_steps { add, make, read_scales, take_back }
 import ./real_truck { RealTruck, Scatter }
 import ./road { Road, RoadLimits }
 import ./samples { b_train, cylinders, date, drawbar, forest_road, highway_route, semi, spruce }
@@ -22,13 +23,11 @@ fn Yard.new(truck: Truck, piles: Piles, route: Route, density: Int) -> Yard {
 
 fn Yard.make(edit self, change: Change) {
   @real.make(change)
-  @load.apply(@load.revision, change, @route)
+  make(edit @load, change, @route)
   @changes.push(change)
 }
 
-fn Yard.weigh(edit self) {
-  @load.weigh(@load.revision, @real.read_scales(), morning, samples.woods())
-}
+fn Yard.weigh(edit self) { read_scales(edit @load, @real.read_scales(), now: morning) }
 
 // Does as it's told for as long as there's something to do, and returns the last advice.
 fn Yard.follow_advice(edit self) -> Advice {
@@ -107,7 +106,7 @@ test "only logs that are there, and that suit a bunk, are proposed" {
 
 test "a pile that has given more logs than its count isn't drawn on again" {
   var yard = Yard(semi(), [Pile { ..cylinders(), logs: 6 }], highway_route(), 900)
-  yard.make(:add(Bundle { pile: "cylinders", logs: 7, bunk: "middle", thick_ends: :front }))
+  yard.make(add("cylinders", 7, "middle"))
   expect yard.follow_advice() == :stop and yard.real.count_logs() == 7
 }
 
@@ -115,10 +114,10 @@ test "nothing is proposed without a believable reading, or once the trip's days 
   var load = Load(semi(), [spruce()], 900)
   expect advise(load, highway_route(), morning) == :weigh
 
-  load.weigh(0, [5_000, 4_500, 1], morning)
+  read_scales(edit load, [5_000, 4_500, 1], now: morning)
   expect advise(load, highway_route(), morning) == :check_scales
 
-  load.weigh(1, [5_000, 4_500, 4_500], morning)
+  read_scales(edit load, [5_000, 4_500, 4_500], now: morning)
   expect advise(load, highway_route(), morning) is :make(:add(Bundle { logs: 8, .. }))
   expect advise(load, highway_route(), date("2027-07-03").start_of_day()) == :change_trip
 }
@@ -130,7 +129,7 @@ fn loaded_by_eye(tonnes: [Int]) -> Yard {
   var yard = Yard(semi(), [cylinders()], highway_route(), 1_000)
   for i, bunk in semi().bunks {
     logs = LogCount.of(tonnes[i]) else continue
-    yard.make(:add(Bundle { pile: "cylinders", logs, bunk: bunk.name, thick_ends: :front }))
+    yard.make(add("cylinders", logs, bunk.name))
   }
 
   yard.weigh()
@@ -155,7 +154,7 @@ test "a bundle is turned round if that's enough" {
   var truck = semi()
   truck.bunks = [truck.bunks[1]]
   var yard = Yard(truck, [spruce()], highway_route(), 900)
-  yard.make(:add(Bundle { pile: "spruce", logs: 40, bunk: "middle", thick_ends: :front }))
+  yard.make(add("spruce", 40, "middle"))
   yard.weigh()
   yard.route.roads[0].limits.tandem_kg = yard.real.read_scales()[1] - 50
   expect yard.advice()
@@ -169,7 +168,7 @@ test "no shift lifts an axle group off the ground" {
   truck.axle_groups[0].empty_kg = 40
   truck.bunks.push(Bunk { ..truck.bunks[0], name: "front", center_mm: 3_000 })
   var yard = Yard(truck, [cylinders()], highway_route(), 900)
-  yard.make(:add(Bundle { pile: "cylinders", logs: 1, bunk: "front", thick_ends: :front }))
+  yard.make(add("cylinders", 1, "front"))
   yard.weigh()
   yard.route.roads[0].limits.steer_kg = 399
   expect yard.advice() == :make(:remove(Removal { from: "front", logs: 1 }))
@@ -183,8 +182,8 @@ test "no shift lifts an axle group off the ground if its logs turn out heavy" {
   truck.axle_groups[0].min_kg = 1
   truck.bunks = [Bunk { ..truck.bunks[0], center_mm: 7_500 }, truck.bunks[1]]
   var yard = Yard(truck, [cylinders()], highway_route(), 1_000)
-  yard.make(:add(Bundle { pile: "cylinders", logs: 5, bunk: "truck", thick_ends: :front }))
-  yard.make(:add(Bundle { pile: "cylinders", logs: 17, bunk: "a", thick_ends: :front }))
+  yard.make(add("cylinders", 5, "truck"))
+  yard.make(add("cylinders", 17, "a"))
   yard.weigh()
   expect yard.advice() == :make(:remove(Removal { from: "a", logs: 1 }))
 }
@@ -298,7 +297,7 @@ test "a bundle leaves a tenth of its weight to spare, and more after each correc
   expect yard.advice() is :make(:add(Bundle { logs: 3, .. }))
 
   yard.route.roads[0].limits.total_kg = 14_000
-  yard.make(:add(Bundle { pile: "cylinders", logs: 1, bunk: "front", thick_ends: :front }))
+  yard.make(add("cylinders", 1, "front"))
   yard.make(:remove(Removal { from: "front", logs: 1 }))
   yard.weigh()
   yard.route.roads[0].limits.total_kg = 14_000 + 4_678
@@ -320,8 +319,7 @@ test "the margin grows just when logs are moved on a truck that's thought to be 
     yard.route.roads[0].limits.total_kg = estimate.total_kg * total / 100
     yard.route.roads[0].limits.tandem_kg = estimate.axles_kg[1] * tandem / 100
     match chore {
-      :add =>
-        yard.make(:add(Bundle { pile: "cylinders", logs: 1, bunk: "rear", thick_ends: :front }))
+      :add => yard.make(add("cylinders", 1, "rear"))
       :shift => yard.make(:shift(Shift { from: "middle", logs: 1, to: "rear", thick_ends: :front }))
       :remove => yard.make(:remove(Removal { from: "middle", logs: 1 }))
       :misreport => expect yard.load.apply(
@@ -334,7 +332,7 @@ test "the margin grows just when logs are moved on a truck that's thought to be 
 
     was_over = min(total, tandem) < 100 or estimate.axles_kg[2] > samples.highway().limits.tridem_kg
     if chore is :shift | :remove and was_over { margin_percent += 20 }
-    one_log = Change.add(Bundle { pile: "cylinders", logs: 1, bunk: "rear", thick_ends: :front })
+    one_log = add("cylinders", 1, "rear")
     expect yard.load.cautious_density(one_log)
       == (yard.load.mean_density() * (100 + margin_percent)).ceil_div(100)
   }
@@ -381,22 +379,22 @@ test "whatever slips are made in reports, doing as told gives each wood its real
   yard.weigh()
   for (is_birch, slip) in grabs {
     at = if is_birch { 1 } else { 0 }
-    bundle = Bundle { pile: piles[at].name, logs: 6, bunk: "middle", thick_ends: :front }
-    yard.real.make(:add(bundle))
+    grab = add(piles[at].name, 6, "middle")
+    yard.real.make(grab)
     logs[at] += 6
     match slip {
       :none_at_all => {}
-      :unknown_pile => expect yard.report(Bundle { ..bundle, pile: "oak" }) fails :unknown_pile
+      :unknown_pile => expect make(edit yard.load, add("oak", 6, "middle")) fails :unknown_pile
       :wrong_wood => {
-        yard.report(Bundle { ..bundle, pile: piles[1 - at].name })
+        make(edit yard.load, add(piles[1 - at].name, 6, "middle"))
         yard.weigh()
-        yard.load.retract(yard.load.revision)
+        take_back(edit yard.load)
       }
     }
 
     say = guidance.guidance_for(yard.load, yard.route, morning, samples.woods()).next.say
     if say.starts_with("Read the scales") { yard.weigh() }
-    yard.report(bundle)
+    make(edit yard.load, grab)
     yard.weigh()
   }
 
@@ -407,8 +405,6 @@ test "whatever slips are made in reports, doing as told gives each wood its real
     ).abs() <= 20
   }
 }
-
-fn Yard.report(edit self, bundle: Bundle) { @load.apply(@load.revision, :add(bundle), @route) }
 
 // ## Least weights
 
@@ -431,7 +427,7 @@ test "a shift leaves a group its least weight, even if its logs turn out heavy" 
   truck.bunks = [Bunk { ..truck.bunks[0], center_mm: 7_500 }, truck.bunks[1]]
   var yard = Yard(truck, [cylinders()], highway_route(), 1_000)
   yard.load = Load(truck, [cylinders()], 1_000)
-  yard.make(:add(Bundle { pile: "cylinders", logs: 17, bunk: "a", thick_ends: :front }))
+  yard.make(add("cylinders", 17, "a"))
   yard.weigh()
   expect yard.advice()
     == if is_shifted {
@@ -445,7 +441,7 @@ test "an overload comes first, and its cure may leave a light group under its le
   var truck = tail_heavy()
   truck.axle_groups[0].min_kg = none
   var yard = Yard(truck, [cylinders()], highway_route(), 900)
-  yard.make(:add(Bundle { pile: "cylinders", logs: 6, bunk: "truck", thick_ends: :front }))
+  yard.make(add("cylinders", 6, "truck"))
   yard.weigh()
   yard.route.roads[0].limits.tandem_kg = 14_000
   expect yard.advice() == :make(:remove(Removal { from: "truck", logs: 1 }))
@@ -459,7 +455,7 @@ test "the frontmost group that's too light is the one that's named" {
   var truck = semi()
   for edit group in truck.axle_groups { group.min_kg = 4_400 }
   var load = Load(truck, [spruce()], 900)
-  load.weigh(0, [5_000, 4_399, 4_000], morning)
+  read_scales(edit load, [5_000, 4_399, 4_000], now: morning)
   expect advise(load, highway_route(), morning) == :too_light(truck.axle_groups[1])
 }
 
@@ -467,8 +463,8 @@ test "a light group and an overload each come before a lack of payload" {
   var truck = semi()
   truck.axle_groups[0].min_kg = 5_000
   var load = Load(truck, [spruce()], 900), route = highway_route()
-  load.apply(0, :add(Bundle { pile: "spruce", logs: 1, bunk: "rear", thick_ends: :front }), route)
-  load.weigh(1, [4_999, 4_500, 4_500], morning)
+  make(edit load, add("spruce", 1, "rear"), route)
+  read_scales(edit load, [4_999, 4_500, 4_500], now: morning)
   expect sheet.issue(load, route, morning, "ann") fails :too_light
 
   route.roads[0].limits.tandem_kg = 4_499

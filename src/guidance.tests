@@ -1,11 +1,12 @@
 import ./load { Removal, Shift }
+import ./load_steps { add, make, read_scales }
 import ./samples { b_train, cylinders, highway_route, semi }
 import ./units { Kg, LogLengthMm }
 import ./wood { Density, DiameterMm, Facing, LogCount, PileSize }
 
 test "a proposal comes with the weights that it should lead to" {
   var load = Load(semi(), [cylinders()], 1_000)
-  load.weigh(0, [5_000, 4_500, 4_500], Moment.epoch())
+  read_scales(edit load, [5_000, 4_500, 4_500])
   guidance = guidance_for(load, highway_route(), Moment.epoch())
   expect guidance.next.action == :add
   expect guidance.next.say
@@ -18,11 +19,11 @@ test "a proposal comes with the weights that it should lead to" {
 }
 
 test sentence_for {
-  :make(:add(Bundle { pile: "fir", logs: 1, bunk: "b", thick_ends: :rear })) => "Put 1 log from pile fir in bunk b, thick ends to the rear."
-  :weigh        => "Read the scales."
-  :check_scales => "That reading doesn't match the logs on record. Check the scales and the list of bundles, and read again. If both are right, first find the logs of the last change, move those logs back and report that."
-  :stop         => "Stop. No more logs from these piles will fit."
-  :stuck        => "The truck is over a limit, and no one move helps. Unload it, or choose another route."
+  :make(add("fir", 1, "b", :rear)) => "Put 1 log from pile fir in bunk b, thick ends to the rear."
+  :weigh                           => "Read the scales."
+  :check_scales                    => "That reading doesn't match the logs on record. Check the scales and the list of bundles, and read again. If both are right, first find the logs of the last change, move those logs back and report that."
+  :stop                            => "Stop. No more logs from these piles will fit."
+  :stuck                           => "The truck is over a limit, and no one move helps. Unload it, or choose another route."
   :make(:shift(Shift { from: "a", logs: 2, to: "b", thick_ends: :rear })) => "Move the top 2 logs from bunk a to bunk b, thick ends to the rear."
   :make(:shift(Shift { from: "a", logs: 2, to: "a", thick_ends: :front })) => "Turn the top 2 logs in bunk a, thick ends to the front."
   :make(:remove(Removal { from: "a", logs: 1 })) => "Take the top 1 log off bunk a."
@@ -71,26 +72,18 @@ test "whatever is reported, the estimate adds up and no log goes missing" (
 fn take_step(edit load: Load, edit on_truck: [Int; 2], step: Step) {
   match step {
     :add(logs, to, thick_ends) => {
-      load.apply(
-        load.revision,
-        :add(Bundle { pile: "logs", logs, bunk: to.name, thick_ends }),
-        highway_route(),
-      )
+      make(edit load, add("logs", logs, to.name, thick_ends))
       on_truck[Int(to)] += logs
     }
     :shift(logs, from, to, thick_ends) => {
-      load.apply(
-        load.revision,
-        :shift(Shift { from: from.name, logs, to: to.name, thick_ends }),
-        highway_route(),
-      )
+      make(edit load, :shift(Shift { from: from.name, logs, to: to.name, thick_ends }))
       on_truck[Int(from)] -= logs
       on_truck[Int(to)] += logs
     }
     :remove(logs, from) => {
-      load.apply(load.revision, :remove(Removal { from: from.name, logs }), highway_route())
+      make(edit load, :remove(Removal { from: from.name, logs }))
       on_truck[Int(from)] -= logs
     }
-    :weigh(axles_kg) => load.weigh(load.revision, axles_kg, Moment.epoch())
+    :weigh(axles_kg) => read_scales(edit load, axles_kg)
   }
 }

@@ -1,4 +1,5 @@
 import random
+import ./load_steps { add, make, read_scales, take_back }
 import ./real_truck { RealTruck }
 import ./samples { cylinders, drawbar, highway_route, semi, spruce, spruce_sized }
 import ./truck { AxleGroup }
@@ -6,25 +7,19 @@ import ./units { PositionMm }
 
 fn empty_semi() -> Load { Load(semi(), [cylinders(), spruce()], 1_000) }
 
-fn add(pile: Name, logs: LogCount, bunk: Name, thick_ends: Facing = :front) -> Change {
-  :add(Bundle { pile, logs, bunk, thick_ends })
-}
-
-fn Load.make(edit self, change: Change) { @apply(@revision, change, highway_route()) }
-
 test "the estimate follows logs as they're added, shifted and removed" {
   var load = empty_semi()
   expect load.weights == Weights([5_000, 4_500, 4_500])
 
-  load.make(add("cylinders", 4, "middle"))
+  make(edit load, add("cylinders", 4, "middle"))
   expect load.weights == Weights([5_160, 5_940, 6_900])
 
-  load.make(:shift(Shift { from: "middle", logs: 2, to: "front", thick_ends: :rear }))
+  make(edit load, :shift(Shift { from: "middle", logs: 2, to: "front", thick_ends: :rear }))
   expect load.weights == Weights([5_250, 6_750, 6_000])
   expect load.bundles().map(bundle => (bundle.bunk[..], Int(bundle.logs)))
     == [("front", 2), ("middle", 2)]
 
-  load.make(:remove(Removal { from: "middle", logs: 2 }))
+  make(edit load, :remove(Removal { from: "middle", logs: 2 }))
   expect load.weights == Weights([5_170, 6_030, 4_800])
   expect load.top_of("middle") is none and load.logs_left(cylinders()) == 58
 }
@@ -41,14 +36,14 @@ test "thick ends to the rear put more weight on the trailer" {
 
 test "a change that can't have been made is refused" {
   var load = empty_semi()
-  load.make(add("cylinders", 58, "front"))
-  load.make(add("spruce", 2, "front"))
+  make(edit load, add("cylinders", 58, "front"))
+  make(edit load, add("spruce", 2, "front"))
 
-  expect load.make(add("oak", 1, "front")) fails :unknown_pile
-  expect load.make(add("spruce", 1, "roof")) fails :unknown_bunk
-  expect load.make(:remove(Removal { from: "front", logs: 3 })) fails :not_enough_logs
-  expect load.make(:remove(Removal { from: "rear", logs: 1 })) fails :not_enough_logs
-  expect load.make(:shift(Shift {
+  expect make(edit load, add("oak", 1, "front")) fails :unknown_pile
+  expect make(edit load, add("spruce", 1, "roof")) fails :unknown_bunk
+  expect make(edit load, :remove(Removal { from: "front", logs: 3 })) fails :not_enough_logs
+  expect make(edit load, :remove(Removal { from: "rear", logs: 1 })) fails :not_enough_logs
+  expect make(edit load, :shift(Shift {
     from: "front",
     logs: 1,
     to: "roof",
@@ -64,42 +59,40 @@ test "a change that can't have been made is refused" {
 
 test "a load has at most 500 bundles" {
   var load = Load(semi(), [Pile { ..spruce(), logs: 501 }], 1_000)
-  for _ in 0..500 { load.make(add("spruce", 1, "front")) }
-  expect load.make(add("spruce", 1, "front")) fails :too_many_bundles
+  for _ in 0..500 { make(edit load, add("spruce", 1, "front")) }
+  expect make(edit load, add("spruce", 1, "front")) fails :too_many_bundles
 }
-
-fn Load.read_scales(edit self, axles_kg: [Kg]) { @weigh(@revision, axles_kg, Moment.epoch()) }
 
 test "the density is learned from the scales, above what the truck weighed empty" {
   var load = empty_semi()
-  load.read_scales([5_100, 4_700, 4_700])
+  read_scales(edit load, [5_100, 4_700, 4_700])
   expect load.mean_density() == 1_000 and load.empty_weights.total_kg == 14_500
 
   // The wood really weighs 700 kg a cubic meter.
-  load.make(add("cylinders", 2, "middle"))
-  load.read_scales([5_156, 5_204, 5_540])
+  make(edit load, add("cylinders", 2, "middle"))
+  read_scales(edit load, [5_156, 5_204, 5_540])
   expect load.mean_density() == 760
 
-  load.make(add("cylinders", 18, "middle"))
+  make(edit load, add("cylinders", 18, "middle"))
   expect load.weights.total_kg == 15_900 + 13_677  // That's 17.996 cubic meters at 760.
-  load.read_scales([5_660, 9_740, 13_100])
+  read_scales(edit load, [5_660, 9_740, 13_100])
   expect load.mean_density() == 707 and load.weights == Weights([5_660, 9_740, 13_100])
 }
 
 test "a reading is refused if a change or another reading has come since it was taken" {
   var load = empty_semi()
-  load.make(add("cylinders", 2, "middle"))
+  make(edit load, add("cylinders", 2, "middle"))
   expect load.weigh(0, [5_000, 4_500, 4_500], Moment.epoch()) fails :stale_revision
 
-  load.read_scales([5_080, 5_220, 5_700])
+  read_scales(edit load, [5_080, 5_220, 5_700])
   expect load.weigh(1, [5_080, 5_220, 5_000], Moment.epoch()) fails :stale_revision
-  expect load.read_scales([5_080, 5_220]) fails :wrong_axles
+  expect read_scales(edit load, [5_080, 5_220]) fails :wrong_axles
 }
 
 fn is_doubted(logs: Int, axles_kg: [Kg]) -> Bool {
   var load = empty_semi()
-  if LogCount.of(logs) is some(count) { load.make(add("cylinders", count, "middle")) }
-  load.read_scales(axles_kg)
+  if LogCount.of(logs) is some(count) { make(edit load, add("cylinders", count, "middle")) }
+  read_scales(edit load, axles_kg)
   is_doubtful = load.reading?.is_doubtful == true
   if is_doubtful {
     expect load.mean_density() == 1_000 and load.empty_weights.total_kg == 14_000
@@ -124,41 +117,41 @@ test is_doubted {
 
 test "a full truck's first reading is doubted if it shows an empty one" {
   var load = Load(drawbar(), [cylinders()], 1_000)
-  for bunk in drawbar().bunks { load.make(add("cylinders", 15, bunk.name)) }
-  load.read_scales([5_200, 6_000, 2_500, 2_500])
+  for bunk in drawbar().bunks { make(edit load, add("cylinders", 15, bunk.name)) }
+  read_scales(edit load, [5_200, 6_000, 2_500, 2_500])
   expect load.reading?.is_doubtful == true
 }
 
 // Reads the scales with only the trailer's changed, and says whether that's believed.
 fn Load.believes(edit self, trailer_kg: Kg) -> Bool {
-  @read_scales([5_000, 4_500, trailer_kg])
+  read_scales(edit self, [5_000, 4_500, trailer_kg])
   @reading?.is_doubtful == false
 }
 
 test "a scale has to move the way that the logs did, by more than 50 kg" {
   var load = empty_semi()
   expect load.believes(4_500)
-  load.make(add("cylinders", 1, "rear"))
+  make(edit load, add("cylinders", 1, "rear"))
   for trailer_kg in [4_500, 4_550, 4_000] { expect not load.believes(trailer_kg) }
   expect load.mean_density() == 1_000 and load.believes(4_551)
 
   // A reading can be corrected either way while the logs stay as they are.
   expect load.believes(5_600) and load.believes(5_500)
-  load.make(:remove(Removal { from: "rear", logs: 1 }))
+  make(edit load, :remove(Removal { from: "rear", logs: 1 }))
   expect not load.believes(5_550) and not load.believes(5_450) and load.believes(5_449)
 }
 
 test "the scales may show each bundle before it's reported" {
   var load = empty_semi()
-  load.make(add("cylinders", 1, "rear"))
+  make(edit load, add("cylinders", 1, "rear"))
   expect load.believes(5_550)
   for trailer_kg in [6_600, 7_650, 8_700] {
     expect load.believes(trailer_kg)
-    load.make(add("cylinders", 1, "rear"))
+    make(edit load, add("cylinders", 1, "rear"))
     expect load.believes(trailer_kg)
   }
 
-  load.make(add("cylinders", 1, "rear"))
+  make(edit load, add("cylinders", 1, "rear"))
   expect not load.believes(8_700)
 }
 
@@ -167,18 +160,16 @@ test "a movement before a report passes for its logs if the lightest wood could 
   (moved_kg, is_believed) = each((167, false), (168, true))
   var load = empty_semi()
   expect load.believes(4_500) and load.believes(4_500 + moved_kg)
-  load.make(add("cylinders", 1, "rear"))
+  make(edit load, add("cylinders", 1, "rear"))
   expect load.believes(4_500 + moved_kg) == is_believed
 }
 
 test "a movement before a report doesn't pass for logs of a wood that's heavier at its lightest" {
   (wood_id, is_stuck) = each(("pine", false), ("birch", true))
   var load = Load(semi(), [spruce_sized(wood_id)], 1_000, samples.woods())
-  for trailer_kg in [4_500, 5_300] {
-    load.weigh(load.revision, [5_000, 4_500, trailer_kg], Moment.epoch(), samples.woods())
-  }
+  for trailer_kg in [4_500, 5_300] { read_scales(edit load, [5_000, 4_500, trailer_kg]) }
 
-  load.make(add(wood_id, 6, "rear"))
+  make(edit load, add(wood_id, 6, "rear"))
   expect load.takes_for_stuck([5_000, 4_500, 5_300], samples.woods()) == is_stuck
 }
 
@@ -186,25 +177,25 @@ test "a movement the wrong way doesn't pass for the first of several small logs"
   var load = empty_semi()
   expect load.believes(4_500) and load.believes(4_440)
   for logs in 1..=3 {
-    load.make(add("spruce", 1, "rear"))
+    make(edit load, add("spruce", 1, "rear"))
     expect load.believes(4_440) == (logs < 3)
   }
 }
 
 test "a scale that sticks at a first reading which is doubted is noticed" {
   var load = Load(samples.flatbed(), [cylinders()], 1_000)
-  load.read_scales([4_000, 5_000])
-  load.make(add("cylinders", 15, "bed"))
-  load.read_scales([4_000, 17_250])
+  read_scales(edit load, [4_000, 5_000])
+  make(edit load, add("cylinders", 15, "bed"))
+  read_scales(edit load, [4_000, 17_250])
   expect load.reading?.is_doubtful == true
 }
 
 test "a report that's doubted can still be put right by reporting a removal" {
   var load = empty_semi()
   expect load.believes(4_500)
-  load.make(add("cylinders", 20, "rear"))
+  make(edit load, add("cylinders", 20, "rear"))
   expect not load.believes(6_600)
-  load.make(:remove(Removal { from: "rear", logs: 18 }))
+  make(edit load, :remove(Removal { from: "rear", logs: 18 }))
   expect load.believes(6_600)
 }
 
@@ -213,7 +204,7 @@ test "logs that are each too small to show add up" {
   var load = empty_semi()
   expect load.believes(4_500)
   for logs in 1..=3 {
-    load.make(add("spruce", 1, "rear"))
+    make(edit load, add("spruce", 1, "rear"))
     expect load.believes(4_500 + 15 * logs) == (logs < 3)
   }
 }
@@ -221,11 +212,11 @@ test "logs that are each too small to show add up" {
 test "after a wrong reading has been believed, undoing the next change clears the doubt" {
   var load = empty_semi()
   expect load.believes(5_900)  // The grapple is resting on the trailer.
-  load.make(add("cylinders", 1, "rear"))
+  make(edit load, add("cylinders", 1, "rear"))
   expect not load.believes(5_550)
-  load.make(:remove(Removal { from: "rear", logs: 1 }))
+  make(edit load, :remove(Removal { from: "rear", logs: 1 }))
   expect load.believes(4_500)
-  load.make(add("cylinders", 1, "rear"))
+  make(edit load, add("cylinders", 1, "rear"))
   expect load.believes(5_550)
 }
 
@@ -234,9 +225,9 @@ test "after a wrong reading has been believed, undoing the next change clears th
 test "a group that takes under a fifth of the wood needn't show it, up to a tonne" {
   (logs, is_doubtful) = each((11, false), (12, true), (15, true))
   var load = empty_semi()
-  load.read_scales([5_000, 4_500, 4_500])
-  load.make(add("cylinders", logs, "front"))
-  load.read_scales([5_000, 4_500 + 850 * logs, 4_500 + 150 * logs])
+  read_scales(edit load, [5_000, 4_500, 4_500])
+  make(edit load, add("cylinders", logs, "front"))
+  read_scales(edit load, [5_000, 4_500 + 850 * logs, 4_500 + 150 * logs])
   expect load.reading?.is_doubtful == is_doubtful
 }
 
@@ -245,9 +236,9 @@ fn is_steering_doubted(logs: [LogCount], steer_kg: Kg, guess: Density) -> Bool {
   var truck = samples.flatbed()
   truck.bunks[0].center_mm = 4_800
   var load = Load(truck, [cylinders()], guess)
-  load.read_scales([6_000, 5_000])
-  for count in logs { load.make(add("cylinders", count, "bed")) }
-  load.read_scales([steer_kg, load.weights.axles_kg[1]])
+  read_scales(edit load, [6_000, 5_000])
+  for count in logs { make(edit load, add("cylinders", count, "bed")) }
+  read_scales(edit load, [steer_kg, load.weights.axles_kg[1]])
   load.reading?.is_doubtful == true
 }
 
@@ -262,15 +253,15 @@ test is_steering_doubted {
 
 test "a stuck scale is believed again once the logs that it missed have been moved back" {
   var load = Load(samples.flatbed(), [cylinders()], 1_000)
-  load.read_scales([6_000, 5_000])
-  load.make(add("cylinders", 6, "bed"))
+  read_scales(edit load, [6_000, 5_000])
+  make(edit load, add("cylinders", 6, "bed"))
   for _ in 0..2 {
-    load.read_scales([6_000, 9_900])
+    read_scales(edit load, [6_000, 9_900])
     expect load.reading?.is_doubtful == true
   }
 
-  load.make(:remove(Removal { from: "bed", logs: 6 }))
-  load.read_scales([6_010, 5_000])
+  make(edit load, :remove(Removal { from: "bed", logs: 6 }))
+  read_scales(edit load, [6_010, 5_000])
   expect load.reading?.is_doubtful == false
 }
 
@@ -343,7 +334,7 @@ test "on a truck of any shape, each change is predicted to do what it really doe
       expect (F64(predicted_kg) - (real_kg - real_before[i])).abs() <= 8.0
     }
 
-    load.make(change)
+    make(edit load, change)
   }
 }
 
@@ -359,11 +350,11 @@ test "on a truck of any shape, scales that miss most of a large load are doubted
   var scales = RealTruck(truck, load.piles, [shown_density, shown_density])
   while load.volume_cm3() < 16 * cm3_per_m3 {
     change = any_change(edit rng, load)
-    load.make(change)
+    make(edit load, change)
     scales.make(change)
   }
 
-  load.read_scales(scales.read_scales())
+  read_scales(edit load, scales.read_scales())
   expect load.reading?.is_doubtful == true
 }
 
@@ -385,7 +376,7 @@ fn Trial.new(edit rng: random.Rng) -> Trial {
 // Reports a change, and adds up how far the service predicts that it moves the one scale.
 fn Trial.report(edit self, change: Change) {
   before_kg = @load.weights.axles_kg[@group]
-  @load.make(change)
+  make(edit @load, change)
   @predicted_kg += @load.weights.axles_kg[@group] - before_kg
 }
 
@@ -408,7 +399,7 @@ fn Trial.believes(edit self, kg: Kg, is_wild: Bool = false) -> Bool {
   var axles_kg = @true_kg()
   axles_kg[@group] = kg
   if is_wild { axles_kg[(@group + 1) % axles_kg.size] = 500_000 }
-  @load.read_scales(axles_kg)
+  read_scales(edit @load, axles_kg)
   @load.reading?.is_doubtful == false
 }
 
@@ -470,16 +461,16 @@ test "true scales aren't taken for stuck, whether a bundle is weighed or reporte
   seed: u32,
 ) {
   var rng = random.new(seed), trial = Trial(edit rng)
-  trial.load.read_scales(trial.true_kg())
+  read_scales(edit trial.load, trial.true_kg())
   for _ in 0..20 {
     change = any_change(edit rng, trial.load)
     trial.real.make(change)
     if trial.true_kg().has(1) { return }
-    if rng.chance(0.5) { trial.load.read_scales(trial.true_kg()) }
+    if rng.chance(0.5) { read_scales(edit trial.load, trial.true_kg()) }
     trial.report(change)
     expect not trial.load.takes_for_stuck(trial.true_kg())
 
-    trial.load.read_scales(trial.true_kg())
+    read_scales(edit trial.load, trial.true_kg())
     if trial.load.reading?.is_doubtful == true { return }
   }
 }
@@ -489,7 +480,7 @@ test "true scales aren't taken for stuck, however many changes come between read
   for _ in 0..20 {
     if trial.true_kg().has(1) { return }
     expect not trial.load.takes_for_stuck(trial.true_kg())
-    trial.load.read_scales(trial.true_kg())
+    read_scales(edit trial.load, trial.true_kg())
     for _ in 0..rng.between(1, 4) {
       change = any_change(edit rng, trial.load)
       trial.make(change)
@@ -503,7 +494,7 @@ test "scales that show just what's predicted are never taken for stuck" (seed: u
   var load = Load(any_truck(edit rng), piles, rng.between(200, 1_500), saved)
   for _ in 0..80 {
     match rng.below(12) {
-      0 => load.take_back() catch _ {}
+      0 => take_back(edit load) catch _ {}
       1 => load.refuse_report()
       2 => saved["pine"] = wood.Wood {
         name: "pine",
@@ -514,11 +505,11 @@ test "scales that show just what's predicted are never taken for stuck" (seed: u
         if not load.weights.is_grounded() { return }
         axles_kg = load.weights.axles_kg.map(kg => Kg(kg))
         expect not load.takes_for_stuck(axles_kg, saved)
-        load.weigh(load.revision, axles_kg, Moment.epoch(), saved)
+        read_scales(edit load, axles_kg, saved)
       }
       else => {
         change = any_change(edit rng, load)
-        load.make(change)
+        make(edit load, change)
       }
     }
   }
@@ -543,20 +534,20 @@ test "a reading is doubted just if it's over 500 kg under one that was believed 
   events: Events,
 ) {
   var load = empty_semi(), believed_kg = List<Int>()
-  load.make(add("cylinders", 27, "middle"))
+  make(edit load, add("cylinders", 27, "middle"))
   for number, event in events {
     match event {
       :weigh(trailer_kg) => {
-        load.read_scales([6_000, 14_000, trailer_kg])
+        read_scales(edit load, [6_000, 14_000, trailer_kg])
         is_far_lighter = believed_kg.any(kg => kg - trailer_kg > 500)
         expect load.reading?.is_doubtful == is_far_lighter
         if not is_far_lighter { believed_kg.push(trailer_kg) }
       }
-      :weigh_wildly => load.read_scales([6_000, 14_000, 90_000])
-      :misreport => expect load.make(add("oak", 1, "middle")) fails :unknown_pile
+      :weigh_wildly => read_scales(edit load, [6_000, 14_000, 90_000])
+      :misreport => expect make(edit load, add("oak", 1, "middle")) fails :unknown_pile
       :add_pile => load.add_pile(Pile { ..spruce(), name: "{number}" })
       :turn_a_log => {
-        load.make(:shift(Shift { from: "middle", logs: 1, to: "middle", thick_ends: :rear }))
+        make(edit load, :shift(Shift { from: "middle", logs: 1, to: "middle", thick_ends: :rear }))
         believed_kg.clear()
       }
     }
@@ -580,7 +571,8 @@ type Chore =
 
 type Chores = List<Chore> where it.size <= 25
 
-// Checks what a load has just learned against the ticket's words, worked out in floating point.
+// Checks what a load has just learned against NOTES.md's rules on estimates, worked out in floating
+// point.
 fn expect_lesson(load: Load, then: [Standing], cm3: [Int], starts: [Int], leasts: [Int]) {
   m3 = cm3.map(volume => F64(volume) / 1e6)
   var expected = [0.0, 0.0, 0.0], parts = [0.0, 0.0, 0.0]
@@ -629,13 +621,13 @@ test "each believable reading teaches the woods afresh from the last one before 
     }
 
     if change is some(made) {
-      load.make(made)
+      make(edit load, made)
       real.make(made)
       then = believed
     }
 
     if chore is :misreport {
-      expect load.make(add("oak", 1, "middle")) fails :unknown_pile
+      expect make(edit load, add("oak", 1, "middle")) fails :unknown_pile
     }
 
     if chore is :set_birchs_least(least) {
@@ -645,7 +637,7 @@ test "each believable reading teaches the woods afresh from the last one before 
     if chore is :weigh(error_kg) {
       var axles_kg = real.read_scales()
       axles_kg[2] += error_kg
-      load.weigh(load.revision, axles_kg, Moment.epoch(), saved)
+      read_scales(edit load, axles_kg, saved)
       if load.reading?.is_doubtful == false {
         cm3 = ["pine", "birch", "spruce"].map(name => {
           spruce().log_cm3() * load.bundles()
@@ -685,11 +677,11 @@ test "a reading is compared with each bundle at its own wood's density" {
   is_swapped = each(false, true)
   var real = RealTruck(semi(), piles, if is_swapped { [1_400, 500] } else { [500, 1_400] })
   for change in [add("pine", 60, "front"), add("birch", 60, "rear")] {
-    load.make(change)
+    make(edit load, change)
     real.make(change)
   }
 
-  load.weigh(load.revision, real.read_scales(), Moment.epoch(), saved)
+  read_scales(edit load, real.read_scales(), saved)
   expect load.reading?.is_doubtful == is_swapped
 }
 
@@ -699,17 +691,17 @@ fn is_swap_doubted(off: (Name, LogCount), on: (Name, LogCount), are_stuck: Bool)
   (piles, saved) = ([spruce_sized("pine"), spruce_sized("birch")], samples.woods())
   var load = Load(semi(), piles, 1_000, saved), real = RealTruck(semi(), piles, [650, 1_050])
   for change in [add("pine", 20, "rear"), add(off.0, off.1, "rear")] {
-    load.make(change)
+    make(edit load, change)
     real.make(change)
-    load.weigh(load.revision, real.read_scales(), Moment.epoch(), saved)
+    read_scales(edit load, real.read_scales(), saved)
   }
 
   for change in [:remove(Removal { from: "rear", logs: off.1 }), add(on.0, on.1, "rear")] {
-    load.make(change)
+    make(edit load, change)
     if not are_stuck { real.make(change) }
   }
 
-  load.weigh(load.revision, real.read_scales(), Moment.epoch(), saved)
+  read_scales(edit load, real.read_scales(), saved)
   load.reading?.is_doubtful == true
 }
 
@@ -734,62 +726,60 @@ test "scales that work are believed, whatever logs are swapped" (
 
 // ## Retractions
 
-fn Load.take_back(edit self) { @retract(@revision) }
-
 test "a retraction goes back one step only, and past any refused reports" {
   var load = empty_semi()
-  expect load.make(add("oak", 1, "middle")) fails :unknown_pile
-  expect load.take_back() fails :nothing_to_retract
+  expect make(edit load, add("oak", 1, "middle")) fails :unknown_pile
+  expect take_back(edit load) fails :nothing_to_retract
 
-  load.make(add("cylinders", 4, "middle"))
-  load.make(add("spruce", 2, "middle"))
-  expect load.make(add("oak", 1, "middle")) fails :unknown_pile
+  make(edit load, add("cylinders", 4, "middle"))
+  make(edit load, add("spruce", 2, "middle"))
+  expect make(edit load, add("oak", 1, "middle")) fails :unknown_pile
   expect load.retract(load.revision + each(-1, 1)) fails :stale_revision
 
-  load.take_back()
+  take_back(edit load)
   expect load.weights == Weights([5_160, 5_940, 6_900]) and load.bundles().size == 1
-  expect load.take_back() fails :nothing_to_retract
+  expect take_back(edit load) fails :nothing_to_retract
   expect load.retract(0) fails :stale_revision
 }
 
 test "a retraction doesn't let a far lighter reading replace a heavy one" {
   var load = empty_semi()
-  load.make(add("cylinders", 2, "rear"))
+  make(edit load, add("cylinders", 2, "rear"))
   expect load.believes(7_000)
-  load.make(:remove(Removal { from: "rear", logs: 1 }))
+  make(edit load, :remove(Removal { from: "rear", logs: 1 }))
   expect load.believes(5_750)
-  load.take_back()
+  take_back(edit load)
   expect not load.believes(6_499) and load.believes(6_500)
 }
 
 test "a retraction doesn't excuse a scale that had stuck before the report" {
   var load = empty_semi()
   expect load.believes(4_500)
-  load.make(add("cylinders", 1, "rear"))
-  load.make(:remove(Removal { from: "rear", logs: 1 }))
+  make(edit load, add("cylinders", 1, "rear"))
+  make(edit load, :remove(Removal { from: "rear", logs: 1 }))
   expect load.believes(4_500)
-  load.take_back()
+  take_back(edit load)
   expect not load.believes(4_500) and load.believes(5_550)
 }
 
 test "logs that were reported as gone aren't taken for part of the empty truck" {
   var load = empty_semi()
-  load.make(add("cylinders", 1, "rear"))
-  load.make(:remove(Removal { from: "rear", logs: 1 }))
+  make(edit load, add("cylinders", 1, "rear"))
+  make(edit load, :remove(Removal { from: "rear", logs: 1 }))
   expect load.believes(5_550) and load.empty_weights.total_kg == 15_050
-  load.take_back()
+  take_back(edit load)
   expect load.empty_weights.total_kg == 14_000
 }
 
 test "a wood that was named after the report stays, at the density that it started at" {
   var saved = samples.woods(), load = Load(semi(), [spruce()], 800)
-  load.make(add("spruce", 8, "middle"))
+  make(edit load, add("spruce", 8, "middle"))
   load.add_pile(spruce_sized("pine"), saved)
   saved["pine"] = wood.Wood { ..samples.pine(), density_kg_m3: 700, least_kg_m3: 600 }
-  load.weigh(1, [5_100, 5_300, 5_800], Moment.epoch(), saved)
+  read_scales(edit load, [5_100, 5_300, 5_800], saved)
   expect load.density_of(add("pine", 1, "rear")) == 600
 
-  load.take_back()
+  take_back(edit load)
   expect load.density_of(add("pine", 1, "rear")) == 500
 }
 
@@ -805,9 +795,9 @@ fn weak_route() -> Route {
 
 fn Load.send(edit self, sent: Sent) {
   match sent {
-    :report(change) => @apply(@revision, change, weak_route())
-    :misreport => expect @make(add("oak", 1, "middle")) fails :unknown_pile
-    :reading(axles_kg, saved) => @weigh(@revision, axles_kg, Moment.epoch(), saved)
+    :report(change) => make(edit self, change, weak_route())
+    :misreport => expect make(edit self, add("oak", 1, "middle")) fails :unknown_pile
+    :reading(axles_kg, saved) => read_scales(edit self, axles_kg, saved)
     :pile(pile, saved) => @add_pile(pile, saved)
   }
 }
@@ -850,14 +840,14 @@ test "after any steps, a load is just as if its retracted reports had been refus
       model.send(sent)
       history.push(sent)
     } else if latest_report.take() is some(at) {
-      load.take_back()
+      take_back(edit load)
       since = history.split_off(at + 1)
       history[at] = :misreport
       history += since.filter(sent => sent is not :reading(..))
       model = copy fresh
       for sent in history { model.send(sent) }
     } else {
-      expect load.take_back() fails :nothing_to_retract
+      expect take_back(edit load) fails :nothing_to_retract
     }
 
     expect Load { ..load, revision: model.revision, checkpoint: model.checkpoint } == model
@@ -874,21 +864,21 @@ fn Load.forget_stays(edit self) {
 
 test "an old load counts what's predicted from its next report on" {
   var load = Load(samples.flatbed(), [cylinders()], 1_000)
-  load.read_scales([6_000, 5_000])
-  if each(false, true) { load.read_scales([9_000, 5_000]) }
+  read_scales(edit load, [6_000, 5_000])
+  if each(false, true) { read_scales(edit load, [9_000, 5_000]) }
   load.forget_stays()
-  load.make(add("cylinders", 6, "bed"))
-  load.read_scales([6_000, 9_900])
+  make(edit load, add("cylinders", 6, "bed"))
+  read_scales(edit load, [6_000, 9_900])
   expect load.reading?.is_doubtful == true
 }
 
 test "an old load still notices a scale that missed the logs which were reported before" {
   var load = empty_semi()
   expect load.believes(4_500)
-  load.make(add("cylinders", 1, "rear"))
+  make(edit load, add("cylinders", 1, "rear"))
   if each(false, true) { expect not load.believes(4_500) }
   load.forget_stays()
-  if each(false, true) { load.make(add("spruce", 1, "front")) }
+  if each(false, true) { make(edit load, add("spruce", 1, "front")) }
   expect not load.believes(4_550) and load.believes(4_551)
 }
 
@@ -917,18 +907,18 @@ type SavedWhen = empty | unweighed | weighed | doubted | misreported
 test "an old load reads as it did, and goes on with a new wood as a new load would" {
   when = each(SavedWhen.all)
   var load = empty_semi()
-  load.read_scales([5_000, 4_500, 4_500])
-  if when is not :empty { load.make(add("cylinders", 10, "middle")) }
-  if when is :weighed | :doubted | :misreported { load.read_scales([5_280, 7_020, 8_700]) }
-  if when is :doubted { load.read_scales([5_280, 7_020, 90_000]) }
+  read_scales(edit load, [5_000, 4_500, 4_500])
+  if when is not :empty { make(edit load, add("cylinders", 10, "middle")) }
+  if when is :weighed | :doubted | :misreported { read_scales(edit load, [5_280, 7_020, 8_700]) }
+  if when is :doubted { read_scales(edit load, [5_280, 7_020, 90_000]) }
   if when is :misreported {
-    expect load.make(add("oak", 1, "middle")) fails :unknown_pile
+    expect make(edit load, add("oak", 1, "middle")) fails :unknown_pile
   }
 
   var old_load = upgraded(load)
   expect Load { ..old_load, woods: load.woods, checkpoint: load.checkpoint }
     == Load { ..load, may_lack_a_report: false }
-  expect old_load.take_back() fails :nothing_to_retract
+  expect take_back(edit old_load) fails :nothing_to_retract
   expect old_load.mean_density() == load.mean_density()
 
   load.go_on_with_birch()
@@ -944,7 +934,7 @@ test "an old load reads as it did, and goes on with a new wood as a new load wou
 fn Load.go_on_with_birch(edit self) {
   axles_kg: List<Kg> = if @is_empty() { [5_000, 4_200, 11_000] } else { [5_280, 6_700, 15_300] }
   @add_pile(spruce_sized("birch"), samples.woods())
-  @make(add("birch", 20, "rear"))
-  @weigh(@revision, axles_kg, Moment.epoch(), samples.woods())
+  make(edit self, add("birch", 20, "rear"))
+  read_scales(edit self, axles_kg)
   expect @reading?.is_doubtful == false
 }

@@ -1,16 +1,13 @@
 import ./load { Bundle, Load }
+import ./load_steps { add, make, read_scales }
 import ./samples { date, highway_route, semi, spruce, spruce_sized }
 import ./wood { Pile }
 
 test "a sheet is printed in columns" {
   morning = date("2027-07-01").start_of_day() + 8h
   var load = Load(semi(), [spruce()], 900)
-  load.apply(
-    0,
-    :add(Bundle { pile: "spruce", logs: 8, bunk: "middle", thick_ends: :front }),
-    highway_route(),
-  )
-  load.weigh(1, [5_100, 5_300, 5_800], morning)
+  make(edit load, add("spruce", 8, "middle"))
+  read_scales(edit load, [5_100, 5_300, 5_800], now: morning)
 
   expect text_of("a1", sheet.issue(load, highway_route(), morning + 1m, "ann")) == """
     LOAD SHEET a1
@@ -44,12 +41,9 @@ test "each wood on the truck has a line, with those of its piles that were drawn
     pine,
   ]
   var load = Load(semi(), piles, 900, saved)
-  for pile in ["spruce", "b", "a"] {
-    bundle = Bundle { pile, logs: 8, bunk: "middle", thick_ends: :front }
-    load.apply(load.revision, :add(bundle), highway_route())
-  }
+  for pile in ["spruce", "b", "a"] { make(edit load, add(pile, 8, "middle")) }
 
-  load.weigh(3, [5_200, 6_200, 7_400], Moment.epoch(), saved)
+  read_scales(edit load, [5_200, 6_200, 7_400], saved)
   expect text_of("a1", sheet.issue(load, highway_route(), Moment.epoch(), "ann", saved))
     .contains("""
       Highway 16

@@ -1,21 +1,16 @@
 // These tests break each rule in `State.rules` on purpose. The routes never do, so nothing else
 // would notice if a rule were weakened or removed.
 import ./load { Bundle, Change, Load, Removal }
+import ./load_steps { add, make, read_scales }
 import ./open_load { Trip }
 import ./samples
 import ./units
 
 fn weighed_load(trailer_kg: units.Kg = 5_800) -> Load {
   var load = Load(samples.semi(), [samples.spruce()], 900)
-  load.apply(
-    0,
-    :add(Bundle { pile: "spruce", logs: 8, bunk: "middle", thick_ends: :front }),
-    samples.highway_route(),
-  ) catch _ {
-    panic("it fits")
-  }
+  make(edit load, add("spruce", 8, "middle")) catch _ { panic("it fits") }
 
-  load.weigh(1, [5_100, 5_300, trailer_kg], Moment.epoch()) catch _ { panic("it's on time") }
+  read_scales(edit load, [5_100, 5_300, trailer_kg]) catch _ { panic("it's on time") }
   load
 }
 
@@ -106,19 +101,19 @@ test "an open load's truck and roads can't be deleted" {
   expect not is_allowed("ann", state => state.roads.remove(("ann", "busy")))
 }
 
-const one_log = Change.add(Bundle { pile: "spruce", logs: 1, bunk: "front", thick_ends: :front })
+const one_log = add("spruce", 1, "front")
 
 // Each state that Ann's load goes through, an hour apart. The last has the same logs and weights as
 // the first.
 fn history() -> List<Load> {
   var load = weighed_load(), states: List<Load> = [load]
-  load.apply(2, one_log, samples.highway_route())
+  make(edit load, one_log)
   states.push(load)
-  load.weigh(3, [5_100, 5_500, 5_850], Moment.epoch() + 2h)
+  read_scales(edit load, [5_100, 5_500, 5_850], now: Moment.epoch() + 2h)
   states.push(load)
-  load.apply(4, :remove(Removal { from: "front", logs: 1 }), samples.highway_route())
+  make(edit load, :remove(Removal { from: "front", logs: 1 }))
   states.push(load)
-  load.weigh(5, [5_100, 5_300, 5_800], Moment.epoch() + 4h)
+  read_scales(edit load, [5_100, 5_300, 5_800], now: Moment.epoch() + 4h)
   states + [load]
 }
 
@@ -144,9 +139,7 @@ test "an old copy of a load can't be weighed until its revision catches up" {
   states = history()
   var old_copy = copy states[0]
   now = Moment.epoch() + 1h
-  for _ in 0..each(1, 2) {
-    old_copy.weigh(old_copy.revision, [5_100, 5_300, 5_800], now)
-  }
+  for _ in 0..each(1, 2) { read_scales(edit old_copy, [5_100, 5_300, 5_800], now: now) }
 
   expect not may_replace(states[1], old_copy, now)
 
@@ -156,9 +149,8 @@ test "an old copy of a load can't be weighed until its revision catches up" {
 
 test "a revision stands for one set of logs, even if another would weigh the same" {
   var forward = Load(samples.semi(), [samples.cylinders()], 900), rearward = copy forward
-  bundle = Bundle { pile: "cylinders", logs: 1, bunk: "front", thick_ends: :front }
-  forward.apply(0, :add(bundle), samples.highway_route())
-  rearward.apply(0, :add(Bundle { ..bundle, thick_ends: :rear }), samples.highway_route())
+  make(edit forward, add("cylinders", 1, "front"))
+  make(edit rearward, add("cylinders", 1, "front", :rear))
   expect forward.weights == rearward.weights
   expect not may_replace(forward, rearward, Moment.epoch())
 }
@@ -213,7 +205,7 @@ test "a sheet has to close its load, and show that load's reading" {
 
 test "a sheet can't come from an earlier reading with the same weights" {
   var open = open_load(), before = anns_fleet()
-  open.load.weigh(2, [5_100, 5_300, 5_800], Moment.epoch() + 1h)
+  read_scales(edit open.load, [5_100, 5_300, 5_800], now: Moment.epoch() + 1h)
   before.loads.put(("ann", "load"), Private("ann", open))
 
   now = Moment.epoch() + 2h
@@ -229,15 +221,11 @@ test "a sheet needs more in common with its load than the weights" {
   var saved = new_load(Truck { ..samples.semi(), name })
 
   // A trailer that weighed more when it was empty makes the last reading doubtful.
-  if mismatch is :doubtful { saved.weigh(0, [5_000, 4_500, 6_000], Moment.epoch()) }
+  if mismatch is :doubtful { read_scales(edit saved, [5_000, 4_500, 6_000]) }
   logs = if mismatch is :other_logs { 7 } else { 8 }
-  saved.apply(
-    saved.revision,
-    :add(Bundle { pile: "spruce", logs, bunk: "middle", thick_ends: :front }),
-    samples.highway_route(),
-  )
+  make(edit saved, add("spruce", logs, "middle"))
 
-  saved.weigh(saved.revision, [5_100, 5_300, 4_400], Moment.epoch())
+  read_scales(edit saved, [5_100, 5_300, 4_400])
 
   var before = anns_fleet()
   save_load(edit before, "load", saved)
@@ -295,9 +283,8 @@ test "a loader changes their fleet's loads, and nothing else" {
 fn pine_load() -> Load {
   pile = wood.Pile { ..samples.cylinders(), wood_id: "pine" }
   var load = Load(samples.semi(), [pile], 900, samples.woods())
-  bundle = Bundle { pile: "cylinders", logs: 8, bunk: "middle", thick_ends: :front }
-  load.apply(0, :add(bundle), samples.highway_route())
-  load.weigh(1, [5_200, 6_200, 7_400], Moment.epoch(), samples.woods())
+  make(edit load, add("cylinders", 8, "middle"))
+  read_scales(edit load, [5_200, 6_200, 7_400])
   load
 }
 

@@ -1,4 +1,5 @@
 import ./load { Bundle, Removal }
+import ./load_steps { add, make, read_scales }
 import ./samples
 import ./units { Kg, LogLengthMm }
 import ./wood { DiameterMm, LogCount, Pile }
@@ -40,21 +41,18 @@ test "after any believable reading, a sheet's woods are those aboard, in their p
     }
   })
 
-  (saved, route) = (samples.woods(), samples.highway_route())
+  saved = samples.woods()
   var load = Load(samples.semi(), piles, 1_000, saved)
   for step in steps {
     match step {
-      :add(source, logs) => {
-        bundle = Bundle { pile: source.name, logs, bunk: "middle", thick_ends: :front }
-        load.apply(load.revision, :add(bundle), route)
-      }
+      :add(source, logs) => make(edit load, add(source.name, logs, "middle"))
       :remove_top => {
         logs = load.top_of("middle")?.logs else continue
-        load.apply(load.revision, :remove(Removal { from: "middle", logs }), route)
+        make(edit load, :remove(Removal { from: "middle", logs }))
       }
       :weigh(percent) => {
         axles_kg = load.weights.axles_kg.map(kg => Kg((kg * percent / 100).clamp(1, 500_000)))
-        load.weigh(load.revision, axles_kg, Moment.epoch(), saved)
+        read_scales(edit load, axles_kg, saved)
       }
     }
 

@@ -1,6 +1,6 @@
 import ./guidance
 import ./load { Bundle, Removal, Shift }
-import ./load_steps { add, make, read_scales, take_back }
+import ./load_steps { add, load_of, make, read_scales, take_back }
 import ./real_truck { RealTruck, Scatter }
 import ./road { Road, RoadLimits }
 import ./samples { b_train, cylinders, date, drawbar, forest_road, highway_route, semi, spruce }
@@ -15,7 +15,7 @@ type Yard { load: Load, route: Route, real: RealTruck, changes: List<Change> = [
 
 fn Yard.new(truck: Truck, piles: Piles, route: Route, density: Int) -> Yard {
   Yard {
-    load: Load(truck, piles, 900, samples.woods()),
+    load: load_of(truck, piles, 900),
     route,
     real: RealTruck(truck, piles, piles.map(_ => density)),
   }
@@ -28,6 +28,8 @@ fn Yard.make(edit self, change: Change) {
 }
 
 fn Yard.weigh(edit self) { read_scales(edit @load, @real.read_scales(), now: morning) }
+
+fn Yard.clear(self) -> sheet.Sheet { sheet.issue(@load, @route, morning, "ann", samples.woods()) }
 
 // Does as it's told for as long as there's something to do, and returns the last advice.
 fn Yard.follow_advice(edit self) -> Advice {
@@ -111,7 +113,7 @@ test "a pile that has given more logs than its count isn't drawn on again" {
 }
 
 test "nothing is proposed without a believable reading, or once the trip's days have passed" {
-  var load = Load(semi(), [spruce()], 900)
+  var load = load_of(semi(), [spruce()], 900)
   expect advise(load, highway_route(), morning) == :weigh
 
   read_scales(edit load, [5_000, 4_500, 1], now: morning)
@@ -269,7 +271,7 @@ test "with uneven logs and rough scales, a truck is filled and is as legal as it
     expect yard.load.bundles().sum(bundle => Int(bundle.logs)) == yard.real.count_logs()
 
     // A truck that's told to stop can be cleared.
-    weights = sheet.issue(yard.load, yard.route, morning, "ann").weights
+    weights = yard.clear().weights
     for i, kg in yard.real.axles_kg() { expect kg <= F64(weights.axle_groups[i].limit.kg + 60) }
     expect yard.real.axles_kg().sum() <= F64(weights.total_limit.kg + 60 * truck.axle_groups.size)
   }
@@ -426,7 +428,7 @@ test "a shift leaves a group its least weight, even if its logs turn out heavy" 
   truck.axle_groups[0].min_kg = min_kg
   truck.bunks = [Bunk { ..truck.bunks[0], center_mm: 7_500 }, truck.bunks[1]]
   var yard = Yard(truck, [cylinders()], highway_route(), 1_000)
-  yard.load = Load(truck, [cylinders()], 1_000)
+  yard.load = load_of(truck, [cylinders()], 1_000)
   yard.make(add("cylinders", 17, "a"))
   yard.weigh()
   expect yard.advice()
@@ -445,16 +447,16 @@ test "an overload comes first, and its cure may leave a light group under its le
   yard.weigh()
   yard.route.roads[0].limits.tandem_kg = 14_000
   expect yard.advice() == :make(:remove(Removal { from: "truck", logs: 1 }))
-  expect sheet.issue(yard.load, yard.route, morning, "ann") fails :overloaded
+  expect yard.clear() fails :overloaded
 
   expect yard.follow_advice() == :too_light(truck.axle_groups[0])
-  expect sheet.issue(yard.load, yard.route, morning, "ann") fails :too_light
+  expect yard.clear() fails :too_light
 }
 
 test "the frontmost group that's too light is the one that's named" {
   var truck = semi()
   for edit group in truck.axle_groups { group.min_kg = 4_400 }
-  var load = Load(truck, [spruce()], 900)
+  var load = load_of(truck, [spruce()], 900)
   read_scales(edit load, [5_000, 4_399, 4_000], now: morning)
   expect advise(load, highway_route(), morning) == :too_light(truck.axle_groups[1])
 }
@@ -462,13 +464,13 @@ test "the frontmost group that's too light is the one that's named" {
 test "a light group and an overload each come before a lack of payload" {
   var truck = semi()
   truck.axle_groups[0].min_kg = 5_000
-  var load = Load(truck, [spruce()], 900), route = highway_route()
+  var load = load_of(truck, [spruce()], 900), route = highway_route()
   make(edit load, add("spruce", 1, "rear"), route)
   read_scales(edit load, [4_999, 4_500, 4_500], now: morning)
-  expect sheet.issue(load, route, morning, "ann") fails :too_light
+  expect sheet.issue(load, route, morning, "ann", samples.woods()) fails :too_light
 
   route.roads[0].limits.tandem_kg = 4_499
-  expect sheet.issue(load, route, morning, "ann") fails :overloaded
+  expect sheet.issue(load, route, morning, "ann", samples.woods()) fails :overloaded
 }
 
 // ## Scales that stick
@@ -486,11 +488,11 @@ fn Yard.follow_advice_for(edit self, changes: Int) {
 
 test "following the advice with a stuck steering scale ends in doubt by the fifth grab" {
   var yard = Yard(samples.flatbed(), [samples.long_spruce()], highway_route(), 900)
-  yard.load = Load(yard.load.truck, yard.load.piles, 1_000)
+  yard.load = load_of(yard.load.truck, yard.load.piles, 1_000)
   yard.real.stick_scale(0)
   yard.follow_advice_for(5)
   expect yard.advice() == :check_scales
-  expect sheet.issue(yard.load, yard.route, morning, "ann") fails :doubtful_reading
+  expect yard.clear() fails :doubtful_reading
 }
 
 test "whichever scales stick, and whenever, no group is cleared at 1,500 kg over its limit" (
@@ -512,10 +514,10 @@ test "whichever scales stick, and whenever, no group is cleared at 1,500 kg over
 
   if yard.follow_advice() == :check_scales {
     expect are_stuck.has(true)
-    expect sheet.issue(yard.load, route, morning, "ann") fails :doubtful_reading
+    expect yard.clear() fails :doubtful_reading
     return
   }
 
-  weights = sheet.issue(yard.load, route, morning, "ann").weights
+  weights = yard.clear().weights
   for i, kg in yard.real.axles_kg() { expect kg < F64(weights.axle_groups[i].limit.kg + 1_500) }
 }

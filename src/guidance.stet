@@ -58,7 +58,7 @@ pub data Guidance is Json {
   woods: List<WoodReport>?,
 }
 
-pub fn guidance_for(load: Load, route: Route, now: Moment, saved: Woods = Map()) -> Guidance {
+pub fn guidance_for(load: Load, route: Route, now: Moment, saved: Woods) -> Guidance {
   // The estimate is the load's, beside the route's limits.
   claim result.revision == load.revision
   claim result.estimate.shows(load.truck, load.weights) and result.estimate.adds_up()

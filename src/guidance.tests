@@ -1,13 +1,13 @@
 import ./load { Removal, Shift }
-import ./load_steps { add, make, read_scales }
+import ./load_steps { add, load_of, make, read_scales }
 import ./samples { b_train, cylinders, highway_route, semi }
 import ./units { Kg, LogLengthMm }
 import ./wood { Density, DiameterMm, Facing, LogCount, PileSize }
 
 test "a proposal comes with the weights that it should lead to" {
-  var load = Load(semi(), [cylinders()], 1_000)
+  var load = load_of(semi(), [cylinders()], 1_000)
   read_scales(edit load, [5_000, 4_500, 4_500])
-  guidance = guidance_for(load, highway_route(), Moment.epoch())
+  guidance = guidance_for(load, highway_route(), Moment.epoch(), samples.woods())
   expect guidance.next.action == :add
   expect guidance.next.say
     == "Put 4 logs from pile cylinders in bunk middle, thick ends to the front."
@@ -56,13 +56,13 @@ test "whatever is reported, the estimate adds up and no log goes missing" (
     thin_end_mm: min(ends[0], ends[1]),
   }
 
-  var load = Load(b_train(), [pile], density), on_truck = [0, 0]
+  var load = load_of(b_train(), [pile], density), on_truck = [0, 0]
   for step in steps {
     _ = take_step(edit load, edit on_truck, step) catch :not_enough_logs {
       expect step is :shift(..) | :remove(..)
     }
 
-    guidance = guidance_for(load, highway_route(), Moment.epoch())
+    guidance = guidance_for(load, highway_route(), Moment.epoch(), samples.woods())
     expect guidance.estimate.axle_groups.sum(group => group.kg) == guidance.estimate.total_kg
     expect load.stacks.map(stack => stack.sum(bundle => Int(bundle.logs))) == on_truck
     expect guidance.piles[0].logs_left == max(counted - on_truck.sum(), 0)

@@ -83,7 +83,7 @@ pub fn Load.new(
   take truck: Truck,
   take piles: Piles,
   guessed_density: Density,
-  saved: Woods = Map(),
+  saved: Woods,
 ) -> Load {
   claim result.reading is none and result.revision == 0 and result.truck == truck
   claim result.corrections == 0 and result.checkpoint is none and not result.may_lack_a_report
@@ -195,7 +195,7 @@ spec fn Load.first_density_of(self, pile: Pile, saved: Woods) -> Density {
 }
 
 // This changes nothing on the truck, so a reading stays good.
-pub fn Load.add_pile(edit self, take pile: Pile, saved: Woods = Map()) {
+pub fn Load.add_pile(edit self, take pile: Pile, saved: Woods) {
   claim identical(self, Load { ..old self, piles: @piles, woods: @woods })
   claim @woods.size >= old @woods.size and @woods[..old @woods.size] == old @woods
   claim if succeeds { @piles == old @piles + [pile] }
@@ -438,7 +438,7 @@ fn lift(edit stack: List<Bundle>, logs: LogCount) {
 
 // Records what the scales showed while the load was at `revision`, and learns from it. The caller
 // has to name the revision so that a reading which arrives late can't pass for a new one.
-pub fn Load.weigh(edit self, revision: Int, axles_kg: [Kg], now: Moment, saved: Woods = Map()) {
+pub fn Load.weigh(edit self, revision: Int, axles_kg: [Kg], now: Moment, saved: Woods) {
   claim succeeds == (revision == old @revision and axles_kg.size == @truck.axle_groups.size)
   claim if succeeds {
     @revision == revision + 1

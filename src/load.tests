@@ -1,11 +1,11 @@
 import random
-import ./load_steps { add, make, read_scales, take_back }
+import ./load_steps { add, load_of, make, read_scales, take_back }
 import ./real_truck { RealTruck }
 import ./samples { cylinders, drawbar, highway_route, semi, spruce, spruce_sized }
 import ./truck { AxleGroup }
 import ./units { PositionMm }
 
-fn empty_semi() -> Load { Load(semi(), [cylinders(), spruce()], 1_000) }
+fn empty_semi() -> Load { load_of(semi(), [cylinders(), spruce()], 1_000) }
 
 test "the estimate follows logs as they're added, shifted and removed" {
   var load = empty_semi()
@@ -58,7 +58,7 @@ test "a change that can't have been made is refused" {
 }
 
 test "a load has at most 500 bundles" {
-  var load = Load(semi(), [Pile { ..spruce(), logs: 501 }], 1_000)
+  var load = load_of(semi(), [Pile { ..spruce(), logs: 501 }], 1_000)
   for _ in 0..500 { make(edit load, add("spruce", 1, "front")) }
   expect make(edit load, add("spruce", 1, "front")) fails :too_many_bundles
 }
@@ -82,10 +82,10 @@ test "the density is learned from the scales, above what the truck weighed empty
 test "a reading is refused if a change or another reading has come since it was taken" {
   var load = empty_semi()
   make(edit load, add("cylinders", 2, "middle"))
-  expect load.weigh(0, [5_000, 4_500, 4_500], Moment.epoch()) fails :stale_revision
+  expect load.weigh(0, [5_000, 4_500, 4_500], Moment.epoch(), samples.woods()) fails :stale_revision
 
   read_scales(edit load, [5_080, 5_220, 5_700])
-  expect load.weigh(1, [5_080, 5_220, 5_000], Moment.epoch()) fails :stale_revision
+  expect load.weigh(1, [5_080, 5_220, 5_000], Moment.epoch(), samples.woods()) fails :stale_revision
   expect read_scales(edit load, [5_080, 5_220]) fails :wrong_axles
 }
 
@@ -116,7 +116,7 @@ test is_doubted {
 }
 
 test "a full truck's first reading is doubted if it shows an empty one" {
-  var load = Load(drawbar(), [cylinders()], 1_000)
+  var load = load_of(drawbar(), [cylinders()], 1_000)
   for bunk in drawbar().bunks { make(edit load, add("cylinders", 15, bunk.name)) }
   read_scales(edit load, [5_200, 6_000, 2_500, 2_500])
   expect load.reading?.is_doubtful == true
@@ -166,11 +166,11 @@ test "a movement before a report passes for its logs if the lightest wood could 
 
 test "a movement before a report doesn't pass for logs of a wood that's heavier at its lightest" {
   (wood_id, is_stuck) = each(("pine", false), ("birch", true))
-  var load = Load(semi(), [spruce_sized(wood_id)], 1_000, samples.woods())
+  var load = load_of(semi(), [spruce_sized(wood_id)], 1_000)
   for trailer_kg in [4_500, 5_300] { read_scales(edit load, [5_000, 4_500, trailer_kg]) }
 
   make(edit load, add(wood_id, 6, "rear"))
-  expect load.takes_for_stuck([5_000, 4_500, 5_300], samples.woods()) == is_stuck
+  expect load.takes_for_stuck([5_000, 4_500, 5_300]) == is_stuck
 }
 
 test "a movement the wrong way doesn't pass for the first of several small logs" {
@@ -183,7 +183,7 @@ test "a movement the wrong way doesn't pass for the first of several small logs"
 }
 
 test "a scale that sticks at a first reading which is doubted is noticed" {
-  var load = Load(samples.flatbed(), [cylinders()], 1_000)
+  var load = load_of(samples.flatbed(), [cylinders()], 1_000)
   read_scales(edit load, [4_000, 5_000])
   make(edit load, add("cylinders", 15, "bed"))
   read_scales(edit load, [4_000, 17_250])
@@ -235,7 +235,7 @@ test "a group that takes under a fifth of the wood needn't show it, up to a tonn
 fn is_steering_doubted(logs: [LogCount], steer_kg: Kg, guess: Density) -> Bool {
   var truck = samples.flatbed()
   truck.bunks[0].center_mm = 4_800
-  var load = Load(truck, [cylinders()], guess)
+  var load = load_of(truck, [cylinders()], guess)
   read_scales(edit load, [6_000, 5_000])
   for count in logs { make(edit load, add("cylinders", count, "bed")) }
   read_scales(edit load, [steer_kg, load.weights.axles_kg[1]])
@@ -252,7 +252,7 @@ test is_steering_doubted {
 }
 
 test "a stuck scale is believed again once the logs that it missed have been moved back" {
-  var load = Load(samples.flatbed(), [cylinders()], 1_000)
+  var load = load_of(samples.flatbed(), [cylinders()], 1_000)
   read_scales(edit load, [6_000, 5_000])
   make(edit load, add("cylinders", 6, "bed"))
   for _ in 0..2 {
@@ -266,7 +266,7 @@ test "a stuck scale is believed again once the logs that it missed have been mov
 }
 
 test "the margin on a proposal is rounded up" {
-  expect Load(semi(), [spruce()], 273).cautious_density(add("spruce", 1, "rear")) == 301
+  expect load_of(semi(), [spruce()], 273).cautious_density(add("spruce", 1, "rear")) == 301
 }
 
 // One to four vehicles, each a semi-trailer or on its own two groups, with a bunk on each. Bunks
@@ -320,7 +320,7 @@ test "on a truck of any shape, each change is predicted to do what it really doe
 ) {
   var rng = random.new(seed)
   truck = any_truck(edit rng)
-  var load = Load(truck, [cylinders(), spruce()], density)
+  var load = load_of(truck, [cylinders(), spruce()], density)
   var real = RealTruck(truck, load.piles, [density, density])
   for _ in 0..20 {
     change = any_change(edit rng, load)
@@ -346,7 +346,7 @@ test "on a truck of any shape, scales that miss most of a large load are doubted
 ) {
   var rng = random.new(seed)
   truck = any_truck(edit rng)
-  var load = Load(truck, [cylinders(), spruce()], 1_000)
+  var load = load_of(truck, [cylinders(), spruce()], 1_000)
   var scales = RealTruck(truck, load.piles, [shown_density, shown_density])
   while load.volume_cm3() < 16 * cm3_per_m3 {
     change = any_change(edit rng, load)
@@ -367,7 +367,7 @@ fn Trial.new(edit rng: random.Rng) -> Trial {
   (truck, piles) = (any_truck(edit rng), [cylinders(), spruce()])
   (guess, density) = (rng.between(200, 1_500), rng.between(200, 1_500))
   Trial {
-    load: Load(truck, piles, guess),
+    load: load_of(truck, piles, guess),
     real: RealTruck(truck, piles, [density, density]),
     group: rng.below(truck.axle_groups.size),
   }
@@ -390,7 +390,7 @@ fn Trial.true_kg(self) -> List<Kg> {
   @real.axles_kg().map(real_kg => Kg(real_kg.round().to_int_clamped(1, 500_000)))
 }
 
-fn Load.takes_for_stuck(self, axles_kg: [Kg], saved: Woods = Map()) -> Bool {
+fn Load.takes_for_stuck(self, axles_kg: [Kg], saved: Woods = samples.woods()) -> Bool {
   @has_stuck_scale(@weighings_of(Weights(axles_kg.map(kg => Int(kg)))), saved)
 }
 
@@ -545,7 +545,7 @@ test "a reading is doubted just if it's over 500 kg under one that was believed 
       }
       :weigh_wildly => read_scales(edit load, [6_000, 14_000, 90_000])
       :misreport => expect make(edit load, add("oak", 1, "middle")) fails :unknown_pile
-      :add_pile => load.add_pile(Pile { ..spruce(), name: "{number}" })
+      :add_pile => load.add_pile(Pile { ..spruce(), name: "{number}" }, samples.woods())
       :turn_a_log => {
         make(edit load, :shift(Shift { from: "middle", logs: 1, to: "middle", thick_ends: :rear }))
         believed_kg.clear()
@@ -772,7 +772,7 @@ test "logs that were reported as gone aren't taken for part of the empty truck" 
 }
 
 test "a wood that was named after the report stays, at the density that it started at" {
-  var saved = samples.woods(), load = Load(semi(), [spruce()], 800)
+  var saved = samples.woods(), load = load_of(semi(), [spruce()], 800)
   make(edit load, add("spruce", 8, "middle"))
   load.add_pile(spruce_sized("pine"), saved)
   saved["pine"] = wood.Wood { ..samples.pine(), density_kg_m3: 700, least_kg_m3: 600 }
@@ -863,7 +863,7 @@ fn Load.forget_stays(edit self) {
 }
 
 test "an old load counts what's predicted from its next report on" {
-  var load = Load(samples.flatbed(), [cylinders()], 1_000)
+  var load = load_of(samples.flatbed(), [cylinders()], 1_000)
   read_scales(edit load, [6_000, 5_000])
   if each(false, true) { read_scales(edit load, [9_000, 5_000]) }
   load.forget_stays()

@@ -1,9 +1,14 @@
-// Short ways to work on a load, for any module's tests. Each names the current revision.
+// Short ways for any module's tests to work on a load. Each step names the current revision.
 import ./load { Bundle, Change, Load }
 import ./route { Route }
 import ./samples { highway_route }
+import ./truck { Truck }
 import ./units { Kg, Name }
-import ./wood { Facing, LogCount, Woods }
+import ./wood { Density, Facing, LogCount, Piles, Woods }
+
+pub fn load_of(truck: Truck, piles: Piles, guessed_density: Density) -> Load {
+  Load(truck, piles, guessed_density, samples.woods())
+}
 
 pub fn add(pile: Name, logs: LogCount, bunk: Name, thick_ends: Facing = :front) -> Change {
   :add(Bundle { pile, logs, bunk, thick_ends })

@@ -47,13 +47,7 @@ pub type NotCleared =
   | too_light
   | no_payload
 
-pub fn issue(
-  load: Load,
-  route: Route,
-  now: Moment,
-  cleared_by: Str,
-  saved: Woods = Map(),
-) -> Sheet {
+pub fn issue(load: Load, route: Route, now: Moment, cleared_by: Str, saved: Woods) -> Sheet {
   claim succeeds
     == (not route.is_over(now)
       and not load.is_empty()

@@ -1,13 +1,13 @@
 // These tests break each rule in `State.rules` on purpose. The routes never do, so nothing else
 // would notice if a rule were weakened or removed.
 import ./load { Bundle, Change, Load, Removal }
-import ./load_steps { add, make, read_scales }
+import ./load_steps { add, load_of, make, read_scales }
 import ./open_load { Trip }
 import ./samples
 import ./units
 
 fn weighed_load(trailer_kg: units.Kg = 5_800) -> Load {
-  var load = Load(samples.semi(), [samples.spruce()], 900)
+  var load = load_of(samples.semi(), [samples.spruce()], 900)
   make(edit load, add("spruce", 8, "middle")) catch _ { panic("it fits") }
 
   read_scales(edit load, [5_100, 5_300, trailer_kg]) catch _ { panic("it's on time") }
@@ -15,7 +15,9 @@ fn weighed_load(trailer_kg: units.Kg = 5_800) -> Load {
 }
 
 fn sheet_of(load: Load, route: Route = samples.highway_route()) -> Private<Sheet> {
-  Private("ann", sheet.issue(load, route, Moment.epoch(), "ann") catch _ { panic("it's legal") })
+  Private("ann", sheet.issue(load, route, Moment.epoch(), "ann", samples.woods()) catch _ {
+    panic("it's legal")
+  })
 }
 
 fn open_load() -> OpenLoad {
@@ -148,7 +150,7 @@ test "an old copy of a load can't be weighed until its revision catches up" {
 }
 
 test "a revision stands for one set of logs, even if another would weigh the same" {
-  var forward = Load(samples.semi(), [samples.cylinders()], 900), rearward = copy forward
+  var forward = load_of(samples.semi(), [samples.cylinders()], 900), rearward = copy forward
   make(edit forward, add("cylinders", 1, "front"))
   make(edit rearward, add("cylinders", 1, "front", :rear))
   expect forward.weights == rearward.weights
@@ -161,7 +163,7 @@ test "a reading is saved only by the change that makes it" {
   expect not may_replace(weighed_load(), weighed_load(5_801), Moment.epoch())
 }
 
-fn new_load(truck: Truck) -> Load { Load(truck, [samples.spruce()], 900) }
+fn new_load(truck: Truck) -> Load { load_of(truck, [samples.spruce()], 900) }
 
 test "a new load has no history" {
   expect is_allowed("ann", state => save_load(edit state, "new", new_load(samples.semi()), "truck"))
@@ -282,7 +284,7 @@ test "a loader changes their fleet's loads, and nothing else" {
 // 8 cubic meters of pine, which have turned out to weigh 594 kg each.
 fn pine_load() -> Load {
   pile = wood.Pile { ..samples.cylinders(), wood_id: "pine" }
-  var load = Load(samples.semi(), [pile], 900, samples.woods())
+  var load = load_of(samples.semi(), [pile], 900)
   make(edit load, add("cylinders", 8, "middle"))
   read_scales(edit load, [5_200, 6_200, 7_400])
   load

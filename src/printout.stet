@@ -43,10 +43,11 @@ fn weight_row(name: Str, kg: Int, limit: Limit) -> List<Text> {
 
 fn woods(issued: Sheet, aboard: [SheetWood]) -> Text {
   var rows: List<List<Text>> = [["Wood", "Weight kg", "m³", "kg/m³", "Piles"]]
-  for wood in aboard {
+  for shown in aboard {
+    wood = shown.report.value
     piles = issued.piles.filter(pile => pile.wood_id == wood.wood_id).map(pile => Text(pile.name))
     name = wood.name else "(unnamed)"
-    rows.push([name, "{wood.kg}", "{wood.volume_m3}", "{wood.density_kg_m3}", piles.join(", ")])
+    rows.push([name, "{shown.kg}", "{wood.volume_m3}", "{wood.density_kg_m3}", piles.join(", ")])
   }
 
   unicode.format_table(rows, [:left, :right, :right, :right])

@@ -128,6 +128,8 @@ pub fn Sheet.is_for(self, truck: Truck, route: Route) -> Bool {
 
 // Whether issuing this turns the saved wood with this id from `before` into `after`.
 pub fn Sheet.changes_wood(self, id: Str, before: Wood, after: Wood) -> Bool {
-  @woods is some(woods)
-    and woods.any(shown => shown.wood_id == id and shown.remembered_in(before) == after)
+  @woods is some(woods) and woods.any(shown => {
+    report = shown.report.value
+    report.wood_id == id and report.remembered_in(before) == after
+  })
 }

@@ -47,8 +47,9 @@ fn remember_woods(edit rows: FleetTable<Wood>, viewer: Viewer, issued: Sheet, sa
 
   aboard = issued.woods else return
   for shown in aboard {
-    id = shown.wood_id else continue
-    rows.put(viewer.key(id), viewer.own(shown.remembered_in(wood.named(saved, id))))
+    report = shown.report.value
+    id = report.wood_id else continue
+    rows.put(viewer.key(id), viewer.own(report.remembered_in(wood.named(saved, id))))
   }
 }
 

@@ -1,5 +1,7 @@
 // A load's woods, as they're shown to people, and what the fleet remembers of them.
+import format { Flat }
 import json { Json }
+import server/store
 import ./apportion { apportion }
 import ./load { Load }
 import ./report { CubicMeters, cubic_meters }
@@ -13,13 +15,8 @@ pub data WoodReport is Json {
   density_kg_m3: Int,
 }
 
-pub data SheetWood is Json {
-  wood_id: Text?,
-  name: Text?,
-  volume_m3: CubicMeters,
-  density_kg_m3: Int,
-  kg: Int,
-}
+// On a sheet, a wood also has its share of the payload.
+pub data SheetWood is Json { report: Flat<WoodReport>, kg: Int }
 
 // One for each of the load's woods, or none if no pile names a wood.
 pub fn reports_of(load: Load, saved: Woods) -> List<WoodReport>? {
@@ -49,9 +46,9 @@ pub fn for_sheet(load: Load, saved: Woods, payload_kg: Int) -> List<SheetWood>? 
   reports = try reports_of(load, saved)
   aboard = List.filled_by(reports.size, i => i).filter(i => load.woods[i].latest.cm3 > 0)
   shares_kg = apportion(payload_kg, aboard.map(i => max(load.woods[i].latest.kg, 0)))
-  List.filled_by(aboard.size, at => {
-    WoodReport { wood_id, name, volume_m3, density_kg_m3 } = reports[aboard[at]]
-    SheetWood { wood_id, name, volume_m3, density_kg_m3, kg: shares_kg[at] }
+  List.filled_by(aboard.size, at => SheetWood {
+    report: Flat(reports[aboard[at]]),
+    kg: shares_kg[at],
   })
 }
 
@@ -59,7 +56,7 @@ pub fn for_sheet(load: Load, saved: Woods, payload_kg: Int) -> List<SheetWood>? 
 const telling_m3: CubicMeters = 5
 
 // The saved wood, once a load with this on its sheet has been cleared.
-pub fn SheetWood.remembered_in(self, saved: Wood) -> Wood {
+pub fn WoodReport.remembered_in(self, saved: Wood) -> Wood {
   claim result.name == saved.name and result.least_kg_m3 == saved.least_kg_m3
 
   // However wrong a load's scales were, its sheet moves a density by at most half of the gap.
@@ -76,4 +73,27 @@ pub fn SheetWood.remembered_in(self, saved: Wood) -> Wood {
 pub proof fn ignores_retractions(a: Load, b: Load, saved: Woods, payload_kg: Int) {
   require a.is_like(b) and payload_kg > 0
   claim for_sheet(a, saved, payload_kg) == for_sheet(b, saved, payload_kg)
+}
+
+// ## Sheets that earlier builds saved
+
+pub SheetWood is store.Row {
+  version = 2
+
+  fn upgrade(take old: SheetWoodV1) -> SheetWood { with_report(old) }
+}
+
+data SheetWoodV1 {
+  wood_id: Text?,
+  name: Text?,
+  volume_m3: CubicMeters,
+  density_kg_m3: Int,
+  kg: Int,
+}
+
+pub SheetWoodV1 is store.Row
+
+fn with_report(take saved: SheetWoodV1) -> SheetWood {
+  SheetWoodV1 { wood_id, name, volume_m3, density_kg_m3, kg } = take saved
+  SheetWood { report: Flat(WoodReport { wood_id, name, volume_m3, density_kg_m3 }), kg }
 }

@@ -6,7 +6,7 @@ import ./wood { DiameterMm, LogCount, Pile }
 
 // Birch is saved at 1,000 kg/m³, and its least is 900.
 fn birch_after(volume_m3: CubicMeters, density_kg_m3: Int) -> Int {
-  shown = SheetWood { wood_id: "birch", name: "birch", volume_m3, density_kg_m3, kg: 1 }
+  shown = WoodReport { wood_id: "birch", name: "birch", volume_m3, density_kg_m3 }
   shown.remembered_in(samples.birch()).density_kg_m3
 }
 
@@ -63,11 +63,24 @@ test "after any believable reading, a sheet's woods are those aboard, in their p
     aboard = load.woods.filter(
       known => load.bundles().any(bundle => bundle.pile == (known.id else "spruce"))
     )
-    expect shown.map(wood => wood.wood_id) == aboard.map(known => known.id)
+    expect shown.map(wood => wood.report.value.wood_id) == aboard.map(known => known.id)
 
     weights_kg = aboard.map(known => F64(max(known.latest.kg, 0)))
     for i, kg in weights_kg {
       expect (F64(shown[i].kg) - kg * F64(payload_kg) / weights_kg.sum()).abs() < 1.0
     }
   }
+}
+
+test "a wood on a sheet that an earlier build saved is shown as it was" {
+  saved = SheetWoodV1 {
+    wood_id: "a",
+    name: "pine",
+    volume_m3: 15.643,
+    density_kg_m3: 573,
+    kg: 9_000,
+  }
+
+  expect json.encode(with_report(saved))
+    == `{"wood_id":"a","name":"pine","volume_m3":15.643,"density_kg_m3":573,"kg":9000}`
 }

@@ -12,14 +12,12 @@ import server/private_rows
 import server/saved_state
 import ./access
 import ./accounts
+import ./catalog_routes
 import ./load_routes
 import ./loader_routes
 import ./privacy
-import ./road_routes
 import ./sheet_routes
 import ./state { database }
-import ./truck_routes
-import ./wood_routes
 
 // A saved row can only be read for someone in its fleet, or by the rules on a change. That takes
 // this claim and those in access.stet.
@@ -32,9 +30,7 @@ claim never uses private_rows.read_as except [
 fn add_routes(edit router: http.Router<Text>) {
   accounts.add_routes(edit router)
   loader_routes.add_routes(edit router)
-  road_routes.add_routes(edit router)
-  truck_routes.add_routes(edit router)
-  wood_routes.add_routes(edit router)
+  catalog_routes.add_routes(edit router)
   load_routes.add_routes(edit router)
   sheet_routes.add_routes(edit router)
   router.health("/healthz", () => true)

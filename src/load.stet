@@ -423,6 +423,8 @@ pub fn Load.apply(edit self, revision: Int, change: Change, route: Route) {
 
 // All that a report does if its logs aren't recorded.
 pub fn Load.refuse_report(edit self) {
+  claim @reading is none and @revision == old @revision + 1 and @may_lack_a_report
+
   @heaviest_past_kg = @heaviest_kg()
   @reading = none
   @revision += 1

@@ -1,4 +1,4 @@
-// The routes that a loader uses while filling a truck.
+// The routes that a loader uses while filling a truck. Reports are in change_routes.stet.
 import error
 import format { Flat }
 import json { Json }
@@ -7,7 +7,7 @@ import server/verbs { Verbs }
 import ./access { Viewer }
 import ./guidance { Guidance, guidance_for }
 import ./load { Load, Refusal }
-import ./open_load { ChangeMade, Entry, OpenLoad, Retraction, ScaleReading, Trip }
+import ./open_load { Entry, OpenLoad, Retraction, ScaleReading, Trip }
 import ./paging { Page, PageQuery }
 import ./route { Route }
 import ./state { database, State }
@@ -15,16 +15,13 @@ import ./wood { Density, Pile, Piles, Woods }
 
 pub fn add_routes(edit router: http.Router<Text>) {
   router.write("POST /loads", begin)
-
-  // allow(mass-assignment): a change's fields are all the loader's to report.
-  router.write("POST /loads/:id/changes", record_change)
   router.write("POST /loads/:id/retract", retract)
   router.write("POST /loads/:id/readings", record_reading)
 
-  // allow(mass-assignment): so are a trip's.
+  // allow(mass-assignment): a trip's fields are all the loader's to set.
   router.write("PUT /loads/:id/trip", set_trip)
 
-  // allow(mass-assignment): and a pile's.
+  // allow(mass-assignment): so are a pile's.
   router.write("POST /loads/:id/piles", add_pile)
   router.write("DELETE /loads/:id", abandon)
   router.read("GET /loads", list)
@@ -33,7 +30,7 @@ pub fn add_routes(edit router: http.Router<Text>) {
 
 pub data LoadReply is Json { id: Text, truck_id: Text, trip: Trip, guidance: Flat<Guidance> }
 
-fn reply_for(state: State, viewer: Viewer, id: Str, open: OpenLoad, now: Moment) -> LoadReply {
+pub fn reply_for(state: State, viewer: Viewer, id: Str, open: OpenLoad, now: Moment) -> LoadReply {
   claim if succeeds {
     route_of(state, viewer, open.trip) returns route
       and woods_of(state, viewer, open.load.piles) returns woods
@@ -90,40 +87,6 @@ fn begin(caller: SignedIn<Text>, request: Request, new: NewLoad) -> Response {
   })
 }
 
-data RefusedReport is Json { error: Refusal, message: Text, revision: Int }
-
-// The store undoes a write that replies with a 4xx, even one that's marked `as_saved_refusal`. So a
-// refused report is saved under this status, which keeps its reply for a repeat too, and is given
-// its real one afterward.
-const saved_refusal = 202
-
-// Logs may have moved even if the store has no room for their report, or for its idempotency key.
-fn record_change(caller: SignedIn<Text>, request: Request, id: Str, made: ChangeMade) -> Response {
-  saved = update(caller, request, id, :change(made)) catch failure {
-    if failure.cause is :no_memory or failure.server_kind() is :too_many_keys {
-      discard_reading(caller, id)
-    }
-
-    fail failure
-  }
-
-  if saved.status != saved_refusal { return saved }
-
-  body = saved.bytes() else panic("a refusal has no secret in it")
-  refused = json.decode<RefusedReport>(body)
-  http.json(error_for(refused.error).status, json.encode(refused))
-}
-
-// A clearance gets through when memory is full, so this has to as well. It stores no logs and no
-// reply, so a caller can't use it to fill what's left.
-fn discard_reading(caller: SignedIn<Text>, id: Str) {
-  database.change(caller, (state, tx) => {
-    tx.allow_when_full()
-    viewer = access.writer_for(state, tx)
-    _ = record_in(edit state, viewer, id, :unsaved_change, tx.now)
-  })
-}
-
 fn retract(caller: SignedIn<Text>, request: Request, id: Str, sent: Retraction) -> Response {
   update(caller, request, id, :retraction(sent))
 }
@@ -149,54 +112,44 @@ fn add_pile(caller: SignedIn<Text>, request: Request, id: Str, pile: Pile) -> Re
 fn update(caller: SignedIn<Text>, request: Request, id: Str, entry: Entry) -> Response {
   database.write(request, caller, (state, tx) => {
     viewer = access.writer_for(state, tx)
-    (open, refusal) = record_in(edit state, viewer, id, entry, tx.now)
-    if refusal is some(reason) {
-      message = error_for(reason).public_message()
-      refused = RefusedReport { error: reason, message, revision: open.load.revision }
-      return http.json_of(saved_refusal, refused)
-    }
-
+    open = record_in(edit state, viewer, id, entry, tx.now)
     http.json_of(200, reply_for(state, viewer, id, open, tx.now))
   })
 }
 
-// A report's refusal is returned, since failing would undo the save and bring the reading back.
-fn record_in(
-  edit state: State,
-  viewer: Viewer,
-  id: Str,
-  entry: Entry,
-  now: Moment,
-) -> (OpenLoad, Refusal?) {
+fn record_in(edit state: State, viewer: Viewer, id: Str, entry: Entry, now: Moment) -> OpenLoad {
   // The proof of the rule on a saved load starts from this.
   claim if succeeds {
-    state.loads.differs_only_at(old state.loads, viewer.key(id))
-      and (old state.loads).row(viewer.key(id)) is some(replaced)
-      and state.loads.row(viewer.key(id)) is some(stored)
-      and viewer.read(replaced) is some(earlier)
-      and viewer.read(stored) is some(saved)
+    replacement(old state, state, viewer, id) is some((earlier, saved))
       and saved.can_follow(earlier, now)
-      and (not (entry is :change(_) | :unsaved_change) or saved.load.reading is none)
       and (entry is not :retraction(_)
         or (saved.trip == earlier.trip
           and saved.load.piles == earlier.load.piles
           and saved.load.reading is none))
   }
 
-  var open = access.find_load(state, viewer, id), refusal: Refusal? = none
-  route = route_of(state, viewer, open.trip)
+  var open = access.find_load(state, viewer, id)
   new_piles: List<Pile> = if entry is :pile(pile) { [pile] } else { [] }
   woods = woods_of(state, viewer, new_piles + open.load.piles)
-  open.record(entry, route, woods, now) catch reason {
-    if entry is not :change(_) { fail error_for(reason) }
-    refusal = reason
-  }
-
+  open.record(entry, woods, now) catch reason { fail error_for(reason) }
   state.loads.put(viewer.key(id), viewer.own(open))
-  (open, refusal)
+  open
 }
 
-fn error_for(refusal: Refusal) -> error.Error {
+// A load as it was and as it is, if it's the viewer's and no other load has changed.
+pub spec fn replacement(
+  before: State,
+  after: State,
+  viewer: Viewer,
+  id: Str,
+) -> (OpenLoad, OpenLoad)? {
+  if not after.loads.differs_only_at(before.loads, viewer.key(id)) { return none }
+  earlier = try viewer.read(try before.loads.row(viewer.key(id)))
+  saved = try viewer.read(try after.loads.row(viewer.key(id)))
+  (earlier, saved)
+}
+
+pub fn error_for(refusal: Refusal) -> error.Error {
   (status, message): (u16, Literal) = match refusal {
     :unknown_pile => (422, "The load has no pile of that name.")
     :unknown_bunk => (422, "The truck has no bunk of that name.")

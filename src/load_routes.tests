@@ -88,66 +88,6 @@ test "following the advice leaves half of the steering axle's weight on it" {
   })
 }
 
-test "a report that doesn't fit the load is refused, and records no logs" {
-  with_server(() => {
-    landing = open_landing(sign_up("ann"))
-    before = landing.report(one_grab, revision: 0).body
-    expect landing.report(one_grab, revision: 0).body
-      == `{"error":"stale_revision","message":"The load isn't at that revision. Look at it again.","revision":2}`
-    expect landing.report(one_grab.replace("middle", "roof"), revision: 2).text_at("error")
-      == "unknown_bunk"
-    expect landing.report(`{"type":"remove","from":"middle","logs":9}`, revision: 3).status() == 409
-    expect landing.look().body == before
-      .replace(`"revision":1`, `"revision":4`)
-      .replace("Read the scales.", scenes.report_first)
-  })
-}
-
-test "a refused report uses up its key, and its repeat leaves a later reading good" {
-  with_server(() => {
-    landing = scenes.seventy_logs_landing(sign_up("ann"))
-    refused = landing.with_key("a").add(6, "spruce", "roof", revision: 4)
-    expect refused.status() == 422 and refused.text_at("error") == "unknown_bunk"
-    expect refused.int_at("revision") == 5
-    _ = landing.weigh(6_160, 14_950, 20_260)
-
-    kill()
-    start([])
-    repeat = landing.with_key("a").add(6, "spruce", "roof", revision: 4)
-    expect repeat.status() == 422 and repeat.body == refused.body
-    corrected = landing.with_key("a").add(6, "spruce", "rear", revision: 6)
-    expect corrected.status() == 409 and corrected.text_at("error") == "key_reused"
-
-    expect landing.look().int_at("revision") == 6 and landing.look().text_at("next.action") == "add"
-    expect landing.clear().int_at("weights.total_kg") == 41_370
-  })
-}
-
-const poles_json = `{"name":"poles","logs":1000,"logs_per_grab":6,"length_mm":3000,"thick_end_mm":60,"thin_end_mm":60}`
-
-test "a load that has 500 bundles refuses an addition or a shift, until one is removed" {
-  set_time_limit(120s)
-  with_server(() => {
-    landing = open_landing(sign_up("ann"), samples.two_bunk_semi_json, poles_json)
-    _ = landing.weigh(5_000, 4_500, 4_500)
-    for revision in 1..=500 {
-      expect landing.add(1, "poles", "rear", revision).status() == 200
-    }
-
-    added = landing.add(1, "poles", "rear")
-    shifted =
-      landing.report(`{"type":"shift","from":"rear","logs":1,"to":"front","thick_ends":"front"}`)
-    for (refused, revision) in [(added, 502), (shifted, 503)] {
-      expect refused.status() == 409 and refused.text_at("error") == "too_many_bundles"
-      expect refused.int_at("revision") == revision
-    }
-
-    expect landing.report(`{"type":"remove","from":"rear","logs":1}`).status() == 200
-    accepted = landing.add(1, "poles", "front")
-    expect accepted.status() == 200 and accepted.int_at("revision") == 505
-  })
-}
-
 test "a reading that doesn't fit the load is refused, and changes nothing" {
   with_server(() => {
     landing = open_landing(sign_up("ann"))

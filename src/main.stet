@@ -13,6 +13,7 @@ import server/saved_state
 import ./access
 import ./accounts
 import ./catalog_routes
+import ./change_routes
 import ./load_routes
 import ./loader_routes
 import ./privacy
@@ -32,6 +33,7 @@ fn add_routes(edit router: http.Router<Text>) {
   loader_routes.add_routes(edit router)
   catalog_routes.add_routes(edit router)
   load_routes.add_routes(edit router)
+  change_routes.add_routes(edit router)
   sheet_routes.add_routes(edit router)
   router.health("/healthz", () => true)
 }

@@ -1,7 +1,7 @@
 // A load that hasn't been cleared yet, and where it's going.
 import json { Json }
-import ./load { Change, Load, Refusal }
-import ./route { Days, Route }
+import ./load { Load, Refusal }
+import ./route { Days }
 import ./units { Kg }
 import ./wood { Pile, Woods }
 
@@ -19,25 +19,16 @@ pub fn OpenLoad.can_follow(self, earlier: OpenLoad, now: Moment) -> Bool {
     and @load.can_follow(earlier.load, now)
 }
 
-pub data ChangeMade is Json { revision: Int, change: Change }
-
 pub data Retraction is Json { revision: Int }
 
 // `axles_kg` has a weight for each of the truck's groups, by name.
 pub data ScaleReading is Json { revision: Int, axles_kg: Map<Text, Kg> }
 
-// What a loader can send about an open load.
-pub type Entry =
-  | change(ChangeMade)
-  | unsaved_change  // The store had no room for it.
-  | retraction(Retraction)
-  | reading(ScaleReading)
-  | trip(Trip)
-  | pile(Pile)
+// What a loader can send about an open load, apart from a report of a change.
+pub type Entry = retraction(Retraction) | reading(ScaleReading) | trip(Trip) | pile(Pile)
 
-// `route` is that of the trip as it stands before the entry. `saved` has the woods that the load
-// or the entry names.
-pub fn OpenLoad.record(edit self, entry: Entry, route: Route, saved: Woods, now: Moment) {
+// `saved` has the woods that the load or the entry names.
+pub fn OpenLoad.record(edit self, entry: Entry, saved: Woods, now: Moment) {
   claim @can_follow(old self, now)
 
   // A reading counts only at the revision that it names, and each weight goes to its own group.
@@ -49,11 +40,6 @@ pub fn OpenLoad.record(edit self, entry: Entry, route: Route, saved: Woods, now:
 
   claim if entry is not :reading(_) { @load.reading is none or @load.reading == old @load.reading }
 
-  // Logs may have moved even if their report is refused, so no earlier reading counts after it.
-  claim if entry is :change(_) | :unsaved_change {
-    @load.reading is none and @load.revision == old @load.revision + 1
-  }
-
   // A retraction never takes back a pile or a trip, and no earlier reading counts after it.
   claim if entry is :retraction(sent) {
     @trip == old @trip
@@ -63,11 +49,9 @@ pub fn OpenLoad.record(edit self, entry: Entry, route: Route, saved: Woods, now:
       }
   }
 
-  claim if fails and entry is not :change(_) { identical(self, old self) }
+  claim if fails { identical(self, old self) }
 
   match entry {
-    :change(made) => @load.apply(made.revision, made.change, route)
-    :unsaved_change => @load.refuse_report()
     :retraction(sent) => @load.retract(sent.revision)
     :reading(sent) => {
       groups = @load.truck.axle_groups

@@ -53,48 +53,6 @@ test "any change needs a new reading before the load is cleared" {
   })
 }
 
-test "a report that's refused needs a new reading too, and its repeat doesn't" {
-  with_server(() => {
-    landing = nearly_full_landing(sign_up("ann"))
-    refused = landing.with_key("late").add(6, "spruce", "rear", revision: 3)
-    expect landing.clear().status() == 409
-    expect refused.status() == 409 and refused.text_at("error") == "stale_revision"
-    expect refused.int_at("revision") == 5
-
-    repeat = landing.with_key("late").add(6, "spruce", "rear", revision: 3)
-    expect repeat.status() == 409 and repeat.body == refused.body
-    expect landing.look().int_at("revision") == 5
-
-    kill()
-    start([])
-    expect landing.look().int_at("piles.0.logs_left") == 300 - 80
-    expect landing.look().text_at("next.action") == "weigh"
-    expect landing.clear().text_at("error") == "not_weighed"
-
-    expect landing.weigh(6_300, 16_400, 22_500, revision: 4).status() == 409
-    expect landing.look().int_at("revision") == 5
-    expect landing.weigh(6_300, 16_400, 22_500, revision: 5).text_at("next.action") == "add"
-    expect landing.with_key("late").add(6, "spruce", "rear", revision: 3).body == refused.body
-    expect landing.clear().status() == 201
-  })
-}
-
-test "only a well-formed report from the load's own fleet discards its reading" {
-  with_server(() => {
-    landing = nearly_full_landing(sign_up("ann"))
-    expect landing.report(one_grab.replace("8", `"six"`), revision: 4).status() == 400
-    expect Landing { ..landing, client: sign_up("bo") }.add(6, "spruce", "rear", revision: 4)
-        .status()
-      == 404
-    expect landing.look().int_at("revision") == 4 and landing.look().text_at("next.action") == "add"
-
-    refused = landing.add(6, "spruce", "back", revision: 4)
-    expect refused.status() == 422 and refused.text_at("error") == "unknown_bunk"
-    expect landing.clear().status() == 409 and landing.clear().text_at("error") == "not_weighed"
-    expect refused.int_at("revision") == 5
-  })
-}
-
 test "a clearance that was refused is tried again under the same key, and then replayed" {
   with_server(() => {
     landing = scenes.seventy_logs_landing(sign_up("ann"))

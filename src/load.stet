@@ -6,7 +6,7 @@ import json { Json }
 import server/store
 import ./load_wood { LoadWood, Standing }
 import ./route { Route }
-import ./scale_mark { ScaleMark, Stay, Weighing, WoodDensities }
+import ./scale_mark { ScaleMark, Stay, Weighing, wobble_kg }
 import ./truck { Bunk, Truck }
 import ./units { Kg, Name }
 import ./weights { Weights }

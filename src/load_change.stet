@@ -136,7 +136,7 @@ pub fn Load.apply(edit self, revision: Int, change: Change, route: Route) {
   placed = @placed_by(change)
   if lifted is not none and not route.limits_for(@truck).hold(@weights) { @corrections += 1 }
   predicted = @predict(change, @density_of(change))
-  @marks = scale_mark.expecting(@completed_marks(), @weights, predicted)
+  @marks = @marks_after_report(predicted)
   @has_changed = true
   for edit known in @woods { known.basis = known.latest }
   @weights = predicted

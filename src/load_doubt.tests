@@ -325,7 +325,8 @@ fn Trial.true_kg(self) -> List<Kg> {
 }
 
 fn Load.takes_for_stuck(self, axles_kg: [Kg], saved: Woods = samples.woods()) -> Bool {
-  @has_stuck_scale(@weighings_of(Weights(axles_kg.map(kg => Int(kg)))), saved)
+  weighings = @weighings_of(Weights(axles_kg.map(kg => Int(kg))))
+  @judge_scales(weighings, saved).any(scale => scale.is_stuck)
 }
 
 // Reads the scales with the one showing `kg`. A wild reading has another that no wood explains.

@@ -29,11 +29,9 @@ pub fn Load.weigh(edit self, revision: Int, axles_kg: [Kg], now: Moment, saved: 
   payload_kg = measured.total_kg - @empty_weights.total_kg
   woods = load_wood.learn(@woods, @volumes_cm3(), payload_kg, saved)
   weighings = @weighings_of(measured)
-  is_doubtful = @is_lighter_than_its_woods(measured, saved)
-    or @has_dropped(measured)
-    or not @explains(measured, woods)
-    or @has_stuck_scale(weighings, saved)
-  @marks = @marks_after(weighings, is_doubtful, saved)
+  scales = @judge_scales(weighings, saved)
+  is_doubtful = @doubts(measured, woods, scales, saved)
+  @marks = @marks_after_reading(weighings, scales, is_doubtful)
   if not is_doubtful {
     @woods = woods
     @has_changed = false
@@ -56,11 +54,40 @@ fn Load.heaviest_kg(self) -> Int {
   }
 }
 
-fn Load.marks_after(self, next: [Weighing], is_doubtful: Bool, saved: Woods) -> List<ScaleMark> {
-  densities = @densities(saved)
+// ## Keeping each scale's mark
+
+// A group is sure of its share of each bundle's volume, less what may be misplaced.
+fn Load.weighings_of(self, measured: Weights) -> List<Weighing> {
+  no_wood = List.filled(@woods.size, 0)
+  var weighings = measured.axles_kg.map(kg => Weighing { kg, sure_cm3: no_wood, full_cm3: no_wood })
+  for bundle in @bundles() {
+    (cm3, wood_index) = (@volume_of(bundle), @wood_index(bundle.pile))
+    for i, share in @shares_of(bundle, cm3) {
+      weighings[i].sure_cm3[wood_index] += share.sign() * max(share.abs() - misplaced(cm3), 0)
+      weighings[i].full_cm3[wood_index] += share
+    }
+  }
+
+  weighings
+}
+
+fn Load.mark_of(self, group: Size) -> ScaleMark {
+  @marks.get(group) else ScaleMark(@empty_weights.axles_kg[group])
+}
+
+fn Load.marks_after_reading(
+  self,
+  next: [Weighing],
+  scales: [Verdict],
+  is_doubtful: Bool,
+) -> List<ScaleMark> {
   List.filled_by(next.size, i => {
-    mark = @marks.get(i) else ScaleMark(@empty_weights.axles_kg[i])
-    if is_doubtful { return mark.doubted_at(next[i].kg) }
-    mark.followed_by(next[i], densities, is_after_change: @has_changed)
+    if is_doubtful { return @mark_of(i).doubted_at(next[i].kg) }
+    @mark_of(i).believed_at(next[i], scales[i].open_stays, is_after_change: @has_changed)
   })
+}
+
+fn Load.marks_after_report(self, predicted: Weights) -> List<ScaleMark> {
+  marks = @with_older_marks_completed()
+  List.filled_by(marks.size, i => marks[i].with_due(predicted.axles_kg[i] - @weights.axles_kg[i]))
 }

@@ -3,15 +3,31 @@ part of load
 
 // ## From before there were stays
 
-// Such a mark is completed at a report, if all the earlier ones have been weighed. The estimate is
-// then the last reading, which may have been a doubtful one.
-fn Load.completed_marks(self) -> List<ScaleMark> {
-  if @has_changed or @marks.all(mark => mark.shares_cm3 is not none) { return @marks }
+// An older mark has only its sure volumes and its readings. The next believable reading replaces
+// it, unless a report completes it first. Only these two functions treat it differently.
+
+// It's judged as the build that saved it would have done, by the sure wood alone.
+fn judge_older_mark(mark: ScaleMark, next: Weighing, woods: [WoodDensities]) -> Verdict {
+  sure_cm3 = gained_cm3(mark.sure_cm3, next.sure_cm3)
+  is_stuck = ways.any(
+    way => is_telling(along(sure_cm3, way), woods) and mark.moved_kg(next.kg, way) <= wobble_kg
+  )
+  Verdict { is_stuck, open_stays: [] }
+}
+
+// It's completed at a report, if all the earlier ones have been weighed. The estimate is then the
+// last reading, which may have been a doubtful one.
+fn Load.with_older_marks_completed(self) -> List<ScaleMark> {
+  if @has_changed or @marks.all(mark => mark.full_cm3 is not none) { return @marks }
   weighings = @weighings_of(@weights)
   List.filled_by(@marks.size, i => {
     (mark, last) = (@marks[i], weighings[i])
-    stay = Stay { kg: last.kg.clamp(mark.least_kg, mark.most_kg), is_believed: true }
-    ScaleMark { ..mark, shares_cm3: last.shares_cm3, stays: [stay] }
+    stay = Stay {
+      kg: last.kg.clamp(mark.lowest_reading_kg, mark.highest_reading_kg),
+      is_believed: true,
+    }
+
+    ScaleMark { ..mark, full_cm3: last.full_cm3, stays: [stay] }
   })
 }
 
@@ -82,7 +98,7 @@ fn with_unnamed_wood(take saved: LoadV1) -> Load {
 // What was on the truck at its last believable reading wasn't saved. So unless the scales have yet
 // to show any wood, all the logs count as weighed.
 fn LoadV1.standing(self) -> Standing {
-  if @has_changed and @marks.all(mark => mark.woods_cm3.all(cm3 => cm3 == 0)) {
+  if @has_changed and @marks.all(mark => mark.sure_cm3.all(cm3 => cm3 == 0)) {
     return Standing { cm3: 0, kg: 0, density: @density }
   }
 

@@ -4,9 +4,7 @@ import ./samples { cylinders, spruce_sized }
 // ## Loads that were saved before there were stays
 
 fn Load.forget_stays(edit self) {
-  @marks = @marks.map(mark => {
-    ScaleMark { woods_cm3: mark.woods_cm3, least_kg: mark.least_kg, most_kg: mark.most_kg }
-  })
+  @marks = @marks.map(mark => ScaleMark { ..mark, full_cm3: none, stays: [] })
 }
 
 test "an old load counts what's predicted from its next report on" {

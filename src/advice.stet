@@ -26,7 +26,7 @@ pub fn advise(load: Load, route: Route, now: Moment) -> Advice {
   claim (result is :check_scales) == (not route.is_over(now) and load.reading?.is_doubtful == true)
 
   // A legal truck is told to add, and to stop only when not one more log may go on.
-  claim if result is :make(:add(_)) | :stop { route.allows(load.truck, load.weights) }
+  claim if result is :make(:add(_)) | :stop { route.allows(load.truck, load.tally.weights) }
   claim if result is :stop { is_full(load, route.limits_for(load.truck)) }
   claim if result is :make(:add(bundle)) {
     may_add(load, route.limits_for(load.truck), bundle)
@@ -35,7 +35,7 @@ pub fn advise(load: Load, route: Route, now: Moment) -> Advice {
 
   // An overloaded one is told to correct that, and is stuck only when no move may be made.
   claim if result is :make(:shift(_) | :remove(_)) | :stuck {
-    not route.allows(load.truck, load.weights)
+    not route.allows(load.truck, load.tally.weights)
   }
 
   claim if result is :stuck {
@@ -55,13 +55,17 @@ pub fn advise(load: Load, route: Route, now: Moment) -> Advice {
   }
 
   claim if result is :make(change) {
-    route.allows_what_rises(load.truck, load.weights, load.predict(change, load.density_of(change)))
+    route.allows_what_rises(
+      load.truck,
+      load.tally.weights,
+      load.predict(change, load.density_of(change)),
+    )
   }
 
   claim if result is :make(change) and change is not :add(_) {
     planner.eases(
       route.limits_for(load.truck),
-      load.weights,
+      load.tally.weights,
       load.predict(change, load.density_of(change)),
     )
   }
@@ -78,7 +82,7 @@ pub fn advise(load: Load, route: Route, now: Moment) -> Advice {
   // No advice lowers a group to below its least weight, with the same allowance for heavy logs, and
   // a truck that has such a group isn't told to add or that it's ready.
   claim if result is :make(change) {
-    load.truck.allows_what_falls(load.weights, load.predict(change, load.density_of(change)))
+    load.truck.allows_what_falls(load.tally.weights, load.predict(change, load.density_of(change)))
   }
 
   claim if result is :make(:add(bundle)) {
@@ -87,17 +91,17 @@ pub fn advise(load: Load, route: Route, now: Moment) -> Advice {
 
   claim if result is :make(change) and change is not :add(_) {
     load.truck.allows_what_falls(
-      load.weights,
+      load.tally.weights,
       load.predict(change, (load.density_of(change) * 110).ceil_div(100)),
     )
   }
 
-  claim if result is :make(:add(_)) | :stop { load.truck.has_no_light_group(load.weights) }
+  claim if result is :make(:add(_)) | :stop { load.truck.has_no_light_group(load.tally.weights) }
 
   // It's told of the frontmost one, unless it's also overloaded.
   claim if result is :too_light(group) {
-    route.allows(load.truck, load.weights) and any at, light in load.truck.axle_groups {
-      light == group and load.truck.is_first_light_group(load.weights, at)
+    route.allows(load.truck, load.tally.weights) and any at, light in load.truck.axle_groups {
+      light == group and load.truck.is_first_light_group(load.tally.weights, at)
     }
   }
 
@@ -107,11 +111,11 @@ pub fn advise(load: Load, route: Route, now: Moment) -> Advice {
   if reading.is_doubtful { return :check_scales }
 
   limits = route.limits_for(load.truck)
-  if not limits.hold(load.weights) {
+  if not limits.hold(load.tally.weights) {
     return :make(planner.best_correction(load, limits) else return :stuck)
   }
 
-  if load.truck.find_light_group(load.weights) is some(at) {
+  if load.truck.find_light_group(load.tally.weights) is some(at) {
     return :too_light(load.truck.axle_groups[at])
   }
 

@@ -48,7 +48,7 @@ test "a semi is filled to within a log of the road's total, whatever the wood we
   density = each(800, 900, 1_150)
   var yard = Yard(semi(), [spruce()], highway_route(), density)
   expect yard.follow_advice() == :stop
-  expect 45_600 <= yard.load.weights.total_kg <= 46_000
+  expect 45_600 <= yard.load.tally.weights.total_kg <= 46_000
   expect (yard.load.mean_density() - density).abs() <= 5
   expect yard.changes.size <= 20 and yard.changes.all(change => change is :add(_))
 }
@@ -59,14 +59,14 @@ test "where the axles are what limits a load, it's balanced so that they fill to
   thaw = Route { roads: [forest_road()], days: [date("2027-04-01")] }
   var yard = Yard(semi(), [spruce()], thaw, each(700, 900, 1_100))
   expect yard.follow_advice() == :stop
-  expect 23_000 <= yard.load.weights.total_kg - 14_000 <= 23_500
+  expect 23_000 <= yard.load.tally.weights.total_kg - 14_000 <= 23_500
 }
 
 test "trucks of other shapes are filled too" {
   long_logs = Pile { ..spruce(), length_mm: 5_500 }
   var yard = Yard(each(drawbar(), b_train()), [long_logs], highway_route(), 950)
   expect yard.follow_advice() == :stop
-  expect 45_500 <= yard.load.weights.total_kg <= 46_000
+  expect 45_500 <= yard.load.tally.weights.total_kg <= 46_000
 }
 
 // A bunk's 5.98 m² holds 51 of these logs one way round, and 65 if they alternate.
@@ -143,7 +143,7 @@ fn Yard.advice(self) -> Advice { advise(@load, @route, morning) }
 test "a truck that's under its total but over on one group is told to shift the fewest logs" {
   // The drive axles have 19,170 kg. A log that goes from front to rear takes 810 kg off them.
   yard = loaded_by_eye([15, 9, 1])
-  expect yard.load.weights.total_kg < 46_000 and yard.load.weights.axles_kg[1] > 17_000
+  expect yard.load.tally.weights.total_kg < 46_000 and yard.load.tally.weights.axles_kg[1] > 17_000
   expect yard.advice()
     == :make(:shift(Shift { from: "front", logs: 3, to: "rear", thick_ends: :front }))
 }
@@ -317,7 +317,7 @@ test "the margin grows just when logs are moved on a truck that's thought to be 
 ) {
   var yard = loaded_by_eye([5, 13, 1]), margin_percent = 10
   for (chore, total, tandem) in chores {
-    estimate = copy yard.load.weights
+    estimate = copy yard.load.tally.weights
     yard.route.roads[0].limits.total_kg = estimate.total_kg * total / 100
     yard.route.roads[0].limits.tandem_kg = estimate.axles_kg[1] * tandem / 100
     match chore {
@@ -403,7 +403,7 @@ test "whatever slips are made in reports, doing as told gives each wood its real
   // The scales round each group to a kilogram.
   for at, density in [560, 1_080] {
     expect (
-      yard.load.woods[at].latest.kg - logs[at] * piles[at].weight_kg(100, density) / 100
+      yard.load.tally.woods[at].latest.kg - logs[at] * piles[at].weight_kg(100, density) / 100
     ).abs() <= 20
   }
 }

@@ -61,7 +61,7 @@ pub data Guidance is Json {
 pub fn guidance_for(load: Load, route: Route, now: Moment, saved: Woods) -> Guidance {
   // The estimate is the load's, beside the route's limits.
   claim result.revision == load.revision
-  claim result.estimate.shows(load.truck, load.weights) and result.estimate.adds_up()
+  claim result.estimate.shows(load.truck, load.tally.weights) and result.estimate.adds_up()
   claim result.estimate.has_strictest_limits(load.truck, route)
 
   // The action, the words and the change all give the same advice.
@@ -105,7 +105,7 @@ pub fn guidance_for(load: Load, route: Route, now: Moment, saved: Woods) -> Guid
   Guidance {
     revision: load.revision,
     next: NextStep { action: action_of(next), say: sentence_for(next), change, predicted },
-    estimate: report_of(load.truck, load.weights, limits),
+    estimate: report_of(load.truck, load.tally.weights, limits),
     density_kg_m3: load.mean_density(),
     volume_m3: cubic_meters(load.volume_cm3()),
     bundles: load.bundles(),

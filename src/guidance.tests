@@ -64,7 +64,7 @@ test "whatever is reported, the estimate adds up and no log goes missing" (
 
     guidance = guidance_for(load, highway_route(), Moment.epoch(), samples.woods())
     expect guidance.estimate.axle_groups.sum(group => group.kg) == guidance.estimate.total_kg
-    expect load.stacks.map(stack => stack.sum(bundle => Int(bundle.logs))) == on_truck
+    expect load.tally.stacks.map(stack => stack.sum(bundle => Int(bundle.logs))) == on_truck
     expect guidance.piles[0].logs_left == max(counted - on_truck.sum(), 0)
   }
 }

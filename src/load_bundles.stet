@@ -9,7 +9,8 @@ pub fn Load.pile(self, name: Str) -> read Pile {
 
 fn Load.wood_index(self, pile_name: Str) -> Size {
   pile = @pile(pile_name)
-  @woods.find_where(known => known.id == pile.wood_id) else panic("each pile's wood is started")
+  @tally.woods.find_where(known => known.id == pile.wood_id)
+    else panic("each pile's wood is started")
 }
 
 pub fn Load.bunk_index(self, name: Str) -> Size {
@@ -18,12 +19,12 @@ pub fn Load.bunk_index(self, name: Str) -> Size {
 
 pub fn Load.bunk(self, name: Str) -> read Bunk { @truck.bunks[@bunk_index(name)] }
 
-pub fn Load.top_of(self, bunk: Str) -> read Bundle? { @stacks[@bunk_index(bunk)].last() }
+pub fn Load.top_of(self, bunk: Str) -> read Bundle? { @tally.stacks[@bunk_index(bunk)].last() }
 
 // Every bundle on the truck, a bunk at a time.
-pub fn Load.bundles(self) -> List<Bundle> { @stacks.flat_map(stack => copy stack) }
+pub fn Load.bundles(self) -> List<Bundle> { @tally.stacks.flat_map(stack => copy stack) }
 
-pub fn Load.is_empty(self) -> Bool { @stacks.all(stack => stack.is_empty()) }
+pub fn Load.is_empty(self) -> Bool { @tally.stacks.all(stack => stack.is_empty()) }
 
 // A pile's count is a guess, so the truck may have more of its logs than that.
 pub fn Load.logs_left(self, pile: Pile) -> Int {
@@ -35,8 +36,8 @@ pub fn Load.volume_cm3(self) -> Int { @sum_over_bundles(bundle => @volume_of(bun
 
 // How much of each wood is on the truck.
 pub fn Load.volumes_cm3(self) -> List<Int> {
-  var volumes_cm3 = List.filled(@woods.size, 0)
-  for stack in @stacks {
+  var volumes_cm3 = List.filled(@tally.woods.size, 0)
+  for stack in @tally.stacks {
     for bundle in stack { volumes_cm3[@wood_index(bundle.pile)] += @volume_of(bundle) }
   }
 
@@ -46,7 +47,7 @@ pub fn Load.volumes_cm3(self) -> List<Int> {
 // The woods' mean by volume, or with no logs on, the unnamed wood's. Nothing is predicted from it.
 pub fn Load.mean_density(self) -> Int {
   if @is_empty() {
-    return @woods.first_where(known => known.id is none)?.latest.density else @guessed_density
+    return @tally.woods.first_where(known => known.id is none)?.latest.density else @guessed_density
   }
 
   @milligrams_at(known => known.latest.density) / @volume_cm3()
@@ -55,12 +56,12 @@ pub fn Load.mean_density(self) -> Int {
 // What the logs would weigh if each wood had this density.
 fn Load.milligrams_at(self, density_of: fn(LoadWood) -> Density) -> Int {
   var total = 0
-  for i, cm3 in @volumes_cm3() { total += cm3 * density_of(@woods[i]) }
+  for i, cm3 in @volumes_cm3() { total += cm3 * density_of(@tally.woods[i]) }
   total
 }
 
 fn Load.volume_of(self, bundle: Bundle) -> Int { bundle.logs * @pile(bundle.pile).log_cm3() }
 
 fn Load.sum_over_bundles(self, amount: fn(Bundle) -> Int) -> Int {
-  @stacks.sum(stack => stack.sum(bundle => amount(bundle)))
+  @tally.stacks.sum(stack => stack.sum(bundle => amount(bundle)))
 }

@@ -51,11 +51,11 @@ pub spec fn Load.can_make(self, change: Change) -> Bool {
 
 spec fn Load.can_lift(self, name: Str, logs: Int) -> Bool {
   index = @truck.bunks.find_where(bunk => bunk.name == name) else return false
-  @stacks[index].last() is some(top) and logs <= top.logs
+  @tally.stacks[index].last() is some(top) and logs <= top.logs
 }
 
 spec fn Load.can_put_in(self, name: Str) -> Bool {
-  @stacks.sum(stack => stack.size) < 500 and any bunk in @truck.bunks { bunk.name == name }
+  @tally.stacks.sum(stack => stack.size) < 500 and any bunk in @truck.bunks { bunk.name == name }
 }
 
 // Returns why this change can't have been made. One that's only unwise, such as an overload, isn't
@@ -75,7 +75,7 @@ pub fn Load.refusal(self, change: Change) -> Refusal? {
 
 fn Load.refusal_to_put(self, bunk: Str) -> Refusal? {
   if not @has_bunk(bunk) { return :unknown_bunk }
-  if @stacks.sum(stack => Int(stack.size)) >= max_bundles { :too_many_bundles } else { none }
+  if @tally.stacks.sum(stack => Int(stack.size)) >= max_bundles { :too_many_bundles } else { none }
 }
 
 fn Load.refusal_to_lift(self, bunk: Str, logs: LogCount) -> Refusal? {
@@ -93,21 +93,19 @@ pub fn Load.apply(edit self, revision: Int, change: Change, route: Route) {
   claim succeeds == (revision == old @revision and (old self).refusal(change) is none)
   claim @reading is none and @revision == old @revision + 1 and @may_lack_a_report == fails
   claim if succeeds {
-    @weights == (old self).predict(change, (old self).density_of(change))
+    @tally.weights == (old self).predict(change, (old self).density_of(change))
   }
 
   claim if succeeds {
-    @corrections
-      == old @corrections
-        + (if change is :add(_) or route.allows(@truck, old @weights) { 0 } else { 1 })
+    @tally.corrections
+      == old @tally.corrections
+        + (if change is :add(_) or route.allows(@truck, old @tally.weights) { 0 } else { 1 })
   }
 
-  claim if succeeds {
-    @checkpoint == (old self).as_checkpoint() and @has_sources_of(old self)
-  }
+  claim if succeeds { @checkpoint == old @tally and @has_sources_of(old self) }
 
   claim if succeeds {
-    @woods == (old @woods).map(known => LoadWood { ..known, basis: known.latest })
+    @tally.woods == (old @tally.woods).map(known => LoadWood { ..known, basis: known.latest })
   }
 
   claim if fails {
@@ -116,7 +114,6 @@ pub fn Load.apply(edit self, revision: Int, change: Change, route: Route) {
       reading: none,
       revision: @revision,
       may_lack_a_report: true,
-      heaviest_past_kg: (old self).heaviest_kg(),
     })
   }
 
@@ -126,29 +123,34 @@ pub fn Load.apply(edit self, revision: Int, change: Change, route: Route) {
     fail reason
   }
 
-  @checkpoint = @as_checkpoint()
-  @heaviest_past_kg = 0
+  @checkpoint = @tally
   @reading = none
   @revision += 1
   @may_lack_a_report = false
 
   lifted = @lifted_by(change)
   placed = @placed_by(change)
-  if lifted is not none and not route.limits_for(@truck).hold(@weights) { @corrections += 1 }
+  if lifted is not none and not route.limits_for(@truck).hold(@tally.weights) {
+    @tally.corrections += 1
+  }
+
   predicted = @predict(change, @density_of(change))
-  @marks = @marks_after_report(predicted)
-  @has_changed = true
-  for edit known in @woods { known.basis = known.latest }
-  @weights = predicted
-  if lifted is some(bundle) { lift(edit @stacks[@bunk_index(bundle.bunk)], bundle.logs) }
-  if placed is some(bundle) { @stacks[@bunk_index(bundle.bunk)].push(bundle) }
+  @tally.marks = @marks_after_report(predicted)
+  @tally.has_changed = true
+  @tally.heaviest_kg = 0
+  for edit known in @tally.woods { known.basis = known.latest }
+  @tally.weights = predicted
+  if lifted is some(bundle) {
+    lift(edit @tally.stacks[@bunk_index(bundle.bunk)], bundle.logs)
+  }
+
+  if placed is some(bundle) { @tally.stacks[@bunk_index(bundle.bunk)].push(bundle) }
 }
 
 // All that a report does if its logs aren't recorded.
 pub fn Load.refuse_report(edit self) {
   claim @reading is none and @revision == old @revision + 1 and @may_lack_a_report
 
-  @heaviest_past_kg = @heaviest_kg()
   @reading = none
   @revision += 1
   @may_lack_a_report = true

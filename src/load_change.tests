@@ -3,18 +3,18 @@ import ./samples { cylinders, highway_route, semi, spruce }
 
 test "the estimate follows logs as they're added, shifted and removed" {
   var load = empty_semi()
-  expect load.weights == Weights([5_000, 4_500, 4_500])
+  expect load.tally.weights == Weights([5_000, 4_500, 4_500])
 
   make(edit load, add("cylinders", 4, "middle"))
-  expect load.weights == Weights([5_160, 5_940, 6_900])
+  expect load.tally.weights == Weights([5_160, 5_940, 6_900])
 
   make(edit load, :shift(Shift { from: "middle", logs: 2, to: "front", thick_ends: :rear }))
-  expect load.weights == Weights([5_250, 6_750, 6_000])
+  expect load.tally.weights == Weights([5_250, 6_750, 6_000])
   expect load.bundles().map(bundle => (bundle.bunk[..], Int(bundle.logs)))
     == [("front", 2), ("middle", 2)]
 
   make(edit load, :remove(Removal { from: "middle", logs: 2 }))
-  expect load.weights == Weights([5_170, 6_030, 4_800])
+  expect load.tally.weights == Weights([5_170, 6_030, 4_800])
   expect load.top_of("middle") is none and load.logs_left(cylinders()) == 58
 }
 

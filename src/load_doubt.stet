@@ -24,7 +24,7 @@ const slack_kg = 1_500
 // could be within the tolerance of each.
 fn Load.is_lighter_than_its_woods(self, measured: Weights, saved: Woods) -> Bool {
   least_wood_kg = @milligrams_at(known => known.least_density(saved)) / cm3_per_m3
-  not @is_empty() and measured.total_kg < @empty_weights.total_kg + least_wood_kg - slack_kg
+  not @is_empty() and measured.total_kg < @tally.empty_weights.total_kg + least_wood_kg - slack_kg
 }
 
 // How much lighter the same logs may be when they're weighed again.
@@ -32,7 +32,7 @@ const max_drop_kg = 500
 
 // Whether the same logs have been believed to weigh much more.
 fn Load.has_dropped(self, measured: Weights) -> Bool {
-  not @is_empty() and measured.total_kg < @heaviest_kg() - max_drop_kg
+  not @is_empty() and measured.total_kg < @tally.heaviest_kg - max_drop_kg
 }
 
 // Logs differ, and don't lie just where they should, so this much may be on the wrong group.
@@ -41,7 +41,7 @@ fn misplaced(wood: Int) -> Int { wood / 5 }
 // Whether each group weighs roughly what it would with its woods at these densities.
 fn Load.explains(self, measured: Weights, woods: [LoadWood]) -> Bool {
   // An empty truck is compared with its listed weights, so that errors can't build up.
-  empty = if @is_empty() { listed_empty_weights(@truck) } else { @empty_weights }
+  empty = if @is_empty() { listed_empty_weights(@truck) } else { @tally.empty_weights }
   var expected = copy empty
   for bundle in @bundles() {
     density = woods[@wood_index(bundle.pile)].latest.density
@@ -70,7 +70,7 @@ data Gain { sure_cm3: List<Int>, full_cm3: List<Int> }
 const ways = [1, -1]
 
 fn Load.judge_scales(self, next: [Weighing], saved: Woods) -> List<Verdict> {
-  woods = @woods.map(known => {
+  woods = @tally.woods.map(known => {
     WoodDensities { least: known.least_density(saved), estimate: known.latest.density }
   })
 

@@ -11,7 +11,7 @@ fn is_doubted(logs: Int, axles_kg: [Kg]) -> Bool {
   read_scales(edit load, axles_kg)
   is_doubtful = load.reading?.is_doubtful == true
   if is_doubtful {
-    expect load.mean_density() == 1_000 and load.empty_weights.total_kg == 14_000
+    expect load.mean_density() == 1_000 and load.tally.empty_weights.total_kg == 14_000
   }
 
   is_doubtful
@@ -80,7 +80,7 @@ test "on a truck of any shape, scales that miss most of a large load are doubted
 test "an empty truck's reading may be corrected by any amount" {
   var load = empty_semi()
   expect load.believes(5_900) and load.believes(4_500)
-  expect load.empty_weights.total_kg == 14_000
+  expect load.tally.empty_weights.total_kg == 14_000
 }
 
 type TrailerKg = Int where 19_500 <= it <= 21_000
@@ -226,7 +226,7 @@ fn is_steering_doubted(logs: [LogCount], steer_kg: Kg, guess: Density) -> Bool {
   var load = load_of(truck, [cylinders()], guess)
   read_scales(edit load, [6_000, 5_000])
   for count in logs { make(edit load, add("cylinders", count, "bed")) }
-  read_scales(edit load, [steer_kg, load.weights.axles_kg[1]])
+  read_scales(edit load, [steer_kg, load.tally.weights.axles_kg[1]])
   load.reading?.is_doubtful == true
 }
 
@@ -309,9 +309,9 @@ fn Trial.new(edit rng: random.Rng) -> Trial {
 
 // Reports a change, and adds up how far the service predicts that it moves the one scale.
 fn Trial.report(edit self, change: Change) {
-  before_kg = @load.weights.axles_kg[@group]
+  before_kg = @load.tally.weights.axles_kg[@group]
   make(edit @load, change)
-  @predicted_kg += @load.weights.axles_kg[@group] - before_kg
+  @predicted_kg += @load.tally.weights.axles_kg[@group] - before_kg
 }
 
 fn Trial.make(edit self, change: Change) {
@@ -437,8 +437,8 @@ test "scales that show just what's predicted are never taken for stuck" (seed: u
         least_kg_m3: rng.between(200, 1_500),
       }
       3..=5 => {
-        if not load.weights.is_grounded() { return }
-        axles_kg = load.weights.axles_kg.map(kg => Kg(kg))
+        if not load.tally.weights.is_grounded() { return }
+        axles_kg = load.tally.weights.axles_kg.map(kg => Kg(kg))
         expect not load.takes_for_stuck(axles_kg, saved)
         read_scales(edit load, axles_kg, saved)
       }

@@ -3,7 +3,7 @@ part of load
 
 // The estimated density of the logs that a change handles, which is that of their own wood.
 pub fn Load.density_of(self, change: Change) -> Density {
-  claim (@placed_by(change) else @lifted_by(change)) is some(bundle) and any known in @woods {
+  claim (@placed_by(change) else @lifted_by(change)) is some(bundle) and any known in @tally.woods {
     known.id == @pile(bundle.pile).wood_id and known.latest.density == result
   }
 
@@ -13,18 +13,18 @@ pub fn Load.density_of(self, change: Change) -> Density {
       @wood_index(@top_bundle(from).pile)
   }
 
-  @woods[index].latest.density
+  @tally.woods[index].latest.density
 }
 
 // What the truck would weigh after a change, if the logs that are handled have this density.
 pub fn Load.predict(self, change: Change, density: Int) -> Weights {
   claim result.axles_kg.size == @truck.axle_groups.size
   claim result.total_kg
-    == @weights.total_kg
+    == @tally.weights.total_kg
       + (if @placed_by(change) is some(bundle) { @weight_of(bundle, density) } else { 0 })
       - (if @lifted_by(change) is some(bundle) { @weight_of(bundle, density) } else { 0 })
 
-  var weights = copy @weights
+  var weights = copy @tally.weights
   if @lifted_by(change) is some(bundle) {
     @add_weight(edit weights, bundle, -@weight_of(bundle, density))
   }
@@ -41,10 +41,10 @@ pub fn Load.predict(self, change: Change, density: Int) -> Weights {
 pub fn Load.cautious_density(self, change: Change) -> Int {
   claim result * 100 >= @density_of(change) * 110
   claim (result - 1) * 100
-    < @density_of(change) * min(110 + 20 * @corrections, 1_110)
+    < @density_of(change) * min(110 + 20 * @tally.corrections, 1_110)
     <= result * 100
 
-  margin_percent = 10 + 20 * min(@corrections, 50)
+  margin_percent = 10 + 20 * min(@tally.corrections, 50)
   (@density_of(change) * (100 + margin_percent)).ceil_div(100)
 }
 

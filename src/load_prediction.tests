@@ -33,7 +33,7 @@ test "on a truck of any shape, each change is predicted to do what it really doe
 
     // A bundle is rounded to a kilogram at each vehicle, and a chain of overhangs can triple that.
     for i, real_kg in real.axles_kg() {
-      predicted_kg = predicted.axles_kg[i] - load.weights.axles_kg[i]
+      predicted_kg = predicted.axles_kg[i] - load.tally.weights.axles_kg[i]
       expect (F64(predicted_kg) - (real_kg - real_before[i])).abs() <= 8.0
     }
 

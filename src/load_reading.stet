@@ -14,8 +14,8 @@ pub fn Load.weigh(edit self, revision: Int, axles_kg: [Kg], now: Moment, saved: 
       and @reading is some(reading)
       and reading.axles_kg == axles_kg.map(kg => Int(kg))
       and reading.at == now
-      and @stacks == old @stacks
-      and @corrections == old @corrections
+      and @tally.stacks == old @tally.stacks
+      and @tally.corrections == old @tally.corrections
       and not @may_lack_a_report
   }
 
@@ -26,39 +26,30 @@ pub fn Load.weigh(edit self, revision: Int, axles_kg: [Kg], now: Moment, saved: 
   if axles_kg.size != @truck.axle_groups.size { fail Refusal.wrong_axles }
 
   measured = Weights(axles_kg.map(kg => Int(kg)))
-  payload_kg = measured.total_kg - @empty_weights.total_kg
-  woods = load_wood.learn(@woods, @volumes_cm3(), payload_kg, saved)
+  payload_kg = measured.total_kg - @tally.empty_weights.total_kg
+  woods = load_wood.learn(@tally.woods, @volumes_cm3(), payload_kg, saved)
   weighings = @weighings_of(measured)
   scales = @judge_scales(weighings, saved)
   is_doubtful = @doubts(measured, woods, scales, saved)
-  @marks = @marks_after_reading(weighings, scales, is_doubtful)
+  @tally.marks = @marks_after_reading(weighings, scales, is_doubtful)
   if not is_doubtful {
-    @woods = woods
-    @has_changed = false
-    if @is_empty() { @empty_weights = measured }
+    @tally.woods = woods
+    @tally.has_changed = false
+    @tally.heaviest_kg = max(@tally.heaviest_kg, measured.total_kg)
+    if @is_empty() { @tally.empty_weights = measured }
   }
 
-  @heaviest_past_kg = @heaviest_kg()
   @reading = Reading { at: now, axles_kg: measured.axles_kg, is_doubtful }
-  @weights = measured
+  @tally.weights = measured
   @revision += 1
   @may_lack_a_report = false
-}
-
-// The heaviest believable total since the last accepted change, or 0 if there has been none.
-fn Load.heaviest_kg(self) -> Int {
-  if @reading?.is_doubtful == false {
-    max(@heaviest_past_kg, @weights.total_kg)
-  } else {
-    @heaviest_past_kg
-  }
 }
 
 // ## Keeping each scale's mark
 
 // A group is sure of its share of each bundle's volume, less what may be misplaced.
 fn Load.weighings_of(self, measured: Weights) -> List<Weighing> {
-  no_wood = List.filled(@woods.size, 0)
+  no_wood = List.filled(@tally.woods.size, 0)
   var weighings = measured.axles_kg.map(kg => Weighing { kg, sure_cm3: no_wood, full_cm3: no_wood })
   for bundle in @bundles() {
     (cm3, wood_index) = (@volume_of(bundle), @wood_index(bundle.pile))
@@ -72,7 +63,7 @@ fn Load.weighings_of(self, measured: Weights) -> List<Weighing> {
 }
 
 fn Load.mark_of(self, group: Size) -> ScaleMark {
-  @marks.get(group) else ScaleMark(@empty_weights.axles_kg[group])
+  @tally.marks.get(group) else ScaleMark(@tally.empty_weights.axles_kg[group])
 }
 
 fn Load.marks_after_reading(
@@ -83,11 +74,14 @@ fn Load.marks_after_reading(
 ) -> List<ScaleMark> {
   List.filled_by(next.size, i => {
     if is_doubtful { return @mark_of(i).doubted_at(next[i].kg) }
-    @mark_of(i).believed_at(next[i], scales[i].open_stays, is_after_change: @has_changed)
+    @mark_of(i).believed_at(next[i], scales[i].open_stays, is_after_change: @tally.has_changed)
   })
 }
 
 fn Load.marks_after_report(self, predicted: Weights) -> List<ScaleMark> {
   marks = @with_older_marks_completed()
-  List.filled_by(marks.size, i => marks[i].with_due(predicted.axles_kg[i] - @weights.axles_kg[i]))
+  List.filled_by(
+    marks.size,
+    i => marks[i].with_due(predicted.axles_kg[i] - @tally.weights.axles_kg[i]),
+  )
 }

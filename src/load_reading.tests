@@ -5,7 +5,7 @@ import ./samples { semi, spruce, spruce_sized }
 test "the density is learned from the scales, above what the truck weighed empty" {
   var load = empty_semi()
   read_scales(edit load, [5_100, 4_700, 4_700])
-  expect load.mean_density() == 1_000 and load.empty_weights.total_kg == 14_500
+  expect load.mean_density() == 1_000 and load.tally.empty_weights.total_kg == 14_500
 
   // The wood really weighs 700 kg a cubic meter.
   make(edit load, add("cylinders", 2, "middle"))
@@ -13,9 +13,9 @@ test "the density is learned from the scales, above what the truck weighed empty
   expect load.mean_density() == 760
 
   make(edit load, add("cylinders", 18, "middle"))
-  expect load.weights.total_kg == 15_900 + 13_677  // That's 17.996 cubic meters at 760.
+  expect load.tally.weights.total_kg == 15_900 + 13_677  // That's 17.996 cubic meters at 760.
   read_scales(edit load, [5_660, 9_740, 13_100])
-  expect load.mean_density() == 707 and load.weights == Weights([5_660, 9_740, 13_100])
+  expect load.mean_density() == 707 and load.tally.weights == Weights([5_660, 9_740, 13_100])
 }
 
 test "a reading is refused if a change or another reading has come since it was taken" {
@@ -58,9 +58,9 @@ fn expect_lesson(load: Load, then: [Standing], cm3: [Int], starts: [Int], leasts
   }
 
   if parts.sum() == 0.0 { parts = [m3[0], m3[1], m3[2]] }
-  payload_kg = load.weights.total_kg - load.empty_weights.total_kg
-  expect load.woods.sum(known => known.latest.kg) == payload_kg
-  for i, known in load.woods {
+  payload_kg = load.tally.weights.total_kg - load.tally.empty_weights.total_kg
+  expect load.tally.woods.sum(known => known.latest.kg) == payload_kg
+  for i, known in load.tally.woods {
     share = if cm3[i] == 0 { 0.0 } else { parts[i] / parts.sum() }
     kg = expected[i] + (F64(payload_kg) - expected.sum()) * share
     expect (F64(known.latest.kg) - kg).abs() < 3.0 and known.latest.cm3 == cm3[i]
@@ -120,10 +120,10 @@ test "each believable reading teaches the woods afresh from the last one before 
         })
 
         expect_lesson(load, then, cm3, starts, [400, wood.named(saved, "birch").least_kg_m3, 200])
-        believed = load.woods.map(known => known.latest)
+        believed = load.tally.woods.map(known => known.latest)
       }
     }
 
-    expect load.woods.map(known => known.latest) == believed
+    expect load.tally.woods.map(known => known.latest) == believed
   }
 }

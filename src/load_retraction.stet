@@ -1,31 +1,6 @@
 // Takes back a report that was wrong, along with all that the readings since have made of it.
 part of load
 
-// All that a report or a reading can change, apart from what a retraction sets for itself.
-data Checkpoint {
-  stacks: List<List<Bundle>>,
-  woods: List<LoadWood>,
-  weights: Weights,
-  empty_weights: Weights,
-  corrections: Int,
-  marks: List<ScaleMark>,
-  has_changed: Bool,
-  heaviest_kg: Int,
-}
-
-fn Load.as_checkpoint(self) -> Checkpoint {
-  Checkpoint {
-    stacks: @stacks,
-    woods: @woods,
-    weights: @weights,
-    empty_weights: @empty_weights,
-    corrections: @corrections,
-    marks: @marks,
-    has_changed: @has_changed,
-    heaviest_kg: @heaviest_kg(),
-  }
-}
-
 // Puts the load back as it was before its latest accepted report, but keeps the piles that have
 // been entered since. No reading comes back, since logs may have moved.
 pub fn Load.retract(edit self, revision: Int) {
@@ -37,35 +12,23 @@ pub fn Load.retract(edit self, revision: Int) {
   claim if fails { identical(self, old self) }
   claim @piles == old @piles and @guessed_density == old @guessed_density
   claim if succeeds and old @checkpoint is some(before) {
-    identical(Checkpoint { ..@as_checkpoint(), woods: before.woods }, before)
-      and @heaviest_past_kg == before.heaviest_kg
-      and @woods.size == old @woods.size
-      and every i, known in old @woods {
-        @woods[i] == (before.woods.get(i) else LoadWood(known.id, known.first_density))
+    identical(Tally { ..@tally, woods: before.woods }, before)
+      and @tally.woods.size == old @tally.woods.size
+      and every i, known in old @tally.woods {
+        @tally.woods[i] == (before.woods.get(i) else LoadWood(known.id, known.first_density))
       }
   }
 
   if revision != @revision { fail Refusal.stale_revision }
   before = @checkpoint else fail Refusal.nothing_to_retract
 
-  named_since = @woods[before.woods.size..].map(known => LoadWood(known.id, known.first_density))
-  self = Load {
-    truck: @truck,
-    piles: @piles,
-    stacks: before.stacks,
-    woods: before.woods + named_since,
-    weights: before.weights,
-    empty_weights: before.empty_weights,
-    reading: none,
-    revision: @revision + 1,
-    may_lack_a_report: true,
-    guessed_density: @guessed_density,
-    corrections: before.corrections,
-    marks: before.marks,
-    has_changed: before.has_changed,
-    heaviest_past_kg: before.heaviest_kg,
-    checkpoint: none,
-  }
+  named_since =
+    @tally.woods[before.woods.size..].map(known => LoadWood(known.id, known.first_density))
+  @tally = Tally { ..before, woods: before.woods + named_since }
+  @checkpoint = none
+  @reading = none
+  @revision += 1
+  @may_lack_a_report = true
 }
 
 // ## No trace
@@ -74,9 +37,10 @@ pub fn Load.retract(edit self, revision: Int) {
 spec fn Load.has_sources_of(self, other: Load) -> Bool {
   @piles == other.piles
     and @guessed_density == other.guessed_density
-    and @woods.size == other.woods.size
-    and every i, known in @woods {
-      known.id == other.woods[i].id and known.first_density == other.woods[i].first_density
+    and @tally.woods.size == other.tally.woods.size
+    and every i, known in @tally.woods {
+      known.id == other.tally.woods[i].id
+        and known.first_density == other.tally.woods[i].first_density
     }
 }
 
@@ -102,10 +66,11 @@ pub fn leaves_no_trace(start: Load, change: Change, route: Route, since: [Later]
   spared.apply(start.revision + 1, change, route) catch _ {}
 
   for later in since {
-    invariant mistaken.checkpoint == start.as_checkpoint()
+    invariant mistaken.checkpoint == start.tally
     invariant mistaken.truck == start.truck and mistaken.has_sources_of(spared)
-    invariant every i in start.woods.size..spared.woods.size {
-      spared.woods[i] == LoadWood(spared.woods[i].id, spared.woods[i].first_density)
+    invariant every i in start.tally.woods.size..spared.tally.woods.size {
+      spared.tally.woods[i]
+        == LoadWood(spared.tally.woods[i].id, spared.tally.woods[i].first_density)
     }
 
     match later {

@@ -13,7 +13,7 @@ test "a retraction goes back one step only, and past any refused reports" {
   expect load.retract(load.revision + each(-1, 1)) fails :stale_revision
 
   take_back(edit load)
-  expect load.weights == Weights([5_160, 5_940, 6_900]) and load.bundles().size == 1
+  expect load.tally.weights == Weights([5_160, 5_940, 6_900]) and load.bundles().size == 1
   expect take_back(edit load) fails :nothing_to_retract
   expect load.retract(0) fails :stale_revision
 }
@@ -42,9 +42,9 @@ test "logs that were reported as gone aren't taken for part of the empty truck" 
   var load = empty_semi()
   make(edit load, add("cylinders", 1, "rear"))
   make(edit load, :remove(Removal { from: "rear", logs: 1 }))
-  expect load.believes(5_550) and load.empty_weights.total_kg == 15_050
+  expect load.believes(5_550) and load.tally.empty_weights.total_kg == 15_050
   take_back(edit load)
-  expect load.empty_weights.total_kg == 14_000
+  expect load.tally.empty_weights.total_kg == 14_000
 }
 
 test "a wood that was named after the report stays, at the density that it started at" {
@@ -88,7 +88,8 @@ fn anything_to_send(edit rng: random.Rng, load: Load, saved: Woods) -> Sent {
     3..=5 => :report(any_change(edit rng, load))
     else => {
       error_kg = if rng.chance(0.2) { 2_000 } else { 200 }
-      axles_kg = load.weights.axles_kg.map(kg => Kg(max(kg + rng.between(-error_kg, error_kg), 1)))
+      axles_kg =
+        load.tally.weights.axles_kg.map(kg => Kg(max(kg + rng.between(-error_kg, error_kg), 1)))
       :reading(axles_kg, saved)
     }
   }

@@ -186,7 +186,7 @@ fn list(caller: SignedIn<Text>, request: Request, query: PageQuery) -> Page<Load
         id,
         truck_id: open.truck_id,
         truck: open.load.truck.name,
-        total_kg: open.load.weights.total_kg,
+        total_kg: open.load.tally.weights.total_kg,
       },
     )
   })

@@ -18,10 +18,13 @@ fn judge_older_mark(mark: ScaleMark, next: Weighing, woods: [WoodDensities]) -> 
 // It's completed at a report, if all the earlier ones have been weighed. The estimate is then the
 // last reading, which may have been a doubtful one.
 fn Load.with_older_marks_completed(self) -> List<ScaleMark> {
-  if @has_changed or @marks.all(mark => mark.full_cm3 is not none) { return @marks }
-  weighings = @weighings_of(@weights)
-  List.filled_by(@marks.size, i => {
-    (mark, last) = (@marks[i], weighings[i])
+  if @tally.has_changed or @tally.marks.all(mark => mark.full_cm3 is not none) {
+    return @tally.marks
+  }
+
+  weighings = @weighings_of(@tally.weights)
+  List.filled_by(@tally.marks.size, i => {
+    (mark, last) = (@tally.marks[i], weighings[i])
     stay = Stay {
       kg: last.kg.clamp(mark.lowest_reading_kg, mark.highest_reading_kg),
       is_believed: true,
@@ -31,12 +34,79 @@ fn Load.with_older_marks_completed(self) -> List<ScaleMark> {
   })
 }
 
-// ## From when all its piles had one density
+// ## From when a load had the fields of its tally
 
 pub Load is store.Row {
+  version = 3
+
+  fn upgrade(take old: LoadV2) -> Load { with_tally(old) }
+}
+
+// Its `heaviest_past_kg` leaves out the current reading.
+type LoadV2 {
+  truck: Truck,
+  piles: Piles,
+  stacks: List<List<Bundle>>,
+  woods: List<LoadWood>,
+  weights: Weights,
+  empty_weights: Weights,
+  reading: Reading? = none,
+  revision: Int = 0,
+  may_lack_a_report: Bool = false,
+  guessed_density: Density,
+  corrections: Int = 0,
+  marks: List<ScaleMark> = [],
+  has_changed: Bool = false,
+  heaviest_past_kg: Int = 0,
+  checkpoint: Tally? = none,
+}
+  claim @stacks.size == @truck.bunks.size and @corrections >= 0
+  claim @weights.axles_kg.size == @truck.axle_groups.size
+  claim @empty_weights.axles_kg.size == @truck.axle_groups.size
+  claim if @reading is some(reading) { reading.axles_kg == @weights.axles_kg }
+  claim if @checkpoint is some(before) {
+    before.stacks.size == @truck.bunks.size
+      and before.corrections >= 0
+      and before.weights.axles_kg.size == @truck.axle_groups.size
+      and before.empty_weights.axles_kg.size == @truck.axle_groups.size
+  }
+
+fn with_tally(take saved: LoadV2) -> Load {
+  claim never panics
+
+  heaviest_kg = if saved.reading?.is_doubtful == false {
+    max(saved.heaviest_past_kg, saved.weights.total_kg)
+  } else {
+    saved.heaviest_past_kg
+  }
+
+  Load {
+    truck: saved.truck,
+    piles: saved.piles,
+    tally: Tally {
+      stacks: saved.stacks,
+      woods: saved.woods,
+      weights: saved.weights,
+      empty_weights: saved.empty_weights,
+      corrections: saved.corrections,
+      marks: saved.marks,
+      has_changed: saved.has_changed,
+      heaviest_kg,
+    },
+    reading: saved.reading,
+    revision: saved.revision,
+    may_lack_a_report: saved.may_lack_a_report,
+    guessed_density: saved.guessed_density,
+    checkpoint: saved.checkpoint,
+  }
+}
+
+// ## From when all its piles had one density
+
+pub LoadV2 is store.Row {
   version = 2
 
-  fn upgrade(take old: LoadV1) -> Load { with_unnamed_wood(old) }
+  fn upgrade(take old: LoadV1) -> LoadV2 { with_unnamed_wood(old) }
 }
 
 const max_saved_kg = 1_000_000_000_000
@@ -67,11 +137,11 @@ type LoadV1 {
 
 pub LoadV1 is store.Row
 
-fn with_unnamed_wood(take saved: LoadV1) -> Load {
+fn with_unnamed_wood(take saved: LoadV1) -> LoadV2 {
   claim never panics
 
   standing = saved.standing()
-  Load {
+  LoadV2 {
     truck: saved.truck,
     piles: saved.piles,
     stacks: saved.stacks,

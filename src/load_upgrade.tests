@@ -4,7 +4,7 @@ import ./samples { cylinders, spruce_sized }
 // ## Loads that were saved before there were stays
 
 fn Load.forget_stays(edit self) {
-  @marks = @marks.map(mark => ScaleMark { ..mark, full_cm3: none, stays: [] })
+  @tally.marks = @tally.marks.map(mark => ScaleMark { ..mark, full_cm3: none, stays: [] })
 }
 
 test "an old load counts what's predicted from its next report on" {
@@ -27,24 +27,52 @@ test "an old load still notices a scale that missed the logs which were reported
   expect not load.believes(4_550) and load.believes(4_551)
 }
 
-// ## Loads that were saved before there were woods
+// ## Loads that were saved before there was a tally
 
-fn upgraded(load: Load) -> Load {
-  with_unnamed_wood(LoadV1 {
+// The empty tractor weighs 9,500 kg. A trailer of 90,000 kg is doubted.
+test "an old load's heaviest reading may be its current one, unless that's doubtful" {
+  (past_kg, current_kg) = (each(6_600, 6_900), each(6_700, 90_000))
+  var load = empty_semi()
+  make(edit load, add("cylinders", 2, "rear"))
+  expect load.believes(past_kg) and load.believes(current_kg) == (current_kg == 6_700)
+
+  saved = LoadV2 {
     truck: load.truck,
     piles: load.piles,
-    stacks: load.stacks,
-    density: load.woods[0].latest.density,
-    weights: load.weights,
-    empty_weights: load.empty_weights,
+    stacks: load.tally.stacks,
+    woods: load.tally.woods,
+    weights: load.tally.weights,
+    empty_weights: load.tally.empty_weights,
     reading: load.reading,
     revision: load.revision,
     guessed_density: load.guessed_density,
-    corrections: load.corrections,
-    marks: load.marks,
-    has_changed: load.has_changed,
-    heaviest_past_kg: load.heaviest_past_kg,
-  })
+    marks: load.tally.marks,
+    heaviest_past_kg: 9_500 + past_kg,
+    checkpoint: load.checkpoint,
+  }
+
+  expect with_tally(saved) == load
+}
+
+// ## Loads that were saved before there were woods
+
+// `load` has had one believable reading at most since its last change.
+fn upgraded(load: Load) -> Load {
+  with_tally(with_unnamed_wood(LoadV1 {
+    truck: load.truck,
+    piles: load.piles,
+    stacks: load.tally.stacks,
+    density: load.tally.woods[0].latest.density,
+    weights: load.tally.weights,
+    empty_weights: load.tally.empty_weights,
+    reading: load.reading,
+    revision: load.revision,
+    guessed_density: load.guessed_density,
+    corrections: load.tally.corrections,
+    marks: load.tally.marks,
+    has_changed: load.tally.has_changed,
+    heaviest_past_kg: if load.reading?.is_doubtful == false { 0 } else { load.tally.heaviest_kg },
+  }))
 }
 
 type SavedWhen = empty | unweighed | weighed | doubted | misreported
@@ -61,7 +89,8 @@ test "an old load reads as it did, and goes on with a new wood as a new load wou
   }
 
   var old_load = upgraded(load)
-  expect Load { ..old_load, woods: load.woods, checkpoint: load.checkpoint }
+  tally = Tally { ..old_load.tally, woods: load.tally.woods }
+  expect Load { ..old_load, tally, checkpoint: load.checkpoint }
     == Load { ..load, may_lack_a_report: false }
   expect take_back(edit old_load) fails :nothing_to_retract
   expect old_load.mean_density() == load.mean_density()
@@ -71,8 +100,8 @@ test "an old load reads as it did, and goes on with a new wood as a new load wou
 
   // After a doubtful reading, the wood's weight is worked back from its rounded density.
   rounding_kg = if when is :doubted { 10 } else { 0 }
-  for i, known in load.woods {
-    expect (old_load.woods[i].latest.kg - known.latest.kg).abs() <= rounding_kg
+  for i, known in load.tally.woods {
+    expect (old_load.tally.woods[i].latest.kg - known.latest.kg).abs() <= rounding_kg
   }
 }
 

@@ -34,7 +34,7 @@ pub fn OpenLoad.record(edit self, entry: Entry, saved: Woods, now: Moment) {
   // A reading counts only at the revision that it names, and each weight goes to its own group.
   claim if succeeds and entry is :reading(sent) {
     sent.revision == old @load.revision and every i, group in @load.truck.axle_groups {
-      sent.axles_kg.get(group.name) is some(kg) and kg == @load.weights.axles_kg[i]
+      sent.axles_kg.get(group.name) is some(kg) and kg == @load.tally.weights.axles_kg[i]
     }
   }
 

@@ -52,11 +52,11 @@ fn fill_of(load: Load, stack: [Bundle]) -> Fill {
 
 // `fills` is in the order of the truck's bunks.
 type Planner { load: read Load, limits: read Limits, fills: List<Fill> }
-  claim @fills.size == @load.stacks.size
-  claim every i, fill in @fills { fill.is_of(@load, @load.stacks[i]) }
+  claim @fills.size == @load.tally.stacks.size
+  claim every i, fill in @fills { fill.is_of(@load, @load.tally.stacks[i]) }
 
 fn Planner.new(load: Load, limits: Limits) -> Planner {
-  Planner { load, limits, fills: load.stacks.map(stack => fill_of(load, stack)) }
+  Planner { load, limits, fills: load.tally.stacks.map(stack => fill_of(load, stack)) }
 }
 
 // The share of a bunk that would be taken after a change.
@@ -165,14 +165,14 @@ fn Planner.may_carry(self, weights: Weights) -> Bool {
 
 // Whether enough weight stays on each group.
 fn Planner.leaves_enough(self, after: Weights) -> Bool {
-  after.is_grounded() and @load.truck.keeps_least_weights(@load.weights, after)
+  after.is_grounded() and @load.truck.keeps_least_weights(@load.tally.weights, after)
 }
 
 // What the truck could carry if it went on filling in the proportions that this change leaves,
 // until an axle group or a bunk was full. Making that large keeps the load balanced all the way up.
 fn Planner.projected_payload_kg(self, change: Change) -> Int {
   after = @load.predict(change, @load.density_of(change))
-  empty = @load.empty_weights
+  empty = @load.tally.empty_weights
   var fullest = 1
   for i, limit in @limits.axles {
     capacity_kg = max(limit.kg - empty.axles_kg[i], 1)
@@ -283,9 +283,10 @@ fn Planner.helps(self, change: Change) -> Bool {
   claim result == may_correct(@load, @limits, change)
 
   if change is :add(_) or not @is_possible(change) { return false }
+  before = @load.tally.weights
   predicted = @load.predict(change, @load.density_of(change))
-  if not eases(@limits, @load.weights, predicted) or not @leaves_enough(predicted) { return false }
-  @limits.hold_what_rises(@load.weights, @load.predict(change, @load.cautious_density(change)))
+  if not eases(@limits, before, predicted) or not @leaves_enough(predicted) { return false }
+  @limits.hold_what_rises(before, @load.predict(change, @load.cautious_density(change)))
     and @leaves_enough(@load.predict(change, @load.heavy_density(change)))
 }
 

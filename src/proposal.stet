@@ -21,7 +21,7 @@ pub spec fn may_add(load: Load, limits: Limits, bundle: Bundle) -> Bool {
 }
 
 pub spec fn drawn_from(load: Load, pile: Str) -> Int {
-  load.stacks.sum(stack => stack.sum(bundle => if bundle.pile == pile {
+  load.tally.stacks.sum(stack => stack.sum(bundle => if bundle.pile == pile {
     Int(bundle.logs)
   } else {
     0
@@ -49,16 +49,19 @@ pub spec fn may_correct(load: Load, limits: Limits, change: Change) -> Bool {
     and load.can_make(change)
     and suits_its_bunks(load, change)
     and limits.overload_kg(load.predict(change, load.density_of(change)))
-      < limits.overload_kg(load.weights)
-    and limits.hold_what_rises(load.weights, load.predict(change, load.density_of(change)))
+      < limits.overload_kg(load.tally.weights)
+    and limits.hold_what_rises(load.tally.weights, load.predict(change, load.density_of(change)))
     and spares_each_group(load, load.predict(change, load.density_of(change)))
-    and limits.hold_what_rises(load.weights, load.predict(change, load.cautious_density(change)))
+    and limits.hold_what_rises(
+      load.tally.weights,
+      load.predict(change, load.cautious_density(change)),
+    )
     and spares_each_group(load, load.predict(change, load.heavy_density(change)))
 }
 
 // No group is off the ground, or has been lowered to below its least weight.
 spec fn spares_each_group(load: Load, after: Weights) -> Bool {
-  load.truck.allows_what_falls(load.weights, after) and every kg in after.axles_kg { kg > 0 }
+  load.truck.allows_what_falls(load.tally.weights, after) and every kg in after.axles_kg { kg > 0 }
 }
 
 // Any logs that are put down have a length that their bunk takes, and fit it at both ends.
@@ -78,7 +81,7 @@ spec fn taken_after_mm2(load: Load, change: Change, placed: Bundle, end: Facing)
     0
   }
 
-  stack = load.stacks[load.bunk_index(placed.bunk)]
+  stack = load.tally.stacks[load.bunk_index(placed.bunk)]
   stack_mm2(load, stack, end) - freed_mm2 + bundle_mm2(load, placed, end)
 }
 

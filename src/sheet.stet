@@ -53,16 +53,16 @@ pub fn issue(load: Load, route: Route, now: Moment, cleared_by: Str, saved: Wood
       and not load.is_empty()
       and load.reading is some(reading)
       and not reading.is_doubtful
-      and route.allows(load.truck, load.weights)
-      and load.truck.has_no_light_group(load.weights)
-      and load.weights.total_kg > load.empty_weights.total_kg)
+      and route.allows(load.truck, load.tally.weights)
+      and load.truck.has_no_light_group(load.tally.weights)
+      and load.tally.weights.total_kg > load.tally.empty_weights.total_kg)
   claim if succeeds { result.is_from_reading_of(load) and result.weights.adds_up() }
-  claim if succeeds { result.weights.shows(load.truck, load.weights) }
+  claim if succeeds { result.weights.shows(load.truck, load.tally.weights) }
 
   // This isn't claimed of the type, because sheets with no payload were once issued, and are kept.
   claim if succeeds {
     result.payload_kg > 0
-      and result.payload_kg == result.weights.total_kg - load.empty_weights.total_kg
+      and result.payload_kg == result.weights.total_kg - load.tally.empty_weights.total_kg
   }
 
   // No sheet shows a group that's under its least weight.
@@ -83,10 +83,10 @@ pub fn issue(load: Load, route: Route, now: Moment, cleared_by: Str, saved: Wood
   if reading.is_doubtful { fail NotCleared.doubtful_reading }
 
   limits = route.limits_for(load.truck)
-  if not limits.hold(load.weights) { fail NotCleared.overloaded }
-  if load.truck.find_light_group(load.weights) is not none { fail NotCleared.too_light }
+  if not limits.hold(load.tally.weights) { fail NotCleared.overloaded }
+  if load.truck.find_light_group(load.tally.weights) is not none { fail NotCleared.too_light }
 
-  payload_kg = load.weights.total_kg - load.empty_weights.total_kg
+  payload_kg = load.tally.weights.total_kg - load.tally.empty_weights.total_kg
   if payload_kg <= 0 { fail NotCleared.no_payload }
 
   bundles = load.bundles()
@@ -94,7 +94,7 @@ pub fn issue(load: Load, route: Route, now: Moment, cleared_by: Str, saved: Wood
     truck: load.truck.name,
     roads: route.roads.map(road => Text(road.name)),
     days: route.days,
-    weights: report_of(load.truck, load.weights, limits),
+    weights: report_of(load.truck, load.tally.weights, limits),
     payload_kg,
     volume_m3: cubic_meters(load.volume_cm3()),
     density_kg_m3: load.mean_density(),

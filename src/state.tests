@@ -153,7 +153,7 @@ test "a revision stands for one set of logs, even if another would weigh the sam
   var forward = load_of(samples.semi(), [samples.cylinders()], 900), rearward = copy forward
   make(edit forward, add("cylinders", 1, "front"))
   make(edit rearward, add("cylinders", 1, "front", :rear))
-  expect forward.weights == rearward.weights
+  expect forward.tally.weights == rearward.tally.weights
   expect not may_replace(forward, rearward, Moment.epoch())
 }
 

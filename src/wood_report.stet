@@ -20,11 +20,11 @@ pub data SheetWood is Json { report: Flat<WoodReport>, kg: Int }
 
 // One for each of the load's woods, or none if no pile names a wood.
 pub fn reports_of(load: Load, saved: Woods) -> List<WoodReport>? {
-  if load.woods.all(known => known.id is none) { return none }
+  if load.tally.woods.all(known => known.id is none) { return none }
 
   volumes_cm3 = load.volumes_cm3()
-  List.filled_by(load.woods.size, i => {
-    known = load.woods[i]
+  List.filled_by(load.tally.woods.size, i => {
+    known = load.tally.woods[i]
     WoodReport {
       wood_id: known.id,
       name: known.id.map(id => Text(wood.named(saved, id).name)),
@@ -38,14 +38,14 @@ pub fn reports_of(load: Load, saved: Woods) -> List<WoodReport>? {
 // the others shrink in proportion.
 pub fn for_sheet(load: Load, saved: Woods, payload_kg: Int) -> List<SheetWood>? {
   require payload_kg > 0
-  claim (result is none) == load.woods.all(known => known.id is none)
+  claim (result is none) == load.tally.woods.all(known => known.id is none)
   claim if result is some(woods) {
     woods.sum(shown => shown.kg) == payload_kg and every shown in woods { shown.kg >= 0 }
   }
 
   reports = try reports_of(load, saved)
-  aboard = List.filled_by(reports.size, i => i).filter(i => load.woods[i].latest.cm3 > 0)
-  shares_kg = apportion(payload_kg, aboard.map(i => max(load.woods[i].latest.kg, 0)))
+  aboard = List.filled_by(reports.size, i => i).filter(i => load.tally.woods[i].latest.cm3 > 0)
+  shares_kg = apportion(payload_kg, aboard.map(i => max(load.tally.woods[i].latest.kg, 0)))
   List.filled_by(aboard.size, at => SheetWood {
     report: Flat(reports[aboard[at]]),
     kg: shares_kg[at],

@@ -51,16 +51,16 @@ test "after any believable reading, a sheet's woods are those aboard, in their p
         make(edit load, :remove(Removal { from: "middle", logs }))
       }
       :weigh(percent) => {
-        axles_kg = load.weights.axles_kg.map(kg => Kg((kg * percent / 100).clamp(1, 500_000)))
+        axles_kg = load.tally.weights.axles_kg.map(kg => Kg((kg * percent / 100).clamp(1, 500_000)))
         read_scales(edit load, axles_kg, saved)
       }
     }
 
-    payload_kg = load.weights.total_kg - load.empty_weights.total_kg
+    payload_kg = load.tally.weights.total_kg - load.tally.empty_weights.total_kg
     if load.reading?.is_doubtful != false or payload_kg <= 0 { continue }
 
     shown = for_sheet(load, saved, payload_kg) else panic("a pile names a wood")
-    aboard = load.woods.filter(
+    aboard = load.tally.woods.filter(
       known => load.bundles().any(bundle => bundle.pile == (known.id else "spruce"))
     )
     expect shown.map(wood => wood.report.value.wood_id) == aboard.map(known => known.id)

@@ -26,39 +26,54 @@
 
 ## Other rules
 Limits
-- A road posts a total weight, and a weight for each kind of axle group. Formulas that depend on axle
-  spacing aren't covered.
+- A road posts a total weight, and a weight for each kind of axle group. Formulas that depend on
+  axle spacing aren't covered.
 - A season comes every year, includes both of its ends, and may run over the new year. It replaces
   the road's usual limits, so it can raise them. Where seasons overlap, the lower of each applies.
 - In a year with no 02-29, a season from that day starts on 03-01, one through it ends on 02-28, and
   one of just that day doesn't come.
 - A weight that equals its limit, or its group's least weight, is legal.
-- A trip's days are local dates. The service has no time zone, so a trip is over only when its last
-  day has ended everywhere, at noon UTC on the next day.
+- A trip's days are local dates. It's over when its last day has ended everywhere, at noon UTC on
+  the next day.
 - Any loader may choose a trip's roads, and any days that aren't over, however far off they are.
-- A change to a road applies to open loads at once. A road can't be deleted while one is bound for it.
-- A sheet records the limits that were in force when it was issued, and isn't recalled if they drop.
-- A truck has one open load at a time, and can't be edited or deleted while it does.
+- A change to a road applies to open loads at once, but a sheet isn't recalled if its limits drop.
 
 Woods
-- A load starts a wood at the density that's saved when one of its piles first names it. Piles
-  without a wood together count as one more, which starts at the load's first guess (1,000 kg/m³ by
-  default) and whose least is 200.
-- A wood can be edited while an open load names it, but not deleted. The load shows the new name at
-  once, goes by the new least from its next reading, and ignores the new density.
+- A load starts a wood at the density that's saved when one of its piles first names it. The unnamed
+  wood starts at the load's first guess (1,000 kg/m³ by default), and its least is 200.
+- A `wood_id` that isn't the fleet's gets 422 `unknown_wood`.
+- A wood can be edited while an open load names it. The load shows the new name at once, goes by the
+  new least from its next reading, and ignores the new density.
+- A load lists its woods in the order of its piles, and the unnamed wood has no id or name. The
+  load's own density is their mean by volume, or with no logs on, the unnamed wood's.
 - Clearing a load moves the saved density of each wood with at least 5 m³ on the sheet halfway to
   the sheet's, rounded down, and never below its least.
-- On a sheet, a wood's weight that's under 0 shows as 0, and the others shrink in proportion.
+- A sheet lists the woods that are on the truck, and in print, each one's piles. A weight that's
+  under 0 shows as 0, and the others shrink in proportion.
+
+Reports
+- A report that gets 507 `memory`, or 429 for too many keys in a day, counts as refused (3). Its
+  error has no `revision`, and its idempotency key stays unused.
+- A report doesn't reach its load, and so leaves the reading good, if:
+  - It's malformed or too large (400, 413), as with over 100 logs.
+  - It's a repeat, or has the idempotency key of a different request.
+  - It isn't from someone who's signed in to the load's fleet, or has the wrong path or host.
+  - The disk is full (507 `full`) or failing.
+  - It's lost on the way, or the server is too busy for it, stops or fails (5xx, or no reply).
+- Logs come off only the top bundle of a bunk, and those that are removed go back to their pile.
+- A pile's count is a guess. An addition beyond it is recorded, and `logs_left` then shows 0.
+- A reported change is recorded even if it overloads an axle or overfills a bunk. Clearance goes by
+  weight alone, and doesn't wait for `stop`.
 
 Estimates
 - Readings are dated by revision, and not by a scale's clock. Old numbers under a new revision are
   doubted only once they've missed enough wood, and a change that isn't on record may go unnoticed.
 - The estimate is the last reading, plus the predicted effect of the changes since.
-- Each wood on a load has its own weight and density. A believable reading updates them from how they
-  stood at the last believable reading before the latest accepted change, so reading again replaces
-  the lesson.
-  - A wood is expected to weigh what it did then, plus or minus the volume added or removed since, at
-    its density then. One that's off the truck weighs 0.
+- Each wood on a load has its own weight and density. A believable reading updates them from how
+  they stood at the last believable reading before the latest accepted change, so reading again
+  replaces the lesson.
+  - A wood is expected to weigh what it did then, plus or minus the volume added or removed since,
+    at its density then. One that's off the truck weighs 0.
   - The payload's difference from their sum is shared, in whole kilograms, among the woods on the
     truck whose volume has changed, by the size of the change. If there are none, all share it by
     volume.
@@ -67,10 +82,10 @@ Estimates
 - Every prediction and margin uses the density of the bundle's own wood. Piles of one wood share a
   density, so when a heavy pile follows a light one, a proposal can overload the truck, and is taken
   off again after the next reading.
-- A load that was saved before there were woods has no record of what was on the truck at its last
-  reading. If it had been weighed with logs on, all its logs count as weighed, at their estimate.
 - Wood is weighed against the load's last believable reading of the empty truck, or if there's
   none, against the truck's listed empty weights.
+
+Doubtful readings
 - A doubtful reading is saved, and replaces the one before, but it teaches nothing and can't clear
   the load. A reading is judged once, by the least densities saved at that time. It's doubtful if:
   - Any group is further from what the recorded logs would explain, at the densities that this
@@ -82,64 +97,57 @@ Estimates
   - Over half a cubic meter of wood has come onto a group or left it since its scale last moved by
     more than 50 kg, and the scale hasn't moved that way by so much. A fifth of each bundle is left
     out of every group's share, since it may lie elsewhere. Where one wood has come and another has
-    gone, the one that would move the scale counts at its least density, the other cancels as much of
-    it as it's estimated to weigh, and over half a cubic meter has to be left. The group's full
+    gone, the one that would move the scale counts at its least density, the other cancels as much
+    of it as it's estimated to weigh, and over half a cubic meter has to be left. The group's full
     shares also have to be predicted to move it 100 kg that way, and by over 50 kg at their least.
   - A scale has stayed within 50 kg of any earlier reading, and the reports since that one were
     predicted to move it by over 1,000 kg, net. Each counts as it was predicted when it was made.
-- In those last two tests, a scale's movement from before a report counts for its logs only if it's
-  their way, over 50 kg, and four fifths of what the group's share of them weighs at its least.
+- Rule 11's exception applies to both of those last two tests.
 - A doubtful reading doesn't show that a scale has moved. A scale that stays at one is stuck only if
-  it's also short, by those four fifths, of all the logs since its last believable movement. So a
-  stuck scale is believed again once the logs that it missed have been moved back.
+  it's also short, by rule 11's four fifths, of all the logs since its last believable movement. So
+  a stuck scale is believed again once the logs that it missed have been moved back.
 - A bundle that's reported only after a later change has been weighed looks like a stuck scale.
   Taking a bundle off, weighing, and putting it back shows that the scale works. The same clears
   the doubt after a reading that was too heavy, as with the grapple resting on the logs. So
   `check_scales` says to move the last logs back and report that, and not to retract.
-- A load that an earlier build saved comes under rules 11 and 12 once it has a believable reading of
-  all its logs. What's reported before then is judged as that build would have judged it.
 
 Retractions
-- A retraction brings back the estimate from before the report, but not the reading, so the truck has
-  to be weighed again before it's advised or cleared (3).
-- The rules on estimates then go on as if neither the report nor the readings since it had been sent.
-  That includes a reading of the empty truck, and the tests for a stuck scale and a total that drops.
-- A wood that was first named since the report goes back to the density that it started at.
-- A report that was refused can't be retracted, and doesn't keep the one before it from being so.
-- A refused retraction isn't a report. It leaves the reading good, and the revision as it was.
-- A report that was saved before there were retractions can't be retracted.
+- A retraction raises the revision by one, and brings back the estimate from before the report, but
+  not the reading (3). The margin, the empty truck's weights and what the tests for a doubtful
+  reading remember all go back too. A wood that was first named since goes back to its starting
+  density.
+- It gets 409 `nothing_to_retract` if no report has been accepted since the last retraction, or at
+  all. A wrong revision gets 409 `stale_revision` first.
 
 Advice
 - Nothing is proposed until the scales have been read since the last change or retraction.
-- `weigh` says to report first after any report that the load refuses, even if it had no reading to
-  discard, since logs may have moved all the same. A doubtful reading ends that, like any other.
-- A proposal also has to fit if its logs are 10% heavier than estimated. A shift or a removal
-  adds 20 points to that if the estimate was over a limit just before it, up to 50 times, so that the
-  same logs don't go on and off for ever. The test of whether a shift or a removal would lift a
-  group, or lower it to below its least weight, stays at 10%.
+- Each shift or removal that widens the margin adds 20 points to it, up to 50 times, so that the
+  same logs don't go on and off for ever.
 - A bundle is a number of logs from one pile, and lies centered in its bunk.
-- An addition is a full grab, or as many logs as fit. `stop` and `stuck` allow for the margin too.
-- A log takes a square of its own diameter at each end of a bunk. A proposal has to fit the bunk's
-  cross-section at both ends, and its range of lengths.
-- Shifts and removals are proposed only for an overload. A shift comes first if it does as much good.
+- An addition is a full grab, or as many logs as fit.
+- A log takes a square of its own diameter at each end of a bunk, and a proposal has to fit at both.
+- A shift is proposed before a removal if it does as much good.
 - A shift or a removal may raise a group that stays under its least weight, or leave it as it is.
 - An overload is dealt with before `too_light`. Even an empty truck that reads under a least weight
   is told `too_light`.
-- Logs come off only the top bundle of a bunk, and those that are removed go back to their pile.
-- A pile's count is a guess. Proposals keep within it, but an addition beyond it is recorded, and
-  `logs_left` then shows 0.
-- A reported change is recorded even if it overloads an axle or overfills a bunk. Clearance goes by
-  weight alone, and doesn't wait for `stop`.
 
 Accounts and sizes
-- Anyone who can reach the service can start a fleet, and nothing limits what all the fleets store
-  together. Account names are shared by all fleets.
+- Account names are shared by all fleets.
 - The manager chooses a loader's password, and so could sign in as them. Removing a loader deletes
   their account. There's no route to change a password or delete a fleet.
 - A fleet may have 1,000 loaders (200 new ones an hour), 1,000 trucks, 10,000 roads, 1,000 woods and
   1,000,000 sheets. Sheets are never deleted, and like all rows are kept in memory as well as on
   disk.
+- A truck has one open load at a time. Editing or deleting it then gets 409, as does deleting a road
+  or a wood that an open load names.
 - A truck may have 8 axle groups and 8 bunks, a road 24 seasons, a trip 50 roads and 14 days, a load
   20 piles and 500 bundles, and a bundle 100 logs.
 - Axle groups are at least 1 m apart. A bunk's center or a hitch may overhang its vehicle's supports
   by half the distance between them.
+
+Loads that earlier builds saved
+- One from before there were woods has no record of what was on the truck at its last reading. If it
+  had been weighed with logs on, all its logs count as weighed, at their estimate.
+- A report from before there were retractions can't be retracted.
+- A load from before rules 11 and 12 comes under them once it has a believable reading of all its
+  logs. What's reported before then is judged as that build would have judged it.
